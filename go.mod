@@ -1,0 +1,3 @@
+module missingcase
+
+go 1.24

@@ -1,0 +1,18 @@
+// What Go's parser and type checker can say about a module. golang.go answers the port. It sees
+// only the bytes that it's given and Go's standard library, and decides nothing about what's
+// missing.
+import grants
+
+// The path starts at the module's root, as in order/status.go.
+pub data File { path: Text, source: List<u8> }
+
+// Each problem is a line such as "a.go:3:9: undefined: x".
+pub data DoesNotCompile { problems: List<Text> }
+
+// A module that has been parsed and type-checked.
+pub foreign type Module
+
+pub port Go {
+  Module.load(goroot: grants.Readable, import_path: Str, files: [File], tags: [Text]) -> Module
+    fails DoesNotCompile
+}

@@ -1,0 +1,49 @@
+// The command line, and the messages and exit code for each way that a run can end.
+import cli
+import grants
+import io
+import settings
+import system
+import ./golang { DoesNotCompile, Module }
+import ./sources
+
+// Finds the switches in a Go module that forget a constant or a type.
+data Options {
+  tags: Text = "",  // build tags, with commas between them
+  command: Command,
+}
+
+type Command =
+  | check(folder: cli.File)  // report the missing cases
+
+Options is cli.Cli { tags as "--tags TAGS", command as "COMMAND" }
+
+const exit_trouble: u8 = 2
+
+fn run(options: Options) -> u8 {
+  :check(folder) = options.command
+  goroot = grants.readable(settings.path("GOROOT") else "/usr/local/go")
+  tags = options.tags.split(',').map(tag => Text(tag))
+  found = sources.read(folder.path())
+  _module = Module.load(goroot, found.import_path, found.files, tags)
+  0
+}
+
+fn trouble(message: Str) -> u8 {
+  io.report(exit_trouble, "missingcase: {system.unquoted_line(message)}")
+}
+
+fn main() -> u8 {
+  options = cli.read<Options>("missingcase") catch e { return cli.report(e) }
+  run(options) catch failure {
+    match failure {
+      io.Error(e) => trouble("{e.unquoted()}")
+      settings.Invalid(e) => settings.report(e)
+      sources.NoModulePath(_) => trouble("go.mod has no module line")
+      DoesNotCompile(e) => {
+        for problem in e.problems { io.print_error(problem) }
+        trouble("the module doesn't compile, so it wasn't checked")
+      }
+    }
+  }
+}

@@ -1,0 +1,72 @@
+// These tests run the real main, with the real Go glue, on a simulated machine.
+import server/scenarios { CommandResult, run_command, write_file }
+
+// Runs a test's commands on a machine that has the module example.com/shop in the folder shop.
+fn with_shop(files: [(Str, Str)], scene: fn()) {
+  scenarios.run(main, autostart: false, () => {
+    write_file("shop/go.mod", "module example.com/shop\n")
+    for (path, source) in files { write_file("shop/{path}", source) }
+    scene()
+  })
+}
+
+fn refusal(message: Str) -> CommandResult {
+  CommandResult { exit_code: 2, stderr: "missingcase: {message}\n" }
+}
+
+const not_checked = "missingcase: the module doesn't compile, so it wasn't checked\n"
+
+test "a module may import its own packages and the standard library" with scenarios {
+  files = [
+    ("a.go", `package shop; import "example.com/shop/b"; var _ = b.Client.Timeout`),
+    ("b/b.go", `package b; import "net/http"; var Client http.Client`),
+  ]
+
+  with_shop(files, () => { expect run_command("check shop") == CommandResult {} })
+}
+
+test "a module that doesn't compile is refused, with the reason" with scenarios {
+  (source, problem) = each(
+    (`package a; func {`, "a/a.go:1:17: expected 'IDENT', found '\{'"),
+    ("package a; var _ = x", "a/a.go:1:20: undefined: x"),
+    (
+      `package a; import _ "example.com/shop/a"`,
+      "a/a.go:1:21: could not import example.com/shop/a (import cycle)",
+    ),
+    (
+      `package a; import _ "example.com/other"`,
+      "a/a.go:1:21: could not import example.com/other "
+        + "(it's neither in this module nor in the standard library)",
+    ),
+  )
+
+  with_shop([("a/a.go", source)], () => {
+    expect run_command("check shop")
+      == CommandResult { exit_code: 2, stderr: "{problem}\n{not_checked}" }
+  })
+}
+
+test "files that Go wouldn't build are left out" with scenarios {
+  files = [
+    ("testdata/a.go", "broken"),
+    ("_old/a.go", "broken"),
+    (".#a.go", "broken"),
+    ("nested/go.mod", "module nested"),
+    ("nested/a.go", "broken"),
+    ("a_plan9.go", "package shop; var _ = y"),
+    ("pro.go", "//go:build pro\n\npackage shop; var _ = x"),
+  ]
+
+  with_shop(files, () => {
+    expect run_command("check shop") == CommandResult {}
+    expect run_command("check shop --tags trial,pro").stderr
+      == "pro.go:3:23: undefined: x\n{not_checked}"
+  })
+}
+
+test "a folder that isn't a module is refused" with scenarios {
+  with_shop([("nameless/go.mod", "go 1.24\n")], () => {
+    expect run_command("check other") == refusal("other/go.mod: no such file or folder")
+    expect run_command("check shop/nameless") == refusal("go.mod has no module line")
+  })
+}

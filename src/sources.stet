@@ -1,0 +1,54 @@
+// Finds and reads a Go module's files.
+import io
+import ./golang { File }
+
+pub data Sources { import_path: Text, files: List<File> }
+
+pub data NoModulePath {}
+
+pub fn read(root: Path) -> Sources {
+  import_path = module_path(io.read_text("{root}/go.mod")) else fail NoModulePath {}
+  entries = io.walk(root, folder => is_in_module(root, folder))
+  var files = List<File>()
+  for entry in entries {
+    is_source = entry.name.ends_with(".go") and not is_hidden(last_name(entry.name))
+    if is_source and entry.stat.kind is not :folder {
+      files.push(File { path: entry.name, source: io.read(entry.path) })
+    }
+  }
+
+  Sources { import_path, files }
+}
+
+// These are the folders that Go's own pattern ./... enters.
+fn is_in_module(root: Path, folder: Str) -> Bool {
+  name = last_name(folder)
+  if is_hidden(name) or name is "testdata" | "vendor" { return false }
+  not io.exists(root.inside("{folder}/go.mod") else panic("a walk gives paths inside its folder"))
+}
+
+fn last_name(path: Str) -> Str { path.cut_last('/').1 else path }
+
+fn is_hidden(name: Str) -> Bool { name.starts_with(".") or name.starts_with("_") }
+
+fn module_path(go_mod: Str) -> Text? {
+  var is_next = false
+  for line in go_mod.lines() {
+    (code, _) = line.cut_text("//")
+    for position, word in code.words().list() {
+      if is_next and word != "(" { return word.trim_chars(quotes) }
+      if position == 0 and word is "module" | "module(" { is_next = true }
+    }
+  }
+
+  none
+}
+
+const quotes = ascii_set("\"`")
+
+test module_path {
+  "module example.com/shop\n\ngo 1.24\n"        => "example.com/shop"
+  "// module old\r\nmodule \"shop\" // new\r\n" => "shop"
+  "module (\n\tshop\n)\n"                       => "shop"
+  "go 1.24\nrequire module v1.0.0\n"            => none
+}
