@@ -14,6 +14,15 @@ func ModuleLoad(goroot, importPath string, files []File, tags []string) (*Module
 	return &Module{loaded}, nil
 }
 
+func (m *Module) Sets() []ClosedSet { return convert(m.loaded.Sets(), convertSet) }
+
+func convertSet(set inspect.Set) ClosedSet {
+	return ClosedSet{
+		Name:      set.Name,
+		Constants: convert(set.Constants, func(c inspect.Constant) Constant { return Constant(c) }),
+	}
+}
+
 func convert[From, To any](items []From, one func(From) To) []To {
 	converted := make([]To, len(items))
 	for i, item := range items {

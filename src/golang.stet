@@ -9,10 +9,19 @@ pub data File { path: Text, source: List<u8> }
 // Each problem is a line such as "a.go:3:9: undefined: x".
 pub data DoesNotCompile { problems: List<Text> }
 
+// The name has the package's folder, as in internal/order.Status.
+pub data ClosedSet { name: Text, constants: List<Constant> }
+
+// A key identifies a member within its set. A constant's key is its exact value.
+pub data Constant { name: Text, key: Text }
+
 // A module that has been parsed and type-checked.
 pub foreign type Module
 
 pub port Go {
   Module.load(goroot: grants.Readable, import_path: Str, files: [File], tags: [Text]) -> Module
     fails DoesNotCompile
+
+  // The sets that are declared at the top level of a package, sorted by name.
+  Module.sets(edit self) -> List<ClosedSet>
 }

@@ -5,6 +5,7 @@ import io
 import settings
 import system
 import ./golang { DoesNotCompile, Module }
+import ./report
 import ./sources
 
 // Finds the switches in a Go module that forget a constant or a type.
@@ -15,17 +16,22 @@ data Options {
 
 type Command =
   | check(folder: cli.File)  // report the missing cases
+  | sets(folder: cli.File)   // list the closed sets and their members
 
 Options is cli.Cli { tags as "--tags TAGS", command as "COMMAND" }
 
 const exit_trouble: u8 = 2
 
 fn run(options: Options) -> u8 {
-  :check(folder) = options.command
+  root = match options.command {
+    :check(folder) | :sets(folder) => folder.path()
+  }
+
   goroot = grants.readable(settings.path("GOROOT") else "/usr/local/go")
   tags = options.tags.split(',').map(tag => Text(tag))
-  found = sources.read(folder.path())
-  _module = Module.load(goroot, found.import_path, found.files, tags)
+  found = sources.read(root)
+  var module = Module.load(goroot, found.import_path, found.files, tags)
+  if options.command is :sets(_) { io.write_stdout(report.of_sets(module.sets())) }
   0
 }
 
@@ -33,7 +39,7 @@ fn trouble(message: Str) -> u8 {
   io.report(exit_trouble, "missingcase: {system.unquoted_line(message)}")
 }
 
-fn main() -> u8 {
+pub fn main() -> u8 {
   options = cli.read<Options>("missingcase") catch e { return cli.report(e) }
   run(options) catch failure {
     match failure {

@@ -1,18 +1,5 @@
-// These tests run the real main, with the real Go glue, on a simulated machine.
-import server/scenarios { CommandResult, run_command, write_file }
-
-// Runs a test's commands on a machine that has the module example.com/shop in the folder shop.
-fn with_shop(files: [(Str, Str)], scene: fn()) {
-  scenarios.run(main, autostart: false, () => {
-    write_file("shop/go.mod", "module example.com/shop\n")
-    for (path, source) in files { write_file("shop/{path}", source) }
-    scene()
-  })
-}
-
-fn refusal(message: Str) -> CommandResult {
-  CommandResult { exit_code: 2, stderr: "missingcase: {message}\n" }
-}
+import server/scenarios { CommandResult, run_command }
+import ./shop { refusal, with_shop }
 
 const not_checked = "missingcase: the module doesn't compile, so it wasn't checked\n"
 

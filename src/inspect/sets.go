@@ -1,0 +1,85 @@
+package inspect
+
+import (
+	"cmp"
+	"go/types"
+	"slices"
+	"strings"
+)
+
+// A Set is a type whose values are all meant to be among those that the module declares.
+type Set struct {
+	Name      string
+	Constants []Constant
+}
+
+// A Constant's Key is its exact value.
+type Constant struct{ Name, Key string }
+
+// Sets returns the closed sets that are declared at the top level of a package.
+func (m *Module) Sets() []Set {
+	var sets []Set
+	for _, u := range m.units {
+		for _, name := range declared[*types.TypeName](u.pkg.Scope()) {
+			if set, isClosed := m.setOf(name.Type()); isClosed && !name.IsAlias() {
+				sets = append(sets, set)
+			}
+		}
+	}
+	slices.SortStableFunc(sets, func(a, b Set) int { return cmp.Compare(a.Name, b.Name) })
+	return sets
+}
+
+func (m *Module) setOf(t types.Type) (set Set, isClosed bool) {
+	for _, constant := range m.constantsOf(t) {
+		set.Constants = append(set.Constants, Constant{constant.Name(), constant.Val().ExactString()})
+	}
+	if len(set.Constants) == 0 {
+		return Set{}, false
+	}
+	set.Name = m.fullName(types.Unalias(t).(*types.Named).Obj())
+	return set, true
+}
+
+// constantsOf returns the constants of type t that are declared in the same scope as it is.
+func (m *Module) constantsOf(t types.Type) []*types.Const {
+	named, isNamed := types.Unalias(t).(*types.Named)
+	if !isNamed || !m.owns(named.Obj().Pkg()) || named.Obj().Parent() == nil {
+		return nil
+	}
+	if _, isBasic := named.Underlying().(*types.Basic); !isBasic {
+		return nil
+	}
+	return slices.DeleteFunc(declared[*types.Const](named.Obj().Parent()), func(c *types.Const) bool {
+		return !types.Identical(c.Type(), named)
+	})
+}
+
+// declared returns a scope's objects of one kind, in the order of the source.
+func declared[Kind types.Object](scope *types.Scope) []Kind {
+	var objects []Kind
+	for _, name := range scope.Names() {
+		if object, isKind := scope.Lookup(name).(Kind); isKind {
+			objects = append(objects, object)
+		}
+	}
+	slices.SortFunc(objects, func(a, b Kind) int { return cmp.Compare(a.Pos(), b.Pos()) })
+	return objects
+}
+
+func (m *Module) owns(pkg *types.Package) bool {
+	return pkg != nil && m.files[pkg.Path()] != nil
+}
+
+// folderOf returns a package's path from the module's root, which is empty for the root's own.
+func (m *Module) folderOf(pkg *types.Package) string {
+	if pkg.Path() == m.importPath {
+		return ""
+	}
+	return strings.TrimPrefix(pkg.Path(), m.importPath+"/")
+}
+
+// fullName returns a name such as internal/order.Status, or just Status in the module's root.
+func (m *Module) fullName(object types.Object) string {
+	return strings.TrimPrefix(m.folderOf(object.Pkg())+"."+object.Name(), ".")
+}

@@ -1,0 +1,43 @@
+import server/scenarios { CommandResult, run_command }
+import ./shop { with_shop }
+
+fn expect_sets(files: [(Str, Str)], lines: [Str]) {
+  with_shop(files, () => {
+    expect run_command("sets shop") == CommandResult { stdout: lines.join("\n") + "\n" }
+  })
+}
+
+test "a constant group is a named type and the constants beside it" with scenarios {
+  order = `
+    package order
+    type Status int
+    type State = Status
+    type Cents int
+    const ( Pending Status = iota; _; Paid; Canceled )
+    const Cancelled State = 3
+    const Returned = Canceled + 1
+    const limit = 9
+    func f() { const local Status = 7 }
+    `
+  root = `
+    package shop
+    import ("example.com/shop/order"; "time")
+    type Rate float32
+    const Mine order.Status = 8
+    const Someday time.Weekday = 7
+    const ( Tenth Rate = 0.1; Nearly Rate = 0.100000000001; Whole Rate = 1 )
+    `
+  expect_sets(
+    [("order/order.go", order), ("shop.go", root)],
+    [
+      "Rate",
+      "  Tenth (or Nearly)",
+      "  Whole",
+      "order.Status",
+      "  Pending",
+      "  Paid",
+      "  Canceled (or Cancelled)",
+      "  Returned",
+    ],
+  )
+}
