@@ -16,11 +16,34 @@ func ModuleLoad(goroot, importPath string, files []File, tags []string) (*Module
 
 func (m *Module) Sets() []ClosedSet { return convert(m.loaded.Sets(), convertSet) }
 
+func (m *Module) Survey() Survey {
+	survey := m.loaded.Survey()
+	return Survey{Sets: convert(survey.Sets, convertSet), Switches: convert(survey.Switches, convertSwitch)}
+}
+
+func convertSwitch(s inspect.Switch) Switch {
+	return Switch{
+		Path:   s.Path,
+		Line:   s.Line,
+		Column: s.Column,
+		Set:    s.Set,
+		Cases:  keySet(s.Cases),
+	}
+}
+
 func convertSet(set inspect.Set) ClosedSet {
 	return ClosedSet{
 		Name:      set.Name,
 		Constants: convert(set.Constants, func(c inspect.Constant) Constant { return Constant(c) }),
 	}
+}
+
+func keySet(keys []string) map[string]struct{} {
+	set := make(map[string]struct{}, len(keys))
+	for _, key := range keys {
+		set[key] = struct{}{}
+	}
+	return set
 }
 
 func convert[From, To any](items []From, one func(From) To) []To {

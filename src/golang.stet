@@ -15,6 +15,17 @@ pub data ClosedSet { name: Text, constants: List<Constant> }
 // A key identifies a member within its set. A constant's key is its exact value.
 pub data Constant { name: Text, key: Text }
 
+// Every switch on a closed set, in the order of the files and of their source.
+pub data Survey { sets: List<ClosedSet>, switches: List<Switch> }
+
+pub data Switch {
+  path: Text,
+  line: Size,
+  column: Size,
+  set: Size,         // an index into the survey's sets
+  cases: Set<Text>,  // the keys of the members that a case matches
+}
+
 // A module that has been parsed and type-checked.
 pub foreign type Module
 
@@ -24,4 +35,6 @@ pub port Go {
 
   // The sets that are declared at the top level of a package, sorted by name.
   Module.sets(edit self) -> List<ClosedSet>
+
+  Module.survey(edit self) -> Survey
 }

@@ -4,6 +4,7 @@ import grants
 import io
 import settings
 import system
+import ./findings
 import ./golang { DoesNotCompile, Module }
 import ./report
 import ./sources
@@ -20,6 +21,7 @@ type Command =
 
 Options is cli.Cli { tags as "--tags TAGS", command as "COMMAND" }
 
+const exit_missing: u8 = 1
 const exit_trouble: u8 = 2
 
 fn run(options: Options) -> u8 {
@@ -31,8 +33,17 @@ fn run(options: Options) -> u8 {
   tags = options.tags.split(',').map(tag => Text(tag))
   found = sources.read(root)
   var module = Module.load(goroot, found.import_path, found.files, tags)
-  if options.command is :sets(_) { io.write_stdout(report.of_sets(module.sets())) }
-  0
+  match options.command {
+    :check(_) => {
+      omissions = findings.of(module.survey())
+      io.write_stdout(report.of_findings(omissions))
+      if omissions.is_empty() { 0 } else { exit_missing }
+    }
+    :sets(_) => {
+      io.write_stdout(report.of_sets(module.sets()))
+      0
+    }
+  }
 }
 
 fn trouble(message: Str) -> u8 {

@@ -1,5 +1,6 @@
 // The text that the commands print.
-import ./golang { ClosedSet }
+import ./findings { Finding }
+import ./golang { ClosedSet, Switch }
 import ./members
 
 pub fn of_sets(sets: [ClosedSet]) -> Text {
@@ -11,3 +12,15 @@ pub fn of_sets(sets: [ClosedSet]) -> Text {
 
   text
 }
+
+pub fn of_findings(found: [Finding]) -> Text {
+  var text = ""
+  for finding in found {
+    labels = finding.missing.map((_, names) => members.label(names)).join(", ")
+    text.add("{place(finding.switch)}: switch on {finding.set_name} is missing {labels}\n")
+  }
+
+  text
+}
+
+fn place(switch: Switch) -> Text { "{switch.path}:{switch.line}:{switch.column}" }

@@ -1,5 +1,5 @@
 // What the end-to-end tests share. They run the real main and Go glue on a simulated machine.
-import server/scenarios { CommandResult, write_file }
+import server/scenarios { CommandResult, run_command, write_file }
 import ./main
 
 // Runs a test's commands on a machine that has the module example.com/shop in the folder shop.
@@ -13,4 +13,27 @@ pub fn with_shop(files: [(Str, Str)], scene: fn()) {
 
 pub fn refusal(message: Str) -> CommandResult {
   CommandResult { exit_code: 2, stderr: "missingcase: {message}\n" }
+}
+
+const declarations = `
+  package shop
+  import "time"
+  var _ time.Time
+  type Status int
+  type State = Status
+  const ( A Status = iota; B; C; Bee = B )
+  func next() Status { return A }
+  func f(s Status, ok bool) {
+  `
+
+// Checks a function with this body, and expects these members to be missing, with "; " between
+// switches.
+pub fn expect_missing(body: Str, missing: Str) {
+  with_shop([("shop.go", "{declarations}\n{body}\n}\n")], () => {
+    checked = run_command("check shop")
+    expect checked.stderr == ""
+    lists = checked.stdout.lines().map(line => line.cut_text(" is missing ").1 else line)
+    expect lists.join("; ") == missing
+    expect checked.exit_code == if missing.is_empty() { 0 } else { 1 }
+  })
 }

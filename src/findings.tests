@@ -1,0 +1,64 @@
+import server/scenarios { CommandResult, run_command }
+import ./shop { expect_missing, with_shop }
+
+test "each switch that forgets a member is reported with its place" with scenarios {
+  order = `
+    package order
+    type Status string
+    const ( Pending Status = "pending"; Paid Status = "paid"; Void Status = "void" )
+    const Canceled = Void
+    type Order struct{ Status Status }
+    func done(s Status) { switch s { case Pending, Paid, Void: } }
+    var _ = func(s Status) { switch s { case Void: } }
+    `
+  billing = `
+    package billing
+    import "example.com/shop/order"
+    //line elsewhere.y:70
+    func bill(o *order.Order) {
+      switch o.Status { case order.Paid: }
+    }
+    `
+  with_shop([("order/order.go", order), ("billing/bill.go", billing)], () => {
+    expect run_command("check shop") == CommandResult {
+      exit_code: 1,
+      stdout: "billing/bill.go:5:3: switch on order.Status is missing Pending, Void (or Canceled)\n"
+        + "order/order.go:7:26: switch on order.Status is missing Pending, Paid\n",
+    }
+  })
+}
+
+test "a case counts by its value, however it's written" with scenarios {
+  (body, missing) = each(
+    (`switch s {}`, "A, B (or Bee), C"),
+    (`switch s { case A, B, C: }`, ""),
+    (`switch s { case A, Bee, C: }`, ""),
+    (`switch s { case 0, (Status(1)), B + 1.0: }`, ""),
+    (`const mine = C; switch s { case A, mine: }`, "B (or Bee)"),
+    (`switch s { case A, B, 7, next(): }`, "C"),
+    (`switch t := State(s); (t) { case A, B: }`, "C"),
+    (`switch next() { case A, B: }`, "C"),
+    (`switch s { case A, B: ; default: }`, "C"),
+  )
+
+  expect_missing(body, missing)
+}
+
+test "switches on other things are left alone" with scenarios {
+  expect_missing(
+    each(
+      `switch int(s) { case 0: }`,
+      `switch { case s == A: }`,
+      `type Other Status; switch Other(s) { case 0: }`,
+      `switch time.Now().Weekday() { case time.Monday: }`,
+    ),
+    "",
+  )
+}
+
+test "a group may be declared inside a function" with scenarios {
+  expect_missing(
+    `type T bool; const (On T = true; Off T = false); switch T(ok) { case On: }`,
+    "Off",
+  )
+}
