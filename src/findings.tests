@@ -50,6 +50,8 @@ test "switches on other things are left alone" with scenarios {
       `switch int(s) { case 0: }`,
       `switch { case s == A: }`,
       `type Other Status; switch Other(s) { case 0: }`,
+      `switch x { case Circle{}: }`,
+      `switch any(x).(type) { case Circle: }`,
       `switch time.Now().Weekday() { case time.Monday: }`,
     ),
     "",
@@ -61,4 +63,21 @@ test "a group may be declared inside a function" with scenarios {
     `type T bool; const (On T = true; Off T = false); switch T(ok) { case On: }`,
     "Off",
   )
+}
+
+test "a type is matched by itself, an alias or an interface, and not by its pointer"
+    with scenarios {
+  (body, missing) = each(
+    (`switch x.(type) {}`, "Circle, *Oval, *Square"),
+    (`switch x.(type) { case Circle, *Oval, *Square: }`, ""),
+    (`switch v := x.(type) { case Ring: _ = v; case nil: }`, "*Oval, *Square"),
+    (`type P = *Oval; switch x.(type) { case P, (*Square): }`, "Circle"),
+    (`switch x.(type) { case Round: }`, "*Square"),
+    (`switch x.(type) { case interface{ round() }: ; default: }`, "*Square"),
+    (`switch x.(type) { case any: }`, ""),
+    (`switch x.(Round).(type) { case Circle: }`, "*Oval"),
+    (`_ = Shape(Circle{}); switch x.(type) { case *Circle, *Oval, *Square: }`, "Circle"),
+  )
+
+  expect_missing(body, missing)
 }

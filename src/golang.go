@@ -32,9 +32,21 @@ func convertSwitch(s inspect.Switch) Switch {
 }
 
 func convertSet(set inspect.Set) ClosedSet {
-	return ClosedSet{
-		Name:      set.Name,
-		Constants: convert(set.Constants, func(c inspect.Constant) Constant { return Constant(c) }),
+	if len(set.Constants) == 0 {
+		return ClosedSet{Name: set.Name, Declared: DeclaredTypes{convert(set.Implementers, convertImplementer)}}
+	}
+	constants := convert(set.Constants, func(c inspect.Constant) Constant { return Constant(c) })
+	return ClosedSet{Name: set.Name, Declared: DeclaredConstants{constants}}
+}
+
+func convertImplementer(i inspect.Implementer) Implementer {
+	return Implementer{
+		Name:       i.Name,
+		IsHome:     i.IsHome,
+		IsExported: i.IsExported,
+		IsEmbedded: i.IsEmbedded,
+		Value:      (*Form)(i.Value),
+		Pointer:    Form(i.Pointer),
 	}
 }
 

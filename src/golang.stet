@@ -10,10 +10,25 @@ pub data File { path: Text, source: List<u8> }
 pub data DoesNotCompile { problems: List<Text> }
 
 // The name has the package's folder, as in internal/order.Status.
-pub data ClosedSet { name: Text, constants: List<Constant> }
+pub data ClosedSet { name: Text, declared: Declared }
+
+pub type Declared = constants(List<Constant>) | types(List<Implementer>)
 
 // A key identifies a member within its set. A constant's key is its exact value.
 pub data Constant { name: Text, key: Text }
+
+// A named type that implements an interface with a private method, itself or through a pointer.
+pub data Implementer {
+  name: Text,
+  is_home: Bool,  // it's at the top level of the package that has the private method
+  is_exported: Bool,
+  is_embedded: Bool,  // in some struct
+  value: Form?,       // none if only the pointer implements it
+  pointer: Form,
+}
+
+// T or *T, which a type switch tells apart.
+pub data Form { key: Text }
 
 // Every switch on a closed set, in the order of the files and of their source.
 pub data Survey { sets: List<ClosedSet>, switches: List<Switch> }

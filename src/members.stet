@@ -1,10 +1,15 @@
 // Decides what the members of a closed set are.
-import ./golang { ClosedSet, Constant }
+import ./golang { ClosedSet, Constant, Implementer }
 
 // Each member's names, by its key, in the order of their declarations.
 pub type Members = Map<Text, List<Text>>
 
-pub fn of(set: ClosedSet) -> Members { of_constants(set.constants) }
+pub fn of(set: ClosedSet) -> Members {
+  match set.declared {
+    :constants(constants) => of_constants(constants)
+    :types(implementers) => of_types(implementers)
+  }
+}
 
 fn of_constants(constants: [Constant]) -> Members {
   // There's one member for each value, however many constants have it.
@@ -15,6 +20,25 @@ fn of_constants(constants: [Constant]) -> Members {
   var members = Members()
   for constant in constants { members.get_or_insert(constant.key, []).push(constant.name) }
   members
+}
+
+fn of_types(implementers: [Implementer]) -> Members {
+  var members = Members()
+  for implementer in implementers {
+    if not is_meant_as_member(implementer) { continue }
+    if implementer.value is some(value) {
+      members[value.key] = [implementer.name]
+    } else {
+      members[implementer.pointer.key] = ["*{implementer.name}"]
+    }
+  }
+
+  members
+}
+
+// A private type that others embed is usually just there to give them the private method.
+fn is_meant_as_member(implementer: Implementer) -> Bool {
+  implementer.is_home and (implementer.is_exported or not implementer.is_embedded)
 }
 
 // Shows a member as in "Canceled (or Cancelled)".

@@ -41,3 +41,32 @@ test "a constant group is a named type and the constants beside it" with scenari
     ],
   )
 }
+
+test "an interface with a private method has the types beside it as members" with scenarios {
+  tree = `
+    package tree
+    import "go/ast"
+    type Node interface{ node() }
+    type Open interface{ Size() int }
+    type Foreign interface{ ast.Expr }
+    type Constraint interface{ Leaf; node() }
+    type base struct{}
+    func (base) node() {}
+    type Leaf struct{ base }
+    type Twig struct{ Leaf }
+    type Sprig = Twig
+    type branch struct{}
+    func (*branch) node() {}
+    type Stranger struct{}
+    func (Stranger) node(int) {}
+    `
+  other = `
+    package other
+    type Lookalike struct{}
+    func (Lookalike) node() {}
+    `
+  expect_sets(
+    [("tree/tree.go", tree), ("other/other.go", other)],
+    ["tree.Node", "  Leaf", "  Twig", "  *branch"],
+  )
+}

@@ -23,7 +23,15 @@ const declarations = `
   type State = Status
   const ( A Status = iota; B; C; Bee = B )
   func next() Status { return A }
-  func f(s Status, ok bool) {
+  type Shape interface{ shape() }
+  type Round interface{ Shape; round() }
+  type ( Circle struct{}; Oval struct{}; Square struct{}; Ring = Circle )
+  func (Circle) shape() {}
+  func (Circle) round() {}
+  func (*Oval) shape() {}
+  func (*Oval) round() {}
+  func (*Square) shape() {}
+  func f(s Status, x Shape, ok bool) {
   `
 
 // Checks a function with this body, and expects these members to be missing, with "; " between

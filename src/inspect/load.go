@@ -32,6 +32,9 @@ type Module struct {
 	checked    map[string]*unit       // nil while that package is being checked
 	units      []*unit
 	problems   []string
+
+	typesByKey        map[string]types.Type
+	keysByDeclaration map[*types.TypeName][]string
 }
 
 // A unit is a package that has been type-checked.
@@ -39,6 +42,9 @@ type unit struct {
 	pkg   *types.Package
 	info  *types.Info
 	files []*ast.File
+
+	concreteTypes []*types.Named
+	embedded      map[*types.TypeName]bool
 }
 
 // Load returns the module, or else the reasons why it doesn't compile.
@@ -50,6 +56,9 @@ func Load(goroot, importPath string, files []File, tags []string) (*Module, []st
 		library:    newLibrary(goroot, fset),
 		files:      map[string][]*ast.File{},
 		checked:    map[string]*unit{},
+
+		typesByKey:        map[string]types.Type{},
+		keysByDeclaration: map[*types.TypeName][]string{},
 	}
 	for _, file := range files {
 		m.parse(file, tags)
@@ -65,6 +74,9 @@ func Load(goroot, importPath string, files []File, tags []string) (*Module, []st
 	}
 	if len(m.problems) > 0 {
 		return nil, m.problems
+	}
+	for _, u := range m.units {
+		u.listTypes()
 	}
 	return m, nil
 }

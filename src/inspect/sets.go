@@ -9,8 +9,9 @@ import (
 
 // A Set is a type whose values are all meant to be among those that the module declares.
 type Set struct {
-	Name      string
-	Constants []Constant
+	Name         string
+	Constants    []Constant // empty for an interface
+	Implementers []Implementer
 }
 
 // A Constant's Key is its exact value.
@@ -31,23 +32,24 @@ func (m *Module) Sets() []Set {
 }
 
 func (m *Module) setOf(t types.Type) (set Set, isClosed bool) {
-	for _, constant := range m.constantsOf(t) {
-		set.Constants = append(set.Constants, Constant{constant.Name(), constant.Val().ExactString()})
-	}
-	if len(set.Constants) == 0 {
+	named, isNamed := types.Unalias(t).(*types.Named)
+	if !isNamed || !m.owns(named.Obj().Pkg()) {
 		return Set{}, false
 	}
-	set.Name = m.fullName(types.Unalias(t).(*types.Named).Obj())
-	return set, true
+	set.Name = m.fullName(named.Obj())
+	if m.isSealed(named) {
+		set.Implementers = m.implementersOf(named)
+		return set, true
+	}
+	for _, constant := range constantsOf(named) {
+		set.Constants = append(set.Constants, Constant{constant.Name(), constant.Val().ExactString()})
+	}
+	return set, len(set.Constants) > 0
 }
 
-// constantsOf returns the constants of type t that are declared in the same scope as it is.
-func (m *Module) constantsOf(t types.Type) []*types.Const {
-	named, isNamed := types.Unalias(t).(*types.Named)
-	if !isNamed || !m.owns(named.Obj().Pkg()) || named.Obj().Parent() == nil {
-		return nil
-	}
-	if _, isBasic := named.Underlying().(*types.Basic); !isBasic {
+// constantsOf returns the constants of a type that are declared in the same scope as it is.
+func constantsOf(named *types.Named) []*types.Const {
+	if _, isBasic := named.Underlying().(*types.Basic); !isBasic || named.Obj().Parent() == nil {
 		return nil
 	}
 	return slices.DeleteFunc(declared[*types.Const](named.Obj().Parent()), func(c *types.Const) bool {
@@ -63,9 +65,11 @@ func declared[Kind types.Object](scope *types.Scope) []Kind {
 			objects = append(objects, object)
 		}
 	}
-	slices.SortFunc(objects, func(a, b Kind) int { return cmp.Compare(a.Pos(), b.Pos()) })
+	slices.SortFunc(objects, byPosition)
 	return objects
 }
+
+func byPosition[Kind types.Object](a, b Kind) int { return cmp.Compare(a.Pos(), b.Pos()) }
 
 func (m *Module) owns(pkg *types.Package) bool {
 	return pkg != nil && m.files[pkg.Path()] != nil

@@ -33,7 +33,7 @@ func (m *Module) Survey() Survey {
 	var survey Survey
 	indexes := map[types.Type]int{}
 	for _, s := range m.sites() {
-		subjectType := types.Unalias(s.unit.info.TypeOf(s.subject))
+		subjectType := types.Unalias(s.unit.typeOf(s.subject))
 		index, isKnown := indexes[subjectType]
 		if !isKnown {
 			set, isClosed := m.setOf(subjectType)
@@ -44,7 +44,7 @@ func (m *Module) Survey() Survey {
 			indexes[subjectType] = index
 			survey.Sets = append(survey.Sets, set)
 		}
-		survey.Switches = append(survey.Switches, m.describe(s, index))
+		survey.Switches = append(survey.Switches, m.describe(s, survey.Sets[index], index))
 	}
 	return survey
 }
@@ -54,8 +54,14 @@ func (m *Module) sites() []site {
 	for _, u := range m.units {
 		for _, file := range u.files {
 			ast.Inspect(file, func(node ast.Node) bool {
-				if stmt, isSwitch := node.(*ast.SwitchStmt); isSwitch && stmt.Tag != nil {
-					sites = append(sites, site{u, file, stmt, stmt.Tag, clausesOf(stmt.Body)})
+				switch stmt := node.(type) {
+				case *ast.SwitchStmt:
+					// A switch on an interface's value compares more than its type.
+					if stmt.Tag != nil && !types.IsInterface(u.typeOf(stmt.Tag)) {
+						sites = append(sites, site{u, file, stmt, stmt.Tag, clausesOf(stmt.Body)})
+					}
+				case *ast.TypeSwitchStmt:
+					sites = append(sites, site{u, file, stmt, assertedBy(stmt), clausesOf(stmt.Body)})
 				}
 				return true
 			})
@@ -63,6 +69,22 @@ func (m *Module) sites() []site {
 	}
 	slices.SortFunc(sites, func(a, b site) int { return cmp.Compare(a.stmt.Pos(), b.stmt.Pos()) })
 	return sites
+}
+
+// assertedBy returns the x of `switch x.(type)` or `switch v := x.(type)`.
+func assertedBy(stmt *ast.TypeSwitchStmt) ast.Expr {
+	if assign, isAssign := stmt.Assign.(*ast.AssignStmt); isAssign {
+		return assign.Rhs[0].(*ast.TypeAssertExpr).X
+	}
+	return stmt.Assign.(*ast.ExprStmt).X.(*ast.TypeAssertExpr).X
+}
+
+// typeOf never returns nil. An expression has no type if it's blank, or comes from C.
+func (u *unit) typeOf(expr ast.Expr) types.Type {
+	if t := u.info.TypeOf(expr); t != nil {
+		return t
+	}
+	return types.Typ[types.Invalid]
 }
 
 func clausesOf(body *ast.BlockStmt) []*ast.CaseClause {
@@ -73,13 +95,15 @@ func clausesOf(body *ast.BlockStmt) []*ast.CaseClause {
 	return clauses
 }
 
-func (m *Module) describe(s site, set int) Switch {
+func (m *Module) describe(s site, set Set, index int) Switch {
 	position := m.fset.PositionFor(s.stmt.Pos(), false) // A //line comment mustn't move it.
-	described := Switch{Path: position.Filename, Line: position.Line, Column: position.Column, Set: set}
+	described := Switch{Path: position.Filename, Line: position.Line, Column: position.Column, Set: index}
 	for _, clause := range s.clauses {
 		for _, expr := range clause.List {
-			if value := s.unit.info.Types[expr].Value; value != nil {
-				described.Cases = append(described.Cases, value.ExactString())
+			if matched := s.unit.info.Types[expr]; matched.Value != nil {
+				described.Cases = append(described.Cases, matched.Value.ExactString())
+			} else if matched.IsType() {
+				described.Cases = append(described.Cases, m.keysMatching(matched.Type, set)...)
 			}
 		}
 	}
