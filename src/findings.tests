@@ -81,3 +81,44 @@ test "a type is matched by itself, an alias or an interface, and not by its poin
 
   expect_missing(body, missing)
 }
+
+test "a pointer is a member wherever the module puts it in the interface" with scenarios {
+  store = each(
+    `x = &Circle{}`,
+    `var y Shape = new(Circle); _ = y`,
+    `_ = Round(&Ring{})`,
+    `f(A, &Circle{}, true)`,
+    `func(int, ...Shape) {}(1, nil, &Circle{})`,
+    `_ = append([]Shape{}, &Circle{})`,
+    `_ = func() (int, Shape) { return 1, &Circle{} }`,
+    `two := func() (bool, *Circle) { return true, nil }; ok, x = two()`,
+    `x, ok = map[int]*Circle{}[0]`,
+    `for _, x = range []*Circle{} {}`,
+    `_ = [...]Shape{3: &Circle{}}`,
+    `_ = map[Shape]int{&Circle{}: 1}`,
+    `_ = map[int]Shape{1: &Circle{}}`,
+    `_ = []*struct{ n int; s Shape }{{1, &Circle{}}}`,
+    `_ = struct{ n int; s Shape }{s: &Circle{}}`,
+    `make(chan Shape) <- &Circle{}`,
+    `map[Shape]int{}[&Circle{}]++`,
+    `type Box[S Shape] struct{}; var _ Box[*Circle]`,
+    `x = any(&Circle{}).(Shape)`,
+  )
+
+  expect_missing(store + `; switch x.(type) { case Circle, *Oval, *Square: }`, "*Circle")
+}
+
+test "T and *T are asked for by what the module stores, or else by what it names" with scenarios {
+  (uses_circle, missing) = each(
+    (`x = Circle{}; x = &Circle{}`, "Circle, *Circle"),
+    (`x = &Circle{}; _ = x.(Circle)`, "*Circle"),
+    (`_ = x.(*Circle)`, "*Circle"),
+    (`var _ Shape = (*Circle)(nil)`, "*Circle"),
+    (`var _ Shape = (*Circle)(nil); x = Circle{}`, "Circle"),
+    (`println(any(&Circle{}))`, "Circle"),
+    (`type wrapper struct{ Shape }`, "Circle"),
+    (`type wrapper struct{ Shape }; x = wrapper{x}`, "Circle, wrapper"),
+  )
+
+  expect_missing(uses_circle + `; switch x.(type) { case *Oval, *Square: }`, missing)
+}

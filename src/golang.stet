@@ -28,7 +28,11 @@ pub data Implementer {
 }
 
 // T or *T, which a type switch tells apart.
-pub data Form { key: Text }
+pub data Form {
+  key: Text,
+  is_stored: Bool,  // the module puts it in a sealed interface, or in one that can feed this one
+  is_named: Bool,   // a case, an assertion or `var _ I = …` expects it in a sealed interface
+}
 
 // Every switch on a closed set, in the order of the files and of their source.
 pub data Survey { sets: List<ClosedSet>, switches: List<Switch> }

@@ -23,17 +23,35 @@ fn of_constants(constants: [Constant]) -> Members {
 }
 
 fn of_types(implementers: [Implementer]) -> Members {
+  // Whatever the module puts in the interface is a member.
+  claim every implementer in implementers {
+    if implementer.pointer.is_stored { result.has(implementer.pointer.key) }
+  }
+
+  claim every implementer in implementers {
+    if implementer.value is some(value) and value.is_stored { result.has(value.key) }
+  }
+
   var members = Members()
   for implementer in implementers {
-    if not is_meant_as_member(implementer) { continue }
-    if implementer.value is some(value) {
-      members[value.key] = [implementer.name]
-    } else {
-      members[implementer.pointer.key] = ["*{implementer.name}"]
-    }
+    (by_value, by_pointer) = forms_of(implementer)
+    if by_value and implementer.value is some(value) { members[value.key] = [implementer.name] }
+    if by_pointer { members[implementer.pointer.key] = ["*{implementer.name}"] }
   }
 
   members
+}
+
+// Says whether T and *T are members. Where T implements the interface *T does too, but asking for
+// both would flag nearly every switch. So go by the best evidence that the module gives.
+fn forms_of(implementer: Implementer) -> (Bool, Bool) {
+  pointer = implementer.pointer
+  is_value_stored = implementer.value?.is_stored else false
+  is_value_named = implementer.value?.is_named else false
+  if is_value_stored or pointer.is_stored { return (is_value_stored, pointer.is_stored) }
+  if is_value_named or pointer.is_named { return (is_value_named, pointer.is_named) }
+  if not is_meant_as_member(implementer) { return (false, false) }
+  (implementer.value is not none, implementer.value is none)
 }
 
 // A private type that others embed is usually just there to give them the private method.

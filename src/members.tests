@@ -70,3 +70,27 @@ test "an interface with a private method has the types beside it as members" wit
     ["tree.Node", "  Leaf", "  Twig", "  *branch"],
   )
 }
+
+test "a helper or another package's type is a member once it's stored" with scenarios {
+  fault = `
+    package fault
+    type Fault interface{ error; fault() }
+    type base struct{}
+    func (base) fault() {}
+    func (base) Error() string { return "" }
+    type Busy struct{ base }
+    var Unknown Fault = base{}
+    func Try() error { return &Busy{} }
+    `
+  web = `
+    package web
+    import "example.com/shop/fault"
+    type Timeout struct{ fault.Busy }
+    type Reply struct{ fault.Busy }
+    var _ = []fault.Fault{Timeout{}}
+    `
+  expect_sets(
+    [("fault/fault.go", fault), ("net/web/web.go", web)],
+    ["fault.Fault", "  base", "  *Busy", "  net/web.Timeout"],
+  )
+}

@@ -17,7 +17,10 @@ type Implementer struct {
 }
 
 // A Form is T or *T.
-type Form struct{ Key string }
+type Form struct {
+	Key               string
+	IsStored, IsNamed bool
+}
 
 // sealsOf returns an interface's private methods that are declared in the module.
 func (m *Module) sealsOf(t types.Type) []*types.Func {
@@ -49,10 +52,11 @@ func (m *Module) implementersOf(sealed *types.Named) []Implementer {
 				IsHome:     named.Obj().Parent() == home.Scope(),
 				IsExported: named.Obj().Exported(),
 				IsEmbedded: u.embedded[named.Obj()],
-				Pointer:    Form{Key: m.keyOf(pointer)},
+				Pointer:    m.useOf(pointer, sealed),
 			}
 			if types.Implements(named, methods) {
-				implementer.Value = &Form{Key: m.keyOf(named)}
+				value := m.useOf(named, sealed)
+				implementer.Value = &value
 			}
 			implementers = append(implementers, implementer)
 		}

@@ -45,6 +45,7 @@ type unit struct {
 
 	concreteTypes []*types.Named
 	embedded      map[*types.TypeName]bool
+	uses          uses
 }
 
 // Load returns the module, or else the reasons why it doesn't compile.
@@ -77,6 +78,7 @@ func Load(goroot, importPath string, files []File, tags []string) (*Module, []st
 	}
 	for _, u := range m.units {
 		u.listTypes()
+		m.findUses(u)
 	}
 	return m, nil
 }

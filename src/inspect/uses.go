@@ -1,0 +1,235 @@
+package inspect
+
+import (
+	"go/ast"
+	"go/token"
+	"go/types"
+)
+
+// A use says how the module treats a T or a *T. It's a set of these flags.
+type use int
+
+const (
+	isNamed  use = 1 << iota // a case, an assertion or `var _ I = …` expects it in a sealed interface
+	isBoxed                  // it's put in an interface that isn't sealed, such as any or error
+	isStored                 // it's put in a sealed interface
+)
+
+type form struct {
+	declaration *types.TypeName
+	isPointer   bool
+}
+
+// uses is what one unit does with interfaces.
+type uses struct {
+	byForm   map[form]use
+	asserted map[*types.TypeName]bool // sealed interfaces that get values from ones that aren't
+}
+
+// useOf returns what the module does with a form, as it matters to a sealed interface.
+func (m *Module) useOf(t types.Type, sealed *types.Named) Form {
+	named, isPointer := namedOf(t)
+	var all use
+	for _, u := range m.units {
+		all |= u.uses.byForm[form{named.Obj(), isPointer}]
+	}
+	return Form{
+		Key:      m.keyOf(t),
+		IsNamed:  all&isNamed != 0,
+		IsStored: all&isStored != 0 || all&isBoxed != 0 && m.isFedByOpenInterfaces(sealed),
+	}
+}
+
+func (m *Module) isFedByOpenInterfaces(sealed *types.Named) bool {
+	errorMethods := types.Universe.Lookup("error").Type().Underlying().(*types.Interface)
+	if types.Implements(sealed, errorMethods) {
+		return true // errors.As can do it, out of our sight.
+	}
+	seal := m.sealsOf(sealed)[0]
+	for _, u := range m.units {
+		for asserted := range u.uses.asserted {
+			if method, _, _ := types.LookupFieldOrMethod(asserted.Type(), false, seal.Pkg(), seal.Name()); method != nil {
+				return true
+			}
+		}
+	}
+	return false
+}
+
+type useFinder struct {
+	*Module
+	*unit
+}
+
+// findUses visits each place where Go converts a value to an interface, or asserts its type.
+func (m *Module) findUses(u *unit) {
+	u.uses = uses{byForm: map[form]use{}, asserted: map[*types.TypeName]bool{}}
+	for _, file := range u.files {
+		inspectWithFunction(file, useFinder{m, u}.visit)
+	}
+}
+
+func (f useFinder) visit(node, function ast.Node) {
+	switch node := node.(type) {
+	case *ast.AssignStmt:
+		f.assignAll(node.Rhs, func(i int) types.Type { return f.typeOf(node.Lhs[i]) })
+	case *ast.ValueSpec:
+		if node.Type != nil && len(node.Values) == 1 && len(node.Names) == 1 && node.Names[0].Name == "_" {
+			f.expect(f.typeOf(node.Values[0]), f.typeOf(node.Type))
+		} else {
+			f.assignAll(node.Values, func(i int) types.Type { return f.typeOf(node.Names[i]) })
+		}
+	case *ast.ReturnStmt:
+		if signature, isFunction := f.signatureOf(function); isFunction {
+			f.assignAll(node.Results, func(i int) types.Type { return signature.Results().At(i).Type() })
+		}
+	case *ast.CallExpr:
+		f.visitCall(node)
+	case *ast.CompositeLit:
+		f.visitLiteral(node)
+	case *ast.RangeStmt:
+		if items, hasItems := f.typeOf(node.X).Underlying().(interface{ Elem() types.Type }); hasItems && node.Value != nil {
+			f.assign(items.Elem(), f.typeOf(node.Value))
+		}
+	case *ast.SendStmt:
+		if channel, isChannel := f.typeOf(node.Chan).Underlying().(*types.Chan); isChannel {
+			f.assign(f.typeOf(node.Value), channel.Elem())
+		}
+	case *ast.IndexExpr:
+		if table, isMap := f.typeOf(node.X).Underlying().(*types.Map); isMap {
+			f.assign(f.typeOf(node.Index), table.Key())
+		}
+	case *ast.TypeAssertExpr:
+		if node.Type != nil {
+			f.expect(f.typeOf(node.Type), f.typeOf(node.X))
+		}
+	case *ast.TypeSwitchStmt:
+		for _, clause := range clausesOf(node.Body) {
+			for _, expr := range clause.List {
+				f.expect(f.typeOf(expr), f.typeOf(assertedBy(node)))
+			}
+		}
+	case *ast.Ident:
+		f.visitTypeArguments(node)
+	}
+}
+
+func (f useFinder) signatureOf(function ast.Node) (*types.Signature, bool) {
+	name, isExpr := function.(ast.Expr)
+	if !isExpr {
+		name = function.(*ast.FuncDecl).Name
+	}
+	signature, isFunction := f.typeOf(name).(*types.Signature)
+	return signature, isFunction
+}
+
+func (f useFinder) visitCall(call *ast.CallExpr) {
+	callee := f.typeOf(call.Fun)
+	if f.info.Types[call.Fun].IsType() {
+		f.assign(f.typeOf(call.Args[0]), callee)
+	} else if signature, isFunction := callee.Underlying().(*types.Signature); isFunction {
+		last := signature.Params().Len() - 1
+		f.assignAll(call.Args, func(i int) types.Type {
+			parameter := signature.Params().At(min(i, last)).Type()
+			isSpread := signature.Variadic() && i >= last && call.Ellipsis == token.NoPos
+			if slice, isSlice := parameter.(*types.Slice); isSlice && isSpread {
+				return slice.Elem()
+			}
+			return parameter
+		})
+	}
+}
+
+func (f useFinder) visitLiteral(literal *ast.CompositeLit) {
+	whole := f.typeOf(literal).Underlying()
+	if pointer, isPointer := whole.(*types.Pointer); isPointer { // as in []*T{{…}}
+		whole = pointer.Elem().Underlying()
+	}
+	for i, value := range literal.Elts {
+		var key ast.Expr
+		if pair, isPair := value.(*ast.KeyValueExpr); isPair {
+			key, value = pair.Key, pair.Value
+		}
+		switch whole := whole.(type) {
+		case *types.Struct:
+			if key != nil {
+				f.assign(f.typeOf(value), f.typeOf(key))
+			} else {
+				f.assign(f.typeOf(value), whole.Field(i).Type())
+			}
+		case *types.Map:
+			f.assign(f.typeOf(key), whole.Key())
+			f.assign(f.typeOf(value), whole.Elem())
+		case interface{ Elem() types.Type }:
+			f.assign(f.typeOf(value), whole.Elem())
+		}
+	}
+}
+
+// Generic code may put a type argument's values in the interface that constrains it.
+func (f useFinder) visitTypeArguments(name *ast.Ident) {
+	arguments := f.info.Instances[name].TypeArgs
+	if arguments.Len() == 0 {
+		return
+	}
+	if generic, isGeneric := f.info.ObjectOf(name).Type().(interface{ TypeParams() *types.TypeParamList }); isGeneric {
+		for i := range generic.TypeParams().Len() {
+			f.assign(arguments.At(i), generic.TypeParams().At(i).Constraint())
+		}
+	}
+}
+
+// assignAll also covers a single call that has several results.
+func (f useFinder) assignAll(values []ast.Expr, target func(i int) types.Type) {
+	for i, value := range values {
+		if results, isTuple := f.typeOf(value).(*types.Tuple); isTuple {
+			for j := range results.Len() {
+				f.assign(results.At(j).Type(), target(j))
+			}
+		} else {
+			f.assign(f.typeOf(value), target(i))
+		}
+	}
+}
+
+func (f useFinder) assign(value, target types.Type) {
+	if len(f.sealsOf(target)) > 0 {
+		f.note(value, isStored)
+	} else if types.IsInterface(target) {
+		f.note(value, isBoxed)
+	}
+}
+
+// expect records that the code looks for this type in a value of that interface.
+func (f useFinder) expect(expected, within types.Type) {
+	if len(f.sealsOf(within)) > 0 {
+		f.note(expected, isNamed)
+	} else if named, _ := namedOf(expected); named != nil && len(f.sealsOf(expected)) > 0 {
+		f.uses.asserted[named.Obj()] = true
+	}
+}
+
+func (f useFinder) note(t types.Type, flag use) {
+	if named, isPointer := namedOf(t); named != nil && !types.IsInterface(named) {
+		f.uses.byForm[form{named.Obj(), isPointer}] |= flag
+	}
+}
+
+// inspectWithFunction visits each node, with the innermost function that it's in, or nil.
+func inspectWithFunction(root ast.Node, visit func(node, function ast.Node)) {
+	functions := []ast.Node{nil}
+	ast.Inspect(root, func(node ast.Node) bool {
+		if node == nil {
+			functions = functions[:len(functions)-1]
+			return false
+		}
+		function := functions[len(functions)-1]
+		visit(node, function)
+		switch node.(type) {
+		case *ast.FuncDecl, *ast.FuncLit:
+			function = node
+		}
+		functions = append(functions, function)
+		return true
+	})
+}
