@@ -122,3 +122,32 @@ test "T and *T are asked for by what the module stores, or else by what it names
 
   expect_missing(uses_circle + `; switch x.(type) { case *Oval, *Square: }`, missing)
 }
+
+test "a generic member is asked for by its instances" with scenarios {
+  source = `
+    package shop
+    type Option[T any] interface{ get() T }
+    type Some[T any] struct{ value T }
+    type None[T any] struct{}
+    func (s Some[T]) get() T { return s.value }
+    func (*None[T]) get() T { panic(0) }
+    func a(o Option[int]) { switch o.(type) { case Some[int]: } }
+    func b[V any](o Option[V]) { switch o.(type) { case *None[V]: } }
+    type Cell interface{ cell() }
+    type Box[T any] struct{}
+    type Bag[T any] struct{}
+    func (Box[T]) cell() {}
+    func (Bag[T]) cell() {}
+    var _ = []Cell{Box[byte]{}, Box[string]{}, Box[string]{}}
+    func c[T Cell](cell Cell) { switch cell.(type) { case Box[uint8], T: } }
+    `
+  with_shop([("shop.go", source)], () => {
+    expect run_command("check shop").stdout.lines() == [
+      "shop.go:7:25: switch on Option is missing *None[int]",
+      "shop.go:8:30: switch on Option is missing Some[V]",
+      "shop.go:15:29: switch on Cell is missing Box[string], Bag[T]",
+    ]
+
+    expect run_command("sets shop").stdout.ends_with("Option\n  Some[T]\n  *None[T]\n")
+  })
+}

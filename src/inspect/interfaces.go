@@ -38,36 +38,38 @@ func (m *Module) isSealed(named *types.Named) bool {
 }
 
 func (m *Module) implementersOf(sealed *types.Named) []Implementer {
-	methods := sealed.Underlying().(*types.Interface)
-	home := m.sealsOf(sealed)[0].Pkg()
 	var implementers []Implementer
 	for _, u := range m.units {
-		for _, named := range u.concreteTypes {
-			pointer := types.NewPointer(named)
-			if !types.Implements(pointer, methods) {
-				continue
+		for _, declaration := range u.concreteTypes {
+			for _, named := range m.instancesOf(declaration, sealed) {
+				if types.Implements(types.NewPointer(named), sealed.Underlying().(*types.Interface)) {
+					implementers = append(implementers, m.describeImplementer(u, named, sealed))
+				}
 			}
-			implementer := Implementer{
-				Name:       m.nameWithin(sealed.Obj().Pkg(), named),
-				IsHome:     named.Obj().Parent() == home.Scope(),
-				IsExported: named.Obj().Exported(),
-				IsEmbedded: u.embedded[named.Obj()],
-				Pointer:    m.useOf(pointer, sealed),
-			}
-			if types.Implements(named, methods) {
-				value := m.useOf(named, sealed)
-				implementer.Value = &value
-			}
-			implementers = append(implementers, implementer)
 		}
 	}
 	return implementers
 }
 
+func (m *Module) describeImplementer(u *unit, named, sealed *types.Named) Implementer {
+	implementer := Implementer{
+		Name:       m.nameWithin(sealed.Obj().Pkg(), named),
+		IsHome:     named.Obj().Parent() == m.sealsOf(sealed)[0].Pkg().Scope(),
+		IsExported: named.Obj().Exported(),
+		IsEmbedded: u.embedded[named.Obj()],
+		Pointer:    m.useOf(types.NewPointer(named), sealed),
+	}
+	if types.Implements(named, sealed.Underlying().(*types.Interface)) {
+		value := m.useOf(named, sealed)
+		implementer.Value = &value
+	}
+	return implementer
+}
+
 // keysMatching returns the keys of the implementers that `case t` matches.
 func (m *Module) keysMatching(t types.Type, set Set) []string {
 	methods, isInterface := t.Underlying().(*types.Interface)
-	if !isInterface {
+	if _, isParameter := types.Unalias(t).(*types.TypeParam); isParameter || !isInterface {
 		return []string{m.keyOf(t)}
 	}
 	var keys []string

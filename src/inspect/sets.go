@@ -38,7 +38,7 @@ func (m *Module) setOf(t types.Type) (set Set, isClosed bool) {
 	}
 	set.Name = m.fullName(named.Obj())
 	if m.isSealed(named) {
-		set.Implementers = m.implementersOf(named)
+		set.Implementers = m.implementersOf(withOwnParameters(named))
 		return set, true
 	}
 	for _, constant := range constantsOf(named) {

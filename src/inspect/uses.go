@@ -22,8 +22,9 @@ type form struct {
 
 // uses is what one unit does with interfaces.
 type uses struct {
-	byForm   map[form]use
-	asserted map[*types.TypeName]bool // sealed interfaces that get values from ones that aren't
+	byForm    map[form]use
+	asserted  map[*types.TypeName]bool           // sealed interfaces that get values from ones that aren't
+	instances map[*types.TypeName][]*types.Named // of generic types, in interfaces
 }
 
 // useOf returns what the module does with a form, as it matters to a sealed interface.
@@ -63,7 +64,11 @@ type useFinder struct {
 
 // findUses visits each place where Go converts a value to an interface, or asserts its type.
 func (m *Module) findUses(u *unit) {
-	u.uses = uses{byForm: map[form]use{}, asserted: map[*types.TypeName]bool{}}
+	u.uses = uses{
+		byForm:    map[form]use{},
+		asserted:  map[*types.TypeName]bool{},
+		instances: map[*types.TypeName][]*types.Named{},
+	}
 	for _, file := range u.files {
 		inspectWithFunction(file, useFinder{m, u}.visit)
 	}
@@ -210,8 +215,13 @@ func (f useFinder) expect(expected, within types.Type) {
 }
 
 func (f useFinder) note(t types.Type, flag use) {
-	if named, isPointer := namedOf(t); named != nil && !types.IsInterface(named) {
-		f.uses.byForm[form{named.Obj(), isPointer}] |= flag
+	named, isPointer := namedOf(t)
+	if named == nil || types.IsInterface(named) {
+		return
+	}
+	f.uses.byForm[form{named.Obj(), isPointer}] |= flag
+	if named.TypeArgs().Len() > 0 && !dependsOnParameter(named) {
+		f.uses.instances[named.Obj()] = append(f.uses.instances[named.Obj()], named)
 	}
 }
 
