@@ -1,31 +1,47 @@
 // Compares each switch with the members that it could meet.
 import ./golang { Survey, Switch }
 import ./members { Members }
+import ./policy { Policy }
 
 // A switch that's missing at least one member.
 pub data Finding { switch: Switch, set_name: Text, missing: Members }
 
-pub fn of(survey: Survey) -> List<Finding> {
+pub fn of(survey: Survey, policy: Policy) -> List<Finding> {
   members_by_set = survey.sets.map(set => members.of(set))
   var findings = List<Finding>()
   for switch in survey.switches {
-    missing = missing_from(switch, members_by_set[switch.set])
-    if not missing.is_empty() {
-      findings.push(Finding { switch, set_name: survey.sets[switch.set].name, missing })
-    }
+    set_name = survey.sets[switch.set].name
+    missing = missing_from(switch, set_name, members_by_set[switch.set], policy)
+    if not missing.is_empty() { findings.push(Finding { switch, set_name, missing }) }
   }
 
   findings
 }
 
-fn missing_from(switch: Switch, all: Members) -> Members {
-  claim every key: Text {
-    result.has(key) == (all.has(key) and not switch.cases.has(key))
+fn missing_from(switch: Switch, set_name: Str, all: Members, policy: Policy) -> Members {
+  // Only a member that has no case is asked for.
+  claim every key, _ in result { all.has(key) and not switch.cases.has(key) }
+
+  // Each of those is, unless the policy excuses it.
+  claim every key, names in all {
+    if not switch.cases.has(key) {
+      result.has(key)
+        == not ((switch.has_default and policy.allows_default(set_name, switch.path))
+          or policy.ignores(names, set_name, switch.path))
+    }
+  }
+
+  // With no policy nothing is excused, default or not.
+  claim if policy.defaults.is_empty() and policy.ignored.is_empty() {
+    every key, _ in all { switch.cases.has(key) or result.has(key) }
   }
 
   var missing = Members()
+  if switch.has_default and policy.allows_default(set_name, switch.path) { return missing }
   for key, names in all {
-    if not switch.cases.has(key) { missing[key] = names }
+    if not switch.cases.has(key) and not policy.ignores(names, set_name, switch.path) {
+      missing[key] = names
+    }
   }
 
   missing

@@ -23,11 +23,12 @@ func (m *Module) Survey() Survey {
 
 func convertSwitch(s inspect.Switch) Switch {
 	return Switch{
-		Path:   s.Path,
-		Line:   s.Line,
-		Column: s.Column,
-		Set:    s.Set,
-		Cases:  keySet(s.Cases),
+		Path:       s.Path,
+		Line:       s.Line,
+		Column:     s.Column,
+		Set:        s.Set,
+		Cases:      keySet(s.Cases),
+		HasDefault: s.HasDefault,
 	}
 }
 

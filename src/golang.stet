@@ -43,6 +43,7 @@ pub data Switch {
   column: Size,
   set: Size,         // an index into the survey's sets
   cases: Set<Text>,  // the keys of the members that a case matches
+  has_default: Bool,
 }
 
 // A module that has been parsed and type-checked.

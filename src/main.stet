@@ -6,6 +6,7 @@ import settings
 import system
 import ./findings
 import ./golang { DoesNotCompile, Module }
+import ./policy
 import ./report
 import ./sources
 
@@ -35,7 +36,7 @@ fn run(options: Options) -> u8 {
   var module = Module.load(goroot, found.import_path, found.files, tags)
   match options.command {
     :check(_) => {
-      omissions = findings.of(module.survey())
+      omissions = findings.of(module.survey(), found.policy)
       io.write_stdout(report.of_findings(omissions))
       if omissions.is_empty() { 0 } else { exit_missing }
     }
@@ -57,6 +58,7 @@ pub fn main() -> u8 {
       io.Error(e) => trouble("{e.unquoted()}")
       settings.Invalid(e) => settings.report(e)
       sources.NoModulePath(_) => trouble("go.mod has no module line")
+      policy.BadRule(e) => trouble("missingcase.policy:{e.line}: expected {policy.grammar}")
       DoesNotCompile(e) => {
         for problem in e.problems { io.print_error(problem) }
         trouble("the module doesn't compile, so it wasn't checked")

@@ -17,7 +17,14 @@ pub fn of_findings(found: [Finding]) -> Text {
   var text = ""
   for finding in found {
     labels = finding.missing.map((_, names) => members.label(names)).join(", ")
-    text.add("{place(finding.switch)}: switch on {finding.set_name} is missing {labels}\n")
+    text.add("{place(finding.switch)}: switch on {finding.set_name} is missing {labels}")
+    text.add(
+      if finding.switch.has_default {
+        " (the policy doesn't let its default stand in)\n"
+      } else {
+        "\n"
+      }
+    )
   }
 
   text

@@ -40,7 +40,9 @@ pub fn expect_missing(body: Str, missing: Str) {
   with_shop([("shop.go", "{declarations}\n{body}\n}\n")], () => {
     checked = run_command("check shop")
     expect checked.stderr == ""
-    lists = checked.stdout.lines().map(line => line.cut_text(" is missing ").1 else line)
+    lists = checked.stdout.replace(" (the policy doesn't let its default stand in)", "")
+      .lines()
+      .map(line => line.cut_text(" is missing ").1 else line)
     expect lists.join("; ") == missing
     expect checked.exit_code == if missing.is_empty() { 0 } else { 1 }
   })

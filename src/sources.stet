@@ -1,8 +1,9 @@
 // Finds and reads a Go module's files.
 import io
 import ./golang { File }
+import ./policy { Policy }
 
-pub data Sources { import_path: Text, files: List<File> }
+pub data Sources { import_path: Text, files: List<File>, policy: Policy }
 
 pub data NoModulePath {}
 
@@ -17,7 +18,8 @@ pub fn read(root: Path) -> Sources {
     }
   }
 
-  Sources { import_path, files }
+  rules = io.read_text("{root}/missingcase.policy") catch io.Error { reason: :missing, .. } { "" }
+  Sources { import_path, files, policy: policy.parse(rules) }
 }
 
 // These are the folders that Go's own pattern ./... enters.

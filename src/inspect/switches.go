@@ -18,6 +18,7 @@ type Switch struct {
 	Line, Column int
 	Set          int      // an index into the survey's Sets
 	Cases        []string // the keys of the members that a case matches
+	HasDefault   bool
 }
 
 // A site is a switch statement, and where it stands.
@@ -99,6 +100,7 @@ func (m *Module) describe(s site, set Set, index int) Switch {
 	position := m.fset.PositionFor(s.stmt.Pos(), false) // A //line comment mustn't move it.
 	described := Switch{Path: position.Filename, Line: position.Line, Column: position.Column, Set: index}
 	for _, clause := range s.clauses {
+		described.HasDefault = described.HasDefault || clause.List == nil
 		for _, expr := range clause.List {
 			if matched := s.unit.info.Types[expr]; matched.Value != nil {
 				described.Cases = append(described.Cases, matched.Value.ExactString())

@@ -1,0 +1,83 @@
+import server/scenarios { run_command }
+import ./shop { refusal, with_shop }
+
+fn allows(text: Str, path: Str) -> Bool { parse(text).allows_default("order.Status", path) }
+
+test allows {
+  "", "a.go"                                      => false
+  "# allow default", "a.go"                       => false
+  "\r\n  allow  default # for now\r\n", "a.go"    => true
+  "allow default for order.Status", "a.go"        => true
+  "allow default for Status", "a.go"              => false
+  "allow default in old", "old/v1/a.go"           => true
+  "allow default in ./old/", "old/a.go"           => true
+  "allow default in old", "older/a.go"            => false
+  "allow default in old", "new/old/a.go"          => false
+  "allow default in old/a.go", "old/a.go"         => true
+  "allow default for order.Status in old", "a.go" => false
+  "allow default for Shape\nallow default in old", "new/a.go" => false
+  "ignore order.Status", "a.go"                   => false
+}
+
+fn ignores(text: Str, names: [Text]) -> Bool { parse(text).ignores(names, "Status", "a.go") }
+
+test ignores {
+  "ignore Status", ["A", "B"]                                => true
+  "ignore Status in old", ["A"]                              => false
+  "ignore A of Status", ["A"]                                => true
+  "ignore A of Shape", ["A"]                                 => false
+  "ignore last of Status", ["B", "last"]                     => false
+  "ignore last of Status\nignore B of Status", ["B", "last"] => true
+  "allow default", ["A"]                                     => false
+}
+
+test "a line that isn't a rule is refused, and never read as a wider one" {
+  line = each(
+    "allow",
+    "allow default for",
+    "allow default in",
+    "allow default Status",
+    "allow default in a for Status",
+    "allow default in /",
+    "allow default in ../a",
+    "allow default in a/...",
+    "allow default in *.go",
+    "ignore",
+    "ignore in a",
+    "in a",
+  )
+
+  expect parse("allow default for Shape\n{line}") fails BadRule { line: 2 }
+}
+
+const source = `
+  package shop
+  type Status int
+  const ( A Status = iota; B; count )
+  func with(s Status) { switch s { case A: ; default: } }
+  func without(s Status) { switch s { case A: } }
+  `
+
+test "the module's policy decides what's excused" with scenarios {
+  with_default = "a.go:4:23: switch on Status is missing B, count (the policy doesn't let its default stand in)\n"
+  without = "a.go:5:26: switch on Status is missing B, count\n"
+  (rules, expected) = each(
+    ("", with_default + without),
+    ("allow default in b.go", with_default + without),
+    ("allow default", without),
+    ("allow default\nignore count of Status", without.replace(", count", "")),
+    ("ignore Status", Text("")),
+  )
+
+  with_shop([("a.go", source), ("missingcase.policy", rules)], () => {
+    expect run_command("check shop").stdout == expected
+  })
+}
+
+test "a bad policy stops the run" with scenarios {
+  with_shop([("a.go", source), ("missingcase.policy", "\nallow defaults")], () => {
+    expect run_command("check shop") == refusal(
+      "missingcase.policy:2: expected `allow default [for SET] [in PATH]` or `ignore [MEMBER of] SET [in PATH]`"
+    )
+  })
+}
