@@ -1,0 +1,83 @@
+// Works out which members can get past the checks that come before a switch.
+
+// A function's control flow, as it matters to the value that one switch looks at. The switch is
+// point 0.
+pub type Flow = List<Point> where it.size > 0
+
+pub data Point {
+  is_source: Bool,  // the function starts here, or the value may change, so it can be any member
+  ways_in: List<Way>,
+}
+
+pub data Way { from: Size, filter: Filter }
+
+// The members, by their keys, for which control can go this way.
+pub type Filter = all | only(Set<Text>) | except(Set<Text>)
+
+fn Filter.passes(self, key: Str) -> Bool {
+  match self {
+    :all => true
+    :only(keys) => keys.has(key)
+    :except(keys) => not keys.has(key)
+  }
+}
+
+// A run can bring the member from a source to this point in at most so many steps.
+pub spec fn arrives(points: [Point], key: Text, at: Int, steps: Int) -> Bool {
+  if steps < 0 or not (0 <= at < points.size) { return false }
+  points[at].is_source or any way in points[at].ways_in {
+    way.filter.passes(key) and arrives(points, key, way.from, steps - 1)
+  }
+}
+
+// Searches backward from the switch, along the ways that this member can take.
+pub fn can_arrive(points: Flow, key: Text) -> Bool {
+  // A member is ruled out only if no run, however long, brings it to the switch.
+  claim every steps: Int {
+    if arrives(points, key, 0, steps) { result }
+  }
+
+  var seen = List.filled(points.size, false), pending: List<Size> = [0]
+  while not pending.is_empty() {
+    invariant is_fenced(points, key, seen, pending) and (seen[0] or pending.has(0))
+
+    at = pending.pop() else panic("it isn't empty")
+    if seen[at] { continue }
+    if points[at].is_source { return true }
+    seen[at] = true
+    pending.append(points[at].ways_in.filter_map(way => if way.filter.passes(key) {
+      way.from
+    } else {
+      none
+    }))
+  }
+
+  prove every steps: Int { not arrives(points, key, 0, steps) } by {
+    never_arrives(points, key, seen, steps)
+  }
+
+  false
+}
+
+// No point that was seen is a source, and the member can only come to one from a point that was
+// seen or is pending.
+spec fn is_fenced(points: [Point], key: Text, seen: [Bool], pending: [Size]) -> Bool {
+  seen.size == points.size and every at in 0..points.size {
+    if seen[at] {
+      not points[at].is_source and every way in points[at].ways_in {
+        if way.filter.passes(key) {
+          (way.from < seen.size and seen[way.from]) or pending.has(way.from)
+        }
+      }
+    }
+  }
+}
+
+proof fn never_arrives(points: [Point], key: Text, seen: [Bool], steps: Int) {
+  require is_fenced(points, key, seen, [])
+  claim every at in 0..points.size {
+    if seen[at] { not arrives(points, key, at, steps) }
+  }
+
+  if steps >= 0 { never_arrives(points, key, seen, steps - 1) }
+}
