@@ -1,4 +1,5 @@
 // Compares each switch with the members that it could meet.
+import ./flow
 import ./golang { Survey, Switch }
 import ./members { Members }
 import ./policy { Policy }
@@ -19,29 +20,35 @@ pub fn of(survey: Survey, policy: Policy) -> List<Finding> {
 }
 
 fn missing_from(switch: Switch, set_name: Str, all: Members, policy: Policy) -> Members {
-  // Only a member that has no case is asked for.
-  claim every key, _ in result { all.has(key) and not switch.cases.has(key) }
+  // Only a member that has no case, and that no check rules out, is asked for.
+  claim every key, _ in result {
+    all.has(key) and not switch.cases.has(key) and flow.can_arrive(switch.flow, key)
+  }
 
-  // Each of those is, unless the policy excuses it.
+  // Each of those is, if it can get there, unless the policy excuses it.
   claim every key, names in all {
-    if not switch.cases.has(key) {
+    if not switch.cases.has(key) and flow.can_arrive(switch.flow, key) {
       result.has(key)
         == not ((switch.has_default and policy.allows_default(set_name, switch.path))
           or policy.ignores(names, set_name, switch.path))
     }
   }
 
-  // With no policy nothing is excused, default or not.
+  // With no policy, default or not, nothing that a run can bring here goes unhandled and
+  // unreported.
   claim if policy.defaults.is_empty() and policy.ignored.is_empty() {
-    every key, _ in all { switch.cases.has(key) or result.has(key) }
+    every key, _ in all {
+      every steps: Int {
+        if flow.arrives(switch.flow, key, 0, steps) { switch.cases.has(key) or result.has(key) }
+      }
+    }
   }
 
   var missing = Members()
   if switch.has_default and policy.allows_default(set_name, switch.path) { return missing }
   for key, names in all {
-    if not switch.cases.has(key) and not policy.ignores(names, set_name, switch.path) {
-      missing[key] = names
-    }
+    if switch.cases.has(key) or policy.ignores(names, set_name, switch.path) { continue }
+    if flow.can_arrive(switch.flow, key) { missing[key] = names }
   }
 
   missing

@@ -1,3 +1,6 @@
+import server/scenarios
+import ./shop { expect_missing }
+
 type Index = Int where 0 <= it < 6
 type Guard = open | only_a | except_a | only_b
 data Edge { from: Index, to: Index, guard: Guard }
@@ -24,4 +27,88 @@ test "the search agrees with spreading a member forward" (edges: List<Edge>, sou
   }
 
   expect can_arrive(points, "a") == reached[0]
+}
+
+test "a check that leaves rules out the members that it catches" with scenarios {
+  (before, missing) = each(
+    (`if s == A { return }`, "B (or Bee), C"),
+    (`if Bee == (s) || s == 2 { panic("no") }`, "A"),
+    (`if s != A { os.Exit(1) }`, "A"),
+    (`if !(s != A && s != C) { log.Fatalf("no") }`, "B (or Bee)"),
+    (`if s == A { return } else if s == C { return }`, "B (or Bee)"),
+    (`if s == A { } else { return }`, "A"),
+    (`if s >= B { return }`, "A"),
+    (`if B < s { return }`, "A, B (or Bee)"),
+    (`if s == A || ok { return }`, "B (or Bee), C"),
+    (`if s == A { if ok { return } else { return } }`, "B (or Bee), C"),
+    (`switch { case s == A: return; case ok: }`, "B (or Bee), C"),
+    (`switch s { case A: fallthrough; case B: return; case C: }`, "C"),
+    (`for s != C { s = next() }`, "C"),
+    (`if s == A { select {} }; next()`, "B (or Bee), C"),
+  )
+
+  expect_missing(before + `; switch s {}`, missing)
+}
+
+test "a check that a member may get past rules nothing out" with scenarios {
+  before = each(
+    `if s == A { next() }`,
+    `if s == A && ok { return }`,
+    `if s == A { if ok { return } }`,
+    `if ok { if s == A { return } }`,
+    `if s == next() { return }`,
+    `if s+1 == B { return }`,
+    `if s := next(); s == A { return }`,
+    `if s == A { func() { return }() }`,
+    `if s == A { defer os.Exit(1) }`,
+    `panic := func(int) {}; if s == A { panic(1) }`,
+    `switch s { case A: if ok { break }; return; case B, C: }`,
+    `switch s { case A: fallthrough; case B, C: }`,
+    `for range 3 { if s == A { return } }`,
+    `out: for { for { if s == A { break out }; return } ; }; if ok { s = next() }`,
+    `if ok { goto past }; if s == A { return }; past: next()`,
+  )
+
+  expect_missing(before + `; switch s { case B, C: }`, "A")
+}
+
+test "a check is forgotten once the value may have changed" with scenarios {
+  expect_missing(
+    each(
+      `if s == A { return }; s = next(); switch s { case B, C: }`,
+      `if s == A { return }; s--; switch s { case B, C: }`,
+      `if s == A { return }; for ok { switch s { case B, C: }; s = next() }`,
+      `if s == A { return }; again: switch s { case B, C: }; s = next(); goto again`,
+      `if s == A { return }; for _, s = range []Status{} {}; switch s { case B, C: }`,
+      `if s == A { return }; select { case s = <-make(chan Status): }; switch s { case B, C: }`,
+      `p := &s; if s == A { return }; *p = A; switch s { case B, C: }`,
+      `if s == A { return }; s.reset(); switch s { case B, C: }`,
+      `set := func() bool { s = A; return false }; if s == A || set() { return }; switch s { case B, C: }`,
+      `set := func() Status { s = A; return C }; switch s { case set(), A: return; case B, C: }; switch s { case B, C: }`,
+      `each := func(func() bool) { s = A }; if s == A { return }; for range each {}; switch s { case B, C: }`,
+      `if s == A { return }; defer func() { switch s { case B, C: } }(); s = A`,
+      `if o.Status == A { return }; next(); switch o.Status { case B, C: }`,
+      `if o.Status == A { return }; o.Next.Status = A; switch o.Status { case B, C: }`,
+      `if o.Status == A { return }; o = o.Next; switch o.Status { case B, C: }`,
+      `if o.Next.Status == A { return }; switch o.Status { case B, C: }`,
+      `v := *o; if v.Status == A { return }; v = Order{}; switch v.Status { case B, C: }`,
+      `if next() == A { return }; switch next() { case B, C: }`,
+    ),
+    "A",
+  )
+}
+
+test "a check still counts inside a branch or a loop, and on a field" with scenarios {
+  expect_missing(
+    each(
+      `if s != A { switch s { case B, C: } }`,
+      `switch s { case A: ; case B, C: switch s { case B, C: } }`,
+      `for _, s := range []Status{} { if s == A { continue }; switch s { case B, C: } }`,
+      `for { s = next(); if s == A { break }; switch s { case B, C: } }`,
+      `if o.Status == A { log.Print("no"); return }; switch o.Status { case B, C: }`,
+      `if o.Status == A { return }; n := len("a"); n++; o.Total = n; switch o.Status { case B, C: }`,
+      `v := *o; if v.Status == A { return }; next(); v.Next = nil; switch v.Status { case B, C: }`,
+    ),
+    "",
+  )
 }

@@ -29,7 +29,20 @@ func convertSwitch(s inspect.Switch) Switch {
 		Set:        s.Set,
 		Cases:      keySet(s.Cases),
 		HasDefault: s.HasDefault,
+		Flow: convert(s.Flow, func(p inspect.Point) Point {
+			return Point{IsSource: p.IsSource, WaysIn: convert(p.WaysIn, convertWay)}
+		}),
 	}
+}
+
+func convertWay(way inspect.Way) Way {
+	switch {
+	case way.IsOnly:
+		return Way{From: way.From, Filter: FilterOnly{keySet(way.Keys)}}
+	case len(way.Keys) > 0:
+		return Way{From: way.From, Filter: FilterExcept{keySet(way.Keys)}}
+	}
+	return Way{From: way.From, Filter: FilterAll{}}
 }
 
 func convertSet(set inspect.Set) ClosedSet {

@@ -2,6 +2,7 @@
 // only the bytes that it's given and Go's standard library, and decides nothing about what's
 // missing.
 import grants
+import ./flow { Flow }
 
 // The path starts at the module's root, as in order/status.go.
 pub data File { path: Text, source: List<u8> }
@@ -44,6 +45,7 @@ pub data Switch {
   set: Size,         // an index into the survey's sets
   cases: Set<Text>,  // the keys of the members that a case matches
   has_default: Bool,
+  flow: Flow,
 }
 
 // A module that has been parsed and type-checked.

@@ -17,12 +17,15 @@ pub fn refusal(message: Str) -> CommandResult {
 
 const declarations = `
   package shop
-  import "time"
-  var _ time.Time
+  import ("log"; "os"; "time")
+  var _, _, _ = log.Print, os.Exit, time.Now
   type Status int
   type State = Status
   const ( A Status = iota; B; C; Bee = B )
   func next() Status { return A }
+  func (s *Status) reset() { *s = A }
+  type Order struct{ Status Status; Total int; Next *Order }
+  var o *Order
   type Shape interface{ shape() }
   type Round interface{ Shape; round() }
   type ( Circle struct{}; Oval struct{}; Square struct{}; Ring = Circle )

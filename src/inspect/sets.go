@@ -12,6 +12,8 @@ type Set struct {
 	Name         string
 	Constants    []Constant // empty for an interface
 	Implementers []Implementer
+
+	constants []*types.Const
 }
 
 // A Constant's Key is its exact value.
@@ -41,7 +43,8 @@ func (m *Module) setOf(t types.Type) (set Set, isClosed bool) {
 		set.Implementers = m.implementersOf(withOwnParameters(named))
 		return set, true
 	}
-	for _, constant := range constantsOf(named) {
+	set.constants = constantsOf(named)
+	for _, constant := range set.constants {
 		set.Constants = append(set.Constants, Constant{constant.Name(), constant.Val().ExactString()})
 	}
 	return set, len(set.Constants) > 0

@@ -19,15 +19,17 @@ type Switch struct {
 	Set          int      // an index into the survey's Sets
 	Cases        []string // the keys of the members that a case matches
 	HasDefault   bool
+	Flow         []Point
 }
 
 // A site is a switch statement, and where it stands.
 type site struct {
-	unit    *unit
-	file    *ast.File
-	stmt    ast.Stmt
-	subject ast.Expr // what it switches on
-	clauses []*ast.CaseClause
+	unit     *unit
+	file     *ast.File
+	function ast.Node
+	stmt     ast.Stmt
+	subject  ast.Expr // what it switches on
+	clauses  []*ast.CaseClause
 }
 
 func (m *Module) Survey() Survey {
@@ -54,17 +56,16 @@ func (m *Module) sites() []site {
 	var sites []site
 	for _, u := range m.units {
 		for _, file := range u.files {
-			ast.Inspect(file, func(node ast.Node) bool {
+			inspectWithFunction(file, func(node, function ast.Node) {
 				switch stmt := node.(type) {
 				case *ast.SwitchStmt:
 					// A switch on an interface's value compares more than its type.
 					if stmt.Tag != nil && !types.IsInterface(u.typeOf(stmt.Tag)) {
-						sites = append(sites, site{u, file, stmt, stmt.Tag, clausesOf(stmt.Body)})
+						sites = append(sites, site{u, file, function, stmt, stmt.Tag, clausesOf(stmt.Body)})
 					}
 				case *ast.TypeSwitchStmt:
-					sites = append(sites, site{u, file, stmt, assertedBy(stmt), clausesOf(stmt.Body)})
+					sites = append(sites, site{u, file, function, stmt, assertedBy(stmt), clausesOf(stmt.Body)})
 				}
-				return true
 			})
 		}
 	}
@@ -98,7 +99,13 @@ func clausesOf(body *ast.BlockStmt) []*ast.CaseClause {
 
 func (m *Module) describe(s site, set Set, index int) Switch {
 	position := m.fset.PositionFor(s.stmt.Pos(), false) // A //line comment mustn't move it.
-	described := Switch{Path: position.Filename, Line: position.Line, Column: position.Column, Set: index}
+	described := Switch{
+		Path:   position.Filename,
+		Line:   position.Line,
+		Column: position.Column,
+		Set:    index,
+		Flow:   m.flowTo(s, set),
+	}
 	for _, clause := range s.clauses {
 		described.HasDefault = described.HasDefault || clause.List == nil
 		for _, expr := range clause.List {

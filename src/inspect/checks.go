@@ -1,0 +1,118 @@
+package inspect
+
+import (
+	"go/ast"
+	"go/constant"
+	"go/token"
+	"slices"
+)
+
+// split sends the members that have these keys one way, and the rest the other.
+func (g *graph) split(keys []string, yes, no int) {
+	g.link(yes, Way{IsOnly: true, Keys: keys})
+	g.link(no, Way{Keys: keys})
+}
+
+// fork is for a test that says nothing about the subject.
+func (g *graph) fork(test ast.Expr, yes, no int) {
+	g.changeIf(g.isChangedBy(test))
+	g.link(yes, Way{})
+	g.link(no, Way{})
+}
+
+func (g *graph) branch(condition ast.Expr, yes, no int) {
+	switch condition := ast.Unparen(condition).(type) {
+	case *ast.UnaryExpr:
+		if condition.Op == token.NOT {
+			g.branch(condition.X, no, yes)
+			return
+		}
+	case *ast.BinaryExpr:
+		if condition.Op == token.LAND || condition.Op == token.LOR {
+			second := g.newPoint()
+			if condition.Op == token.LAND {
+				g.branch(condition.X, second, no)
+			} else {
+				g.branch(condition.X, yes, second)
+			}
+			g.at = second
+			g.branch(condition.Y, yes, no)
+			return
+		}
+		if g.compare(condition.X, condition.Op, condition.Y, yes, no) {
+			return
+		}
+	}
+	g.fork(condition, yes, no)
+}
+
+var mirrored = map[token.Token]token.Token{
+	token.EQL: token.EQL, token.NEQ: token.NEQ,
+	token.LSS: token.GTR, token.GTR: token.LSS,
+	token.LEQ: token.GEQ, token.GEQ: token.LEQ,
+}
+
+// compare adds the ways out of a comparison of the subject with a constant or nil, if this is one.
+func (g *graph) compare(left ast.Expr, op token.Token, right ast.Expr, yes, no int) bool {
+	if !g.is(left) {
+		left, op, right = right, mirrored[op], left
+	}
+	other := g.info.Types[right]
+	var keys []string
+	switch {
+	case !g.is(left):
+		return false
+	case other.IsNil(): // No member is nil.
+	case other.Value == nil || len(g.set.Constants) == 0:
+		return false
+	case op == token.EQL || op == token.NEQ:
+		keys = []string{other.Value.ExactString()}
+	default:
+		for _, member := range g.set.constants {
+			if constant.Compare(member.Val(), op, other.Value) {
+				keys = append(keys, member.Val().ExactString())
+			}
+		}
+	}
+	if op == token.NEQ {
+		yes, no = no, yes
+	}
+	g.split(keys, yes, no)
+	return true
+}
+
+func (g *graph) valueSwitch(stmt *ast.SwitchStmt, label string) {
+	g.stmt(stmt.Init, "")
+	if stmt.Tag == nil {
+		g.clauses(stmt.Body, label, g.branch)
+		return
+	}
+	g.changeIf(g.isChangedBy(stmt.Tag))
+	if stmt == g.target {
+		g.link(0, Way{})
+	}
+
+	// The tag is read once, so if a case changes the subject, later cases compare its old value.
+	isSteady := !slices.ContainsFunc(clausesOf(stmt.Body), func(clause *ast.CaseClause) bool {
+		return slices.ContainsFunc(clause.List, func(expr ast.Expr) bool { return g.isChangedBy(expr) })
+	})
+	g.clauses(stmt.Body, label, func(expr ast.Expr, yes, no int) {
+		if !isSteady || !g.compare(stmt.Tag, token.EQL, expr, yes, no) {
+			g.fork(expr, yes, no)
+		}
+	})
+}
+
+func (g *graph) typeSwitch(stmt *ast.TypeSwitchStmt, label string) {
+	g.stmt(stmt.Init, "")
+	g.changeIf(g.isChangedBy(stmt.Assign) || g.isDeclaredBy(stmt))
+	if stmt == g.target {
+		g.link(0, Way{})
+	}
+	g.clauses(stmt.Body, label, g.fork)
+}
+
+// isDeclaredBy says whether the subject's variable is the v of this `switch v := x.(type)`.
+func (g *graph) isDeclaredBy(stmt *ast.TypeSwitchStmt) bool {
+	return slices.ContainsFunc(stmt.Body.List, func(clause ast.Stmt) bool { return g.info.Implicits[clause] == g.root })
+}

@@ -1,0 +1,175 @@
+package inspect
+
+import (
+	"fmt"
+	"go/ast"
+	"go/token"
+	"go/types"
+	"strings"
+)
+
+// A place is a variable, or something that's reached from one by fields and pointers.
+type place struct {
+	root       *types.Var
+	steps      string
+	isIndirect bool
+}
+
+func (u *unit) placeOf(expr ast.Expr) (p place, isPlace bool) {
+	switch expr := ast.Unparen(expr).(type) {
+	case *ast.Ident:
+		p.root, isPlace = u.info.ObjectOf(expr).(*types.Var)
+	case *ast.StarExpr:
+		p, isPlace = u.placeOf(expr.X)
+		p.steps += "*"
+		p.isIndirect = true
+	case *ast.SelectorExpr:
+		selection := u.info.Selections[expr]
+		if selection == nil { // It's another package's name.
+			return u.placeOf(expr.Sel)
+		}
+		p, isPlace = u.placeOf(expr.X)
+		isPlace = isPlace && selection.Kind() == types.FieldVal
+		p.isIndirect = p.isIndirect || selection.Indirect()
+		for _, index := range selection.Index() {
+			p.steps += fmt.Sprint(index, ".")
+		}
+	}
+	return p, isPlace
+}
+
+// A subject is the place that a switch looks at. It says what can change the value that's there, and
+// answers yes when in doubt, since a needless case does less harm than a hidden omission.
+type subject struct {
+	*unit
+	place
+	expr     ast.Expr
+	function ast.Node
+	escaped  map[*types.Var]bool
+}
+
+// findEscaped returns the variables whose address a function takes, or that its closures assign.
+func (u *unit) findEscaped(function ast.Node) map[*types.Var]bool {
+	escaped := map[*types.Var]bool{}
+	escape := func(expr ast.Expr) {
+		if p, isPlace := u.placeOf(expr); isPlace {
+			escaped[p.root] = true
+		}
+	}
+	inspectWithFunction(function, func(node, inner ast.Node) {
+		switch node := node.(type) {
+		case *ast.UnaryExpr:
+			if node.Op == token.AND {
+				escape(node.X)
+			}
+		case *ast.SelectorExpr:
+			if selection := u.info.Selections[node]; selection != nil && hasPointerReceiver(selection.Obj()) {
+				escape(node.X)
+			}
+		}
+		if inner != function {
+			for _, target := range assignedBy(node) {
+				escape(target)
+			}
+		}
+	})
+	return escaped
+}
+
+func hasPointerReceiver(object types.Object) bool {
+	method, isMethod := object.(*types.Func)
+	if !isMethod || method.Signature().Recv() == nil {
+		return false
+	}
+	_, isPointer := namedOf(method.Signature().Recv().Type())
+	return isPointer
+}
+
+// assignedBy returns what this node itself gives a value to. A range's key or value may be nil.
+func assignedBy(node ast.Node) []ast.Expr {
+	switch node := node.(type) {
+	case *ast.AssignStmt:
+		return node.Lhs
+	case *ast.IncDecStmt:
+		return []ast.Expr{node.X}
+	case *ast.RangeStmt:
+		return []ast.Expr{node.Key, node.Value}
+	case *ast.ValueSpec:
+		names := make([]ast.Expr, len(node.Names))
+		for i, name := range node.Names {
+			names[i] = name
+		}
+		return names
+	}
+	return nil
+}
+
+// isShared says whether code that doesn't name a place could change it.
+func (s subject) isShared(p place) bool {
+	isLocal := s.function.Pos() <= p.root.Pos() && p.root.Pos() < s.function.End()
+	return p.isIndirect || !isLocal || s.escaped[p.root]
+}
+
+func (s subject) is(expr ast.Expr) bool {
+	p, isPlace := s.placeOf(expr)
+	return isPlace && p == s.place
+}
+
+// isChangedBy takes an expression, or a statement that has no others inside it.
+func (s subject) isChangedBy(root ast.Node) (isChanged bool) {
+	ast.Inspect(root, func(node ast.Node) bool {
+		for _, target := range assignedBy(node) {
+			isChanged = isChanged || s.isChangedByAssigning(target)
+		}
+		isChanged = isChanged || s.letsOtherCodeRun(node) && s.isShared(s.place)
+		_, isClosure := node.(*ast.FuncLit)
+		return !isChanged && !isClosure
+	})
+	return isChanged
+}
+
+func (s subject) isChangedByAssigning(target ast.Expr) bool {
+	p, isPlace := s.placeOf(target)
+	if isPlace && p.root == s.root && strings.HasPrefix(s.steps, p.steps) {
+		return true
+	}
+	name, isName := target.(*ast.Ident)
+	isFresh := isName && (name.Name == "_" || s.info.Defs[name] != nil)
+	if target == nil || isFresh || isPlace && !s.isShared(p) {
+		return false
+	}
+	return s.isShared(s.place) && !s.isAnotherScalarField(target)
+}
+
+// Setting a.Total can't change b.Status, wherever a and b point.
+func (s subject) isAnotherScalarField(target ast.Expr) bool {
+	field, isField := target.(*ast.SelectorExpr)
+	own, isOwnField := s.expr.(*ast.SelectorExpr)
+	_, isScalar := s.typeOf(target).Underlying().(*types.Basic)
+	return isScalar && isField && isOwnField && field.Sel.Name != own.Sel.Name
+}
+
+func (s subject) letsOtherCodeRun(node ast.Node) bool {
+	switch node := node.(type) {
+	case *ast.CallExpr:
+		callee := s.calleeOf(node)
+		isSize := callee == types.Universe.Lookup("len") || callee == types.Universe.Lookup("cap")
+		return !isSize && !s.info.Types[node.Fun].IsType()
+	case *ast.UnaryExpr:
+		return node.Op == token.ARROW
+	case *ast.SendStmt:
+		return true
+	}
+	return false
+}
+
+// calleeOf returns what a call names, or nil.
+func (u *unit) calleeOf(call *ast.CallExpr) types.Object {
+	switch callee := ast.Unparen(call.Fun).(type) {
+	case *ast.Ident:
+		return u.info.Uses[callee]
+	case *ast.SelectorExpr:
+		return u.info.Uses[callee.Sel]
+	}
+	return nil
+}
