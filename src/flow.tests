@@ -112,3 +112,50 @@ test "a check still counts inside a branch or a loop, and on a field" with scena
     "",
   )
 }
+
+test "an assertion or a type switch that leaves rules out the types that it catches"
+    with scenarios {
+  (before, missing) = each(
+    (`if _, ok := x.(Ring); ok { return }`, "*Oval, *Square"),
+    (`if _, ok := x.(Round); !ok { return }`, "Circle, *Oval"),
+    (`c, isOval := x.(*Oval); if isOval { _ = c; return }`, "Circle, *Square"),
+    (`if x, ok := x.(*Oval); ok || s == A { _ = x; return }`, "Circle, *Square"),
+    (`switch x.(type) { case Round: return; case *Oval, *Square: }`, "*Square"),
+    (`if x == nil { return }`, "Circle, *Oval, *Square"),
+    (`if x != nil { return }`, ""),
+  )
+
+  expect_missing(before + `; switch x.(type) {}`, missing)
+}
+
+test "an assertion that may not hold at the switch rules nothing out" with scenarios {
+  before = each(
+    `x = Circle{}; if _, ok := x.(*Circle); ok { return }`,
+    `if _, ok := x.(Circle); ok && s == A { return }`,
+    `if x == (Circle{}) { return }`,
+    `_, ok = x.(Circle); ok = false; if ok { return }`,
+    `_, ok = x.(Circle); if ok := false; ok { return }`,
+    `_, ok = x.(Circle); x = nil; if ok { return }`,
+    `if x, ok = x.(*Oval); !ok { return }`,
+    `if s == A { goto check }; _, ok = x.(Circle); check: if ok { return }`,
+    `no := func() bool { ok = false; return true }; if _, ok = x.(Circle); no() && ok { return }`,
+    `set := func() bool { x = Circle{}; return true }; if _, ok := x.(Circle); set() && ok { return }`,
+  )
+
+  expect_missing(before + `; switch x.(type) { case *Oval, *Square: }`, "Circle")
+}
+
+test "a type switch's variable is only what its clause matched" with scenarios {
+  (body, missing) = each(
+    (
+      `switch v := x.(type) { case *Square: ; case Circle, *Oval: switch v.(type) { case Circle: } }`,
+      "*Oval",
+    ),
+    (
+      `switch v := any(x).(type) { case Circle: ; case Shape: switch v.(type) {} }`,
+      "*Oval, *Square",
+    ),
+  )
+
+  expect_missing(body, missing)
+}

@@ -4,6 +4,7 @@ import (
 	"go/ast"
 	"go/constant"
 	"go/token"
+	"go/types"
 	"slices"
 )
 
@@ -22,6 +23,11 @@ func (g *graph) fork(test ast.Expr, yes, no int) {
 
 func (g *graph) branch(condition ast.Expr, yes, no int) {
 	switch condition := ast.Unparen(condition).(type) {
+	case *ast.Ident:
+		if g.assertion.ok == g.info.Uses[condition] {
+			g.splitByType(g.assertion.asserted, yes, no)
+			return
+		}
 	case *ast.UnaryExpr:
 		if condition.Op == token.NOT {
 			g.branch(condition.X, no, yes)
@@ -109,7 +115,47 @@ func (g *graph) typeSwitch(stmt *ast.TypeSwitchStmt, label string) {
 	if stmt == g.target {
 		g.link(0, Way{})
 	}
-	g.clauses(stmt.Body, label, g.fork)
+	isOnSubject := g.is(assertedBy(stmt)) || g.isDeclaredBy(stmt) && g.steps == ""
+	g.clauses(stmt.Body, label, func(expr ast.Expr, yes, no int) {
+		if isOnSubject {
+			g.splitByType(expr, yes, no)
+		} else {
+			g.fork(expr, yes, no)
+		}
+	})
+}
+
+func (g *graph) splitByType(asserted ast.Expr, yes, no int) {
+	t := g.typeOf(asserted)
+	keys := g.module.keysMatching(t, g.set)
+	if dependsOnParameter(t) || dependsOnParameter(g.typeOf(g.expr)) { // It may match others too.
+		g.link(yes, Way{})
+		g.link(no, Way{Keys: keys})
+		return
+	}
+	g.split(keys, yes, no)
+}
+
+// An assertion is a statement `_, ok := subject.(T)`.
+type assertion struct {
+	ok       types.Object
+	asserted ast.Expr
+}
+
+// assertionBefore returns the assertion in this statement, if its ok will still tell the truth about the
+// subject throughout the condition that comes straight after it. Otherwise its fields are nil.
+func (g *graph) assertionBefore(condition ast.Expr, stmt ast.Stmt) assertion {
+	assign, isAssign := stmt.(*ast.AssignStmt)
+	if !isAssign || len(assign.Lhs) != 2 || len(assign.Rhs) != 1 {
+		return assertion{}
+	}
+	assert, isAssert := ast.Unparen(assign.Rhs[0]).(*ast.TypeAssertExpr)
+	ok, isPlace := g.placeOf(assign.Lhs[1])
+	if !isAssert || !g.is(assert.X) || !isPlace || ok.steps != "" || g.isShared(ok) ||
+		g.isChangedBy(stmt) || g.isChangedBy(condition) {
+		return assertion{}
+	}
+	return assertion{ok.root, assert.Type}
 }
 
 // isDeclaredBy says whether the subject's variable is the v of this `switch v := x.(type)`.

@@ -30,6 +30,8 @@ type graph struct {
 	at     int // the point that the next statement starts from
 	labels map[string]int
 	jumps  []jump
+
+	assertion assertion // while the condition after one is being added
 }
 
 // A jump is where a break, a continue or a fallthrough leads.
@@ -97,8 +99,12 @@ func (g *graph) label(name string) int {
 
 func (g *graph) block(stmts []ast.Stmt, jumps ...jump) {
 	g.jumps = append(g.jumps, jumps...)
-	for _, stmt := range stmts {
-		g.stmt(stmt, "")
+	for i, stmt := range stmts {
+		if check, isIf := stmt.(*ast.IfStmt); isIf && i > 0 {
+			g.ifStmt(check, stmts[i-1])
+		} else {
+			g.stmt(stmt, "")
+		}
 	}
 	g.jumps = g.jumps[:len(g.jumps)-len(jumps)]
 }
@@ -112,7 +118,7 @@ func (g *graph) stmt(stmt ast.Stmt, label string) {
 		g.moveTo(g.label(stmt.Label.Name))
 		g.stmt(stmt.Stmt, stmt.Label.Name)
 	case *ast.IfStmt:
-		g.ifStmt(stmt)
+		g.ifStmt(stmt, nil)
 	case *ast.ForStmt:
 		g.forStmt(stmt, label)
 	case *ast.RangeStmt:
@@ -134,10 +140,15 @@ func (g *graph) stmt(stmt ast.Stmt, label string) {
 	}
 }
 
-func (g *graph) ifStmt(stmt *ast.IfStmt) {
-	g.stmt(stmt.Init, "")
+func (g *graph) ifStmt(stmt *ast.IfStmt, previous ast.Stmt) {
+	if stmt.Init != nil {
+		g.stmt(stmt.Init, "")
+		previous = stmt.Init
+	}
 	yes, no, end := g.newPoint(), g.newPoint(), g.newPoint()
+	g.assertion = g.assertionBefore(stmt.Cond, previous)
 	g.branch(stmt.Cond, yes, no)
+	g.assertion = assertion{}
 	g.at = yes
 	g.block(stmt.Body.List)
 	g.moveTo(end)
