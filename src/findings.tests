@@ -151,3 +151,40 @@ test "a generic member is asked for by its instances" with scenarios {
     expect run_command("sets shop").stdout.ends_with("Option\n  Some[T]\n  *None[T]\n")
   })
 }
+
+test "tests are checked too, and only they meet the members that they declare" with scenarios {
+  files = [
+    ("a/a.go", `package a; type I interface{ i() }; type T struct{}; func (T) i() {}`),
+    ("a/use.go", `package a; func F(x I) { switch x.(type) { case T: } }`),
+    (
+      "a/fake_test.go",
+      `package a; type Fake struct{ T }; func g(x I) { switch x.(type) { case T: } }`,
+    ),
+    (
+      "a/outer_test.go",
+      `
+        package a_test
+        import ("testing"; "example.com/shop/a"; "example.com/shop/b")
+        func h(t *testing.T) {
+          x := b.New()
+          if _, ok := x.(a.T); ok { t.Fatal() }
+          switch x.(type) {}
+        }
+        `,
+    ),
+    (
+      "b/b.go",
+      `package b; import "example.com/shop/a"; func New() (x a.I) { switch x.(type) {}; return }`,
+    ),
+    ("c/only_test.go", `package c; type K int; const A K = 1; func f() { switch A {} }`),
+  ]
+
+  with_shop(files, () => {
+    expect run_command("check shop").stdout.lines() == [
+      "a/fake_test.go:1:49: switch on a.I is missing Fake",
+      "a/outer_test.go:6:3: switch on a.I is missing Fake",
+      "b/b.go:1:62: switch on a.I is missing T",
+      "c/only_test.go:1:50: switch on c.K is missing A",
+    ]
+  })
+}

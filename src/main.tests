@@ -57,3 +57,16 @@ test "a folder that isn't a module is refused" with scenarios {
     expect run_command("check shop/nameless") == refusal("go.mod has no module line")
   })
 }
+
+test "a vendored package can be imported, and its sets and switches aren't the module's"
+    with scenarios {
+  files = [
+    ("a.go", `package shop; import "example.com/lib"; func f(k lib.Kind) { switch k {} }`),
+    (
+      "vendor/example.com/lib/lib.go",
+      `package lib; import "io"; type Kind int; const A Kind = io.SeekEnd; func f() { switch A {} }`,
+    ),
+  ]
+
+  with_shop(files, () => { expect run_command("check shop") == CommandResult {} })
+}

@@ -22,9 +22,10 @@ pub fn read(root: Path) -> Sources {
   Sources { import_path, files, policy: policy.parse(rules) }
 }
 
-// These are the folders that Go's own pattern ./... enters.
+// These are the folders that Go's own pattern ./... enters, and the packages that are vendored.
 fn is_in_module(root: Path, folder: Str) -> Bool {
   name = last_name(folder)
+  if not is_hidden(name) and folder.cut('/').0 == "vendor" { return true }
   if is_hidden(name) or name is "testdata" | "vendor" { return false }
   not io.exists(root.inside("{folder}/go.mod") else panic("a walk gives paths inside its folder"))
 }

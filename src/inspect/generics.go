@@ -7,7 +7,7 @@ import (
 
 // instancesOf returns the instances of a type that a value of the sealed interface may hold. A type
 // that isn't generic is its only instance.
-func (m *Module) instancesOf(named, sealed *types.Named) []*types.Named {
+func (p *program) instancesOf(named, sealed *types.Named) []*types.Named {
 	if named.TypeParams().Len() == 0 {
 		return []*types.Named{named}
 	}
@@ -24,7 +24,7 @@ func (m *Module) instancesOf(named, sealed *types.Named) []*types.Named {
 	}
 
 	var used []*types.Named
-	for _, u := range m.units {
+	for _, u := range p.units {
 		used = append(used, u.uses.instances[named.Obj()]...)
 	}
 	if used = slices.DeleteFunc(used, doesNotImplement); len(used) > 0 {

@@ -37,13 +37,13 @@ func (m *Module) isSealed(named *types.Named) bool {
 	return len(m.sealsOf(named)) > 0 && named.Underlying().(*types.Interface).IsMethodSet()
 }
 
-func (m *Module) implementersOf(sealed *types.Named) []Implementer {
+func (p *program) implementersOf(sealed *types.Named) []Implementer {
 	var implementers []Implementer
-	for _, u := range m.units {
+	for _, u := range p.units {
 		for _, declaration := range u.concreteTypes {
-			for _, named := range m.instancesOf(declaration, sealed) {
+			for _, named := range p.instancesOf(declaration, sealed) {
 				if types.Implements(types.NewPointer(named), sealed.Underlying().(*types.Interface)) {
-					implementers = append(implementers, m.describeImplementer(u, named, sealed))
+					implementers = append(implementers, p.describeImplementer(u, named, sealed))
 				}
 			}
 		}
@@ -51,16 +51,16 @@ func (m *Module) implementersOf(sealed *types.Named) []Implementer {
 	return implementers
 }
 
-func (m *Module) describeImplementer(u *unit, named, sealed *types.Named) Implementer {
+func (p *program) describeImplementer(u *unit, named, sealed *types.Named) Implementer {
 	implementer := Implementer{
-		Name:       m.nameWithin(sealed.Obj().Pkg(), named),
-		IsHome:     named.Obj().Parent() == m.sealsOf(sealed)[0].Pkg().Scope(),
+		Name:       p.nameWithin(sealed.Obj().Pkg(), named),
+		IsHome:     named.Obj().Parent() == p.sealsOf(sealed)[0].Pkg().Scope(),
 		IsExported: named.Obj().Exported(),
 		IsEmbedded: u.embedded[named.Obj()],
-		Pointer:    m.useOf(types.NewPointer(named), sealed),
+		Pointer:    p.useOf(types.NewPointer(named), sealed),
 	}
 	if types.Implements(named, sealed.Underlying().(*types.Interface)) {
-		value := m.useOf(named, sealed)
+		value := p.useOf(named, sealed)
 		implementer.Value = &value
 	}
 	return implementer

@@ -28,59 +28,64 @@ type Module struct {
 	importPath string
 	fset       *token.FileSet
 	library    *library
-	files      map[string][]*ast.File // by the import path of their folder
-	checked    map[string]*unit       // nil while that package is being checked
-	units      []*unit
+	programs   []*program // The first is the module without its tests.
 	problems   []string
 
+	// The files, by the import path of their folder. An outer test's package ends in _test.
+	files, innerTests, outerTests, vendored map[string][]*ast.File
+
+	checkedVendored   map[string]*types.Package
 	typesByKey        map[string]types.Type
 	keysByDeclaration map[*types.TypeName][]string
-}
-
-// A unit is a package that has been type-checked.
-type unit struct {
-	pkg   *types.Package
-	info  *types.Info
-	files []*ast.File
-
-	concreteTypes []*types.Named
-	embedded      map[*types.TypeName]bool
-	uses          uses
 }
 
 // Load returns the module, or else the reasons why it doesn't compile.
 func Load(goroot, importPath string, files []File, tags []string) (*Module, []string) {
 	fset := token.NewFileSet()
 	m := &Module{
-		importPath: importPath,
-		fset:       fset,
-		library:    newLibrary(goroot, fset),
-		files:      map[string][]*ast.File{},
-		checked:    map[string]*unit{},
-
+		importPath:        importPath,
+		fset:              fset,
+		library:           newLibrary(goroot, fset),
+		files:             map[string][]*ast.File{},
+		innerTests:        map[string][]*ast.File{},
+		outerTests:        map[string][]*ast.File{},
+		vendored:          map[string][]*ast.File{},
+		checkedVendored:   map[string]*types.Package{},
 		typesByKey:        map[string]types.Type{},
 		keysByDeclaration: map[*types.TypeName][]string{},
 	}
 	for _, file := range files {
 		m.parse(file, tags)
 	}
-	if len(m.problems) > 0 {
-		return nil, m.problems
-	}
-
-	for _, packagePath := range slices.Sorted(maps.Keys(m.files)) {
-		if _, isChecked := m.checked[packagePath]; !isChecked {
-			m.check(packagePath)
+	// Each stage would repeat the problems of the one before.
+	for _, stage := range []func(){m.checkWithoutTests, m.checkTests} {
+		if len(m.problems) == 0 {
+			stage()
 		}
 	}
 	if len(m.problems) > 0 {
 		return nil, m.problems
 	}
-	for _, u := range m.units {
-		u.listTypes()
-		m.findUses(u)
-	}
 	return m, nil
+}
+
+func (m *Module) checkWithoutTests() {
+	p := m.newProgram("")
+	for _, packagePath := range slices.Sorted(maps.Keys(m.files)) {
+		p.Import(packagePath) // Its problems are reported as they're found.
+	}
+}
+
+func (m *Module) checkTests() {
+	tested := slices.AppendSeq(slices.Collect(maps.Keys(m.innerTests)), maps.Keys(m.outerTests))
+	slices.Sort(tested)
+	for _, packagePath := range slices.Compact(tested) {
+		p := m.newProgram(packagePath)
+		p.Import(packagePath)
+		if files := m.outerTests[packagePath]; files != nil {
+			p.check(packagePath+"_test", files)
+		}
+	}
 }
 
 // parse adds a file to its package, unless a build constraint leaves it out.
@@ -95,7 +100,7 @@ func (m *Module) parse(file File, tags []string) {
 	if err != nil {
 		m.report(fmt.Errorf("%s: %w", file.Path, err))
 	}
-	if !isBuilt || strings.HasSuffix(name, "_test.go") {
+	if !isBuilt {
 		return
 	}
 
@@ -105,8 +110,16 @@ func (m *Module) parse(file File, tags []string) {
 		m.report(err)
 		return
 	}
-	packagePath := path.Join(m.importPath, folder)
-	m.files[packagePath] = append(m.files[packagePath], syntax)
+	packagePath, group := path.Join(m.importPath, folder), m.files
+	if vendoredPath, isVendored := strings.CutPrefix(path.Clean(folder), "vendor/"); isVendored {
+		packagePath, group = vendoredPath, m.vendored
+	} else if strings.HasSuffix(name, "_test.go") {
+		group = m.innerTests
+		if strings.HasSuffix(syntax.Name.Name, "_test") {
+			group = m.outerTests
+		}
+	}
+	group[packagePath] = append(group[packagePath], syntax)
 }
 
 func (m *Module) report(err error) {
@@ -117,34 +130,25 @@ func (m *Module) report(err error) {
 	m.problems = append(m.problems, strings.ToValidUTF8(err.Error(), "?"))
 }
 
-func (m *Module) check(packagePath string) *unit {
-	m.checked[packagePath] = nil
-	checked := &unit{files: m.files[packagePath], info: &types.Info{
-		Types:      map[ast.Expr]types.TypeAndValue{},
-		Defs:       map[*ast.Ident]types.Object{},
-		Uses:       map[*ast.Ident]types.Object{},
-		Implicits:  map[ast.Node]types.Object{},
-		Instances:  map[*ast.Ident]types.Instance{},
-		Selections: map[*ast.SelectorExpr]*types.Selection{},
-	}}
-	config := types.Config{Importer: m, Sizes: m.library.sizes, FakeImportC: true, Error: m.report}
-	checked.pkg, _ = config.Check(packagePath, m.fset, checked.files, checked.info)
-	m.checked[packagePath] = checked
-	m.units = append(m.units, checked)
-	return checked
-}
-
-// Import lets the type checker find the module's own packages and the standard library's.
-func (m *Module) Import(packagePath string) (*types.Package, error) {
-	if _, isOwn := m.files[packagePath]; !isOwn {
+// importOther imports a package that isn't the module's own.
+func (m *Module) importOther(packagePath string) (*types.Package, error) {
+	files := m.vendored[packagePath]
+	if files == nil {
 		return m.library.Import(packagePath)
 	}
-	imported, isStarted := m.checked[packagePath]
-	if !isStarted {
-		imported = m.check(packagePath)
+	if _, isStarted := m.checkedVendored[packagePath]; !isStarted {
+		m.checkedVendored[packagePath] = nil
+		config := types.Config{
+			Importer:         importerFunc(m.importOther),
+			Sizes:            m.library.sizes,
+			FakeImportC:      true,
+			IgnoreFuncBodies: true,
+			Error:            m.report,
+		}
+		m.checkedVendored[packagePath], _ = config.Check(packagePath, m.fset, files, nil)
 	}
-	if imported == nil {
+	if m.checkedVendored[packagePath] == nil {
 		return nil, errors.New("import cycle")
 	}
-	return imported.pkg, nil
+	return m.checkedVendored[packagePath], nil
 }

@@ -22,9 +22,10 @@ type Constant struct{ Name, Key string }
 // Sets returns the closed sets that are declared at the top level of a package.
 func (m *Module) Sets() []Set {
 	var sets []Set
-	for _, u := range m.units {
+	withoutTests := m.programs[0]
+	for _, u := range withoutTests.units {
 		for _, name := range declared[*types.TypeName](u.pkg.Scope()) {
-			if set, isClosed := m.setOf(name.Type()); isClosed && !name.IsAlias() {
+			if set, isClosed := withoutTests.setOf(name.Type()); isClosed && !name.IsAlias() {
 				sets = append(sets, set)
 			}
 		}
@@ -33,14 +34,14 @@ func (m *Module) Sets() []Set {
 	return sets
 }
 
-func (m *Module) setOf(t types.Type) (set Set, isClosed bool) {
+func (p *program) setOf(t types.Type) (set Set, isClosed bool) {
 	named, isNamed := types.Unalias(t).(*types.Named)
-	if !isNamed || !m.owns(named.Obj().Pkg()) {
+	if !isNamed || !p.owns(named.Obj().Pkg()) {
 		return Set{}, false
 	}
-	set.Name = m.fullName(named.Obj())
-	if m.isSealed(named) {
-		set.Implementers = m.implementersOf(withOwnParameters(named))
+	set.Name = p.fullName(named.Obj())
+	if p.isSealed(named) {
+		set.Implementers = p.implementersOf(withOwnParameters(named))
 		return set, true
 	}
 	set.constants = constantsOf(named)
@@ -75,7 +76,11 @@ func declared[Kind types.Object](scope *types.Scope) []Kind {
 func byPosition[Kind types.Object](a, b Kind) int { return cmp.Compare(a.Pos(), b.Pos()) }
 
 func (m *Module) owns(pkg *types.Package) bool {
-	return pkg != nil && m.files[pkg.Path()] != nil
+	if pkg == nil {
+		return false
+	}
+	path := pkg.Path()
+	return m.files[path] != nil || m.innerTests[path] != nil || m.outerTests[strings.TrimSuffix(path, "_test")] != nil
 }
 
 // folderOf returns a package's path from the module's root, which is empty for the root's own.

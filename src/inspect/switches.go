@@ -24,6 +24,7 @@ type Switch struct {
 
 // A site is a switch statement, and where it stands.
 type site struct {
+	program  *program
 	unit     *unit
 	file     *ast.File
 	function ast.Node
@@ -34,17 +35,21 @@ type site struct {
 
 func (m *Module) Survey() Survey {
 	var survey Survey
-	indexes := map[types.Type]int{}
+	type seenFrom struct {
+		*program
+		types.Type
+	}
+	indexes := map[seenFrom]int{}
 	for _, s := range m.sites() {
 		subjectType := types.Unalias(s.unit.typeOf(s.subject))
-		index, isKnown := indexes[subjectType]
+		index, isKnown := indexes[seenFrom{s.program, subjectType}]
 		if !isKnown {
-			set, isClosed := m.setOf(subjectType)
+			set, isClosed := s.program.setOf(subjectType)
 			if !isClosed {
 				continue
 			}
 			index = len(survey.Sets)
-			indexes[subjectType] = index
+			indexes[seenFrom{s.program, subjectType}] = index
 			survey.Sets = append(survey.Sets, set)
 		}
 		survey.Switches = append(survey.Switches, m.describe(s, survey.Sets[index], index))
@@ -54,22 +59,31 @@ func (m *Module) Survey() Survey {
 
 func (m *Module) sites() []site {
 	var sites []site
-	for _, u := range m.units {
-		for _, file := range u.files {
-			inspectWithFunction(file, func(node, function ast.Node) {
-				switch stmt := node.(type) {
-				case *ast.SwitchStmt:
-					// A switch on an interface's value compares more than its type.
-					if stmt.Tag != nil && !types.IsInterface(u.typeOf(stmt.Tag)) {
-						sites = append(sites, site{u, file, function, stmt, stmt.Tag, clausesOf(stmt.Body)})
-					}
-				case *ast.TypeSwitchStmt:
-					sites = append(sites, site{u, file, function, stmt, assertedBy(stmt), clausesOf(stmt.Body)})
+	for _, p := range m.programs {
+		for _, u := range p.units {
+			for _, file := range u.files {
+				if p.switchesAreIn(file) {
+					sites = append(sites, p.sitesIn(u, file)...)
 				}
-			})
+			}
 		}
 	}
 	slices.SortFunc(sites, func(a, b site) int { return cmp.Compare(a.stmt.Pos(), b.stmt.Pos()) })
+	return sites
+}
+
+func (p *program) sitesIn(u *unit, file *ast.File) (sites []site) {
+	inspectWithFunction(file, func(node, function ast.Node) {
+		switch stmt := node.(type) {
+		case *ast.SwitchStmt:
+			// A switch on an interface's value compares more than its type.
+			if stmt.Tag != nil && !types.IsInterface(u.typeOf(stmt.Tag)) {
+				sites = append(sites, site{p, u, file, function, stmt, stmt.Tag, clausesOf(stmt.Body)})
+			}
+		case *ast.TypeSwitchStmt:
+			sites = append(sites, site{p, u, file, function, stmt, assertedBy(stmt), clausesOf(stmt.Body)})
+		}
+	})
 	return sites
 }
 

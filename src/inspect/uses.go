@@ -28,26 +28,26 @@ type uses struct {
 }
 
 // useOf returns what the module does with a form, as it matters to a sealed interface.
-func (m *Module) useOf(t types.Type, sealed *types.Named) Form {
+func (p *program) useOf(t types.Type, sealed *types.Named) Form {
 	named, isPointer := namedOf(t)
 	var all use
-	for _, u := range m.units {
+	for _, u := range p.units {
 		all |= u.uses.byForm[form{named.Obj(), isPointer}]
 	}
 	return Form{
-		Key:      m.keyOf(t),
+		Key:      p.keyOf(t),
 		IsNamed:  all&isNamed != 0,
-		IsStored: all&isStored != 0 || all&isBoxed != 0 && m.isFedByOpenInterfaces(sealed),
+		IsStored: all&isStored != 0 || all&isBoxed != 0 && p.isFedByOpenInterfaces(sealed),
 	}
 }
 
-func (m *Module) isFedByOpenInterfaces(sealed *types.Named) bool {
+func (p *program) isFedByOpenInterfaces(sealed *types.Named) bool {
 	errorMethods := types.Universe.Lookup("error").Type().Underlying().(*types.Interface)
 	if types.Implements(sealed, errorMethods) {
 		return true // errors.As can do it, out of our sight.
 	}
-	seal := m.sealsOf(sealed)[0]
-	for _, u := range m.units {
+	seal := p.sealsOf(sealed)[0]
+	for _, u := range p.units {
 		for asserted := range u.uses.asserted {
 			if method, _, _ := types.LookupFieldOrMethod(asserted.Type(), false, seal.Pkg(), seal.Name()); method != nil {
 				return true
