@@ -4,16 +4,16 @@ import ./golang { Survey, Switch }
 import ./members { Members }
 import ./policy { Policy }
 
-// A switch that's missing at least one member.
-pub data Finding { switch: Switch, set_name: Text, missing: Members }
+// A switch that's missing at least one member. The index is its position in the survey.
+pub data Finding { index: Size, switch: Switch, set_name: Text, missing: Members }
 
 pub fn of(survey: Survey, policy: Policy) -> List<Finding> {
   members_by_set = survey.sets.map(set => members.of(set))
   var findings = List<Finding>()
-  for switch in survey.switches {
+  for index, switch in survey.switches {
     set_name = survey.sets[switch.set].name
     missing = missing_from(switch, set_name, members_by_set[switch.set], policy)
-    if not missing.is_empty() { findings.push(Finding { switch, set_name, missing }) }
+    if not missing.is_empty() { findings.push(Finding { index, switch, set_name, missing }) }
   }
 
   findings

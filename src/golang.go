@@ -21,6 +21,16 @@ func (m *Module) Survey() Survey {
 	return Survey{Sets: convert(survey.Sets, convertSet), Switches: convert(survey.Switches, convertSwitch)}
 }
 
+func (m *Module) Opening(index Int, keys []string) Opening {
+	opening := m.loaded.Opening(index, keys)
+	return Opening{
+		IsGenerated: opening.IsGenerated,
+		CasesAt:     opening.CasesAt,
+		ImportsAt:   opening.ImportsAt,
+		Spellings:   convert(opening.Spellings, func(s *inspect.Spelling) *Spelling { return (*Spelling)(s) }),
+	}
+}
+
 func convertSwitch(s inspect.Switch) Switch {
 	return Switch{
 		Path:       s.Path,

@@ -48,6 +48,17 @@ pub data Switch {
   flow: Flow,
 }
 
+// Where new cases and their imports can go in a switch's file, and how to write them.
+pub data Opening {
+  is_generated: Bool,
+  cases_at: Size,              // the offset at which a token or a comment starts
+  imports_at: Size,            // the offset at which one ends
+  spellings: List<Spelling?>,  // for each key, or none if Go has no name for the member there
+}
+
+// Each import is one that the file has to gain, as in `order2 "example.com/shop/order"`.
+pub data Spelling { code: Text, imports: List<Text> }
+
 // A module that has been parsed and type-checked.
 pub foreign type Module
 
@@ -59,4 +70,7 @@ pub port Go {
   Module.sets(edit self) -> List<ClosedSet>
 
   Module.survey(edit self) -> Survey
+
+  // The index is that of a switch in the latest survey.
+  Module.opening(edit self, index: Size, keys: [Text]) -> Opening
 }

@@ -6,6 +6,7 @@ import settings
 import system
 import ./findings
 import ./golang { DoesNotCompile, Module }
+import ./placeholders
 import ./policy
 import ./report
 import ./sources
@@ -18,6 +19,7 @@ data Options {
 
 type Command =
   | check(folder: cli.File)  // report the missing cases
+  | diff(folder: cli.File)   // show placeholders for them, as a patch
   | sets(folder: cli.File)   // list the closed sets and their members
 
 Options is cli.Cli { tags as "--tags TAGS", command as "COMMAND" }
@@ -27,7 +29,7 @@ const exit_trouble: u8 = 2
 
 fn run(options: Options) -> u8 {
   root = match options.command {
-    :check(folder) | :sets(folder) => folder.path()
+    :check(folder) | :diff(folder) | :sets(folder) => folder.path()
   }
 
   goroot = grants.readable(settings.path("GOROOT") else "/usr/local/go")
@@ -38,6 +40,11 @@ fn run(options: Options) -> u8 {
     :check(_) => {
       omissions = findings.of(module.survey(), found.policy)
       io.write_stdout(report.of_findings(omissions))
+      if omissions.is_empty() { 0 } else { exit_missing }
+    }
+    :diff(_) => {
+      omissions = findings.of(module.survey(), found.policy)
+      io.write_stdout(report.as_diff(placeholders.add(edit module, found.files, omissions)))
       if omissions.is_empty() { 0 } else { exit_missing }
     }
     :sets(_) => {

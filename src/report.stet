@@ -1,7 +1,9 @@
 // The text that the commands print.
+import diff
 import ./findings { Finding }
 import ./golang { ClosedSet, Switch }
 import ./members
+import ./placeholders { Change }
 
 pub fn of_sets(sets: [ClosedSet]) -> Text {
   var text = ""
@@ -28,6 +30,15 @@ pub fn of_findings(found: [Finding]) -> Text {
   }
 
   text
+}
+
+// `git apply` and `patch -p1` take this, in the module's folder.
+pub fn as_diff(changes: [Change]) -> List<u8> {
+  changes.flat_map(change => {
+    // The tab tells them where a name that has a space ends.
+    path = if change.path.has(' ') { "{change.path}\t" } else { change.path }
+    concat(["--- a/{path}\n+++ b/{path}\n", diff.unified(change.before, change.after, 3)])
+  })
 }
 
 fn place(switch: Switch) -> Text { "{switch.path}:{switch.line}:{switch.column}" }

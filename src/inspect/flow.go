@@ -41,7 +41,7 @@ type jump struct {
 	to      int
 }
 
-func (m *Module) flowTo(s site, set Set) []Point {
+func (m *Module) flowTo(s site) []Point {
 	p, isPlace := s.unit.placeOf(s.subject)
 	if !isPlace { // A call or an index can give something else each time.
 		return []Point{{IsSource: true}}
@@ -49,7 +49,7 @@ func (m *Module) flowTo(s site, set Set) []Point {
 	g := graph{
 		subject: subject{s.unit, p, ast.Unparen(s.subject), s.function, s.unit.findEscaped(s.function)},
 		module:  m,
-		set:     set,
+		set:     s.set,
 		target:  s.stmt,
 		points:  []Point{{}, {IsSource: true}},
 		at:      1,

@@ -30,6 +30,7 @@ type Module struct {
 	library    *library
 	programs   []*program // The first is the module without its tests.
 	problems   []string
+	surveyed   []site
 
 	// The files, by the import path of their folder. An outer test's package ends in _test.
 	files, innerTests, outerTests, vendored map[string][]*ast.File
@@ -37,6 +38,7 @@ type Module struct {
 	checkedVendored   map[string]*types.Package
 	typesByKey        map[string]types.Type
 	keysByDeclaration map[*types.TypeName][]string
+	newImports        map[importName]*types.Package
 }
 
 // Load returns the module, or else the reasons why it doesn't compile.
@@ -53,6 +55,7 @@ func Load(goroot, importPath string, files []File, tags []string) (*Module, []st
 		checkedVendored:   map[string]*types.Package{},
 		typesByKey:        map[string]types.Type{},
 		keysByDeclaration: map[*types.TypeName][]string{},
+		newImports:        map[importName]*types.Package{},
 	}
 	for _, file := range files {
 		m.parse(file, tags)

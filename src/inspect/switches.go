@@ -30,11 +30,13 @@ type site struct {
 	function ast.Node
 	stmt     ast.Stmt
 	subject  ast.Expr // what it switches on
-	clauses  []*ast.CaseClause
+	body     *ast.BlockStmt
+	set      Set
 }
 
 func (m *Module) Survey() Survey {
 	var survey Survey
+	m.surveyed = nil
 	type seenFrom struct {
 		*program
 		types.Type
@@ -52,7 +54,9 @@ func (m *Module) Survey() Survey {
 			indexes[seenFrom{s.program, subjectType}] = index
 			survey.Sets = append(survey.Sets, set)
 		}
-		survey.Switches = append(survey.Switches, m.describe(s, survey.Sets[index], index))
+		s.set = survey.Sets[index]
+		m.surveyed = append(m.surveyed, s)
+		survey.Switches = append(survey.Switches, m.describe(s, index))
 	}
 	return survey
 }
@@ -78,10 +82,10 @@ func (p *program) sitesIn(u *unit, file *ast.File) (sites []site) {
 		case *ast.SwitchStmt:
 			// A switch on an interface's value compares more than its type.
 			if stmt.Tag != nil && !types.IsInterface(u.typeOf(stmt.Tag)) {
-				sites = append(sites, site{p, u, file, function, stmt, stmt.Tag, clausesOf(stmt.Body)})
+				sites = append(sites, site{p, u, file, function, stmt, stmt.Tag, stmt.Body, Set{}})
 			}
 		case *ast.TypeSwitchStmt:
-			sites = append(sites, site{p, u, file, function, stmt, assertedBy(stmt), clausesOf(stmt.Body)})
+			sites = append(sites, site{p, u, file, function, stmt, assertedBy(stmt), stmt.Body, Set{}})
 		}
 	})
 	return sites
@@ -111,22 +115,22 @@ func clausesOf(body *ast.BlockStmt) []*ast.CaseClause {
 	return clauses
 }
 
-func (m *Module) describe(s site, set Set, index int) Switch {
+func (m *Module) describe(s site, index int) Switch {
 	position := m.fset.PositionFor(s.stmt.Pos(), false) // A //line comment mustn't move it.
 	described := Switch{
 		Path:   position.Filename,
 		Line:   position.Line,
 		Column: position.Column,
 		Set:    index,
-		Flow:   m.flowTo(s, set),
+		Flow:   m.flowTo(s),
 	}
-	for _, clause := range s.clauses {
+	for _, clause := range clausesOf(s.body) {
 		described.HasDefault = described.HasDefault || clause.List == nil
 		for _, expr := range clause.List {
 			if matched := s.unit.info.Types[expr]; matched.Value != nil {
 				described.Cases = append(described.Cases, matched.Value.ExactString())
 			} else if matched.IsType() {
-				described.Cases = append(described.Cases, m.keysMatching(matched.Type, set)...)
+				described.Cases = append(described.Cases, m.keysMatching(matched.Type, s.set)...)
 			}
 		}
 	}

@@ -1,0 +1,95 @@
+package inspect
+
+import (
+	"go/ast"
+	"go/token"
+	"slices"
+	"strings"
+)
+
+// An Opening says where new cases and their imports can go, as byte offsets, and how to write them.
+type Opening struct {
+	IsGenerated bool
+	CasesAt     int // the start of a token or a comment
+	ImportsAt   int // the end of one
+	Spellings   []*Spelling
+}
+
+// Opening takes the index of a switch in the latest survey.
+func (m *Module) Opening(index int, keys []string) Opening {
+	s := m.surveyed[index]
+	file := m.fset.File(s.file.Pos())
+	return Opening{
+		IsGenerated: ast.IsGenerated(s.file),
+		CasesAt:     file.Offset(s.placeForCases(file)),
+		ImportsAt:   file.Offset(s.placeForImports(file)),
+		Spellings:   s.spell(keys),
+	}
+}
+
+// placeForCases is after every other case, so that those still get what they did.
+func (s site) placeForCases(file *token.File) token.Pos {
+	clauses := clausesOf(s.body)
+	if len(clauses) == 0 {
+		return s.body.Rbrace
+	}
+	last, previousEnd := clauses[len(clauses)-1], s.body.Lbrace
+	isFallenInto := false
+	if len(clauses) > 1 {
+		previous := clauses[len(clauses)-2]
+		branch, isBranch := lastStatement(previous).(*ast.BranchStmt)
+		isFallenInto, previousEnd = isBranch && branch.Tok == token.FALLTHROUGH, previous.End()
+	}
+
+	if last.List == nil && !isFallenInto {
+		for _, comment := range s.file.Comments { // The default keeps the comment above it.
+			start, end := file.PositionFor(comment.Pos(), false), file.PositionFor(comment.End(), false)
+			own := file.PositionFor(last.Pos(), false)
+			if comment.Pos() >= previousEnd && end.Line == own.Line-1 && start.Column == own.Column {
+				return comment.Pos()
+			}
+		}
+		return last.Pos()
+	}
+	if empty, isEmpty := lastStatement(last).(*ast.EmptyStmt); isEmpty && empty.Implicit {
+		return clauses[0].Pos() // Only a brace can follow a label that has no statement.
+	}
+	return s.body.Rbrace
+}
+
+// lastStatement looks past stray semicolons and inside labels. It returns nil for an empty clause.
+func lastStatement(clause *ast.CaseClause) ast.Stmt {
+	for _, stmt := range slices.Backward(clause.Body) {
+		if _, isEmpty := stmt.(*ast.EmptyStmt); isEmpty {
+			continue
+		}
+		for {
+			labeled, isLabeled := stmt.(*ast.LabeledStmt)
+			if !isLabeled {
+				return stmt
+			}
+			stmt = labeled.Stmt
+		}
+	}
+	return nil
+}
+
+// placeForImports is after the last import or else the package clause, and any comment on that line.
+func (s site) placeForImports(file *token.File) token.Pos {
+	end, next := s.file.Name.End(), s.file.FileEnd
+	for _, decl := range s.file.Decls {
+		if general, isGeneral := decl.(*ast.GenDecl); !isGeneral || general.Tok != token.IMPORT {
+			next = decl.Pos()
+			break
+		}
+		end = decl.End()
+	}
+	for _, group := range s.file.Comments {
+		comment := group.List[0]
+		isOnSameLine := file.PositionFor(comment.Pos(), false).Line == file.PositionFor(end, false).Line
+		if isOnSameLine && end <= comment.Pos() && comment.Pos() < next && strings.HasPrefix(comment.Text, "//") {
+			return comment.End()
+		}
+	}
+	return end
+}

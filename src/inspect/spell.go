@@ -1,0 +1,190 @@
+package inspect
+
+import (
+	"fmt"
+	"go/constant"
+	"go/token"
+	"go/types"
+	"path"
+	"slices"
+	"strconv"
+	"strings"
+)
+
+// A Spelling is how to name a member in a case, and the imports that the file would need to gain.
+type Spelling struct {
+	Code    string
+	Imports []string // as in `order2 "example.com/shop/order"`
+}
+
+// A speller names things as seen from the cases of one switch.
+type speller struct {
+	site
+	scope   *types.Scope
+	pos     token.Pos
+	imports []string // for the member that's being spelled
+}
+
+// spell returns a spelling for each key, or nil where Go has none.
+func (s site) spell(keys []string) []*Spelling {
+	constantsByKey := map[string][]*types.Const{}
+	for i, member := range s.set.Constants {
+		constantsByKey[member.Key] = append(constantsByKey[member.Key], s.set.constants[i])
+	}
+
+	pos := s.body.Lbrace
+	sp := &speller{site: s, scope: s.unit.pkg.Scope().Innermost(pos), pos: pos}
+	spellings := make([]*Spelling, len(keys))
+	for i, key := range keys {
+		if constants := constantsByKey[key]; constants != nil {
+			spellings[i] = sp.constant(constants)
+		} else {
+			spellings[i] = sp.memberType(s.program.typesByKey[key])
+		}
+	}
+	return spellings
+}
+
+// constant tries each name for a value, and then a package that offers it under one of those names.
+func (s *speller) constant(constants []*types.Const) *Spelling {
+	for _, member := range constants {
+		if spelling := s.object(member); spelling != nil {
+			return spelling
+		}
+	}
+	for _, member := range constants {
+		for _, pkg := range s.unit.pkg.Imports() {
+			other, isConstant := pkg.Scope().Lookup(member.Name()).(*types.Const)
+			if isConstant && types.Identical(other.Type(), member.Type()) && constant.Compare(other.Val(), token.EQL, member.Val()) {
+				if spelling := s.object(other); spelling != nil {
+					return spelling
+				}
+			}
+		}
+	}
+	return nil
+}
+
+func (s *speller) memberType(t types.Type) *Spelling {
+	named, isPointer := namedOf(t)
+	spelling := s.namedType(named)
+	if spelling != nil && isPointer {
+		spelling.Code = "*" + spelling.Code
+	}
+	return spelling
+}
+
+// namedType tries a type's own name, and then its aliases.
+func (s *speller) namedType(named *types.Named) *Spelling {
+	if s.canName(named) {
+		if named.TypeArgs().Len() == 0 {
+			return s.object(named.Obj())
+		}
+		s.imports = nil
+		code := types.TypeString(named, s.qualifier)
+		return &Spelling{code, s.imports}
+	}
+	for _, pkg := range append([]*types.Package{s.unit.pkg, named.Obj().Pkg()}, s.unit.pkg.Imports()...) {
+		for _, name := range declared[*types.TypeName](pkg.Scope()) {
+			alias, isAlias := name.Type().(*types.Alias)
+			if isAlias && alias.TypeParams().Len() == 0 && types.Identical(alias, named) && s.canRefer(name) {
+				return s.object(name)
+			}
+		}
+	}
+	return nil
+}
+
+func (s *speller) object(object types.Object) *Spelling {
+	if s.lookup(object.Name()) == object { // It's in this package, or in one that's imported with a dot.
+		return &Spelling{Code: object.Name()}
+	}
+	if !s.canRefer(object) {
+		return nil
+	}
+	s.imports = nil
+	code := s.qualifier(object.Pkg()) + "." + object.Name()
+	return &Spelling{code, s.imports}
+}
+
+func (s *speller) canName(t types.Type) bool {
+	if named, hasName := t.(interface{ Obj() *types.TypeName }); hasName && !s.canRefer(named.Obj()) {
+		return false
+	}
+	parts := partsOf(t)
+	if alias, isAlias := t.(*types.Alias); isAlias {
+		parts = slices.Collect(alias.TypeArgs().Types())
+	}
+	return !slices.ContainsFunc(parts, func(part types.Type) bool { return !s.canName(part) })
+}
+
+func (s *speller) canRefer(object types.Object) bool {
+	pkg := object.Pkg()
+	if pkg == nil || pkg == s.unit.pkg {
+		return s.lookup(object.Name()) == object
+	}
+	return object.Exported() && object.Parent() == pkg.Scope() && s.canImport(pkg)
+}
+
+func (s *speller) lookup(name string) types.Object {
+	_, object := s.scope.LookupParent(name, s.pos)
+	return object
+}
+
+// canImport allows one of the module's packages only if this one depends on it already, so that no
+// number of new imports can make a cycle.
+func (s *speller) canImport(pkg *types.Package) bool {
+	if slices.Contains(s.unit.pkg.Imports(), pkg) {
+		return true
+	}
+	if s.program.owns(pkg) && !s.unit.depends[pkg.Path()] {
+		return false
+	}
+	internal := strings.LastIndex("/"+pkg.Path()+"/", "/internal/")
+	return internal < 0 || internal > 0 && strings.HasPrefix(s.unit.pkg.Path()+"/", pkg.Path()[:internal])
+}
+
+// qualifier returns the name of a package. It imports it if the file doesn't, or if a variable hides
+// that import, as in `func f(order order.Order)`.
+func (s *speller) qualifier(pkg *types.Package) string {
+	if pkg == s.unit.pkg {
+		return ""
+	}
+	for _, spec := range s.file.Imports {
+		if name := s.unit.info.PkgNameOf(spec); name != nil && name.Imported() == pkg && s.lookup(name.Name()) == name {
+			return name.Name()
+		}
+	}
+
+	name := pkg.Name()
+	for n := 2; !s.reserve(name, pkg); n++ {
+		name = fmt.Sprint(pkg.Name(), n)
+	}
+	spec := strconv.Quote(pkg.Path())
+	if name != pkg.Name() || name != path.Base(pkg.Path()) {
+		spec = name + " " + spec
+	}
+	s.imports = append(s.imports, spec)
+	return name
+}
+
+// An importName is a name that's been proposed for an import in one file.
+type importName struct {
+	file token.Pos
+	name string
+}
+
+// reserve takes a name for a new import, if it's free.
+func (s *speller) reserve(name string, pkg *types.Package) bool {
+	clashesInTests := slices.ContainsFunc(s.program.programs, func(p *program) bool {
+		tested := p.checked[p.tested]
+		return p.tested == s.unit.pkg.Path() && tested.pkg.Scope().Lookup(name) != nil
+	})
+	key := importName{s.file.Pos(), name}
+	holder, isReserved := s.program.newImports[key]
+	if s.lookup(name) != nil || clashesInTests || isReserved && holder != pkg {
+		return false
+	}
+	s.program.newImports[key] = pkg
+	return true
+}

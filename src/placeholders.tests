@@ -1,0 +1,86 @@
+import server/scenarios { CommandResult, run_command }
+import ./shop { with_shop }
+
+const order = `
+  package order
+  type Status int
+  const ( Open Status = iota; paid; Paid = paid; Settled = paid )
+  type Event interface{ event() }
+  type note struct{}
+  type Note = note
+  type Batch[T any] struct{}
+  func (*note) event() {}
+  func (Batch[T]) event() {}
+  type ID int
+  var _ = []Event{Batch[ID]{}}
+  type Order struct{ Status Status; Event Event }
+  `
+
+const store = `
+  package store
+  import "example.com/shop/order"
+  func Load() (o order.Order) { return }
+  `
+
+// Returns the lines that the diff adds to a.go, apart from the panics.
+fn expect_added(source: Str, expected: [Str]) {
+  with_shop([("a.go", source), ("order/order.go", order), ("store/store.go", store)], () => {
+    diff = run_command("diff shop")
+    added = diff.stdout.lines().filter_map(line => line.strip_prefix("+")?.trim())
+    expect added.filter(line => line.starts_with("case ") or line.starts_with("import "))
+      == expected
+    expect diff.stderr == "" and diff.exit_code == 1
+  })
+}
+
+test "the proposed cases are shown as a diff" with scenarios {
+  source = "package shop\ntype S int\nconst (A S = 1; B S = 2; Bee = B)\nfunc f(s S) \{\n"
+    + "\tswitch s \{\n\tcase A:\n\t}\n}\n"
+  with_shop([("a.go", source)], () => {
+    expect run_command("diff shop") == CommandResult {
+      exit_code: 1,
+      stdout: "--- a/a.go\n+++ b/a.go\n@@ -4,5 +4,7 @@\n func f(s S) \{\n \tswitch s \{\n \tcase A:\n"
+        + "+\tcase B:\n+\t\tpanic(\"TODO: handle B\")\n \t}\n }\n",
+    }
+  })
+}
+
+test "a member is written as the file can name it" with scenarios {
+  (imports, parameter, expected) = each(
+    (`"example.com/shop/order"`, "o order.Order", ["case order.Paid:"]),
+    (`orders "example.com/shop/order"`, "o orders.Order", ["case orders.Paid:"]),
+    (`. "example.com/shop/order"`, "o Order", ["case Paid:"]),
+  )
+
+  expect_added(
+    "package shop\nimport {imports}\nfunc f({parameter}) \{ switch o.Status \{ case 0: } }\n",
+    expected,
+  )
+}
+
+test "a package is imported if the file lacks it, or a variable hides it" with scenarios {
+  expect_added(
+    `
+      package shop
+      import "example.com/shop/store" // for Load
+      func f() { switch store.Load().Status { case 0: } }
+      func g() { switch store.Load().Event.(type) {} }
+      `,
+    [
+      `import "example.com/shop/order"`,
+      "case order.Paid:",
+      "case *order.Note:",
+      "case order.Batch[order.ID]:",
+    ],
+  )
+
+  expect_added(
+    `
+      package shop
+      import "example.com/shop/order"
+      var order2 int
+      func f(order order.Order) { switch order.Status { case 0: } }
+      `,
+    [`import order3 "example.com/shop/order"`, "case order3.Paid:"],
+  )
+}
