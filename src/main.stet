@@ -1,13 +1,14 @@
 // The command line, and the messages and exit code for each way that a run can end.
 import cli
+import file_changes
 import grants
 import io
 import settings
 import system
 import ./findings
 import ./golang { DoesNotCompile, Module }
-import ./placeholders
 import ./policy
+import ./proposals { Proposal }
 import ./report
 import ./sources
 
@@ -20,41 +21,68 @@ data Options {
 type Command =
   | check(folder: cli.File)  // report the missing cases
   | diff(folder: cli.File)   // show placeholders for them, as a patch
+  | write(folder: cli.File)  // add those placeholders to the files
   | sets(folder: cli.File)   // list the closed sets and their members
 
 Options is cli.Cli { tags as "--tags TAGS", command as "COMMAND" }
 
-const exit_missing: u8 = 1
 const exit_trouble: u8 = 2
 
 fn run(options: Options) -> u8 {
+  // Only the write command changes a file, and never by a call that would overwrite someone's edit.
+  claim if options.command is not :write(_) {
+    file_changes.Snapshot.replace_if_unchanged never called
+  }
+
+  claim never uses files except [files.read, file_changes.Snapshot.replace_if_unchanged]
+
   root = match options.command {
-    :check(folder) | :diff(folder) | :sets(folder) => folder.path()
+    :check(folder) | :diff(folder) | :write(folder) | :sets(folder) => folder.path()
   }
 
   goroot = grants.readable(settings.path("GOROOT") else "/usr/local/go")
   tags = options.tags.split(',').map(tag => Text(tag))
-  found = sources.read(root)
-  var module = Module.load(goroot, found.import_path, found.files, tags)
-  match options.command {
+  given = sources.read(root)
+  is_complete = match options.command {
     :check(_) => {
-      omissions = findings.of(module.survey(), found.policy)
+      var module = Module.load(goroot, given.import_path, given.files, tags)
+      omissions = findings.of(module.survey(), given.policy)
       io.write_stdout(report.of_findings(omissions))
-      if omissions.is_empty() { 0 } else { exit_missing }
+      omissions.is_empty()
     }
     :diff(_) => {
-      omissions = findings.of(module.survey(), found.policy)
-      io.write_stdout(report.as_diff(placeholders.add(edit module, found.files, omissions)))
-      if omissions.is_empty() { 0 } else { exit_missing }
+      proposal = proposals.make(goroot, given, tags)
+      io.write_stdout(report.as_diff(proposal.changes))
+      warn_of_remaining(proposal)
+      proposal.changes.is_empty() and proposal.remaining.is_empty()
+    }
+    :write(_) => {
+      proposal = proposals.make(goroot, given, tags)
+      proposal.save(root)
+      io.write_stdout(report.of_changes(proposal.changes))
+      warn_of_remaining(proposal)
+      proposal.remaining.is_empty()
     }
     :sets(_) => {
+      var module = Module.load(goroot, given.import_path, given.files, tags)
       io.write_stdout(report.of_sets(module.sets()))
-      0
+      true
     }
   }
+
+  if is_complete { 0 } else { 1 }
 }
 
-fn trouble(message: Str) -> u8 {
+fn warn_of_remaining(proposal: Proposal) {
+  if proposal.remaining.is_empty() { return }
+  io.print_error(
+    "missingcase: these get no placeholder, as the member can't be named there or the file is generated:"
+  )
+  io.print_error(report.of_findings(proposal.remaining).trim_end())
+}
+
+fn trouble(message: Str, details: [Text] = []) -> u8 {
+  for detail in details { io.print_error(detail) }
   io.report(exit_trouble, "missingcase: {system.unquoted_line(message)}")
 }
 
@@ -66,10 +94,9 @@ pub fn main() -> u8 {
       settings.Invalid(e) => settings.report(e)
       sources.NoModulePath(_) => trouble("go.mod has no module line")
       policy.BadRule(e) => trouble("missingcase.policy:{e.line}: expected {policy.grammar}")
-      DoesNotCompile(e) => {
-        for problem in e.problems { io.print_error(problem) }
-        trouble("the module doesn't compile, so it wasn't checked")
-      }
+      DoesNotCompile(e) => trouble("the module doesn't compile, so it wasn't checked", e.problems)
+      proposals.FailedTrial(e) =>
+        trouble("the placeholders wouldn't work, so none is proposed", e.problems)
     }
   }
 }

@@ -42,3 +42,9 @@ pub fn as_diff(changes: [Change]) -> List<u8> {
 }
 
 fn place(switch: Switch) -> Text { "{switch.path}:{switch.line}:{switch.column}" }
+
+pub fn of_changes(changes: [Change]) -> Text {
+  changes
+    .map(change => "{change.path}: added {change.case_count.with_noun("case", "cases")}\n")
+    .join("")
+}

@@ -42,19 +42,25 @@ func (s site) placeForCases(file *token.File) token.Pos {
 	}
 
 	if last.List == nil && !isFallenInto {
-		for _, comment := range s.file.Comments { // The default keeps the comment above it.
-			start, end := file.PositionFor(comment.Pos(), false), file.PositionFor(comment.End(), false)
-			own := file.PositionFor(last.Pos(), false)
-			if comment.Pos() >= previousEnd && end.Line == own.Line-1 && start.Column == own.Column {
-				return comment.Pos()
-			}
-		}
-		return last.Pos()
+		return s.withCommentAbove(file, last.Pos(), previousEnd)
 	}
 	if empty, isEmpty := lastStatement(last).(*ast.EmptyStmt); isEmpty && empty.Implicit {
 		return clauses[0].Pos() // Only a brace can follow a label that has no statement.
 	}
 	return s.body.Rbrace
+}
+
+// withCommentAbove moves up past the comment lines that start in the same column, as far as the limit.
+func (s site) withCommentAbove(file *token.File, pos, limit token.Pos) token.Pos {
+	for _, group := range slices.Backward(s.file.Comments) {
+		for _, comment := range slices.Backward(group.List) {
+			above, below := file.PositionFor(comment.Pos(), false), file.PositionFor(pos, false)
+			if comment.Pos() >= limit && above.Line == below.Line-1 && above.Column == below.Column {
+				pos = comment.Pos()
+			}
+		}
+	}
+	return pos
 }
 
 // lastStatement looks past stray semicolons and inside labels. It returns nil for an empty clause.

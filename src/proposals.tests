@@ -1,0 +1,112 @@
+import server/scenarios {
+  CommandResult, check_all_or_nothing, check_concurrent, read_file, run_command,
+}
+import ./shop { with_shop }
+
+fn with_switch(body: Str) -> Text {
+  "package shop\ntype S int\nconst (A S = 1; B S = 2)\nfunc f(s S) \{\n\tswitch s \{\n{body}\t}\n}\n"
+}
+
+const placeholder = "\tcase B:\n\t\tpanic(\"TODO: handle B\")\n"
+
+test "placeholders go last, or before a default that nothing falls into" with scenarios {
+  // The | marks where the placeholder should go.
+  body = each(
+    "\tcase A:\n\t\t// nothing\n|",
+    "\tcase A:\n\t\t// nothing\n|\t// the rest\n\tdefault:\n",
+    "\tcase A:\n\t\tfallthrough\n\tdefault:\n|",
+    "\tdefault:\n\tcase A:\n|",
+    "|\tcase A:\n\t\tgoto end\n\tend:\n",
+  )
+
+  newline = each("\n", "\r\n")
+  with_shop([("a.go", with_switch(body.replace("|", "")).replace("\n", newline))], () => {
+    expect run_command("write shop") == CommandResult { stdout: "a.go: added 1 case\n" }
+    expect read_file("shop/a.go")
+      == with_switch(body.replace("|", placeholder)).replace("\n", newline)
+    expect run_command("write shop") == CommandResult {}
+  })
+}
+
+test "what can't be written is still reported, and the rest is written" with scenarios {
+  files = [
+    ("k/k.go", `package k; type K int; const (A K = iota; b)`),
+    ("a.go", `package shop; import "example.com/shop/k"; func f() { switch k.A {} }`),
+    ("k/hidden.go", `package k; func f(b K) { switch b { case A: } }`),
+    (
+      "k/made.go",
+      "// Code generated by hand. DO NOT EDIT.\npackage k; func g() \{ switch A \{ case b: } }",
+    ),
+  ]
+
+  with_shop(files, () => {
+    written = run_command("write shop")
+    expect written.exit_code == 1 and written.stdout == "a.go: added 1 case\n"
+    expect written.stderr.lines()[1..] == [
+      "a.go:1:55: switch on k.K is missing b",
+      "k/hidden.go:1:26: switch on k.K is missing b",
+      "k/made.go:2:23: switch on k.K is missing A",
+    ]
+
+    for (path, source) in files[2..] { expect read_file("shop/{path}") == source }
+  })
+}
+
+test "an internal package's members are named through the package that offers them" with scenarios {
+  files = [
+    (
+      "k/internal/core/core.go",
+      `package core; type K int; const A K = 1; type I interface{ i() }; type T struct{}; func (T) i() {}`,
+    ),
+    (
+      "k/k.go",
+      `package k; import "example.com/shop/k/internal/core"; const A = core.A; type ( I = core.I; Thing = core.T )`,
+    ),
+    (
+      "a.go",
+      `package shop; import "example.com/shop/k"; func f(x k.I) { switch k.A {}; switch x.(type) {} }`,
+    ),
+  ]
+
+  with_shop(files, () => {
+    expect run_command("write shop") == CommandResult { stdout: "a.go: added 2 cases\n" }
+    expect read_file("shop/a.go") is some(text)
+      and text.contains("case k.A:")
+      and text.contains("case k.Thing:")
+  })
+}
+
+test "no placeholder makes an import cycle" with scenarios {
+  files = [
+    ("k/k.go", `package k; type I interface{ i() }; func f(x I) { switch x.(type) {} }`),
+    ("a.go", `package shop; import "example.com/shop/k"; type T struct{ k.I }; var X = []k.I{T{}}`),
+  ]
+
+  with_shop(files, () => {
+    shown = run_command("diff shop")
+    expect shown.exit_code == 1 and shown.stdout == "" and shown.stderr.ends_with("is missing T\n")
+  })
+}
+
+test "placeholders that wouldn't compile aren't written" with scenarios {
+  source = with_switch("\tcase A:\n") + "func panic(int) \{}\n"
+  with_shop([("a.go", source)], () => {
+    written = run_command("write shop")
+    expect written.exit_code == 2 and written.stderr.ends_with("so none is proposed\n")
+    expect read_file("shop/a.go") == source
+  })
+}
+
+test "whatever fails, a file is the old one or the new one" with scenarios {
+  // If a save's sync fails, a second run has nothing to write, and a power loss can then bring back
+  // the old file. That loses only placeholders, which the next check asks for again.
+  with_shop([("a.go", with_switch("\tcase A:\n"))], () => {
+    check_all_or_nothing("write shop", second_run_lasts: false)
+  })
+}
+
+test "two runs at once don't add a case twice" with scenarios {
+  with_shop([("a.go", with_switch("\tcase A:\n"))], () => {
+    check_concurrent("write shop", each("write shop", "check shop"), busy: ["changed"])
+  })
+}
