@@ -75,9 +75,7 @@ fn run(options: Options) -> u8 {
 
 fn warn_of_remaining(proposal: Proposal) {
   if proposal.remaining.is_empty() { return }
-  io.print_error(
-    "missingcase: these get no placeholder, as the member can't be named there or the file is generated:"
-  )
+  io.print_error("missingcase: no placeholder can be written for these:")
   io.print_error(report.of_findings(proposal.remaining).trim_end())
 }
 

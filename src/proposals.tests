@@ -110,3 +110,21 @@ test "two runs at once don't add a case twice" with scenarios {
     check_concurrent("write shop", each("write shop", "check shop"), busy: ["changed"])
   })
 }
+
+test "constants that take their values from C are told apart by name, and get no placeholder"
+    with scenarios {
+  source = `
+    package shop
+    // enum { X, Y };
+    import "C"
+    type K int
+    const ( A K = C.X; B K = C.Y )
+    func f(k K) { if k >= B { return }; switch k { case A: } }
+    `
+  with_shop([("a.go", source)], () => {
+    expect run_command("write shop") == CommandResult {
+      exit_code: 1,
+      stderr: "missingcase: no placeholder can be written for these:\na.go:6:37: switch on K is missing B\n",
+    }
+  })
+}

@@ -69,7 +69,9 @@ func (g *graph) compare(left ast.Expr, op token.Token, right ast.Expr, yes, no i
 	case !g.is(left):
 		return false
 	case other.IsNil(): // No member is nil.
-	case other.Value == nil || len(g.set.Constants) == 0:
+	case other.Value == nil || other.Value.Kind() == constant.Unknown:
+		return false
+	case len(g.set.Constants) == 0 || g.set.hasUnknownValues:
 		return false
 	case op == token.EQL || op == token.NEQ:
 		keys = []string{other.Value.ExactString()}

@@ -2,6 +2,7 @@ package inspect
 
 import (
 	"cmp"
+	"go/constant"
 	"go/types"
 	"slices"
 	"strings"
@@ -13,10 +14,11 @@ type Set struct {
 	Constants    []Constant // empty for an interface
 	Implementers []Implementer
 
-	constants []*types.Const
+	constants        []*types.Const
+	hasUnknownValues bool // so any two of them may be equal
 }
 
-// A Constant's Key is its exact value.
+// A Constant's Key is its exact value, or else has its name if that's only known to C.
 type Constant struct{ Name, Key string }
 
 // Sets returns the closed sets that are declared at the top level of a package.
@@ -45,10 +47,18 @@ func (p *program) setOf(t types.Type) (set Set, isClosed bool) {
 		return set, true
 	}
 	set.constants = constantsOf(named)
-	for _, constant := range set.constants {
-		set.Constants = append(set.Constants, Constant{constant.Name(), constant.Val().ExactString()})
+	for _, member := range set.constants {
+		set.Constants = append(set.Constants, Constant{member.Name(), constantKey(member.Val(), member.Name())})
+		set.hasUnknownValues = set.hasUnknownValues || member.Val().Kind() == constant.Unknown
 	}
 	return set, len(set.Constants) > 0
+}
+
+func constantKey(value constant.Value, name string) string {
+	if value.Kind() == constant.Unknown {
+		return "?" + name
+	}
+	return value.ExactString()
 }
 
 // constantsOf returns the constants of a type that are declared in the same scope as it is.

@@ -35,6 +35,9 @@ func (s site) spell(keys []string) []*Spelling {
 	pos := s.body.Lbrace
 	sp := &speller{site: s, scope: s.unit.pkg.Scope().Innermost(pos), pos: pos}
 	spellings := make([]*Spelling, len(keys))
+	if s.set.hasUnknownValues { // A new case might repeat one that's there.
+		return spellings
+	}
 	for i, key := range keys {
 		if constants := constantsByKey[key]; constants != nil {
 			spellings[i] = sp.constant(constants)

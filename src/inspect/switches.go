@@ -5,6 +5,7 @@ import (
 	"go/ast"
 	"go/types"
 	"slices"
+	"strings"
 )
 
 // A Survey has every switch on a closed set, in the order of the source.
@@ -107,6 +108,12 @@ func (u *unit) typeOf(expr ast.Expr) types.Type {
 	return types.Typ[types.Invalid]
 }
 
+// lastName returns Paid for Paid or order.Paid.
+func lastName(expr ast.Expr) string {
+	text := types.ExprString(ast.Unparen(expr))
+	return text[strings.LastIndex(text, ".")+1:]
+}
+
 func clausesOf(body *ast.BlockStmt) []*ast.CaseClause {
 	clauses := make([]*ast.CaseClause, len(body.List))
 	for i, clause := range body.List {
@@ -128,7 +135,7 @@ func (m *Module) describe(s site, index int) Switch {
 		described.HasDefault = described.HasDefault || clause.List == nil
 		for _, expr := range clause.List {
 			if matched := s.unit.info.Types[expr]; matched.Value != nil {
-				described.Cases = append(described.Cases, matched.Value.ExactString())
+				described.Cases = append(described.Cases, constantKey(matched.Value, lastName(expr)))
 			} else if matched.IsType() {
 				described.Cases = append(described.Cases, m.keysMatching(matched.Type, s.set)...)
 			}
