@@ -1,8 +1,7 @@
 // Works out which members can get past the checks that come before a switch.
 
-// A function's control flow, as it matters to the value that one switch looks at. The switch is
-// point 0.
-pub type Flow = List<Point> where it.size > 0
+// A function's control flow, as it matters to one value that it switches on.
+pub type Flow = List<Point>
 
 pub data Point {
   is_source: Bool,  // the function starts here, or the value may change, so it can be any member
@@ -31,15 +30,16 @@ pub spec fn arrives(points: [Point], key: Text, at: Int, steps: Int) -> Bool {
 }
 
 // Searches backward from the switch, along the ways that this member can take.
-pub fn can_arrive(points: Flow, key: Text) -> Bool {
+pub fn can_arrive(points: [Point], key: Text, switch: Size) -> Bool {
   // A member is ruled out only if no run, however long, brings it to the switch.
   claim every steps: Int {
-    if arrives(points, key, 0, steps) { result }
+    if arrives(points, key, switch, steps) { result }
   }
 
-  var seen = List.filled(points.size, false), pending: List<Size> = [0]
+  var seen = List.filled(points.size, false), pending: List<Size> = [switch]
   while not pending.is_empty() {
-    invariant is_fenced(points, key, seen, pending) and (seen[0] or pending.has(0))
+    invariant is_fenced(points, key, seen, pending)
+      and ((switch < seen.size and seen[switch]) or pending.has(switch))
 
     at = pending.pop() else panic("it isn't empty")
     if seen[at] { continue }
@@ -52,7 +52,7 @@ pub fn can_arrive(points: Flow, key: Text) -> Bool {
     }))
   }
 
-  prove every steps: Int { not arrives(points, key, 0, steps) } by {
+  prove every steps: Int { not arrives(points, key, switch, steps) } by {
     never_arrives(points, key, seen, steps)
   }
 

@@ -26,7 +26,7 @@ test "the search agrees with spreading a member forward" (edges: List<Edge>, sou
     }
   }
 
-  expect can_arrive(points, "a") == reached[0]
+  expect can_arrive(points, "a", 0) == reached[0]
 }
 
 test "a check that leaves rules out the members that it catches" with scenarios {

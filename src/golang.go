@@ -18,7 +18,11 @@ func (m *Module) Sets() []ClosedSet { return convert(m.loaded.Sets(), convertSet
 
 func (m *Module) Survey() Survey {
 	survey := m.loaded.Survey()
-	return Survey{Sets: convert(survey.Sets, convertSet), Switches: convert(survey.Switches, convertSwitch)}
+	return Survey{
+		Sets:     convert(survey.Sets, convertSet),
+		Flows:    convert(survey.Flows, convertFlow),
+		Switches: convert(survey.Switches, convertSwitch),
+	}
 }
 
 func (m *Module) Opening(index Int, keys []string) Opening {
@@ -39,10 +43,15 @@ func convertSwitch(s inspect.Switch) Switch {
 		Set:        s.Set,
 		Cases:      keySet(s.Cases),
 		HasDefault: s.HasDefault,
-		Flow: convert(s.Flow, func(p inspect.Point) Point {
-			return Point{IsSource: p.IsSource, WaysIn: convert(p.WaysIn, convertWay)}
-		}),
+		Flow:       s.Flow,
+		Point:      s.Point,
 	}
+}
+
+func convertFlow(points []inspect.Point) []Point {
+	return convert(points, func(p inspect.Point) Point {
+		return Point{IsSource: p.IsSource, WaysIn: convert(p.WaysIn, convertWay)}
+	})
 }
 
 func convertWay(way inspect.Way) Way {

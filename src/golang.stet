@@ -36,7 +36,7 @@ pub data Form {
 }
 
 // Every switch on a closed set, in the order of the files and of their source.
-pub data Survey { sets: List<ClosedSet>, switches: List<Switch> }
+pub data Survey { sets: List<ClosedSet>, flows: List<Flow>, switches: List<Switch> }
 
 pub data Switch {
   path: Text,
@@ -45,7 +45,8 @@ pub data Switch {
   set: Size,         // an index into the survey's sets
   cases: Set<Text>,  // the keys of the members that a case matches
   has_default: Bool,
-  flow: Flow,
+  flow: Size,   // an index into the survey's flows
+  point: Size,  // where the switch is in that flow
 }
 
 // Where new cases and their imports can go in a switch's file, and how to write them.

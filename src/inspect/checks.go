@@ -96,9 +96,7 @@ func (g *graph) valueSwitch(stmt *ast.SwitchStmt, label string) {
 		return
 	}
 	g.changeIf(g.isChangedBy(stmt.Tag))
-	if stmt == g.target {
-		g.link(0, Way{})
-	}
+	g.switches[stmt] = g.at
 
 	// The tag is read once, so if a case changes the subject, later cases compare its old value.
 	isSteady := !slices.ContainsFunc(clausesOf(stmt.Body), func(clause *ast.CaseClause) bool {
@@ -114,9 +112,7 @@ func (g *graph) valueSwitch(stmt *ast.SwitchStmt, label string) {
 func (g *graph) typeSwitch(stmt *ast.TypeSwitchStmt, label string) {
 	g.stmt(stmt.Init, "")
 	g.changeIf(g.isChangedBy(stmt.Assign) || g.isDeclaredBy(stmt))
-	if stmt == g.target {
-		g.link(0, Way{})
-	}
+	g.switches[stmt] = g.at
 	isOnSubject := g.is(assertedBy(stmt)) || g.isDeclaredBy(stmt) && g.steps == ""
 	g.clauses(stmt.Body, label, func(expr ast.Expr, yes, no int) {
 		if isOnSubject {

@@ -20,16 +20,16 @@ type Way struct {
 	Keys   []string
 }
 
-// A graph builds the control flow of the function around one switch, which is point 0.
+// A graph builds the control flow of one function, as it matters to one subject.
 type graph struct {
 	subject
-	module *Module
-	set    Set
-	target ast.Stmt
-	points []Point
-	at     int // the point that the next statement starts from
-	labels map[string]int
-	jumps  []jump
+	module   *Module
+	set      Set
+	switches map[ast.Stmt]int // the point at which each one has read its subject
+	points   []Point
+	at       int // the point that the next statement starts from
+	labels   map[string]int
+	jumps    []jump
 
 	assertion assertion // while the condition after one is being added
 }
@@ -41,26 +41,22 @@ type jump struct {
 	to      int
 }
 
-func (m *Module) flowTo(s site) []Point {
-	p, isPlace := s.unit.placeOf(s.subject)
-	if !isPlace { // A call or an index can give something else each time.
-		return []Point{{IsSource: true}}
-	}
-	g := graph{
-		subject: subject{s.unit, p, ast.Unparen(s.subject), s.function, s.unit.findEscaped(s.function)},
-		module:  m,
-		set:     s.set,
-		target:  s.stmt,
-		points:  []Point{{}, {IsSource: true}},
-		at:      1,
-		labels:  map[string]int{},
+// newGraph returns the flow for a switch's subject, which is at this place.
+func newGraph(s site, p place) *graph {
+	g := &graph{
+		subject:  subject{s.unit, p, ast.Unparen(s.subject), s.function, s.unit.findEscaped(s.function)},
+		module:   s.program.Module,
+		set:      s.set,
+		points:   []Point{{IsSource: true}},
+		switches: map[ast.Stmt]int{},
+		labels:   map[string]int{},
 	}
 	if literal, isLiteral := s.function.(*ast.FuncLit); isLiteral {
 		g.block(literal.Body.List)
 	} else {
 		g.block(s.function.(*ast.FuncDecl).Body.List)
 	}
-	return g.points
+	return g
 }
 
 func (g *graph) newPoint() int {

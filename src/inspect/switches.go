@@ -11,6 +11,7 @@ import (
 // A Survey has every switch on a closed set, in the order of the source.
 type Survey struct {
 	Sets     []Set
+	Flows    [][]Point
 	Switches []Switch
 }
 
@@ -20,7 +21,7 @@ type Switch struct {
 	Set          int      // an index into the survey's Sets
 	Cases        []string // the keys of the members that a case matches
 	HasDefault   bool
-	Flow         []Point
+	Flow, Point  int // an index into the survey's Flows, and one into that
 }
 
 // A site is a switch statement, and where it stands.
@@ -59,7 +60,38 @@ func (m *Module) Survey() Survey {
 		m.surveyed = append(m.surveyed, s)
 		survey.Switches = append(survey.Switches, m.describe(s, index))
 	}
+	survey.addFlows(m.surveyed)
 	return survey
+}
+
+// addFlows builds one flow for all of a function's switches on the same place. With one for each, a
+// long generated function would take gigabytes.
+func (survey *Survey) addFlows(sites []site) {
+	type flowKey struct {
+		function ast.Node
+		place
+	}
+	type flow struct {
+		index  int
+		points map[ast.Stmt]int
+	}
+	flows := map[flowKey]flow{}
+
+	// The first is for a call or an index, which can give something else each time.
+	survey.Flows = [][]Point{{{IsSource: true}}}
+	for i, s := range sites {
+		p, isPlace := s.unit.placeOf(s.subject)
+		if !isPlace {
+			continue
+		}
+		key := flowKey{s.function, p}
+		if _, isBuilt := flows[key]; !isBuilt {
+			g := newGraph(s, p)
+			flows[key] = flow{len(survey.Flows), g.switches}
+			survey.Flows = append(survey.Flows, g.points)
+		}
+		survey.Switches[i].Flow, survey.Switches[i].Point = flows[key].index, flows[key].points[s.stmt]
+	}
 }
 
 func (m *Module) sites() []site {
@@ -129,7 +161,6 @@ func (m *Module) describe(s site, index int) Switch {
 		Line:   position.Line,
 		Column: position.Column,
 		Set:    index,
-		Flow:   m.flowTo(s),
 	}
 	for _, clause := range clausesOf(s.body) {
 		described.HasDefault = described.HasDefault || clause.List == nil
