@@ -1,6 +1,8 @@
 import server/scenarios {
   CommandResult, check_all_or_nothing, check_concurrent, read_file, run_command,
 }
+import io
+import system { FakeDisk }
 import ./shop { with_shop }
 
 fn with_switch(body: Str) -> Text {
@@ -127,4 +129,17 @@ test "constants that take their values from C are told apart by name, and get no
       stderr: "missingcase: no placeholder can be written for these:\na.go:6:37: switch on K is missing B\n",
     }
   })
+}
+
+test "a file that was edited after it was read is left alone"
+    with Fs, Disk, FileInfo, FileControl = FakeDisk.new() {
+  io.make_folders("shop")
+  io.save("shop/a.go", "edited")
+  change = Change { path: "a.go", before: "read".bytes, after: "filled".bytes, case_count: 1 }
+  expect Proposal { changes: [change], remaining: [] }.save("shop") fails io.Error {
+    reason: :changed,
+    ..,
+  }
+
+  expect io.read_text("shop/a.go") == "edited"
 }
