@@ -1,9 +1,11 @@
 # Notes
 
 ## Open questions
-- **What about a member that Go can't name at the switch,** such as a private type of another
-  package? The spec wants every omission reported, and also wants the proposed cases to leave nothing
-  missing, but no such case compiles. It's reported, gets no placeholder, and the command says so.
+- **What about a case that can't be written?** The spec wants every omission reported, and also wants the
+  proposed cases to leave nothing missing. But Go may have no name for a member at the switch: it's
+  private to another package, a local name hides it, or its package isn't one that this code depends on.
+  Such a member is reported, gets no placeholder, and `write` lists it and exits with 1. The same goes for
+  a switch in a generated file, and for a group with values that only C knows. The policy can excuse these.
 - **Should a placeholder panic?** The spec doesn't say what's in one. An empty case would quiet the
   report while the member is still ignored, and can break a function's final `return`. So it panics.
 
@@ -16,3 +18,37 @@
 5. After the proposed cases are added, nothing that could be written is missing, no case is there
    twice, and the module still compiles.
 6. My files change only when I ask, and then nothing that I wrote is lost.
+
+## Other rules
+Members:
+- A group's members are the constants of its type in the scope that declares the type. One is enough.
+  Constants of that type in other packages aren't members, and nor is nil a member of an interface.
+- Types from the standard library and the vendor folder aren't closed sets.
+- Where both `T` and `*T` implement an interface, the members are the forms that the module stores in a
+  sealed interface. Failing that they're the forms that a case, an assertion or `var _ I = …` names, and
+  failing that, `T`.
+- Storing a value in `any` or `error` counts too, if the module asserts such an interface to the sealed
+  one, or the sealed one is an error.
+- A type in another package or a function, or a private one that a struct embeds, is a member only if the
+  module stores or names it.
+- A generic type is a member with the interface's own type arguments if they fit, and otherwise once for
+  each instance that the module stores or names. With none it's reported as `Box[T]`, with no placeholder.
+- What a test file declares or stores counts only for the switches in that package's tests.
+- `ignore` hides a value only if it covers all of that value's names. A rule that names no real set or
+  member excuses nothing, and isn't an error.
+
+Switches:
+- A switch is judged by the type of what it switches on. One with no tag, on `int(status)`, on
+  `any(shape).(type)` or on an interface's value isn't judged. A case that isn't constant covers nothing.
+- Checks count if they're in the same function, on the same variable or field: comparisons with
+  constants, switches, and `_, ok := x.(T)` in or just before an `if`. A panic, `os.Exit`,
+  `runtime.Goexit`, `log.Fatal`, `log.Panic` and a test's `Fatal` or `Skip` leave as a return does.
+- An assignment ends what a check showed. If other code can reach the value, as through a pointer or a
+  closure, so does any call or channel operation.
+
+Files:
+- As for `./...`, testdata, nested modules, linked folders and names that start with `.` or `_` are skipped.
+- Placeholders are tried only in the build that's checked. One for a member that other builds lack can
+  break those.
+- `write` replaces one file at a time, and stops with 2 at one that has changed, is a link or can't be
+  saved. The files before it keep their placeholders, and the module compiles.

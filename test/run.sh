@@ -31,3 +31,23 @@ echo 'module small' > small/go.mod
 echo 'package small; import _ "novel"' > small/small.go
 expect_exit 2 "$PROGRAM" check small
 expect_exit 0 env GOROOT="$PWD/goroot" "$PROGRAM" check small
+
+# GOOS chooses the files, and a file that's rewritten keeps its permissions.
+printf 'package small\ntype K int\nconst A K = 1\nfunc f() { switch A {} }\n' > small/small_plan9.go
+echo 'package small' > small/small.go
+chmod 640 small/small_plan9.go
+expect_exit 0 "$PROGRAM" check small
+expect_exit 0 env GOOS=plan9 GOARCH=amd64 "$PROGRAM" write small
+expect_text out 'small_plan9.go: added 1 case'
+ls -l small/small_plan9.go > listing
+expect_text listing '-rw-r-----'
+
+# This is the README's example.
+cp -R "$(dirname "$0")/../example" example
+expect_exit 1 "$PROGRAM" check example
+diff - out <<END
+billing/billing.go:11:2: switch on order.Status is missing Refunded
+billing/billing.go:21:2: switch on order.Payment is missing *Voucher (the policy doesn't let its default stand in)
+END
+expect_exit 0 "$PROGRAM" write example
+expect_exit 0 "$PROGRAM" check example
