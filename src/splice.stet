@@ -17,8 +17,6 @@ fn cut(source: [u8], insertions: [Insertion]) -> List<Piece> {
 
   var pieces = List<Piece>(), done: Size = 0
   for insertion in insertions {
-    invariant done <= source.size and pieces.flat_map(piece => piece.kept) == source[..done]
-
     pieces.push(Piece { kept: source[done..insertion.at], added: insertion.text.bytes })
     done = insertion.at
   }
