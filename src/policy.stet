@@ -48,12 +48,33 @@ fn parse_place(word: Str) -> Text? {
   place
 }
 
-pub fn Scope.covers(self, set_name: Str, path: Str) -> Bool {
-  // A rule never reaches another set, or a file outside its place: "in old" leaves out older/a.go.
-  claim if result and @set is some(set) { set == set_name }
-  claim if result and @place is some(place) {
-    path.starts_with(place) and (path.size == place.size or path[place.size] == '/')
+// The path is this file, or is below this folder: "in old" leaves out older/a.go.
+spec fn is_within(path: [u8], place: [u8]) -> Bool {
+  place.is_prefix_of(path) and (path.size == place.size or path[place.size] == '/')
+}
+
+spec fn Scope.is_about(self, set_name: [u8], path: [u8]) -> Bool {
+  (if @set is some(set) { set.bytes == set_name })
+    and (if @place is some(place) { is_within(path, place) })
+}
+
+// Some rule lets a default stand in, for this set in this file.
+pub spec fn Policy.has_default_rule(self, set_name: [u8], path: [u8]) -> Bool {
+  any scope in @defaults { scope.is_about(set_name, path) }
+}
+
+// Each of a member's names has a rule, for that very name or for its whole set, in this file.
+pub spec fn Policy.has_ignore_rules(self, names: [Text], set_name: [u8], path: [u8]) -> Bool {
+  names.size > 0 and every name in names {
+    any rule in @ignored {
+      rule.scope.is_about(set_name, path) and if rule.member is some(member) { member == name }
+    }
   }
+}
+
+fn Scope.covers(self, set_name: Str, path: Str) -> Bool {
+  // A rule reaches its own set in its own place, and nothing else.
+  claim result == @is_about(set_name, path)
 
   if @set is some(set) and set != set_name { return false }
   place = @place else return true
@@ -62,7 +83,7 @@ pub fn Scope.covers(self, set_name: Str, path: Str) -> Bool {
 }
 
 pub fn Policy.allows_default(self, set_name: Str, path: Str) -> Bool {
-  claim result == any scope in @defaults { scope.covers(set_name, path) }
+  claim result == @has_default_rule(set_name, path)
 
   @defaults.any(scope => scope.covers(set_name, path))
 }
@@ -70,8 +91,11 @@ pub fn Policy.allows_default(self, set_name: Str, path: Str) -> Bool {
 // A member is ignored only if all its names are, so ignoring `last` in `const last = Shipped`
 // doesn't hide Shipped.
 pub fn Policy.ignores(self, names: [Text], set_name: Str, path: Str) -> Bool {
-  claim if result {
-    any rule in @ignored { rule.scope.covers(set_name, path) }
+  claim result == @has_ignore_rules(names, set_name, path)
+
+  // Rules that name other members never hide this one.
+  claim every name in names {
+    if @ignored.all(rule => rule.member is some(member) and member != name) { not result }
   }
 
   not names.is_empty() and names.all(name => {

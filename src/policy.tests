@@ -25,10 +25,45 @@ test ignores {
   "ignore Status", ["A", "B"]                                => true
   "ignore Status in old", ["A"]                              => false
   "ignore A of Status", ["A"]                                => true
+  "ignore A of Status", ["B"]                                => false
+  "ignore A of Status", ["AB"]                               => false
   "ignore A of Shape", ["A"]                                 => false
   "ignore last of Status", ["B", "last"]                     => false
   "ignore last of Status\nignore B of Status", ["B", "last"] => true
   "allow default", ["A"]                                     => false
+}
+
+// These are also the grammar's own words, which a Go name or a folder may be.
+table Word  | text: Str {
+  plain     | "Status"
+  named_in  | "in"
+  named_of  | "of"
+  named_for | "for"
+}
+
+data Rule { is_ignore: Bool, member: Word?, set: Word?, place: Word?, has_comment: Bool }
+
+test "each rule is read as it was written" (rules: List<Rule>) {
+  var text = "", defaults = List<Scope>(), ignored = List<Ignored>()
+  for rule in rules {
+    scope = Scope {
+      set: rule.set.map(word => Text(word.text)),
+      place: rule.place.map(word => Text(word.text)),
+    }
+
+    if rule.is_ignore and rule.set is some(set) {
+      text.add("ignore {rule.member.map(word => "{word.text} of ") else ""}{set.text}")
+      ignored.push(Ignored { member: rule.member.map(word => Text(word.text)), scope })
+    } else {
+      text.add("allow default{rule.set.map(word => " for {word.text}") else ""}")
+      defaults.push(scope)
+    }
+
+    if rule.place is some(place) { text.add(" in {place.text}") }
+    text.add(if rule.has_comment { " # in old\n" } else { "\n" })
+  }
+
+  expect parse(text) == Policy { defaults, ignored }
 }
 
 test "a line that isn't a rule is refused, and never read as a wider one" {
