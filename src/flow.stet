@@ -29,20 +29,30 @@ pub spec fn arrives(points: [Point], key: Text, at: Int, steps: Int) -> Bool {
   }
 }
 
+// A proof's Int field has no limit, unlike an `any steps: Int`.
+pub spec data Steps { count: Int }
+
+// Some run, however long, brings the member to this point.
+pub spec fn has_path(points: [Point], key: Text, at: Int) -> Bool {
+  any steps: Steps { arrives(points, key, at, steps.count) }
+}
+
 // Searches backward from the switch, along the ways that this member can take.
 pub fn can_arrive(points: [Point], key: Text, switch: Size) -> Bool {
-  // A member is ruled out only if no run, however long, brings it to the switch.
-  claim every steps: Int {
-    if arrives(points, key, switch, steps) { result }
-  }
+  // A member is ruled out if no run brings it to the switch, and only then.
+  claim result == has_path(points, key, switch)
 
   var seen = List.filled(points.size, false), pending: List<Size> = [switch]
   while not pending.is_empty() {
     invariant is_fenced(points, key, seen, pending)
       and ((switch < seen.size and seen[switch]) or pending.has(switch))
+    invariant every from in pending {
+      if has_path(points, key, from) { has_path(points, key, switch) }
+    }
 
     at = pending.pop() else panic("it isn't empty")
     if seen[at] { continue }
+    proof path_extends(points, key, at)
     if points[at].is_source { return true }
     seen[at] = true
     pending.append(points[at].ways_in.filter_map(way => if way.filter.passes(key) {
@@ -52,8 +62,8 @@ pub fn can_arrive(points: [Point], key: Text, switch: Size) -> Bool {
     }))
   }
 
-  prove every steps: Int { not arrives(points, key, switch, steps) } by {
-    never_arrives(points, key, seen, steps)
+  prove every steps: Steps { not arrives(points, key, switch, steps.count) } by {
+    never_arrives(points, key, seen, steps.count)
   }
 
   false
@@ -80,4 +90,27 @@ proof fn never_arrives(points: [Point], key: Text, seen: [Bool], steps: Int) {
   }
 
   if steps >= 0 { never_arrives(points, key, seen, steps - 1) }
+}
+
+proof fn path_extends(points: [Point], key: Text, at: Int) {
+  require 0 <= at < points.size
+  claim if points[at].is_source { has_path(points, key, at) }
+  claim every way in points[at].ways_in {
+    if way.filter.passes(key) and has_path(points, key, way.from) { has_path(points, key, at) }
+  }
+
+  if points[at].is_source { is_path(points, key, at, Steps { count: 0 }) }
+  prove every way in points[at].ways_in {
+    every steps: Steps {
+      if way.filter.passes(key) and arrives(points, key, way.from, steps.count) {
+        has_path(points, key, at)
+      }
+    }
+  } by {
+    is_path(points, key, at, Steps { count: steps.count + 1 })
+  }
+}
+
+proof fn is_path(points: [Point], key: Text, at: Int, steps: Steps) {
+  claim if arrives(points, key, at, steps.count) { has_path(points, key, at) }
 }

@@ -12,7 +12,7 @@ table filter_for(guard: Guard) -> Filter {
   :only_b   => :only(Set.of(["b"]))
 }
 
-// The claim says that no member is ruled out wrongly. This also tests that the rest are ruled out.
+// The claim looks backward from the switch, as the search does. This looks forward.
 test "the search agrees with spreading a member forward" (edges: List<Edge>, sources: List<Index>) {
   var points = List.filled_by(6, at => Point { is_source: sources.has(at), ways_in: [] })
   for edge in edges {
