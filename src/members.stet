@@ -4,11 +4,59 @@ import ./golang { ClosedSet, Constant, Implementer }
 // Each member's names, by its key, in the order of their declarations.
 pub type Members = Map<Text, List<Text>>
 
+// The module has a constant with this value, or puts this T or *T in the interface.
+pub spec fn is_in_use(set: ClosedSet, key: Text) -> Bool {
+  match set.declared {
+    :constants(constants) => any constant in constants { constant.key == key }
+    :types(implementers) => any implementer in implementers {
+      (implementer.pointer.is_stored and implementer.pointer.key == key)
+        or (implementer.value is some(value) and value.is_stored and value.key == key)
+    }
+  }
+}
+
 pub fn of(set: ClosedSet) -> Members {
+  // Whatever is in use is a member.
+  claim every key: Text {
+    if is_in_use(set, key) { result.has(key) }
+  }
+
+  // A public type beside the interface is a member in some form, even if nothing stores it yet.
+  claim if set.declared is :types(implementers) {
+    every implementer in implementers {
+      if implementer.is_home and implementer.is_exported {
+        result.has(implementer.pointer.key)
+          or (implementer.value is some(value) and result.has(value.key))
+      }
+    }
+  }
+
+  // A group has one member for each value, with the names of just the constants that have it.
+  claim if set.declared is :constants(constants) {
+    every key, names in result { names.size > 0 and names == names_with_value(constants, key) }
+  }
+
+  // An interface's members are forms of its implementers, each under its own name.
+  claim if set.declared is :types(implementers) {
+    every key, names in result {
+      any implementer in implementers { is_form_of(implementer, key, names) }
+    }
+  }
+
   match set.declared {
     :constants(constants) => of_constants(constants)
     :types(implementers) => of_types(implementers)
   }
+}
+
+spec fn names_with_value(constants: [Constant], key: Text) -> [Text] {
+  constants.filter(constant => constant.key == key).map(constant => constant.name)
+}
+
+spec fn is_form_of(implementer: Implementer, key: Text, names: [Text]) -> Bool {
+  names.size == 1
+    and ((implementer.value is some(value) and value.key == key and names[0] == implementer.name)
+      or (implementer.pointer.key == key and names[0].bytes == ['*'] + implementer.name.bytes))
 }
 
 fn of_constants(constants: [Constant]) -> Members {
@@ -17,8 +65,19 @@ fn of_constants(constants: [Constant]) -> Members {
     result.has(key) == constants.any(constant => constant.key == key)
   }
 
+  claim every key, names in result { names.size > 0 and names == names_with_value(constants, key) }
+
   var members = Members()
-  for constant in constants { members.get_or_insert(constant.key, []).push(constant.name) }
+  for at, constant in constants {
+    invariant every key: Text {
+      (members.get(key) else []) == names_with_value(constants[..at], key)
+    }
+
+    invariant every _, names in members { names.size > 0 }
+
+    members.get_or_insert(constant.key, []).push(constant.name)
+  }
+
   members
 }
 
