@@ -7,7 +7,79 @@ import ./policy { Policy }
 // A switch that's missing at least one member. The index is its position in the survey.
 pub data Finding { index: Size, switch: Switch, set_name: Text, missing: Members }
 
+// The member has no case, a run can bring it to the switch, and no rule excuses it.
+spec fn is_omitted(
+  switch: Switch,
+  set_name: [u8],
+  points: [flow.Point],
+  policy: Policy,
+  key: Text,
+  names: [Text],
+) -> Bool {
+  not switch.cases.has(key)
+    and flow.has_path(points, key, switch.point)
+    and not (switch.has_default and policy.has_default_rule(set_name, switch.path))
+    and not policy.has_ignore_rules(names, set_name, switch.path)
+}
+
+// The same, for a switch of the survey, by its own set and its own flow.
+spec fn omits(survey: Survey, policy: Policy, switch: Switch, key: Text, names: [Text]) -> Bool {
+  switch.set < survey.sets.size
+    and switch.flow < survey.flows.size
+    and is_omitted(
+      switch,
+      survey.sets[switch.set].name,
+      survey.flows[switch.flow],
+      policy,
+      key,
+      names,
+    )
+}
+
+pub spec fn reports(found: [Finding], index: Int, key: Text) -> Bool {
+  any finding in found { finding.index == index and finding.missing.has(key) }
+}
+
 pub fn of(survey: Survey, policy: Policy) -> List<Finding> {
+  // Each finding is for the switch at its index, and they're in order, so none is there twice.
+  claim every finding in result {
+    finding.index < survey.switches.size
+      and identical(finding.switch, survey.switches[finding.index])
+      and finding.switch.set < survey.sets.size
+      and finding.set_name == survey.sets[finding.switch.set].name
+      and not finding.missing.is_empty()
+  }
+
+  claim every at in 1..result.size { result[at - 1].index < result[at].index }
+
+  // Whatever is reported is a member that its switch omits.
+  claim every finding in result {
+    every key, names in finding.missing {
+      members.of(survey.sets[finding.switch.set]).get(key) == names
+        and omits(survey, policy, finding.switch, key, names)
+    }
+  }
+
+  // Whatever member any switch omits is reported.
+  claim every index, switch in survey.switches {
+    every key, names in members.of(survey.sets[switch.set]) {
+      if omits(survey, policy, switch, key, names) { reports(result, index, key) }
+    }
+  }
+
+  // With no policy, default or not, nothing that a run can bring to a switch goes unhandled and
+  // unreported.
+  claim if policy.defaults.is_empty() and policy.ignored.is_empty() {
+    every index, switch in survey.switches {
+      every key: Text {
+        if members.is_in_use(survey.sets[switch.set], key)
+            and flow.has_path(survey.flows[switch.flow], key, switch.point) {
+          switch.cases.has(key) or reports(result, index, key)
+        }
+      }
+    }
+  }
+
   members_by_set = survey.sets.map(set => members.of(set))
   var findings = List<Finding>()
   for index, switch in survey.switches {
@@ -27,30 +99,12 @@ fn missing_from(
   points: Flow,
   policy: Policy,
 ) -> Members {
-  // Only a member that has no case, and that no check rules out, is asked for.
-  claim every key, _ in result {
-    all.has(key) and not switch.cases.has(key) and flow.can_arrive(points, key, switch.point)
+  claim every key, names in result {
+    all.get(key) == names and is_omitted(switch, set_name, points, policy, key, names)
   }
 
-  // Each of those is, if it can get there, unless the policy excuses it.
   claim every key, names in all {
-    if not switch.cases.has(key) and flow.can_arrive(points, key, switch.point) {
-      result.has(key)
-        == not ((switch.has_default and policy.allows_default(set_name, switch.path))
-          or policy.ignores(names, set_name, switch.path))
-    }
-  }
-
-  // With no policy, default or not, nothing that a run can bring here goes unhandled and
-  // unreported.
-  claim if policy.defaults.is_empty() and policy.ignored.is_empty() {
-    every key, _ in all {
-      every steps: Int {
-        if flow.arrives(points, key, switch.point, steps) {
-          switch.cases.has(key) or result.has(key)
-        }
-      }
-    }
+    if is_omitted(switch, set_name, points, policy, key, names) { result.has(key) }
   }
 
   var missing = Members()
