@@ -11,6 +11,7 @@ import ./policy
 import ./proposals { Proposal }
 import ./report
 import ./sources
+import ./splice
 
 // Finds the switches in a Go module that forget a constant or a type.
 data Options {
@@ -28,13 +29,18 @@ Options is cli.Cli { tags as "--tags TAGS", command as "COMMAND" }
 
 const exit_trouble: u8 = 2
 
+// A file is only ever replaced if it's still as it was read, and by one that has all of its bytes.
+claim never uses files except [files.read, file_changes.Snapshot.replace_if_unchanged]
+
+claim before file_changes.Snapshot.replace_if_unchanged(seen, _, saved, _) {
+  seen.bytes is some(before) and splice.only_adds(before, saved)
+}
+
 fn run(options: Options) -> u8 {
-  // Only the write command changes a file, and never by a call that would overwrite someone's edit.
+  // Only the write command changes a file.
   claim if options.command is not :write(_) {
     file_changes.Snapshot.replace_if_unchanged never called
   }
-
-  claim never uses files except [files.read, file_changes.Snapshot.replace_if_unchanged]
 
   root = match options.command {
     :check(folder) | :diff(folder) | :write(folder) | :sets(folder) => folder.path()

@@ -3,7 +3,18 @@ import ./findings { Finding }
 import ./golang { File, Module, Spelling }
 import ./splice { Insertion }
 
-pub data Change { path: Text, before: List<u8>, after: List<u8>, case_count: Size }
+pub type Change {
+  pub readonly path: Text,
+  pub readonly before: List<u8>,
+  pub readonly after: List<u8>,
+  pub readonly case_count: Size,
+}
+  claim splice.only_adds(@before, @after)
+
+pub fn Change.new(file: File, insertions: [Insertion], case_count: Size) -> Change {
+  after = splice.apply(file.source, insertions)
+  Change { path: file.path, before: file.source, after, case_count }
+}
 
 // Returns the files that would change. The findings have to be from the module's latest survey.
 pub fn add(edit module: Module, files: [File], omissions: [Finding]) -> List<Change> {
@@ -39,12 +50,7 @@ fn add_to_file(edit module: Module, file: File, omissions: [Finding]) -> Change 
     insertions.push(splice.lines_after(file.source, imports_at, lines))
   }
 
-  Change {
-    path: file.path,
-    before: file.source,
-    after: splice.apply(file.source, insertions),
-    case_count,
-  }
+  Change(file, insertions, case_count)
 }
 
 // An empty case would go on ignoring the member, and could leave its function without a return.

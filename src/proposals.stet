@@ -49,6 +49,22 @@ fn with_changes(given: Sources, changes: [Change]) -> Sources {
 // module still compiles, since no file's placeholders need another's, and another run adds the
 // rest.
 pub fn Proposal.save(self, root: Path) {
+  // What's saved is a change's text, in that change's file.
+  claim before file_changes.Snapshot.replace_if_unchanged(seen, path, saved, _) {
+    any change in @changes {
+      root.inside(change.path) == path and seen.bytes == change.before and saved == change.after
+    }
+  }
+
+  // It succeeds only if it has saved them all.
+  claim if succeeds {
+    every change in @changes {
+      any file_changes.Snapshot.replace_if_unchanged(_, path, saved, _) returned _ {
+        root.inside(change.path) == path and saved == change.after
+      }
+    }
+  }
+
   for change in @changes {
     path = root.inside(change.path) else panic("it was read from there")
     file_changes.Snapshot { bytes: change.before }.replace_if_unchanged(path, change.after)

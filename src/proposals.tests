@@ -4,6 +4,7 @@ import server/scenarios {
 import io
 import system { FakeDisk }
 import ./shop { with_shop }
+import ./splice { Insertion }
 
 fn with_switch(body: Str) -> Text {
   "package shop\ntype S int\nconst (A S = 1; B S = 2)\nfunc f(s S) \{\n\tswitch s \{\n{body}\t}\n}\n"
@@ -135,7 +136,8 @@ test "a file that was edited after it was read is left alone"
     with Fs, Disk, FileInfo, FileControl = FakeDisk.new() {
   io.make_folders("shop")
   io.save("shop/a.go", "edited")
-  change = Change { path: "a.go", before: "read".bytes, after: "filled".bytes, case_count: 1 }
+  as_read = File { path: "a.go", source: "read".bytes }
+  change = Change(as_read, [Insertion { at: 4, text: " and filled" }], 1)
   expect Proposal { changes: [change], remaining: [] }.save("shop") fails io.Error {
     reason: :changed,
     ..,

@@ -6,14 +6,32 @@ pub data Insertion { at: Size, text: Text }
 // A stretch of the original file, and what's added after it.
 data Piece { kept: List<u8>, added: List<u8> }
 
+// Deleting bytes from `after` can give `before`. So every byte of `before` is there, in order.
+pub spec fn only_adds(before: [u8], after: [u8]) -> Bool {
+  decreases after.size
+
+  if before.size == 0 { return true }
+  if after.size == 0 { return false }
+  earlier = after[..after.size - 1]
+  only_adds(before, earlier)
+    or (before[before.size - 1] == after[after.size - 1]
+      and only_adds(before[..before.size - 1], earlier))
+}
+
 pub fn apply(source: [u8], insertions: [Insertion]) -> List<u8> {
-  cut(source, insertions.sorted_by(insertion => insertion.at))
-    .flat_map(piece => piece.kept + piece.added)
+  // Nothing of the file is lost or moved, and it grows by just the size of the insertions.
+  claim only_adds(source, result)
+  claim result.size == source.size + insertions.sum(insertion => insertion.text.size)
+
+  pieces = cut(source, insertions.sorted_by(insertion => insertion.at))
+  proof joining_only_adds(pieces)
+  pieces.flat_map(piece => piece.kept + piece.added)
 }
 
 fn cut(source: [u8], insertions: [Insertion]) -> List<Piece> {
   // Every byte of the file is kept, once and in order.
   claim result.flat_map(piece => piece.kept) == source
+  claim result.sum(piece => piece.added.size) == insertions.sum(insertion => insertion.text.size)
 
   var pieces = List<Piece>(), done: Size = 0
   for insertion in insertions {
@@ -46,4 +64,37 @@ const blank = ascii_set(" \t")
 
 fn newline_of(source: [u8]) -> Text {
   if source.cut('\n').0.ends_with("\r") { "\r\n" } else { "\n" }
+}
+
+proof fn joining_only_adds(pieces: [Piece]) {
+  claim only_adds(
+    pieces.flat_map(piece => piece.kept),
+    pieces.flat_map(piece => piece.kept + piece.added),
+  )
+
+  claim pieces.flat_map(piece => piece.kept + piece.added).size
+    == pieces.flat_map(piece => piece.kept).size + pieces.sum(piece => piece.added.size)
+
+  if pieces.last() is some(last) {
+    earlier = pieces[..pieces.size - 1]
+    joining_only_adds(earlier)
+    before = earlier.flat_map(piece => piece.kept)
+    after = earlier.flat_map(piece => piece.kept + piece.added)
+    keeping_only_adds(before, after, last.kept)
+    adding_only_adds(before + last.kept, after + last.kept, last.added)
+  }
+}
+
+proof fn keeping_only_adds(before: [u8], after: [u8], kept: [u8]) {
+  require only_adds(before, after)
+  claim only_adds(before + kept, after + kept)
+
+  if kept.size > 0 { keeping_only_adds(before, after, kept[..kept.size - 1]) }
+}
+
+proof fn adding_only_adds(before: [u8], after: [u8], added: [u8]) {
+  require only_adds(before, after)
+  claim only_adds(before, after + added)
+
+  if added.size > 0 { adding_only_adds(before, after, added[..added.size - 1]) }
 }

@@ -20,3 +20,19 @@ test "insertions go at their offsets in the original, in any order" {
 
   expect apply("ab", insertions) == "+a\n\nx\nyb-".bytes
 }
+
+// The claims say that nothing is lost. This also checks where each insertion goes.
+test "apply agrees with copying a byte at a time" (source: List<u8>, drawn: List<Insertion>) {
+  insertions =
+    drawn.map(insertion => Insertion { ..insertion, at: insertion.at % (source.size + 1) })
+  var expected = List<u8>()
+  for at in 0..=source.size {
+    for insertion in insertions {
+      if insertion.at == at { expected.extend(insertion.text) }
+    }
+
+    if at < source.size { expected.push(source[at]) }
+  }
+
+  expect apply(source, insertions) == expected
+}
