@@ -100,6 +100,24 @@ test "placeholders that wouldn't compile aren't written" with scenarios {
   })
 }
 
+test "placeholders that would leave cases missing are neither shown nor written" with scenarios {
+  // This panic returns, so each placeholder lets B past a default and on to the next switch.
+  source =
+    "package shop\ntype S int\nconst (A S = 1; B S = 2)\nfunc f(s S, panic func(string)) \{\n"
+      + "switch s \{ case A: ; default: return }\n".repeat(9)
+      + "}\n"
+  other = "package shop; func g() \{ switch A \{} }"
+  with_shop([("a.go", source), ("b.go", other)], () => {
+    expect run_command(each("diff shop", "write shop")) == CommandResult {
+      exit_code: 2,
+      stderr: "a.go: cases would still be missing\n"
+        + "missingcase: the placeholders wouldn't work, so none is proposed\n",
+    }
+
+    expect read_file("shop/a.go") == source and read_file("shop/b.go") == other
+  })
+}
+
 test "whatever fails, a file is the old one or the new one" with scenarios {
   // If a save's sync fails, a second run has nothing to write, and a power loss can then bring back
   // the old file. That loses only placeholders, which the next check asks for again.
