@@ -48,6 +48,8 @@ Switches:
 
 Files:
 - As for `./...`, testdata, nested modules, linked folders and names that start with `.` or `_` are skipped.
+- A placeholder can make its type a member of another interface, so they're added in up to four rounds.
+  If more would still be needed, none is proposed.
 - Placeholders are tried only in the build that's checked. One for a member that other builds lack can
   break those.
 - `write` replaces one file at a time, and stops with 2 at one that has changed, is a link or can't be

@@ -28,7 +28,7 @@ test "a module that doesn't compile is refused, with the reason" with scenarios 
   )
 
   with_shop([("a/a.go", source)], () => {
-    expect run_command("check shop")
+    expect run_command(each("check shop", "write shop"))
       == CommandResult { exit_code: 2, stderr: "{problem}\n{not_checked}" }
   })
 }

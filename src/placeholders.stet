@@ -3,6 +3,7 @@ import ./findings { Finding }
 import ./golang { File, Module, Spelling }
 import ./splice { Insertion }
 
+// A file as it was read, and with the placeholders that it has gained so far.
 pub type Change {
   pub readonly path: Text,
   pub readonly before: List<u8>,
@@ -11,24 +12,34 @@ pub type Change {
 }
   claim splice.only_adds(@before, @after)
 
-pub fn Change.new(file: File, insertions: [Insertion], case_count: Size) -> Change {
-  after = splice.apply(file.source, insertions)
-  Change { path: file.path, before: file.source, after, case_count }
+pub fn Change.new(file: File) -> Change {
+  proof splice.adding_nothing_only_adds(file.source)
+  Change { path: file.path, before: file.source, after: file.source, case_count: 0 }
 }
 
-// Returns the files that would change. The findings have to be from the module's latest survey.
-pub fn add(edit module: Module, files: [File], omissions: [Finding]) -> List<Change> {
+// The offsets are in `after`.
+pub fn Change.insert(edit self, insertions: [Insertion], case_count: Size) {
+  longer = splice.apply(@after, insertions)
+  proof splice.adding_twice_only_adds(@before, @after, longer)
+  @after = longer
+  @case_count += case_count
+}
+
+// Returns the paths of the files that gained a case. The module has to be loaded from the changes'
+// `after`, and the findings have to be from its latest survey.
+pub fn add(edit module: Module, edit changes: [Change], omissions: [Finding]) -> List<Text> {
   by_path = omissions.group_by(finding => finding.switch.path)
-  var changes = List<Change>()
-  for file in files {
-    change = add_to_file(edit module, file, by_path.get(file.path) else continue)
-    if change.case_count > 0 { changes.push(change) }
+  var paths = List<Text>()
+  for edit change in changes {
+    in_file = by_path.get(change.path) else continue
+    if add_to_file(edit module, edit change, in_file) { paths.push(change.path) }
   }
 
-  changes
+  paths
 }
 
-fn add_to_file(edit module: Module, file: File, omissions: [Finding]) -> Change {
+// Returns false if no case can be written.
+fn add_to_file(edit module: Module, edit change: Change, omissions: [Finding]) -> Bool {
   var insertions = List<Insertion>()
   var imports = Set<Text>()
   var imports_at: Size = 0
@@ -38,19 +49,21 @@ fn add_to_file(edit module: Module, file: File, omissions: [Finding]) -> Change 
     spellings = opening.spellings.filter_map(spelling => spelling)
     if opening.is_generated or spellings.is_empty() { continue }
     insertions.push(
-      splice.lines_before(file.source, opening.cases_at, spellings.flat_map(s => lines_for(s)))
+      splice.lines_before(change.after, opening.cases_at, spellings.flat_map(s => lines_for(s)))
     )
     for spelling in spellings { imports.extend(spelling.imports) }
     imports_at = opening.imports_at
     case_count += spellings.size
   }
 
+  if case_count == 0 { return false }
   if not imports.is_empty() {
     lines = imports.keys().map(spec => "import {spec}")
-    insertions.push(splice.lines_after(file.source, imports_at, lines))
+    insertions.push(splice.lines_after(change.after, imports_at, lines))
   }
 
-  Change(file, insertions, case_count)
+  change.insert(insertions, case_count)
+  true
 }
 
 // An empty case would go on ignoring the member, and could leave its function without a return.

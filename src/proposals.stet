@@ -12,37 +12,33 @@ pub type Proposal { pub readonly changes: List<Change>, pub readonly remaining: 
 
 pub data FailedTrial { problems: List<Text> }
 
+// A placeholder that names a T or a *T can make it a member of another interface, whose switches
+// then need a round of their own. A module that never settles is refused.
+const max_rounds = 4
+
 pub fn make(goroot: grants.Readable, given: Sources, tags: [Text]) -> Proposal {
-  (omissions, changes) = examine(goroot, given, tags)
-  if changes.is_empty() { return Proposal { changes, remaining: omissions } }
+  var changes = given.files.map(file => Change(file)), round = 0
+  loop {
+    files = changes.map(change => File { path: change.path, source: change.after })
 
-  // Go's type checker also refuses a case that's there twice.
-  (remaining, more) = examine(goroot, with_changes(given, changes), tags) catch DoesNotCompile(e) {
-    fail FailedTrial { problems: e.problems }
+    // Go's type checker also refuses a case that's there twice.
+    var module = Module.load(goroot, given.import_path, files, tags) catch DoesNotCompile(e) {
+      if round == 0 { fail e }
+      fail FailedTrial { problems: e.problems }
+    }
+
+    remaining = findings.of(module.survey(), given.policy)
+    unsettled = placeholders.add(edit module, edit changes, remaining)
+    if unsettled.is_empty() {
+      changes.retain(change => change.case_count > 0)
+      return Proposal { changes, remaining }
+    }
+
+    round += 1
+    if round > max_rounds {
+      fail FailedTrial { problems: unsettled.map(path => "{path}: cases would still be missing") }
+    }
   }
-
-  if not more.is_empty() {
-    fail FailedTrial { problems: more.map(change => "{change.path}: cases would still be missing") }
-  }
-
-  Proposal { changes, remaining }
-}
-
-fn examine(goroot: grants.Readable, given: Sources, tags: [Text]) -> (List<Finding>, List<Change>) {
-  var module = Module.load(goroot, given.import_path, given.files, tags)
-  omissions = findings.of(module.survey(), given.policy)
-  changes = placeholders.add(edit module, given.files, omissions)
-  (omissions, changes)
-}
-
-fn with_changes(given: Sources, changes: [Change]) -> Sources {
-  changed = Map.of(changes, change => (change.path, change.after))
-  files = given.files.map(file => File {
-    path: file.path,
-    source: changed.get(file.path) else file.source,
-  })
-
-  Sources { ..given, files }
 }
 
 // Each file is replaced whole, and only if it's still as it was read. If this stops partway the

@@ -91,6 +91,24 @@ test "no placeholder makes an import cycle" with scenarios {
   })
 }
 
+test "a member that a placeholder brings in gets one too" with scenarios {
+  // Once a case names *Name as an Expr, it's a Node as well.
+  source = `
+    package shop
+    type ( Node interface{ node() }; Expr interface{ expr() }; Name struct{} )
+    func (Name) node() {}
+    func (*Name) expr() {}
+    func f(n Node, e Expr) { switch n.(type) {}; switch e.(type) {} }
+    `
+  with_shop([("a.go", source)], () => {
+    expect run_command("write shop") == CommandResult { stdout: "a.go: added 3 cases\n" }
+    written = read_file("shop/a.go") else panic("it was saved")
+    expect written.lines().filter(line => line.starts_with("case "))
+      == ["case Name:", "case *Name:", "case *Name:"]
+    expect run_command("check shop") == CommandResult {}
+  })
+}
+
 test "placeholders that wouldn't compile aren't written" with scenarios {
   source = with_switch("\tcase A:\n") + "func panic(int) \{}\n"
   with_shop([("a.go", source)], () => {
@@ -102,6 +120,7 @@ test "placeholders that wouldn't compile aren't written" with scenarios {
 
 test "placeholders that would leave cases missing are neither shown nor written" with scenarios {
   // This panic returns, so each placeholder lets B past a default and on to the next switch.
+  // There are more switches than rounds.
   source =
     "package shop\ntype S int\nconst (A S = 1; B S = 2)\nfunc f(s S, panic func(string)) \{\n"
       + "switch s \{ case A: ; default: return }\n".repeat(9)
@@ -154,8 +173,8 @@ test "a file that was edited after it was read is left alone"
     with Fs, Disk, FileInfo, FileControl = FakeDisk.new() {
   io.make_folders("shop")
   io.save("shop/a.go", "edited")
-  as_read = File { path: "a.go", source: "read".bytes }
-  change = Change(as_read, [Insertion { at: 4, text: " and filled" }], 1)
+  var change = Change(File { path: "a.go", source: "read".bytes })
+  change.insert([Insertion { at: 4, text: " and filled" }], 1)
   expect Proposal { changes: [change], remaining: [] }.save("shop") fails io.Error {
     reason: :changed,
     ..,

@@ -98,3 +98,21 @@ proof fn adding_only_adds(before: [u8], after: [u8], added: [u8]) {
 
   if added.size > 0 { adding_only_adds(before, after, added[..added.size - 1]) }
 }
+
+pub proof fn adding_nothing_only_adds(source: [u8]) { claim only_adds(source, source) }
+
+pub proof fn adding_twice_only_adds(first: [u8], second: [u8], third: [u8]) {
+  require only_adds(first, second), only_adds(second, third)
+  claim only_adds(first, third)
+  decreases third.size
+
+  if first.size == 0 or second.size == 0 or third.size == 0 { return }
+  (shorter_second, shorter_third) = (second[..second.size - 1], third[..third.size - 1])
+  if only_adds(second, shorter_third) {
+    adding_twice_only_adds(first, second, shorter_third)
+  } else if only_adds(first, shorter_second) {
+    adding_twice_only_adds(first, shorter_second, shorter_third)
+  } else {
+    adding_twice_only_adds(first[..first.size - 1], shorter_second, shorter_third)
+  }
+}
