@@ -11,6 +11,7 @@ pub type Change {
   pub readonly case_count: Size,
 }
   claim splice.only_adds(@before, @after)
+  claim if @case_count == 0 { @after == @before }
 
 pub fn Change.new(file: File) -> Change {
   proof splice.adding_nothing_only_adds(file.source)
@@ -19,6 +20,8 @@ pub fn Change.new(file: File) -> Change {
 
 // The offsets are in `after`.
 pub fn Change.insert(edit self, insertions: [Insertion], case_count: Size) {
+  require case_count > 0
+
   longer = splice.apply(@after, insertions)
   proof splice.adding_twice_only_adds(@before, @after, longer)
   @after = longer
@@ -28,6 +31,12 @@ pub fn Change.insert(edit self, insertions: [Insertion], case_count: Size) {
 // Returns the paths of the files that gained a case. The module has to be loaded from the changes'
 // `after`, and the findings have to be from its latest survey.
 pub fn add(edit module: Module, edit changes: [Change], omissions: [Finding]) -> List<Text> {
+  claim changes.size == (old changes).size and every at, change in changes {
+    change.path == (old changes)[at].path and change.before == (old changes)[at].before
+  }
+
+  claim if result.is_empty() { changes == old changes }
+
   by_path = omissions.group_by(finding => finding.switch.path)
   var paths = List<Text>()
   for edit change in changes {

@@ -17,8 +17,27 @@ pub data FailedTrial { problems: List<Text> }
 const max_rounds = 4
 
 pub fn make(goroot: grants.Readable, given: Sources, tags: [Text]) -> Proposal {
+  // The module that last passed Go's type checker is the given one with just these changes.
+  claim if succeeds {
+    last Module.load(_, _, tried, _) returned _ and is_applied(result.changes, given.files, tried)
+  }
+
+  // What that module is missing is `remaining`, and no case could be written for any of it.
+  claim if succeeds {
+    last Module.survey(_) returned survey
+      and identical(result.remaining, findings.of(survey, given.policy))
+  }
+
+  claim if succeeds {
+    last placeholders.add(_, _, _) returned unsettled and unsettled.is_empty()
+  }
+
   var changes = given.files.map(file => Change(file)), round = 0
   loop {
+    invariant changes.size == given.files.size and every at, change in changes {
+      change.path == given.files[at].path and change.before == given.files[at].source
+    }
+
     files = changes.map(change => File { path: change.path, source: change.after })
 
     // Go's type checker also refuses a case that's there twice.
@@ -39,6 +58,23 @@ pub fn make(goroot: grants.Readable, given: Sources, tags: [Text]) -> Proposal {
       fail FailedTrial { problems: unsettled.map(path => "{path}: cases would still be missing") }
     }
   }
+}
+
+spec fn is_applied(changes: [Change], old_files: [File], new_files: [File]) -> Bool {
+  new_files.size == old_files.size
+    and (every at, file in old_files {
+      new_files[at] == file or any change in changes { turns(change, file, new_files[at]) }
+    })
+    and every change in changes {
+      any at, file in old_files { turns(change, file, new_files[at]) }
+    }
+}
+
+spec fn turns(change: Change, from: File, into: File) -> Bool {
+  from.path == change.path
+    and from.source == change.before
+    and into.path == change.path
+    and into.source == change.after
 }
 
 // Each file is replaced whole, and only if it's still as it was read. If this stops partway the
