@@ -42,6 +42,25 @@ fn run(options: Options) -> u8 {
     file_changes.Snapshot.replace_if_unchanged never called
   }
 
+  // A check judges the module by its own policy, prints every finding, and passes only with none.
+  claim if succeeds and options.command is :check(_) {
+    any sources.read(_) returned read {
+      any Module.load(_, _, files, _) returned _ { files == read.files }
+        and any Module.survey(_) returned survey {
+          io.printed() == report.of_findings(findings.of(survey, read.policy)).bytes
+            and (result == 0) == findings.of(survey, read.policy).is_empty()
+        }
+    }
+  }
+
+  // A write passes only if it has saved its proposal, and that leaves nothing missing.
+  claim if succeeds and options.command is :write(_) {
+    any proposals.make(_, _, _) returned made {
+      (result == 0) == made.remaining.is_empty()
+        and any Proposal.save(saved, _) returned _ { identical(saved, made) }
+    }
+  }
+
   root = match options.command {
     :check(folder) | :diff(folder) | :write(folder) | :sets(folder) => folder.path()
   }
