@@ -1,0 +1,25 @@
+"""What the scripts that compare the program with Go share."""
+import random
+import subprocess
+import sys
+from pathlib import Path
+
+GO_MOD = "module sample\n\ngo 1.24\n"
+
+
+def seeded():
+    """The seed is 1, unless the script is given another."""
+    return random.Random(int(sys.argv[1]) if len(sys.argv) > 1 else 1)
+
+
+def run(*command, folder=".", exit_code=0):
+    ran = subprocess.run(command, cwd=folder, capture_output=True, text=True, timeout=300)
+    assert ran.returncode == exit_code, f"{command} exited with {ran.returncode}: {ran.stdout}{ran.stderr}"
+    return ran.stdout
+
+
+def write_module(folder, files):
+    for name, text in {"go.mod": GO_MOD, **files}.items():
+        path = Path(folder, name)
+        path.parent.mkdir(parents=True, exist_ok=True)
+        path.write_text(text)
