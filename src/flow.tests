@@ -1,5 +1,5 @@
-import server/scenarios
-import ./shop { expect_missing }
+import server/scenarios { run_command }
+import ./shop { expect_missing, with_shop }
 
 type Index = Int where 0 <= it < 6
 type Guard = open | only_a | except_a | only_b
@@ -98,6 +98,37 @@ test "a check is forgotten once the value may have changed" with scenarios {
   )
 }
 
+test "a call in what a range assigns to may change the value" with scenarios {
+  body = `
+    get := func() *Order { o.Status = A; return o }
+    if o.Status == A { return }
+    for get().Total = range 1 {}
+    switch o.Status { case B, C: }
+    `
+  expect_missing(body, "A")
+}
+
+test "unsafe code can reach a field from another one" with scenarios {
+  (alias, change) = each(
+    (`p := (*struct{ Twin Status })(unsafe.Pointer(&v.Status))`, `p.Twin = A`),
+    (`p := (*Order)(unsafe.Pointer(&v.Before[0].N))`, `*p = Order{}`),
+    (`p := (*Order)(unsafe.Pointer(unsafe.SliceData(v.Before[:])))`, `*p = Order{}`),
+  )
+
+  source = `
+    package shop
+    import "unsafe"
+    type Status int
+    const ( A Status = iota; B )
+    type Order struct{ Before [1]struct{ N int }; Status Status }
+    func f(v Order) {
+    `
+  body = [alias, `if v.Status == A { return }`, change, `switch v.Status { case B: }`].join("; ")
+  with_shop([("shop.go", "{source}{body}}")], () => {
+    expect run_command("check shop").stdout.ends_with("switch on Status is missing A\n")
+  })
+}
+
 test "a check still counts inside a branch or a loop, and on a field" with scenarios {
   expect_missing(
     each(
@@ -108,6 +139,7 @@ test "a check still counts inside a branch or a loop, and on a field" with scena
       `if o.Status == A { log.Print("no"); return }; switch o.Status { case B, C: }`,
       `if o.Status == A { return }; n := len("a"); n++; o.Total = n; switch o.Status { case B, C: }`,
       `v := *o; if v.Status == A { return }; next(); v.Next = nil; switch v.Status { case B, C: }`,
+      `p := &x; if _, ok := (*p).(Round); ok { return }; switch v := (*p).(type) { case *Square: _ = v }`,
     ),
     "",
   )
@@ -155,6 +187,7 @@ test "a type switch's variable is only what its clause matched" with scenarios {
       `switch v := any(x).(type) { case Circle: ; case Shape: switch v.(type) {} }`,
       "*Oval, *Square",
     ),
+    (`switch v := any(s).(type) { case Status: switch v {} }`, "A, B (or Bee), C"),
   )
 
   expect_missing(body, missing)

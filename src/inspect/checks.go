@@ -113,7 +113,8 @@ func (g *graph) typeSwitch(stmt *ast.TypeSwitchStmt, label string) {
 	g.stmt(stmt.Init, "")
 	g.changeIf(g.isChangedBy(stmt.Assign) || g.isDeclaredBy(stmt))
 	g.switches[stmt] = g.at
-	isOnSubject := g.is(assertedBy(stmt)) || g.isDeclaredBy(stmt) && g.steps == ""
+	// A clause's type says which member an interface holds, but nothing about a constant's value.
+	isOnSubject := len(g.set.Constants) == 0 && (g.is(assertedBy(stmt)) || g.isDeclaredBy(stmt) && g.steps == "")
 	g.clauses(stmt.Body, label, func(expr ast.Expr, yes, no int) {
 		if isOnSubject {
 			g.splitByType(expr, yes, no)

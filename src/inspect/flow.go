@@ -44,7 +44,7 @@ type jump struct {
 // newGraph returns the flow for a switch's subject, which is at this place.
 func newGraph(s site, p place) *graph {
 	g := &graph{
-		subject:  subject{s.unit, p, ast.Unparen(s.subject), s.function, s.unit.findEscaped(s.function)},
+		subject:  subject{s.unit, p, ast.Unparen(s.subject), s.function, s.unit.findEscaped(s.function), s.program.importsUnsafe()},
 		module:   s.program.Module,
 		set:      s.set,
 		points:   []Point{{IsSource: true}},
@@ -182,7 +182,10 @@ func (g *graph) rangeStmt(stmt *ast.RangeStmt, label string) {
 	top, end := g.newPoint(), g.newPoint()
 	g.moveTo(top)
 	g.link(end, Way{})
-	g.changeIf(othersMayChange || g.isChangedByAssigning(stmt.Key) || g.isChangedByAssigning(stmt.Value))
+	g.changeIf(othersMayChange)
+	for _, target := range assignedBy(stmt) {
+		g.changeIf(target != nil && (g.isChangedBy(target) || g.isChangedByAssigning(target)))
+	}
 	g.block(stmt.Body.List, jump{token.BREAK, label, end}, jump{token.CONTINUE, label, top})
 	g.moveTo(top)
 	g.at = end

@@ -93,6 +93,10 @@ func (p *program) check(packagePath string, files []*ast.File) *unit {
 	return u
 }
 
+func (p *program) importsUnsafe() bool {
+	return slices.ContainsFunc(p.units, func(u *unit) bool { return slices.Contains(u.pkg.Imports(), types.Unsafe) })
+}
+
 // switchesAreIn says whether a file's switches are judged in this program, and not in another.
 func (p *program) switchesAreIn(file *ast.File) bool {
 	return p.tested == "" || slices.Contains(p.innerTests[p.tested], file) || slices.Contains(p.outerTests[p.tested], file)

@@ -43,16 +43,17 @@ func (u *unit) placeOf(expr ast.Expr) (p place, isPlace bool) {
 type subject struct {
 	*unit
 	place
-	expr     ast.Expr
-	function ast.Node
-	escaped  map[*types.Var]bool
+	expr        ast.Expr
+	function    ast.Node
+	escaped     map[*types.Var]bool
+	mayBeUnsafe bool
 }
 
 // findEscaped returns the variables whose address a function takes, or that its closures assign.
 func (u *unit) findEscaped(function ast.Node) map[*types.Var]bool {
 	escaped := map[*types.Var]bool{}
 	escape := func(expr ast.Expr) {
-		if p, isPlace := u.placeOf(expr); isPlace {
+		if p, isPlace := u.placeOf(u.outsideArrays(expr)); isPlace {
 			escaped[p.root] = true
 		}
 	}
@@ -60,6 +61,10 @@ func (u *unit) findEscaped(function ast.Node) map[*types.Var]bool {
 		switch node := node.(type) {
 		case *ast.UnaryExpr:
 			if node.Op == token.AND {
+				escape(node.X)
+			}
+		case *ast.SliceExpr:
+			if u.isArray(node.X) {
 				escape(node.X)
 			}
 		case *ast.SelectorExpr:
@@ -74,6 +79,30 @@ func (u *unit) findEscaped(function ast.Node) map[*types.Var]bool {
 		}
 	})
 	return escaped
+}
+
+// outsideArrays returns v.list for v.list[0].x, if that's an array. From the address of any part of v,
+// unsafe code can get to the rest.
+func (u *unit) outsideArrays(expr ast.Expr) ast.Expr {
+	outermost := expr
+	for {
+		switch part := ast.Unparen(expr).(type) {
+		case *ast.SelectorExpr:
+			expr = part.X
+		case *ast.IndexExpr:
+			if !u.isArray(part.X) {
+				return outermost
+			}
+			expr, outermost = part.X, part.X
+		default:
+			return outermost
+		}
+	}
+}
+
+func (u *unit) isArray(expr ast.Expr) bool {
+	_, isArray := u.typeOf(expr).Underlying().(*types.Array)
+	return isArray
 }
 
 func hasPointerReceiver(object types.Object) bool {
@@ -134,19 +163,20 @@ func (s subject) isChangedByAssigning(target ast.Expr) bool {
 		return true
 	}
 	name, isName := target.(*ast.Ident)
-	isFresh := isName && (name.Name == "_" || s.info.Defs[name] != nil)
+	_, isDeclared := s.info.Defs[name] // The v of a type switch is there, with no object.
+	isFresh := isDeclared || isName && name.Name == "_"
 	if target == nil || isFresh || isPlace && !s.isShared(p) {
 		return false
 	}
 	return s.isShared(s.place) && !s.isAnotherScalarField(target)
 }
 
-// Setting a.Total can't change b.Status, wherever a and b point.
+// Setting a.Total can't change b.Status, wherever a and b point, unless unsafe code made one of them.
 func (s subject) isAnotherScalarField(target ast.Expr) bool {
 	field, isField := target.(*ast.SelectorExpr)
 	own, isOwnField := s.expr.(*ast.SelectorExpr)
 	_, isScalar := s.typeOf(target).Underlying().(*types.Basic)
-	return isScalar && isField && isOwnField && field.Sel.Name != own.Sel.Name
+	return isScalar && isField && isOwnField && field.Sel.Name != own.Sel.Name && !s.mayBeUnsafe
 }
 
 func (s subject) letsOtherCodeRun(node ast.Node) bool {
