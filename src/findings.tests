@@ -108,6 +108,18 @@ test "a pointer is a member wherever the module puts it in the interface" with s
   expect_missing(store + `; switch x.(type) { case Circle, *Oval, *Square: }`, "*Circle")
 }
 
+test "a range stores its keys and values, whatever it's over" with scenarios {
+  store = each(
+    `for x = range map[*Circle]int{} {}`,
+    `for x = range make(chan *Circle) {}`,
+    `for _, x = range &[1]*Circle{} {}`,
+    `for x = range func(func(*Circle) bool) {} {}`,
+    `for _, x = range func(func(int, *Circle) bool) {} {}`,
+  )
+
+  expect_missing(store + `; switch x.(type) { case Circle, *Oval, *Square: }`, "*Circle")
+}
+
 test "T and *T are asked for by what the module stores, or else by what it names" with scenarios {
   (uses_circle, missing) = each(
     (`x = Circle{}; x = &Circle{}`, "Circle, *Circle"),

@@ -10,7 +10,7 @@ A function is a home for the value, some aliases of it, an assignment, and a tri
 import os
 import re
 
-from commands import run, seeded, write_module
+from commands import fill, run, seeded, write_module
 
 FUNCTIONS_PER_PACKAGE = 400
 
@@ -151,10 +151,6 @@ TRIGGERS = [("NEW := func() bool { CHANGE; return true }", call) for call in CAL
     ("NEW := make(chan int); go func() { NEW <- 0; CHANGE; close(NEW) }()", "for range NEW {}"),
     ("NEW := make(chan int); go func() { NEW <- 0; CHANGE; NEW <- 0 }()", "for range 2 { select { case <-NEW: } }"),
 ]
-
-
-def fill(template, **words):
-    return re.sub(r"\b[A-Z]+\b", lambda word: words.get(word[0], word[0]), template)
 
 
 def draw_function(rng, kind, is_unsafe):

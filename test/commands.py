@@ -1,5 +1,6 @@
 """What the scripts that compare the program with Go share."""
 import random
+import re
 import subprocess
 import sys
 from pathlib import Path
@@ -10,6 +11,11 @@ GO_MOD = "module sample\n\ngo 1.24\n"
 def seeded():
     """The seed is 1, unless the script is given another."""
     return random.Random(int(sys.argv[1]) if len(sys.argv) > 1 else 1)
+
+
+def fill(template, **words):
+    """Replaces these words, which are in capitals."""
+    return re.sub(r"\b[A-Z]+\b", lambda word: words.get(word[0], word[0]), template)
 
 
 def run(*command, folder=".", exit_code=0):

@@ -93,8 +93,8 @@ func (f useFinder) visit(node, function ast.Node) {
 	case *ast.CompositeLit:
 		f.visitLiteral(node)
 	case *ast.RangeStmt:
-		if items, hasItems := f.typeOf(node.X).Underlying().(interface{ Elem() types.Type }); hasItems && node.Value != nil {
-			f.assign(items.Elem(), f.typeOf(node.Value))
+		for i, item := range itemsOf(f.typeOf(node.X)) {
+			f.assign(item, f.typeOf(assignedBy(node)[i]))
 		}
 	case *ast.SendStmt:
 		if channel, isChannel := f.typeOf(node.Chan).Underlying().(*types.Chan); isChannel {
@@ -117,6 +117,25 @@ func (f useFinder) visit(node, function ast.Node) {
 	case *ast.Ident:
 		f.visitTypeArguments(node)
 	}
+}
+
+// itemsOf returns the types of the key and the value of a range, unless that's over a number or a string.
+func itemsOf(ranged types.Type) []types.Type {
+	switch ranged := ranged.Underlying().(type) {
+	case *types.Pointer: // to an array
+		return itemsOf(ranged.Elem())
+	case *types.Chan:
+		return []types.Type{ranged.Elem()}
+	case *types.Map:
+		return []types.Type{ranged.Key(), ranged.Elem()}
+	case interface{ Elem() types.Type }:
+		return []types.Type{types.Typ[types.Int], ranged.Elem()}
+	case *types.Signature:
+		if yield, isFunction := ranged.Params().At(0).Type().Underlying().(*types.Signature); isFunction {
+			return partsOf(yield.Params())
+		}
+	}
+	return nil
 }
 
 func (f useFinder) signatureOf(function ast.Node) (*types.Signature, bool) {
