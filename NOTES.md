@@ -27,8 +27,9 @@ Members:
 - Where both `T` and `*T` implement an interface, the members are the forms that the module stores in a
   sealed interface. Failing that they're the forms that a case, an assertion or `var _ I = …` names, and
   failing that, `T`.
-- Storing a value in `any` or `error` counts too, if the module asserts such an interface to the sealed
-  one, or the sealed one is an error.
+- Storing a value in `any` or `error` counts too, if the sealed interface is an error, or if something can
+  take the value from there into a sealed interface: an assertion, or code that's given a pointer to that
+  interface as an `any`, as `errors.As` is.
 - A type in another package or a function, or a private one that a struct embeds, is a member only if the
   module stores or names it.
 - A generic type is a member with the interface's own type arguments if they fit, and otherwise once for

@@ -120,6 +120,19 @@ test "a range stores its keys and values, whatever it's over" with scenarios {
   expect_missing(store + `; switch x.(type) { case Circle, *Oval, *Square: }`, "*Circle")
 }
 
+test "a member in any counts once something can take it into a sealed interface" with scenarios {
+  (unbox, missing) = each(
+    (`_ = y.(interface{ Shape })`, "*Circle"),
+    (`_ = y.(Shape).(Round)`, "*Circle"),
+    (`func(into any) {}(&x)`, "*Circle"),
+    (`_ = x.(Round)`, ""),
+    (`_ = y.(error)`, ""),
+  )
+
+  switch = `switch Round(nil).(type) { case Circle, *Oval: }`
+  expect_missing(`y := any(&Circle{}); _ = y; ` + "{unbox}; {switch}", missing)
+}
+
 test "T and *T are asked for by what the module stores, or else by what it names" with scenarios {
   (uses_circle, missing) = each(
     (`x = Circle{}; x = &Circle{}`, "Circle, *Circle"),

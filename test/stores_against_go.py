@@ -15,22 +15,30 @@ PROGRAMS = 600
 
 HEADER = """package main
 
-import ("fmt"; "runtime")
+import ("errors"; "fmt"; "reflect"; "runtime")
+
+var _, _ = errors.As, reflect.Int
 
 func main() {}
 func Ready[E any](value E) chan E { c := make(chan E, 1); c <- value; close(c); return c }
 func met(x any) { _, _, line, _ := runtime.Caller(1); fmt.Printf("%d %T\\n", line, x) }
 """
 
+METHODS = ["wide#() {}", "narrow#() {}", "other#() {}", "fault#() {}", "Error() string { return `` }"]
+
 # Each program puts its number in the place of #. Nothing stores a *Bystander#, though it would fit.
 DECLARATIONS = [
     "type Wide# interface{ wide#() }",
     "type Narrow# interface{ Wide#; narrow#() }",
+    "type Other# interface{ other#() }",
+    "type Fault# interface{ error; fault#() }",
     "type M# struct{}",
     "type Bystander# struct{}",
     "var _ = &Bystander#{}",
-    *(f"func ({name}#) {seal}#() {{}}" for name in ["M", "Bystander"] for seal in ["wide", "narrow"]),
+    *(f"func ({name}#) {method}" for name in ["M", "Bystander"] for method in METHODS),
 ]
+SEALED = ["Wide#", "Narrow#", "Other#", "Fault#"]
+OPEN = ["any", "error"]
 
 # The type that's stored plainly, and the one that's stored in the drawn way.
 FORMS = [("M#", "*M#"), ("*M#", "M#")]
@@ -80,6 +88,18 @@ CONVERSIONS = [
     "for out = range func(yield func(TO) bool) { yield(VALUE) } {}",
 ]
 
+# Each gets the value of one interface, FROM, into INTO, whose type is the interface TO.
+ASSERTIONS = [
+    "INTO = FROM.(TO)",
+    "INTO, _ = FROM.(TO)",
+    "INTO = FROM.(interface{ TO })",
+    "{ type Alias = TO; INTO = FROM.(Alias) }",
+    "switch y := FROM.(type) { case TO: INTO = y }",
+    "func() { defer func() { INTO = recover().(TO) }(); panic(FROM) }()",
+    "errors.As(FROM.(error), &INTO)",
+    "reflect.ValueOf(&INTO).Elem().Set(reflect.ValueOf(FROM))",
+]
+
 
 def value_of(form):
     return f"(&{form[1:]}{{}})" if form.startswith("*") else f"({form}{{}})"
@@ -88,14 +108,17 @@ def value_of(form):
 def draw_program(rng):
     """Returns a line of declarations, and a line with the switch."""
     plain, drawn = rng.choice(FORMS)
-    subject, to = rng.choice([("Wide#", "Wide#"), ("Wide#", "Narrow#")])
-    conversion = fill(rng.choice(CONVERSIONS), VALUE=value_of(drawn), X=drawn, TO=to)
-    statements = [
-        f"_ = []{subject}{{{value_of(plain)}, Bystander#{{}}}}",
-        f"var out {to}",
-        conversion,
-        f"var x {subject} = out",
-        f"switch x.(type) {{ case {plain}, Bystander#: ; default: met(x) }}",
+    path = rng.choice([[], [rng.choice(OPEN)], [rng.choice(OPEN), rng.choice(SEALED + OPEN)], [rng.choice(SEALED)]])
+    path.append(rng.choice(SEALED))
+    conversion = fill(rng.choice(CONVERSIONS), VALUE=value_of(drawn), X=drawn, TO=path[0])
+    statements = [f"var out {path[0]}", conversion, "x0 := out"]
+    for step, to in enumerate(path[1:], 1):
+        statements += [f"var x{step} {to}", fill(rng.choice(ASSERTIONS), FROM=f"x{step - 1}", INTO=f"x{step}", TO=to)]
+
+    subject = f"x{len(path) - 1}"
+    statements += [
+        f"_ = []{path[-1]}{{{value_of(plain)}, Bystander#{{}}}}",
+        f"switch {subject}.(type) {{ case {plain}, Bystander#: ; default: met({subject}) }}",
     ]
     return "; ".join(DECLARATIONS) + f"\nfunc init() {{ {'; '.join(statements)} }}\n"
 

@@ -4,6 +4,7 @@ import (
 	"go/ast"
 	"go/token"
 	"go/types"
+	"slices"
 )
 
 // A use says how the module treats a T or a *T. It's a set of these flags.
@@ -23,7 +24,7 @@ type form struct {
 // uses is what one unit does with interfaces.
 type uses struct {
 	byForm    map[form]use
-	asserted  map[*types.TypeName]bool           // sealed interfaces that get values from ones that aren't
+	asserted  map[string]bool                    // the Ids of the seals of interfaces that get boxed values
 	instances map[*types.TypeName][]*types.Named // of generic types, in interfaces
 }
 
@@ -37,21 +38,21 @@ func (p *program) useOf(t types.Type, sealed *types.Named) Form {
 	return Form{
 		Key:      p.keyOf(t),
 		IsNamed:  all&isNamed != 0,
-		IsStored: all&isStored != 0 || all&isBoxed != 0 && p.isFedByOpenInterfaces(sealed),
+		IsStored: all&isStored != 0 || all&isBoxed != 0 && p.mayBeUnboxed(t, sealed),
 	}
 }
 
-func (p *program) isFedByOpenInterfaces(sealed *types.Named) bool {
+// mayBeUnboxed says whether a boxed form can get into a sealed interface. It needn't be this one, since
+// an assertion can take it from there to any other.
+func (p *program) mayBeUnboxed(t types.Type, sealed *types.Named) bool {
 	errorMethods := types.Universe.Lookup("error").Type().Underlying().(*types.Interface)
 	if types.Implements(sealed, errorMethods) {
 		return true // errors.As can do it, out of our sight.
 	}
-	seal := p.sealsOf(sealed)[0]
-	for _, u := range p.units {
-		for asserted := range u.uses.asserted {
-			if method, _, _ := types.LookupFieldOrMethod(asserted.Type(), false, seal.Pkg(), seal.Name()); method != nil {
-				return true
-			}
+	for method := range types.NewMethodSet(t).Methods() {
+		id := method.Obj().Id()
+		if slices.ContainsFunc(p.units, func(u *unit) bool { return u.uses.asserted[id] }) {
+			return true
 		}
 	}
 	return false
@@ -66,7 +67,7 @@ type useFinder struct {
 func (m *Module) findUses(u *unit) {
 	u.uses = uses{
 		byForm:    map[form]use{},
-		asserted:  map[*types.TypeName]bool{},
+		asserted:  map[string]bool{},
 		instances: map[*types.TypeName][]*types.Named{},
 	}
 	for _, file := range u.files {
@@ -221,6 +222,9 @@ func (f useFinder) assign(value, target types.Type) {
 		f.note(value, isStored)
 	} else if types.IsInterface(target) {
 		f.note(value, isBoxed)
+		if pointer, isPointer := value.Underlying().(*types.Pointer); isPointer {
+			f.unboxInto(pointer.Elem()) // as errors.As does with &shape
+		}
 	}
 }
 
@@ -228,8 +232,15 @@ func (f useFinder) assign(value, target types.Type) {
 func (f useFinder) expect(expected, within types.Type) {
 	if len(f.sealsOf(within)) > 0 {
 		f.note(expected, isNamed)
-	} else if named, _ := namedOf(expected); named != nil && len(f.sealsOf(expected)) > 0 {
-		f.uses.asserted[named.Obj()] = true
+	} else {
+		f.unboxInto(expected)
+	}
+}
+
+// unboxInto records that a type may be given boxed values, if it's a sealed interface.
+func (f useFinder) unboxInto(t types.Type) {
+	for _, seal := range f.sealsOf(t) {
+		f.uses.asserted[seal.Id()] = true
 	}
 }
 
