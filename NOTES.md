@@ -34,6 +34,8 @@ Members:
   module stores or names it.
 - A generic type is a member with the interface's own type arguments if they fit, and otherwise once for
   each instance that the module stores or names. With none it's reported as `Box[T]`, with no placeholder.
+- Generic code counts for each instance that the module mentions, with all of a generic type's methods.
+  Someone else's generic function is taken to assert a type that it returns but isn't given.
 - What a test file declares or stores counts only for the switches in that package's tests.
 - `ignore` hides a value only if it covers all of that value's names. A rule that names no real set or
   member excuses nothing, and isn't an error.

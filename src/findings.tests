@@ -177,6 +177,46 @@ test "a generic member is asked for by its instances" with scenarios {
   })
 }
 
+test "generic code stores what its type arguments make it store" with scenarios {
+  (generic, missing) = each(
+    (`func box[V any]() any { return new(V) }; var _ = box[Leaf]().(Cell)`, "*Leaf"),
+    (`func as[V any](y any) V { return y.(V) }; var _ = as[Cell](&Leaf{})`, "*Leaf"),
+    (`var _ = lib.As[Cell](&Leaf{})`, "*Leaf"),
+    (`var _ = lib.First([]Cell{}, &Leaf{})`, ""),
+    (`func send[C ~chan Cell](c C) { c <- &Leaf{} }; var _ = send[chan Cell]`, "*Leaf"),
+    (
+      `type Maker[V any] int; func (Maker[V]) Make() Cell { return Box[[]V]{} }; var _ Maker[bool]`,
+      "Box[[]bool]",
+    ),
+  )
+
+  library = `
+    package lib
+    func As[V any](y any) V { return y.(V) }
+    func First[V any](list []V, note any) V { return list[0] }
+    `
+  source = `
+    package shop
+    import "example.org/lib"
+    var _ = lib.As[int]
+    type Cell interface{ cell() }
+    type Leaf struct{}
+    type Box[T any] struct{}
+    func (Leaf) cell() {}
+    func (Box[T]) cell() {}
+    var cells = []Cell{Leaf{}, Box[int]{}}
+    func f() { switch cells[0].(type) { case Leaf, Box[int]: } }
+    `
+  with_shop(
+    [("shop.go", "{source}\n{generic}"), ("vendor/example.org/lib/lib.go", library)],
+    () => {
+      checked = run_command("check shop")
+      expect checked.stderr == ""
+      expect (checked.stdout.trim().cut_text(" is missing ").1 else "") == missing
+    },
+  )
+}
+
 test "tests are checked too, and only they meet the members that they declare" with scenarios {
   files = [
     ("a/a.go", `package a; type I interface{ i() }; type T struct{}; func (T) i() {}`),

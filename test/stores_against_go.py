@@ -11,17 +11,25 @@ from pathlib import Path
 
 from commands import fill, run, seeded, write_module
 
-PROGRAMS = 600
+PROGRAMS = 1000
 
 HEADER = """package main
 
-import ("errors"; "fmt"; "reflect"; "runtime")
+import ("errors"; "fmt"; "reflect"; "runtime"; . "sample/generic")
 
 var _, _ = errors.As, reflect.Int
 
+type List[E any] []E
+
 func main() {}
-func Ready[E any](value E) chan E { c := make(chan E, 1); c <- value; close(c); return c }
 func met(x any) { _, _, line, _ := runtime.Caller(1); fmt.Printf("%d %T\\n", line, x) }
+"""
+
+GENERIC = """package generic
+
+func Ready[E any](value E) chan E { c := make(chan E, 1); c <- value; close(c); return c }
+func As[E any](value any) E { return value.(E) }
+func Match[E any](value any, into *E) { switch value := value.(type) { case E: *into = value } }
 """
 
 METHODS = ["wide#() {}", "narrow#() {}", "other#() {}", "fault#() {}", "Error() string { return `` }"]
@@ -32,16 +40,13 @@ DECLARATIONS = [
     "type Narrow# interface{ Wide#; narrow#() }",
     "type Other# interface{ other#() }",
     "type Fault# interface{ error; fault#() }",
-    "type M# struct{}",
+    "type M#PARAMETERS struct{}",
     "type Bystander# struct{}",
     "var _ = &Bystander#{}",
-    *(f"func ({name}#) {method}" for name in ["M", "Bystander"] for method in METHODS),
+    *(f"func ({name}) {method}" for name in ["M#BLANKS", "Bystander#"] for method in METHODS),
 ]
 SEALED = ["Wide#", "Narrow#", "Other#", "Fault#"]
 OPEN = ["any", "error"]
-
-# The type that's stored plainly, and the one that's stored in the drawn way.
-FORMS = [("M#", "*M#"), ("*M#", "M#")]
 
 # Each gets a VALUE, whose type is X, into the variable out, whose type is the interface TO.
 CONVERSIONS = [
@@ -88,6 +93,28 @@ CONVERSIONS = [
     "for out = range func(yield func(TO) bool) { yield(VALUE) } {}",
 ]
 
+# Conversions that go through a type parameter V, and the type that V stands for.
+CONTAINERS = [
+    ("c := make(V, 1); c <- VALUE; out = <-c", "chan TO"),
+    ("out = V{VALUE}[0]", "[]TO"),
+    ("m := V{}; m[VALUE]++; for out = range m {}", "map[TO]int"),
+    ("out = V(func(y TO) TO { return y })(VALUE)", "func(TO) TO"),
+    ("out = struct{ y TO }(V{VALUE}).y", "struct{ y TO }"),
+    ("for _, out = range (V{VALUE}) {}", "[]X"),
+]
+
+# Generic code for a conversion to stand in, and a call that runs it with ARGUMENT for V.
+FUNCTION = "func store#[V CONSTRAINT]() (out TO) { CONVERSION; return }"
+METHOD = "type host#[V CONSTRAINT] struct{}; func (host#[V]) store() (out TO) { CONVERSION; return }"
+HOSTS = [
+    (FUNCTION, "out = store#[ARGUMENT]()"),
+    (FUNCTION + "; func outer#[W CONSTRAINT]() TO { return store#[W]() }", "out = outer#[ARGUMENT]()"),
+    (METHOD, "out = host#[ARGUMENT]{}.store()"),
+    (METHOD + "; type outer#[W CONSTRAINT] struct{ host#[W] }", "out = outer#[ARGUMENT]{}.store()"),
+]
+
+TYPE_ARGUMENTS = ["V", "*V", "[]V", "[2]V", "map[int]V", "chan V", "func(V) V", "struct{ F V }", "List[V]"]
+
 # Each gets the value of one interface, FROM, into INTO, whose type is the interface TO.
 ASSERTIONS = [
     "INTO = FROM.(TO)",
@@ -96,6 +123,8 @@ ASSERTIONS = [
     "{ type Alias = TO; INTO = FROM.(Alias) }",
     "switch y := FROM.(type) { case TO: INTO = y }",
     "func() { defer func() { INTO = recover().(TO) }(); panic(FROM) }()",
+    "INTO = As[TO](FROM)",
+    "Match(FROM, &INTO)",
     "errors.As(FROM.(error), &INTO)",
     "reflect.ValueOf(&INTO).Elem().Set(reflect.ValueOf(FROM))",
 ]
@@ -105,13 +134,36 @@ def value_of(form):
     return f"(&{form[1:]}{{}})" if form.startswith("*") else f"({form}{{}})"
 
 
+def draw_store(rng, to):
+    """Returns a type to store plainly, some declarations, and code that stores another type in out."""
+    plain, drawn = rng.sample(["M#", "*M#"], 2)
+    conversion, value, constraint, argument = rng.choice(CONVERSIONS), None, "comparable", drawn
+    match rng.choice(["plain"] * 4 + ["container", "instance", "whole", "pointee"]):
+        case "container":
+            conversion, container = rng.choice(CONTAINERS)
+            argument = fill(container, X=drawn, TO=to)
+            constraint = f"~{argument}"
+        case "instance":
+            plain, drawn, argument = f"{drawn}[string]", f"{drawn}[{rng.choice(TYPE_ARGUMENTS)}]", "int"
+        case "whole":
+            drawn, value, constraint = "V", "(*new(V))", f"interface{{ comparable; {to} }}"
+        case "pointee" if to == "any":
+            plain, drawn, value, argument = "M#", "*V", "new(V)", "M#"
+        case _:
+            return plain, [], fill(conversion, VALUE=value_of(drawn), X=drawn, TO=to)
+
+    conversion = fill(conversion, VALUE=value or value_of(drawn), X=drawn, TO=to)
+    words = {"CONVERSION": conversion, "CONSTRAINT": constraint, "ARGUMENT": argument, "TO": to}
+    host, call = (fill(part, **words) for part in rng.choice(HOSTS))
+    return plain, [host], call
+
+
 def draw_program(rng):
     """Returns a line of declarations, and a line with the switch."""
-    plain, drawn = rng.choice(FORMS)
     path = rng.choice([[], [rng.choice(OPEN)], [rng.choice(OPEN), rng.choice(SEALED + OPEN)], [rng.choice(SEALED)]])
     path.append(rng.choice(SEALED))
-    conversion = fill(rng.choice(CONVERSIONS), VALUE=value_of(drawn), X=drawn, TO=path[0])
-    statements = [f"var out {path[0]}", conversion, "x0 := out"]
+    plain, hosts, store = draw_store(rng, path[0])
+    statements = [f"var out {path[0]}", store, "x0 := out"]
     for step, to in enumerate(path[1:], 1):
         statements += [f"var x{step} {to}", fill(rng.choice(ASSERTIONS), FROM=f"x{step - 1}", INTO=f"x{step}", TO=to)]
 
@@ -120,13 +172,15 @@ def draw_program(rng):
         f"_ = []{path[-1]}{{{value_of(plain)}, Bystander#{{}}}}",
         f"switch {subject}.(type) {{ case {plain}, Bystander#: ; default: met({subject}) }}",
     ]
-    return "; ".join(DECLARATIONS) + f"\nfunc init() {{ {'; '.join(statements)} }}\n"
+    is_generic = "[" in plain
+    declarations = fill("; ".join(DECLARATIONS + hosts), PARAMETERS="[_ any]" * is_generic, BLANKS="[_]" * is_generic)
+    return f"{declarations}\nfunc init() {{ {'; '.join(statements)} }}\n"
 
 
 def main():
     rng = seeded()
     programs = [draw_program(rng).replace("#", str(number)) for number in range(PROGRAMS)]
-    write_module("stores", {"main.go": HEADER + "".join(programs)})
+    write_module("stores", {"main.go": HEADER + "".join(programs), "generic/generic.go": GENERIC})
 
     met = dict(re.findall(r"(\d+) (.*)", run("go", "run", ".", folder="stores").replace("main.", "")))
     assert len(met) == PROGRAMS, "some program didn't store its value"
@@ -137,7 +191,7 @@ def main():
     mistakes = [
         f"a run gave {member}, and the report {reported.get(line)}, on line {line}: {lines[int(line) - 1]}"
         for line, member in met.items()
-        if reported.get(line) != member
+        if reported.get(line, "").replace(" ", "") != member.replace(" ", "")
     ]
     assert not mistakes, "\n".join(mistakes)
 

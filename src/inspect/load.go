@@ -38,6 +38,7 @@ type Module struct {
 	checkedVendored   map[string]*types.Package
 	typesByKey        map[string]types.Type
 	keysByDeclaration map[*types.TypeName][]string
+	templates         map[types.Object][]template
 	newImports        map[importName]*types.Package
 }
 
@@ -55,6 +56,7 @@ func Load(goroot, importPath string, files []File, tags []string) (*Module, []st
 		checkedVendored:   map[string]*types.Package{},
 		typesByKey:        map[string]types.Type{},
 		keysByDeclaration: map[*types.TypeName][]string{},
+		templates:         map[types.Object][]template{},
 		newImports:        map[importName]*types.Package{},
 	}
 	for _, file := range files {

@@ -60,7 +60,11 @@ func (p *program) mayBeUnboxed(t types.Type, sealed *types.Named) bool {
 
 type useFinder struct {
 	*Module
-	*unit
+	*unit // whose code is being visited, which for generic code may not be the one that uses it
+
+	found     uses
+	visited   map[types.Object][][]types.Type // the type arguments of the instances so far
+	arguments map[types.Type]types.Type       // by type parameter, while an instance is being visited
 }
 
 // findUses visits each place where Go converts a value to an interface, or asserts its type.
@@ -70,8 +74,10 @@ func (m *Module) findUses(u *unit) {
 		asserted:  map[string]bool{},
 		instances: map[*types.TypeName][]*types.Named{},
 	}
+	m.listTemplates(u)
+	finder := useFinder{Module: m, unit: u, found: u.uses, visited: map[types.Object][][]types.Type{}}
 	for _, file := range u.files {
-		inspectWithFunction(file, useFinder{m, u}.visit)
+		inspectWithFunction(file, finder.visit)
 	}
 }
 
@@ -116,7 +122,7 @@ func (f useFinder) visit(node, function ast.Node) {
 			}
 		}
 	case *ast.Ident:
-		f.visitTypeArguments(node)
+		f.visitInstance(node)
 	}
 }
 
@@ -191,19 +197,6 @@ func (f useFinder) visitLiteral(literal *ast.CompositeLit) {
 	}
 }
 
-// Generic code may put a type argument's values in the interface that constrains it.
-func (f useFinder) visitTypeArguments(name *ast.Ident) {
-	arguments := f.info.Instances[name].TypeArgs
-	if arguments.Len() == 0 {
-		return
-	}
-	if generic, isGeneric := f.info.ObjectOf(name).Type().(interface{ TypeParams() *types.TypeParamList }); isGeneric {
-		for i := range generic.TypeParams().Len() {
-			f.assign(arguments.At(i), generic.TypeParams().At(i).Constraint())
-		}
-	}
-}
-
 // assignAll also covers a single call that has several results.
 func (f useFinder) assignAll(values []ast.Expr, target func(i int) types.Type) {
 	for i, value := range values {
@@ -218,6 +211,7 @@ func (f useFinder) assignAll(values []ast.Expr, target func(i int) types.Type) {
 }
 
 func (f useFinder) assign(value, target types.Type) {
+	value, target = f.substitute(value), f.substitute(target)
 	if len(f.sealsOf(target)) > 0 {
 		f.note(value, isStored)
 	} else if types.IsInterface(target) {
@@ -230,6 +224,7 @@ func (f useFinder) assign(value, target types.Type) {
 
 // expect records that the code looks for this type in a value of that interface.
 func (f useFinder) expect(expected, within types.Type) {
+	expected = f.substitute(expected)
 	if len(f.sealsOf(within)) > 0 {
 		f.note(expected, isNamed)
 	} else {
@@ -240,7 +235,7 @@ func (f useFinder) expect(expected, within types.Type) {
 // unboxInto records that a type may be given boxed values, if it's a sealed interface.
 func (f useFinder) unboxInto(t types.Type) {
 	for _, seal := range f.sealsOf(t) {
-		f.uses.asserted[seal.Id()] = true
+		f.found.asserted[seal.Id()] = true
 	}
 }
 
@@ -249,9 +244,9 @@ func (f useFinder) note(t types.Type, flag use) {
 	if named == nil || types.IsInterface(named) {
 		return
 	}
-	f.uses.byForm[form{named.Obj(), isPointer}] |= flag
+	f.found.byForm[form{named.Obj(), isPointer}] |= flag
 	if named.TypeArgs().Len() > 0 && !dependsOnParameter(named) {
-		f.uses.instances[named.Obj()] = append(f.uses.instances[named.Obj()], named)
+		f.found.instances[named.Obj()] = append(f.found.instances[named.Obj()], named)
 	}
 }
 

@@ -1,0 +1,156 @@
+package inspect
+
+import (
+	"go/ast"
+	"go/types"
+	"slices"
+)
+
+// What generic code stores can depend on its type arguments, as in `func box[T any]() any { return new(T) }`.
+// So its uses are found again for each instance.
+
+// A template is the declaration of a generic function or type, or of a method of one.
+type template struct {
+	*unit
+	node       ast.Node
+	parameters *types.TypeParamList
+}
+
+type generic interface{ TypeParams() *types.TypeParamList }
+
+// listTemplates files each of a unit's templates under the function or the type that it comes with.
+func (m *Module) listTemplates(u *unit) {
+	add := func(owner types.Object, node ast.Node, parameters *types.TypeParamList) {
+		if parameters.Len() > 0 {
+			m.templates[owner] = append(m.templates[owner], template{u, node, parameters})
+		}
+	}
+	for _, file := range u.files {
+		ast.Inspect(file, func(node ast.Node) bool {
+			switch node := node.(type) {
+			case *ast.TypeSpec:
+				if declared, isGeneric := u.typeOf(node.Name).(generic); isGeneric {
+					add(u.info.Defs[node.Name], node, declared.TypeParams())
+				}
+			case *ast.FuncDecl:
+				signature, isFunction := u.typeOf(node.Name).(*types.Signature)
+				if isFunction && signature.RecvTypeParams().Len() > 0 {
+					receiver, _ := namedOf(signature.Recv().Type())
+					add(receiver.Obj(), node, signature.RecvTypeParams())
+				} else if isFunction {
+					add(u.info.Defs[node.Name], node, signature.TypeParams())
+				}
+				return false
+			}
+			return true
+		})
+	}
+}
+
+// visitInstance takes a name, which may be that of something generic.
+func (f useFinder) visitInstance(name *ast.Ident) {
+	instance, isInstance := f.info.Instances[name]
+	if !isInstance {
+		return
+	}
+	object := f.info.Uses[name]
+	arguments := f.substituteAll(slices.Collect(instance.TypeArgs.Types()))
+	isSame := func(other []types.Type) bool { return slices.EqualFunc(arguments, other, types.Identical) }
+	if slices.ContainsFunc(f.visited[object], isSame) {
+		return
+	}
+	f.visited[object] = append(f.visited[object], arguments)
+
+	// Generic code may put a type argument's values in the interface that constrains it.
+	if declared, isGeneric := object.Type().(generic); isGeneric {
+		for i := range declared.TypeParams().Len() {
+			f.assign(arguments[i], declared.TypeParams().At(i).Constraint())
+		}
+	}
+	if signature, isFunction := instance.Type.(*types.Signature); isFunction && !f.owns(object.Pkg()) {
+		f.visitUnseenFunction(signature)
+	}
+	if slices.ContainsFunc(arguments, dependsOnParameter) {
+		return
+	}
+	for _, template := range f.templates[object] {
+		inner := f
+		inner.unit, inner.arguments = template.unit, map[types.Type]types.Type{}
+		for i, argument := range arguments {
+			inner.arguments[template.parameters.At(i)] = argument
+		}
+		inspectWithFunction(template.node, inner.visit)
+	}
+}
+
+// A function such as reflect.TypeAssert[Shape] returns a type that it isn't given, so it may assert it.
+func (f useFinder) visitUnseenFunction(signature *types.Signature) {
+	for _, result := range partsOf(signature.Results()) {
+		if !mentions(signature.Params(), result) {
+			f.unboxInto(f.substitute(result))
+		}
+	}
+}
+
+func mentions(whole, part types.Type) bool {
+	return types.Identical(whole, part) || slices.ContainsFunc(partsOf(whole), func(t types.Type) bool { return mentions(t, part) })
+}
+
+// typeOf gives the argument in the place of a type parameter. Those inside a type wait for substitute.
+func (f useFinder) typeOf(expr ast.Expr) types.Type {
+	t := f.unit.typeOf(expr)
+	if argument, isParameter := f.arguments[types.Unalias(t)]; isParameter {
+		return argument
+	}
+	return t
+}
+
+// substitute returns a type as it is in the instance that's being visited.
+func (f useFinder) substitute(t types.Type) types.Type {
+	if f.arguments == nil || !dependsOnParameter(t) {
+		return t
+	}
+	parts := f.substituteAll(partsOf(t))
+	switch t := types.Unalias(t).(type) {
+	case *types.TypeParam:
+		if argument, isKnown := f.arguments[t]; isKnown {
+			return argument
+		}
+	case *types.Named:
+		instance, _ := types.Instantiate(nil, t.Origin(), parts, false) // Only validating can fail.
+		return instance
+	case *types.Pointer:
+		return types.NewPointer(parts[0])
+	case *types.Slice:
+		return types.NewSlice(parts[0])
+	case *types.Array:
+		return types.NewArray(parts[0], t.Len())
+	case *types.Chan:
+		return types.NewChan(t.Dir(), parts[0])
+	case *types.Map:
+		return types.NewMap(parts[0], parts[1])
+	case *types.Signature:
+		return types.NewSignatureType(nil, nil, nil, parts[0].(*types.Tuple), parts[1].(*types.Tuple), t.Variadic())
+	case *types.Tuple:
+		variables := make([]*types.Var, len(parts))
+		for i, part := range parts {
+			variables[i] = types.NewParam(t.At(i).Pos(), t.At(i).Pkg(), t.At(i).Name(), part)
+		}
+		return types.NewTuple(variables...)
+	case *types.Struct:
+		fields, tags := make([]*types.Var, len(parts)), make([]string, len(parts))
+		for i, part := range parts {
+			field := t.Field(i)
+			fields[i], tags[i] = types.NewField(field.Pos(), field.Pkg(), field.Name(), part, field.Embedded()), t.Tag(i)
+		}
+		return types.NewStruct(fields, tags)
+	}
+	return t // An unnamed interface keeps its parameters.
+}
+
+func (f useFinder) substituteAll(list []types.Type) []types.Type {
+	for i, t := range list {
+		list[i] = f.substitute(t)
+	}
+	return list
+}
