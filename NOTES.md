@@ -48,7 +48,8 @@ Switches:
   `runtime.Goexit`, `log.Fatal`, `log.Panic` and a test's `Fatal` or `Skip` leave as a return does.
 - An assignment ends what a check showed. If other code can reach the value, as through a pointer or a
   closure, so does any call or channel operation, and any assignment that could be to it under another
-  name. Setting a number, string or bool field of another name isn't one, unless the module imports unsafe.
+  name. Setting a number, string or bool field of another name isn't one. In a module that imports unsafe,
+  it has to be a field of the same struct.
 
 Files:
 - As for `./...`, testdata, nested modules, linked folders and names that start with `.` or `_` are skipped.

@@ -108,11 +108,14 @@ test "a call in what a range assigns to may change the value" with scenarios {
   expect_missing(body, "A")
 }
 
-test "unsafe code can reach a field from another one" with scenarios {
-  (alias, change) = each(
-    (`p := (*struct{ Twin Status })(unsafe.Pointer(&v.Status))`, `p.Twin = A`),
-    (`p := (*Order)(unsafe.Pointer(&v.Before[0].N))`, `*p = Order{}`),
-    (`p := (*Order)(unsafe.Pointer(unsafe.SliceData(v.Before[:])))`, `*p = Order{}`),
+test "unsafe code can reach a field from anywhere but its own struct's other fields"
+    with scenarios {
+  (alias, change, missing) = each(
+    (`p := (*struct{ Twin Status })(unsafe.Pointer(&v.Status))`, `p.Twin = A`, "A, B"),
+    (`p := (*Order)(unsafe.Pointer(&v.Before[0].N))`, `*p = Order{}`, "A, B"),
+    (`p := (*Order)(unsafe.Pointer(unsafe.SliceData(v.Before[:])))`, `*p = Order{}`, "A, B"),
+    (`v.Link = (*Link)(unsafe.Pointer(&v.Status))`, `v.Twin = A`, "A, B"),
+    (`_ = unsafe.Pointer(&v)`, `v.Total = 0`, "B"),
   )
 
   source = `
@@ -120,12 +123,13 @@ test "unsafe code can reach a field from another one" with scenarios {
     import "unsafe"
     type Status int
     const ( A Status = iota; B )
-    type Order struct{ Before [1]struct{ N int }; Status Status }
+    type Link struct{ Twin Status }
+    type Order struct{ Before [1]struct{ N int }; Status Status; Total int; *Link }
     func f(v Order) {
     `
-  body = [alias, `if v.Status == A { return }`, change, `switch v.Status { case B: }`].join("; ")
+  body = [alias, `if v.Status == A { return }`, change, `switch v.Status {}`].join("; ")
   with_shop([("shop.go", "{source}{body}}")], () => {
-    expect run_command("check shop").stdout.ends_with("switch on Status is missing A\n")
+    expect run_command("check shop").stdout.ends_with("switch on Status is missing {missing}\n")
   })
 }
 

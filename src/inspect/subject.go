@@ -171,12 +171,19 @@ func (s subject) isChangedByAssigning(target ast.Expr) bool {
 	return s.isShared(s.place) && !s.isAnotherScalarField(target)
 }
 
-// Setting a.Total can't change b.Status, wherever a and b point, unless unsafe code made one of them.
+// Setting a.Total can't change a.Status. Nor can it change b.Status, unless unsafe code made a or b.
 func (s subject) isAnotherScalarField(target ast.Expr) bool {
 	field, isField := target.(*ast.SelectorExpr)
 	own, isOwnField := s.expr.(*ast.SelectorExpr)
 	_, isScalar := s.typeOf(target).Underlying().(*types.Basic)
-	return isScalar && isField && isOwnField && field.Sel.Name != own.Sel.Name && !s.mayBeUnsafe
+	return isScalar && isField && isOwnField && field.Sel.Name != own.Sel.Name && (!s.mayBeUnsafe || s.isBeside(target))
+}
+
+// isBeside says whether a field is in the same struct as the subject, by the same path.
+func (s subject) isBeside(field ast.Expr) bool {
+	holder := func(p place) string { return strings.TrimRight(strings.TrimSuffix(p.steps, "."), "0123456789") }
+	p, isPlace := s.placeOf(field)
+	return isPlace && p.root == s.root && holder(p) == holder(s.place)
 }
 
 func (s subject) letsOtherCodeRun(node ast.Node) bool {
