@@ -30,8 +30,8 @@ Members:
 - Storing a value in `any` or `error` counts too, if the sealed interface is an error, or if something can
   take the value from there into a sealed interface: an assertion, or code that's given a pointer to that
   interface as an `any`, as `errors.As` is.
-- A type in another package or a function, or a private one that a struct embeds, is a member only if the
-  module stores or names it.
+- A type in another package or a function, a private one that a struct embeds, or an unnamed one such as
+  `struct{ Circle }`, is a member only if the module stores or names it.
 - A generic type is a member with the interface's own type arguments if they fit, and otherwise once for
   each instance that the module stores or names. With none it's reported as `Box[T]`, with no placeholder.
 - Generic code counts for each instance that the module mentions, with all of a generic type's methods.

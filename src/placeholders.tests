@@ -58,6 +58,25 @@ test "a member is written as the file can name it" with scenarios {
   )
 }
 
+test "an unnamed struct gets a case, unless it has another package's private field" with scenarios {
+  holder = `
+    package holder
+    import "example.com/shop/order"
+    var Events = []order.Event{&struct{ order.Note }{}, &struct{ order.Note; n int }{}}
+    `
+  source = `
+    package shop
+    import ("example.com/shop/holder"; "example.com/shop/order")
+    func f() { switch holder.Events[0].(type) { case *order.Note, order.Batch[order.ID]: } }
+    `
+  with_shop([("a.go", source), ("order/order.go", order), ("holder/holder.go", holder)], () => {
+    written = run_command("write shop")
+    expect written.stdout == "a.go: added 1 case\n" and written.exit_code == 1
+    expect written.stderr.lines().last()
+      == `a.go:3:12: switch on order.Event is missing *struct{Note; n int}`
+  })
+}
+
 test "a package is imported if the file lacks it, or a variable hides it" with scenarios {
   expect_added(
     `

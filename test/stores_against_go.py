@@ -3,15 +3,14 @@
 
 Each drawn program has types of its own, so that no other's stores can speak for them. It stores one
 member plainly and another in the drawn way, and has a case for the first. Running it shows what gets
-to the switch, and the report has to ask for just that.
+to the switch, and the report has to ask for just that. In one module, `write` has to add it too.
 """
 import os
 import re
-from pathlib import Path
 
 from commands import fill, run, seeded, write_module
 
-PROGRAMS = 1000
+MODULES, PROGRAMS_PER_MODULE = 5, 200
 
 HEADER = """package main
 
@@ -137,6 +136,8 @@ def value_of(form):
 def draw_store(rng, to):
     """Returns a type to store plainly, some declarations, and code that stores another type in out."""
     plain, drawn = rng.sample(["M#", "*M#"], 2)
+    if rng.random() < 0.15:
+        drawn = rng.choice(["struct{ M# }", "*struct{ M# }", "struct{ *M#; n int }"])
     conversion, value, constraint, argument = rng.choice(CONVERSIONS), None, "comparable", drawn
     match rng.choice(["plain"] * 4 + ["container", "instance", "whole", "pointee"]):
         case "container":
@@ -144,7 +145,7 @@ def draw_store(rng, to):
             argument = fill(container, X=drawn, TO=to)
             constraint = f"~{argument}"
         case "instance":
-            plain, drawn, argument = f"{drawn}[string]", f"{drawn}[{rng.choice(TYPE_ARGUMENTS)}]", "int"
+            plain, drawn, argument = f"{plain}[string]", f"{plain}[{rng.choice(TYPE_ARGUMENTS)}]", "int"
         case "whole":
             drawn, value, constraint = "V", "(*new(V))", f"interface{{ comparable; {to} }}"
         case "pointee" if to == "any":
@@ -177,23 +178,27 @@ def draw_program(rng):
     return f"{declarations}\nfunc init() {{ {'; '.join(statements)} }}\n"
 
 
-def main():
-    rng = seeded()
-    programs = [draw_program(rng).replace("#", str(number)) for number in range(PROGRAMS)]
-    write_module("stores", {"main.go": HEADER + "".join(programs), "generic/generic.go": GENERIC})
+def compare_with_run(folder, programs):
+    write_module(folder, {"main.go": HEADER + "".join(programs), "generic/generic.go": GENERIC})
+    met = dict(re.findall(r"(\d+) (.*)", run("go", "run", ".", folder=folder).replace("main.", "")))
+    assert len(met) == len(programs), "some program didn't store its value"
 
-    met = dict(re.findall(r"(\d+) (.*)", run("go", "run", ".", folder="stores").replace("main.", "")))
-    assert len(met) == PROGRAMS, "some program didn't store its value"
-
-    report = run(os.environ["PROGRAM"], "check", "stores", exit_code=1)
+    report = run(os.environ["PROGRAM"], "check", folder, exit_code=1)
     reported = dict(re.findall(r"^main.go:(\d+):.* is missing (.*) \(the policy", report, re.M))
-    lines = Path("stores/main.go").read_text().splitlines()
     mistakes = [
-        f"a run gave {member}, and the report {reported.get(line)}, on line {line}: {lines[int(line) - 1]}"
+        f"{folder}/main.go:{line}: a run gave {member}, and the report {reported.get(line)}"
         for line, member in met.items()
         if reported.get(line, "").replace(" ", "") != member.replace(" ", "")
     ]
     assert not mistakes, "\n".join(mistakes)
+
+
+def main():
+    rng = seeded()
+    for module in range(MODULES):
+        programs = [draw_program(rng).replace("#", str(number)) for number in range(PROGRAMS_PER_MODULE)]
+        compare_with_run(f"stores{module}", programs)
+    run(os.environ["PROGRAM"], "write", "stores0")
 
 
 main()

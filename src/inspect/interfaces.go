@@ -6,7 +6,7 @@ import (
 	"strconv"
 )
 
-// An Implementer is a named type that implements a sealed interface, itself or through a pointer.
+// An Implementer is a type that implements a sealed interface, itself or through a pointer.
 type Implementer struct {
 	Name       string
 	IsHome     bool // it's at the top level of the package that has the private method
@@ -40,27 +40,30 @@ func (m *Module) isSealed(named *types.Named) bool {
 func (p *program) implementersOf(sealed *types.Named) []Implementer {
 	var implementers []Implementer
 	for _, u := range p.units {
+		var candidates []types.Type
 		for _, declaration := range u.concreteTypes {
 			for _, named := range p.instancesOf(declaration, sealed) {
-				if types.Implements(types.NewPointer(named), sealed.Underlying().(*types.Interface)) {
-					implementers = append(implementers, p.describeImplementer(u, named, sealed))
-				}
+				candidates = append(candidates, named)
+			}
+		}
+		for _, t := range append(candidates, u.uses.unnamed...) {
+			if types.Implements(types.NewPointer(t), sealed.Underlying().(*types.Interface)) {
+				implementers = append(implementers, p.describeImplementer(u, t, sealed))
 			}
 		}
 	}
 	return implementers
 }
 
-func (p *program) describeImplementer(u *unit, named, sealed *types.Named) Implementer {
-	implementer := Implementer{
-		Name:       p.nameWithin(sealed.Obj().Pkg(), named),
-		IsHome:     named.Obj().Parent() == p.sealsOf(sealed)[0].Pkg().Scope(),
-		IsExported: named.Obj().Exported(),
-		IsEmbedded: u.embedded[named.Obj()],
-		Pointer:    p.useOf(types.NewPointer(named), sealed),
+func (p *program) describeImplementer(u *unit, t types.Type, sealed *types.Named) Implementer {
+	implementer := Implementer{Name: p.nameWithin(sealed.Obj().Pkg(), t), Pointer: p.useOf(types.NewPointer(t), sealed)}
+	if named, isNamed := t.(*types.Named); isNamed {
+		implementer.IsHome = named.Obj().Parent() == p.sealsOf(sealed)[0].Pkg().Scope()
+		implementer.IsExported = named.Obj().Exported()
+		implementer.IsEmbedded = u.embedded[named.Obj()]
 	}
-	if types.Implements(named, sealed.Underlying().(*types.Interface)) {
-		value := p.useOf(named, sealed)
+	if types.Implements(t, sealed.Underlying().(*types.Interface)) {
+		value := p.useOf(t, sealed)
 		implementer.Value = &value
 	}
 	return implementer
@@ -100,13 +103,19 @@ func (m *Module) keyOf(t types.Type) string {
 	return key
 }
 
-// namedOf returns T for T or *T, and nil for any other type.
-func namedOf(t types.Type) (named *types.Named, isPointer bool) {
+// baseOf returns T for T or *T.
+func baseOf(t types.Type) (base types.Type, isPointer bool) {
 	pointer, isPointer := types.Unalias(t).(*types.Pointer)
 	if isPointer {
 		t = pointer.Elem()
 	}
-	named, _ = types.Unalias(t).(*types.Named)
+	return types.Unalias(t), isPointer
+}
+
+// namedOf is baseOf, but gives nil if T has no name.
+func namedOf(t types.Type) (named *types.Named, isPointer bool) {
+	base, isPointer := baseOf(t)
+	named, _ = base.(*types.Named)
 	return named, isPointer
 }
 

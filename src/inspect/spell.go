@@ -69,28 +69,33 @@ func (s *speller) constant(constants []*types.Const) *Spelling {
 }
 
 func (s *speller) memberType(t types.Type) *Spelling {
-	named, isPointer := namedOf(t)
-	spelling := s.namedType(named)
+	base, isPointer := baseOf(t)
+	spelling := s.baseType(base)
 	if spelling != nil && isPointer {
 		spelling.Code = "*" + spelling.Code
 	}
 	return spelling
 }
 
-// namedType tries a type's own name, and then its aliases.
-func (s *speller) namedType(named *types.Named) *Spelling {
-	if s.canName(named) {
-		if named.TypeArgs().Len() == 0 {
+// baseType tries a type as it's written, and then its aliases.
+func (s *speller) baseType(t types.Type) *Spelling {
+	named, isNamed := t.(*types.Named)
+	if s.canName(t) {
+		if isNamed && named.TypeArgs().Len() == 0 {
 			return s.object(named.Obj())
 		}
 		s.imports = nil
-		code := types.TypeString(named, s.qualifier)
+		code := types.TypeString(t, s.qualifier)
 		return &Spelling{code, s.imports}
 	}
-	for _, pkg := range append([]*types.Package{s.unit.pkg, named.Obj().Pkg()}, s.unit.pkg.Imports()...) {
+	nearest := []*types.Package{s.unit.pkg}
+	if isNamed {
+		nearest = append(nearest, named.Obj().Pkg())
+	}
+	for _, pkg := range append(nearest, s.unit.pkg.Imports()...) {
 		for _, name := range declared[*types.TypeName](pkg.Scope()) {
 			alias, isAlias := name.Type().(*types.Alias)
-			if isAlias && alias.TypeParams().Len() == 0 && types.Identical(alias, named) && s.canRefer(name) {
+			if isAlias && alias.TypeParams().Len() == 0 && types.Identical(alias, t) && s.canRefer(name) {
 				return s.object(name)
 			}
 		}
@@ -113,6 +118,13 @@ func (s *speller) object(object types.Object) *Spelling {
 func (s *speller) canName(t types.Type) bool {
 	if named, hasName := t.(interface{ Obj() *types.TypeName }); hasName && !s.canRefer(named.Obj()) {
 		return false
+	}
+	if fields, isStruct := t.(*types.Struct); isStruct {
+		for field := range fields.Fields() {
+			if !field.Exported() && field.Pkg() != s.unit.pkg { // Written here, it would be another field.
+				return false
+			}
+		}
 	}
 	parts := partsOf(t)
 	if alias, isAlias := t.(*types.Alias); isAlias {

@@ -17,8 +17,22 @@ const (
 )
 
 type form struct {
-	declaration *types.TypeName
-	isPointer   bool
+	base      types.Type // without its type arguments
+	isPointer bool
+}
+
+// formOf returns the form of T or *T, if T can have methods and isn't an interface.
+func (m *Module) formOf(t types.Type) (_ form, hasForm bool) {
+	base, isPointer := baseOf(t)
+	switch base := base.(type) {
+	case *types.Named:
+		return form{base.Origin(), isPointer}, !types.IsInterface(base)
+	case *types.Struct:
+		if slices.ContainsFunc(slices.Collect(base.Fields()), (*types.Var).Embedded) && !dependsOnParameter(base) {
+			return form{m.typesByKey[m.keyOf(base)], isPointer}, true // All of its spellings share this one.
+		}
+	}
+	return form{}, false
 }
 
 // uses is what one unit does with interfaces.
@@ -26,14 +40,15 @@ type uses struct {
 	byForm    map[form]use
 	asserted  map[string]bool                    // the Ids of the seals of interfaces that get boxed values
 	instances map[*types.TypeName][]*types.Named // of generic types, in interfaces
+	unnamed   []types.Type                       // structs such as struct{ Circle }, in interfaces
 }
 
 // useOf returns what the module does with a form, as it matters to a sealed interface.
 func (p *program) useOf(t types.Type, sealed *types.Named) Form {
-	named, isPointer := namedOf(t)
+	form, _ := p.formOf(t)
 	var all use
 	for _, u := range p.units {
-		all |= u.uses.byForm[form{named.Obj(), isPointer}]
+		all |= u.uses.byForm[form]
 	}
 	return Form{
 		Key:      p.keyOf(t),
@@ -62,7 +77,7 @@ type useFinder struct {
 	*Module
 	*unit // whose code is being visited, which for generic code may not be the one that uses it
 
-	found     uses
+	found     *uses
 	visited   map[types.Object][][]types.Type // the type arguments of the instances so far
 	arguments map[types.Type]types.Type       // by type parameter, while an instance is being visited
 }
@@ -75,7 +90,7 @@ func (m *Module) findUses(u *unit) {
 		instances: map[*types.TypeName][]*types.Named{},
 	}
 	m.listTemplates(u)
-	finder := useFinder{Module: m, unit: u, found: u.uses, visited: map[types.Object][][]types.Type{}}
+	finder := useFinder{Module: m, unit: u, found: &u.uses, visited: map[types.Object][][]types.Type{}}
 	for _, file := range u.files {
 		inspectWithFunction(file, finder.visit)
 	}
@@ -240,12 +255,14 @@ func (f useFinder) unboxInto(t types.Type) {
 }
 
 func (f useFinder) note(t types.Type, flag use) {
-	named, isPointer := namedOf(t)
-	if named == nil || types.IsInterface(named) {
+	form, hasForm := f.formOf(t)
+	if !hasForm {
 		return
 	}
-	f.found.byForm[form{named.Obj(), isPointer}] |= flag
-	if named.TypeArgs().Len() > 0 && !dependsOnParameter(named) {
+	f.found.byForm[form] |= flag
+	if named, _ := namedOf(t); named == nil {
+		f.found.unnamed = append(f.found.unnamed, form.base)
+	} else if named.TypeArgs().Len() > 0 && !dependsOnParameter(named) {
 		f.found.instances[named.Obj()] = append(f.found.instances[named.Obj()], named)
 	}
 }
