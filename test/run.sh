@@ -51,3 +51,18 @@ billing/billing.go:21:2: switch on order.Payment is missing *Voucher (the policy
 END
 expect_exit 0 "$PROGRAM" write example
 expect_exit 0 "$PROGRAM" check example
+
+# Git makes of the diff just what `write` saves, however odd a file's name or its line endings are.
+mkdir odd
+echo 'module odd' > odd/go.mod
+printf 'package odd\ntype K int\nconst A K = 1\n' > odd/k.go
+printf 'package odd\nfunc a() {\n\tswitch A {\n\t}\n}\n' > 'odd/with space.go'
+printf 'package odd\nfunc b() {\n\tswitch A {\n\t}\n}\n' > 'odd/café "b".go'
+printf 'package odd\nfunc c() { switch A {} }' > odd/no_last_newline.go
+printf '\357\273\277package odd\r\nfunc d() {\r\n\tswitch A {\r\n\t}\r\n}\r\n' > odd/mark_and_crlf.go
+cp -R odd patched
+expect_exit 1 "$PROGRAM" diff odd
+(cd patched && git init -q && git -c core.autocrlf=false apply --whitespace=nowarn ../out)
+expect_exit 0 "$PROGRAM" write odd
+diff -r -x .git odd patched
+expect_exit 0 "$PROGRAM" check patched
