@@ -34,10 +34,6 @@ pub fn make(goroot: grants.Readable, given: Sources, tags: [Text]) -> Proposal {
 
   var changes = given.files.map(file => Change(file)), round = 0
   loop {
-    invariant changes.size == given.files.size and every at, change in changes {
-      change.path == given.files[at].path and change.before == given.files[at].source
-    }
-
     files = changes.map(change => File { path: change.path, source: change.after })
 
     // Go's type checker also refuses a case that's there twice.

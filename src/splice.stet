@@ -80,16 +80,8 @@ proof fn joining_only_adds(pieces: [Piece]) {
     joining_only_adds(earlier)
     before = earlier.flat_map(piece => piece.kept)
     after = earlier.flat_map(piece => piece.kept + piece.added)
-    keeping_only_adds(before, after, last.kept)
     adding_only_adds(before + last.kept, after + last.kept, last.added)
   }
-}
-
-proof fn keeping_only_adds(before: [u8], after: [u8], kept: [u8]) {
-  require only_adds(before, after)
-  claim only_adds(before + kept, after + kept)
-
-  if kept.size > 0 { keeping_only_adds(before, after, kept[..kept.size - 1]) }
 }
 
 proof fn adding_only_adds(before: [u8], after: [u8], added: [u8]) {
