@@ -1,6 +1,11 @@
 # Notes
 
 ## Open questions
+- **Should `*T` be asked for where only code outside the module stores it?** A decoder such as encoding/gob
+  can make a value or fill a field by reflection, and a vendored generic function can make a `*T` from a `T`.
+  If the module itself stores only the other form, this one isn't reported, which falls short of rule 1.
+  But asking for both forms everywhere would flag nearly every switch. For now, a line such as
+  `var _ = []Shape{Circle{}, &Circle{}}` makes both members.
 - **What about a case that can't be written?** The spec wants every omission reported, and also wants the
   proposed cases to leave nothing missing. But Go may have no name for a member at the switch: it's
   private to another package, a local name hides it, or its package isn't one that this code depends on.

@@ -44,22 +44,33 @@ prints them, and a path is a file or a folder in the module. Every rule may end 
 The Go in src/inspect, which runs in a sandbox, describes the module: its constants and types, each
 switch's cases and each function's control flow. The Stet in src decides what's missing.
 
-**Proved,** taking that description as true:
-- A group has one member for each value, however many constants share it. A type or a pointer that the
-  module stores in a sealed interface is a member.
-- What's missing from a switch is exactly the members that have no case, that the search doesn't rule
-  out and that the policy doesn't excuse. The search never rules out a member that has a path there.
-- With no policy, a default excuses nothing. A rule never covers another set, or a file outside its path.
-- Only `write` changes a file, and only by a call that first compares it with an earlier reading.
-- The pieces that a file is cut into, to add placeholders, keep all of its bytes in order.
+**Proved,** taking that description as true, and for runs that finish:
+
+| What's proved | Where the proof stops |
+|-|-|
+| A group has one member for each value, with the names of just the constants that have it. A `T` or a `*T` that's described as stored in a sealed interface is a member. A public type beside the interface is one in some form, and nothing but an implementer is. | Finding the stores is only tested. So is which other forms are members, such as those that are only named. |
+| The search rules a member out if it has no path to the switch, and only then. | The paths, and what can change the value along them, come from the Go. |
+| A rule excuses just its own set, in its own file or folder. A member is ignored just when all of its names are. With no policy, a default excuses nothing. | Reading the policy's text into rules is only tested. |
+| The findings are exactly the members that have no case, have a path and aren't excused. Each switch is judged by its own set and its own flow, and is listed at most once. | Which members a case matches comes from the Go. |
+| `check` prints the report of all those findings, and exits with 0 just when there are none. | Finding the module's files, and the report's wording, are only tested. So is what `diff` and `sets` print, and their exit codes. |
+| Only `write` changes a file, and only by a call that first compares it with an earlier reading. What's saved has every byte of that reading, in order. | What's inserted, and where, is only tested. |
+| The proposed files are the very ones that passed the trial below. `write` exits with 0 only if it saved them all, and the trial found nothing missing. | That a member with no placeholder really can't be named is only tested. |
 
 **Checked on every run** of `diff` and `write`, before anything is printed or saved: with the placeholders
 the module passes Go's type checker, which refuses a repeated number, string or type in a switch, and no
-more cases would be proposed.
+more cases would be proposed. If not, nothing is proposed.
 
-**Only tested:** all of the Go, reading the policy, which member an `ignore` names, that the search does
-rule out the members that can't arrive, gathering and printing the report, and joining and saving the
-pieces. test/against_go.py runs 600 random Go functions, and compares the members that really reach
-each switch with the report.
+**Only tested:** all of the Go, and what the table's second column names. Three scripts draw Go programs,
+run them, and compare the members that really reach each switch with the report. Each takes a seed as
+its argument.
+
+| Script | What it draws |
+|-|-|
+| test/against_go.py | Closed sets, and 600 functions with checks, loops and jumps. It also writes their placeholders, and compiles those. |
+| test/aliases_against_go.py | 1,600 ways to change a value after a check: by pointers, closures, goroutines, reflect and unsafe. |
+| test/stores_against_go.py | 1,000 ways to get a `T` or a `*T` into an interface: by conversions, assertions and generic code. |
+
+**Not seen at all:** a store that only reflection or a vendored package makes (see [NOTES.md](NOTES.md)),
+and a value that changes in a data race.
 
 On Go's own compiler and tools, `check` takes about 15 seconds, and `diff` a minute for a million cases.
