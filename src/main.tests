@@ -70,3 +70,19 @@ test "a vendored package can be imported, and its sets and switches aren't the m
 
   with_shop(files, () => { expect run_command("check shop") == CommandResult {} })
 }
+
+const forgetful = "type K int; const A K = 1; func f() \{ switch A \{} }"
+
+// Returns the files that the command reports.
+fn reported_by(command: Str) -> List<Text> {
+  checked = run_command(command)
+  expect checked.stderr == ""
+  checked.stdout.lines().map(line => Text(line.cut(':').0))
+}
+
+test "a package of the module's own may be called vendor" with scenarios {
+  source = "package vendor; {forgetful}"
+  with_shop([("stock/vendor/a.go", source), ("stock/vendor/lib/a.go", "broken")], () => {
+    expect reported_by("check shop") == ["stock/vendor/a.go"]
+  })
+}
