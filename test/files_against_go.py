@@ -1,0 +1,73 @@
+#!/usr/bin/env python3
+"""Draws modules and builds, and sees that $PROGRAM checks just the files that `go list` names.
+
+Every file has a switch that forgets a member, so the report says which files were checked.
+"""
+import json
+import os
+import re
+
+from commands import run, seeded, write_module
+
+MODULES, PACKAGES, FILES = 12, 25, 6
+
+FOLDERS = ["a", "b", "vendors", "a_test", "vendor", "testdata", "_old", ".cache", "nested"]
+NAMES = ["f#.go"] * 4 + ["f#_test.go", "f#_linux.go", "f#_windows_test.go", "f#_arm64.go", "_f#.go", ".f#.go"]
+CONSTRAINTS = [""] * 6 + ["pro", "!pro", "trial && pro", "ignore", "cgo", "!cgo", "unix"]
+SYSTEMS = [("linux", "amd64"), ("linux", "arm64"), ("windows", "amd64")]
+TAGS = ["", "pro", "trial,pro", "trial pro"]
+
+
+def draw_file(rng, number, package):
+    """Returns its name and its source."""
+    name = rng.choice(NAMES).replace("#", str(number))
+    is_test = name.endswith("_test.go")
+    constraint = rng.choice(CONSTRAINTS)
+    lines = [
+        f"//go:build {constraint}\n" if constraint else "",
+        f"package {rng.choice([package] * 9 + [f'{package}_test'] * 9 * is_test + ['documentation'])}",
+        'import "C"' if not is_test and rng.random() < 0.15 else "",
+        f"type K{number} int; const A{number} K{number} = 1; func _() {{ switch A{number} {{}} }}",
+    ]
+    return name, "\n".join(lines) + "\n"
+
+
+def draw_module(rng):
+    # The vendor folder at the top is for other modules, which main.tests covers.
+    paths = {"/".join(rng.choices(FOLDERS, k=rng.randint(1, 3))) for _ in range(PACKAGES)}
+    folders = ["."] + sorted(path for path in paths if not path.startswith("vendor/"))
+    files = {}
+    for folder in folders:
+        package = rng.choice(["p", "p", "p_test"])
+        files[f"{folder}/a.go"] = f"package {package}\ntype K int; const A K = 1; func _() {{ switch A {{}} }}\n"
+        for number in range(FILES):
+            name, source = draw_file(rng, number, package)
+            files[f"{folder}/{name}"] = source
+        if folder.endswith("nested"):
+            files[f"{folder}/go.mod"] = "module other\n"
+    return files
+
+
+def built_by_go(folder, tags):
+    listed = run("go", "list", "-mod=mod", "-json", "-tags", tags, "./...", folder=folder)
+    return {
+        os.path.relpath(os.path.join(package["Dir"], name), folder)
+        for package in json.loads("[" + listed.replace("\n}\n{", "},{") + "]")
+        for kind in ["GoFiles", "CgoFiles", "TestGoFiles", "XTestGoFiles"]
+        for name in package.get(kind, [])
+    }
+
+
+def main():
+    rng = seeded()
+    for number in range(MODULES):
+        folder, tags = f"files{number}", rng.choice(TAGS)
+        os.environ["GOOS"], os.environ["GOARCH"] = rng.choice(SYSTEMS)
+        write_module(folder, draw_module(rng))
+        built = built_by_go(folder, tags)
+        report = run(os.environ["PROGRAM"], "check", folder, "--tags", tags, exit_code=1)
+        checked = set(re.findall(r"^(.*?):", report, re.M))
+        assert checked == built, f"{folder}: left out {sorted(built - checked)}, and added {sorted(checked - built)}"
+
+
+main()
