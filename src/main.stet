@@ -29,6 +29,8 @@ Options is cli.Cli { tags as "--tags TAGS", command as "COMMAND" }
 
 const exit_trouble: u8 = 2
 
+const tag_separators = ascii_set(", ")  // The go command takes either.
+
 // A file is only ever replaced if it's still as it was read, and by one that has all of its bytes.
 claim never uses files except [files.read, file_changes.Snapshot.replace_if_unchanged]
 
@@ -66,7 +68,7 @@ fn run(options: Options) -> u8 {
   }
 
   goroot = grants.readable(settings.path("GOROOT") else "/usr/local/go")
-  tags = options.tags.split(',').map(tag => Text(tag))
+  tags = options.tags.split_in(tag_separators).map(tag => Text(tag))
   given = sources.read(root)
   is_complete = match options.command {
     :check(_) => {

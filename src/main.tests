@@ -86,3 +86,20 @@ test "a package of the module's own may be called vendor" with scenarios {
     expect reported_by("check shop") == ["stock/vendor/a.go"]
   })
 }
+
+test "tags may have spaces between them, as they may for Go" with scenarios {
+  with_shop([("a.go", "//go:build pro && trial\n\npackage shop; {forgetful}")], () => {
+    expect reported_by(each("check shop --tags 'pro trial'", "check shop --tags 'pro, trial'"))
+      == ["a.go"]
+  })
+}
+
+test "a package's name is read as Go reads it" with scenarios {
+  files = [
+    ("a.go", "package shop_test; type K int; const A K = 1"),
+    ("a_test.go", "package shop_test; func f() \{ switch A \{} }"),
+    ("doc.go", "package documentation"),
+  ]
+
+  with_shop(files, () => { expect reported_by("check shop") == ["a_test.go"] })
+}

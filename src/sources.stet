@@ -26,11 +26,18 @@ pub fn read(root: Path) -> Sources {
 fn is_in_module(root: Path, folder: Str) -> Bool {
   name = last_name(folder)
   if not is_hidden(name) and folder.cut('/').0 == "vendor" { return true }
-  if is_hidden(name) or name is "testdata" | "vendor" { return false }
+  if is_hidden(name) or name == "testdata" { return false }
+
+  // Further down, a folder called vendor is a package like any other, but what's below it isn't.
+  if last_name(parent_of(folder)) == "vendor" { return false }
   not io.exists(root.inside("{folder}/go.mod") else panic("a walk gives paths inside its folder"))
 }
 
 fn last_name(path: Str) -> Str { path.cut_last('/').1 else path }
+
+fn parent_of(path: Str) -> Str {
+  if path.has('/') { path.cut_last('/').0 } else { "" }
+}
 
 fn is_hidden(name: Str) -> Bool { name.starts_with(".") or name.starts_with("_") }
 

@@ -42,6 +42,11 @@ expect_text out 'small_plan9.go: added 1 case'
 ls -l small/small_plan9.go > listing
 expect_text listing '-rw-r-----'
 
+# A build for another system has no cgo, so it leaves out the files that import C.
+printf 'package small\nimport "C"\nfunc g() {}\n' > small/with_c.go
+printf '//go:build !cgo\n\npackage small\nfunc g() {}\n' > small/without_c.go
+expect_exit 0 env GOOS=plan9 GOARCH=amd64 "$PROGRAM" check small
+
 # This is the README's example.
 cp -R "$(dirname "$0")/../example" example
 expect_exit 1 "$PROGRAM" check example

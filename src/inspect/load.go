@@ -115,16 +115,24 @@ func (m *Module) parse(file File, tags []string) {
 		m.report(err)
 		return
 	}
+	if syntax.Name.Name == "documentation" || !context.CgoEnabled && importsC(syntax) {
+		return // Go leaves these out too, though MatchFile doesn't.
+	}
 	packagePath, group := path.Join(m.importPath, folder), m.files
 	if vendoredPath, isVendored := strings.CutPrefix(path.Clean(folder), "vendor/"); isVendored {
 		packagePath, group = vendoredPath, m.vendored
 	} else if strings.HasSuffix(name, "_test.go") {
 		group = m.innerTests
-		if strings.HasSuffix(syntax.Name.Name, "_test") {
+		isInPackage := m.files[packagePath] != nil && m.files[packagePath][0].Name.Name == syntax.Name.Name
+		if strings.HasSuffix(syntax.Name.Name, "_test") && !isInPackage {
 			group = m.outerTests
 		}
 	}
 	group[packagePath] = append(group[packagePath], syntax)
+}
+
+func importsC(file *ast.File) bool {
+	return slices.ContainsFunc(file.Imports, func(spec *ast.ImportSpec) bool { return spec.Path.Value == `"C"` })
 }
 
 func (m *Module) report(err error) {
