@@ -103,3 +103,19 @@ test "a package's name is read as Go reads it" with scenarios {
 
   with_shop(files, () => { expect reported_by("check shop") == ["a_test.go"] })
 }
+
+test "a skipped folder is checked once the module imports it" with scenarios {
+  samples = `package testdata; import _ "example.com/shop/_made/kinds"`
+  kinds = "package kinds; {forgetful}"
+  files = [
+    ("a_test.go", `package shop; import _ "example.com/shop/testdata"`),
+    ("b.go", `package shop; const sample = "example.com/shop/testdata/bad"`),
+    ("testdata/a.go", samples),
+    ("testdata/a_test.go", "broken"),
+    ("testdata/bad/a.go", "broken"),
+    ("_made/a.go", "broken"),
+    ("_made/kinds/a.go", kinds[..]),
+  ]
+
+  with_shop(files, () => { expect reported_by("write shop") == ["_made/kinds/a.go"] })
+}
