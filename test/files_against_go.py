@@ -18,7 +18,7 @@ SYSTEMS = [("linux", "amd64"), ("linux", "arm64"), ("windows", "amd64")]
 TAGS = ["", "pro", "trial,pro", "trial pro"]
 
 
-def draw_file(rng, number, package):
+def draw_file(rng, number, package, importable):
     """Returns its name and its source."""
     name = rng.choice(NAMES).replace("#", str(number))
     is_test = name.endswith("_test.go")
@@ -27,6 +27,7 @@ def draw_file(rng, number, package):
         f"//go:build {constraint}\n" if constraint else "",
         f"package {rng.choice([package] * 9 + [f'{package}_test'] * 9 * is_test + ['documentation'])}",
         'import "C"' if not is_test and rng.random() < 0.15 else "",
+        f'import _ "sample/{rng.choice(importable)}"' if importable and rng.random() < 0.2 else "",
         f"type K{number} int; const A{number} K{number} = 1; func _() {{ switch A{number} {{}} }}",
     ]
     return name, "\n".join(lines) + "\n"
@@ -36,25 +37,28 @@ def draw_module(rng):
     # The vendor folder at the top is for other modules, which main.tests covers.
     paths = {"/".join(rng.choices(FOLDERS, k=rng.randint(1, 3))) for _ in range(PACKAGES)}
     folders = ["."] + sorted(path for path in paths if not path.startswith("vendor/"))
-    files = {}
+    files, importable = {}, []
     for folder in folders:
         package = rng.choice(["p", "p", "p_test"])
         files[f"{folder}/a.go"] = f"package {package}\ntype K int; const A K = 1; func _() {{ switch A {{}} }}\n"
         for number in range(FILES):
-            name, source = draw_file(rng, number, package)
+            name, source = draw_file(rng, number, package, importable)
             files[f"{folder}/{name}"] = source
         if folder.endswith("nested"):
             files[f"{folder}/go.mod"] = "module other\n"
+        if folder != "." and not re.search("nested|vendor/", folder):
+            importable.append(folder)
     return files
 
 
 def built_by_go(folder, tags):
-    listed = run("go", "list", "-mod=mod", "-json", "-tags", tags, "./...", folder=folder)
+    """Returns the files of the packages in ./... and of their tests, and of all that those import."""
+    listed = run("go", "list", "-mod=mod", "-json", "-deps", "-test", "-tags", tags, "./...", folder=folder)
     return {
         os.path.relpath(os.path.join(package["Dir"], name), folder)
         for package in json.loads("[" + listed.replace("\n}\n{", "},{") + "]")
-        for kind in ["GoFiles", "CgoFiles", "TestGoFiles", "XTestGoFiles"]
-        for name in package.get(kind, [])
+        if not package.get("Standard") and not package["ImportPath"].endswith(".test")
+        for name in package.get("GoFiles", []) + package.get("CgoFiles", [])
     }
 
 
