@@ -58,7 +58,8 @@ Switches:
 
 Files:
 - As for `./...`, testdata, nested modules, linked folders and names that start with `.` or `_` are skipped.
-  So is what's below a folder called vendor, though that folder's own files are checked.
+  So is what's below a folder called vendor, though that folder's own files are checked. A package that's
+  skipped for its name is checked, without its tests, once something imports it. go.mod's `ignore` isn't read.
 - A placeholder can make its type a member of another interface, so they're added in up to four rounds.
   If more would still be needed, none is proposed.
 - Placeholders are tried only in the build that's checked. One for a member that other builds lack can

@@ -5,9 +5,12 @@ import "missingcase/src/inspect"
 
 type Module struct{ loaded *inspect.Module }
 
+func ImportsOf(files []File, tags []string) []string {
+	return inspect.ImportsOf(convert(files, convertFile), tags)
+}
+
 func ModuleLoad(goroot, importPath string, files []File, tags []string) (*Module, error) {
-	sources := convert(files, func(file File) inspect.File { return inspect.File(file) })
-	loaded, problems := inspect.Load(goroot, importPath, sources, tags)
+	loaded, problems := inspect.Load(goroot, importPath, convert(files, convertFile), tags)
 	if len(problems) > 0 {
 		return nil, DoesNotCompile{Problems: problems}
 	}
@@ -34,6 +37,8 @@ func (m *Module) Opening(index Int, keys []string) Opening {
 		Spellings:   convert(opening.Spellings, func(s *inspect.Spelling) *Spelling { return (*Spelling)(s) }),
 	}
 }
+
+func convertFile(file File) inspect.File { return inspect.File(file) }
 
 func convertSwitch(s inspect.Switch) Switch {
 	return Switch{

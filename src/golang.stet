@@ -64,6 +64,9 @@ pub data Spelling { code: Text, imports: List<Text> }
 pub foreign type Module
 
 pub port Go {
+  // The paths that these files import. A file that the build leaves out imports nothing.
+  imports_of(files: [File], tags: [Text]) readonly -> List<Text>
+
   Module.load(goroot: grants.Readable, import_path: Str, files: [File], tags: [Text]) -> Module
     fails DoesNotCompile
 

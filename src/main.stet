@@ -46,7 +46,7 @@ fn run(options: Options) -> u8 {
 
   // A check judges the module by its own policy, prints every finding, and passes only with none.
   claim if succeeds and options.command is :check(_) {
-    any sources.read(_) returned read {
+    any sources.read(_, _) returned read {
       any Module.load(_, _, files, _) returned _ { files == read.files }
         and any Module.survey(_) returned survey {
           io.printed() == report.of_findings(findings.of(survey, read.policy)).bytes
@@ -69,7 +69,7 @@ fn run(options: Options) -> u8 {
 
   goroot = grants.readable(settings.path("GOROOT") else "/usr/local/go")
   tags = options.tags.split_in(tag_separators).map(tag => Text(tag))
-  given = sources.read(root)
+  given = sources.read(root, tags)
   is_complete = match options.command {
     :check(_) => {
       var module = Module.load(goroot, given.import_path, given.files, tags)

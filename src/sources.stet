@@ -1,15 +1,33 @@
 // Finds and reads a Go module's files.
 import io
-import ./golang { File }
+import ./golang { File, Go }
 import ./policy { Policy }
 
 pub data Sources { import_path: Text, files: List<File>, policy: Policy }
 
 pub data NoModulePath {}
 
-pub fn read(root: Path) -> Sources {
+pub fn read(root: Path, tags: [Text]) -> Sources {
   import_path = module_path(io.read_text("{root}/go.mod")) else fail NoModulePath {}
-  entries = io.walk(root, folder => is_in_module(root, folder))
+  var files = read_files(io.walk(root, folder => is_listed(root, folder)))
+
+  // Go builds a package in a folder such as testdata too, once something imports it.
+  var folders = Set.of(files.map(file => Text(parent_of(file.path))))
+  var imports = Go.imports_of(files, tags)
+  while imports.pop() is some(imported) {
+    folder = imported.strip_prefix("{import_path}/") else continue
+    if not folders.add(folder) { continue }
+    more = read_imported(root, folder)
+    imports.append(Go.imports_of(more, tags))
+    files.append(more)
+  }
+
+  files.sort_by(file => file.path[..])
+  rules = io.read_text("{root}/missingcase.policy") catch io.Error { reason: :missing, .. } { "" }
+  Sources { import_path, files, policy: policy.parse(rules) }
+}
+
+fn read_files(entries: [io.WalkEntry]) -> List<File> {
   var files = List<File>()
   for entry in entries {
     is_source = entry.name.ends_with(".go") and not is_hidden(last_name(entry.name))
@@ -18,19 +36,33 @@ pub fn read(root: Path) -> Sources {
     }
   }
 
-  rules = io.read_text("{root}/missingcase.policy") catch io.Error { reason: :missing, .. } { "" }
-  Sources { import_path, files, policy: policy.parse(rules) }
+  files
+}
+
+// Reads one folder's package without its tests, unless that's behind a link or in another module.
+fn read_imported(root: Path, folder: Str) -> List<File> {
+  entries =
+    io.walk(root, above => "{folder}/".starts_with("{above}/") and not has_go_mod(root, above))
+  read_files(
+    entries.filter(
+      entry => parent_of(entry.name) == folder and not entry.name.ends_with("_test.go")
+    )
+  )
 }
 
 // These are the folders that Go's own pattern ./... enters, and the packages that are vendored.
-fn is_in_module(root: Path, folder: Str) -> Bool {
+fn is_listed(root: Path, folder: Str) -> Bool {
   name = last_name(folder)
   if not is_hidden(name) and folder.cut('/').0 == "vendor" { return true }
   if is_hidden(name) or name == "testdata" { return false }
 
   // Further down, a folder called vendor is a package like any other, but what's below it isn't.
   if last_name(parent_of(folder)) == "vendor" { return false }
-  not io.exists(root.inside("{folder}/go.mod") else panic("a walk gives paths inside its folder"))
+  not has_go_mod(root, folder)
+}
+
+fn has_go_mod(root: Path, folder: Str) -> Bool {
+  io.exists(root.inside("{folder}/go.mod") else panic("a walk gives paths inside its folder"))
 }
 
 fn last_name(path: Str) -> Str { path.cut_last('/').1 else path }

@@ -2,27 +2,17 @@
 package inspect
 
 import (
-	"bytes"
 	"errors"
-	"fmt"
 	"go/ast"
-	"go/build"
 	"go/parser"
 	"go/scanner"
 	"go/token"
 	"go/types"
-	"io"
 	"maps"
 	"path"
 	"slices"
 	"strings"
 )
-
-// A File's path starts at the module's root.
-type File struct {
-	Path   string
-	Source []byte
-}
 
 type Module struct {
 	importPath string
@@ -60,7 +50,7 @@ func Load(goroot, importPath string, files []File, tags []string) (*Module, []st
 		newImports:        map[importName]*types.Package{},
 	}
 	for _, file := range files {
-		m.parse(file, tags)
+		m.add(file, tags)
 	}
 	// Each stage would repeat the problems of the one before.
 	for _, stage := range []func(){m.checkWithoutTests, m.checkTests} {
@@ -93,31 +83,16 @@ func (m *Module) checkTests() {
 	}
 }
 
-// parse adds a file to its package, unless a build constraint leaves it out.
-func (m *Module) parse(file File, tags []string) {
-	context := build.Default
-	context.BuildTags = tags
-	context.OpenFile = func(string) (io.ReadCloser, error) {
-		return io.NopCloser(bytes.NewReader(file.Source)), nil
-	}
-	folder, name := path.Split(file.Path)
-	isBuilt, err := context.MatchFile(folder, name)
-	if err != nil {
-		m.report(fmt.Errorf("%s: %w", file.Path, err))
-	}
-	if !isBuilt {
-		return
-	}
-
-	const mode = parser.ParseComments | parser.SkipObjectResolution
-	syntax, err := parser.ParseFile(m.fset, file.Path, file.Source, mode)
+// add adds a file to its package, unless the build leaves it out.
+func (m *Module) add(file File, tags []string) {
+	syntax, err := file.parse(m.fset, tags, parser.ParseComments)
 	if err != nil {
 		m.report(err)
+	}
+	if syntax == nil {
 		return
 	}
-	if syntax.Name.Name == "documentation" || !context.CgoEnabled && importsC(syntax) {
-		return // Go leaves these out too, though MatchFile doesn't.
-	}
+	folder, name := path.Split(file.Path)
 	packagePath, group := path.Join(m.importPath, folder), m.files
 	if vendoredPath, isVendored := strings.CutPrefix(path.Clean(folder), "vendor/"); isVendored {
 		packagePath, group = vendoredPath, m.vendored
@@ -129,10 +104,6 @@ func (m *Module) parse(file File, tags []string) {
 		}
 	}
 	group[packagePath] = append(group[packagePath], syntax)
-}
-
-func importsC(file *ast.File) bool {
-	return slices.ContainsFunc(file.Imports, func(spec *ast.ImportSpec) bool { return spec.Path.Value == `"C"` })
 }
 
 func (m *Module) report(err error) {

@@ -1,0 +1,64 @@
+package inspect
+
+import (
+	"bytes"
+	"fmt"
+	"go/ast"
+	"go/build"
+	"go/parser"
+	"go/token"
+	"io"
+	"path"
+	"slices"
+	"strconv"
+	"strings"
+)
+
+// A File's path starts at the module's root.
+type File struct {
+	Path   string
+	Source []byte
+}
+
+// parse returns no syntax if the build leaves the file out, or if there's an error.
+func (file File) parse(fset *token.FileSet, tags []string, mode parser.Mode) (*ast.File, error) {
+	context := build.Default
+	context.BuildTags = tags
+	context.OpenFile = func(string) (io.ReadCloser, error) {
+		return io.NopCloser(bytes.NewReader(file.Source)), nil
+	}
+	isBuilt, err := context.MatchFile(path.Split(file.Path))
+	if err != nil {
+		return nil, fmt.Errorf("%s: %w", file.Path, err)
+	}
+	if !isBuilt {
+		return nil, nil
+	}
+
+	syntax, err := parser.ParseFile(fset, file.Path, file.Source, mode|parser.SkipObjectResolution)
+	if err != nil {
+		return nil, err
+	}
+	if syntax.Name.Name == "documentation" || !context.CgoEnabled && slices.Contains(importsIn(syntax), "C") {
+		return nil, nil // Go leaves these out too, though MatchFile doesn't.
+	}
+	return syntax, nil
+}
+
+// ImportsOf passes over a file that has an error, since Load will report it.
+func ImportsOf(files []File, tags []string) (paths []string) {
+	for _, file := range files {
+		if syntax, _ := file.parse(token.NewFileSet(), tags, parser.ImportsOnly); syntax != nil {
+			paths = append(paths, importsIn(syntax)...)
+		}
+	}
+	return paths
+}
+
+func importsIn(syntax *ast.File) (paths []string) {
+	for _, spec := range syntax.Imports {
+		imported, _ := strconv.Unquote(spec.Path.Value) // The parser has seen that it's a string.
+		paths = append(paths, strings.ToValidUTF8(imported, "?"))
+	}
+	return paths
+}
