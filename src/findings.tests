@@ -253,3 +253,24 @@ test "tests are checked too, and only they meet the members that they declare" w
     ]
   })
 }
+
+test "an interface with a private method needs no name of its own" with scenarios {
+  source = `
+    package shop
+    type Shape = interface{ shape() }
+    type Figure = Shape
+    type ( Circle struct{}; Square struct{} )
+    func (Circle) shape() {}
+    func (Square) shape() {}
+    func f(x Figure) { switch x.(type) { case Circle: } }
+    func g(x interface{ Shape }) { switch x.(type) { case Square: } }
+    `
+  with_shop([("a.go", source)], () => {
+    expect run_command("check shop").stdout.lines() == [
+      "a.go:7:20: switch on Shape is missing Square",
+      "a.go:8:32: switch on interface\{Shape} is missing Circle",
+    ]
+
+    expect run_command("sets shop").stdout == "Shape\n  Circle\n  Square\n"
+  })
+}
