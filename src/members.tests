@@ -94,3 +94,18 @@ test "a helper or another package's type is a member once it's stored" with scen
     ["fault.Fault", "  base", "  *Busy", "  net/web.Timeout"],
   )
 }
+
+test "the types beside an interface are members, wherever its private method is" with scenarios {
+  seal = `package seal; type Sealed interface{ seal() }; type Base struct{}; func (Base) seal() {}`
+  shapes = `
+    package shapes
+    import "example.com/shop/seal"
+    type Shape interface{ seal.Sealed; Area() }
+    type Circle struct{ seal.Base }
+    func (Circle) Area() {}
+    `
+  expect_sets(
+    [("seal/seal.go", seal), ("shapes/shapes.go", shapes)],
+    ["seal.Sealed", "  Base", "shapes.Shape", "  Circle"],
+  )
+}
