@@ -29,13 +29,15 @@ Members:
 - A group's members are the constants of its type in the scope that declares the type. One is enough.
   Constants of that type in other packages aren't members, and nor is nil a member of an interface.
 - Types from the standard library and the vendor folder aren't closed sets.
+- An interface needs no name of its own. A type is beside it in any package that declares it, one of its
+  private methods, or a sealed interface whose methods it all has.
 - Where both `T` and `*T` implement an interface, the members are the forms that the module stores in a
   sealed interface. Failing that they're the forms that a case, an assertion or `var _ I = …` names, and
   failing that, `T`.
 - Storing a value in `any` or `error` counts too, if the sealed interface is an error, or if something can
   take the value from there into a sealed interface: an assertion, or code that's given a pointer to that
   interface as an `any`, as `errors.As` is.
-- A type in another package or a function, a private one that a struct embeds, or an unnamed one such as
+- A type in any other package or in a function, a private one that a struct embeds, or an unnamed one such as
   `struct{ Circle }`, is a member only if the module stores or names it.
 - A generic type is a member with the interface's own type arguments if they fit, and otherwise once for
   each instance that the module stores or names. With none it's reported as `Box[T]`, with no placeholder.

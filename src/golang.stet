@@ -21,7 +21,7 @@ pub data Constant { name: Text, key: Text }
 // A named type that implements an interface with a private method, itself or through a pointer.
 pub data Implementer {
   name: Text,
-  is_home: Bool,  // it's at the top level of the package that has the private method
+  is_home: Bool,  // it's at the top level, beside the interface or its private method
   is_exported: Bool,
   is_embedded: Bool,  // in some struct
   value: Form?,       // none if only the pointer implements it

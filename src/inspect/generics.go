@@ -7,17 +7,15 @@ import (
 
 // instancesOf returns the instances of a type that a value of the sealed interface may hold. A type
 // that isn't generic is its only instance.
-func (p *program) instancesOf(named, sealed *types.Named) []*types.Named {
+func (p *program) instancesOf(named *types.Named, sealed sealed) []*types.Named {
 	if named.TypeParams().Len() == 0 {
 		return []*types.Named{named}
 	}
-	doesNotImplement := func(instance *types.Named) bool {
-		return !types.Implements(types.NewPointer(instance), sealed.Underlying().(*types.Interface))
-	}
+	doesNotImplement := func(instance *types.Named) bool { return !sealed.mayHold(instance) }
 
 	// An Option[int] holds a Some[int].
-	if arguments := slices.Collect(sealed.TypeArgs().Types()); len(arguments) == named.TypeParams().Len() {
-		instance, err := types.Instantiate(nil, named, arguments, true)
+	if len(sealed.arguments) == named.TypeParams().Len() {
+		instance, err := types.Instantiate(nil, named, sealed.arguments, true)
 		if err == nil && !doesNotImplement(instance.(*types.Named)) {
 			return []*types.Named{instance.(*types.Named)}
 		}
@@ -34,7 +32,7 @@ func (p *program) instancesOf(named, sealed *types.Named) []*types.Named {
 }
 
 // withOwnParameters returns Box[T] for the declaration Box[T any], and any other type as it is.
-func withOwnParameters(named *types.Named) *types.Named {
+func withOwnParameters[Kind declaration](named Kind) Kind {
 	if named.TypeParams().Len() == named.TypeArgs().Len() {
 		return named
 	}
@@ -43,7 +41,7 @@ func withOwnParameters(named *types.Named) *types.Named {
 		arguments = append(arguments, parameter)
 	}
 	instance, _ := types.Instantiate(nil, named, arguments, false) // Only validating can fail.
-	return instance.(*types.Named)
+	return instance.(Kind)
 }
 
 // dependsOnParameter says whether a type mentions a type parameter, and so may be one of several.

@@ -9,7 +9,7 @@ import (
 // An Implementer is a type that implements a sealed interface, itself or through a pointer.
 type Implementer struct {
 	Name       string
-	IsHome     bool // it's at the top level of the package that has the private method
+	IsHome     bool // it's at the top level of a package that declares the interface or its private method
 	IsExported bool
 	IsEmbedded bool  // in some struct
 	Value      *Form // nil if only the pointer implements it
@@ -33,21 +33,42 @@ func (m *Module) sealsOf(t types.Type) []*types.Func {
 	})
 }
 
-func (m *Module) isSealed(named *types.Named) bool {
-	return len(m.sealsOf(named)) > 0 && named.Underlying().(*types.Interface).IsMethodSet()
+// A sealed is an interface that has a private method of the module's. It needn't have a name.
+type sealed struct {
+	*types.Interface
+	name      string
+	pkg       *types.Package // its members' names leave this one out
+	arguments []types.Type   // if it's generic
 }
 
-func (p *program) implementersOf(sealed *types.Named) []Implementer {
+func (m *Module) asSealed(t types.Type) (_ sealed, isSealed bool) {
+	seals := m.sealsOf(t)
+	if len(seals) == 0 || !t.Underlying().(*types.Interface).IsMethodSet() {
+		return sealed{}, false
+	}
+	named, hasName := t.(declaration)
+	if !hasName {
+		return sealed{t.(*types.Interface), m.nameWithin(nil, t), seals[0].Pkg(), nil}, true
+	}
+	named = withOwnParameters(named)
+	arguments := slices.Collect(named.TypeArgs().Types())
+	return sealed{named.Underlying().(*types.Interface), m.fullName(named.Obj()), named.Obj().Pkg(), arguments}, true
+}
+
+// mayHold says whether T or *T implements the interface.
+func (s sealed) mayHold(t types.Type) bool { return types.Implements(types.NewPointer(t), s.Interface) }
+
+func (p *program) implementersOf(sealed sealed) []Implementer {
 	var implementers []Implementer
 	for _, u := range p.units {
 		var candidates []types.Type
-		for _, declaration := range u.concreteTypes {
-			for _, named := range p.instancesOf(declaration, sealed) {
+		for _, concrete := range u.concreteTypes {
+			for _, named := range p.instancesOf(concrete, sealed) {
 				candidates = append(candidates, named)
 			}
 		}
 		for _, t := range append(candidates, u.uses.unnamed...) {
-			if types.Implements(types.NewPointer(t), sealed.Underlying().(*types.Interface)) {
+			if sealed.mayHold(t) {
 				implementers = append(implementers, p.describeImplementer(u, t, sealed))
 			}
 		}
@@ -55,18 +76,32 @@ func (p *program) implementersOf(sealed *types.Named) []Implementer {
 	return implementers
 }
 
-func (p *program) describeImplementer(u *unit, t types.Type, sealed *types.Named) Implementer {
-	implementer := Implementer{Name: p.nameWithin(sealed.Obj().Pkg(), t), Pointer: p.useOf(types.NewPointer(t), sealed)}
+func (p *program) describeImplementer(u *unit, t types.Type, sealed sealed) Implementer {
+	implementer := Implementer{Name: p.nameWithin(sealed.pkg, t), Pointer: p.useOf(types.NewPointer(t), sealed)}
 	if named, isNamed := t.(*types.Named); isNamed {
-		implementer.IsHome = named.Obj().Parent() == p.sealsOf(sealed)[0].Pkg().Scope()
+		implementer.IsHome = named.Obj().Parent() == u.pkg.Scope() && p.isHomeOf(u, sealed)
 		implementer.IsExported = named.Obj().Exported()
 		implementer.IsEmbedded = u.embedded[named.Obj()]
 	}
-	if types.Implements(t, sealed.Underlying().(*types.Interface)) {
+	if types.Implements(t, sealed.Interface) {
 		value := p.useOf(t, sealed)
 		implementer.Value = &value
 	}
 	return implementer
+}
+
+// isHomeOf says whether a unit declares one of an interface's private methods, the interface itself, or
+// a sealed part of it.
+func (m *Module) isHomeOf(u *unit, sealed sealed) bool {
+	isAbsent := func(method *types.Func) bool {
+		found, _, _ := types.LookupFieldOrMethod(sealed.Interface, false, method.Pkg(), method.Name())
+		return found == nil
+	}
+	isPart := func(part *types.Interface) bool {
+		return len(m.sealsOf(part)) > 0 && !slices.ContainsFunc(slices.Collect(part.Methods()), isAbsent)
+	}
+	return slices.ContainsFunc(m.sealsOf(sealed.Interface), func(seal *types.Func) bool { return seal.Pkg() == u.pkg }) ||
+		slices.ContainsFunc(u.interfaces, isPart)
 }
 
 // keysMatching returns the keys of the implementers that `case t` matches.
@@ -138,6 +173,9 @@ func (u *unit) listTypes() {
 			named, isNamed := object.Type().(*types.Named)
 			if isNamed && !object.IsAlias() && object.Name() != "_" && !types.IsInterface(named) {
 				u.concreteTypes = append(u.concreteTypes, named)
+			}
+			if methods, isInterface := object.Type().Underlying().(*types.Interface); isInterface && object.Parent() == u.pkg.Scope() {
+				u.interfaces = append(u.interfaces, methods)
 			}
 		case *types.Var:
 			if named, _ := namedOf(object.Type()); named != nil && object.Embedded() {

@@ -25,6 +25,7 @@ type unit struct {
 	depends map[string]bool // the module's packages that it imports, directly or not
 
 	concreteTypes []*types.Named
+	interfaces    []*types.Interface // at the top level
 	embedded      map[*types.TypeName]bool
 	uses          uses
 }

@@ -27,7 +27,10 @@ func (m *Module) Sets() []Set {
 	withoutTests := m.programs[0]
 	for _, u := range withoutTests.units {
 		for _, name := range declared[*types.TypeName](u.pkg.Scope()) {
-			if set, isClosed := withoutTests.setOf(name.Type()); isClosed && !name.IsAlias() {
+			if original, hasName := originalOf(name.Type()).(declaration); !hasName || original.Obj() != name {
+				continue
+			}
+			if set, isClosed := withoutTests.setOf(name.Type()); isClosed {
 				sets = append(sets, set)
 			}
 		}
@@ -36,16 +39,34 @@ func (m *Module) Sets() []Set {
 	return sets
 }
 
+// A declaration is a named type or an alias.
+type declaration interface {
+	types.Type
+	generic
+	Obj() *types.TypeName
+	TypeArgs() *types.TypeList
+}
+
+// originalOf looks through aliases, but stops at one that gives an interface its only name.
+func originalOf(t types.Type) types.Type {
+	if alias, isAlias := t.(*types.Alias); isAlias {
+		if _, isLiteral := alias.Rhs().(*types.Interface); !isLiteral {
+			return originalOf(alias.Rhs())
+		}
+	}
+	return t
+}
+
+// setOf takes a type as originalOf gives it.
 func (p *program) setOf(t types.Type) (set Set, isClosed bool) {
-	named, isNamed := types.Unalias(t).(*types.Named)
+	if sealed, isSealed := p.asSealed(t); isSealed {
+		return Set{Name: sealed.name, Implementers: p.implementersOf(sealed)}, true
+	}
+	named, isNamed := t.(*types.Named)
 	if !isNamed || !p.owns(named.Obj().Pkg()) {
 		return Set{}, false
 	}
 	set.Name = p.fullName(named.Obj())
-	if p.isSealed(named) {
-		set.Implementers = p.implementersOf(withOwnParameters(named))
-		return set, true
-	}
 	set.constants = constantsOf(named)
 	for _, member := range set.constants {
 		set.Constants = append(set.Constants, Constant{member.Name(), constantKey(member.Val(), member.Name())})

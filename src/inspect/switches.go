@@ -45,7 +45,7 @@ func (m *Module) Survey() Survey {
 	}
 	indexes := map[seenFrom]int{}
 	for _, s := range m.sites() {
-		subjectType := types.Unalias(s.unit.typeOf(s.subject))
+		subjectType := originalOf(s.unit.typeOf(s.subject))
 		index, isKnown := indexes[seenFrom{s.program, subjectType}]
 		if !isKnown {
 			set, isClosed := s.program.setOf(subjectType)

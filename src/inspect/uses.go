@@ -44,7 +44,7 @@ type uses struct {
 }
 
 // useOf returns what the module does with a form, as it matters to a sealed interface.
-func (p *program) useOf(t types.Type, sealed *types.Named) Form {
+func (p *program) useOf(t types.Type, sealed sealed) Form {
 	form, _ := p.formOf(t)
 	var all use
 	for _, u := range p.units {
@@ -59,9 +59,9 @@ func (p *program) useOf(t types.Type, sealed *types.Named) Form {
 
 // mayBeUnboxed says whether a boxed form can get into a sealed interface. It needn't be this one, since
 // an assertion can take it from there to any other.
-func (p *program) mayBeUnboxed(t types.Type, sealed *types.Named) bool {
+func (p *program) mayBeUnboxed(t types.Type, sealed sealed) bool {
 	errorMethods := types.Universe.Lookup("error").Type().Underlying().(*types.Interface)
-	if types.Implements(sealed, errorMethods) {
+	if types.Implements(sealed.Interface, errorMethods) {
 		return true // errors.As can do it, out of our sight.
 	}
 	for method := range types.NewMethodSet(t).Methods() {
