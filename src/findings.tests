@@ -274,3 +274,25 @@ test "an interface with a private method needs no name of its own" with scenario
     expect run_command("sets shop").stdout == "Shape\n  Circle\n  Square\n"
   })
 }
+
+test "a generic interface can hold instances with other arguments than its own" with scenarios {
+  source = `
+    package shop
+    type Expr[T any] interface{ eval() T }
+    type Equal[T comparable] struct{ a, b Expr[T] }
+    func (Equal[T]) eval() bool { return true }
+    func f(e Expr[bool]) { e = Equal[int]{}; switch e.(type) { case Equal[bool]: } }
+    type Option[T any] interface{ option() }
+    type Some[T any] struct{}
+    func (Some[T]) option() {}
+    var _ = []Option[string]{Some[string]{}}
+    func g(o Option[int]) { switch o.(type) { case Some[int]: } }
+    func h(o Option[bool]) { o = Some[uint]{}; switch o.(type) { case Some[bool]: } }
+    `
+  with_shop([("a.go", source)], () => {
+    expect run_command("check shop").stdout.lines() == [
+      "a.go:5:42: switch on Expr is missing Equal[int]",
+      "a.go:11:44: switch on Option is missing Some[uint]",
+    ]
+  })
+}
