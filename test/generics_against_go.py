@@ -1,0 +1,68 @@
+#!/usr/bin/env python3
+"""Draws generic types and interfaces, and sees that $PROGRAM asks for just the instances that a run meets.
+
+Each program has a list of one sealed interface, and another package switches on its items. Other
+instances of the same types are used nearby, and never get to that switch.
+"""
+import os
+import re
+
+from commands import run, seeded, write_module
+
+PROGRAMS = 150
+
+# Each program puts its number in the place of #. These are the interface's declaration, the type of the
+# list's items, and the method that implements it.
+INTERFACES = [
+    ("type I# interface{ seal#() }", "I#", "seal#() {}"),
+    ("type I#[E any] interface{ seal#() }", "I#[bool]", "seal#() {}"),
+    ("type I#[E any] interface{ seal#() E }", "I#[bool]", "seal#() bool { return true }"),
+]
+ARGUMENTS = ["int", "string", "[]int", "map[string]bool"]
+
+USE = """package main
+
+import ("fmt"; "runtime"; . "sample/sets")
+
+func main() {}
+func met(x any) { _, _, line, _ := runtime.Caller(1); fmt.Printf("%d %T\\n", line, x) }
+"""
+
+
+def draw_program(rng):
+    """Returns a line of declarations, and a line with the switch."""
+    declaration, item, method = rng.choice(INTERFACES)
+    declarations, values = [declaration], []
+    for name in ["A#", "B#"]:
+        count, address = rng.choice([1, 1, 2]), rng.choice(["", "&"])
+        declarations += [f"type {name}[{', '.join('_' * count)} any] struct{{}}"]
+        declarations += [f"func ({name}[{', '.join('_' * count)}]) {method}"]
+
+        # The instance with the interface's own arguments is a member anyway.
+        for first in ["bool", *rng.sample(ARGUMENTS, rng.randrange(3))]:
+            values.append(f"{address}{name}[{', '.join([first, *rng.choices(ARGUMENTS, k=count - 1)])}]{{}}")
+        if count == 1 and item != "I#" and "bool" not in method:
+            declarations.append(f"var _ = []I#[uint]{{{address}{name}[uint]{{}}}}")
+
+    declarations.append(f"var All# = []{item}{{{', '.join(values)}}}")
+    return "; ".join(declarations), "func init() { for _, x := range All# { switch x.(type) { default: met(x) } } }"
+
+
+def main():
+    rng = seeded()
+    programs = [[line.replace("#", str(number)) + "\n" for line in draw_program(rng)] for number in range(PROGRAMS)]
+    declarations, switches = map("".join, zip(*programs))
+    write_module("generics", {"sets/sets.go": "package sets\n" + declarations, "main.go": USE + switches})
+
+    met = set(run("go", "run", ".", folder="generics").replace("sets.", "").splitlines())
+    report = run(os.environ["PROGRAM"], "check", "generics", exit_code=1)
+    asked_for = {
+        f"{line} {member.replace(', ', ',')}"
+        for line, members in re.findall(r"^main.go:(\d+):.* is missing (.*) \(the policy", report, re.M)
+        for member in re.split(r", (?=\*?[A-Z])", members)
+    }
+    assert asked_for == met, f"left out {sorted(met - asked_for)}, and added {sorted(asked_for - met)}"
+    run(os.environ["PROGRAM"], "write", "generics")
+
+
+main()
