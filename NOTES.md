@@ -39,8 +39,10 @@ Members:
   interface as an `any`, as `errors.As` is.
 - A type in any other package or in a function, a private one that a struct embeds, or an unnamed one such as
   `struct{ Circle }`, is a member only if the module stores or names it.
-- A generic type is a member with the interface's own type arguments if they fit, and otherwise once for
-  each instance that the module stores or names. With none it's reported as `Box[T]`, with no placeholder.
+- A generic type is a member with the interface's own type arguments if they fit, and once for each
+  instance that the module stores or names. With none it's reported as `Box[T]`, with no placeholder.
+  If no method of `Option[T]` mentions `T`, an `Option[int]` has `Some[string]` as a member only where the
+  module stores or names it in an `Option[int]` directly.
 - Generic code counts for each instance that the module mentions, with all of a generic type's methods.
   Someone else's generic function is taken to assert a type that it returns but isn't given.
 - What a test file declares or stores counts only for the switches in that package's tests.

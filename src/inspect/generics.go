@@ -11,24 +11,36 @@ func (p *program) instancesOf(named *types.Named, sealed sealed) []*types.Named 
 	if named.TypeParams().Len() == 0 {
 		return []*types.Named{named}
 	}
-	doesNotImplement := func(instance *types.Named) bool { return !sealed.mayHold(instance) }
 
-	// An Option[int] holds a Some[int].
+	// An Option[int] holds a Some[int], whether or not the module has one yet.
+	var instances []*types.Named
 	if len(sealed.arguments) == named.TypeParams().Len() {
 		instance, err := types.Instantiate(nil, named, sealed.arguments, true)
-		if err == nil && !doesNotImplement(instance.(*types.Named)) {
-			return []*types.Named{instance.(*types.Named)}
+		if err == nil && sealed.mayHold(instance) {
+			instances = append(instances, instance.(*types.Named))
 		}
 	}
 
-	var used []*types.Named
+	hasOwn := len(instances) > 0
 	for _, u := range p.units {
-		used = append(used, u.uses.instances[named.Obj()]...)
+		for _, used := range u.uses.instances[named.Obj()] {
+			if sealed.mayHold(used.instance) && !(hasOwn && sealed.leavesToSibling(used)) {
+				instances = append(instances, used.instance)
+			}
+		}
 	}
-	if used = slices.DeleteFunc(used, doesNotImplement); len(used) > 0 {
-		return used
+	if len(instances) == 0 {
+		return []*types.Named{withOwnParameters(named)}
 	}
-	return []*types.Named{withOwnParameters(named)}
+	return instances
+}
+
+// leavesToSibling says whether an instance is meant for the same generic interface with other arguments.
+// If no method of Option[T] mentions T, Go lets an Option[int] hold a Some[string]. But that's taken
+// seriously only where the module puts one there.
+func (s sealed) leavesToSibling(used usedInstance) bool {
+	sibling, _ := types.Instantiate(nil, s.origin, slices.Collect(used.instance.TypeArgs().Types()), false)
+	return types.Identical(sibling.Underlying(), s.Interface) && !types.Identical(used.within, s.whole)
 }
 
 // withOwnParameters returns Box[T] for the declaration Box[T any], and any other type as it is.

@@ -36,9 +36,12 @@ func (m *Module) sealsOf(t types.Type) []*types.Func {
 // A sealed is an interface that has a private method of the module's. It needn't have a name.
 type sealed struct {
 	*types.Interface
-	name      string
-	pkg       *types.Package // its members' names leave this one out
-	arguments []types.Type   // if it's generic
+	name string
+	pkg  *types.Package // its members' names leave this one out
+
+	// These are for a generic one, as in Option[int], Option and int.
+	whole, origin types.Type
+	arguments     []types.Type
 }
 
 func (m *Module) asSealed(t types.Type) (_ sealed, isSealed bool) {
@@ -48,11 +51,17 @@ func (m *Module) asSealed(t types.Type) (_ sealed, isSealed bool) {
 	}
 	named, hasName := t.(declaration)
 	if !hasName {
-		return sealed{t.(*types.Interface), m.nameWithin(nil, t), seals[0].Pkg(), nil}, true
+		return sealed{Interface: t.(*types.Interface), name: m.nameWithin(nil, t), pkg: seals[0].Pkg()}, true
 	}
 	named = withOwnParameters(named)
-	arguments := slices.Collect(named.TypeArgs().Types())
-	return sealed{named.Underlying().(*types.Interface), m.fullName(named.Obj()), named.Obj().Pkg(), arguments}, true
+	return sealed{
+		Interface: named.Underlying().(*types.Interface),
+		name:      m.fullName(named.Obj()),
+		pkg:       named.Obj().Pkg(),
+		whole:     named,
+		origin:    named.Obj().Type(),
+		arguments: slices.Collect(named.TypeArgs().Types()),
+	}, true
 }
 
 // mayHold says whether T or *T implements the interface.

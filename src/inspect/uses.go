@@ -39,8 +39,14 @@ func (m *Module) formOf(t types.Type) (_ form, hasForm bool) {
 type uses struct {
 	byForm    map[form]use
 	asserted  map[string]bool                    // the Ids of the seals of interfaces that get boxed values
-	instances map[*types.TypeName][]*types.Named // of generic types, in interfaces
+	instances map[*types.TypeName][]usedInstance // of generic types, in interfaces
 	unnamed   []types.Type                       // structs such as struct{ Circle }, in interfaces
+}
+
+// A usedInstance is put in this interface, or looked for in it.
+type usedInstance struct {
+	instance *types.Named
+	within   types.Type
 }
 
 // useOf returns what the module does with a form, as it matters to a sealed interface.
@@ -87,7 +93,7 @@ func (m *Module) findUses(u *unit) {
 	u.uses = uses{
 		byForm:    map[form]use{},
 		asserted:  map[string]bool{},
-		instances: map[*types.TypeName][]*types.Named{},
+		instances: map[*types.TypeName][]usedInstance{},
 	}
 	m.listTemplates(u)
 	finder := useFinder{Module: m, unit: u, found: &u.uses, visited: map[types.Object][][]types.Type{}}
@@ -228,9 +234,9 @@ func (f useFinder) assignAll(values []ast.Expr, target func(i int) types.Type) {
 func (f useFinder) assign(value, target types.Type) {
 	value, target = f.substitute(value), f.substitute(target)
 	if len(f.sealsOf(target)) > 0 {
-		f.note(value, isStored)
+		f.note(value, target, isStored)
 	} else if types.IsInterface(target) {
-		f.note(value, isBoxed)
+		f.note(value, target, isBoxed)
 		if pointer, isPointer := value.Underlying().(*types.Pointer); isPointer {
 			f.unboxInto(pointer.Elem()) // as errors.As does with &shape
 		}
@@ -241,7 +247,7 @@ func (f useFinder) assign(value, target types.Type) {
 func (f useFinder) expect(expected, within types.Type) {
 	expected = f.substitute(expected)
 	if len(f.sealsOf(within)) > 0 {
-		f.note(expected, isNamed)
+		f.note(expected, f.substitute(within), isNamed)
 	} else {
 		f.unboxInto(expected)
 	}
@@ -254,7 +260,7 @@ func (f useFinder) unboxInto(t types.Type) {
 	}
 }
 
-func (f useFinder) note(t types.Type, flag use) {
+func (f useFinder) note(t, within types.Type, flag use) {
 	form, hasForm := f.formOf(t)
 	if !hasForm {
 		return
@@ -263,7 +269,7 @@ func (f useFinder) note(t types.Type, flag use) {
 	if named, _ := namedOf(t); named == nil {
 		f.found.unnamed = append(f.found.unnamed, form.base)
 	} else if named.TypeArgs().Len() > 0 && !dependsOnParameter(named) {
-		f.found.instances[named.Obj()] = append(f.found.instances[named.Obj()], named)
+		f.found.instances[named.Obj()] = append(f.found.instances[named.Obj()], usedInstance{named, within})
 	}
 }
 
