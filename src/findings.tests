@@ -296,3 +296,36 @@ test "a generic interface can hold instances with other arguments than its own" 
     ]
   })
 }
+
+// Checks a switch on a Cell, in a function that has the type parameter V.
+fn expect_cells(declaration: Str, cases: Str, missing: Str) {
+  source = `
+    package shop
+    type Cell interface{ cell() }
+    type Box[T any] struct{}
+    func (Box[T]) cell() {}
+    `
+  with_shop(
+    [
+      (
+        "a.go",
+        "{source}\n{declaration}\nfunc f[V any](c Cell) \{ switch c.(type) \{ case {cases}: } }",
+      ),
+    ],
+    () => {
+      checked = run_command("check shop")
+      expect checked.stderr == ""
+      expect (checked.stdout.trim().cut_text(" is missing ").1 else "") == missing
+    },
+  )
+}
+
+test "each instance is asked for in the forms that it's stored in" with scenarios {
+  (declaration, missing) = each(
+    (`var _ = []Cell{Box[int]{}, &Box[string]{}}`, "*Box[string]"),
+    (`var _ = []Cell{Box[int]{}}; var _ = []any{Box[bool]{}}`, ""),
+    (`var _ = []Cell{Box[int]{}}; func New[T any]() Cell { return &Box[T]{} }`, "*Box[int]"),
+  )
+
+  expect_cells(declaration, "Box[int]", missing)
+}
