@@ -29,20 +29,25 @@ func met(x any) { _, _, line, _ := runtime.Caller(1); fmt.Printf("%d %T\\n", lin
 """
 
 
+def draw_value(rng, name, arguments):
+    return f"{rng.choice(['', '&'])}{name}[{', '.join(arguments)}]{{}}"
+
+
 def draw_program(rng):
     """Returns a line of declarations, and a line with the switch."""
     declaration, item, method = rng.choice(INTERFACES)
     declarations, values = [declaration], []
     for name in ["A#", "B#"]:
-        count, address = rng.choice([1, 1, 2]), rng.choice(["", "&"])
+        count = rng.choice([1, 1, 2])
         declarations += [f"type {name}[{', '.join('_' * count)} any] struct{{}}"]
         declarations += [f"func ({name}[{', '.join('_' * count)}]) {method}"]
 
         # The instance with the interface's own arguments is a member anyway.
         for first in ["bool", *rng.sample(ARGUMENTS, rng.randrange(3))]:
-            values.append(f"{address}{name}[{', '.join([first, *rng.choices(ARGUMENTS, k=count - 1)])}]{{}}")
+            values.append(draw_value(rng, name, [first, *rng.choices(ARGUMENTS, k=count - 1)]))
+        declarations.append(f"var _ = []any{{{draw_value(rng, name, ['uint16'] * count)}}}")
         if count == 1 and item != "I#" and "bool" not in method:
-            declarations.append(f"var _ = []I#[uint]{{{address}{name}[uint]{{}}}}")
+            declarations.append(f"var _ = []I#[uint]{{{draw_value(rng, name, ['uint'])}}}")
 
     declarations.append(f"var All# = []{item}{{{', '.join(values)}}}")
     return "; ".join(declarations), "func init() { for _, x := range All# { switch x.(type) { default: met(x) } } }"
