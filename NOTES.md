@@ -43,6 +43,8 @@ Members:
   instance that the module stores or names. With none it's reported as `Box[T]`, with no placeholder.
   If no method of `Option[T]` mentions `T`, an `Option[int]` has `Some[string]` as a member only where the
   module stores or names it in an `Option[int]` directly.
+- An instance that's stored is a member in the forms that it's stored in, or that generic code stores for any
+  argument. Any other instance goes by the forms of all the type's instances.
 - Generic code counts for each instance that the module mentions, with all of a generic type's methods.
   Someone else's generic function is taken to assert a type that it returns but isn't given.
 - What a test file declares or stores counts only for the switches in that package's tests.

@@ -24,7 +24,8 @@ func (p *program) instancesOf(named *types.Named, sealed sealed) []*types.Named 
 	hasOwn := len(instances) > 0
 	for _, u := range p.units {
 		for _, used := range u.uses.instances[named.Obj()] {
-			if sealed.mayHold(used.instance) && !(hasOwn && sealed.leavesToSibling(used)) {
+			isCandidate := sealed.mayHold(used.instance) && !(hasOwn && sealed.leavesToSibling(used))
+			if isCandidate && p.useInEitherForm(used.instance, sealed) != 0 {
 				instances = append(instances, used.instance)
 			}
 		}

@@ -16,8 +16,9 @@ const (
 	isStored                 // it's put in a sealed interface
 )
 
+// A form is a T or a *T. All spellings of a T share one base.
 type form struct {
-	base      types.Type // without its type arguments
+	base      types.Type // a generic type's declaration stands for an instance that isn't known, as Box[T] isn't
 	isPointer bool
 }
 
@@ -26,10 +27,13 @@ func (m *Module) formOf(t types.Type) (_ form, hasForm bool) {
 	base, isPointer := baseOf(t)
 	switch base := base.(type) {
 	case *types.Named:
-		return form{base.Origin(), isPointer}, !types.IsInterface(base)
+		if base.TypeArgs().Len() == 0 || dependsOnParameter(base) {
+			return form{base.Origin(), isPointer}, !types.IsInterface(base)
+		}
+		return form{m.typesByKey[m.keyOf(base)], isPointer}, !types.IsInterface(base)
 	case *types.Struct:
 		if slices.ContainsFunc(slices.Collect(base.Fields()), (*types.Var).Embedded) && !dependsOnParameter(base) {
-			return form{m.typesByKey[m.keyOf(base)], isPointer}, true // All of its spellings share this one.
+			return form{m.typesByKey[m.keyOf(base)], isPointer}, true
 		}
 	}
 	return form{}, false
@@ -37,10 +41,11 @@ func (m *Module) formOf(t types.Type) (_ form, hasForm bool) {
 
 // uses is what one unit does with interfaces.
 type uses struct {
-	byForm    map[form]use
-	asserted  map[string]bool                    // the Ids of the seals of interfaces that get boxed values
-	instances map[*types.TypeName][]usedInstance // of generic types, in interfaces
-	unnamed   []types.Type                       // structs such as struct{ Circle }, in interfaces
+	byForm        map[form]use
+	byDeclaration map[form]use                       // for all instances of a generic type together
+	asserted      map[string]bool                    // the Ids of the seals of interfaces that get boxed values
+	instances     map[*types.TypeName][]usedInstance // of generic types, in interfaces
+	unnamed       []types.Type                       // structs such as struct{ Circle }, in interfaces
 }
 
 // A usedInstance is put in this interface, or looked for in it.
@@ -49,18 +54,41 @@ type usedInstance struct {
 	within   types.Type
 }
 
-// useOf returns what the module does with a form, as it matters to a sealed interface.
+// useOf returns what the module does with a form, as it matters to a sealed interface. An instance that
+// isn't stored in either form goes by what's done with all instances of its type.
 func (p *program) useOf(t types.Type, sealed sealed) Form {
-	form, _ := p.formOf(t)
-	var all use
+	all := p.ownUseOf(t, sealed)
+	if named, isPointer := namedOf(t); named != nil && named.TypeArgs().Len() > 0 {
+		if dependsOnParameter(named) || p.useInEitherForm(named, sealed)&isStored == 0 {
+			all = p.recordedUse(t, sealed, func(u *uses) use { return u.byDeclaration[form{named.Origin(), isPointer}] })
+		}
+	}
+	return Form{Key: p.keyOf(t), IsNamed: all&isNamed != 0, IsStored: all&isStored != 0}
+}
+
+func (p *program) useInEitherForm(t types.Type, sealed sealed) use {
+	return p.ownUseOf(t, sealed) | p.ownUseOf(types.NewPointer(t), sealed)
+}
+
+// ownUseOf includes what generic code does with any instance that it may be given.
+func (p *program) ownUseOf(t types.Type, sealed sealed) use {
+	own, _ := p.formOf(t)
+	unknown := own
+	if named, _ := namedOf(t); named != nil {
+		unknown.base = named.Origin()
+	}
+	return p.recordedUse(t, sealed, func(u *uses) use { return u.byForm[own] | u.byForm[unknown] })
+}
+
+// recordedUse adds up what each unit has recorded. A boxed form is stored if it can be unboxed.
+func (p *program) recordedUse(t types.Type, sealed sealed, in func(*uses) use) (all use) {
 	for _, u := range p.units {
-		all |= u.uses.byForm[form]
+		all |= in(&u.uses)
 	}
-	return Form{
-		Key:      p.keyOf(t),
-		IsNamed:  all&isNamed != 0,
-		IsStored: all&isStored != 0 || all&isBoxed != 0 && p.mayBeUnboxed(t, sealed),
+	if all&isBoxed != 0 && p.mayBeUnboxed(t, sealed) {
+		all |= isStored
 	}
+	return all &^ isBoxed
 }
 
 // mayBeUnboxed says whether a boxed form can get into a sealed interface. It needn't be this one, since
@@ -91,9 +119,10 @@ type useFinder struct {
 // findUses visits each place where Go converts a value to an interface, or asserts its type.
 func (m *Module) findUses(u *unit) {
 	u.uses = uses{
-		byForm:    map[form]use{},
-		asserted:  map[string]bool{},
-		instances: map[*types.TypeName][]usedInstance{},
+		byForm:        map[form]use{},
+		byDeclaration: map[form]use{},
+		asserted:      map[string]bool{},
+		instances:     map[*types.TypeName][]usedInstance{},
 	}
 	m.listTemplates(u)
 	finder := useFinder{Module: m, unit: u, found: &u.uses, visited: map[types.Object][][]types.Type{}}
@@ -268,8 +297,12 @@ func (f useFinder) note(t, within types.Type, flag use) {
 	f.found.byForm[form] |= flag
 	if named, _ := namedOf(t); named == nil {
 		f.found.unnamed = append(f.found.unnamed, form.base)
-	} else if named.TypeArgs().Len() > 0 && !dependsOnParameter(named) {
-		f.found.instances[named.Obj()] = append(f.found.instances[named.Obj()], usedInstance{named, within})
+	} else if named.TypeArgs().Len() > 0 {
+		form.base = named.Origin()
+		f.found.byDeclaration[form] |= flag
+		if !dependsOnParameter(named) {
+			f.found.instances[named.Obj()] = append(f.found.instances[named.Obj()], usedInstance{named, within})
+		}
 	}
 }
 
