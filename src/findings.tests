@@ -329,3 +329,15 @@ test "each instance is asked for in the forms that it's stored in" with scenario
 
   expect_cells(declaration, "Box[int]", missing)
 }
+
+test "a generic type with no instance is covered by a case with type parameters" with scenarios {
+  (declaration, cases, missing) = each(
+    ("", "Box[V]", ""),
+    ("", "Box[[]V]", ""),
+    ("", "*Box[V]", ""),
+    (`func New[T any]() Cell { return Box[T]{} }`, "*Box[V]", "Box[T]"),
+    (`var _ = []Cell{Box[int]{}}`, "Box[V]", "Box[int]"),
+  )
+
+  expect_cells(declaration, cases, missing)
+}
