@@ -2,7 +2,8 @@
 """Draws generic types and interfaces, and sees that $PROGRAM asks for just the instances that a run meets.
 
 Each program has a list of one sealed interface, and another package switches on its items. Other
-instances of the same types are used nearby, and never get to that switch.
+instances of the same types are used nearby, and never get to that switch. One type has no instance, and
+the switch has a case for it that's written with a type parameter.
 """
 import os
 import re
@@ -50,16 +51,22 @@ def draw_program(rng):
             declarations.append(f"var _ = []I#[uint]{{{draw_value(rng, name, ['uint'])}}}")
 
     declarations.append(f"var All# = []{item}{{{', '.join(values)}}}")
-    return "; ".join(declarations), "func init() { for _, x := range All# { switch x.(type) { default: met(x) } } }"
+    declarations.append(f"type Idle#[_, _, _ any] struct{{}}; func ({rng.choice(['', '*'])}Idle#[_, _, _]) {method}")
+    idle = f"*Idle#[{', '.join(rng.sample(['V', '[]V', '*V', 'int'], 3))}]"
+    switch = f"switch x.(type) {{ case {idle}: ; default: met(x) }}"
+    return "; ".join(declarations), f"func f#[V any]() {{ for _, x := range All# {{ {switch} }} }}"
 
 
 def main():
     rng = seeded()
     programs = [[line.replace("#", str(number)) + "\n" for line in draw_program(rng)] for number in range(PROGRAMS)]
     declarations, switches = map("".join, zip(*programs))
-    write_module("generics", {"sets/sets.go": "package sets\n" + declarations, "main.go": USE + switches})
+    files = {"sets/sets.go": "package sets\n" + declarations, "main.go": USE + switches}
+    calls = "; ".join(f"f{number}[int]()" for number in range(PROGRAMS))
+    write_module("generics", files)
+    write_module("called", files | {"calls.go": f"package main\nfunc init() {{ {calls} }}\n"})
 
-    met = set(run("go", "run", ".", folder="generics").replace("sets.", "").splitlines())
+    met = set(run("go", "run", ".", folder="called").replace("sets.", "").splitlines())
     report = run(os.environ["PROGRAM"], "check", "generics", exit_code=1)
     asked_for = {
         f"{line} {member.replace(', ', ',')}"
