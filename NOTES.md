@@ -40,7 +40,8 @@ Members:
 - A type in any other package or in a function, a private one that a struct embeds, or an unnamed one such as
   `struct{ Circle }`, is a member only if the module stores or names it.
 - A generic type is a member with the interface's own type arguments if they fit, and once for each
-  instance that the module stores or names. With none it's reported as `Box[T]`, with no placeholder.
+  instance that the module stores or names. With none it's reported as `Box[T]`, with no placeholder,
+  and a case for any instance covers it.
   If no method of `Option[T]` mentions `T`, an `Option[int]` has `Some[string]` as a member only where the
   module stores or names it in an `Option[int]` directly.
 - An instance that's stored is a member in the forms that it's stored in, or that generic code stores for any

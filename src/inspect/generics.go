@@ -44,6 +44,20 @@ func (s sealed) leavesToSibling(used usedInstance) bool {
 	return types.Identical(sibling.Underlying(), s.Interface) && !types.Identical(used.within, s.whole)
 }
 
+// standInFor returns Box[T] for Box[V] and *Box[T] for *Box[V], and nil if there's no type parameter.
+// Box[T] is the member that stands for a generic type with no instance. A case for Box[V] covers it,
+// though a check for one doesn't rule it out.
+func standInFor(t types.Type) types.Type {
+	named, isPointer := namedOf(t)
+	if named == nil || !dependsOnParameter(named) {
+		return nil
+	}
+	if isPointer {
+		return types.NewPointer(withOwnParameters(named.Origin()))
+	}
+	return withOwnParameters(named.Origin())
+}
+
 // withOwnParameters returns Box[T] for the declaration Box[T any], and any other type as it is.
 func withOwnParameters[Kind declaration](named Kind) Kind {
 	if named.TypeParams().Len() == named.TypeArgs().Len() {

@@ -169,6 +169,9 @@ func (m *Module) describe(s site, index int) Switch {
 				described.Cases = append(described.Cases, constantKey(matched.Value, lastName(expr)))
 			} else if matched.IsType() {
 				described.Cases = append(described.Cases, m.keysMatching(matched.Type, s.set)...)
+				if standIn := standInFor(matched.Type); standIn != nil {
+					described.Cases = append(described.Cases, m.keyOf(standIn))
+				}
 			}
 		}
 	}
