@@ -103,3 +103,17 @@ test "a package is imported if the file lacks it, or a variable hides it" with s
     [`import order3 "example.com/shop/order"`, "case order3.Paid:"],
   )
 }
+
+test "an instance gets a case though its argument was written with a private alias" with scenarios {
+  holder = `
+    package holder
+    import "example.com/shop/order"
+    type id = order.ID
+    var Event order.Event = order.Batch[map[id]any]{}
+    `
+  source =
+    `package shop; import "example.com/shop/holder"; func f() { switch holder.Event.(type) {} }`
+  with_shop([("a.go", source), ("order/order.go", order), ("holder/holder.go", holder)], () => {
+    expect run_command("diff shop").stdout.contains("+case order.Batch[map[order.ID]any]:\n")
+  })
+}
