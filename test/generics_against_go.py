@@ -19,7 +19,10 @@ INTERFACES = [
     ("type I#[E any] interface{ seal#() }", "I#[bool]", "seal#() {}"),
     ("type I#[E any] interface{ seal#() E }", "I#[bool]", "seal#() bool { return true }"),
 ]
-ARGUMENTS = ["int", "string", "[]int", "map[string]bool"]
+ARGUMENTS = ["int", "string", "[]int", "map[string]bool", "id", "[]*id", "list[id]"]
+
+# The package with the switches can't use these names.
+ALIASES = "type ( id = int8; list[E any] = [2]E )\n"
 
 USE = """package main
 
@@ -61,13 +64,14 @@ def main():
     rng = seeded()
     programs = [[line.replace("#", str(number)) + "\n" for line in draw_program(rng)] for number in range(PROGRAMS)]
     declarations, switches = map("".join, zip(*programs))
-    files = {"sets/sets.go": "package sets\n" + declarations, "main.go": USE + switches}
+    files = {"sets/sets.go": "package sets\n" + ALIASES + declarations, "main.go": USE + switches}
     calls = "; ".join(f"f{number}[int]()" for number in range(PROGRAMS))
     write_module("generics", files)
     write_module("called", files | {"calls.go": f"package main\nfunc init() {{ {calls} }}\n"})
 
     met = set(run("go", "run", ".", folder="called").replace("sets.", "").splitlines())
     report = run(os.environ["PROGRAM"], "check", "generics", exit_code=1)
+    report = report.replace("list[id]", "[2]id").replace("id", "int8")
     asked_for = {
         f"{line} {member.replace(', ', ',')}"
         for line, members in re.findall(r"^main.go:(\d+):.* is missing (.*) \(the policy", report, re.M)
