@@ -104,3 +104,42 @@ func partsOf(t types.Type) (parts []types.Type) {
 	}
 	return parts
 }
+
+// withParts returns a type with other parts in the place of partsOf's. An unnamed interface keeps its own.
+func withParts(t types.Type, parts []types.Type) types.Type {
+	t = types.Unalias(t)
+	if len(parts) == 0 {
+		return t
+	}
+	switch t := t.(type) {
+	case *types.Named:
+		instance, _ := types.Instantiate(nil, t.Origin(), parts, false) // Only validating can fail.
+		return instance
+	case *types.Pointer:
+		return types.NewPointer(parts[0])
+	case *types.Slice:
+		return types.NewSlice(parts[0])
+	case *types.Array:
+		return types.NewArray(parts[0], t.Len())
+	case *types.Chan:
+		return types.NewChan(t.Dir(), parts[0])
+	case *types.Map:
+		return types.NewMap(parts[0], parts[1])
+	case *types.Signature:
+		return types.NewSignatureType(nil, nil, nil, parts[0].(*types.Tuple), parts[1].(*types.Tuple), t.Variadic())
+	case *types.Tuple:
+		variables := make([]*types.Var, len(parts))
+		for i, part := range parts {
+			variables[i] = types.NewParam(t.At(i).Pos(), t.At(i).Pkg(), t.At(i).Name(), part)
+		}
+		return types.NewTuple(variables...)
+	case *types.Struct:
+		fields, tags := make([]*types.Var, len(parts)), make([]string, len(parts))
+		for i, part := range parts {
+			field := t.Field(i)
+			fields[i], tags[i] = types.NewField(field.Pos(), field.Pkg(), field.Name(), part, field.Embedded()), t.Tag(i)
+		}
+		return types.NewStruct(fields, tags)
+	}
+	return t
+}

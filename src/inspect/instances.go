@@ -110,42 +110,10 @@ func (f useFinder) substitute(t types.Type) types.Type {
 	if f.arguments == nil || !dependsOnParameter(t) {
 		return t
 	}
-	parts := f.substituteAll(partsOf(t))
-	switch t := types.Unalias(t).(type) {
-	case *types.TypeParam:
-		if argument, isKnown := f.arguments[t]; isKnown {
-			return argument
-		}
-	case *types.Named:
-		instance, _ := types.Instantiate(nil, t.Origin(), parts, false) // Only validating can fail.
-		return instance
-	case *types.Pointer:
-		return types.NewPointer(parts[0])
-	case *types.Slice:
-		return types.NewSlice(parts[0])
-	case *types.Array:
-		return types.NewArray(parts[0], t.Len())
-	case *types.Chan:
-		return types.NewChan(t.Dir(), parts[0])
-	case *types.Map:
-		return types.NewMap(parts[0], parts[1])
-	case *types.Signature:
-		return types.NewSignatureType(nil, nil, nil, parts[0].(*types.Tuple), parts[1].(*types.Tuple), t.Variadic())
-	case *types.Tuple:
-		variables := make([]*types.Var, len(parts))
-		for i, part := range parts {
-			variables[i] = types.NewParam(t.At(i).Pos(), t.At(i).Pkg(), t.At(i).Name(), part)
-		}
-		return types.NewTuple(variables...)
-	case *types.Struct:
-		fields, tags := make([]*types.Var, len(parts)), make([]string, len(parts))
-		for i, part := range parts {
-			field := t.Field(i)
-			fields[i], tags[i] = types.NewField(field.Pos(), field.Pkg(), field.Name(), part, field.Embedded()), t.Tag(i)
-		}
-		return types.NewStruct(fields, tags)
+	if argument, isKnown := f.arguments[types.Unalias(t)]; isKnown {
+		return argument
 	}
-	return t // An unnamed interface keeps its parameters.
+	return withParts(t, f.substituteAll(partsOf(t)))
 }
 
 func (f useFinder) substituteAll(list []types.Type) []types.Type {

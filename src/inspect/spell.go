@@ -79,6 +79,7 @@ func (s *speller) memberType(t types.Type) *Spelling {
 
 // baseType tries a type as it's written, and then its aliases.
 func (s *speller) baseType(t types.Type) *Spelling {
+	t = s.withoutHiddenAliases(t)
 	named, isNamed := t.(*types.Named)
 	if s.canName(t) {
 		if isNamed && named.TypeArgs().Len() == 0 {
@@ -101,6 +102,19 @@ func (s *speller) baseType(t types.Type) *Spelling {
 		}
 	}
 	return nil
+}
+
+// withoutHiddenAliases returns Box[int] for Box[id], if id is an alias that can't be used here.
+func (s *speller) withoutHiddenAliases(t types.Type) types.Type {
+	// An embedded alias is also its field's name, so a struct stays as it is.
+	if _, isStruct := t.(*types.Struct); isStruct || s.canName(t) {
+		return t
+	}
+	parts := partsOf(t)
+	for i, part := range parts {
+		parts[i] = s.withoutHiddenAliases(part)
+	}
+	return withParts(t, parts)
 }
 
 func (s *speller) object(object types.Object) *Spelling {
