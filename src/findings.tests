@@ -341,3 +341,27 @@ test "a generic type with no instance is covered by a case with type parameters"
 
   expect_cells(declaration, cases, missing)
 }
+
+// Checks a switch on a Fault, which is an error, after this code.
+fn expect_faults(code: Str, missing: Str) {
+  source = `
+    package shop
+    import ("encoding/gob"; "errors")
+    var _, _ = gob.Register, errors.As
+    type Fault interface{ error; fault() }
+    type Busy struct{ error }
+    type Cell interface{ cell() }
+    func (Busy) fault() {}
+    func (Busy) cell() {}
+    var fault, cell = Fault(Busy{}), Cell(Busy{})
+    `
+  with_shop([("a.go", "{source}\nfunc f() \{ {code} }")], () => {
+    checked = run_command("check shop")
+    expect checked.stderr == ""
+    expect (checked.stdout.trim().cut_text(" is missing ").1 else "") == missing
+  })
+}
+
+test "the place that errors.As fills isn't a member" with scenarios {
+  expect_faults(`var busy Busy; errors.As(fault, &busy); switch fault.(type) { case Busy: }`, "")
+}
