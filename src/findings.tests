@@ -365,3 +365,9 @@ fn expect_faults(code: Str, missing: Str) {
 test "the place that errors.As fills isn't a member" with scenarios {
   expect_faults(`var busy Busy; errors.As(fault, &busy); switch fault.(type) { case Busy: }`, "")
 }
+
+test "the form that's registered with gob is a member, since its decoder makes that"
+    with scenarios {
+  register = each(`gob.Register(&Busy{})`, `gob.RegisterName("busy", new(Busy))`)
+  expect_faults(register + `; switch cell.(type) { case Busy: }`, "*Busy")
+}
