@@ -14,9 +14,9 @@ MODULES, PROGRAMS_PER_MODULE = 5, 200
 
 HEADER = """package main
 
-import ("errors"; "fmt"; "reflect"; "runtime"; . "sample/generic")
+import ("encoding/gob"; "errors"; "fmt"; "reflect"; "runtime"; . "sample/generic")
 
-var _, _ = errors.As, reflect.Int
+var _, _, _ = gob.Register, errors.As, reflect.Int
 
 type List[E any] []E
 
@@ -26,6 +26,15 @@ func met(x any) { _, _, line, _ := runtime.Caller(1); fmt.Printf("%d %T\\n", lin
 
 GENERIC = """package generic
 
+import ("bytes"; "encoding/gob")
+
+func Sent[E any](value E) E {
+	var wire bytes.Buffer
+	var got struct{ Field E }
+	gob.NewEncoder(&wire).Encode(struct{ Field E }{value})
+	gob.NewDecoder(&wire).Decode(&got)
+	return got.Field
+}
 func Ready[E any](value E) chan E { c := make(chan E, 1); c <- value; close(c); return c }
 func As[E any](value any) E { return value.(E) }
 func Match[E any](value any, into *E) { switch value := value.(type) { case E: *into = value } }
@@ -92,6 +101,19 @@ CONVERSIONS = [
     "for out = range func(yield func(TO) bool) { yield(VALUE) } {}",
 ]
 
+# Each gets a PLAIN value into out, as the form of a VALUE.
+DECODINGS = [
+    "gob.Register(VALUE); out = Sent[TO](PLAIN)",
+    'gob.RegisterName("M#", VALUE); out = Sent[TO](PLAIN)',
+]
+
+# Each gives a *Bystander# to a library that never puts it in the interface of the SUBJECT.
+LOOKS = [
+    "",
+    "errors.As(SUBJECT.(error), &Bystander#{})",
+    "var found Bystander#; errors.As(SUBJECT.(error), (&found))",
+]
+
 # Conversions that go through a type parameter V, and the type that V stands for.
 CONTAINERS = [
     ("c := make(V, 1); c <- VALUE; out = <-c", "chan TO"),
@@ -139,7 +161,9 @@ def draw_store(rng, to):
     if rng.random() < 0.15:
         drawn = rng.choice(["struct{ M# }", "*struct{ M# }", "struct{ *M#; n int }"])
     conversion, value, constraint, argument = rng.choice(CONVERSIONS), None, "comparable", drawn
-    match rng.choice(["plain"] * 4 + ["container", "instance", "whole", "pointee"]):
+    match rng.choice(["plain"] * 4 + ["container", "instance", "whole", "pointee", "decoded"]):
+        case "decoded" if "struct" not in drawn:
+            return plain, [], fill(rng.choice(DECODINGS), VALUE=value_of(drawn), PLAIN=value_of(plain), TO=to)
         case "container":
             conversion, container = rng.choice(CONTAINERS)
             argument = fill(container, X=drawn, TO=to)
@@ -170,6 +194,7 @@ def draw_program(rng):
 
     subject = f"x{len(path) - 1}"
     statements += [
+        fill(rng.choice(LOOKS), SUBJECT=subject),
         f"_ = []{path[-1]}{{{value_of(plain)}, Bystander#{{}}}}",
         f"switch {subject}.(type) {{ case {plain}, Bystander#: ; default: met({subject}) }}",
     ]
