@@ -1,7 +1,7 @@
 # Notes
 
 ## Open questions
-- **Should `*T` be asked for where only code outside the module stores it?** A decoder such as encoding/gob
+- **Should `*T` be asked for where only code outside the module stores it?** `reflect.New` or a decoder
   can make a value or fill a field by reflection, and a vendored generic function can make a `*T` from a `T`.
   If the module itself stores only the other form, this one isn't reported, which falls short of rule 1.
   But asking for both forms everywhere would flag nearly every switch. For now, a line such as
@@ -36,7 +36,8 @@ Members:
   failing that, `T`.
 - Storing a value in `any` or `error` counts too, if the sealed interface is an error, or if something can
   take the value from there into a sealed interface: an assertion, or code that's given a pointer to that
-  interface as an `any`, as `errors.As` is.
+  interface as an `any`, as `errors.As` is. The pointer that `errors.As` fills isn't itself stored, and a
+  value that's passed straight to `gob.Register` is.
 - A type in any other package or in a function, a private one that a struct embeds, or an unnamed one such as
   `struct{ Circle }`, is a member only if the module stores or names it.
 - A generic type is a member with the interface's own type arguments if they fit, and once for each

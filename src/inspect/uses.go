@@ -205,6 +205,9 @@ func (f useFinder) signatureOf(function ast.Node) (*types.Signature, bool) {
 }
 
 func (f useFinder) visitCall(call *ast.CallExpr) {
+	if function, isFunction := f.calleeOf(call).(*types.Func); isFunction && f.visitKnownCall(function, call.Args) {
+		return
+	}
 	callee := f.typeOf(call.Fun)
 	if f.info.Types[call.Fun].IsType() {
 		f.assign(f.typeOf(call.Args[0]), callee)
@@ -219,6 +222,22 @@ func (f useFinder) visitCall(call *ast.CallExpr) {
 			return parameter
 		})
 	}
+}
+
+// visitKnownCall is for the standard functions whose signatures mislead about what they store. It
+// returns false for any other call.
+func (f useFinder) visitKnownCall(function *types.Func, args []ast.Expr) bool {
+	switch name := function.FullName(); {
+	case name == "errors.As" && len(args) == 2: // It fills its target, and doesn't keep it.
+		f.assign(f.typeOf(args[0]), function.Signature().Params().At(0).Type())
+		f.fillThrough(f.substitute(f.typeOf(args[1])))
+	case name == "encoding/gob.Register" && len(args) == 1, name == "encoding/gob.RegisterName" && len(args) == 2:
+		// The decoder puts this form in any interface, whichever form was sent.
+		f.note(f.substitute(f.typeOf(args[len(args)-1])), types.Typ[types.Invalid], isStored)
+	default:
+		return false
+	}
+	return true
 }
 
 func (f useFinder) visitLiteral(literal *ast.CompositeLit) {
@@ -266,9 +285,14 @@ func (f useFinder) assign(value, target types.Type) {
 		f.note(value, target, isStored)
 	} else if types.IsInterface(target) {
 		f.note(value, target, isBoxed)
-		if pointer, isPointer := value.Underlying().(*types.Pointer); isPointer {
-			f.unboxInto(pointer.Elem()) // as errors.As does with &shape
-		}
+		f.fillThrough(value)
+	}
+}
+
+// fillThrough records that unseen code is given this value, which may be a pointer such as &shape.
+func (f useFinder) fillThrough(value types.Type) {
+	if pointer, isPointer := value.Underlying().(*types.Pointer); isPointer {
+		f.unboxInto(pointer.Elem())
 	}
 }
 
