@@ -22,15 +22,17 @@ test allows {
 fn ignores(text: Str, names: [Text]) -> Bool { parse(text).ignores(names, "Status", "a.go") }
 
 test ignores {
-  "ignore Status", ["A", "B"]                                => true
-  "ignore Status in old", ["A"]                              => false
-  "ignore A of Status", ["A"]                                => true
-  "ignore A of Status", ["B"]                                => false
-  "ignore A of Status", ["AB"]                               => false
-  "ignore A of Shape", ["A"]                                 => false
-  "ignore last of Status", ["B", "last"]                     => false
-  "ignore last of Status\nignore B of Status", ["B", "last"] => true
-  "allow default", ["A"]                                     => false
+  "ignore Status", ["A", "B"]                                 => true
+  "ignore Status in old", ["A"]                               => false
+  "ignore A of Status", ["A"]                                 => true
+  "ignore A of Status", ["B"]                                 => false
+  "ignore A of Status", ["AB"]                                => false
+  "ignore Pair[K, V] of Status", ["Pair[K, V]"]               => true
+  "ignore struct\{A; n int} of Status", ["struct\{A; n int}"] => true
+  "ignore A of Shape", ["A"]                                  => false
+  "ignore last of Status", ["B", "last"]                      => false
+  "ignore last of Status\nignore B of Status", ["B", "last"]  => true
+  "allow default", ["A"]                                      => false
 }
 
 // These are also the grammar's own words, which a Go name or a folder may be.
