@@ -1,4 +1,5 @@
 """What the scripts that compare the program with Go share."""
+import os
 import random
 import re
 import subprocess
@@ -29,3 +30,19 @@ def write_module(folder, files):
         path = Path(folder, name)
         path.parent.mkdir(parents=True, exist_ok=True)
         path.write_text(text)
+
+
+def ignore_by_name(folder, report):
+    """Sees that a policy can excuse each member, by the names in the report."""
+    policy, rules = Path(folder, "missingcase.policy"), []
+    for name, members in re.findall(r"switch on (.*) is missing (.*?)(?: \(the policy.*)?$", report, re.M):
+        parts = []
+        for part in members.split(", "):
+            parts.append(part)
+            member = ", ".join(parts)
+            if member.count("[") == member.count("]"):  # Otherwise the comma is inside a name.
+                rules.append(f"ignore {member} of {name}\n")
+                parts = []
+    policy.write_text("".join(rules))
+    run(os.environ["PROGRAM"], "check", folder)
+    policy.unlink()

@@ -8,7 +8,7 @@ the switch has a case for it that's written with a type parameter.
 import os
 import re
 
-from commands import run, seeded, write_module
+from commands import ignore_by_name, run, seeded, write_module
 
 PROGRAMS = 150
 
@@ -71,6 +71,7 @@ def main():
 
     met = set(run("go", "run", ".", folder="called").replace("sets.", "").splitlines())
     report = run(os.environ["PROGRAM"], "check", "generics", exit_code=1)
+    ignore_by_name("generics", report)
     report = report.replace("list[id]", "[2]id").replace("id", "int8")
     asked_for = {
         f"{line} {member.replace(', ', ',')}"

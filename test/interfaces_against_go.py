@@ -7,7 +7,7 @@ interface can hold, and an empty switch has to be asked for just those.
 import os
 import re
 
-from commands import fill, run, seeded, write_module
+from commands import fill, ignore_by_name, run, seeded, write_module
 
 INTERFACES = 40
 
@@ -58,7 +58,7 @@ def draw_packages(rng, number):
             lines.append(f"func ({rng.choice(['', '*'])}{name}) Mark{number}() {{}}")
 
     use = fill(rng.choice(USES), I=written)
-    subject = rng.choice(["J", written, f"interface{{ {written} }}"])
+    subject = rng.choice(["J", written, f"interface{{ {written}; Mark{number}() }}"])
     files = {
         f"lib{number}/lib.go": "\n".join(lines),
         f"use{number}/use.go": f'package use; import lib "sample/lib{number}"; {use}; func _(x {subject}) {{ switch x.(type) {{}} }}',
@@ -98,6 +98,7 @@ def main():
         for member in members.split(", ")
     }
     assert asked_for == held, f"left out {sorted(held - asked_for)}, and added {sorted(asked_for - held)}"
+    ignore_by_name("library", report)
     run(os.environ["PROGRAM"], "write", "library")
 
 

@@ -8,7 +8,7 @@ to the switch, and the report has to ask for just that. In one module, `write` h
 import os
 import re
 
-from commands import fill, run, seeded, write_module
+from commands import fill, ignore_by_name, run, seeded, write_module
 
 MODULES, PROGRAMS_PER_MODULE = 5, 200
 
@@ -216,6 +216,7 @@ def compare_with_run(folder, programs):
         if reported.get(line, "").replace(" ", "") != member.replace(" ", "")
     ]
     assert not mistakes, "\n".join(mistakes)
+    ignore_by_name(folder, report)
 
 
 def main():
