@@ -19,7 +19,7 @@ pub fn parse(text: Str) -> Policy {
   var policy = Policy {}
   for index, line in text.lines() {
     bad_rule = BadRule { line: index + 1 }
-    var words = line.cut('#').0.words().list()
+    var words = words_of(line.cut('#').0) else fail bad_rule
     var place: Text? = none
     if words.size > 2 and words[words.size - 2] == "in" {
       place = parse_place(words[words.size - 1]) else fail bad_rule
@@ -39,6 +39,21 @@ pub fn parse(text: Str) -> Policy {
   }
 
   policy
+}
+
+// A name such as Pair[K, V] or struct{Box; n int} is one word. It's none if a bracket is left open.
+fn words_of(line: Str) -> List<Text>? {
+  var words = List<Text>(), word = ""
+  for part in line.words() {
+    word.add(part)
+    if word.count("[") + word.count("\{") > word.count("]") + word.count("}") {
+      word.add(" ")
+    } else {
+      words.push(replace(edit word, ""))
+    }
+  }
+
+  if word.is_empty() { words } else { none }
 }
 
 // A path that could never match is refused, so that nobody thinks that its rule is in force.

@@ -81,6 +81,7 @@ test "a line that isn't a rule is refused, and never read as a wider one" {
     "allow default in *.go",
     "ignore",
     "ignore in a",
+    "ignore Pair[K, V of Status",
     "in a",
   )
 
