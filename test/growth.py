@@ -1,0 +1,24 @@
+#!/usr/bin/env python3
+"""Runs $PROGRAM on generated packages that repeat one thing many times.
+
+Each takes a few seconds, and minutes if the work grows with the square of the repeats.
+"""
+import os
+import subprocess
+
+from commands import write_module
+
+REPEATS, SECONDS = 12_000, 45
+
+GROUP = "type K int\nconst (A K = iota; B)\n"
+
+# What comes first, and what's repeated with a number in the place of #. Each repeat is missing one case.
+SHAPES = {
+    "groups": ("", "type K# int\nconst (A# K# = iota; B#)\nfunc f#(k K#) {\nswitch k {\ncase A#:\n}\n}\n"),
+    "comments": (GROUP, "// one\n// two\n// three\nfunc f#(k K) {\nswitch k {\ncase A:\n// the rest\ndefault:\n}\n}\n"),
+}
+
+for name, (first, repeated) in SHAPES.items():
+    write_module(name, {"a.go": "package a\n" + first + "".join(repeated.replace("#", str(n)) for n in range(REPEATS))})
+    ran = subprocess.run([os.environ["PROGRAM"], "write", name], capture_output=True, text=True, timeout=SECONDS)
+    assert ran.stdout == f"a.go: added {REPEATS} cases\n" and ran.returncode == 0, f"{name}: {ran}"
