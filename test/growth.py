@@ -16,6 +16,9 @@ GROUP = "type K int\nconst (A K = iota; B)\n"
 SHAPES = {
     "groups": ("", "type K# int\nconst (A# K# = iota; B#)\nfunc f#(k K#) {\nswitch k {\ncase A#:\n}\n}\n"),
     "comments": (GROUP, "// one\n// two\n// three\nfunc f#(k K) {\nswitch k {\ncase A:\n// the rest\ndefault:\n}\n}\n"),
+    "interfaces": ("", "type I# interface{ i#() }\ntype T# struct{}\nfunc (*T#) i#() {}\nfunc f#(x I#) {\nswitch x.(type) {\n}\n}\n"),
+    "other types": (GROUP, "type N# int\nfunc f#(k K, n N#) {\nswitch n {\n}\nswitch k {\ncase A:\n}\n}\n"),
+    "variables": (GROUP, "var v# K\nfunc f#() {\nif v# == A { return }\nswitch v# {\n}\n}\n"),
 }
 
 for name, (first, repeated) in SHAPES.items():
