@@ -69,9 +69,10 @@ func (s sealed) mayHold(t types.Type) bool { return types.Implements(types.NewPo
 
 func (p *program) implementersOf(sealed sealed) []Implementer {
 	var implementers []Implementer
+	seal := p.sealsOf(sealed.Interface)[0].Id()
 	for _, u := range p.units {
 		var candidates []types.Type
-		for _, concrete := range u.concreteTypes {
+		for _, concrete := range u.typesByMethod[seal] {
 			for _, named := range p.instancesOf(concrete, sealed) {
 				candidates = append(candidates, named)
 			}
@@ -175,13 +176,14 @@ func (m *Module) nameWithin(home *types.Package, t types.Type) string {
 
 // listTypes notes the types that a unit declares, at any depth, and those that its structs embed.
 func (u *unit) listTypes() {
+	var concrete []*types.Named
 	u.embedded = map[*types.TypeName]bool{}
 	for _, object := range u.info.Defs {
 		switch object := object.(type) {
 		case *types.TypeName:
 			named, isNamed := object.Type().(*types.Named)
 			if isNamed && !object.IsAlias() && object.Name() != "_" && !types.IsInterface(named) {
-				u.concreteTypes = append(u.concreteTypes, named)
+				concrete = append(concrete, named)
 			}
 			if methods, isInterface := object.Type().Underlying().(*types.Interface); isInterface && object.Parent() == u.pkg.Scope() {
 				u.interfaces = append(u.interfaces, methods)
@@ -192,5 +194,14 @@ func (u *unit) listTypes() {
 			}
 		}
 	}
-	slices.SortFunc(u.concreteTypes, func(a, b *types.Named) int { return byPosition(a.Obj(), b.Obj()) })
+	slices.SortFunc(concrete, func(a, b *types.Named) int { return byPosition(a.Obj(), b.Obj()) })
+
+	u.typesByMethod = map[string][]*types.Named{}
+	for _, named := range concrete {
+		for method := range types.NewMethodSet(types.NewPointer(withOwnParameters(named))).Methods() {
+			if id := method.Obj().Id(); !method.Obj().Exported() {
+				u.typesByMethod[id] = append(u.typesByMethod[id], named)
+			}
+		}
+	}
 }

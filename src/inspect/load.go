@@ -26,6 +26,7 @@ type Module struct {
 	files, innerTests, outerTests, vendored map[string][]*ast.File
 
 	checkedVendored   map[string]*types.Package
+	constants         map[*types.Scope]map[*types.TypeName][]*types.Const // by their type, once a scope is asked about
 	typesByKey        map[string]types.Type
 	keysByDeclaration map[*types.TypeName][]string
 	templates         map[types.Object][]template
@@ -44,6 +45,7 @@ func Load(goroot, importPath string, files []File, tags []string) (*Module, []st
 		outerTests:        map[string][]*ast.File{},
 		vendored:          map[string][]*ast.File{},
 		checkedVendored:   map[string]*types.Package{},
+		constants:         map[*types.Scope]map[*types.TypeName][]*types.Const{},
 		typesByKey:        map[string]types.Type{},
 		keysByDeclaration: map[*types.TypeName][]string{},
 		templates:         map[types.Object][]template{},

@@ -4,6 +4,7 @@ import (
 	"go/ast"
 	"go/token"
 	"slices"
+	"sort"
 	"strings"
 )
 
@@ -52,15 +53,23 @@ func (s site) placeForCases(file *token.File) token.Pos {
 
 // withCommentAbove moves up past the comment lines that start in the same column, as far as the limit.
 func (s site) withCommentAbove(file *token.File, pos, limit token.Pos) token.Pos {
-	for _, group := range slices.Backward(s.file.Comments) {
+	for _, group := range slices.Backward(s.commentsBetween(limit, pos)) {
 		for _, comment := range slices.Backward(group.List) {
 			above, below := file.PositionFor(comment.Pos(), false), file.PositionFor(pos, false)
-			if comment.Pos() >= limit && above.Line == below.Line-1 && above.Column == below.Column {
+			if above.Line == below.Line-1 && above.Column == below.Column {
 				pos = comment.Pos()
 			}
 		}
 	}
 	return pos
+}
+
+// commentsBetween takes the positions of two tokens' edges, so no group is partly between them.
+func (s site) commentsBetween(from, to token.Pos) []*ast.CommentGroup {
+	indexOf := func(pos token.Pos) int {
+		return sort.Search(len(s.file.Comments), func(i int) bool { return s.file.Comments[i].Pos() >= pos })
+	}
+	return s.file.Comments[indexOf(from):indexOf(to)]
 }
 
 // lastStatement looks past stray semicolons and inside labels. It returns nil for an empty clause.
@@ -90,10 +99,10 @@ func (s site) placeForImports(file *token.File) token.Pos {
 		}
 		end = decl.End()
 	}
-	for _, group := range s.file.Comments {
+	for _, group := range s.commentsBetween(end, next) {
 		comment := group.List[0]
 		isOnSameLine := file.PositionFor(comment.Pos(), false).Line == file.PositionFor(end, false).Line
-		if isOnSameLine && end <= comment.Pos() && comment.Pos() < next && strings.HasPrefix(comment.Text, "//") {
+		if isOnSameLine && strings.HasPrefix(comment.Text, "//") {
 			return comment.End()
 		}
 	}

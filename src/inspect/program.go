@@ -24,8 +24,8 @@ type unit struct {
 	files   []*ast.File
 	depends map[string]bool // the module's packages that it imports, directly or not
 
-	concreteTypes []*types.Named
-	interfaces    []*types.Interface // at the top level
+	typesByMethod map[string][]*types.Named // those that aren't interfaces, by the Id of each private method
+	interfaces    []*types.Interface        // at the top level
 	embedded      map[*types.TypeName]bool
 	uses          uses
 }

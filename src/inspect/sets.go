@@ -67,7 +67,7 @@ func (p *program) setOf(t types.Type) (set Set, isClosed bool) {
 		return Set{}, false
 	}
 	set.Name = p.fullName(named.Obj())
-	set.constants = constantsOf(named)
+	set.constants = p.constantsOf(named)
 	for _, member := range set.constants {
 		set.Constants = append(set.Constants, Constant{member.Name(), constantKey(member.Val(), member.Name())})
 		set.hasUnknownValues = set.hasUnknownValues || member.Val().Kind() == constant.Unknown
@@ -83,11 +83,20 @@ func constantKey(value constant.Value, name string) string {
 }
 
 // constantsOf returns the constants of a type that are declared in the same scope as it is.
-func constantsOf(named *types.Named) []*types.Const {
+func (m *Module) constantsOf(named *types.Named) []*types.Const {
 	if _, isBasic := named.Underlying().(*types.Basic); !isBasic || named.Obj().Parent() == nil {
 		return nil
 	}
-	return slices.DeleteFunc(declared[*types.Const](named.Obj().Parent()), func(c *types.Const) bool {
+	scope := named.Obj().Parent()
+	if m.constants[scope] == nil {
+		m.constants[scope] = map[*types.TypeName][]*types.Const{}
+		for _, c := range declared[*types.Const](scope) {
+			if own, _ := namedOf(c.Type()); own != nil {
+				m.constants[scope][own.Obj()] = append(m.constants[scope][own.Obj()], c)
+			}
+		}
+	}
+	return slices.DeleteFunc(slices.Clone(m.constants[scope][named.Obj()]), func(c *types.Const) bool {
 		return !types.Identical(c.Type(), named)
 	})
 }
