@@ -24,4 +24,4 @@ SHAPES = {
 for name, (first, repeated) in SHAPES.items():
     write_module(name, {"a.go": "package a\n" + first + "".join(repeated.replace("#", str(n)) for n in range(REPEATS))})
     ran = subprocess.run([os.environ["PROGRAM"], "write", name], capture_output=True, text=True, timeout=SECONDS)
-    assert ran.stdout == f"a.go: added {REPEATS} cases\n" and ran.returncode == 0, f"{name}: {ran}"
+    assert ran.stdout == f"a.go: added {REPEATS:,} cases\n" and ran.returncode == 0, f"{name}: {ran}"
