@@ -63,6 +63,13 @@ fn run(options: Options) -> u8 {
     }
   }
 
+  // What it proposes from is the module and the policy that it read, and it saves in that folder.
+  claim before proposals.make(_, proposed_from, _) {
+    last sources.read(_, _) returned read and identical(proposed_from, read)
+  }
+
+  claim before Proposal.save(_, folder) { sources.read(folder, _) returned _ }
+
   root = match options.command {
     :check(folder) | :diff(folder) | :write(folder) | :sets(folder) => folder.path()
   }
