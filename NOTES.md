@@ -1,11 +1,26 @@
 # Notes
 
 ## Open questions
-- **Should `*T` be asked for where only code outside the module stores it?** `reflect.New` or a decoder
-  can make a value or fill a field by reflection, and a vendored generic function can make a `*T` from a `T`.
+- **Should `*T` be asked for where only code outside the module stores it?** Reflection can make one, as in
+  `reflect.New(reflect.TypeOf(Circle{})).Interface().(Shape)`, and so can a vendored generic function.
   If the module itself stores only the other form, this one isn't reported, which falls short of rule 1.
   But asking for both forms everywhere would flag nearly every switch. For now, a line such as
   `var _ = []Shape{Circle{}, &Circle{}}` makes both members.
+- **What should happen where a type or a value comes from C?** The tool doesn't run cgo. So `type K C.int`
+  isn't a set, `const A = K(C.X)` isn't a member, and a switch on `K(C.get())` isn't judged, all without a
+  warning. That falls short of rule 1. It could warn of such files, or run cgo and a C compiler on them.
+  For now `type K int`, `const A K = C.X` and `var k K = K(C.get())` are seen.
+- **Which other constants belong to a group?** One that's declared in another package doesn't, and nor does
+  the untyped `B` in `const ( A Status = "a"; B = "b" )`. Either can reach a switch unreported. Counting them
+  would catch more new statuses, but would also count limits and sentinels that aren't meant as members.
+- **Should more kinds of switch be judged?** `switch { case s == A: }`, `switch int(s)`,
+  `switch any(shape).(type)` and a switch on a type parameter aren't, though the spec says every switch.
+  They're often meant to pick out a few members.
+- **Should `write` look at other builds?** It tries only the one that's checked. A placeholder in a shared
+  file, for a member that only Linux has, breaks the build for Windows. That falls short of rule 5.
+- **Should two types ever share a name in the policy?** A type that's declared in a function has the same
+  name as one at its package's top level, and a member in the module's root package has no prefix. A rule
+  for that name is about both. Longer names would tell them apart, and would change existing policies.
 - **What about a case that can't be written?** The spec wants every omission reported, and also wants the
   proposed cases to leave nothing missing. But Go may have no name for a member at the switch: it's
   private to another package, a local name hides it, or its package isn't one that this code depends on.
@@ -27,6 +42,7 @@
 ## Other rules
 Members:
 - A group's members are the constants of its type in the scope that declares the type. One is enough.
+  `sets` doesn't list a group whose type is generic, though its switches are judged.
   Constants of that type in other packages aren't members, and nor is nil a member of an interface.
 - Types from the standard library and the vendor folder aren't closed sets.
 - An interface needs no name of its own. A type is beside it in any package that declares it, one of its
@@ -43,7 +59,7 @@ Members:
 - A generic type is a member with the interface's own type arguments if they fit, and once for each
   instance that the module stores or names. With none it's reported as `Box[T]`, with no placeholder,
   and a case for any instance covers it.
-  If no method of `Option[T]` mentions `T`, an `Option[int]` has `Some[string]` as a member only where the
+- If no method of `Option[T]` mentions `T`, an `Option[int]` has `Some[string]` as a member only where the
   module stores or names it in an `Option[int]` directly.
 - An instance that's stored is a member in the forms that it's stored in, or that generic code stores for any
   argument. Any other instance goes by the forms of all the type's instances.
@@ -70,7 +86,5 @@ Files:
   skipped for its name is checked, without its tests, once something imports it. go.mod's `ignore` isn't read.
 - A placeholder can make its type a member of another interface, so they're added in up to four rounds.
   If more would still be needed, none is proposed.
-- Placeholders are tried only in the build that's checked. One for a member that other builds lack can
-  break those.
 - `write` replaces one file at a time, and stops with 2 at one that has changed, is a link or can't be
   saved. The files before it keep their placeholders, and the module compiles.

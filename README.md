@@ -49,28 +49,30 @@ switch's cases and each function's control flow. The Stet in src decides what's 
 | What's proved | Where the proof stops |
 |-|-|
 | A group has one member for each value, with the names of just the constants that have it. A `T` or a `*T` that's described as stored in a sealed interface is a member. A public type beside the interface is one in some form, and nothing but an implementer is. | Finding the stores is only tested. So is which other forms are members, such as those that are only named. |
-| The search rules a member out if it has no path to the switch, and only then. | The paths, and what can change the value along them, come from the Go. |
-| A rule excuses just its own set, in its own file or folder. A member is ignored just when all of its names are. With no policy, a default excuses nothing. | Reading the policy's text into rules is only tested. |
+| The search rules a member out if it has no path to the switch, and only then. | The paths, and what can change the value along them, come from the Go. Which members one step lets through is only tested. |
+| A rule excuses just the set of that name, in its own file or folder. A member is ignored just when all of its names are. With no policy, a default excuses nothing. | Reading the policy's text into rules is only tested. Two types can have the same name (see [NOTES.md](NOTES.md)). |
 | The findings are exactly the members that have no case, have a path and aren't excused. Each switch is judged by its own set and its own flow, and is listed at most once. | Which members a case matches comes from the Go. |
-| `check` prints the report of all those findings, and exits with 0 just when there are none. | Finding the module's files, and the report's wording, are only tested. So is what `diff` and `sets` print, and their exit codes. |
+| `check` makes its report from all those findings, and exits with 0 just when there are none. | Finding the files of the build, and that the report's text shows each finding, are only tested. So is what `diff` and `sets` print, and their exit codes. |
 | Only `write` changes a file, and only by a call that first compares it with an earlier reading. What's saved has every byte of that reading, in order. | What's inserted, and where, is only tested. |
-| The proposed files are the very ones that passed the trial below. `write` exits with 0 only if it saved them all, and the trial found nothing missing. | That a member with no placeholder really can't be named is only tested. |
+| The proposed files come from the module that was read, and are the very ones that passed the trial below. `write` exits with 0 only if it saved them all, and the trial found nothing missing. | That a member with no placeholder really can't be named is only tested. |
 
 **Checked on every run** of `diff` and `write`, before anything is printed or saved: with the placeholders
 the module passes Go's type checker, which refuses a repeated number, string or type in a switch, and no
 more cases would be proposed. If not, nothing is proposed.
 
-**Only tested:** all of the Go, and what the table's second column names. Three scripts draw Go programs,
-run them, and compare the members that really reach each switch with the report. Each takes a seed as
-its argument.
+**Only tested:** all of the Go, and what the table's second column names. These scripts draw Go modules,
+and compare the report with what Go itself builds and runs. Each takes a seed as its argument.
 
 | Script | What it draws |
 |-|-|
 | test/against_go.py | Closed sets, and 600 functions with checks, loops and jumps. It also writes their placeholders, and compiles those. |
 | test/aliases_against_go.py | 1,600 ways to change a value after a check: by pointers, closures, goroutines, reflect and unsafe. |
-| test/stores_against_go.py | 1,000 ways to get a `T` or a `*T` into an interface: by conversions, assertions and generic code. |
+| test/stores_against_go.py | 1,000 ways to get a `T` or a `*T` into an interface: by conversions, assertions, generic code and gob. |
+| test/interfaces_against_go.py | 40 ways to declare and seal an interface, in a library that stores none of its types. |
+| test/generics_against_go.py | 150 interfaces that hold instances of generic types. |
+| test/files_against_go.py | Folders, file names, imports, tags and systems, which decide what's in a build. |
 
-**Not seen at all:** a store that only reflection or a vendored package makes (see [NOTES.md](NOTES.md)),
-and a value that changes in a data race.
+**Not seen at all:** a store that only reflection or a vendored package makes, a type or a value that
+comes from C through cgo, and a value that changes in a data race. [NOTES.md](NOTES.md) has examples.
 
 On Go's own compiler and tools, `check` takes about 15 seconds, and `diff` a minute for a million cases.
