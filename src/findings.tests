@@ -297,6 +297,15 @@ test "a generic interface can hold instances with other arguments than its own" 
   })
 }
 
+// Checks a file that has one switch.
+fn expect_only_missing(source: Str, missing: Str) {
+  with_shop([("a.go", source)], () => {
+    checked = run_command("check shop")
+    expect checked.stderr == ""
+    expect (checked.stdout.trim().cut_text(" is missing ").1 else "") == missing
+  })
+}
+
 // Checks a switch on a Cell, in a function that has the type parameter V.
 fn expect_cells(declaration: Str, cases: Str, missing: Str) {
   source = `
@@ -305,19 +314,8 @@ fn expect_cells(declaration: Str, cases: Str, missing: Str) {
     type Box[T any] struct{}
     func (Box[T]) cell() {}
     `
-  with_shop(
-    [
-      (
-        "a.go",
-        "{source}\n{declaration}\nfunc f[V any](c Cell) \{ switch c.(type) \{ case {cases}: } }",
-      ),
-    ],
-    () => {
-      checked = run_command("check shop")
-      expect checked.stderr == ""
-      expect (checked.stdout.trim().cut_text(" is missing ").1 else "") == missing
-    },
-  )
+  function = "func f[V any](c Cell) \{ switch c.(type) \{ case {cases}: } }"
+  expect_only_missing("{source}\n{declaration}\n{function}", missing)
 }
 
 test "each instance is asked for in the forms that it's stored in" with scenarios {
@@ -355,11 +353,7 @@ fn expect_faults(code: Str, missing: Str) {
     func (Busy) cell() {}
     var fault, cell = Fault(Busy{}), Cell(Busy{})
     `
-  with_shop([("a.go", "{source}\nfunc f() \{ {code} }")], () => {
-    checked = run_command("check shop")
-    expect checked.stderr == ""
-    expect (checked.stdout.trim().cut_text(" is missing ").1 else "") == missing
-  })
+  expect_only_missing("{source}\nfunc f() \{ {code} }", missing)
 }
 
 test "the place that errors.As fills isn't a member" with scenarios {

@@ -18,7 +18,7 @@ const (
 
 // A form is a T or a *T. All spellings of a T share one base.
 type form struct {
-	base      types.Type // a generic type's declaration stands for an instance that isn't known, as Box[T] isn't
+	base      types.Type // for Box[V], which could be any instance, it's the declaration Box
 	isPointer bool
 }
 
