@@ -109,3 +109,36 @@ test "the types beside an interface are members, wherever its private method is"
     ["seal.Sealed", "  Base", "shapes.Shape", "  Circle"],
   )
 }
+
+test "an untyped string below a member of a group of strings is a member" with scenarios {
+  source = `
+    package shop
+    type Status string
+    const (
+      prefix          = "order-"
+      Paid     Status = "paid"
+      Settled         = "paid"
+      maxLen          = 8
+      Refunded        = "refunded"
+      header   string = "X-Status"
+      footer          = "end"
+    )
+    const note = "note"
+    type Level int
+    const ( Low Level = 1; limit = 9; unit = "m" )
+    func f(s Status, l Level) {
+      switch s { case Paid: }
+      switch s { case Refunded: }
+      switch l { case Low: }
+    }
+    `
+  with_shop([("a.go", source)], () => {
+    expect run_command("check shop") == CommandResult {
+      exit_code: 1,
+      stdout: "a.go:16:3: switch on Status is missing Refunded\n"
+        + "a.go:17:3: switch on Status is missing Paid (or Settled)\n",
+    }
+
+    expect run_command("write shop") == CommandResult { stdout: "a.go: added 2 cases\n" }
+  })
+}
