@@ -12,22 +12,36 @@ VALUES = {
     "bool": ["false", "true"],
 }
 
+# Constants that aren't members, and whether they part the next member from those above it.
+BYSTANDERS = [("", False)] * 3 + [
+    ("Limit# = 77; Mark# = 'x'; Debug# = false", False),
+    ('Header# string = "header"; Footer# = "footer"', True),
+    ('); const ( Prefix# = "prefix"', True),
+]
+
 
 class Constants:
     is_types = False
 
     def __init__(self, rng, basic):
         self.operators = ["==", "==", "!="] + ["<", "<=", ">", ">="] * (basic != "bool")
-        self.declarations, self.members, self.cases = [f"type T {basic}"], {}, []
+        self.declarations, self.members, self.cases = [f"type T {basic}", "const ("], {}, []
         for number, value in enumerate(rng.sample(VALUES[basic], min(rng.randint(2, 4), len(VALUES[basic])))):
             name = f"M{number}"
             spellings = [name, value, f"T({value})"]
-            self.declarations.append(f"const {name} T = {value}")
+            bystanders, is_apart = rng.choice(BYSTANDERS)
+            ways = [f"T = {value}", f"= T({value})"]
+            if basic == "string" and number > 0 and not is_apart:
+                ways += [f"= {value}", f'= "" + {value}'] * 2
+            self.declarations += [bystanders.replace("#", str(number)), f"{name} {rng.choice(ways)}"]
+            if basic != "string":
+                self.declarations.append(f'Unit{number} = "unit"')
             if rng.random() < 0.4:
-                self.declarations.append(f"const Also{name} = {rng.choice([name, spellings[2]])}")
+                self.declarations.append(f"Also{name} {rng.choice(ways + [f'= {name}', ''])}")
                 spellings.append(f"Also{name}")
             self.members[name] = name
             self.cases.append((spellings, {name}))
+        self.declarations.append(")")
 
 
 class Types:
@@ -54,5 +68,5 @@ class Types:
 
 
 def draw(rng):
-    """Returns a group of constants for each basic type, and as many interfaces."""
-    return [Constants(rng, basic) for basic in VALUES] + [Types(rng) for _ in VALUES]
+    """Returns groups of constants, with more of strings since those can leave out their type, and interfaces."""
+    return [Constants(rng, basic) for basic in [*VALUES, "string", "string"]] + [Types(rng) for _ in VALUES]
