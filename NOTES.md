@@ -10,9 +10,7 @@
   isn't a set, `const A = K(C.X)` isn't a member, and a switch on `K(C.get())` isn't judged, all without a
   warning. That falls short of rule 1. It could warn of such files, or run cgo and a C compiler on them.
   For now `type K int`, `const A K = C.X` and `var k K = K(C.get())` are seen.
-- **Which other constants belong to a group?** One that's declared in another package doesn't, and nor does
-  the untyped `B` in `const ( A Status = "a"; B = "b" )`. Either can reach a switch unreported. Counting them
-  would catch more new statuses, but would also count limits and sentinels that aren't meant as members.
+- **Should a constant in another package belong to a group?** It doesn't, so it can reach a switch unreported.
 - **Should more kinds of switch be judged?** `switch { case s == A: }`, `switch int(s)`,
   `switch any(shape).(type)` and a switch on a type parameter aren't, though the spec says every switch.
   They're often meant to pick out a few members.
@@ -44,6 +42,8 @@ Members:
 - A group's members are the constants of its type in the scope that declares the type. One is enough.
   `sets` doesn't list a group whose type is generic, though its switches are judged.
   Constants of that type in other packages aren't members, and nor is nil a member of an interface.
+- An untyped string is a member too where the nearest typed constant above it, in the same block, is a member
+  of a group of strings. A `_` of that group's type is passed over. Untyped numbers are never members.
 - Types from the standard library and the vendor folder aren't closed sets.
 - An interface needs no name of its own. A type is beside it in any package that declares it, one of its
   private methods, or a sealed interface whose methods it all has.

@@ -1,5 +1,5 @@
 import server/scenarios { CommandResult, run_command }
-import ./shop { with_shop }
+import ./shop { expect_missing, with_shop }
 
 fn expect_sets(files: [(Str, Str)], lines: [Str]) {
   with_shop(files, () => {
@@ -141,4 +141,17 @@ test "an untyped string below a member of a group of strings is a member" with s
 
     expect run_command("write shop") == CommandResult { stdout: "a.go: added 2 cases\n" }
   })
+}
+
+test "an untyped string goes by the nearest typed constant above it" with scenarios {
+  (constants, missing) = each(
+    (`const ( P T = "p"; Q, R = "q", "r"; S, _ )`, "P, Q (or S), R"),
+    (`const ( P T = "p"; V U = "v"; W = "w"; Q = P + "q"; R = "r" )`, "P, Q, R"),
+    (`const ( P T = "p"; _ T = "retired"; Q = "q"; _ U = ""; R = "r" )`, "P, Q"),
+    (`const ( P T = "p"; size int = 1; Q = "q" )`, "P"),
+    (`const P T = "p"; const Q = "q"`, "P"),
+    (`const P T = "p"; { const ( inner T = "i"; Q = "q" ) }`, "P"),
+  )
+
+  expect_missing("type ( T string; U string ); {constants}; switch P \{}", missing)
 }

@@ -79,6 +79,22 @@ test "an internal package's members are named through the package that offers th
   })
 }
 
+test "an untyped member may be offered with its type or without" with scenarios {
+  core = `package core; type K string; const ( A K = "a"; B = "b"; C = "c" )`
+  files = [
+    ("k/internal/core/core.go", core),
+    (
+      "k/k.go",
+      `package k; import "example.com/shop/k/internal/core"; const ( A = core.A; B = core.B; C core.K = core.C )`,
+    ),
+    ("a.go", `package shop; import "example.com/shop/k"; func f() { switch k.A {} }`),
+  ]
+
+  with_shop(files, () => {
+    expect run_command("write shop") == CommandResult { stdout: "a.go: added 3 cases\n" }
+  })
+}
+
 test "no placeholder makes an import cycle" with scenarios {
   files = [
     ("k/k.go", `package k; type I interface{ i() }; func f(x I) { switch x.(type) {} }`),

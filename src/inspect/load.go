@@ -27,6 +27,7 @@ type Module struct {
 
 	checkedVendored   map[string]*types.Package
 	constants         map[*types.Scope]map[*types.TypeName][]*types.Const // by their type, once a scope is asked about
+	impliedTypes      map[types.Object]types.Type                         // of untyped constants
 	typesByKey        map[string]types.Type
 	keysByDeclaration map[*types.TypeName][]string
 	templates         map[types.Object][]template
@@ -46,6 +47,7 @@ func Load(goroot, importPath string, files []File, tags []string) (*Module, []st
 		vendored:          map[string][]*ast.File{},
 		checkedVendored:   map[string]*types.Package{},
 		constants:         map[*types.Scope]map[*types.TypeName][]*types.Const{},
+		impliedTypes:      map[types.Object]types.Type{},
 		typesByKey:        map[string]types.Type{},
 		keysByDeclaration: map[*types.TypeName][]string{},
 		templates:         map[types.Object][]template{},

@@ -90,6 +90,7 @@ func (p *program) check(packagePath string, files []*ast.File) *unit {
 		}
 	}
 	u.listTypes()
+	p.findImpliedTypes(u)
 	p.findUses(u)
 	return u
 }

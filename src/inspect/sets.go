@@ -2,7 +2,9 @@ package inspect
 
 import (
 	"cmp"
+	"go/ast"
 	"go/constant"
+	"go/token"
 	"go/types"
 	"slices"
 	"strings"
@@ -91,14 +93,51 @@ func (m *Module) constantsOf(named *types.Named) []*types.Const {
 	if m.constants[scope] == nil {
 		m.constants[scope] = map[*types.TypeName][]*types.Const{}
 		for _, c := range declared[*types.Const](scope) {
-			if own, _ := namedOf(c.Type()); own != nil {
+			if own, _ := namedOf(m.meantTypeOf(c)); own != nil {
 				m.constants[scope][own.Obj()] = append(m.constants[scope][own.Obj()], c)
 			}
 		}
 	}
 	return slices.DeleteFunc(slices.Clone(m.constants[scope][named.Obj()]), func(c *types.Const) bool {
-		return !types.Identical(c.Type(), named)
+		return !types.Identical(m.meantTypeOf(c), named)
 	})
+}
+
+// meantTypeOf returns a constant's type, or the one that its block implies for it.
+func (m *Module) meantTypeOf(c *types.Const) types.Type { return cmp.Or(m.impliedTypes[c], c.Type()) }
+
+func (m *Module) findImpliedTypes(u *unit) {
+	for _, file := range u.files {
+		for node := range ast.Preorder(file) {
+			if block, isBlock := node.(*ast.GenDecl); isBlock && block.Tok == token.CONST {
+				m.implyTypes(u, block)
+			}
+		}
+	}
+}
+
+// implyTypes gives each untyped string the type of the nearest typed constant above it, if that's a string.
+func (m *Module) implyTypes(u *unit, block *ast.GenDecl) {
+	var above types.Type
+	for _, spec := range block.Specs {
+		for _, name := range spec.(*ast.ValueSpec).Names {
+			switch t := u.typeOf(name); {
+			case isBasic(t, types.IsUntyped):
+				if above != nil && isBasic(above, types.IsString) && isBasic(t, types.IsString) {
+					m.impliedTypes[u.info.Defs[name]] = above
+				}
+			case name.Name != "_":
+				above = t
+			case !types.Identical(t, above): // A blank isn't a member, but it can hold the place of one.
+				above = nil
+			}
+		}
+	}
+}
+
+func isBasic(t types.Type, property types.BasicInfo) bool {
+	basic, isBasic := t.Underlying().(*types.Basic)
+	return isBasic && basic.Info()&property != 0
 }
 
 // declared returns a scope's objects of one kind, in the order of the source.

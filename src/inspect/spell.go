@@ -58,7 +58,7 @@ func (s *speller) constant(constants []*types.Const) *Spelling {
 	for _, member := range constants {
 		for _, pkg := range s.unit.pkg.Imports() {
 			other, isConstant := pkg.Scope().Lookup(member.Name()).(*types.Const)
-			if isConstant && types.Identical(other.Type(), member.Type()) && constant.Compare(other.Val(), token.EQL, member.Val()) {
+			if isConstant && s.standsFor(other, member) {
 				if spelling := s.object(other); spelling != nil {
 					return spelling
 				}
@@ -66,6 +66,12 @@ func (s *speller) constant(constants []*types.Const) *Spelling {
 		}
 	}
 	return nil
+}
+
+// An untyped member may be offered as it is, or with its group's type.
+func (s *speller) standsFor(other, member *types.Const) bool {
+	fits := types.Identical(other.Type(), member.Type()) || types.Identical(other.Type(), s.program.meantTypeOf(member))
+	return fits && constant.Compare(other.Val(), token.EQL, member.Val())
 }
 
 func (s *speller) memberType(t types.Type) *Spelling {
