@@ -198,3 +198,34 @@ test "a file that was edited after it was read is left alone"
 
   expect io.read_text("shop/a.go") == "edited"
 }
+
+test "a member that only Linux has gets a placeholder only in a file for Linux" with scenarios {
+  files = [
+    (
+      "a.go",
+      `package shop; type Poller int; const ( Select Poller = iota; Poll ); func f(p Poller) { switch p { case Select: } }`,
+    ),
+    (
+      "a_linux.go",
+      `package shop; const Epoll Poller = 2; func g(p Poller) { switch p { case Select, Poll: } }`,
+    ),
+  ]
+
+  with_shop(files, () => {
+    expect run_command("check shop") == CommandResult {
+      exit_code: 1,
+      stdout: "a.go:1:89: switch on Poller is missing Poll, Epoll\n"
+        + "a_linux.go:1:58: switch on Poller is missing Epoll\n",
+    }
+
+    expect run_command("write shop") == CommandResult {
+      exit_code: 1,
+      stdout: "a.go: added 1 case\na_linux.go: added 1 case\n",
+      stderr: "missingcase: no placeholder can be written for these:\n"
+        + "a.go:1:89: switch on Poller is missing Epoll\n",
+    }
+
+    expect read_file("shop/a.go") is some(for_all) and for_all.contains("case Poll:")
+    expect read_file("shop/a_linux.go") is some(for_linux) and for_linux.contains("case Epoll:")
+  })
+}
