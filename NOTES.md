@@ -14,8 +14,6 @@
 - **Should more kinds of switch be judged?** `switch { case s == A: }`, `switch int(s)`,
   `switch any(shape).(type)` and a switch on a type parameter aren't, though the spec says every switch.
   They're often meant to pick out a few members.
-- **Should `write` look at other builds?** It tries only the one that's checked. A placeholder in a shared
-  file, for a member that only Linux has, breaks the build for Windows. That falls short of rule 5.
 - **Should two types ever share a name in the policy?** A type that's declared in a function has the same
   name as one at its package's top level, and a member in the module's root package has no prefix. A rule
   for that name is about both. Longer names would tell them apart, and would change existing policies.
@@ -36,6 +34,7 @@
 5. After the proposed cases are added, nothing that could be written is missing, no case is there
    twice, and the module still compiles.
 6. My files change only when I ask, and then nothing that I wrote is lost.
+7. A placeholder never puts a name from a limited file into a file that isn't limited in the same way.
 
 ## Other rules
 Members:
@@ -84,6 +83,10 @@ Files:
 - As for `./...`, testdata, nested modules, linked folders and names that start with `.` or `_` are skipped.
   So is what's below a folder called vendor, though that folder's own files are checked. A package that's
   skipped for its name is checked, without its tests, once something imports it. go.mod's `ignore` isn't read.
+- A file is limited if it has a system or an architecture in its name, or any build line. Two are limited in
+  the same way if those all match, whatever the line's spacing, and whether it's `//go:build` or `// +build`.
+  Rule 7 covers aliases and type arguments too, even from the standard library or the vendor folder.
+  A placeholder uses the member's first name that's allowed.
 - A placeholder can make its type a member of another interface, so they're added in up to four rounds.
   If more would still be needed, none is proposed.
 - `write` replaces one file at a time, and stops with 2 at one that has changed, is a link or can't be

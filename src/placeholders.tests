@@ -117,3 +117,45 @@ test "an instance gets a case though its argument was written with a private ali
     expect run_command("diff shop").stdout.contains("+case order.Batch[map[order.ID]any]:\n")
   })
 }
+
+test "a name from a limited file gives way to the first that's allowed" with scenarios {
+  (limited, for_all, expected) = each(
+    (`const Epoll K = 1`, `const ( Best K = 1; Native = Best )`, "Best"),
+    (`type T int; func (T) i() {}`, `type ( Best = T; Native = T )`, "Best"),
+    (`type T int; func (*T) i() {}`, `type Best = *T`, "Best"),
+    (`type T int; type Best = T; func (T) i() {}`, "", ""),
+    (`type fd = int; var _ = []I{Box[fd]{}}`, "", "Box[int]"),
+    (`import "syscall"; var _ = []I{Box[syscall.EpollEvent]{}}`, "", ""),
+    (`import "lib"; var _ = []I{Box[lib.Event]{}}`, "", ""),
+  )
+
+  source = `
+    package shop
+    type ( K int; I interface{ i() }; Box[E any] struct{} )
+    func (Box[E]) i() {}
+    func f(k K, x I) { switch k {}; switch x.(type) {} }
+    `
+  files = [
+    ("a.go", source),
+    ("a_linux.go", "package shop; {limited}"),
+    ("b.go", "package shop; {for_all}"),
+    ("vendor/lib/lib_linux.go", "package lib; type Event int"),
+  ]
+
+  with_shop(files, () => {
+    shown = run_command("diff shop")
+    cases = shown.stdout.lines().filter_map(line => line.strip_prefix("+case ")?.trim_suffix(":"))
+    expect cases.join(", ") == expected and shown.exit_code == 1
+  })
+}
+
+test "a test file is limited by its name as any other is" with scenarios {
+  files = [
+    ("a_linux.go", `package shop; type K int; const A K = 1`),
+    ("a_linux_test.go", `package shop; func f(k K) { switch k {} }`),
+  ]
+
+  with_shop(files, () => {
+    expect run_command("write shop") == CommandResult { stdout: "a_linux_test.go: added 1 case\n" }
+  })
+}

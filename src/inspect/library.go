@@ -19,17 +19,19 @@ const defaultGoroot = "/usr/local/go"
 type library struct {
 	source   string
 	fset     *token.FileSet
+	limits   limits
 	sizes    types.Sizes
 	packages map[string]*types.Package
 }
 
-func newLibrary(goroot string, fset *token.FileSet) *library {
+func newLibrary(goroot string, fset *token.FileSet, limits limits) *library {
 	if !isFolder(filepath.Join(goroot, "src", "runtime")) {
 		goroot = defaultGoroot
 	}
 	return &library{
 		source:   filepath.Join(goroot, "src"),
 		fset:     fset,
+		limits:   limits,
 		sizes:    types.SizesFor("gc", build.Default.GOARCH),
 		packages: map[string]*types.Package{"unsafe": types.Unsafe},
 	}
@@ -55,10 +57,11 @@ func (l *library) Import(packagePath string) (*types.Package, error) {
 	}
 	var files []*ast.File
 	for _, name := range listed.GoFiles {
-		file, err := parser.ParseFile(l.fset, filepath.Join(folder, name), nil, parser.SkipObjectResolution)
+		file, err := parser.ParseFile(l.fset, filepath.Join(folder, name), nil, parser.ParseComments|parser.SkipObjectResolution)
 		if err != nil {
 			return nil, err
 		}
+		l.limits.add(l.fset, file)
 		files = append(files, file)
 	}
 

@@ -17,6 +17,7 @@ import (
 type Module struct {
 	importPath string
 	fset       *token.FileSet
+	limits     limits
 	library    *library
 	programs   []*program // The first is the module without its tests.
 	problems   []string
@@ -31,16 +32,18 @@ type Module struct {
 	typesByKey        map[string]types.Type
 	keysByDeclaration map[*types.TypeName][]string
 	templates         map[types.Object][]template
+	aliases           map[*types.Package][]*types.TypeName // once a package is asked about
 	newImports        map[importName]*types.Package
 }
 
 // Load returns the module, or else the reasons why it doesn't compile.
 func Load(goroot, importPath string, files []File, tags []string) (*Module, []string) {
-	fset := token.NewFileSet()
+	fset, limits := token.NewFileSet(), limits{}
 	m := &Module{
 		importPath:        importPath,
 		fset:              fset,
-		library:           newLibrary(goroot, fset),
+		limits:            limits,
+		library:           newLibrary(goroot, fset, limits),
 		files:             map[string][]*ast.File{},
 		innerTests:        map[string][]*ast.File{},
 		outerTests:        map[string][]*ast.File{},
@@ -51,6 +54,7 @@ func Load(goroot, importPath string, files []File, tags []string) (*Module, []st
 		typesByKey:        map[string]types.Type{},
 		keysByDeclaration: map[*types.TypeName][]string{},
 		templates:         map[types.Object][]template{},
+		aliases:           map[*types.Package][]*types.TypeName{},
 		newImports:        map[importName]*types.Package{},
 	}
 	for _, file := range files {
@@ -96,6 +100,7 @@ func (m *Module) add(file File, tags []string) {
 	if syntax == nil {
 		return
 	}
+	m.limits.add(m.fset, syntax)
 	folder, name := path.Split(file.Path)
 	packagePath, group := path.Join(m.importPath, folder), m.files
 	if vendoredPath, isVendored := strings.CutPrefix(path.Clean(folder), "vendor/"); isVendored {

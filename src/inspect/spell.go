@@ -77,37 +77,54 @@ func (s *speller) standsFor(other, member *types.Const) bool {
 func (s *speller) memberType(t types.Type) *Spelling {
 	base, isPointer := baseOf(t)
 	spelling := s.baseType(base)
-	if spelling != nil && isPointer {
-		spelling.Code = "*" + spelling.Code
+	if !isPointer {
+		return spelling
 	}
+	if spelling == nil {
+		return s.alias(t)
+	}
+	spelling.Code = "*" + spelling.Code
 	return spelling
 }
 
 // baseType tries a type as it's written, and then its aliases.
 func (s *speller) baseType(t types.Type) *Spelling {
 	t = s.withoutHiddenAliases(t)
-	named, isNamed := t.(*types.Named)
-	if s.canName(t) {
-		if isNamed && named.TypeArgs().Len() == 0 {
-			return s.object(named.Obj())
-		}
-		s.imports = nil
-		code := types.TypeString(t, s.qualifier)
-		return &Spelling{code, s.imports}
+	if !s.canName(t) {
+		return s.alias(t)
 	}
+	if named, isNamed := t.(*types.Named); isNamed && named.TypeArgs().Len() == 0 {
+		return s.object(named.Obj())
+	}
+	s.imports = nil
+	code := types.TypeString(t, s.qualifier)
+	return &Spelling{code, s.imports}
+}
+
+func (s *speller) alias(t types.Type) *Spelling {
 	nearest := []*types.Package{s.unit.pkg}
-	if isNamed {
+	if named, _ := namedOf(t); named != nil {
 		nearest = append(nearest, named.Obj().Pkg())
 	}
 	for _, pkg := range append(nearest, s.unit.pkg.Imports()...) {
-		for _, name := range declared[*types.TypeName](pkg.Scope()) {
-			alias, isAlias := name.Type().(*types.Alias)
-			if isAlias && alias.TypeParams().Len() == 0 && types.Identical(alias, t) && s.canRefer(name) {
+		for _, name := range s.program.aliasesIn(pkg) {
+			if types.Identical(name.Type(), t) && s.canRefer(name) {
 				return s.object(name)
 			}
 		}
 	}
 	return nil
+}
+
+// aliasesIn leaves out those that are generic.
+func (m *Module) aliasesIn(pkg *types.Package) []*types.TypeName {
+	if _, isKnown := m.aliases[pkg]; !isKnown {
+		m.aliases[pkg] = slices.DeleteFunc(declared[*types.TypeName](pkg.Scope()), func(name *types.TypeName) bool {
+			alias, isAlias := name.Type().(*types.Alias)
+			return !isAlias || alias.TypeParams().Len() > 0
+		})
+	}
+	return m.aliases[pkg]
 }
 
 // withoutHiddenAliases returns Box[int] for Box[id], if id is an alias that can't be used here.
@@ -124,8 +141,8 @@ func (s *speller) withoutHiddenAliases(t types.Type) types.Type {
 }
 
 func (s *speller) object(object types.Object) *Spelling {
-	if s.lookup(object.Name()) == object { // It's in this package, or in one that's imported with a dot.
-		return &Spelling{Code: object.Name()}
+	if s.lookup(object.Name()) == object && s.isWithinLimit(object) {
+		return &Spelling{Code: object.Name()} // It's in this package, or in one that's imported with a dot.
 	}
 	if !s.canRefer(object) {
 		return nil
@@ -154,11 +171,22 @@ func (s *speller) canName(t types.Type) bool {
 }
 
 func (s *speller) canRefer(object types.Object) bool {
+	if !s.isWithinLimit(object) {
+		return false
+	}
 	pkg := object.Pkg()
 	if pkg == nil || pkg == s.unit.pkg {
 		return s.lookup(object.Name()) == object
 	}
 	return object.Exported() && object.Parent() == pkg.Scope() && s.canImport(pkg)
+}
+
+// isWithinLimit says whether a name's file has no limit, or the same one as the switch's. Any other name
+// may be missing from a build that isn't the one being checked.
+func (s *speller) isWithinLimit(object types.Object) bool {
+	limitAt := func(pos token.Pos) limit { return s.program.limits[s.program.fset.File(pos)] }
+	own := limitAt(object.Pos())
+	return own == limit{} || own == limitAt(s.pos)
 }
 
 func (s *speller) lookup(name string) types.Object {
