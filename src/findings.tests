@@ -47,15 +47,103 @@ test "a case counts by its value, however it's written" with scenarios {
 test "switches on other things are left alone" with scenarios {
   expect_missing(
     each(
-      `switch int(s) { case 0: }`,
-      `switch { case s == A: }`,
+      `switch int64(s) { case 0: }`,
+      `switch int(int64(s)) { case 0: }`,
+      `int := func(Status) int { return 0 }; switch int(s) { case 0: }`,
+      `switch any(s) { case A: }`,
+      `switch {}`,
+      `switch { default: }`,
+      `switch true { case s == A: }`,
+      `switch { case s != A: }`,
+      `switch { case s == A && ok: }`,
+      `switch { case s == A || ok: }`,
+      `switch { case s == A, s > B: }`,
+      `switch { case s == A: ; case s == next(): }`,
+      `switch { case s == A: ; case o.Status == B: }`,
+      `switch { case o.Status == A, o.Next.Status == B: }`,
+      `var list []Order; switch { case list[0].Status == A, list[1].Status == B: }`,
+      `var get func() Order; switch { case get().Status == A: }`,
+      `var orders chan Order; switch { case (<-orders).Status == A: }`,
+      `switch { case next() == A: }`,
+      `switch { case int(s) == 0: }`,
+      `switch { case A == B: }`,
       `type Other Status; switch Other(s) { case 0: }`,
       `switch x { case Circle{}: }`,
-      `switch any(x).(type) { case Circle: }`,
+      `switch any(s).(type) { case Status: }`,
+      `type Thing any; switch Thing(x).(type) { case Circle: }`,
+      `any := func(Shape) any { return 0 }; switch any(x).(type) { case Circle: }`,
       `switch time.Now().Weekday() { case time.Monday: }`,
     ),
     "",
   )
+}
+
+test "a conversion that loses nothing, or a switch with no tag, is judged as the plain switch is"
+    with scenarios {
+  (body, missing) = each(
+    (`switch int(s) { case 0, int(B): }`, "C"),
+    (`type N = int; switch ((N)((next()))) { case 1: }`, "A, C"),
+    (`if s == A { return }; switch int(s) { case 1: }`, "C"),
+    (`switch int(s) { case 0: return; case 1, 2: }; switch s { case B: }`, "C"),
+    (`switch any(x).(type) { case Circle, error, int: }`, "*Oval, *Square"),
+    (`switch v := interface{}(x).(type) { case Round: _ = v }`, "*Square"),
+    (`type All = any; if _, ok := x.(Round); ok { return }; switch (All(x)).(type) {}`, "*Square"),
+    (`switch any(x).(type) { case *Circle, *Oval, *Square: }`, ""),
+    (`switch { case s == A || (Bee == (s)): }`, "C"),
+    (`switch t := next(); { case t == 0, t == C, t == 2: ; default: }`, "B (or Bee)"),
+    (`if o.Status == A { return }; switch { case o.Status == B: }`, "C"),
+    (`switch { case o.Status == A, (*o).Status == B: }`, "C"),
+    (`p := &s; switch { case *p == A, *p == B: }`, "C"),
+    (`var list []Order; switch { case list[0].Status == A, list[0].Status == B: }`, "C"),
+  )
+
+  expect_missing(body, missing)
+}
+
+test "those switches have the plain one's report and policy" with scenarios {
+  source = `
+    package shop
+    type Status string
+    const ( A Status = "a"; B Status = "b"; C Status = "c" )
+    type ( Shape interface{ shape() }; Circle struct{}; Square struct{} )
+    func (Circle) shape() {}
+    func (Square) shape() {}
+    func f(s Status, shape Shape) {
+      switch any(shape).(type) { case Circle: }
+      switch { case s == A || B == s: ; default: }
+      if s == A { return }
+      switch string(s) { case "b": }
+    }
+    `
+  lines = [
+    "a.go:8:3: switch on Shape is missing Square\n",
+    "a.go:9:3: switch on Status is missing C (the policy doesn't let its default stand in)\n",
+    "a.go:11:3: switch on Status is missing C\n",
+  ]
+
+  (rules, excused) = each(("", 0), ("ignore Square of Shape\nallow default for Status", 2))
+  with_shop([("a.go", source), ("missingcase.policy", rules)], () => {
+    expect run_command("check shop")
+      == CommandResult { exit_code: 1, stdout: lines[excused..].join("") }
+  })
+}
+
+test "a switch on a type parameter, or on an interface's value, is left alone in any form"
+    with scenarios {
+  source = `
+    package shop
+    type ( K int; I interface{ i() } )
+    const ( A K = iota; B )
+    func (K) i() {}
+    func f[N ~int, V I](n N, v V, x I) {
+      switch int(n) {}
+      switch N(A) {}
+      switch { case n == 0: }
+      switch any(v).(type) {}
+      switch { case x == A: }
+    }
+    `
+  expect_only_missing(source, "")
 }
 
 test "a group may be declared inside a function" with scenarios {

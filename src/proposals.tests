@@ -229,3 +229,25 @@ test "a member that only Linux has gets a placeholder only in a file for Linux" 
     expect read_file("shop/a_linux.go") is some(for_linux) and for_linux.contains("case Epoll:")
   })
 }
+
+test "a placeholder takes the form of its switch, and repeats no value" with scenarios {
+  (switch, written) = each(
+    (`switch { case s == A, s == "b":`, "s == C"),
+    (`switch { case "a" == (*p) || *p == Bee:`, "*p == C"),
+    (`switch string(s) { case "a", string(B):`, "string(C)"),
+    (`switch string := s; (text)(string) { case "a", Bee:`, "text(C)"),
+  )
+
+  start = `
+    package shop
+    type ( S string; text = string )
+    const ( A S = "a"; B S = "b"; C S = "c"; Bee = "b"; Sea = C )
+    func f(s S, p *S) {
+    `
+  with_shop([("a.go", "{start}\n{switch}\n}}\n")], () => {
+    expect run_command("write shop") == CommandResult { stdout: "a.go: added 1 case\n" }
+    expect run_command("write shop") == CommandResult {}
+    expect read_file("shop/a.go")
+      == "{start}\n{switch}\ncase {written}:\n\tpanic(\"TODO: handle C\")\n}}\n"
+  })
+}
