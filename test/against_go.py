@@ -56,6 +56,7 @@ func TryAll() {
 # This goes beside each set's declarations.
 HELPERS = """
 type Holder struct{ S T }
+type Anything = any
 
 func Coin() bool { return runs.Choose(2) == 1 }
 func Fresh() T { return all[runs.Choose(len(all))] }
@@ -159,14 +160,29 @@ class Source:
     def change(self, depth, jumps):
         self.add(self.rng.choice(self.changes))
 
+    def switch_form(self, cases):
+        """Returns what follows `switch`, the ways to write a case there, and the ways to join two."""
+        subject = self.subject
+        if self.on_types:
+            box = self.rng.choice(["", "", "", "any", "interface{}", "(Anything)"])
+            return f"{box}({subject}).(type)" if box else f"{subject}.(type)", ["{}"], [", "]
+        plain = (subject, ["{}"], [", "])
+        converted = (f"{self.set.basic}({subject})", [self.set.basic + "({})"], [", "])
+        no_tag = ("", [subject + " == {}", "{} == " + subject, f"(({subject}) == ({{}}))"], [", ", " || "])
+        return self.rng.choice([plain, plain, converted] + [no_tag] * 2 * bool(cases))
+
     def switch(self, depth, jumps):
         line = len(self.plain) + 1
         cases = self.rng.sample(self.set.cases, self.rng.randrange(3))
         self.covered[line] = set().union(*(members for _, members in cases))
         if self.is_simple:
             self.exact.add(line)
-        self.add(f"switch {self.subject}{'.(type)' * self.on_types} {{", f"Probe({line}, {self.subject}); ")
-        clauses = [f"case {self.rng.choice(spellings)}:" for spellings, _ in cases]
+        tag, forms, joins = self.switch_form(cases)
+        self.add(f"switch {tag} {{", f"Probe({line}, {self.subject}); ")
+        tests = [self.rng.choice(forms).format(self.rng.choice(spellings)) for spellings, _ in cases]
+        if tests and self.rng.random() < 0.3:
+            tests = [self.rng.choice(joins).join(tests)]
+        clauses = [f"case {test}:" for test in tests]
         clauses += ["default:"] * (self.rng.random() < 0.3)
         self.rng.shuffle(clauses)
         for clause in clauses:
@@ -214,7 +230,20 @@ def read_functions(folder):
     return [line for path in sorted(Path(folder).glob("*/functions.go")) for line in path.read_text().splitlines()]
 
 
-def try_placeholders(program):
+def look_for_repeats(source):
+    """The compiler allows a repeat in a switch with no tag, or on a bool. This needs gofmt's indents."""
+    covered, handled = iter(source.covered.values()), {}
+    text = Path(f"plain/use{source.number}/functions.go").read_text()
+    for indent, case in re.findall(r'^(\t*)(?:switch |(case .*):\n\t*panic\("TODO)', text, re.M):
+        if case:
+            member = re.search(r"\*?M\d", case)[0]
+            assert member not in handled[indent], f"use{source.number}: {case} is a repeat"
+            handled[indent].add(member)
+        else:
+            handled[indent] = set(next(covered))
+
+
+def try_placeholders(program, sources):
     run("gofmt", "-w", "plain")
     before = read_functions("plain")
     shutil.copytree("plain", "patched")
@@ -228,6 +257,8 @@ def try_placeholders(program):
     assert all(line in after for line in before), "a line was lost"
     assert run(program, "check", "plain") == run("gofmt", "-l", "plain") == ""
     run("go", "build", "-o", os.devnull, folder="plain")
+    for source in sources:
+        look_for_repeats(source)
 
 
 def main():
@@ -235,7 +266,7 @@ def main():
     sources = [Source(rng, number, closed_set) for number, closed_set in enumerate(drawn_sets.draw(rng))]
     write_modules(sources)
     compare_with_runs(os.environ["PROGRAM"], sources)
-    try_placeholders(os.environ["PROGRAM"])
+    try_placeholders(os.environ["PROGRAM"], sources)
 
 
 main()

@@ -24,6 +24,7 @@ class Constants:
     is_types = False
 
     def __init__(self, rng, basic):
+        self.basic = basic
         self.operators = ["==", "==", "!="] + ["<", "<=", ">", ">="] * (basic != "bool")
         self.declarations, self.members, self.cases = [f"type T {basic}", "const ("], {}, []
         for number, value in enumerate(rng.sample(VALUES[basic], min(rng.randint(2, 4), len(VALUES[basic])))):
