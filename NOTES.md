@@ -11,9 +11,6 @@
   warning. That falls short of rule 1. It could warn of such files, or run cgo and a C compiler on them.
   For now `type K int`, `const A K = C.X` and `var k K = K(C.get())` are seen.
 - **Should a constant in another package belong to a group?** It doesn't, so it can reach a switch unreported.
-- **Should more kinds of switch be judged?** `switch { case s == A: }`, `switch int(s)`,
-  `switch any(shape).(type)` and a switch on a type parameter aren't, though the spec says every switch.
-  They're often meant to pick out a few members.
 - **Should two types ever share a name in the policy?** A type that's declared in a function has the same
   name as one at its package's top level, and a member in the module's root package has no prefix. A rule
   for that name is about both. Longer names would tell them apart, and would change existing policies.
@@ -32,7 +29,7 @@
 3. An earlier check excuses a member only if that member really can't get past it.
 4. A default branch excuses nothing unless my team's policy allows it there.
 5. After the proposed cases are added, nothing that could be written is missing, no case is there
-   twice, and the module still compiles.
+   twice, even in a switch with no tag, and the module still compiles.
 6. My files change only when I ask, and then nothing that I wrote is lost.
 7. A placeholder never puts a name from a limited file into a file that isn't limited in the same way.
 
@@ -69,11 +66,17 @@ Members:
   member excuses nothing, and isn't an error.
 
 Switches:
-- A switch is judged by the type of what it switches on. One with no tag, on `int(status)`, on
-  `any(shape).(type)` or on an interface's value isn't judged. A case that isn't constant covers nothing.
+- A switch is judged by the type of what it switches on. A case that isn't constant covers nothing.
+- These are judged as the plain switch is, and count as earlier checks as it does:
+  - A conversion to the group's underlying type. The placeholder spells it as the switch does: `case string(C):`.
+  - `any(shape).(type)`, also by `interface{}` or an alias. `type Thing any` is another type, so it isn't judged.
+  - A switch with no tag and at least one case, whose cases all just compare one variable or field with
+    constants, by `==`, commas and `||`. The placeholder is `case s == C:`. `*p` and `list[i].Status` count
+    as that, and `list[i]` and `get().Status` don't.
 - Checks count if they're in the same function, on the same variable or field: comparisons with
   constants, switches, and `_, ok := x.(T)` in or just before an `if`. A panic, `os.Exit`,
   `runtime.Goexit`, `log.Fatal`, `log.Panic` and a test's `Fatal` or `Skip` leave as a return does.
+  An `if` on `string(s)` or `any(x)` isn't such a check.
 - An assignment ends what a check showed. If other code can reach the value, as through a pointer or a
   closure, so does any call or channel operation, and any assignment that could be to it under another
   name. Setting a number, string or bool field of another name isn't one. In a module that imports unsafe,

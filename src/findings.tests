@@ -51,6 +51,21 @@ test "switches on other things are left alone" with scenarios {
       `switch int(int64(s)) { case 0: }`,
       `int := func(Status) int { return 0 }; switch int(s) { case 0: }`,
       `switch any(s) { case A: }`,
+      `type Other Status; switch Other(s) { case 0: }`,
+      `switch x { case Circle{}: }`,
+      `switch any(s).(type) { case Status: }`,
+      `type Thing any; switch Thing(x).(type) { case Circle: }`,
+      `any := func(Shape) any { return 0 }; switch any(x).(type) { case Circle: }`,
+      `switch time.Now().Weekday() { case time.Monday: }`,
+    ),
+    "",
+  )
+}
+
+test "a switch with no tag is left alone unless it only compares one thing with constants"
+    with scenarios {
+  expect_missing(
+    each(
       `switch {}`,
       `switch { default: }`,
       `switch true { case s == A: }`,
@@ -67,12 +82,6 @@ test "switches on other things are left alone" with scenarios {
       `switch { case next() == A: }`,
       `switch { case int(s) == 0: }`,
       `switch { case A == B: }`,
-      `type Other Status; switch Other(s) { case 0: }`,
-      `switch x { case Circle{}: }`,
-      `switch any(s).(type) { case Status: }`,
-      `type Thing any; switch Thing(x).(type) { case Circle: }`,
-      `any := func(Shape) any { return 0 }; switch any(x).(type) { case Circle: }`,
-      `switch time.Now().Weekday() { case time.Monday: }`,
     ),
     "",
   )
@@ -93,6 +102,7 @@ test "a conversion that loses nothing, or a switch with no tag, is judged as the
     (`switch t := next(); { case t == 0, t == C, t == 2: ; default: }`, "B (or Bee)"),
     (`if o.Status == A { return }; switch { case o.Status == B: }`, "C"),
     (`switch { case o.Status == A, (*o).Status == B: }`, "C"),
+    (`type F float32; const (P F = 0.1; Q F = 1); r := P; switch { case (0.1) == r: }`, "Q"),
     (`p := &s; switch { case *p == A, *p == B: }`, "C"),
     (`var list []Order; switch { case list[0].Status == A, list[0].Status == B: }`, "C"),
   )
@@ -229,6 +239,8 @@ test "T and *T are asked for by what the module stores, or else by what it names
     (`var _ Shape = (*Circle)(nil)`, "*Circle"),
     (`var _ Shape = (*Circle)(nil); x = Circle{}`, "Circle"),
     (`println(any(&Circle{}))`, "Circle"),
+    (`switch any(x).(type) { case *Circle, Shape: }`, "*Circle"),
+    (`type Solid interface{ solid() }; switch any(Solid(nil)).(type) { case *Circle: }`, "Circle"),
     (`type wrapper struct{ Shape }`, "Circle"),
     (`type wrapper struct{ Shape }; x = wrapper{x}`, "Circle, wrapper"),
   )

@@ -34,6 +34,8 @@ func (m *Module) Opening(index Int, keys []string) Opening {
 		IsGenerated: opening.IsGenerated,
 		CasesAt:     opening.CasesAt,
 		ImportsAt:   opening.ImportsAt,
+		Prefix:      opening.Prefix,
+		Suffix:      opening.Suffix,
 		Spellings:   convert(opening.Spellings, func(s *inspect.Spelling) *Spelling { return (*Spelling)(s) }),
 	}
 }

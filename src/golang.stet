@@ -54,6 +54,8 @@ pub data Opening {
   is_generated: Bool,
   cases_at: Size,              // the offset at which a token or a comment starts
   imports_at: Size,            // the offset at which one ends
+  prefix: Text,                // what a case has before a member, such as "s == " or "string("
+  suffix: Text,                // and after it
   spellings: List<Spelling?>,  // for each key, or none if Go has no name for the member there
 }
 

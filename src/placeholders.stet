@@ -1,6 +1,6 @@
 // Adds a placeholder case for each missing member that can be named.
 import ./findings { Finding }
-import ./golang { File, Module, Spelling }
+import ./golang { File, Module, Opening, Spelling }
 import ./splice { Insertion }
 
 // A file as it was read, and with the placeholders that it has gained so far.
@@ -57,9 +57,8 @@ fn add_to_file(edit module: Module, edit change: Change, omissions: [Finding]) -
     opening = module.opening(finding.index, finding.missing.keys())
     spellings = opening.spellings.filter_map(spelling => spelling)
     if opening.is_generated or spellings.is_empty() { continue }
-    insertions.push(
-      splice.lines_before(change.after, opening.cases_at, spellings.flat_map(s => lines_for(s)))
-    )
+    cases = spellings.flat_map(spelling => lines_for(spelling, opening))
+    insertions.push(splice.lines_before(change.after, opening.cases_at, cases))
     for spelling in spellings { imports.extend(spelling.imports) }
     imports_at = opening.imports_at
     case_count += spellings.size
@@ -76,7 +75,7 @@ fn add_to_file(edit module: Module, edit change: Change, omissions: [Finding]) -
 }
 
 // An empty case would go on ignoring the member, and could leave its function without a return.
-fn lines_for(spelling: Spelling) -> List<Text> {
+fn lines_for(spelling: Spelling, opening: Opening) -> List<Text> {
   name = spelling.code.replace("\\", "\\\\").replace("\"", "\\\"")
-  ["case {spelling.code}:", "\tpanic(\"TODO: handle {name}\")"]
+  ["case {opening.prefix}{spelling.code}{opening.suffix}:", "\tpanic(\"TODO: handle {name}\")"]
 }

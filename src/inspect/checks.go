@@ -92,6 +92,7 @@ func (g *graph) compare(left ast.Expr, op token.Token, right ast.Expr, yes, no i
 func (g *graph) valueSwitch(stmt *ast.SwitchStmt, label string) {
 	g.stmt(stmt.Init, "")
 	if stmt.Tag == nil {
+		g.switches[stmt] = g.at
 		g.clauses(stmt.Body, label, g.branch)
 		return
 	}
@@ -99,11 +100,9 @@ func (g *graph) valueSwitch(stmt *ast.SwitchStmt, label string) {
 	g.switches[stmt] = g.at
 
 	// The tag is read once, so if a case changes the subject, later cases compare its old value.
-	isSteady := !slices.ContainsFunc(clausesOf(stmt.Body), func(clause *ast.CaseClause) bool {
-		return slices.ContainsFunc(clause.List, func(expr ast.Expr) bool { return g.isChangedBy(expr) })
-	})
+	isSteady := !slices.ContainsFunc(casesOf(stmt.Body), func(expr ast.Expr) bool { return g.isChangedBy(expr) })
 	g.clauses(stmt.Body, label, func(expr ast.Expr, yes, no int) {
-		if !isSteady || !g.compare(stmt.Tag, token.EQL, expr, yes, no) {
+		if !isSteady || !g.compare(g.withoutUnderlying(stmt.Tag), token.EQL, expr, yes, no) {
 			g.fork(expr, yes, no)
 		}
 	})
@@ -114,7 +113,7 @@ func (g *graph) typeSwitch(stmt *ast.TypeSwitchStmt, label string) {
 	g.changeIf(g.isChangedBy(stmt.Assign) || g.isDeclaredBy(stmt))
 	g.switches[stmt] = g.at
 	// A clause's type says which member an interface holds, but nothing about a constant's value.
-	isOnSubject := len(g.set.Constants) == 0 && (g.is(assertedBy(stmt)) || g.isDeclaredBy(stmt) && g.steps == "")
+	isOnSubject := len(g.set.Constants) == 0 && (g.is(g.withoutAny(assertedBy(stmt))) || g.isDeclaredBy(stmt) && g.steps == "")
 	g.clauses(stmt.Body, label, func(expr ast.Expr, yes, no int) {
 		if isOnSubject {
 			g.splitByType(expr, yes, no)

@@ -10,10 +10,11 @@ import (
 
 // An Opening says where new cases and their imports can go, as byte offsets, and how to write them.
 type Opening struct {
-	IsGenerated bool
-	CasesAt     int // the start of a token or a comment
-	ImportsAt   int // the end of one
-	Spellings   []*Spelling
+	IsGenerated    bool
+	CasesAt        int    // the start of a token or a comment
+	ImportsAt      int    // the end of one
+	Prefix, Suffix string // around a spelling, in a case
+	Spellings      []*Spelling
 }
 
 // Opening takes the index of a switch in the latest survey.
@@ -24,6 +25,8 @@ func (m *Module) Opening(index int, keys []string) Opening {
 		IsGenerated: ast.IsGenerated(s.file),
 		CasesAt:     file.Offset(s.placeForCases(file)),
 		ImportsAt:   file.Offset(s.placeForImports(file)),
+		Prefix:      s.prefix,
+		Suffix:      s.suffix,
 		Spellings:   s.spell(keys),
 	}
 }

@@ -186,12 +186,12 @@ func (s subject) isBeside(field ast.Expr) bool {
 	return isPlace && p.root == s.root && holder(p) == holder(s.place)
 }
 
-func (s subject) letsOtherCodeRun(node ast.Node) bool {
+func (u *unit) letsOtherCodeRun(node ast.Node) bool {
 	switch node := node.(type) {
 	case *ast.CallExpr:
-		callee := s.calleeOf(node)
+		callee := u.calleeOf(node)
 		isSize := callee == types.Universe.Lookup("len") || callee == types.Universe.Lookup("cap")
-		return !isSize && !s.info.Types[node.Fun].IsType()
+		return !isSize && !u.info.Types[node.Fun].IsType()
 	case *ast.UnaryExpr:
 		return node.Op == token.ARROW
 	case *ast.SendStmt:

@@ -31,9 +31,8 @@ type site struct {
 	file     *ast.File
 	function ast.Node
 	stmt     ast.Stmt
-	subject  ast.Expr // what it switches on
-	body     *ast.BlockStmt
-	set      Set
+	plainForm
+	set Set
 }
 
 func (m *Module) Survey() Survey {
@@ -111,14 +110,8 @@ func (m *Module) sites() []site {
 
 func (p *program) sitesIn(u *unit, file *ast.File) (sites []site) {
 	inspectWithFunction(file, func(node, function ast.Node) {
-		switch stmt := node.(type) {
-		case *ast.SwitchStmt:
-			// A switch on an interface's value compares more than its type.
-			if stmt.Tag != nil && !types.IsInterface(u.typeOf(stmt.Tag)) {
-				sites = append(sites, site{p, u, file, function, stmt, stmt.Tag, stmt.Body, Set{}})
-			}
-		case *ast.TypeSwitchStmt:
-			sites = append(sites, site{p, u, file, function, stmt, assertedBy(stmt), stmt.Body, Set{}})
+		if plain, isJudged := u.plainFormOf(node); isJudged {
+			sites = append(sites, site{p, u, file, function, node.(ast.Stmt), plain, Set{}})
 		}
 	})
 	return sites
@@ -164,14 +157,14 @@ func (m *Module) describe(s site, index int) Switch {
 	}
 	for _, clause := range clausesOf(s.body) {
 		described.HasDefault = described.HasDefault || clause.List == nil
-		for _, expr := range clause.List {
-			if matched := s.unit.info.Types[expr]; matched.Value != nil {
-				described.Cases = append(described.Cases, constantKey(matched.Value, lastName(expr)))
-			} else if matched.IsType() {
-				described.Cases = append(described.Cases, m.keysMatching(matched.Type, s.set)...)
-				if standIn := standInFor(matched.Type); standIn != nil {
-					described.Cases = append(described.Cases, m.keyOf(standIn))
-				}
+	}
+	for _, expr := range s.cases {
+		if matched := s.unit.info.Types[expr]; matched.Value != nil {
+			described.Cases = append(described.Cases, constantKey(matched.Value, lastName(s.unit.withoutUnderlying(expr))))
+		} else if matched.IsType() {
+			described.Cases = append(described.Cases, m.keysMatching(matched.Type, s.set)...)
+			if standIn := standInFor(matched.Type); standIn != nil {
+				described.Cases = append(described.Cases, m.keyOf(standIn))
 			}
 		}
 	}

@@ -166,13 +166,21 @@ func (f useFinder) visit(node, function ast.Node) {
 			f.expect(f.typeOf(node.Type), f.typeOf(node.X))
 		}
 	case *ast.TypeSwitchStmt:
-		for _, clause := range clausesOf(node.Body) {
-			for _, expr := range clause.List {
-				f.expect(f.typeOf(expr), f.typeOf(assertedBy(node)))
-			}
-		}
+		f.visitTypeSwitch(node)
 	case *ast.Ident:
 		f.visitInstance(node)
+	}
+}
+
+// A case under any(shape) looks for its type in the shape, unless no shape could have that type.
+func (f useFinder) visitTypeSwitch(stmt *ast.TypeSwitchStmt) {
+	written, plain := f.typeOf(assertedBy(stmt)), f.typeOf(f.withoutAny(assertedBy(stmt)))
+	for _, expr := range casesOf(stmt.Body) {
+		if t := f.typeOf(expr); types.IsInterface(t) || types.AssignableTo(f.substitute(t), f.substitute(plain)) {
+			f.expect(t, plain)
+		} else {
+			f.expect(t, written)
+		}
 	}
 }
 
