@@ -35,11 +35,11 @@ class Constants:
             if basic == "string" and number > 0 and not is_apart:
                 ways += [f"= {value}", f'= "" + {value}'] * 2
             self.declarations += [bystanders.replace("#", str(number)), f"{name} {rng.choice(ways)}"]
-            if basic != "string":
-                self.declarations.append(f'Unit{number} = "unit"')
             if rng.random() < 0.4:
                 self.declarations.append(f"Also{name} {rng.choice(ways + [f'= {name}', ''])}")
                 spellings.append(f"Also{name}")
+            if basic != "string":
+                self.declarations.append(f'Unit{number} = "unit"')
             self.members[name] = name
             self.cases.append((spellings, {name}))
         self.declarations.append(")")
