@@ -119,3 +119,38 @@ test "a skipped folder is checked once the module imports it" with scenarios {
 
   with_shop(files, () => { expect reported_by("write shop") == ["_made/kinds/a.go"] })
 }
+
+test "every command warns once of each checked file that imports C" with scenarios {
+  source = `
+    package shop
+    // enum { X, Y };
+    import "C"
+    type FromC C.int
+    const ( X FromC = C.X; Y FromC = C.Y )
+    func g(k FromC) { switch k { case X: }; switch C.int(k) {}; switch { case k == X: } }
+    `
+  files = [
+    ("a.go", source),
+    ("b.go", "package shop; {forgetful}"),
+    ("b_plan9.go", `package shop; import "C"`),
+    ("c.go", `package shop; import _ "example.com/shop/_made"`),
+    ("_made/a.go", `package made; import "C"`),
+    ("vendor/lib/a.go", `package lib; import "C"`),
+  ]
+
+  (command, exit_code, first_line) = each(
+    ("check", 1, "b.go:1:53: switch on K is missing A"),
+    ("diff", 1, "--- a/b.go"),
+    ("write", 0, "b.go: added 1 case"),
+    ("sets", 0, "K"),
+  )
+
+  with_shop(files, () => {
+    ran = run_command("{command} shop")
+    expect ran.exit_code == exit_code and ran.stdout.lines().first() == first_line
+    expect ran.stderr.lines() == [
+      "missingcase: _made/a.go imports C, so some cases may go unseen",
+      "missingcase: a.go imports C, so some cases may go unseen",
+    ]
+  })
+}
