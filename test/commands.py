@@ -19,9 +19,10 @@ def fill(template, **words):
     return re.sub(r"\b[A-Z]+\b", lambda word: words.get(word[0], word[0]), template)
 
 
-def run(*command, folder=".", exit_code=0):
+def run(*command, folder=".", exit_code=0, stderr=None):
     ran = subprocess.run(command, cwd=folder, capture_output=True, text=True, timeout=300)
     assert ran.returncode == exit_code, f"{command} exited with {ran.returncode}: {ran.stdout}{ran.stderr}"
+    assert stderr in (None, ran.stderr), f"{command} printed {ran.stderr!r}, and not {stderr!r}"
     return ran.stdout
 
 

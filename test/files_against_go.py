@@ -1,7 +1,8 @@
 #!/usr/bin/env python3
 """Draws modules and builds, and sees that $PROGRAM checks just the files that `go list` names.
 
-Every file has a switch that forgets a member, so the report says which files were checked.
+Every file has a switch that forgets a member, so the report says which files were checked. Every command
+has to warn of just those that Go would give to cgo.
 """
 import json
 import os
@@ -16,6 +17,8 @@ NAMES = ["f#.go"] * 4 + ["f#_test.go", "f#_linux.go", "f#_windows_test.go", "f#_
 CONSTRAINTS = [""] * 6 + ["pro", "!pro", "trial && pro", "ignore", "cgo", "!cgo", "unix"]
 SYSTEMS = [("linux", "amd64"), ("linux", "arm64"), ("windows", "amd64")]
 TAGS = ["", "pro", "trial,pro", "trial pro"]
+
+WARNING = "missingcase: {} imports C, so some cases may go unseen\n"
 
 
 def draw_file(rng, number, package, importable):
@@ -52,13 +55,14 @@ def draw_module(rng):
 
 
 def built_by_go(folder, tags):
-    """Returns the files of the packages in ./... and of their tests, and of all that those import."""
+    """Returns the kind of each file of the packages in ./... and of their tests, and of all that those import."""
     listed = run("go", "list", "-mod=mod", "-json", "-deps", "-test", "-tags", tags, "./...", folder=folder)
     return {
-        os.path.relpath(os.path.join(package["Dir"], name), folder)
+        os.path.relpath(os.path.join(package["Dir"], name), folder): kind
         for package in json.loads("[" + listed.replace("\n}\n{", "},{") + "]")
         if not package.get("Standard") and not package["ImportPath"].endswith(".test")
-        for name in package.get("GoFiles", []) + package.get("CgoFiles", [])
+        for kind in ["GoFiles", "CgoFiles"]
+        for name in package.get(kind, [])
     }
 
 
@@ -68,10 +72,14 @@ def main():
         folder, tags = f"files{number}", rng.choice(TAGS)
         os.environ["GOOS"], os.environ["GOARCH"] = rng.choice(SYSTEMS)
         write_module(folder, draw_module(rng))
-        built = built_by_go(folder, tags)
-        report = run(os.environ["PROGRAM"], "check", folder, "--tags", tags, exit_code=1)
+        kinds = built_by_go(folder, tags)
+        built = set(kinds)
+        warnings = "".join(WARNING.format(path) for path in sorted(built) if kinds[path] == "CgoFiles" and not path.startswith("vendor/"))
+        report = run(os.environ["PROGRAM"], "check", folder, "--tags", tags, exit_code=1, stderr=warnings)
         checked = set(re.findall(r"^(.*?):", report, re.M))
         assert checked == built, f"{folder}: left out {sorted(built - checked)}, and added {sorted(checked - built)}"
+        for command, exit_code in [("sets", 0), ("diff", 1), ("write", 0)]:
+            run(os.environ["PROGRAM"], command, folder, "--tags", tags, exit_code=exit_code, stderr=warnings)
 
 
 main()
