@@ -6,10 +6,6 @@
   If the module itself stores only the other form, this one isn't reported, which falls short of rule 1.
   But asking for both forms everywhere would flag nearly every switch. For now, a line such as
   `var _ = []Shape{Circle{}, &Circle{}}` makes both members.
-- **What should happen where a type or a value comes from C?** The tool doesn't run cgo. So `type K C.int`
-  isn't a set, `const A = K(C.X)` isn't a member, and a switch on `K(C.get())` isn't judged, all without a
-  warning. That falls short of rule 1. It could warn of such files, or run cgo and a C compiler on them.
-  For now `type K int`, `const A K = C.X` and `var k K = K(C.get())` are seen.
 - **Should a constant in another package belong to a group?** It doesn't, so it can reach a switch unreported.
 - **Should two types ever share a name in the policy?** A type that's declared in a function has the same
   name as one at its package's top level, and a member in the module's root package has no prefix. A rule
@@ -86,6 +82,7 @@ Files:
 - As for `./...`, testdata, nested modules, linked folders and names that start with `.` or `_` are skipped.
   So is what's below a folder called vendor, though that folder's own files are checked. A package that's
   skipped for its name is checked, without its tests, once something imports it. go.mod's `ignore` isn't read.
+- The warnings about files that import C come first, even if the module is then refused.
 - A file is limited if it has a system or an architecture in its name, or any build line. Two are limited in
   the same way if those all match, whatever the line's spacing, and whether it's `//go:build` or `// +build`.
   Rule 7 covers aliases and type arguments too, even from the standard library or the vendor folder.

@@ -77,6 +77,7 @@ fn run(options: Options) -> u8 {
   goroot = grants.readable(settings.path("GOROOT") else "/usr/local/go")
   tags = options.tags.split_in(tag_separators).map(tag => Text(tag))
   given = sources.read(root, tags)
+  warn_of_c(given, tags)
   is_complete = match options.command {
     :check(_) => {
       var module = Module.load(goroot, given.import_path, given.files, tags)
@@ -105,6 +106,13 @@ fn run(options: Options) -> u8 {
   }
 
   if is_complete { 0 } else { 1 }
+}
+
+// Only cgo could say what comes from C, and that isn't run.
+fn warn_of_c(given: sources.Sources, tags: [Text]) {
+  for path in given.importers_of_c(tags) {
+    io.print_error("missingcase: {path} imports C, so some cases may go unseen")
+  }
 }
 
 fn warn_of_remaining(proposal: Proposal) {

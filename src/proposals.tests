@@ -175,12 +175,14 @@ test "constants that take their values from C are told apart by name, and get no
     import "C"
     type K int
     const ( A K = C.X; B K = C.Y )
-    func f(k K) { if k >= B { return }; switch k { case A: } }
+    func f(k K) { if k >= B { return }; SWITCH }
     `
-  with_shop([("a.go", source)], () => {
+  switch = each(`switch k { case A: }`, `switch int(k) { case int(A): }`, `switch { case k == A: }`)
+  with_shop([("a.go", source.replace("SWITCH", switch))], () => {
     expect run_command("write shop") == CommandResult {
       exit_code: 1,
-      stderr: "missingcase: no placeholder can be written for these:\na.go:6:37: switch on K is missing B\n",
+      stderr: "missingcase: a.go imports C, so some cases may go unseen\n"
+        + "missingcase: no placeholder can be written for these:\na.go:6:37: switch on K is missing B\n",
     }
   })
 }

@@ -27,6 +27,18 @@ pub fn read(root: Path, tags: [Text]) -> Sources {
   Sources { import_path, files, policy: policy.parse(rules) }
 }
 
+// The paths of the build's files that import "C", in order, apart from those in the vendor folder.
+pub fn Sources.importers_of_c(self, tags: [Text]) -> List<Text> {
+  var paths = List<Text>()
+  for file in @files {
+    if not file.path.starts_with("vendor/") and Go.imports_of([file], tags).has("C") {
+      paths.push(file.path)
+    }
+  }
+
+  paths
+}
+
 fn read_files(entries: [io.WalkEntry]) -> List<File> {
   var files = List<File>()
   for entry in entries {
