@@ -154,3 +154,13 @@ test "every command warns once of each checked file that imports C" with scenari
     ]
   })
 }
+
+test "a file may import C more than once" with scenarios {
+  imports = each(`import "C"; import "C"`, `import ("C"; _ "io"; "C")`)
+  with_shop([("a.go", "package shop; {imports}; {forgetful}")], () => {
+    expect run_command("write shop") == CommandResult {
+      stdout: "a.go: added 1 case\n",
+      stderr: "missingcase: a.go imports C, so some cases may go unseen\n",
+    }
+  })
+}
