@@ -29,7 +29,7 @@ def draw_file(rng, number, package, importable):
     lines = [
         f"//go:build {constraint}\n" if constraint else "",
         f"package {rng.choice([package] * 9 + [f'{package}_test'] * 9 * is_test + ['documentation'])}",
-        'import "C"' if not is_test and rng.random() < 0.15 else "",
+        'import "C"\n' * rng.randint(1, 3) if not is_test and rng.random() < 0.15 else "",
         f'import _ "sample/{rng.choice(importable)}"' if importable and rng.random() < 0.2 else "",
         f"type K{number} int; const A{number} K{number} = 1; func _() {{ switch A{number} {{}} }}",
     ]
