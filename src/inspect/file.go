@@ -42,7 +42,26 @@ func (file File) parse(fset *token.FileSet, tags []string, mode parser.Mode) (*a
 	if syntax.Name.Name == "documentation" || !context.CgoEnabled && slices.Contains(importsIn(syntax), "C") {
 		return nil, nil // Go leaves these out too, though MatchFile doesn't.
 	}
+	dropRepeatsOfC(syntax)
 	return syntax, nil
+}
+
+// cgo lets a file import "C" many times, but the type checker takes only one.
+func dropRepeatsOfC(syntax *ast.File) {
+	count := 0
+	isRepeat := func(spec ast.Spec) bool {
+		if imported, _ := strconv.Unquote(spec.(*ast.ImportSpec).Path.Value); imported != "C" {
+			return false
+		}
+		count++
+		return count > 1
+	}
+	for _, decl := range syntax.Decls {
+		if imports, isGeneral := decl.(*ast.GenDecl); isGeneral && imports.Tok == token.IMPORT {
+			imports.Rparen = imports.End() - 1 // It still has to end there if it's left empty.
+			imports.Specs = slices.DeleteFunc(imports.Specs, isRepeat)
+		}
+	}
 }
 
 // ImportsOf passes over a file that has an error, since Load will report it.
