@@ -164,3 +164,23 @@ test "a file may import C more than once" with scenarios {
     }
   })
 }
+
+test "what go.mod ignores is skipped, until the module imports it" with scenarios {
+  gone = `package x; import _ "example.com/gone"`
+  source = "package k; {forgetful}"
+  files = [
+    ("go.mod", "module m\n\ngo 1.25\n\nignore ./node_modules\n\nignore (\n\tdrafts\n\t./gen\n)\n"),
+    ("a.go", `package m; import (_ "m/gen"; _ "lib/drafts")`),
+    ("gen/k.go", source[..]),
+    ("gen/k_test.go", "broken"),
+    ("gen/more/x.go", gone),
+    ("node_modules/x/x.go", gone),
+    ("vendor/lib/drafts/a.go", "package drafts"),
+    ("web/drafts/x.go", gone),
+    ("web/node_modules/k.go", source[..]),
+  ]
+
+  with_shop(files, () => {
+    expect reported_by("check shop") == ["gen/k.go", "web/node_modules/k.go"]
+  })
+}
