@@ -8,15 +8,19 @@ import json
 import os
 import re
 
-from commands import run, seeded, write_module
+from commands import GO_MOD, run, seeded, write_module
 
-MODULES, PACKAGES, FILES = 12, 25, 6
+MODULES, PACKAGES, FILES = 24, 25, 6
 
 FOLDERS = ["a", "b", "vendors", "a_test", "vendor", "testdata", "_old", ".cache", "nested"]
 NAMES = ["f#.go"] * 4 + ["f#_test.go", "f#_linux.go", "f#_windows_test.go", "f#_arm64.go", "_f#.go", ".f#.go"]
 CONSTRAINTS = [""] * 6 + ["pro", "!pro", "trial && pro", "ignore", "cgo", "!cgo", "unix"]
 SYSTEMS = [("linux", "amd64"), ("linux", "arm64"), ("windows", "amd64")]
 TAGS = ["", "pro", "trial,pro", "trial pro"]
+PATTERNS = ["{}", "./{}"] * 2 + ["{}/", "./{}/", "/{}", '"{}"', '"\\x2e/{}"', '"{} x"', "{}*", "{}/..."]
+IGNORES = ["ignore {}", "ignore {}// b", "// ignore {}", "ignore (\n\t{} // b\n\n\tmodule\n\tx\n)", "ignore(\r\n{}\r\n)", "ignore ()\nignore {}"]
+
+GO_HAS_IGNORE = "go1.25" in run("go", "list", "-f", "{{context.ReleaseTags}}", "unsafe")
 
 WARNING = "missingcase: {} imports C, so some cases may go unseen\n"
 
@@ -36,11 +40,23 @@ def draw_file(rng, number, package, importable):
     return name, "\n".join(lines) + "\n"
 
 
+def draw_go_mod(rng, folders):
+    """Its `ignore` lines name the start, the middle or the end of some folders' paths."""
+    lines = [GO_MOD]
+    for folder in rng.sample(folders, rng.randrange(5) * GO_HAS_IGNORE):
+        names = folder.split("/")
+        start = rng.randrange(len(names))
+        pattern = "/".join(names[start:rng.randint(start + 1, len(names))])
+        lines.append(rng.choice(IGNORES).format(rng.choice(PATTERNS).format(pattern)))
+    rng.shuffle(lines)
+    return "\n".join(lines) + "\n"
+
+
 def draw_module(rng):
     # The vendor folder at the top is for other modules, which main.tests covers.
     paths = {"/".join(rng.choices(FOLDERS, k=rng.randint(1, 3))) for _ in range(PACKAGES)}
     folders = ["."] + sorted(path for path in paths if not path.startswith("vendor/"))
-    files, importable = {}, []
+    files, importable = {"go.mod": draw_go_mod(rng, folders[1:])}, []
     for folder in folders:
         package = rng.choice(["p", "p", "p_test"])
         files[f"{folder}/a.go"] = f"package {package}\ntype K int; const A K = 1; func _() {{ switch A {{}} }}\n"
