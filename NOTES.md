@@ -81,7 +81,9 @@ Switches:
 Files:
 - As for `./...`, testdata, nested modules, linked folders and names that start with `.` or `_` are skipped.
   So is what's below a folder called vendor, though that folder's own files are checked. A package that's
-  skipped for its name is checked, without its tests, once something imports it. go.mod's `ignore` isn't read.
+  skipped for its name, or by go.mod, is checked, without its tests, once something imports it.
+- go.mod's `ignore ./x` skips that folder at the root, and `ignore x` one at any depth, each with all that's
+  below it. A vendored package can still be imported.
 - The warnings about files that import C come first, even if the module is then refused.
 - A file is limited if it has a system or an architecture in its name, or any build line. Two are limited in
   the same way if those all match, whatever the line's spacing, and whether it's `//go:build` or `// +build`.

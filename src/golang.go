@@ -9,6 +9,8 @@ func ImportsOf(files []File, tags []string) []string {
 	return inspect.ImportsOf(convert(files, convertFile), tags)
 }
 
+func Unquote(word string) string { return inspect.Unquote(word) }
+
 func ModuleLoad(goroot, importPath string, files []File, tags []string) (*Module, error) {
 	loaded, problems := inspect.Load(goroot, importPath, convert(files, convertFile), tags)
 	if len(problems) > 0 {

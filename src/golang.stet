@@ -69,6 +69,9 @@ pub port Go {
   // The paths that these files import. A file that the build leaves out imports nothing.
   imports_of(files: [File], tags: [Text]) readonly -> List<Text>
 
+  // The value of a Go string literal. Any other word is returned as it is.
+  unquote(word: Str) readonly -> Text
+
   Module.load(goroot: grants.Readable, import_path: Str, files: [File], tags: [Text]) -> Module
     fails DoesNotCompile
 

@@ -6,6 +6,7 @@ import io
 import settings
 import system
 import ./findings
+import ./go_mod
 import ./golang { DoesNotCompile, Module }
 import ./policy
 import ./proposals { Proposal }
@@ -132,7 +133,7 @@ pub fn main() -> u8 {
     match failure {
       io.Error(e) => trouble("{e.unquoted()}")
       settings.Invalid(e) => settings.report(e)
-      sources.NoModulePath(_) => trouble("go.mod has no module line")
+      go_mod.NoModulePath(_) => trouble("go.mod has no module line")
       policy.BadRule(e) => trouble("missingcase.policy:{e.line}: expected {policy.grammar}")
       DoesNotCompile(e) => trouble("the module doesn't compile, so it wasn't checked", e.problems)
       proposals.FailedTrial(e) =>

@@ -1,15 +1,19 @@
 // Finds and reads a Go module's files.
 import io
+import ./go_mod { GoMod }
 import ./golang { File, Go }
 import ./policy { Policy }
 
 pub data Sources { import_path: Text, files: List<File>, policy: Policy }
 
-pub data NoModulePath {}
-
 pub fn read(root: Path, tags: [Text]) -> Sources {
-  import_path = module_path(io.read_text("{root}/go.mod")) else fail NoModulePath {}
-  var files = read_files(io.walk(root, folder => is_listed(root, folder)))
+  module = go_mod.parse(io.read_text("{root}/go.mod"))
+  import_path = module.import_path
+  var entries = io.walk(root, folder => is_listed(root, module, folder))
+
+  // The vendor folder is always entered, but its own files may be ignored.
+  if module.ignores("vendor") { entries.retain(entry => parent_of(entry.name) != "vendor") }
+  var files = read_files(entries)
 
   // Go builds a package in a folder such as testdata too, once something imports it.
   var folders = Set.of(files.map(file => Text(parent_of(file.path))))
@@ -63,10 +67,10 @@ fn read_imported(root: Path, folder: Str) -> List<File> {
 }
 
 // These are the folders that Go's own pattern ./... enters, and the packages that are vendored.
-fn is_listed(root: Path, folder: Str) -> Bool {
+fn is_listed(root: Path, module: GoMod, folder: Str) -> Bool {
   name = last_name(folder)
   if not is_hidden(name) and folder.cut('/').0 == "vendor" { return true }
-  if is_hidden(name) or name == "testdata" { return false }
+  if is_hidden(name) or name == "testdata" or module.ignores(folder) { return false }
 
   // Further down, a folder called vendor is a package like any other, but what's below it isn't.
   if last_name(parent_of(folder)) == "vendor" { return false }
@@ -84,25 +88,3 @@ fn parent_of(path: Str) -> Str {
 }
 
 fn is_hidden(name: Str) -> Bool { name.starts_with(".") or name.starts_with("_") }
-
-fn module_path(go_mod: Str) -> Text? {
-  var is_next = false
-  for line in go_mod.lines() {
-    (code, _) = line.cut_text("//")
-    for position, word in code.words().list() {
-      if is_next and word != "(" { return word.trim_chars(quotes) }
-      if position == 0 and word is "module" | "module(" { is_next = true }
-    }
-  }
-
-  none
-}
-
-const quotes = ascii_set("\"`")
-
-test module_path {
-  "module example.com/shop\n\ngo 1.24\n"        => "example.com/shop"
-  "// module old\r\nmodule \"shop\" // new\r\n" => "shop"
-  "module (\n\tshop\n)\n"                       => "shop"
-  "go 1.24\nrequire module v1.0.0\n"            => none
-}

@@ -50,7 +50,7 @@ func (file File) parse(fset *token.FileSet, tags []string, mode parser.Mode) (*a
 func dropRepeatsOfC(syntax *ast.File) {
 	count := 0
 	isRepeat := func(spec ast.Spec) bool {
-		if imported, _ := strconv.Unquote(spec.(*ast.ImportSpec).Path.Value); imported != "C" {
+		if Unquote(spec.(*ast.ImportSpec).Path.Value) != "C" {
 			return false
 		}
 		count++
@@ -76,8 +76,16 @@ func ImportsOf(files []File, tags []string) (paths []string) {
 
 func importsIn(syntax *ast.File) (paths []string) {
 	for _, spec := range syntax.Imports {
-		imported, _ := strconv.Unquote(spec.Path.Value) // The parser has seen that it's a string.
-		paths = append(paths, strings.ToValidUTF8(imported, "?"))
+		paths = append(paths, Unquote(spec.Path.Value))
 	}
 	return paths
+}
+
+// Unquote returns the value of a string literal, and any other word as it is.
+func Unquote(word string) string {
+	value, err := strconv.Unquote(word)
+	if err != nil {
+		return word
+	}
+	return strings.ToValidUTF8(value, "?")
 }
