@@ -184,3 +184,10 @@ test "what go.mod ignores is skipped, until the module imports it" with scenario
     expect reported_by("check shop") == ["gen/k.go", "web/node_modules/k.go"]
   })
 }
+
+test "a module may use cgo.Incomplete" with scenarios {
+  source = `package shop; import "runtime/cgo"; type Opaque struct{ _ cgo.Incomplete }`
+  with_shop([("a.go", source), ("k.go", "package shop; {forgetful}")], () => {
+    expect reported_by("check shop") == ["k.go"]
+  })
+}
