@@ -9,6 +9,7 @@ import (
 	"go/types"
 	"os"
 	"path/filepath"
+	"slices"
 )
 
 // Where Go's installer puts Go. It's used if the folder that we're given has no standard library.
@@ -49,14 +50,15 @@ func (l *library) Import(packagePath string) (*types.Package, error) {
 		return nil, errors.New("it's neither in this module nor in the standard library")
 	}
 
+	// Every other package declares the same public names without cgo, and then needs nothing from C.
 	context := build.Default
-	context.CgoEnabled = false
+	context.CgoEnabled = context.CgoEnabled && packagePath == "runtime/cgo"
 	listed, err := context.ImportDir(folder, 0)
 	if err != nil {
 		return nil, err
 	}
 	var files []*ast.File
-	for _, name := range listed.GoFiles {
+	for _, name := range slices.Concat(listed.GoFiles, listed.CgoFiles) {
 		file, err := parser.ParseFile(l.fset, filepath.Join(folder, name), nil, parser.ParseComments|parser.SkipObjectResolution)
 		if err != nil {
 			return nil, err
@@ -65,7 +67,7 @@ func (l *library) Import(packagePath string) (*types.Package, error) {
 		files = append(files, file)
 	}
 
-	config := types.Config{Importer: importerFunc(l.importWithin), Sizes: l.sizes, IgnoreFuncBodies: true}
+	config := types.Config{Importer: importerFunc(l.importWithin), Sizes: l.sizes, FakeImportC: true, IgnoreFuncBodies: true}
 	pkg, err := config.Check(packagePath, l.fset, files, nil)
 	if err != nil {
 		return nil, err
