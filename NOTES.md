@@ -1,22 +1,10 @@
 # Notes
 
 ## Open questions
-- **Should `*T` be asked for where only code outside the module stores it?** Reflection can make one, as in
-  `reflect.New(reflect.TypeOf(Circle{})).Interface().(Shape)`, and so can a vendored generic function.
-  If the module itself stores only the other form, this one isn't reported, which falls short of rule 1.
-  But asking for both forms everywhere would flag nearly every switch. For now, a line such as
-  `var _ = []Shape{Circle{}, &Circle{}}` makes both members.
-- **Should a constant in another package belong to a group?** It doesn't, so it can reach a switch unreported.
-- **Should two types ever share a name in the policy?** A type that's declared in a function has the same
-  name as one at its package's top level, and a member in the module's root package has no prefix. A rule
-  for that name is about both. Longer names would tell them apart, and would change existing policies.
-- **What about a case that can't be written?** The spec wants every omission reported, and also wants the
-  proposed cases to leave nothing missing. But Go may have no name for a member at the switch: it's
-  private to another package, a local name hides it, or its package isn't one that this code depends on.
-  Such a member is reported, gets no placeholder, and `write` lists it and exits with 1. The same goes for
-  a switch in a generated file, and for a group with values that only C knows. The policy can excuse these.
-- **Should a placeholder panic?** The spec doesn't say what's in one. An empty case would quiet the
-  report while the member is still ignored, and can break a function's final `return`. So it panics.
+- **Should more than a file's name and build line hold a placeholder back?** Two kinds of member still get one
+  in a shared file, which can break another build: one from a file that imports "C" and has no build line,
+  and a type from a shared file whose private method is only in a limited one. Neither is declared in a
+  limited file, so rule 7 allows them. Holding them back would also refuse some placeholders that are safe.
 
 ## Rules that must always hold
 1. If a member can reach a switch that has no case for it, I'm told.
@@ -25,7 +13,7 @@
 3. An earlier check excuses a member only if that member really can't get past it.
 4. A default branch excuses nothing unless my team's policy allows it there.
 5. After the proposed cases are added, nothing that could be written is missing, no case is there
-   twice, even in a switch with no tag, and the module still compiles.
+   twice, even in a switch with no tag, and the module still compiles in the checked build.
 6. My files change only when I ask, and then nothing that I wrote is lost.
 7. A placeholder never puts a name from a limited file into a file that isn't limited in the same way.
 
@@ -48,6 +36,7 @@ Members:
   value that's passed straight to `gob.Register` is.
 - A type in any other package or in a function, a private one that a struct embeds, or an unnamed one such as
   `struct{ Circle }`, is a member only if the module stores or names it.
+- A form that only reflection or vendored code stores isn't asked for.
 - A generic type is a member with the interface's own type arguments if they fit, and once for each
   instance that the module stores or names. With none it's reported as `Box[T]`, with no placeholder,
   and a case for any instance covers it.
@@ -60,6 +49,7 @@ Members:
 - What a test file declares or stores counts only for the switches in that package's tests.
 - `ignore` hides a value only if it covers all of that value's names. A rule that names no real set or
   member excuses nothing, and isn't an error.
+- A rule covers both types that share a name, such as one in a function and one at its package's top level.
 
 Switches:
 - A switch is judged by the type of what it switches on. A case that isn't constant covers nothing.
@@ -84,11 +74,19 @@ Files:
   skipped for its name, or by go.mod, is checked, without its tests, once something imports it.
 - go.mod's `ignore ./x` skips that folder at the root, and `ignore x` one at any depth, each with all that's
   below it. A vendored package can still be imported.
-- The warnings about files that import C come first, even if the module is then refused.
+- The warnings about files that import C come first, in path order, even if the module is then refused.
+
+Placeholders:
+- A placeholder panics. An empty case would quiet the report while the member is still ignored.
+- A case that can't be written stays reported, and `write` lists it and exits with 1. That's so where each of
+  the member's names is private to another package, hidden by a local name, in a package that this code doesn't
+  depend on, or barred by rule 7. The same goes for a switch in a generated file, and for a group with values
+  that only C knows. The policy can excuse these.
 - A file is limited if it has a system or an architecture in its name, or any build line. Two are limited in
   the same way if those all match, whatever the line's spacing, and whether it's `//go:build` or `// +build`.
   Rule 7 covers aliases and type arguments too, even from the standard library or the vendor folder.
-  A placeholder uses the member's first name that's allowed.
+  A placeholder uses the member's first name that's allowed. It repeats the switch's own variable or conversion
+  wherever that's declared, since the file has that name already.
 - A placeholder can make its type a member of another interface, so they're added in up to four rounds.
   If more would still be needed, none is proposed.
 - `write` replaces one file at a time, and stops with 2 at one that has changed, is a link or can't be

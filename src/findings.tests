@@ -465,3 +465,32 @@ test "the form that's registered with gob is a member, since its decoder makes t
   register = each(`gob.Register(&Busy{})`, `gob.RegisterName("busy", new(Busy))`)
   expect_faults(register + `; switch cell.(type) { case Busy: }`, "*Busy")
 }
+
+test "a form that only reflection stores is asked for once a `var _` line stores it too"
+    with scenarios {
+  (line, missing) = each(("", ""), (`var _ = []Shape{Circle{}, &Circle{}}`, "*Circle"))
+  source = `
+    package shop
+    import "reflect"
+    type ( Shape interface{ shape() }; Circle struct{} )
+    func (Circle) shape() {}
+    var x = reflect.New(reflect.TypeOf(Circle{})).Interface().(Shape)
+    func f() { switch x.(type) { case Circle: } }
+    `
+  expect_only_missing("{source}\n{line}", missing)
+}
+
+test "a rule covers both types that share a name" with scenarios {
+  source = `
+    package shop
+    type K int
+    const A K = 1
+    func f() { switch A {} }
+    func g() { type K int; const B K = 1; switch B {} }
+    `
+  (rules, count) = each(("", 2), ("ignore K", 0))
+  with_shop([("a.go", source), ("missingcase.policy", rules)], () => {
+    checked = run_command("check shop")
+    expect checked.stderr == "" and checked.stdout.lines().size == count
+  })
+}
