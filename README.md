@@ -24,11 +24,30 @@ earlier check returns, or for `Canceled`, because `Cancelled` has the same value
 It exits with 0 if nothing is missing, 1 if something still is, and 2 if it couldn't do the job.
 
 **A placeholder is `panic("TODO: handle order.Refunded")`,** even where a default used to take that
-member, so fill it in before you ship.
+member, so fill it in before you ship. It never names something from a limited file, such as a_linux.go or one
+with a build line, unless the switch's file is limited in the same way. A case that can't be written stays
+reported, and `write` exits with 1.
 
 The module has to compile, and may import only itself, its vendor folder and the standard library. That's
 read from `$GOROOT`, or else from Go's default place, /usr/local/go. A run checks one build and its
 tests, which you choose with `--tags a,b`, `GOOS` and `GOARCH`. [NOTES.md](NOTES.md) has the finer rules.
+
+## Its limits
+- **These constants aren't members:** one in another package or scope than its type, and an untyped number. An
+  untyped string is one only if the nearest typed constant above it in its block is a member of a group of
+  strings, as in `const ( Paid Status = "paid"; Refunded = "refunded" )`.
+- **These switches aren't judged:** one on a type parameter or on an interface's value, one on a conversion to a
+  type that isn't a closed set, and one with no tag. But three forms are judged as the plain switch is:
+  `switch string(s)` with the group's own underlying type, `switch any(shape).(type)`, and
+  `switch { case s == A || s == B: }`, where every case just compares one variable or field with constants.
+- **Placeholders are tried only in the checked build,** so compile your others after `write`. There, a type may
+  lack its methods, two constants may have one value, or cgo may be off.
+- **A `T` or a `*T` that only reflection or vendored code stores isn't asked for.** The line
+  `var _ = []Shape{Circle{}, &Circle{}}` makes both forms members.
+- **cgo isn't run,** so `type K C.int` isn't a set, `K(C.X)` isn't a member, and a switch on `K(C.get())` isn't
+  judged. For each checked file that imports "C", outside the vendor folder, every command prints
+  `missingcase: PATH imports C, so some cases may go unseen` on standard error. The exit code doesn't change.
+- **A value that changes in a data race** isn't seen to change.
 
 ## The team's policy
 A default branch excuses nothing unless missingcase.policy, beside go.mod, says so. Names are as `sets`
@@ -48,31 +67,32 @@ switch's cases and each function's control flow. The Stet in src decides what's 
 
 | What's proved | Where the proof stops |
 |-|-|
-| A group has one member for each value, with the names of just the constants that have it. A `T` or a `*T` that's described as stored in a sealed interface is a member. A public type beside the interface is one in some form, and nothing but an implementer is. | Finding the stores is only tested. So is which other forms are members, such as those that are only named. |
+| A group has one member for each value, with the names of just the constants that have it. A `T` or a `*T` that's described as stored in a sealed interface is a member. A public type beside the interface is one in some form, and nothing but an implementer is. | Which constants are in a group is only tested, as is finding the stores. So is which other forms are members, such as those that are only named. |
 | The search rules a member out if it has no path to the switch, and only then. | The paths, and what can change the value along them, come from the Go. Which members one step lets through is only tested. |
 | A rule excuses just the set of that name, in its own file or folder. A member is ignored just when all of its names are. With no policy, a default excuses nothing. | Reading the policy's text into rules is only tested. Two types can have the same name (see [NOTES.md](NOTES.md)). |
-| The findings are exactly the members that have no case, have a path and aren't excused. Each switch is judged by its own set and its own flow, and is listed at most once. | Which members a case matches comes from the Go. |
-| `check` makes its report from all those findings, and exits with 0 just when there are none. | Finding the files of the build, and that the report's text shows each finding, are only tested. So is what `diff` and `sets` print, and their exit codes. |
-| Only `write` changes a file, and only by a call that first compares it with an earlier reading. What's saved has every byte of that reading, in order. | What's inserted, and where, is only tested. |
+| The findings are exactly the members that have no case, have a path and aren't excused. Each switch is judged by its own set and its own flow, and is listed at most once. | Which switches are judged, and which members a case matches, come from the Go. |
+| `check` makes its report from all those findings, and exits with 0 just when there are none. | Finding the files of the build, and that the report's text shows each finding, are only tested. So is what `diff` and `sets` print, their exit codes, and the warnings about C. |
+| Only `write` changes a file, and only by a call that first compares it with an earlier reading. What's saved has every byte of that reading, in order. | What's inserted, and where, is only tested. So is keeping a limited file's names out of other files. |
 | The proposed files come from the module that was read, and are the very ones that passed the trial below. `write` exits with 0 only if it saved them all, and the trial found nothing missing. | That a member with no placeholder really can't be named is only tested. |
 
 **Checked on every run** of `diff` and `write`, before anything is printed or saved: with the placeholders
-the module passes Go's type checker, which refuses a repeated number, string or type in a switch, and no
-more cases would be proposed. If not, nothing is proposed.
+the module passes Go's type checker, which refuses a repeated number, string or type in a switch with a tag,
+and no more cases would be proposed. If not, nothing is proposed. That no case is repeated in a switch with no
+tag, or on a bool, is only tested.
 
 **Only tested:** all of the Go, and what the table's second column names. These scripts draw Go modules,
 and compare the report with what Go itself builds and runs. Each takes a seed as its argument.
 
 | Script | What it draws |
 |-|-|
-| test/against_go.py | Closed sets, and 600 functions with checks, loops and jumps. It also writes their placeholders, and compiles those. |
+| test/against_go.py | Closed sets, and 720 functions with checks, loops, jumps and each form of switch. It also writes their placeholders, compiles those and looks for repeats. |
 | test/aliases_against_go.py | 1,600 ways to change a value after a check: by pointers, closures, goroutines, reflect and unsafe. |
 | test/stores_against_go.py | 1,000 ways to get a `T` or a `*T` into an interface: by conversions, assertions, generic code and gob. |
 | test/interfaces_against_go.py | 40 ways to declare and seal an interface, in a library that stores none of its types. |
 | test/generics_against_go.py | 150 interfaces that hold instances of generic types. |
-| test/files_against_go.py | Folders, file names, imports, tags and systems, which decide what's in a build. |
+| test/files_against_go.py | Folders, file names, imports, tags, systems and go.mod's `ignore` lines, which decide what's in a build and what's warned of. |
+| test/builds_against_go.py | Sets whose names are spread over limited files. It writes their placeholders, and compiles four builds. |
 
-**Not seen at all:** a store that only reflection or a vendored package makes, a type or a value that
-comes from C through cgo, and a value that changes in a data race. [NOTES.md](NOTES.md) has examples.
+test/library_against_go.py checks a module that uses the standard library's public names.
 
 On Go's own compiler and tools, `check` takes about 15 seconds, and `diff` a minute for a million cases.
