@@ -18,6 +18,8 @@ SHAPES = {
     "comments": (GROUP, "// one\n// two\n// three\nfunc f#(k K) {\nswitch k {\ncase A:\n// the rest\ndefault:\n}\n}\n"),
     "interfaces": ("", "type I# interface{ i#() }\ntype T# struct{}\nfunc (*T#) i#() {}\nfunc f#(x I#) {\nswitch x.(type) {\n}\n}\n"),
     "other types": (GROUP, "type N# int\nfunc f#(k K, n N#) {\nswitch n {\n}\nswitch k {\ncase A:\n}\n}\n"),
+    "untyped strings": ("", 'type K# string\nconst (A# K# = "a"; B# = "b")\nfunc f#(k K#) {\nswitch string(k) {\ncase "a":\n}\n}\n'),
+    "no tag": (GROUP, "func f#(k K) {\nswitch {\ncase k == A:\n}\n}\n"),
     "variables": (GROUP, "var v# K\nfunc f#() {\nif v# == A { return }\nswitch v# {\n}\n}\n"),
 }
 
