@@ -5,6 +5,8 @@
   in a shared file, which can break another build: one from a file that imports "C" and has no build line,
   and a type from a shared file whose private method is only in a limited one. Neither is declared in a
   limited file, so rule 7 allows them. Holding them back would also refuse some placeholders that are safe.
+- **Should a type error that comes from C be passed over?** With `type K C.int`, a module that has `int(k)`
+  builds, but is refused with 2. Passing over such errors would check the rest, and could hide real ones.
 
 ## Rules that must always hold
 1. If a member can reach a switch that has no case for it, I'm told.

@@ -47,6 +47,7 @@ tests, which you choose with `--tags a,b`, `GOOS` and `GOARCH`. [NOTES.md](NOTES
 - **cgo isn't run,** so `type K C.int` isn't a set, `K(C.X)` isn't a member, and a switch on `K(C.get())` isn't
   judged. For each checked file that imports "C", outside the vendor folder, every command prints
   `missingcase: PATH imports C, so some cases may go unseen` on standard error. The exit code doesn't change.
+  A module that converts such a `K`, as in `int(k)`, is refused, since the type checker can't tell what `K` is.
 - **A value that changes in a data race** isn't seen to change.
 
 ## The team's policy
