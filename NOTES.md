@@ -1,23 +1,26 @@
 # Notes
 
 ## Open questions
-- **Should more than a file's name and build line hold a placeholder back?** Two kinds of member still get one
-  in a shared file, which can break another build: one from a file that imports "C" and has no build line,
-  and a type from a shared file whose private method is only in a limited one. Neither is declared in a
-  limited file, so rule 7 allows them. Holding them back would also refuse some placeholders that are safe.
-- **Should a type error that comes from C be passed over?** With `type K C.int`, a module that has `int(k)`
-  builds, but is refused with 2. Passing over such errors would check the rest, and could hide real ones.
+- **Should two members that share a name count twice in the record?** An interface can have two, as when two
+  functions each declare a `type fake struct{ Shape }`. The ticket counts the switches that miss a name, so
+  they count once, and a new `fake` is passed over where the old one was accepted. Rule 8 holds only if a
+  member is known by its name. Counting both would report it, but a count would no longer be of switches.
 
 ## Rules that must always hold
-1. If a member can reach a switch that has no case for it, I'm told.
+1. If a member can reach a switch that has no case for it, I'm told, unless my policy excuses it or
+   I've accepted it.
 2. I'm never asked for a case that I have: not under another constant's name, an alias or an
    interface that covers it.
 3. An earlier check excuses a member only if that member really can't get past it.
 4. A default branch excuses nothing unless my team's policy allows it there.
-5. After the proposed cases are added, nothing that could be written is missing, no case is there
-   twice, even in a switch with no tag, and the module still compiles in the checked build.
+5. After the proposed cases are added, nothing that could be written is missing unless I've accepted it, no
+   case is there twice, even in a switch with no tag, and the module still compiles in the checked build.
 6. My files change only when I ask, and then nothing that I wrote is lost.
 7. A placeholder never puts a name from a limited file into a file that isn't limited in the same way.
+8. The record hides no more than was accepted: a new member, or an omission beyond its count, is always
+   reported unless my policy excuses it.
+9. Straight after `accept`, `check` passes in that build.
+10. `prune` never changes what `check` reports in that build.
 
 ## Other rules
 Members:
@@ -77,6 +80,7 @@ Files:
 - go.mod's `ignore ./x` skips that folder at the root, and `ignore x` one at any depth, each with all that's
   below it. A vendored package can still be imported.
 - The warnings about files that import C come first, in path order, even if the module is then refused.
+- A type error that comes from C refuses the module as any other does, as `int(k)` does with `type K C.int`.
 
 Placeholders:
 - A placeholder panics. An empty case would quiet the report while the member is still ignored.
@@ -89,7 +93,30 @@ Placeholders:
   Rule 7 covers aliases and type arguments too, even from the standard library or the vendor folder.
   A placeholder uses the member's first name that's allowed. It repeats the switch's own variable or conversion
   wherever that's declared, since the file has that name already.
+- Only a file's name and build line limit it. So a member still gets a placeholder in a shared file if it's from
+  a file that imports "C" and has no build line, or is a type from a shared file whose private method is only
+  in a limited one.
 - A placeholder can make its type a member of another interface, so they're added in up to four rounds.
   If more would still be needed, none is proposed.
 - `write` replaces one file at a time, and stops with 2 at one that has changed, is a link or can't be
   saved. The files before it keep their placeholders, and the module compiles.
+
+The record, missingcase.accepted:
+- A line counts the switches of one function, on one set, that are missing one name and that the policy doesn't
+  excuse. Functions or sets that share a name in a file, such as `init` or `_`, are counted together.
+- A method is `Type.Method`, by the name that its receiver is written with, even if that's an alias. A function
+  literal belongs to the top-level function around it, or else to the first name of its `var`, `const` or `type`.
+- A member is accepted in a function if each of its names has a line whose count is at least today's. Otherwise
+  it's reported at every switch there that's missing it.
+- `diff` and `write` count again with the placeholders in. So a case that can't be written is no longer listed
+  if the others bring its function back within the count.
+- `accept` only adds and raises, and `prune` only lowers and removes. They replace the record whole, sorted by each
+  field's bytes in turn, and with nothing to change they don't touch or create it. With no lines left, it's empty.
+- `prune` keeps the lines of a file that's there but isn't checked in this build, and of one that it isn't
+  allowed to look for. A path that isn't written as the report would print it, such as ./a.go, counts as gone.
+- Both stop with 2 if the record is a link, or has changed since they read it, as when two run at once. `accept`
+  also does if a line would have a path with a tab or a line break. Once the record is saved they exit with 0,
+  even if their summary can't be printed.
+- A line of only whitespace is blank. A count is decimal digits, of any size. A line that isn't UTF-8 is refused.
+- With `--all`, `check`, `diff` and `write` don't read the record, so a bad one doesn't stop them and `check` says
+  nothing of `prune`. The other commands take `--all`, and do just as they do without it.
