@@ -10,6 +10,7 @@ import ./go_mod
 import ./golang { DoesNotCompile, Module }
 import ./policy
 import ./proposals { Proposal }
+import ./record { RecordFile }
 import ./report
 import ./sources
 import ./splice
@@ -17,6 +18,7 @@ import ./splice
 // Finds the switches in a Go module that forget a constant or a type.
 data Options {
   tags: Text = "",  // build tags, with commas between them
+  all: Bool,        // have check, diff and write disregard missingcase.accepted
   command: Command,
 }
 
@@ -26,7 +28,7 @@ type Command =
   | write(folder: cli.File)  // add those placeholders to the files
   | sets(folder: cli.File)   // list the closed sets and their members
 
-Options is cli.Cli { tags as "--tags TAGS", command as "COMMAND" }
+Options is cli.Cli { tags as "--tags TAGS", all as "--all", command as "COMMAND" }
 
 const exit_trouble: u8 = 2
 
@@ -78,6 +80,7 @@ fn run(options: Options) -> u8 {
   goroot = grants.readable(settings.path("GOROOT") else "/usr/local/go")
   tags = options.tags.split_in(tag_separators).map(tag => Text(tag))
   given = sources.read(root, tags)
+  _kept = if options.reads_record() { record.read(root) } else { RecordFile.absent() }
   warn_of_c(given, tags)
   is_complete = match options.command {
     :check(_) => {
@@ -109,6 +112,13 @@ fn run(options: Options) -> u8 {
   if is_complete { 0 } else { 1 }
 }
 
+fn Options.reads_record(self) -> Bool {
+  match @command {
+    :check(_) | :diff(_) | :write(_) => not @all
+    :sets(_) => false
+  }
+}
+
 // Only cgo could say what comes from C, and that isn't run.
 fn warn_of_c(given: sources.Sources, tags: [Text]) {
   for path in given.importers_of_c(tags) {
@@ -135,6 +145,7 @@ pub fn main() -> u8 {
       settings.Invalid(e) => settings.report(e)
       go_mod.NoModulePath(_) => trouble("go.mod has no module line")
       policy.BadRule(e) => trouble("missingcase.policy:{e.line}: expected {policy.grammar}")
+      record.BadLine(e) => trouble("{record.file_name}:{e.line}: {e.problem.message}")
       DoesNotCompile(e) => trouble("the module doesn't compile, so it wasn't checked", e.problems)
       proposals.FailedTrial(e) =>
         trouble("the placeholders wouldn't work, so none is proposed", e.problems)

@@ -1,0 +1,58 @@
+// The record of accepted omissions, as it's kept in a file beside go.mod.
+import big
+import file_changes
+import system
+
+pub const file_name = "missingcase.accepted"
+
+// One name of a member, and where it's missing. These are a line's first four fields.
+pub data Omission { path: Text, function: Text, set_name: Text, name: Text }
+
+// How many switches may have each omission. The format puts no limit on a count.
+pub type Record = Map<Omission, big.Nat>
+
+// The file as it was read. By default there's none, and so nothing is accepted.
+pub type RecordFile {
+  pub readonly seen: file_changes.Snapshot = file_changes.Snapshot { bytes: none },
+  pub readonly record: Record = Record(),
+}
+
+pub table Problem | message: Str {
+  not_utf8        | "this line isn't UTF-8"
+  bad_fields      | "expected a file, a function, a set, a member and a count, with tabs between them"
+  bad_count       | "the count isn't a positive whole number"
+  repeated        | "an earlier line has the same file, function, set and member"
+}
+
+pub data BadLine { line: Int, problem: Problem }
+
+pub fn RecordFile.absent() -> RecordFile { RecordFile {} }
+
+pub fn read(root: Path) -> RecordFile {
+  seen = file_changes.snapshot("{root}/{file_name}")
+  RecordFile { seen, record: parse(seen.bytes else []) }
+}
+
+fn parse(contents: [u8]) -> Record {
+  var record = Record(), line = 0
+  for bytes in contents.split('\n') {
+    line += 1
+    text = bytes.utf8() else fail BadLine { line, problem: :not_utf8 }
+    if text.is_blank() { continue }
+    fields = text.trim_suffix("\r").split('\t').list()
+    [path, function, set_name, name, digits] = fields
+      else fail BadLine { line, problem: :bad_fields }
+    if fields.has("") { fail BadLine { line, problem: :bad_fields } }
+    count = parse_count(digits) else fail BadLine { line, problem: :bad_count }
+    omission = Omission { path, function, set_name, name }
+    if record.has(omission) { fail BadLine { line, problem: :repeated } }
+    record[omission] = count
+  }
+
+  record
+}
+
+fn parse_count(digits: Str) -> big.Nat? {
+  count = try big.Nat.parse_decimal(digits, system.no_limit)
+  if count.is_zero() { none } else { count }
+}
