@@ -49,6 +49,7 @@ func convertSwitch(s inspect.Switch) Switch {
 		Path:       s.Path,
 		Line:       s.Line,
 		Column:     s.Column,
+		Function:   s.Function,
 		Set:        s.Set,
 		Cases:      keySet(s.Cases),
 		HasDefault: s.HasDefault,

@@ -42,6 +42,7 @@ pub data Switch {
   path: Text,
   line: Size,
   column: Size,
+  function: Text,    // the top-level one that it's in, as in Order.Bill, or else what's declared
   set: Size,         // an index into the survey's sets
   cases: Set<Text>,  // the keys of the members that a case matches
   has_default: Bool,

@@ -5,6 +5,7 @@ import grants
 import io
 import settings
 import system
+import ./accepted
 import ./findings
 import ./go_mod
 import ./golang { DoesNotCompile, Module }
@@ -60,14 +61,14 @@ fn run(options: Options) -> u8 {
 
   // A write passes only if it has saved its proposal, and that leaves nothing missing.
   claim if succeeds and options.command is :write(_) {
-    any proposals.make(_, _, _) returned made {
+    any proposals.make(_, _, _, _) returned made {
       (result == 0) == made.remaining.is_empty()
         and any Proposal.save(saved, _) returned _ { identical(saved, made) }
     }
   }
 
   // What it proposes from is the module and the policy that it read, and it saves in that folder.
-  claim before proposals.make(_, proposed_from, _) {
+  claim before proposals.make(_, proposed_from, _, _) {
     last sources.read(_, _) returned read and identical(proposed_from, read)
   }
 
@@ -80,23 +81,23 @@ fn run(options: Options) -> u8 {
   goroot = grants.readable(settings.path("GOROOT") else "/usr/local/go")
   tags = options.tags.split_in(tag_separators).map(tag => Text(tag))
   given = sources.read(root, tags)
-  _kept = if options.reads_record() { record.read(root) } else { RecordFile.absent() }
+  kept = if options.reads_record() { record.read(root) } else { RecordFile.absent() }
   warn_of_c(given, tags)
   is_complete = match options.command {
     :check(_) => {
       var module = Module.load(goroot, given.import_path, given.files, tags)
-      omissions = findings.of(module.survey(), given.policy)
+      omissions = accepted.pass_over(findings.of(module.survey(), given.policy), kept.record)
       io.write_stdout(report.of_findings(omissions))
       omissions.is_empty()
     }
     :diff(_) => {
-      proposal = proposals.make(goroot, given, tags)
+      proposal = proposals.make(goroot, given, kept.record, tags)
       io.write_stdout(report.as_diff(proposal.changes))
       warn_of_remaining(proposal)
       proposal.changes.is_empty() and proposal.remaining.is_empty()
     }
     :write(_) => {
-      proposal = proposals.make(goroot, given, tags)
+      proposal = proposals.make(goroot, given, kept.record, tags)
       proposal.save(root)
       io.write_stdout(report.of_changes(proposal.changes))
       warn_of_remaining(proposal)

@@ -1,13 +1,15 @@
 // Tries the placeholders before anyone sees them, and saves them.
 import file_changes
 import grants
+import ./accepted
 import ./findings { Finding }
 import ./golang { DoesNotCompile, File, Module }
 import ./placeholders { Change }
+import ./record { Record }
 import ./sources { Sources }
 
 // Only `make` creates one. So the module compiles with these changes, and then nothing is missing
-// but `remaining`, for which no case can be written.
+// but what's accepted and `remaining`, for which no case can be written.
 pub type Proposal { pub readonly changes: List<Change>, pub readonly remaining: List<Finding> }
 
 pub data FailedTrial { problems: List<Text> }
@@ -16,16 +18,17 @@ pub data FailedTrial { problems: List<Text> }
 // then need a round of their own. A module that never settles is refused.
 const max_rounds = 4
 
-pub fn make(goroot: grants.Readable, given: Sources, tags: [Text]) -> Proposal {
+pub fn make(goroot: grants.Readable, given: Sources, record: Record, tags: [Text]) -> Proposal {
   // The module that last passed Go's type checker is the given one with just these changes.
   claim if succeeds {
     last Module.load(_, _, tried, _) returned _ and is_applied(result.changes, given.files, tried)
   }
 
-  // What that module is missing is `remaining`, and no case could be written for any of it.
+  // What that module is missing beyond the record is `remaining`, and no case could be written for
+  // any of it.
   claim if succeeds {
     last Module.survey(_) returned survey
-      and identical(result.remaining, findings.of(survey, given.policy))
+      and identical(result.remaining, accepted.pass_over(findings.of(survey, given.policy), record))
   }
 
   claim if succeeds {
@@ -42,7 +45,7 @@ pub fn make(goroot: grants.Readable, given: Sources, tags: [Text]) -> Proposal {
       fail FailedTrial { problems: e.problems }
     }
 
-    remaining = findings.of(module.survey(), given.policy)
+    remaining = accepted.pass_over(findings.of(module.survey(), given.policy), record)
     unsettled = placeholders.add(edit module, edit changes, remaining)
     if unsettled.is_empty() {
       changes.retain(change => change.case_count > 0)

@@ -18,6 +18,7 @@ type Survey struct {
 type Switch struct {
 	Path         string
 	Line, Column int
+	Function     string   // the name of the top-level declaration that it's in
 	Set          int      // an index into the survey's Sets
 	Cases        []string // the keys of the members that a case matches
 	HasDefault   bool
@@ -29,6 +30,7 @@ type site struct {
 	program  *program
 	unit     *unit
 	file     *ast.File
+	owner    ast.Node // the top-level function or spec
 	function ast.Node
 	stmt     ast.Stmt
 	plainForm
@@ -109,12 +111,46 @@ func (m *Module) sites() []site {
 }
 
 func (p *program) sitesIn(u *unit, file *ast.File) (sites []site) {
-	inspectWithFunction(file, func(node, function ast.Node) {
-		if plain, isJudged := u.plainFormOf(node); isJudged {
-			sites = append(sites, site{p, u, file, function, node.(ast.Stmt), plain, Set{}})
-		}
-	})
+	for _, owner := range topLevelOf(file) {
+		inspectWithFunction(owner, func(node, function ast.Node) {
+			if plain, isJudged := u.plainFormOf(node); isJudged {
+				sites = append(sites, site{p, u, file, owner, function, node.(ast.Stmt), plain, Set{}})
+			}
+		})
+	}
 	return sites
+}
+
+// topLevelOf returns a file's functions, and each spec of its other declarations.
+func topLevelOf(file *ast.File) (nodes []ast.Node) {
+	for _, decl := range file.Decls {
+		if block, isBlock := decl.(*ast.GenDecl); isBlock {
+			for _, spec := range block.Specs {
+				nodes = append(nodes, spec)
+			}
+		} else {
+			nodes = append(nodes, decl)
+		}
+	}
+	return nodes
+}
+
+// nameOf returns f for a function, T.m for a method, and a for `var a, b = …`.
+func nameOf(owner ast.Node) string {
+	function, isFunction := owner.(*ast.FuncDecl)
+	if isFunction && function.Recv != nil {
+		return firstName(function.Recv.List[0].Type) + "." + function.Name.Name
+	}
+	return firstName(owner)
+}
+
+func firstName(root ast.Node) string {
+	for node := range ast.Preorder(root) {
+		if name, isName := node.(*ast.Ident); isName {
+			return name.Name
+		}
+	}
+	panic("every declaration and receiver has a name")
 }
 
 // assertedBy returns the x of `switch x.(type)` or `switch v := x.(type)`.
@@ -150,10 +186,11 @@ func clausesOf(body *ast.BlockStmt) []*ast.CaseClause {
 func (m *Module) describe(s site, index int) Switch {
 	position := m.fset.PositionFor(s.stmt.Pos(), false) // A //line comment mustn't move it.
 	described := Switch{
-		Path:   position.Filename,
-		Line:   position.Line,
-		Column: position.Column,
-		Set:    index,
+		Path:     position.Filename,
+		Line:     position.Line,
+		Column:   position.Column,
+		Function: nameOf(s.owner),
+		Set:      index,
 	}
 	for _, clause := range clausesOf(s.body) {
 		described.HasDefault = described.HasDefault || clause.List == nil

@@ -1,0 +1,50 @@
+// Compares today's omissions with those that the record accepts.
+import big
+import ./findings { Finding }
+import ./record { Omission, Record }
+
+// How many switches have each omission today.
+type Counts = Map<Omission, Size>
+
+fn omission_of(finding: Finding, name: Text) -> Omission {
+  switch = finding.switch
+  Omission { path: switch.path, function: switch.function, set_name: finding.set_name, name }
+}
+
+fn tally(found: [Finding]) -> Counts {
+  var counts = Counts()
+  for finding in found {
+    for name in names_in(finding) { counts.get_or_insert(omission_of(finding, name), 0) += 1 }
+  }
+
+  counts
+}
+
+// Two members of an interface can share a name, and their switch still counts once.
+fn names_in(finding: Finding) -> Set<Text> {
+  var all = Set<Text>()
+  for _, names in finding.missing { all.extend(names) }
+  all
+}
+
+fn covers(record: Record, omission: Omission, count: Size) -> Bool {
+  record.get(omission) is some(allowed) and allowed.compare(big.Nat.from_u64(u64(count))) >= 0
+}
+
+// The findings without their accepted members.
+pub fn pass_over(found: [Finding], record: Record) -> List<Finding> {
+  if record.is_empty() { return found }  // This saves counting.
+  today = tally(found)
+  var left = List<Finding>()
+  for finding in found {
+    var missing = finding.missing
+    missing.retain((_, names) => not names.all(name => {
+      omission = omission_of(finding, name)
+      covers(record, omission, today.get(omission) else panic("it was counted"))
+    }))
+
+    if not missing.is_empty() { left.push(Finding { ..finding, missing }) }
+  }
+
+  left
+}

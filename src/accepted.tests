@@ -1,0 +1,164 @@
+import server/scenarios { CommandResult, read_file, run_command, write_file }
+import ./shop { with_shop }
+
+const sets = `
+  package shop
+  type Status int
+  const ( Paid Status = iota; Shipped; Canceled )
+  const Cancelled = Canceled
+  type ( Shape interface{ shape() }; Circle struct{}; Square struct{} )
+  func (Circle) shape() {}
+  func (*Square) shape() {}
+  `
+
+// A record's text, from lines that have a space in the place of each tab.
+fn record_of(lines: [Str]) -> Text { lines.map(line => line.replace(" ", "\t") + "\n").join("") }
+
+// Runs a test's commands on a module with those sets, this a.go and this record.
+fn with_record(source: Str, lines: [Str], scene: fn()) {
+  text = record_of(lines)
+  with_shop([("sets.go", sets), ("a.go", source), ("missingcase.accepted", text[..])], scene)
+}
+
+const billing = `
+  package shop
+  type Order struct{ Status Status }
+  func (o *Order) Bill() {
+  switch o.Status {
+  case Paid:
+  }
+  func() {
+  switch o.Status {
+  case Paid, Shipped:
+  }
+  }()
+  }
+  var label = func(s Status) {
+  switch s {
+  case Paid, Canceled:
+  default:
+  }
+  }
+  `
+
+const billing_lines: List<Str> = [
+  "a.go Order.Bill Status Canceled 2",
+  "a.go Order.Bill Status Cancelled 2",
+  "a.go Order.Bill Status Shipped 1",
+  "a.go label Status Shipped 1",
+]
+
+const no_default = " (the policy doesn't let its default stand in)"
+
+test "accepted members aren't reported, and get no placeholder" with scenarios {
+  with_record(billing, billing_lines, () => {
+    expect run_command(each("check shop", "diff shop", "write shop")) == CommandResult {}
+    expect read_file("shop/a.go") == billing
+  })
+}
+
+test "only a new member is reported and written, though lines move and constants are renumbered"
+    with scenarios {
+  with_record("// An Order is billed once.\n{billing}", billing_lines, () => {
+    write_file("shop/sets.go", sets.replace("Shipped;", "Refunded; Shipped;"))
+    expect run_command("check shop") == CommandResult {
+      exit_code: 1,
+      stdout: "a.go:5:1: switch on Status is missing Refunded\n"
+        + "a.go:9:1: switch on Status is missing Refunded\n"
+        + "a.go:15:1: switch on Status is missing Refunded{no_default}\n",
+    }
+
+    expect run_command("diff shop").stdout.lines().filter(line => line.starts_with("+case"))
+      == ["+case Refunded:", "+case Refunded:", "+case Refunded:"]
+    expect run_command("write shop") == CommandResult { stdout: "a.go: added 3 cases\n" }
+    expect run_command("check --all shop") == CommandResult {
+      exit_code: 1,
+      stdout: "a.go:5:1: switch on Status is missing Shipped, Canceled (or Cancelled)\n"
+        + "a.go:11:1: switch on Status is missing Canceled (or Cancelled)\n"
+        + "a.go:19:1: switch on Status is missing Shipped{no_default}\n",
+    }
+
+    expect read_file("shop/missingcase.accepted") == record_of(billing_lines)
+  })
+}
+
+test "--all disregards the record, and still follows the policy" with scenarios {
+  with_record(billing, billing_lines, () => {
+    write_file("shop/missingcase.policy", "allow default")
+    expect run_command("diff --all shop").stdout.count("+case") == 3
+    expect run_command("write --all shop") == CommandResult { stdout: "a.go: added 3 cases\n" }
+    expect read_file("shop/missingcase.accepted") == record_of(billing_lines)
+  })
+}
+
+test "a member is reported at every switch if its count is too low, or a name has no line"
+    with scenarios {
+  source = `
+    package shop
+    func f(s, t Status) { switch s { case Paid, Canceled: }; switch t { case Paid, Canceled: } }
+    func g(s Status) { switch s { case Paid: } }
+    type Box[T any] struct{}
+    func (b *Box[T]) Draw(s Shape) { switch s.(type) { case Circle: } }
+    `
+  lines = [
+    "a.go g Status Shipped 3",
+    "a.go f Status Shipped 1",
+    "a.go g Status Canceled 1",
+    "a.go Box.Draw Shape *Square 1",
+  ]
+
+  with_record(source, lines, () => {
+    expect run_command("check shop") == CommandResult {
+      exit_code: 1,
+      stdout: "a.go:2:23: switch on Status is missing Shipped\n"
+        + "a.go:2:58: switch on Status is missing Shipped\n"
+        + "a.go:3:20: switch on Status is missing Canceled (or Cancelled)\n",
+    }
+  })
+}
+
+const forgetful = "switch Paid \{ case Paid, Canceled: }"
+
+test "a line accepts nothing in another file, function or set" with scenarios {
+  line = each(
+    "sets.go f Status Shipped 1",
+    "a.go g Status Shipped 1",
+    "a.go f Shape Shipped 1",
+    "a.go f Status shipped 1",
+  )
+
+  with_record("package shop; func f() \{ {forgetful} }", [line], () => {
+    expect run_command("check shop").stdout == "a.go:1:26: switch on Status is missing Shipped\n"
+  })
+}
+
+test "a switch belongs to the top-level declaration around it" with scenarios {
+  (code, function, count) = each(
+    (`func f() { var g = func() { func() { SWITCH }() }; g(); SWITCH }`, "f", 2),
+    (`func init() { SWITCH }; func init() { SWITCH }`, "init", 2),
+    (`type T int; func (T) m() { SWITCH }`, "T.m", 1),
+    (`type T[K, V any] int; func (t (*(T[_, V]))) m() { SWITCH }`, "T.m", 1),
+    (`type T int; type P = *T; func (P) m() { SWITCH }`, "P.m", 1),
+    (`var a, b = func() { SWITCH }, func() { SWITCH }`, "a", 2),
+    (`var ( a = 1; b = []func(){func() { SWITCH }} )`, "b", 1),
+    (`var _, b = 1, func() { SWITCH }; func _() { SWITCH }`, "_", 2),
+    (`const n = len([1]func(){func() { SWITCH }})`, "n", 1),
+    (`type T [len([1]func(){func() { SWITCH }})]int`, "T", 1),
+  )
+
+  source = "package shop; {code.replace("SWITCH", forgetful)}"
+  with_record(source, ["a.go {function} Status Shipped {count}"], () => {
+    expect run_command("check shop") == CommandResult {}
+    expect run_command("check --all shop").stdout.lines().size == count
+  })
+}
+
+test "write counts again once its placeholders are in" with scenarios {
+  // No case can be written in the second switch, where a variable hides the member.
+  source = "package shop; func f() \{ {forgetful}; var Shipped int; _ = Shipped; {forgetful} }"
+  with_record(source, ["a.go f Status Shipped 1"], () => {
+    expect run_command("check shop").stdout.lines().size == 2
+    expect run_command("write shop") == CommandResult { stdout: "a.go: added 1 case\n" }
+    expect run_command("check shop") == CommandResult {}
+  })
+}
