@@ -48,3 +48,20 @@ pub fn pass_over(found: [Finding], record: Record) -> List<Finding> {
 
   left
 }
+
+// A record after `accept` or `prune`, with how many lines came or went, and how many counts moved.
+pub data Revision { record: Record, line_changes: Size = 0, count_changes: Size = 0 }
+
+pub fn Revision.size(self) -> Int { @line_changes + @count_changes }
+
+// Adds a line for each omission that has none, and raises each count that's too low.
+pub fn accept(found: [Finding], record: Record) -> Revision {
+  var revision = Revision { record }
+  for omission, count in tally(found) {
+    if covers(record, omission, count) { continue }
+    if record.has(omission) { revision.count_changes += 1 } else { revision.line_changes += 1 }
+    revision.record[omission] = big.Nat.from_u64(u64(count))
+  }
+
+  revision
+}

@@ -1,4 +1,6 @@
-import server/scenarios { CommandResult, read_file, run_command, write_file }
+import server/scenarios {
+  CommandResult, check_all_or_nothing, check_concurrent, read_file, run_command, write_file,
+}
 import ./shop { with_shop }
 
 const sets = `
@@ -160,5 +162,92 @@ test "write counts again once its placeholders are in" with scenarios {
     expect run_command("check shop").stdout.lines().size == 2
     expect run_command("write shop") == CommandResult { stdout: "a.go: added 1 case\n" }
     expect run_command("check shop") == CommandResult {}
+  })
+}
+
+fn summary(counts: Str) -> CommandResult {
+  CommandResult { stdout: "missingcase.accepted: {counts}\n" }
+}
+
+const excused = "package shop; func old(s Status) \{ switch s \{ case Paid: ; default: } }"
+
+test "accept adds and raises, and leaves out what the policy excuses" with scenarios {
+  with_record(billing, ["gone.go f Status Paid 1", "a.go Order.Bill Status Canceled 1"], () => {
+    write_file("shop/old.go", excused)
+    write_file("shop/missingcase.policy", "allow default in old.go\n")
+    expect run_command(each("accept shop", "accept --all shop")) == summary("added 3, raised 1")
+    expect read_file("shop/missingcase.accepted")
+      == record_of(billing_lines + ["gone.go f Status Paid 1"])
+    expect read_file("shop/a.go") == billing
+    expect run_command("check shop") == CommandResult {}
+  })
+}
+
+test "accept never lowers a count, so it can be run for each build" with scenarios {
+  high = "a.go f Status Shipped {each("3", "100000000000000000000")}"
+  with_record("package shop; func f() \{ {forgetful} }", [high], () => {
+    write_file("shop/pro.go", "//go:build pro\n\npackage shop; func g() \{ {forgetful} }")
+    write_file("shop/free.go", "//go:build !pro\n\npackage shop; func g() \{ {forgetful} }")
+    expect run_command("accept shop --tags pro") == summary("added 1, raised 0")
+    expect run_command("accept shop") == summary("added 1, raised 0")
+    expect read_file("shop/missingcase.accepted")
+      == record_of([high, "free.go g Status Shipped 1", "pro.go g Status Shipped 1"])
+  })
+}
+
+test "a switch counts once for a name that two members share" with scenarios {
+  source = `
+    package shop
+    func a() Shape { type fake struct{ Shape }; return fake{} }
+    func b() Shape { type fake struct{ Shape }; return fake{} }
+    func f() { switch a().(type) { case Circle, *Square: } }
+    `
+  with_shop([("sets.go", sets), ("a.go", source)], () => {
+    expect run_command("check shop").stdout.ends_with("is missing fake, fake\n")
+    expect run_command("accept shop") == summary("added 1, raised 0")
+    expect read_file("shop/missingcase.accepted") == record_of(["a.go f Shape fake 1"])
+    expect run_command("check shop") == CommandResult {}
+  })
+}
+
+test "with nothing to change, the record isn't created or tidied" with scenarios {
+  (command, counts) = ("accept shop", "added 0, raised 0")
+  untidy = record_of(billing_lines.reversed()).replace("\n", "\r\n\n")
+  with_shop([("sets.go", sets)], () => {
+    expect run_command(command) == summary(counts)
+    expect read_file("shop/missingcase.accepted") is none
+    write_file("shop/a.go", billing)
+    write_file("shop/missingcase.accepted", untidy)
+    expect run_command(command) == summary(counts)
+    expect read_file("shop/missingcase.accepted") == untidy
+  })
+}
+
+test "accept changes nothing if it can't do the job" with scenarios {
+  (path, code) = each(("b.go", "var _ = x"), ("b\tc.go", forgetful), ("b\nc.go", forgetful))
+  with_record(billing, ["gone.go f Status Paid 1"], () => {
+    write_file("shop/{path}", "package shop; func f() \{ {code} }")
+    refused = run_command("accept shop")
+    expect refused.exit_code == 2 and refused.stdout == ""
+    expect refused.stderr.ends_with(
+      if path == "b.go" { "wasn't checked\n" } else { "line break\n" }
+    )
+    expect read_file("shop/missingcase.accepted") == record_of(["gone.go f Status Paid 1"])
+  })
+}
+
+test "whatever fails, the record is the old one or the new one" with scenarios {
+  // If a save's sync fails, a second run has nothing to change and mustn't touch the record. A
+  // power loss can then bring back the old one.
+  with_record(billing, ["gone.go f Status Paid 1"], () => {
+    check_all_or_nothing("accept shop", second_run_lasts: false)
+  })
+}
+
+test "two runs at once lose none of each other's lines" with scenarios {
+  with_shop([("sets.go", sets), ("a.go", billing)], () => {
+    write_file("shop/pro.go", "//go:build pro\n\npackage shop; func g() \{ {forgetful} }")
+    write_file("shop/free.go", "//go:build !pro\n\npackage shop; func g() \{ {forgetful} }")
+    check_concurrent("accept shop", "accept shop --tags pro", busy: ["changed"])
   })
 }

@@ -5,7 +5,7 @@ import grants
 import io
 import settings
 import system
-import ./accepted
+import ./accepted { Revision }
 import ./findings
 import ./go_mod
 import ./golang { DoesNotCompile, Module }
@@ -24,10 +24,11 @@ data Options {
 }
 
 type Command =
-  | check(folder: cli.File)  // report the missing cases
-  | diff(folder: cli.File)   // show placeholders for them, as a patch
-  | write(folder: cli.File)  // add those placeholders to the files
-  | sets(folder: cli.File)   // list the closed sets and their members
+  | check(folder: cli.File)   // report the missing cases
+  | diff(folder: cli.File)    // show placeholders for them, as a patch
+  | write(folder: cli.File)   // add those placeholders to the files
+  | sets(folder: cli.File)    // list the closed sets and their members
+  | accept(folder: cli.File)  // record the missing cases, so that only new ones are reported
 
 Options is cli.Cli { tags as "--tags TAGS", all as "--all", command as "COMMAND" }
 
@@ -75,7 +76,8 @@ fn run(options: Options) -> u8 {
   claim before Proposal.save(_, folder) { sources.read(folder, _) returned _ }
 
   root = match options.command {
-    :check(folder) | :diff(folder) | :write(folder) | :sets(folder) => folder.path()
+    :check(folder) | :diff(folder) | :write(folder) | :sets(folder) | :accept(folder) =>
+      folder.path()
   }
 
   goroot = grants.readable(settings.path("GOROOT") else "/usr/local/go")
@@ -108,6 +110,12 @@ fn run(options: Options) -> u8 {
       io.write_stdout(report.of_sets(module.sets()))
       true
     }
+    :accept(_) => {
+      var module = Module.load(goroot, given.import_path, given.files, tags)
+      revision = accepted.accept(findings.of(module.survey(), given.policy), kept.record)
+      revise(root, kept, revision, report.of_accept(revision))
+      true
+    }
   }
 
   if is_complete { 0 } else { 1 }
@@ -116,8 +124,16 @@ fn run(options: Options) -> u8 {
 fn Options.reads_record(self) -> Bool {
   match @command {
     :check(_) | :diff(_) | :write(_) => not @all
+    :accept(_) => true
     :sets(_) => false
   }
+}
+
+fn revise(root: Path, kept: RecordFile, revision: Revision, summary: Str) {
+  if revision.size() > 0 { kept.replace(root, revision.record) }
+
+  // The job is done, and exiting with 2 would say that nothing had changed.
+  io.write_stdout(summary) catch e { io.print_error("missingcase: {e.unquoted()}") }
 }
 
 // Only cgo could say what comes from C, and that isn't run.
@@ -147,6 +163,9 @@ pub fn main() -> u8 {
       go_mod.NoModulePath(_) => trouble("go.mod has no module line")
       policy.BadRule(e) => trouble("missingcase.policy:{e.line}: expected {policy.grammar}")
       record.BadLine(e) => trouble("{record.file_name}:{e.line}: {e.problem.message}")
+      record.UnwritablePath(e) => trouble(
+        "{record.file_name} can't hold a line for {e.path}, because of a tab or a line break"
+      )
       DoesNotCompile(e) => trouble("the module doesn't compile, so it wasn't checked", e.problems)
       proposals.FailedTrial(e) =>
         trouble("the placeholders wouldn't work, so none is proposed", e.problems)

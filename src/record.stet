@@ -8,6 +8,8 @@ pub const file_name = "missingcase.accepted"
 // One name of a member, and where it's missing. These are a line's first four fields.
 pub data Omission { path: Text, function: Text, set_name: Text, name: Text }
 
+Omission is Ordered
+
 // How many switches may have each omission. The format puts no limit on a count.
 pub type Record = Map<Omission, big.Nat>
 
@@ -26,11 +28,34 @@ pub table Problem | message: Str {
 
 pub data BadLine { line: Int, problem: Problem }
 
+// A line with this path couldn't be read back.
+pub data UnwritablePath { path: Text }
+
 pub fn RecordFile.absent() -> RecordFile { RecordFile {} }
 
 pub fn read(root: Path) -> RecordFile {
   seen = file_changes.snapshot("{root}/{file_name}")
   RecordFile { seen, record: parse(seen.bytes else []) }
+}
+
+// Replaces the file whole, and only if it's still as it was read.
+pub fn RecordFile.replace(self, root: Path, record: Record) {
+  path = root.inside(file_name) else panic("it's a plain name")
+  @seen.replace_if_unchanged(path, format(record))
+}
+
+fn format(record: Record) -> Text {
+  var text = ""
+  for line in record.entry_list().sorted_by(line => line.key) {
+    Omission { path, function, set_name, name } = line.key
+    if [path, function, set_name, name].any(field => field.has('\t') or field.has('\n')) {
+      fail UnwritablePath { path }
+    }
+
+    text.add("{path}\t{function}\t{set_name}\t{name}\t{line.value}\n")
+  }
+
+  text
 }
 
 fn parse(contents: [u8]) -> Record {

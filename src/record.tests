@@ -14,6 +14,47 @@ test "lines may be in any order, with blank lines or CRLF" {
   ])
 }
 
+test "a record is read as it was written, unless a line couldn't be" (
+  lines: List<(Omission, u64)>,
+) {
+  var record = Record()
+  for (omission, count) in lines {
+    // No name is empty, and no count is 0.
+    Omission { path, function, set_name, name } = omission
+    named = Omission {
+      path: "{path}.go",
+      function: "f{function}",
+      set_name: "{set_name}S",
+      name: "A{name}",
+    }
+
+    record[named] = big.Nat.from_u64(count).add(big.Nat.from_u64(1))
+  }
+
+  text = format(record) catch UnwritablePath(_) {
+    fields = lines.map(((it, _)) => it.path + it.function + it.set_name + it.name).join("")
+    expect fields.has('\t') or fields.has('\n')
+    return
+  }
+
+  expect parse(text) == record
+}
+
+test "lines are sorted by each field's bytes in turn" {
+  sorted = [
+    "B.go\tf\tS\tA\t1\n",
+    "a.go\tT\tS\tA\t1\n",
+    "a.go\tT.m\tS\t*B\t99999999999999999999999\n",
+    "a.go\tT.m\tS\tA\t2\n",
+    "a.go\tT.m\tS2\tA\t1\n",
+    "a.go\u{1}.go\tT\tS\tA\t1\n",
+    "a/a.go\tf\tS\tA\t1\n",
+    "é.go\tf\tS\tA\t1\n",
+  ]
+
+  expect format(parse(sorted.reversed().join(""))) == sorted.join("")
+}
+
 test "a bad line is refused by its number" {
   (text, problem) = each(
     ("=======", Problem.bad_fields),
@@ -47,6 +88,8 @@ test "a bad record stops the commands that read it, and no others" with scenario
       expect run_command("{command} --all shop") == CommandResult {}
     }
 
+    expect run_command(each("accept shop", "accept --all shop"))
+      == refusal("missingcase.accepted:3: {Problem.bad_fields.message}")
     expect run_command("sets shop") == CommandResult {}
   })
 }

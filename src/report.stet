@@ -1,9 +1,11 @@
 // The text that the commands print.
 import diff
+import ./accepted { Revision }
 import ./findings { Finding }
 import ./golang { ClosedSet, Switch }
 import ./members
 import ./placeholders { Change }
+import ./record
 
 pub fn of_sets(sets: [ClosedSet]) -> Text {
   var text = ""
@@ -47,4 +49,8 @@ pub fn of_changes(changes: [Change]) -> Text {
   changes
     .map(change => "{change.path}: added {change.case_count.with_noun("case", "cases")}\n")
     .join("")
+}
+
+pub fn of_accept(revision: Revision) -> Text {
+  "{record.file_name}: added {revision.line_changes}, raised {revision.count_changes}\n"
 }
