@@ -65,3 +65,23 @@ pub fn accept(found: [Finding], record: Record) -> Revision {
 
   revision
 }
+
+// Lowers each count that's too high, and removes the lines that reach 0. This build says nothing
+// about the unchecked files, so their lines stay.
+pub fn prune(found: [Finding], record: Record, unchecked: Set<Text>) -> Revision {
+  today = tally(found)
+  var revision = Revision { record }
+  for omission, _ in record {
+    count = today.get(omission) else 0
+    if unchecked.has(omission.path) or not covers(record, omission, count + 1) { continue }
+    if count == 0 {
+      _ = revision.record.swap_remove(omission)
+      revision.line_changes += 1
+    } else {
+      revision.record[omission] = big.Nat.from_u64(u64(count))
+      revision.count_changes += 1
+    }
+  }
+
+  revision
+}

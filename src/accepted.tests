@@ -14,10 +14,10 @@ const sets = `
   `
 
 // A record's text, from lines that have a space in the place of each tab.
-fn record_of(lines: [Str]) -> Text { lines.map(line => line.replace(" ", "\t") + "\n").join("") }
+fn record_of(lines: [Text]) -> Text { lines.map(line => line.replace(" ", "\t") + "\n").join("") }
 
 // Runs a test's commands on a module with those sets, this a.go and this record.
-fn with_record(source: Str, lines: [Str], scene: fn()) {
+fn with_record(source: Str, lines: [Text], scene: fn()) {
   text = record_of(lines)
   with_shop([("sets.go", sets), ("a.go", source), ("missingcase.accepted", text[..])], scene)
 }
@@ -43,7 +43,7 @@ const billing = `
   }
   `
 
-const billing_lines: List<Str> = [
+const billing_lines: List<Text> = [
   "a.go Order.Bill Status Canceled 2",
   "a.go Order.Bill Status Cancelled 2",
   "a.go Order.Bill Status Shipped 1",
@@ -102,7 +102,7 @@ test "a member is reported at every switch if its count is too low, or a name ha
     type Box[T any] struct{}
     func (b *Box[T]) Draw(s Shape) { switch s.(type) { case Circle: } }
     `
-  lines = [
+  lines: List<Text> = [
     "a.go g Status Shipped 3",
     "a.go f Status Shipped 1",
     "a.go g Status Canceled 1",
@@ -211,7 +211,8 @@ test "a switch counts once for a name that two members share" with scenarios {
 }
 
 test "with nothing to change, the record isn't created or tidied" with scenarios {
-  (command, counts) = ("accept shop", "added 0, raised 0")
+  (command, counts) =
+    each(("accept shop", "added 0, raised 0"), ("prune shop", "removed 0, lowered 0"))
   untidy = record_of(billing_lines.reversed()).replace("\n", "\r\n\n")
   with_shop([("sets.go", sets)], () => {
     expect run_command(command) == summary(counts)
@@ -240,14 +241,72 @@ test "whatever fails, the record is the old one or the new one" with scenarios {
   // If a save's sync fails, a second run has nothing to change and mustn't touch the record. A
   // power loss can then bring back the old one.
   with_record(billing, ["gone.go f Status Paid 1"], () => {
-    check_all_or_nothing("accept shop", second_run_lasts: false)
+    check_all_or_nothing(each("accept shop", "prune shop"), second_run_lasts: false)
   })
 }
 
-test "two runs at once lose none of each other's lines" with scenarios {
-  with_shop([("sets.go", sets), ("a.go", billing)], () => {
+test "two runs at once lose none of each other's changes" with scenarios {
+  with_record(billing, ["gone.go f Status Paid 1"], () => {
     write_file("shop/pro.go", "//go:build pro\n\npackage shop; func g() \{ {forgetful} }")
     write_file("shop/free.go", "//go:build !pro\n\npackage shop; func g() \{ {forgetful} }")
-    check_concurrent("accept shop", "accept shop --tags pro", busy: ["changed"])
+    check_concurrent(each("accept shop", "prune shop"), "accept shop --tags pro", busy: ["changed"])
+  })
+}
+
+test "prune lowers and removes, and adds nothing" with scenarios {
+  lines: List<Text> = [
+    "a.go f Status Paid 1",
+    "a.go f Status Shipped {each("3", "100000000000000000000")}",
+    "extra.go h Status Shipped 1",
+    "gone.go f Status Shipped 1",
+    "old.go old Status Shipped 1",
+  ]
+
+  with_record("package shop; func f(s Status) \{ switch s \{ case Paid: } }", lines, () => {
+    write_file("shop/extra.go", "//go:build extra\n\npackage shop")
+    write_file("shop/old.go", excused)
+    write_file("shop/missingcase.policy", "allow default in old.go\n")
+    expect run_command(each("prune shop", "prune --all shop")) == summary("removed 3, lowered 1")
+    expect read_file("shop/missingcase.accepted")
+      == record_of(["a.go f Status Shipped 1", "extra.go h Status Shipped 1"])
+  })
+}
+
+test "prune keeps the lines of just the files that are there but aren't checked" with scenarios {
+  unchecked: List<Text> = [
+    "_old/a.go", "a_plan9.go", "doc.go", "drafts/a.go", "nested/a.go", "testdata/a.go",
+    "testdata/used/a_test.go", "vendor/lib/a.go",
+  ]
+
+  checked: List<Text> = ["b.go", "b_test.go", "testdata/used/a.go", "vendor/a.go"]
+  gone: List<Text> = [
+    "gone_plan9.go",
+    "testdata/gone.go",
+    "b.go/a.go",
+    "testdata",
+    "./b.go",
+    "../shop/doc.go",
+    "/a.go",
+    "a\u{0}.go",
+  ]
+  lines = (unchecked + checked + gone).map(path => "{path} f Status Paid 2")
+  with_record(`package shop; import _ "example.com/shop/testdata/used"`, lines, () => {
+    for path in unchecked + checked { write_file("shop/{path}", "package shop") }
+    write_file("shop/doc.go", "package documentation")
+    write_file("shop/go.mod", "module example.com/shop\nignore drafts\n")
+    write_file("shop/nested/go.mod", "module nested")
+    expect run_command("prune shop") == summary("removed 12, lowered 0")
+    expect read_file("shop/missingcase.accepted") == record_of(lines[..unchecked.size])
+  })
+}
+
+test "prune leaves an empty record once everything is mended, but not while the module is broken"
+    with scenarios {
+  with_record("package shop; var _ = x", billing_lines, () => {
+    expect run_command("prune shop").exit_code == 2
+    write_file("shop/a.go", billing)
+    expect run_command("write --all shop").exit_code == 0
+    expect run_command("prune shop") == summary("removed 4, lowered 0")
+    expect read_file("shop/missingcase.accepted") == ""
   })
 }

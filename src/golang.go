@@ -24,6 +24,7 @@ func (m *Module) Sets() []ClosedSet { return convert(m.loaded.Sets(), convertSet
 func (m *Module) Survey() Survey {
 	survey := m.loaded.Survey()
 	return Survey{
+		Paths:    keySet(survey.Paths),
 		Sets:     convert(survey.Sets, convertSet),
 		Flows:    convert(survey.Flows, convertFlow),
 		Switches: convert(survey.Switches, convertSwitch),

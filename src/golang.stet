@@ -36,7 +36,12 @@ pub data Form {
 }
 
 // Every switch on a closed set, in the order of the files and of their source.
-pub data Survey { sets: List<ClosedSet>, flows: List<Flow>, switches: List<Switch> }
+pub data Survey {
+  paths: Set<Text>,  // the files that are checked in this build, whether or not they have a switch
+  sets: List<ClosedSet>,
+  flows: List<Flow>,
+  switches: List<Switch>,
+}
 
 pub data Switch {
   path: Text,

@@ -6,12 +6,12 @@ import io
 import settings
 import system
 import ./accepted { Revision }
-import ./findings
+import ./findings { Finding }
 import ./go_mod
 import ./golang { DoesNotCompile, Module }
 import ./policy
 import ./proposals { Proposal }
-import ./record { RecordFile }
+import ./record { Record, RecordFile }
 import ./report
 import ./sources
 import ./splice
@@ -29,6 +29,7 @@ type Command =
   | write(folder: cli.File)   // add those placeholders to the files
   | sets(folder: cli.File)    // list the closed sets and their members
   | accept(folder: cli.File)  // record the missing cases, so that only new ones are reported
+  | prune(folder: cli.File)   // take what's no longer missing out of that record
 
 Options is cli.Cli { tags as "--tags TAGS", all as "--all", command as "COMMAND" }
 
@@ -76,8 +77,8 @@ fn run(options: Options) -> u8 {
   claim before Proposal.save(_, folder) { sources.read(folder, _) returned _ }
 
   root = match options.command {
-    :check(folder) | :diff(folder) | :write(folder) | :sets(folder) | :accept(folder) =>
-      folder.path()
+    :check(folder) | :diff(folder) | :write(folder) | :sets(folder) => folder.path()
+    :accept(folder) | :prune(folder) => folder.path()
   }
 
   goroot = grants.readable(settings.path("GOROOT") else "/usr/local/go")
@@ -116,6 +117,13 @@ fn run(options: Options) -> u8 {
       revise(root, kept, revision, report.of_accept(revision))
       true
     }
+    :prune(_) => {
+      var module = Module.load(goroot, given.import_path, given.files, tags)
+      survey = module.survey()
+      revision = pruned(root, survey.paths, findings.of(survey, given.policy), kept.record)
+      revise(root, kept, revision, report.of_prune(revision))
+      true
+    }
   }
 
   if is_complete { 0 } else { 1 }
@@ -124,9 +132,14 @@ fn run(options: Options) -> u8 {
 fn Options.reads_record(self) -> Bool {
   match @command {
     :check(_) | :diff(_) | :write(_) => not @all
-    :accept(_) => true
+    :accept(_) | :prune(_) => true
     :sets(_) => false
   }
+}
+
+fn pruned(root: Path, checked: Set<Text>, found: [Finding], lines: Record) -> Revision {
+  paths = Set.of(lines.map((omission, _) => omission.path))
+  accepted.prune(found, lines, sources.unchecked_among(root, paths, checked))
 }
 
 fn revise(root: Path, kept: RecordFile, revision: Revision, summary: Str) {

@@ -88,7 +88,7 @@ test "a bad record stops the commands that read it, and no others" with scenario
       expect run_command("{command} --all shop") == CommandResult {}
     }
 
-    expect run_command(each("accept shop", "accept --all shop"))
+    expect run_command("{each("accept", "prune")} {each("shop", "--all shop")}")
       == refusal("missingcase.accepted:3: {Problem.bad_fields.message}")
     expect run_command("sets shop") == CommandResult {}
   })

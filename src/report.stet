@@ -54,3 +54,7 @@ pub fn of_changes(changes: [Change]) -> Text {
 pub fn of_accept(revision: Revision) -> Text {
   "{record.file_name}: added {revision.line_changes}, raised {revision.count_changes}\n"
 }
+
+pub fn of_prune(revision: Revision) -> Text {
+  "{record.file_name}: removed {revision.line_changes}, lowered {revision.count_changes}\n"
+}

@@ -43,6 +43,24 @@ pub fn Sources.importers_of_c(self, tags: [Text]) -> List<Text> {
   paths
 }
 
+// Those of these files that are there, but aren't among the checked ones.
+pub fn unchecked_among(root: Path, paths: Set<Text>, checked: Set<Text>) -> Set<Text> {
+  paths.filter(path => not checked.has(path) and may_be_there(root, path))
+}
+
+fn may_be_there(root: Path, path: Str) -> Bool {
+  inside = root.inside(path) else return false
+  stat = io.stat(inside) catch e {
+    match e.reason {
+      :denied => return true    // as it is behind a link that leaves the module
+      :invalid => return false  // No file could have this path.
+      else => fail e
+    }
+  }
+
+  stat is some(found) and found.kind is not :folder
+}
+
 fn read_files(entries: [io.WalkEntry]) -> List<File> {
   var files = List<File>()
   for entry in entries {

@@ -57,6 +57,28 @@ END
 expect_exit 0 "$PROGRAM" write example
 expect_exit 0 "$PROGRAM" check example
 
+# A file behind a linked folder is there, though it isn't checked. No file has a name this long.
+mkdir elsewhere
+touch elsewhere/a.go
+ln -s ../elsewhere example/linked
+printf '%s.go\tf\tK\tA\t1\n' linked/a "$(printf '%0300d' 0)" > example/missingcase.accepted
+expect_exit 0 "$PROGRAM" prune example
+expect_text out 'removed 1, lowered 0'
+expect_text example/missingcase.accepted linked/a.go
+
+# A record isn't saved through a link, which could lead to any other file.
+touch small/other
+ln -s other small/missingcase.accepted
+printf 'package small\ntype L int\nconst B L = 1\nfunc h() { switch B {} }\n' > small/small.go
+expect_exit 2 "$PROGRAM" accept small
+test ! -s small/other
+
+# Once the record is saved the job is done, even if the summary is lost.
+rm small/missingcase.accepted
+"$PROGRAM" accept small > /dev/full 2> err
+expect_text err missingcase:
+expect_exit 0 "$PROGRAM" check small
+
 # Git makes of the diff just what `write` saves, however odd a file's name or its line endings are.
 mkdir odd
 echo 'module odd' > odd/go.mod

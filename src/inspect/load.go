@@ -20,6 +20,7 @@ type Module struct {
 	limits     limits
 	library    *library
 	programs   []*program // The first is the module without its tests.
+	paths      []string   // of the build's files, apart from vendored ones
 	problems   []string
 	surveyed   []site
 
@@ -104,8 +105,11 @@ func (m *Module) add(file File, tags []string) {
 	folder, name := path.Split(file.Path)
 	packagePath, group := path.Join(m.importPath, folder), m.files
 	if vendoredPath, isVendored := strings.CutPrefix(path.Clean(folder), "vendor/"); isVendored {
-		packagePath, group = vendoredPath, m.vendored
-	} else if strings.HasSuffix(name, "_test.go") {
+		m.vendored[vendoredPath] = append(m.vendored[vendoredPath], syntax)
+		return
+	}
+	m.paths = append(m.paths, file.Path)
+	if strings.HasSuffix(name, "_test.go") {
 		group = m.innerTests
 		isInPackage := m.files[packagePath] != nil && m.files[packagePath][0].Name.Name == syntax.Name.Name
 		if strings.HasSuffix(syntax.Name.Name, "_test") && !isInPackage {

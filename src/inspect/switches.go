@@ -10,6 +10,7 @@ import (
 
 // A Survey has every switch on a closed set, in the order of the source.
 type Survey struct {
+	Paths    []string // of the files that were searched
 	Sets     []Set
 	Flows    [][]Point
 	Switches []Switch
@@ -38,7 +39,7 @@ type site struct {
 }
 
 func (m *Module) Survey() Survey {
-	var survey Survey
+	survey := Survey{Paths: m.paths}
 	m.surveyed = nil
 	type seenFrom struct {
 		*program
