@@ -69,6 +69,7 @@ pub fn accept(found: [Finding], record: Record) -> Revision {
 // Lowers each count that's too high, and removes the lines that reach 0. This build says nothing
 // about the unchecked files, so their lines stay.
 pub fn prune(found: [Finding], record: Record, unchecked: Set<Text>) -> Revision {
+  if record.is_empty() { return Revision { record } }  // This saves counting.
   today = tally(found)
   var revision = Revision { record }
   for omission, _ in record {

@@ -52,6 +52,10 @@ const billing_lines: List<Text> = [
 
 const no_default = " (the policy doesn't let its default stand in)"
 
+fn stale(count: Int) -> Text {
+  "missingcase: prune would change {count} of the accepted lines\n"
+}
+
 test "accepted members aren't reported, and get no placeholder" with scenarios {
   with_record(billing, billing_lines, () => {
     expect run_command(each("check shop", "diff shop", "write shop")) == CommandResult {}
@@ -115,6 +119,7 @@ test "a member is reported at every switch if its count is too low, or a name ha
       stdout: "a.go:2:23: switch on Status is missing Shipped\n"
         + "a.go:2:58: switch on Status is missing Shipped\n"
         + "a.go:3:20: switch on Status is missing Canceled (or Cancelled)\n",
+      stderr: stale(1),
     }
   })
 }
@@ -179,7 +184,7 @@ test "accept adds and raises, and leaves out what the policy excuses" with scena
     expect read_file("shop/missingcase.accepted")
       == record_of(billing_lines + ["gone.go f Status Paid 1"])
     expect read_file("shop/a.go") == billing
-    expect run_command("check shop") == CommandResult {}
+    expect run_command("check shop") == CommandResult { stderr: stale(1) }
   })
 }
 
@@ -266,6 +271,7 @@ test "prune lowers and removes, and adds nothing" with scenarios {
     write_file("shop/extra.go", "//go:build extra\n\npackage shop")
     write_file("shop/old.go", excused)
     write_file("shop/missingcase.policy", "allow default in old.go\n")
+    expect run_command("check shop").stderr == stale(4)
     expect run_command(each("prune shop", "prune --all shop")) == summary("removed 3, lowered 1")
     expect read_file("shop/missingcase.accepted")
       == record_of(["a.go f Status Shipped 1", "extra.go h Status Shipped 1"])
@@ -308,5 +314,15 @@ test "prune leaves an empty record once everything is mended, but not while the 
     expect run_command("write --all shop").exit_code == 0
     expect run_command("prune shop") == summary("removed 4, lowered 0")
     expect read_file("shop/missingcase.accepted") == ""
+  })
+}
+
+test "only check says what prune would change, and it says so last" with scenarios {
+  warning = "missingcase: a.go imports C, so some cases may go unseen\n"
+  with_record(`package shop; import "C"`, ["gone.go f Status Paid 1"], () => {
+    expect run_command("check shop") == CommandResult { stderr: warning + stale(1) }
+    for command in ["check --all", "diff", "write"] {
+      expect run_command("{command} shop") == CommandResult { stderr: warning }
+    }
   })
 }

@@ -89,8 +89,11 @@ fn run(options: Options) -> u8 {
   is_complete = match options.command {
     :check(_) => {
       var module = Module.load(goroot, given.import_path, given.files, tags)
-      omissions = accepted.pass_over(findings.of(module.survey(), given.policy), kept.record)
+      survey = module.survey()
+      found = findings.of(survey, given.policy)
+      omissions = accepted.pass_over(found, kept.record)
       io.write_stdout(report.of_findings(omissions))
+      warn_of_stale(pruned(root, survey.paths, found, kept.record))
       omissions.is_empty()
     }
     :diff(_) => {
@@ -160,6 +163,11 @@ fn warn_of_remaining(proposal: Proposal) {
   if proposal.remaining.is_empty() { return }
   io.print_error("missingcase: no placeholder can be written for these:")
   io.print_error(report.of_findings(proposal.remaining).trim_end())
+}
+
+fn warn_of_stale(revision: Revision) {
+  if revision.size() == 0 { return }
+  io.print_error("missingcase: prune would change {revision.size()} of the accepted lines")
 }
 
 fn trouble(message: Str, details: [Text] = []) -> u8 {
