@@ -29,6 +29,10 @@ test "$(grep -c 'is missing C$' report)" = 1500
 test "$(grep -c 'is missing K701, .*, K900$' report)" = 100
 test "$("$PROGRAM" sets large | wc -l)" -eq 1005
 test "$("$PROGRAM" diff large | grep -c '^+case ')" = 21500
-"$PROGRAM" write large > written
+test "$("$PROGRAM" accept large)" = 'missingcase.accepted: added 20001, raised 0'
+"$PROGRAM" check large
+test -z "$("$PROGRAM" write large)"
+"$PROGRAM" write --all large > written
 test "$(grep -c 'added 200 cases' written)" = 100
 "$PROGRAM" check large
+test "$("$PROGRAM" prune large)" = 'missingcase.accepted: removed 20001, lowered 0'
