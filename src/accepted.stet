@@ -32,7 +32,7 @@ fn covers(record: Record, omission: Omission, count: Size) -> Bool {
 }
 
 // The findings without their accepted members.
-pub fn pass_over(found: [Finding], record: Record) -> List<Finding> {
+pub fn pass_over(take found: List<Finding>, record: Record) -> List<Finding> {
   if record.is_empty() { return found }  // This saves counting.
   today = tally(found)
   var left = List<Finding>()

@@ -91,9 +91,10 @@ fn run(options: Options) -> u8 {
       var module = Module.load(goroot, given.import_path, given.files, tags)
       survey = module.survey()
       found = findings.of(survey, given.policy)
+      revision = pruned(root, survey.paths, found, kept.record)
       omissions = accepted.pass_over(found, kept.record)
       io.write_stdout(report.of_findings(omissions))
-      warn_of_stale(pruned(root, survey.paths, found, kept.record))
+      warn_of_stale(revision)
       omissions.is_empty()
     }
     :diff(_) => {
