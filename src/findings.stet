@@ -40,6 +40,19 @@ pub spec fn reports(found: [Finding], index: Int, key: Text) -> Bool {
   any finding in found { finding.index == index and finding.missing.has(key) }
 }
 
+// Every finding has a member, and every member has a name.
+pub spec fn are_named(found: [Finding]) -> Bool {
+  every finding in found {
+    not finding.missing.is_empty() and every _, names in finding.missing { names.size > 0 }
+  }
+}
+
+pub spec fn are_in_order(found: [Finding]) -> Bool {
+  every later in 0..found.size {
+    every earlier in 0..later { found[earlier].index < found[later].index }
+  }
+}
+
 pub fn of(survey: Survey, policy: Policy) -> List<Finding> {
   // Each finding is for the switch at its index, and they're in order, so none is there twice.
   claim every finding in result {
@@ -50,7 +63,8 @@ pub fn of(survey: Survey, policy: Policy) -> List<Finding> {
       and not finding.missing.is_empty()
   }
 
-  claim every at in 1..result.size { result[at - 1].index < result[at].index }
+  claim are_in_order(result)
+  claim are_named(result)
 
   // Whatever is reported is a member that its switch omits.
   claim every finding in result {

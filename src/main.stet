@@ -37,26 +37,76 @@ const exit_trouble: u8 = 2
 
 const tag_separators = ascii_set(", ")  // The go command takes either.
 
-// A file is only ever replaced if it's still as it was read, and by one that has all of its bytes.
+// A file is only ever replaced if it's still as it was read. Unless it's the record, the new one
+// has all of its bytes.
 claim never uses files except [files.read, file_changes.Snapshot.replace_if_unchanged]
 
-claim before file_changes.Snapshot.replace_if_unchanged(seen, _, saved, _) {
-  seen.bytes is some(before) and splice.only_adds(before, saved)
+claim before file_changes.Snapshot.replace_if_unchanged(seen, path, saved, _) {
+  (seen.bytes is some(before) and splice.only_adds(before, saved))
+    or any sources.read(root, _) returned _ { root.inside("missingcase.accepted") == path }
 }
 
 fn run(options: Options) -> u8 {
-  // Only the write command changes a file.
-  claim if options.command is not :write(_) {
+  // Only write, accept and prune change a file. Write only adds to one, and the others change only
+  // the record.
+  claim if options.command is not :write(_) | :accept(_) | :prune(_) {
     file_changes.Snapshot.replace_if_unchanged never called
   }
 
-  // A check judges the module by its own policy, prints every finding, and passes only with none.
+  claim before file_changes.Snapshot.replace_if_unchanged(seen, path, saved, _) {
+    if options.command is :write(_) {
+      seen.bytes is some(before) and splice.only_adds(before, saved)
+    } else {
+      any sources.read(folder, _) returned _ { folder.inside("missingcase.accepted") == path }
+    }
+  }
+
+  // A check judges the module by its own policy and record, prints every finding that isn't
+  // accepted, and passes only with none.
   claim if succeeds and options.command is :check(_) {
     any sources.read(_, _) returned read {
       any Module.load(_, _, files, _) returned _ { files == read.files }
         and any Module.survey(_) returned survey {
-          io.printed() == report.of_findings(findings.of(survey, read.policy)).bytes
-            and (result == 0) == findings.of(survey, read.policy).is_empty()
+          any record_for(_, _) returned kept {
+            io.printed()
+                == report.of_findings(
+                  accepted.pass_over(findings.of(survey, read.policy), kept.record)
+                ).bytes
+              and (result == 0)
+                == accepted.pass_over(findings.of(survey, read.policy), kept.record).is_empty()
+          }
+        }
+    }
+  }
+
+  // The record is the one in the module's folder.
+  claim before record_for(asked, folder) {
+    identical(asked, options) and sources.read(folder, _) returned _
+  }
+
+  // Accept and prune revise that record by all of the findings.
+  claim if succeeds and options.command is :accept(_) | :prune(_) {
+    any sources.read(_, _) returned read {
+      any Module.load(_, _, files, _) returned _ { files == read.files }
+        and any Module.survey(_) returned survey {
+          any record_for(_, _) returned kept {
+            any revise(_, revised, revision, _) returned _ {
+              identical(revised, kept)
+                and if options.command is :accept(_) {
+                  identical(
+                    revision,
+                    accepted.accept(findings.of(survey, read.policy), kept.record),
+                  )
+                } else {
+                  any sources.unchecked_among(_, _, _) returned unchecked {
+                    identical(
+                      revision,
+                      accepted.prune(findings.of(survey, read.policy), kept.record, unchecked),
+                    )
+                  }
+                }
+            }
+          }
         }
     }
   }
@@ -69,9 +119,13 @@ fn run(options: Options) -> u8 {
     }
   }
 
-  // What it proposes from is the module and the policy that it read, and it saves in that folder.
-  claim before proposals.make(_, proposed_from, _, _) {
-    last sources.read(_, _) returned read and identical(proposed_from, read)
+  // What it proposes from is the module, the policy and the record that it read, and it saves in
+  // that folder.
+  claim before proposals.make(_, proposed_from, lines, _) {
+    last sources.read(_, _) returned read
+      and identical(proposed_from, read)
+      and last record_for(_, _) returned kept
+      and identical(lines, kept.record)
   }
 
   claim before Proposal.save(_, folder) { sources.read(folder, _) returned _ }
@@ -84,7 +138,7 @@ fn run(options: Options) -> u8 {
   goroot = grants.readable(settings.path("GOROOT") else "/usr/local/go")
   tags = options.tags.split_in(tag_separators).map(tag => Text(tag))
   given = sources.read(root, tags)
-  kept = if options.reads_record() { record.read(root) } else { RecordFile.absent() }
+  kept = record_for(options, root)
   warn_of_c(given, tags)
   is_complete = match options.command {
     :check(_) => {
@@ -133,12 +187,26 @@ fn run(options: Options) -> u8 {
   if is_complete { 0 } else { 1 }
 }
 
-fn Options.reads_record(self) -> Bool {
-  match @command {
-    :check(_) | :diff(_) | :write(_) => not @all
+fn record_for(options: Options, root: Path) -> RecordFile {
+  // With --all, check, diff and write accept nothing.
+  claim if options.all and options.command is :check(_) | :diff(_) | :write(_) {
+    succeeds and result.record.is_empty()
+  }
+
+  // Otherwise the record is the one in that folder, for every command but sets.
+  claim if succeeds
+      and (options.command is :accept(_) | :prune(_)
+        or (not options.all and options.command is not :sets(_))) {
+    any record.read(folder) returned read { folder == root and identical(result, read) }
+  }
+
+  is_read = match options.command {
+    :check(_) | :diff(_) | :write(_) => not options.all
     :accept(_) | :prune(_) => true
     :sets(_) => false
   }
+
+  if is_read { record.read(root) } else { RecordFile.absent() }
 }
 
 fn pruned(root: Path, checked: Set<Text>, found: [Finding], lines: Record) -> Revision {
@@ -147,6 +215,12 @@ fn pruned(root: Path, checked: Set<Text>, found: [Finding], lines: Record) -> Re
 }
 
 fn revise(root: Path, kept: RecordFile, revision: Revision, summary: Str) {
+  // It saves the revision, and leaves the file alone if that has no changes.
+  claim if revision.size() == 0 { file_changes.Snapshot.replace_if_unchanged never called }
+  claim if succeeds and revision.size() > 0 {
+    any RecordFile.replace(_, _, saved) returned _ { identical(saved, revision.record) }
+  }
+
   if revision.size() > 0 { kept.replace(root, revision.record) }
 
   // The job is done, and exiting with 2 would say that nothing had changed.
