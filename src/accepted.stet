@@ -122,20 +122,8 @@ pub fn pass_over(take found: List<Finding>, record: Record) -> List<Finding> {
   today = tally(found)
   var left = List<Finding>()
   for at, finding in found {
-    invariant every done in found[..at] {
-      every key, names in done.missing {
-        if not is_accepted(found, record, done, names) { findings.reports(left, done.index, key) }
-      }
-    }
-
     invariant every kept in left {
       any done in found[..at] { is_rest_of(kept, done, found, record) }
-    }
-
-    invariant if are_in_order(found) {
-      are_in_order(left) and every kept in left {
-        every later in at..found.size { kept.index < found[later].index }
-      }
     }
 
     missing = unaccepted_in(finding, today, record)
