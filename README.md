@@ -20,8 +20,11 @@ earlier check returns, or for `Canceled`, because `Cancelled` has the same value
 | `diff FOLDER` | Prints placeholders for them, as a patch to apply in FOLDER. |
 | `write FOLDER` | Adds those placeholders, and any imports that they need. |
 | `sets FOLDER` | Lists the closed sets and their members. |
+| `accept FOLDER` | Records the missing cases, so that only new ones are reported. |
+| `prune FOLDER` | Takes what's no longer missing out of that record. |
 
-It exits with 0 if nothing is missing, 1 if something still is, and 2 if it couldn't do the job.
+It exits with 0 if nothing is missing that you haven't accepted, 1 if something still is, and 2 if it couldn't
+do the job. `accept` and `prune` exit with 0 or 2.
 
 **A placeholder is `panic("TODO: handle order.Refunded")`,** even where a default used to take that
 member, so fill it in before you ship. It never names something from a limited file, such as a_linux.go or one
@@ -32,7 +35,38 @@ The module has to compile, and may import only itself, its vendor folder and the
 read from `$GOROOT`, or else from Go's default place, /usr/local/go. A run checks one build and its
 tests, which you choose with `--tags a,b`, `GOOS` and `GOARCH`. [NOTES.md](NOTES.md) has the finer rules.
 
+## Adopting it on existing code
+1. Record today's omissions. If you have several builds, run this for each in turn, since it never lowers or
+   removes anything. Then commit missingcase.accepted, which is beside go.mod.
+
+       $ tmp/missingcase accept example
+       missingcase.accepted: added 2, raised 0
+
+2. Run `check` in CI. It now passes, until someone adds a member or another switch forgets one. `diff` and `write`
+   also pass over what's accepted.
+3. Work off the backlog with `--all`, which makes those three disregard the record. Once you've mended some,
+   `check` ends standard error with `missingcase: prune would change N of the accepted lines`. Run `prune` then,
+   so that they can't come back unseen.
+
+       $ tmp/missingcase write --all example
+       billing/billing.go: added 2 cases
+       $ tmp/missingcase prune example
+       missingcase.accepted: removed 2, lowered 0
+
+Each line of the record has five fields, with tabs between them: a file, a function, a set, one name of a member, and
+how many of that function's switches on that set are missing that name. What the policy excuses isn't counted.
+
+    billing/billing.go	Invoice.Total	order.Status	Refunded	2
+
+If more switches than that are missing it, all of them are reported, since nothing says which is new. Moving lines
+within a file or renumbering constants changes nothing. What's renamed, or moved to another file or function, is
+reported again.
+
 ## Its limits
+- **Mending one switch while another in that function loses the same case goes unseen,** since the record has only
+  their count. So does a new type that has the same name as an accepted one (see [NOTES.md](NOTES.md)).
+- **`prune` drops a shared file's line for a member that only another build has.** Run `accept` in that build to put
+  it back, after its `check` has shown you that nothing else is new.
 - **These constants aren't members:** one in another package or scope than its type, and an untyped number. An
   untyped string is one only if the nearest typed constant above it in its block is a member of a group of
   strings, as in `const ( Paid Status = "paid"; Refunded = "refunded" )`.
@@ -72,9 +106,11 @@ switch's cases and each function's control flow. The Stet in src decides what's 
 | The search rules a member out if it has no path to the switch, and only then. | The paths, and what can change the value along them, come from the Go. Which members one step lets through is only tested. |
 | A rule excuses just the set of that name, in its own file or folder. A member is ignored just when all of its names are. With no policy, a default excuses nothing. | Reading the policy's text into rules is only tested. Two types can have the same name (see [NOTES.md](NOTES.md)). |
 | The findings are exactly the members that have no case, have a path and aren't excused. Each switch is judged by its own set and its own flow, and is listed at most once. | Which switches are judged, and which members a case matches, come from the Go. |
-| `check` makes its report from all those findings, and exits with 0 just when there are none. | Finding the files of the build, and that the report's text shows each finding, are only tested. So is what `diff` and `sets` print, their exit codes, and the warnings about C. |
-| Only `write` changes a file, and only by a call that first compares it with an earlier reading. What's saved has every byte of that reading, in order. | What's inserted, and where, is only tested. So is keeping a limited file's names out of other files. |
-| The proposed files come from the module that was read, and are the very ones that passed the trial below. `write` exits with 0 only if it saved them all, and the trial found nothing missing. | That a member with no placeholder really can't be named is only tested. |
+| A member is passed over just when each of its names has a count that's at least today's, for that file, function and set. So a name that's in no line, or is missing from more switches than its line says, is reported at each of them. | Reading the record's text into lines is only tested. The function's name comes from the Go. |
+| `accept` takes each count up to today's, and `prune` takes it down to today's, except in unchecked files. After `accept`, nothing in those findings is reported. After `prune`, the same members are reported at the same switches. | Writing the record's text, that it reads back the same, and finding the unchecked files are only tested. So are the numbers in the summaries and in `check`'s note, and that a record with nothing to change isn't touched. |
+| `check` makes its report from all the findings that the module's record doesn't accept, and exits with 0 just when there are none. With `--all`, nothing is accepted. | Finding the files of the build, and that the report's text shows each finding, are only tested. So is what `diff` and `sets` print, their exit codes, and the warnings about C. |
+| Only `write`, `accept` and `prune` change a file, and only by a call that first compares it with an earlier reading. What `write` saves has every byte of that reading, in order. The other two change only the record. | What's inserted, and where, is only tested. So is keeping a limited file's names out of other files. |
+| The proposed files come from the module that was read, and are the very ones that passed the trial below. `write` exits with 0 only if it saved them all, and the trial found nothing missing that isn't accepted. | That a member with no placeholder really can't be named is only tested. |
 
 **Checked on every run** of `diff` and `write`, before anything is printed or saved: with the placeholders
 the module passes Go's type checker, which refuses a repeated number, string or type in a switch with a tag,
@@ -95,5 +131,8 @@ and compare the report with what Go itself builds and runs. Each takes a seed as
 | test/builds_against_go.py | Sets whose names are spread over limited files. It writes their placeholders, and compiles four builds. |
 
 test/library_against_go.py checks a module that uses the standard library's public names.
+test/record_against_model.py draws edits to a module in two builds, and compares `check`, `accept` and `prune`
+with a plain model.
 
 On Go's own compiler and tools, `check` takes about 15 seconds, and `diff` a minute for a million cases.
+A record of 870,000 lines adds about 4 seconds to `check`, which then needs 1 GB of memory.

@@ -57,6 +57,18 @@ END
 expect_exit 0 "$PROGRAM" write example
 expect_exit 0 "$PROGRAM" check example
 
+# This is how the README adopts it.
+cp -R "$(dirname "$0")/../example" adopted
+expect_exit 0 "$PROGRAM" accept adopted
+expect_text out 'missingcase.accepted: added 2, raised 0'
+expect_exit 0 "$PROGRAM" check adopted
+expect_exit 0 "$PROGRAM" write --all adopted
+expect_text out 'billing/billing.go: added 2 cases'
+expect_exit 0 "$PROGRAM" check adopted
+expect_text err 'missingcase: prune would change 2 of the accepted lines'
+expect_exit 0 "$PROGRAM" prune adopted
+expect_text out 'missingcase.accepted: removed 2, lowered 0'
+
 # A file behind a linked folder is there, though it isn't checked. No file has a name this long.
 mkdir elsewhere
 touch elsewhere/a.go
