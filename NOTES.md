@@ -5,6 +5,10 @@
   functions each declare a `type fake struct{ Shape }`. The ticket counts the switches that miss a name, so
   they count once, and a new `fake` is passed over where the old one was accepted. Rule 8 holds only if a
   member is known by its name. Counting both would report it, but a count would no longer be of switches.
+- **Should a type that's spelled in two ways always get the same name?** With `type ID = int`, `Box[ID]` and
+  `Box[int]` are one member, which the report names as it was last stored or named. Swapping those lines renames
+  it, so it's reported again, though moving lines should change nothing. One fixed spelling would mend that, but
+  would change today's reports and the names that a policy has to use.
 
 ## Rules that must always hold
 1. If a member can reach a switch that has no case for it, I'm told, unless my policy excuses it or

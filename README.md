@@ -67,6 +67,8 @@ reported again.
   their count. So does a new type that has the same name as an accepted one (see [NOTES.md](NOTES.md)).
 - **`prune` drops a shared file's line for a member that only another build has.** Run `accept` in that build to put
   it back, after its `check` has shown you that nothing else is new.
+- **A member that's spelled in two ways,** such as `Box[any]` and `Box[interface{}]`, takes its name from the last.
+  So if you reorder those uses, it's reported again.
 - **These constants aren't members:** one in another package or scope than its type, and an untyped number. An
   untyped string is one only if the nearest typed constant above it in its block is a member of a group of
   strings, as in `const ( Paid Status = "paid"; Refunded = "refunded" )`.
