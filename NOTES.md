@@ -1,30 +1,25 @@
 # Notes
 
 ## Open questions
-- **Should two members that share a name count twice in the record?** An interface can have two, as when two
-  functions each declare a `type fake struct{ Shape }`. The ticket counts the switches that miss a name, so
-  they count once, and a new `fake` is passed over where the old one was accepted. Rule 8 holds only if a
-  member is known by its name. Counting both would report it, but a count would no longer be of switches.
-- **Should a type that's spelled in two ways always get the same name?** With `type ID = int`, `Box[ID]` and
-  `Box[int]` are one member, which the report names as it was last stored or named. Swapping those lines renames
-  it, so it's reported again, though moving lines should change nothing. One fixed spelling would mend that, but
-  would change today's reports and the names that a policy has to use.
+None.
 
 ## Rules that must always hold
-1. If a member can reach a switch that has no case for it, I'm told, unless my policy excuses it or
-   I've accepted it.
+1. If a member can reach a switch that has no case for it, I'm told, unless my policy excuses it,
+   I've accepted it or the switch is outside the place that I gave to `--in`.
 2. I'm never asked for a case that I have: not under another constant's name, an alias or an
    interface that covers it.
 3. An earlier check excuses a member only if that member really can't get past it.
 4. A default branch excuses nothing unless my team's policy allows it there.
-5. After the proposed cases are added, nothing that could be written is missing unless I've accepted it, no
-   case is there twice, even in a switch with no tag, and the module still compiles in the checked build.
+5. After the proposed cases are added, nothing that could be written is missing unless I've accepted it or it's
+   outside the place that I gave, no case is there twice, even in a switch with no tag, and the module still
+   compiles in the checked build.
 6. My files change only when I ask, and then nothing that I wrote is lost.
 7. A placeholder never puts a name from a limited file into a file that isn't limited in the same way.
-8. The record hides no more than was accepted: a new member, or an omission beyond its count, is always
-   reported unless my policy excuses it.
+8. The record hides no more than was accepted: a member with a new name, or an omission beyond its count, is
+   always reported unless my policy excuses it or it's outside the place that I gave.
 9. Straight after `accept`, `check` passes in that build.
 10. `prune` never changes what `check` reports in that build.
+11. `write --in` adds no case to a switch outside that place, and changes no file outside it.
 
 ## Other rules
 Members:
@@ -55,6 +50,8 @@ Members:
   argument. Any other instance goes by the forms of all the type's instances.
 - Generic code counts for each instance that the module mentions, with all of a generic type's methods.
   Someone else's generic function is taken to assert a type that it returns but isn't given.
+- A type that's spelled in two ways, such as `Box[ID]` and `Box[int]` with `type ID = int`, is one member. The
+  report, the policy and the record name it as it was last stored or named, so swapping those lines renames it.
 - What a test file declares or stores counts only for the switches in that package's tests.
 - `ignore` hides a value only if it covers all of that value's names. A rule that names no real set or
   member excuses nothing, and isn't an error.
@@ -108,6 +105,9 @@ Placeholders:
 The record, missingcase.accepted:
 - A line counts the switches of one function, on one set, that are missing one name and that the policy doesn't
   excuse. Functions or sets that share a name in a file, such as `init` or `_`, are counted together.
+- A member is known by its name, and a count is of switches. So two members that share a name, such as a
+  `type fake struct{ Shape }` in each of two functions, count once, and a new one is passed over where the old
+  one was accepted.
 - A method is `Type.Method`, by the name that its receiver is written with, even if that's an alias. A function
   literal belongs to the top-level function around it, or else to the first name of its `var`, `const` or `type`.
 - A member is accepted in a function if each of its names has a line whose count is at least today's. Otherwise
@@ -124,3 +124,18 @@ The record, missingcase.accepted:
 - A line of only whitespace is blank. A count is decimal digits, of any size. A line that isn't UTF-8 is refused.
 - With `--all`, `check`, `diff` and `write` don't read the record, so a bad one doesn't stop them and `check` says
   nothing of `prune`. The other commands take `--all`, and do just as they do without it.
+
+One place, with `--in`:
+- The whole module is still read, and has to compile. The record's counts are compared with all of a function's
+  switches, in the place or not, so `check --in` prints just those of `check`'s lines that are in the place.
+- A place is compared with paths as the report prints them, after any leading `./`. So `..`, an absolute path, a
+  pattern, an empty place, a `/` after a file and a `:` after a position all name nothing, and are refused.
+  So is `.`, if the build has no file.
+- A place that ends in `.go:LINE` or `.go:LINE:COLUMN`, in decimal digits, is a position. Any other colon is part
+  of a name.
+- A switch begins at the word `switch`, and not at its label. One that the policy excuses, even by ignoring its
+  whole set, is still judged, so its position isn't refused.
+- A place is refused after the warnings about C, and with no note about `prune`, as a broken module is.
+  `accept`, `prune` and `sets` refuse `--in` before they read anything.
+- `diff` and `write` keep to the switches that they chose at the start, wherever placeholders and imports move them.
+  If a placeholder gives a switch outside the place a new member, that's left for a later run to report.
