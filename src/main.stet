@@ -9,6 +9,7 @@ import ./accepted { Revision }
 import ./findings { Finding }
 import ./go_mod
 import ./golang { DoesNotCompile, Module }
+import ./places { Place }
 import ./policy
 import ./proposals { Proposal }
 import ./record { Record, RecordFile }
@@ -20,8 +21,9 @@ import ./splice
 data Options {
   tags: Text = "",  // build tags, with commas between them
   all: Bool,        // have check, diff and write disregard missingcase.accepted
+  place: Place?,    // have check keep to a folder, a file or FILE:LINE[:COLUMN]
   command: Command,
-}
+} where place is none or command is :check(_), "--in is only for check"
 
 type Command =
   | check(folder: cli.File)   // report the missing cases
@@ -31,7 +33,9 @@ type Command =
   | accept(folder: cli.File)  // record the missing cases, so that only new ones are reported
   | prune(folder: cli.File)   // take what's no longer missing out of that record
 
-Options is cli.Cli { tags as "--tags TAGS", all as "--all", command as "COMMAND" }
+Options is cli.Cli {
+  tags as "--tags TAGS", all as "--all", place as "--in PLACE", command as "COMMAND"
+}
 
 const exit_trouble: u8 = 2
 
@@ -144,9 +148,10 @@ fn run(options: Options) -> u8 {
     :check(_) => {
       var module = Module.load(goroot, given.import_path, given.files, tags)
       survey = module.survey()
+      selection = places.select(options.place, survey)
       found = findings.of(survey, given.policy)
       revision = pruned(root, survey.paths, found, kept.record)
-      omissions = accepted.pass_over(found, kept.record)
+      omissions = selection.narrow(accepted.pass_over(found, kept.record))
       io.write_stdout(report.of_findings(omissions))
       warn_of_stale(revision)
       omissions.is_empty()
@@ -262,6 +267,7 @@ pub fn main() -> u8 {
       record.UnwritablePath(e) => trouble(
         "{record.file_name} can't hold a line for {e.path}, because of a tab or a line break"
       )
+      places.NothingChecked(e) => trouble("nothing is checked in {e.place.given}")
       DoesNotCompile(e) => trouble("the module doesn't compile, so it wasn't checked", e.problems)
       proposals.FailedTrial(e) =>
         trouble("the placeholders wouldn't work, so none is proposed", e.problems)
