@@ -21,9 +21,11 @@ import ./splice
 data Options {
   tags: Text = "",  // build tags, with commas between them
   all: Bool,        // have check, diff and write disregard missingcase.accepted
-  place: Place?,    // have check keep to a folder, a file or FILE:LINE[:COLUMN]
+  place: Place?,    // keep those three to a folder, a file or FILE:LINE[:COLUMN]
   command: Command,
-} where place is none or command is :check(_), "--in is only for check"
+}
+  where place is none or command is :check(_) | :diff(_) | :write(_),
+    "--in is only for check, diff and write"
 
 type Command =
   | check(folder: cli.File)   // report the missing cases
@@ -117,7 +119,7 @@ fn run(options: Options) -> u8 {
 
   // A write passes only if it has saved its proposal, and that leaves nothing missing.
   claim if succeeds and options.command is :write(_) {
-    any proposals.make(_, _, _, _) returned made {
+    any proposals.make(_, _, _, _, _) returned made {
       (result == 0) == made.remaining.is_empty()
         and any Proposal.save(saved, _) returned _ { identical(saved, made) }
     }
@@ -125,7 +127,7 @@ fn run(options: Options) -> u8 {
 
   // What it proposes from is the module, the policy and the record that it read, and it saves in
   // that folder.
-  claim before proposals.make(_, proposed_from, lines, _) {
+  claim before proposals.make(_, proposed_from, lines, _, _) {
     last sources.read(_, _) returned read
       and identical(proposed_from, read)
       and last record_for(_, _) returned kept
@@ -157,13 +159,13 @@ fn run(options: Options) -> u8 {
       omissions.is_empty()
     }
     :diff(_) => {
-      proposal = proposals.make(goroot, given, kept.record, tags)
+      proposal = proposals.make(goroot, given, kept.record, options.place, tags)
       io.write_stdout(report.as_diff(proposal.changes))
       warn_of_remaining(proposal)
       proposal.changes.is_empty() and proposal.remaining.is_empty()
     }
     :write(_) => {
-      proposal = proposals.make(goroot, given, kept.record, tags)
+      proposal = proposals.make(goroot, given, kept.record, options.place, tags)
       proposal.save(root)
       io.write_stdout(report.of_changes(proposal.changes))
       warn_of_remaining(proposal)

@@ -1,4 +1,4 @@
-import server/scenarios { CommandResult, read_file, run_command, write_file }
+import server/scenarios { CommandResult, check_concurrent, read_file, run_command, write_file }
 import ./shop { refusal, with_shop }
 
 const order =
@@ -156,8 +156,122 @@ test "accept, prune and sets refuse --in" with scenarios {
   with_billing(() => {
     write_file("shop/missingcase.accepted", record)
     refused = run_command("{each("accept", "prune", "sets")} --in {each("billing", ".")} shop")
-    expect refused.exit_code == 2 and refused.stdout == ""
-    expect refused.stderr.starts_with("missingcase: --in is only for check")
+    expect refused == refusal("--in is only for check, diff and write (see --help)")
     expect read_file("shop/missingcase.accepted") == record
+  })
+}
+
+fn placeholder(indent: Str, name: Str) -> Text {
+  "{indent}case {name}:\n{indent}\tpanic(\"TODO: handle {name}\")\n"
+}
+
+test "write fills in one switch, and not the one that's nested in it" with scenarios {
+  added = placeholder("\t", "order.Paid") + placeholder("\t", "order.Refunded")
+  with_billing(() => {
+    expect run_command("write --in billing/billing.go:6:2 shop")
+      == CommandResult { stdout: "billing/billing.go: added 2 cases\n" }
+    expect read_file("shop/billing/billing.go") == billing.replace("\t\t}\n", "\t\t}\n{added}")
+    expect run_command("check shop")
+      == reporting([inner, label.replace(":15:", ":19:"), tax, older])
+  })
+}
+
+test "write changes no file outside its folder" with scenarios {
+  with_billing(() => {
+    expect run_command("write --in billing shop") == CommandResult {
+      stdout: "billing/billing.go: added 4 cases\nbilling/tax/tax.go: added 1 case\n",
+    }
+
+    expect read_file("shop/billingold/old.go") == forgetful("billingold")
+    expect run_command("check shop") == reporting([older])
+  })
+}
+
+test "diff shows one file's placeholders, and passes over what's accepted" with scenarios {
+  with_billing(() => {
+    write_file("shop/missingcase.accepted", "billing/tax/tax.go\tF\torder.Status\tRefunded\t1\n")
+    expect run_command("diff --in billing/tax/tax.go shop") == CommandResult {}
+    expect run_command("diff --all --in billing/tax/tax.go shop") == CommandResult {
+      exit_code: 1,
+      stdout: "--- a/billing/tax/tax.go\n+++ b/billing/tax/tax.go\n@@ -5,5 +5,7 @@\n"
+        + " func F(s order.Status) \{\n \tswitch s \{\n \tcase order.Pending, order.Paid:\n"
+        + "+\tcase order.Refunded:\n+\t\tpanic(\"TODO: handle order.Refunded\")\n \t}\n }\n",
+    }
+  })
+}
+
+test "diff and write refuse a place where nothing is checked" with scenarios {
+  (command, place) = (each("diff", "write"), each("later", "billing/billing.go:7"))
+  with_billing(() => {
+    expect run_command("{command} --in {place} shop") == refusal("nothing is checked in {place}")
+    expect read_file("shop/billing/billing.go") == billing
+    expect read_file("shop/later/later.go") == "//go:build later\n\n" + forgetful("later")
+  })
+}
+
+test "a line has all the switches that begin on it, and a column has one" with scenarios {
+  source = "package shop; type K int; const A K = 1\nfunc f(j, k, l K) \{\n"
+    + "switch j \{ default: switch k \{} }\nswitch l \{}\n}\n"
+  (place, added, left) = each(("3", "2 cases", 1), ("3:1", "1 case", 2), ("3:21", "1 case", 2))
+  with_shop([("a.go", source)], () => {
+    expect run_command("write --in a.go:{place} shop")
+      == CommandResult { stdout: "a.go: added {added}\n" }
+    expect run_command("check shop").stdout.lines().size == left
+  })
+}
+
+test "a switch isn't chosen because a new import moves it to the line" with scenarios {
+  // A parameter hides the package, so it's imported again and each switch moves down two lines.
+  source = "package m\nimport \"m/order\"\nfunc f(order, next order.Status) \{\n"
+    + "switch order \{\n}\nswitch next \{\n}\n}\n"
+  with_billing(() => {
+    write_file("shop/a.go", source)
+    expect run_command("write --in a.go:6:1 shop")
+      == CommandResult { stdout: "a.go: added 3 cases\n" }
+    expect run_command("check --in a.go shop")
+      == reporting(["a.go:6:1: switch on order.Status is missing Pending, Paid, Refunded\n"])
+  })
+}
+
+test "a member that a placeholder brings in gets one only in the place" with scenarios {
+  // Once a case names *Name as an Expr, it's a Node as well.
+  source = `
+    package shop
+    type ( Node interface{ node() }; Expr interface{ expr() }; Name struct{} )
+    func (Name) node() {}
+    func (*Name) expr() {}
+    func f(n Node, e Expr) { switch e.(type) {}; switch n.(type) { case Name: } }
+    `
+  other = "package shop; func g(n Node) \{ switch n.(type) \{ case Name: } }"
+  with_shop([("a.go", source), ("b.go", other)], () => {
+    expect run_command("write --in a.go:5 shop")
+      == CommandResult { stdout: "a.go: added 2 cases\n" }
+    expect read_file("shop/b.go") == other
+    expect run_command("check shop") == reporting(["b.go:1:32: switch on Node is missing *Name\n"])
+  })
+}
+
+test "a case that can't be written is listed only if it's in the place" with scenarios {
+  source = "package shop; type K int; const ( A K = iota; B )\n"
+    + "func f(k K) \{ switch k \{ case A: } }\nfunc g(B K) \{ switch B \{} }\n"
+  with_shop([("a.go", source)], () => {
+    expect run_command("write --in a.go:3 shop") == CommandResult {
+      exit_code: 1,
+      stdout: "a.go: added 1 case\n",
+      stderr: "missingcase: no placeholder can be written for these:\n"
+        + "a.go:3:15: switch on K is missing B\n",
+    }
+
+    expect run_command("write --in a.go:2 shop") == CommandResult { stdout: "a.go: added 1 case\n" }
+  })
+}
+
+test "two runs at once in one file lose neither one's placeholders" with scenarios {
+  with_billing(() => {
+    check_concurrent(
+      "write --in billing/billing.go:6 shop",
+      "write --in billing/billing.go:8 shop",
+      busy: ["changed"],
+    )
   })
 }

@@ -5,11 +5,12 @@ import ./accepted
 import ./findings { Finding }
 import ./golang { DoesNotCompile, File, Module }
 import ./placeholders { Change }
+import ./places { Place, Selection }
 import ./record { Record }
 import ./sources { Sources }
 
 // Only `make` creates one. So the module compiles with these changes, and then nothing is missing
-// but what's accepted and `remaining`, for which no case can be written.
+// in its place but what's accepted and `remaining`, for which no case can be written.
 pub type Proposal { pub readonly changes: List<Change>, pub readonly remaining: List<Finding> }
 
 pub data FailedTrial { problems: List<Text> }
@@ -18,7 +19,13 @@ pub data FailedTrial { problems: List<Text> }
 // then need a round of their own. A module that never settles is refused.
 const max_rounds = 4
 
-pub fn make(goroot: grants.Readable, given: Sources, record: Record, tags: [Text]) -> Proposal {
+pub fn make(
+  goroot: grants.Readable,
+  given: Sources,
+  record: Record,
+  place: Place?,
+  tags: [Text],
+) -> Proposal {
   // The module that last passed Go's type checker is the given one with just these changes.
   claim if succeeds {
     last Module.load(_, _, tried, _) returned _ and is_applied(result.changes, given.files, tried)
@@ -36,6 +43,7 @@ pub fn make(goroot: grants.Readable, given: Sources, record: Record, tags: [Text
   }
 
   var changes = given.files.map(file => Change(file)), round = 0
+  var selection = Selection.everything
   loop {
     files = changes.map(change => File { path: change.path, source: change.after })
 
@@ -45,7 +53,11 @@ pub fn make(goroot: grants.Readable, given: Sources, record: Record, tags: [Text
       fail FailedTrial { problems: e.problems }
     }
 
-    remaining = accepted.pass_over(findings.of(module.survey(), given.policy), record)
+    survey = module.survey()
+
+    // A place's numbers are those of the file before it has any placeholder.
+    if round == 0 { selection = places.select(place, survey) }
+    remaining = selection.narrow(accepted.pass_over(findings.of(survey, given.policy), record))
     unsettled = placeholders.add(edit module, edit changes, remaining)
     if unsettled.is_empty() {
       changes.retain(change => change.case_count > 0)
