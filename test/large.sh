@@ -29,9 +29,12 @@ test "$(grep -c 'is missing C$' report)" = 1500
 test "$(grep -c 'is missing K701, .*, K900$' report)" = 100
 test "$("$PROGRAM" sets large | wc -l)" -eq 1005
 test "$("$PROGRAM" diff large | grep -c '^+case ')" = 21500
+test "$("$PROGRAM" check --in user1 large | wc -l)" -eq 1
+test "$("$PROGRAM" diff --in kind large | grep -c '^+case ')" = 1500
 test "$("$PROGRAM" accept large)" = 'missingcase.accepted: added 20001, raised 0'
 "$PROGRAM" check large
 test -z "$("$PROGRAM" write large)"
+test "$("$PROGRAM" write --all --in kind/kind.go:2000 large)" = 'kind/kind.go: added 1 case'
 "$PROGRAM" write --all large > written
 test "$(grep -c 'added 200 cases' written)" = 100
 "$PROGRAM" check large
