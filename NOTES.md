@@ -136,6 +136,6 @@ One place, with `--in`:
 - A switch begins at the word `switch`, and not at its label. One that the policy excuses, even by ignoring its
   whole set, is still judged, so its position isn't refused.
 - A place is refused after the warnings about C, and with no note about `prune`, as a broken module is.
-  `accept`, `prune` and `sets` refuse `--in` before they read anything.
+  `accept`, `prune` and `sets` refuse `--in` before they read anything, and every command refuses a second `--in`.
 - `diff` and `write` keep to the switches that they chose at the start, wherever placeholders and imports move them.
   If a placeholder gives a switch outside the place a new member, that's left for a later run to report.

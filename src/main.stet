@@ -259,6 +259,12 @@ fn trouble(message: Str, details: [Text] = []) -> u8 {
 
 pub fn main() -> u8 {
   options = cli.read<Options>("missingcase") catch e { return cli.report(e) }
+
+  // The last would quietly take over from the others. (`reject_repeats` would refuse --tags too.)
+  if Env.args().count(arg => arg == "--in" or arg.starts_with("--in=")) > 1 {
+    return cli.report(cli.invalid("missingcase", "--in was given twice"))
+  }
+
   run(options) catch failure {
     match failure {
       io.Error(e) => trouble("{e.unquoted()}")

@@ -151,6 +151,13 @@ test "the warnings about C and the note about prune are for the whole module" wi
   })
 }
 
+test "a second place is refused, and doesn't take over from the first" with scenarios {
+  with_billing(() => {
+    expect run_command("check --in billing {each("--in order", "--in=order")} shop")
+      == refusal("--in was given twice (see --help)")
+  })
+}
+
 test "accept, prune and sets refuse --in" with scenarios {
   record = "gone.go\tF\torder.Status\tPaid\t1\n"
   with_billing(() => {
