@@ -67,19 +67,30 @@ fn run(options: Options) -> u8 {
     }
   }
 
-  // A check judges the module by its own policy and record, prints every finding that isn't
-  // accepted, and passes only with none.
+  // With --in, no file outside the place is changed.
+  claim before file_changes.Snapshot.replace_if_unchanged(_, path, _, _) {
+    if options.place is some(place) {
+      any sources.read(folder, _) returned _ {
+        any file: Text { place.holds_file(file) and folder.inside(file) == path }
+      }
+    }
+  }
+
+  // A check judges the module by its own policy and record, prints every finding in its place that
+  // isn't accepted, and passes only with none.
   claim if succeeds and options.command is :check(_) {
     any sources.read(_, _) returned read {
       any Module.load(_, _, files, _) returned _ { files == read.files }
         and any Module.survey(_) returned survey {
           any record_for(_, _) returned kept {
-            io.printed()
-                == report.of_findings(
-                  accepted.pass_over(findings.of(survey, read.policy), kept.record)
-                ).bytes
-              and (result == 0)
-                == accepted.pass_over(findings.of(survey, read.policy), kept.record).is_empty()
+            any places.select(place, surveyed) returned selection {
+              spec omissions =
+                selection.narrow(accepted.pass_over(findings.of(survey, read.policy), kept.record))
+              place == options.place
+                and identical(surveyed, survey)
+                and io.printed() == report.of_findings(omissions).bytes
+                and (result == 0) == omissions.is_empty()
+            }
           }
         }
     }
@@ -117,7 +128,7 @@ fn run(options: Options) -> u8 {
     }
   }
 
-  // A write passes only if it has saved its proposal, and that leaves nothing missing.
+  // A write passes only if it has saved its proposal, and that leaves nothing missing in its place.
   claim if succeeds and options.command is :write(_) {
     any proposals.make(_, _, _, _, _) returned made {
       (result == 0) == made.remaining.is_empty()
@@ -125,10 +136,11 @@ fn run(options: Options) -> u8 {
     }
   }
 
-  // What it proposes from is the module, the policy and the record that it read, and it saves in
-  // that folder.
-  claim before proposals.make(_, proposed_from, lines, _, _) {
-    last sources.read(_, _) returned read
+  // What it proposes from is the module, the policy and the record that it read, for the place
+  // that it was given, and it saves in that folder.
+  claim before proposals.make(_, proposed_from, lines, place, _) {
+    place == options.place
+      and last sources.read(_, _) returned read
       and identical(proposed_from, read)
       and last record_for(_, _) returned kept
       and identical(lines, kept.record)

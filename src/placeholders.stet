@@ -35,6 +35,11 @@ pub fn add(edit module: Module, edit changes: [Change], omissions: [Finding]) ->
     change.path == (old changes)[at].path and change.before == (old changes)[at].before
   }
 
+  // Only a file that has one of the findings gains anything.
+  claim every at, change in changes {
+    change == (old changes)[at] or any finding in omissions { finding.switch.path == change.path }
+  }
+
   claim if result.is_empty() { changes == old changes }
 
   by_path = omissions.group_by(finding => finding.switch.path)

@@ -31,20 +31,60 @@ pub fn make(
     last Module.load(_, _, tried, _) returned _ and is_applied(result.changes, given.files, tried)
   }
 
-  // What that module is missing beyond the record is `remaining`, and no case could be written for
-  // any of it.
+  // What that module's selected switches are missing beyond the record is `remaining`, and no case
+  // could be written for any of it.
   claim if succeeds {
     last Module.survey(_) returned survey
-      and identical(result.remaining, accepted.pass_over(findings.of(survey, given.policy), record))
+      and last places.select(_, _) returned selected
+      and identical(
+        result.remaining,
+        selected.narrow(accepted.pass_over(findings.of(survey, given.policy), record)),
+      )
   }
 
   claim if succeeds {
     last placeholders.add(_, _, _) returned unsettled and unsettled.is_empty()
   }
 
+  // The switches are selected by the place, in the module as it was given.
+  claim before places.select(wanted, surveyed) {
+    wanted == place
+      and last Module.survey(_) returned survey
+      and identical(surveyed, survey)
+      and last Module.load(_, _, loaded, _) returned _
+      and loaded == given.files
+  }
+
+  // No other switch is given a placeholder, and no file outside the place is changed.
+  claim before placeholders.add(_, _, omissions) {
+    last places.select(_, _) returned selected
+      and every finding in omissions { selected.keeps(finding) }
+  }
+
+  claim if succeeds and place is some(wanted) {
+    every change in result.changes { wanted.holds_file(change.path) }
+  }
+
   var changes = given.files.map(file => Change(file)), round = 0
   var selection = Selection.everything
   loop {
+    invariant round >= 0
+    invariant if round == 0 {
+      every change in changes { change.case_count == 0 }
+    }
+
+    invariant if round > 0 {
+      last places.select(_, _) returned selected and identical(selected, selection)
+    }
+
+    invariant if round > 0 and place is some(wanted) {
+      selection is :only(chosen, _) and chosen == wanted
+    }
+
+    invariant if place is some(wanted) {
+      every change in changes { change.case_count == 0 or wanted.holds_file(change.path) }
+    }
+
     files = changes.map(change => File { path: change.path, source: change.after })
 
     // Go's type checker also refuses a case that's there twice.
