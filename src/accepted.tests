@@ -215,6 +215,20 @@ test "a switch counts once for a name that two members share" with scenarios {
   })
 }
 
+test "a type that's spelled in two ways is named by its last use" with scenarios {
+  start = `
+    package shop
+    type ( I interface{ i() }; Box[T any] struct{}; ID = int )
+    func (Box[T]) i() {}
+    func f(x I) { switch x.(type) {} }
+    `
+  with_record("{start}\nvar _ = []I\{Box[ID]\{}, Box[int]\{}}", ["a.go f I Box[int] 1"], () => {
+    expect run_command("check shop") == CommandResult {}
+    write_file("shop/a.go", "{start}\nvar _ = []I\{Box[int]\{}, Box[ID]\{}}")
+    expect run_command("check shop").stdout == "a.go:4:15: switch on I is missing Box[ID]\n"
+  })
+}
+
 test "with nothing to change, the record isn't created or tidied" with scenarios {
   (command, counts) =
     each(("accept shop", "added 0, raised 0"), ("prune shop", "removed 0, lowered 0"))
