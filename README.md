@@ -44,12 +44,14 @@ tests, which you choose with `--tags a,b`, `GOOS` and `GOARCH`. [NOTES.md](NOTES
 
 2. Run `check` in CI. It now passes, until someone adds a member or another switch forgets one. `diff` and `write`
    also pass over what's accepted.
-3. Work off the backlog with `--all`, which makes those three disregard the record. Once you've mended some,
-   `check` ends standard error with `missingcase: prune would change N of the accepted lines`. Run `prune` then,
-   so that they can't come back unseen.
+3. Work off the backlog with `--all`, which makes those three disregard the record, and `--in`, which keeps them to
+   [one place](#one-place-at-a-time). Once you've mended some, `check` ends standard error with
+   `missingcase: prune would change N of the accepted lines`. Run `prune` then, so that they can't come back unseen.
 
-       $ tmp/missingcase write --all example
-       billing/billing.go: added 2 cases
+       $ tmp/missingcase write --all --in billing/billing.go:11:2 example
+       billing/billing.go: added 1 case
+       $ tmp/missingcase write --all --in billing example
+       billing/billing.go: added 1 case
        $ tmp/missingcase prune example
        missingcase.accepted: removed 2, lowered 0
 
@@ -62,9 +64,26 @@ If more switches than that are missing it, all of them are reported, since nothi
 within a file or renumbering constants changes nothing. What's renamed, or moved to another file or function, is
 reported again.
 
+### One place at a time
+With `--in PLACE`, `check`, `diff` and `write` report and fill in only the switches there, and the exit code goes by
+those alone. The other commands refuse it. PLACE starts at the module's folder:
+
+| PLACE | Its switches |
+|-|-|
+| `billing` | Those in that folder and below it, but not in billingold. `.` is the whole module. |
+| `billing/billing.go` | Those in that file. |
+| `billing/billing.go:11` | Those that begin on that line, as the file stands before the run. |
+| `billing/billing.go:11:2` | Just that one, as the report gives it, without any that's nested in it. |
+
+A leading `./` or a folder's trailing `/` makes no difference. If the place has no file that's checked in this build,
+or no judged switch begins at that position, the command changes nothing and stops with 2 and
+`missingcase: nothing is checked in PLACE`. The whole module is still read, so it has to compile, and the warnings
+about C and the note about `prune` are for all of it.
+
 ## Its limits
 - **Mending one switch while another in that function loses the same case goes unseen,** since the record has only
-  their count. So does a new type that has the same name as an accepted one (see [NOTES.md](NOTES.md)).
+  their count.
+- **A new type goes unseen where one of the same name was accepted,** as when two functions each declare a `fake`.
 - **`prune` drops a shared file's line for a member that only another build has.** Run `accept` in that build to put
   it back, after its `check` has shown you that nothing else is new.
 - **A member that's spelled in two ways,** such as `Box[any]` and `Box[interface{}]`, takes its name from the last.
@@ -110,9 +129,11 @@ switch's cases and each function's control flow. The Stet in src decides what's 
 | The findings are exactly the members that have no case, have a path and aren't excused. Each switch is judged by its own set and its own flow, and is listed at most once. | Which switches are judged, and which members a case matches, come from the Go. |
 | A member is passed over just when each of its names has a count that's at least today's, for that file, function and set. So a name that's in no line, or is missing from more switches than its line says, is reported at each of them. | Reading the record's text into lines is only tested. The function's name comes from the Go. |
 | `accept` takes each count up to today's, and `prune` takes it down to today's, except in unchecked files. After `accept`, nothing in those findings is reported. After `prune`, the same members are reported at the same switches. | Writing the record's text, that it reads back the same, and finding the unchecked files are only tested. So are the numbers in the summaries and in `check`'s note, and that a record with nothing to change isn't touched. |
-| `check` makes its report from all the findings that the module's record doesn't accept, and exits with 0 just when there are none. With `--all`, nothing is accepted. | Finding the files of the build, and that the report's text shows each finding, are only tested. So is what `diff` and `sets` print, their exit codes, and the warnings about C. |
+| `check` makes its report from all the findings in its place that the module's record doesn't accept, and exits with 0 just when there are none. With `--all`, nothing is accepted. Without `--in`, no finding is outside the place. | Finding the files of the build, and that the report's text shows each finding, are only tested. So is what `diff` and `sets` print, their exit codes, and the warnings about C. |
+| With `--in`, a member is reported just if it would be without it and its switch is in the place. A place is refused just when it has no checked file, or no judged switch begins at its position. | Reading PLACE's text into a path, a line and a column is only tested, as are the refusal's message and exit code. |
+| `write --in` changes no file outside the place. It asks for placeholders only for the switches that it chose in the module as it was read. | It knows a switch by its file and its rank among the module's switches. That placeholders never change that rank, and that each lands in its own switch, are only tested. |
 | Only `write`, `accept` and `prune` change a file, and only by a call that first compares it with an earlier reading. What `write` saves has every byte of that reading, in order. The other two change only the record. | What's inserted, and where, is only tested. So is keeping a limited file's names out of other files. |
-| The proposed files come from the module that was read, and are the very ones that passed the trial below. `write` exits with 0 only if it saved them all, and the trial found nothing missing that isn't accepted. | That a member with no placeholder really can't be named is only tested. |
+| The proposed files come from the module that was read, and are the very ones that passed the trial below. `write` exits with 0 only if it saved them all, and the trial found nothing missing in its place that isn't accepted. | That a member with no placeholder really can't be named is only tested. |
 
 **Checked on every run** of `diff` and `write`, before anything is printed or saved: with the placeholders
 the module passes Go's type checker, which refuses a repeated number, string or type in a switch with a tag,
@@ -134,7 +155,7 @@ and compare the report with what Go itself builds and runs. Each takes a seed as
 
 test/library_against_go.py checks a module that uses the standard library's public names.
 test/record_against_model.py draws edits to a module in two builds, and compares `check`, `accept` and `prune`
-with a plain model.
+with a plain model. test/places_against_model.py does so for `--in`, with switches that nest and share lines.
 
 On Go's own compiler and tools, `check` takes about 15 seconds, and `diff` a minute for a million cases.
 A record of 870,000 lines adds about 4 seconds to `check`, which then needs 1 GB of memory.

@@ -62,8 +62,10 @@ cp -R "$(dirname "$0")/../example" adopted
 expect_exit 0 "$PROGRAM" accept adopted
 expect_text out 'missingcase.accepted: added 2, raised 0'
 expect_exit 0 "$PROGRAM" check adopted
-expect_exit 0 "$PROGRAM" write --all adopted
-expect_text out 'billing/billing.go: added 2 cases'
+expect_exit 0 "$PROGRAM" write --all --in billing/billing.go:11:2 adopted
+expect_text out 'billing/billing.go: added 1 case'
+expect_exit 0 "$PROGRAM" write --all --in billing adopted
+expect_text out 'billing/billing.go: added 1 case'
 expect_exit 0 "$PROGRAM" check adopted
 expect_text err 'missingcase: prune would change 2 of the accepted lines'
 expect_exit 0 "$PROGRAM" prune adopted
