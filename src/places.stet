@@ -132,7 +132,8 @@ pub fn Selection.narrow(self, take found: List<Finding>) -> List<Finding> {
   claim if self is :everything { identical(result, old found) }
 
   :only(place, indexes) = self else return found
-  found.filter(finding => indexes.has(finding.index) and place.has_file(finding.switch.path))
+  found.retain(finding => indexes.has(finding.index) and place.has_file(finding.switch.path))
+  found
 }
 
 // With a place, a member is reported just if it would be without one, and its switch is there.
