@@ -119,26 +119,35 @@ prints them, and a path is a file or a folder in the module. Every rule may end 
 The Go in src/inspect, which runs in a sandbox, describes the module: its constants and types, each
 switch's cases and each function's control flow. The Stet in src decides what's missing.
 
-**Proved,** taking that description as true, and for runs that finish:
+**Proved,** for runs that finish, and taking that description as true. The description itself is only tested: which
+switches are judged, which members a case matches, which constants are in a group, where a type is stored, the paths
+through a function, and what can change a value along them.
 
-| What's proved | Where the proof stops |
+| What's proved | What's only tested |
 |-|-|
-| A group has one member for each value, with the names of just the constants that have it. A `T` or a `*T` that's described as stored in a sealed interface is a member. A public type beside the interface is one in some form, and nothing but an implementer is. | Which constants are in a group is only tested, as is finding the stores. So is which other forms are members, such as those that are only named. |
-| The search rules a member out if it has no path to the switch, and only then. | The paths, and what can change the value along them, come from the Go. Which members one step lets through is only tested. |
-| A rule excuses just the set of that name, in its own file or folder. A member is ignored just when all of its names are. With no policy, a default excuses nothing. | Reading the policy's text into rules is only tested. Two types can have the same name (see [NOTES.md](NOTES.md)). |
-| The findings are exactly the members that have no case, have a path and aren't excused. Each switch is judged by its own set and its own flow, and is listed at most once. | Which switches are judged, and which members a case matches, come from the Go. |
-| A member is passed over just when each of its names has a count that's at least today's, for that file, function and set. So a name that's in no line, or is missing from more switches than its line says, is reported at each of them. | Reading the record's text into lines is only tested. The function's name comes from the Go. |
-| `accept` takes each count up to today's, and `prune` takes it down to today's, except in unchecked files. After `accept`, nothing in those findings is reported. After `prune`, the same members are reported at the same switches. | Writing the record's text, that it reads back the same, and finding the unchecked files are only tested. So are the numbers in the summaries and in `check`'s note, and that a record with nothing to change isn't touched. |
-| `check` makes its report from all the findings in its place that the module's record doesn't accept, and exits with 0 just when there are none. With `--all`, nothing is accepted. Without `--in`, no finding is outside the place. | Finding the files of the build, and that the report's text shows each finding, are only tested. So is what `diff` and `sets` print, their exit codes, and the warnings about C. |
-| With `--in`, a member is reported just if it would be without it and its switch is in the place. A place is refused just when it has no checked file, or no judged switch begins at its position. | Reading PLACE's text into a path, a line and a column is only tested, as are the refusal's message and exit code. |
-| `write --in` changes no file outside the place. It asks for placeholders only for the switches that it chose in the module as it was read. | It knows a switch by its file and its rank among the module's switches. That placeholders never change that rank, and that each lands in its own switch, are only tested. |
-| Only `write`, `accept` and `prune` change a file, and only by a call that first compares it with an earlier reading. What `write` saves has every byte of that reading, in order. The other two change only the record. | What's inserted, and where, is only tested. So is keeping a limited file's names out of other files. |
-| The proposed files come from the module that was read, and are the very ones that passed the trial below. `write` exits with 0 only if it saved them all, and the trial found nothing missing in its place that isn't accepted. | That a member with no placeholder really can't be named is only tested. |
+| A group of constants has one member for each value, under the names of just the constants with that value. | |
+| An interface's members all implement it. They include each `T` or `*T` that's stored in it, and each public type declared beside it, as `T` or `*T`. | Which other types are members, and whether a type that's never stored is asked for as `T` or `*T`. |
+| Earlier checks excuse a member just when no path through the function brings it to the switch. | Which members a single check lets through. |
+| A policy rule excuses only the set that it names, in the file or folder that it gives. A member is ignored just when all of its names are. With no policy, a default excuses nothing. | Reading the policy's text. A rule covers both types that share a name (see [NOTES.md](NOTES.md)). |
+| A member is missing from a switch just when it has no case there, can reach it and isn't excused by the policy. No switch is listed twice. | |
+| The record hides a member just when each of its names has a line for that file, function and set, with a count that's at least today's. Otherwise it's reported at every switch there that's missing it. | Reading the record's text. |
+| `accept` raises each count to today's, and then nothing is reported. `prune` lowers each to today's, except in files that this build doesn't check, and what's reported stays the same. | Writing the record so that it reads back the same, leaving it alone if nothing changes, and finding the unchecked files. |
+| `check` reports all that's missing and isn't accepted, and exits with 0 just when there's nothing to report. With `--all`, nothing counts as accepted. | Finding the files of the build. |
+| `check --in` reports just what `check` would for the switches in the place. A place is refused just when it has no checked file, or no judged switch begins at its position. | Reading PLACE as a path, a line and a column. |
+| `write --in` saves no file outside the place, and asks for placeholders only for the switches that it chose at the start. | That each placeholder lands in the switch that it's for, even after others have moved that switch. |
+| Only `write`, `accept` and `prune` change files, and each first checks that the file is still as it was read. `write` keeps every byte of it, in order. The other two change only the record. | What `write` inserts, and where. That includes keeping a limited file's names out of other files. |
+| The files that `diff` and `write` propose are the very ones that passed the trial below. `write` exits with 0 only if it saved them all, and the trial found nothing more to report. | That a case really can't be written when they say so. In an outer test, they can be wrong about that (see [REVIEWS.md](REVIEWS.md)). |
 
-**Checked on every run** of `diff` and `write`, before anything is printed or saved: with the placeholders
-the module passes Go's type checker, which refuses a repeated number, string or type in a switch with a tag,
-and no more cases would be proposed. If not, nothing is proposed. That no case is repeated in a switch with no
-tag, or on a bool, is only tested.
+Reading the command line is only tested, and so is turning these answers into the printed reports, patches, summaries
+and warnings. So are exit code 2, and the exit codes of `diff` and `sets`.
+
+**Checked on every run** of `diff` and `write`, by a trial before anything is printed or saved: with the placeholders,
+this build passes Go's type checker, and no more cases would be proposed. If the trial fails, nothing is proposed.
+The type checker refuses a repeated number, string or type in a switch with a tag. That no case is repeated in a
+switch with no tag, or on a bool, is only tested.
+
+**The proofs and the trial take a link to a Go file for a separate file.** So if `write` changes a file that another
+package links to, that package changes too, even outside the place, and may stop compiling.
 
 **Only tested:** all of the Go, and what the table's second column names. These scripts draw Go modules,
 and compare the report with what Go itself builds and runs. Each takes a seed as its argument.
