@@ -87,3 +87,66 @@ The report asks too much:
 - With `Either[L, R]`, whose members are `Left[L]` and `Right[R]`, every switch is asked for every instance that the
   module stores: `Left[bool]` in an `Either[int, string]`, and even after `case Left[L], Right[R]:` in generic code.
   NOTES.md spares an `Option[T]` from that, but not a member with fewer type parameters than its interface.
+
+## 2027-01-07, a second look, at 1970fa1
+The code is as it was for the review above, so its bugs still stand. I read it all again and looked elsewhere: generic
+interfaces, modules with many tests, real `go mod vendor` output, every pair in `go tool dist list`, float, complex and
+bool groups, odd policy lines, CRLF and byte order marks, file modes, odd names beside the Go files, a full standard
+output and very large files. I also ran `sets` and `write` on 470 programs from Go's own test folder, and none crashed
+it or was wrongly refused. Go 1.26 was the judge, and each module below is example.com/m.
+
+### Bugs, worst first
+1. **In a generic function, a switch on a generic interface passes though a stored member reaches it unhandled.**
+
+       type Expr[T any] interface{ eval() T }
+       type Lit[T any] struct{ V T }; func (l Lit[T]) eval() T { return l.V }
+       type Add struct{};             func (Add) eval() int { return 0 }
+       func show[T any](e Expr[T]) string { switch any(e).(type) { case Lit[T]: return "lit" }; return "unhandled" }
+       func main() { println(show[int](Add{})) }
+
+   This prints `unhandled`, so `Add` should be reported (rule 1), and Go takes `case Add:` there. But `check` and
+   `write` print nothing and exit with 0. The switch is judged, since it's reported once `case Lit[T]:` is gone, and
+   one on an `Expr[int]` is asked for `Add`. `sets` lists only `Lit[T]`. Two more forms of it, with a plain switch:
+   - With `type Map[A, B any] struct{}`, whose `eval` returns `B`, and a call of `show[int](Map[string, int]{})`,
+     `switch e.(type) { case Lit[T]: }` passes.
+   - `Result[T]` has only `isResult()`, with the members `Ok[T]` and `Err[E]`, and `Fail[T]` returns an `Err[string]`
+     as a `Result[T]`. A switch in `Show[T]` is asked for `Err[T]`. After `write`, `check` passes, and
+     `Show[int](Fail[int]("x"))` still matches no case.
+
+2. **A library's public generic member is never asked for, if a method of the interface mentions its type parameter
+   and the two have different numbers of them.** With `Expr` and `Lit` as above, and nothing that stores a `Map`:
+
+       type Map[A, B any] struct{ F func(A) B }; func (Map[A, B]) eval() (b B) { return }
+       func Show(e Expr[int]) string { switch e.(type) { case Lit[int]: return "lit" }; return "unhandled" }
+
+   A caller's `Show(Map[string, int]{})` returns `unhandled`. By NOTES.md a generic type with no instance is reported
+   as `Map[A, B]`, and so it is if the method is a bare `isExpr()`. But `check` prints nothing and exits with 0.
+
+3. **`check` takes 12 GB on 126,000 lines, if outer tests share a helper that imports the whole program.** Each of 250
+   packages has 500 lines and imports the one before it. Package testenv imports the last. Each package pN has one
+   three-line test, in package pN_test, that calls `testenv.Start()`. There's no switch at all.
+
+   That should take seconds: `go vet ./...` takes 11, and without the tests `check` takes 1 s and 0.2 GB. It took 8 s
+   and 2 GB for 100 packages, 19 s and 4 GB for 150, and 55 s and 12 GB for 250. Where each of the 250 imports five
+   earlier ones at random, and testenv imports them all, it took 41 s and 6 GB.
+
+4. **A module is refused if a vendored package is in a folder whose name starts with `_`.** The module imports
+   example.com/dep, which imports example.com/dep/_gen. After `go mod vendor`, `go build ./...` passes, so it should be
+   checked. But `check` exits with 2, and says that the module doesn't compile, because example.com/dep/_gen is
+   `neither in this module nor in the standard library`.
+
+### For the owner to decide
+I saw each of these. They're documented or look deliberate, but could hurt.
+
+An omission passes with no warning:
+- A vendored package uses cgo, and has `type Level C.int`. The module's own `type Op dep.Level` then isn't a set, so
+  its switches go unjudged. The warning about C leaves out the vendor folder, so nothing is printed.
+- `GOOS=macos`, which Go refuses, is taken for a system, so a_darwin.go goes unchecked and `check` passes.
+- Tags in `GOFLAGS=-tags=e2e` are disregarded, though `go build` uses them.
+- A type in the module's root is named with no package, so the root's `Circle` and shape's are both `Circle` in
+  `shape.Shape`. A switch that has `case shape.Circle:` is said to be `missing Circle`, and one `ignore` covers both.
+
+The run stops with 2, and says that the module doesn't compile, though Go builds it:
+- It has no cgo of its own, but converts that vendored `Level`, as in `int(dep.Get())`.
+- It imports one of its packages through a linked folder.
+- It imports encoding/json/v2 with `GOEXPERIMENT=jsonv2`. Adding `--tags goexperiment.jsonv2` doesn't help.
