@@ -42,8 +42,8 @@ Members:
   `struct{ Circle }`, is a member only if the module stores or names it.
 - A form that only reflection or vendored code stores isn't asked for.
 - A generic type is a member with the interface's own type arguments if they fit, and once for each
-  instance that the module stores or names. With none it's reported as `Box[T]`, with no placeholder,
-  and a case for any instance covers it.
+  instance that the module stores or names. If none of those fits, but some other instance would, it's reported
+  as `Box[T]`, with no placeholder, and a case for any instance that fits covers it.
 - If no method of `Option[T]` mentions `T`, an `Option[int]` has `Some[string]` as a member only where the
   module stores or names it in an `Option[int]` directly.
 - An instance that's stored is a member in the forms that it's stored in, or that generic code stores for any

@@ -99,6 +99,9 @@ about C and the note about `prune` are for all of it.
   lack its methods, two constants may have one value, or cgo may be off.
 - **A `T` or a `*T` that only reflection or vendored code stores isn't asked for.** The line
   `var _ = []Shape{Circle{}, &Circle{}}` makes both forms members.
+- **Where it can't be settled whether a generic type fits an interface, it's asked for.** That's so if a type argument
+  is left open and only its constraints' methods could rule it out, or if unions such as `int | string` combine in
+  more than 256 ways. The policy can ignore it.
 - **cgo isn't run,** so `type K C.int` isn't a set, `K(C.X)` isn't a member, and a switch on `K(C.get())` isn't
   judged. For each checked file that imports "C", outside the vendor folder, every command prints
   `missingcase: PATH imports C, so some cases may go unseen` on standard error. The exit code doesn't change.
@@ -159,6 +162,7 @@ and compare the report with what Go itself builds and runs. Each takes a seed as
 | test/stores_against_go.py | 1,000 ways to get a `T` or a `*T` into an interface: by conversions, assertions, generic code and gob. |
 | test/interfaces_against_go.py | 40 ways to declare and seal an interface, in a library that stores none of its types. |
 | test/generics_against_go.py | 150 interfaces that hold instances of generic types. |
+| test/fits_against_go.py | 360 switches on generic interfaces, whose types have constraints and methods of many shapes. A caller hands each one every instance. |
 | test/files_against_go.py | Folders, file names, imports, tags, systems and go.mod's `ignore` lines, which decide what's in a build and what's warned of. |
 | test/builds_against_go.py | Sets whose names are spread over limited files. It writes their placeholders, and compiles four builds. |
 

@@ -31,3 +31,61 @@ test "a generic type with no instance is asked for where some instance would fit
     `
   expect_missing([map, library], "Map[A, B]; Map[A, B], Repeat[A, B]")
 }
+
+test "a generic type fits only if its constraints let it" with scenarios {
+  (parameters, result, argument, missing) = each(
+    ("A, B any", "map[string]B", "map[int]int", ""),
+    ("A, B any", "func(B) B", "func(int) bool", ""),
+    ("A any, B ~int | ~uint", "B", "string", ""),
+    ("A ~[]B, B ~int", "A", "[]int", "M[A, B]"),
+    ("A ~[]B, B ~int", "A", "[]string", ""),
+    ("B comparable, A ~[]B", "A", "[]func()", ""),
+    ("A interface\{ Error() B }, B ~string", "A", "error", "M[A, B]"),
+    ("A interface\{ Error() B }, B ~int", "A", "error", ""),
+    ("A interface\{ *B; Set() }, B any", "B", "Lit[int]", ""),
+    ("A interface\{ *B; Set() }, B any", "int", "int", "M[A, B]"),
+    ("A ~[]A, B any", "B", "int", "M[A, B]"),
+  )
+
+  receiver = if parameters.starts_with("B") { "M[B, A]" } else { "M[A, B]" }
+  declarations = [
+    "type M[{parameters}] struct\{}; func ({receiver}) eval() (_ {result}) \{ return }",
+    "func f(e Expr[{argument}]) \{ switch e.(type) \{ case Lit[{argument}]: } }",
+  ]
+
+  expect_missing(declarations.map(line => line[..]), missing)
+}
+
+test "a type with no instance that fits is covered by a case that fits" with scenarios {
+  (code, missing) = each(
+    (`switch e.(type) { case Lit[int], Map[V, int]: }`, ""),
+    (`switch e.(type) { case Lit[int], Map[bool, int]: }`, ""),
+    (`switch e.(type) { case Expr[int]: }`, ""),
+    (`switch any(e).(type) { case Lit[int], Map[int, V], Map[V, bool]: }`, "Map[A, B]"),
+    (`_ = []Expr[bool]{Map[int, bool]{}}; switch e.(type) { case Lit[int]: }`, "Map[A, B]"),
+  )
+
+  expect_missing([map, "func f[V any](e Expr[int]) \{ {code} }"], missing)
+}
+
+test "a check excuses a type with no instance only if it stops every instance" with scenarios {
+  (check, missing) = each(
+    (`_, ok := e.(interface{ from() string }); !ok`, "Map[A, B]"),
+    (`_, ok := e.(interface{ from() string }); ok`, "Lit[int], Map[A, B]"),
+    (`_, ok := e.(interface{ to() int }); ok`, "Lit[int]"),
+    (`_, ok := e.(interface{ to() string }); !ok`, ""),
+  )
+
+  methods = "func (Map[A, B]) from() (a A) \{ return }; func (Map[A, B]) to() (b B) \{ return }"
+  function = "func f(e Expr[int]) \{ if {check} \{ return }; switch e.(type) \{} }"
+  expect_missing([map, methods, function], missing)
+}
+
+test "a type in a generic function fits as that function's arguments let it" with scenarios {
+  library = `
+    func Wrap[T ~int](e Expr[T]) Expr[T] { type wrapper struct{ Expr[T] }; return wrapper{e} }
+    func f(e Expr[int]) { switch e.(type) { case Lit[int]: } }
+    func g(e Expr[bool]) { switch e.(type) { case Lit[bool]: } }
+    `
+  expect_missing([library], "wrapper")
+}

@@ -5,6 +5,7 @@ import (
 	"go/constant"
 	"go/token"
 	"go/types"
+	"maps"
 	"slices"
 )
 
@@ -125,13 +126,26 @@ func (g *graph) typeSwitch(stmt *ast.TypeSwitchStmt, label string) {
 
 func (g *graph) splitByType(asserted ast.Expr, yes, no int) {
 	t := g.typeOf(asserted)
-	keys := g.module.keysMatching(t, g.set)
+	keys := append(g.module.keysMatching(t, g.set), g.module.keysWhere(g.set, func(c candidate, form types.Type) bool {
+		return c.isMatchedBy(t, form, c.identical)
+	})...)
+	g.link(no, Way{Keys: keys})
 	if dependsOnParameter(t) || dependsOnParameter(g.typeOf(g.expr)) { // It may match others too.
 		g.link(yes, Way{})
-		g.link(no, Way{Keys: keys})
 		return
 	}
-	g.split(keys, yes, no)
+
+	// It may match just some of the instances that a stand-in is for.
+	keys = slices.Clone(keys)
+	for key, candidates := range g.set.candidates {
+		mayMatch := func(c candidate) bool {
+			return c.isMatchedBy(t, g.module.typesByKey[key], maps.Clone(c.bindings).unify)
+		}
+		if slices.ContainsFunc(candidates, mayMatch) {
+			keys = append(keys, key)
+		}
+	}
+	g.link(yes, Way{IsOnly: true, Keys: keys})
 }
 
 // An assertion is a statement `_, ok := subject.(T)`.

@@ -5,19 +5,50 @@ import (
 	"slices"
 )
 
+// A candidate is a type that a sealed interface may hold, if type parameters have these bindings.
+type candidate struct {
+	t types.Type
+	bindings
+	isStandIn bool // t is Box[T], for whichever instances of Box fit
+}
+
+// candidatesFor returns a candidate for each way that T or *T can implement the interface.
+func (s sealed) candidatesFor(t types.Type) (candidates []candidate) {
+	for _, way := range s.waysToHold(t) {
+		candidates = append(candidates, candidate{t: t, bindings: way})
+	}
+	return candidates
+}
+
+// waysToHold returns the bindings under which T or *T implements the interface.
+func (s sealed) waysToHold(t types.Type) []bindings {
+	if s.mayHold(t) {
+		return []bindings{{}}
+	}
+	b, mentioned := bindings{}, []types.Type{t}
+	unify := func(own, wanted types.Type) bool {
+		mentioned = append(mentioned, own) // A type that's declared in a generic function may use its parameters.
+		return b.unify(own, wanted)
+	}
+	if dependsOnParameter(s.Interface) || !hasMethods(types.NewPointer(t), s.Interface, unify) {
+		return nil
+	}
+	return b.withinConstraints(parametersIn(mentioned...))
+}
+
 // instancesOf returns the instances of a type that a value of the sealed interface may hold. A type
 // that isn't generic is its only instance.
-func (p *program) instancesOf(named *types.Named, sealed sealed) []*types.Named {
+func (p *program) instancesOf(named *types.Named, sealed sealed) []candidate {
 	if named.TypeParams().Len() == 0 {
-		return []*types.Named{named}
+		return sealed.candidatesFor(named)
 	}
 
 	// An Option[int] holds a Some[int], whether or not the module has one yet.
-	var instances []*types.Named
+	var instances []candidate
 	if len(sealed.arguments) == named.TypeParams().Len() {
 		instance, err := types.Instantiate(nil, named, sealed.arguments, true)
 		if err == nil && sealed.mayHold(instance) {
-			instances = append(instances, instance.(*types.Named))
+			instances = append(instances, candidate{t: instance})
 		}
 	}
 
@@ -26,12 +57,15 @@ func (p *program) instancesOf(named *types.Named, sealed sealed) []*types.Named 
 		for _, used := range u.uses.instances[named.Obj()] {
 			isCandidate := sealed.mayHold(used.instance) && !(hasOwn && sealed.leavesToSibling(used))
 			if isCandidate && p.useInEitherForm(used.instance, sealed) != 0 {
-				instances = append(instances, used.instance)
+				instances = append(instances, candidate{t: used.instance})
 			}
 		}
 	}
 	if len(instances) == 0 {
-		return []*types.Named{withOwnParameters(named)}
+		for _, standIn := range sealed.candidatesFor(withOwnParameters(named)) {
+			standIn.isStandIn = true
+			instances = append(instances, standIn)
+		}
 	}
 	return instances
 }
@@ -44,18 +78,25 @@ func (s sealed) leavesToSibling(used usedInstance) bool {
 	return types.Identical(sibling.Underlying(), s.Interface) && !types.Identical(used.within, s.whole)
 }
 
-// standInFor returns Box[T] for Box[V] and *Box[T] for *Box[V], and nil if there's no type parameter.
-// Box[T] is the member that stands for a generic type with no instance. A case for Box[V] covers it,
-// though a check for one doesn't rule it out.
-func standInFor(t types.Type) types.Type {
-	named, isPointer := namedOf(t)
-	if named == nil || !dependsOnParameter(named) {
-		return nil
+// isMatchedBy says whether `case expected` matches a form of the candidate, given a test of whether two
+// types agree.
+func (c candidate) isMatchedBy(expected, form types.Type, agrees func(x, y types.Type) bool) bool {
+	expected = c.apply(expected)
+	if methods, isInterface := expected.Underlying().(*types.Interface); isInterface && asParameter(expected) == nil {
+		return hasMethods(form, methods, agrees)
 	}
-	if isPointer {
-		return types.NewPointer(withOwnParameters(named.Origin()))
+	return agrees(form, expected)
+}
+
+// isCoveredBy says whether `case expected` is a case for a form of the candidate. One for any instance
+// that fits covers a stand-in, though a check for that instance doesn't rule it out.
+func (c candidate) isCoveredBy(expected, form types.Type, sealed sealed) bool {
+	named, isPointer := namedOf(expected)
+	own, isOwnPointer := namedOf(form)
+	if c.isStandIn && named != nil && named.Obj() == own.Obj() {
+		return isPointer == isOwnPointer && hasMethods(expected, sealed.Interface, c.identical)
 	}
-	return withOwnParameters(named.Origin())
+	return c.isMatchedBy(expected, form, c.identical)
 }
 
 // withOwnParameters returns Box[T] for the declaration Box[T any], and any other type as it is.
@@ -73,8 +114,7 @@ func withOwnParameters[Kind declaration](named Kind) Kind {
 
 // dependsOnParameter says whether a type mentions a type parameter, and so may be one of several.
 func dependsOnParameter(t types.Type) bool {
-	_, isParameter := types.Unalias(t).(*types.TypeParam)
-	return isParameter || slices.ContainsFunc(partsOf(t), dependsOnParameter)
+	return asParameter(t) != nil || slices.ContainsFunc(partsOf(t), dependsOnParameter)
 }
 
 // partsOf returns the types that are written inside a type.
@@ -101,11 +141,15 @@ func partsOf(t types.Type) (parts []types.Type) {
 		for method := range t.ExplicitMethods() {
 			parts = append(parts, method.Type())
 		}
+	case *types.Union:
+		for term := range t.Terms() {
+			parts = append(parts, term.Type())
+		}
 	}
 	return parts
 }
 
-// withParts returns a type with other parts in the place of partsOf's. An unnamed interface keeps its own.
+// withParts returns a type with other parts in the place of partsOf's.
 func withParts(t types.Type, parts []types.Type) types.Type {
 	t = types.Unalias(t)
 	if len(parts) == 0 {
@@ -140,6 +184,19 @@ func withParts(t types.Type, parts []types.Type) types.Type {
 			fields[i], tags[i] = types.NewField(field.Pos(), field.Pkg(), field.Name(), part, field.Embedded()), t.Tag(i)
 		}
 		return types.NewStruct(fields, tags)
+	case *types.Interface:
+		var methods []*types.Func
+		for i, part := range parts[t.NumEmbeddeds():] {
+			method := t.ExplicitMethod(i)
+			methods = append(methods, types.NewFunc(method.Pos(), method.Pkg(), method.Name(), part.(*types.Signature)))
+		}
+		return types.NewInterfaceType(methods, parts[:t.NumEmbeddeds()]).Complete()
+	case *types.Union:
+		terms := make([]*types.Term, len(parts))
+		for i, part := range parts {
+			terms[i] = types.NewTerm(t.Term(i).Tilde(), part)
+		}
+		return types.NewUnion(terms)
 	}
 	return t
 }

@@ -54,7 +54,7 @@ func (f useFinder) visitInstance(name *ast.Ident) {
 		return
 	}
 	object := f.info.Uses[name]
-	arguments := f.substituteAll(slices.Collect(instance.TypeArgs.Types()))
+	arguments := f.arguments.applyAll(slices.Collect(instance.TypeArgs.Types()))
 	isSame := func(other []types.Type) bool { return slices.EqualFunc(arguments, other, types.Identical) }
 	if slices.ContainsFunc(f.visited[object], isSame) {
 		return
@@ -75,7 +75,7 @@ func (f useFinder) visitInstance(name *ast.Ident) {
 	}
 	for _, template := range f.templates[object] {
 		inner := f
-		inner.unit, inner.arguments = template.unit, map[types.Type]types.Type{}
+		inner.unit, inner.arguments = template.unit, bindings{}
 		for i, argument := range arguments {
 			inner.arguments[template.parameters.At(i)] = argument
 		}
@@ -99,26 +99,11 @@ func mentions(whole, part types.Type) bool {
 // typeOf gives the argument in the place of a type parameter. Those inside a type wait for substitute.
 func (f useFinder) typeOf(expr ast.Expr) types.Type {
 	t := f.unit.typeOf(expr)
-	if argument, isParameter := f.arguments[types.Unalias(t)]; isParameter {
+	if argument, isParameter := f.arguments[asParameter(t)]; isParameter {
 		return argument
 	}
 	return t
 }
 
 // substitute returns a type as it is in the instance that's being visited.
-func (f useFinder) substitute(t types.Type) types.Type {
-	if f.arguments == nil || !dependsOnParameter(t) {
-		return t
-	}
-	if argument, isKnown := f.arguments[types.Unalias(t)]; isKnown {
-		return argument
-	}
-	return withParts(t, f.substituteAll(partsOf(t)))
-}
-
-func (f useFinder) substituteAll(list []types.Type) []types.Type {
-	for i, t := range list {
-		list[i] = f.substitute(t)
-	}
-	return list
-}
+func (f useFinder) substitute(t types.Type) types.Type { return f.arguments.apply(t) }

@@ -67,37 +67,49 @@ func (m *Module) asSealed(t types.Type) (_ sealed, isSealed bool) {
 // mayHold says whether T or *T implements the interface.
 func (s sealed) mayHold(t types.Type) bool { return types.Implements(types.NewPointer(t), s.Interface) }
 
-func (p *program) implementersOf(sealed sealed) []Implementer {
-	var implementers []Implementer
+func (p *program) setOfTypes(sealed sealed) Set {
+	set := Set{Name: sealed.name, sealed: sealed, candidates: map[string][]candidate{}}
+	var plainKeys []string
 	seal := p.sealsOf(sealed.Interface)[0].Id()
 	for _, u := range p.units {
-		var candidates []types.Type
-		for _, concrete := range u.typesByMethod[seal] {
-			for _, named := range p.instancesOf(concrete, sealed) {
-				candidates = append(candidates, named)
-			}
-		}
-		for _, t := range append(candidates, u.uses.unnamed...) {
-			if sealed.mayHold(t) {
-				implementers = append(implementers, p.describeImplementer(u, t, sealed))
+		candidates := flatMap(u.typesByMethod[seal], func(named *types.Named) []candidate { return p.instancesOf(named, sealed) })
+		for _, c := range append(candidates, flatMap(u.uses.unnamed, sealed.candidatesFor)...) {
+			implementer := p.describeImplementer(u, c, sealed)
+			set.Implementers = append(set.Implementers, implementer)
+			for _, key := range implementer.keys() {
+				if len(c.bindings) == 0 && !c.isStandIn {
+					plainKeys = append(plainKeys, key)
+				} else {
+					set.candidates[key] = append(set.candidates[key], c)
+				}
 			}
 		}
 	}
-	return implementers
+	for _, key := range plainKeys {
+		delete(set.candidates, key)
+	}
+	return set
 }
 
-func (p *program) describeImplementer(u *unit, t types.Type, sealed sealed) Implementer {
-	implementer := Implementer{Name: p.nameWithin(sealed.pkg, t), Pointer: p.useOf(types.NewPointer(t), sealed)}
-	if named, isNamed := t.(*types.Named); isNamed {
+func (p *program) describeImplementer(u *unit, c candidate, sealed sealed) Implementer {
+	implementer := Implementer{Name: p.nameWithin(sealed.pkg, c.t), Pointer: p.useOf(types.NewPointer(c.t), sealed)}
+	if named, isNamed := c.t.(*types.Named); isNamed {
 		implementer.IsHome = named.Obj().Parent() == u.pkg.Scope() && p.isHomeOf(u, sealed)
 		implementer.IsExported = named.Obj().Exported()
 		implementer.IsEmbedded = u.embedded[named.Obj()]
 	}
-	if types.Implements(t, sealed.Interface) {
-		value := p.useOf(t, sealed)
+	if types.Implements(c.t, sealed.Interface) || hasMethods(c.t, sealed.Interface, c.identical) {
+		value := p.useOf(c.t, sealed)
 		implementer.Value = &value
 	}
 	return implementer
+}
+
+func (i Implementer) keys() []string {
+	if i.Value == nil {
+		return []string{i.Pointer.Key}
+	}
+	return []string{i.Value.Key, i.Pointer.Key}
 }
 
 // isHomeOf says whether a unit declares one of an interface's private methods, the interface itself, or
@@ -114,18 +126,22 @@ func (m *Module) isHomeOf(u *unit, sealed sealed) bool {
 		slices.ContainsFunc(u.interfaces, isPart)
 }
 
-// keysMatching returns the keys of the implementers that `case t` matches.
+// keysMatching returns the keys of the implementers that `case t` matches, whatever any type parameter is.
 func (m *Module) keysMatching(t types.Type, set Set) []string {
 	methods, isInterface := t.Underlying().(*types.Interface)
-	if _, isParameter := types.Unalias(t).(*types.TypeParam); isParameter || !isInterface {
+	if asParameter(t) != nil || !isInterface {
 		return []string{m.keyOf(t)}
 	}
-	var keys []string
-	for _, implementer := range set.Implementers {
-		for _, form := range []*Form{implementer.Value, &implementer.Pointer} {
-			if form != nil && types.Implements(m.typesByKey[form.Key], methods) {
-				keys = append(keys, form.Key)
-			}
+	return slices.DeleteFunc(flatMap(set.Implementers, Implementer.keys), func(key string) bool {
+		return !types.Implements(m.typesByKey[key], methods)
+	})
+}
+
+// keysWhere returns the keys of the set's candidates that pass a test in every way that they fit.
+func (m *Module) keysWhere(set Set, passes func(c candidate, form types.Type) bool) (keys []string) {
+	for key, candidates := range set.candidates {
+		if !slices.ContainsFunc(candidates, func(c candidate) bool { return !passes(c, m.typesByKey[key]) }) {
+			keys = append(keys, key)
 		}
 	}
 	return keys

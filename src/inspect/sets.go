@@ -18,6 +18,9 @@ type Set struct {
 
 	constants        []*types.Const
 	hasUnknownValues bool // so any two of them may be equal
+
+	sealed     sealed
+	candidates map[string][]candidate // by key, for the forms that are stand-ins or only fit with bindings
 }
 
 // A Constant's Key is its exact value, or else has its name if that's only known to C.
@@ -62,7 +65,7 @@ func originalOf(t types.Type) types.Type {
 // setOf takes a type as originalOf gives it.
 func (p *program) setOf(t types.Type) (set Set, isClosed bool) {
 	if sealed, isSealed := p.asSealed(t); isSealed {
-		return Set{Name: sealed.name, Implementers: p.implementersOf(sealed)}, true
+		return p.setOfTypes(sealed), true
 	}
 	named, isNamed := t.(*types.Named)
 	if !isNamed || !p.owns(named.Obj().Pkg()) {

@@ -201,10 +201,12 @@ func (m *Module) describe(s site, index int) Switch {
 			described.Cases = append(described.Cases, constantKey(matched.Value, lastName(s.unit.withoutUnderlying(expr))))
 		} else if matched.IsType() {
 			described.Cases = append(described.Cases, m.keysMatching(matched.Type, s.set)...)
-			if standIn := standInFor(matched.Type); standIn != nil {
-				described.Cases = append(described.Cases, m.keyOf(standIn))
-			}
 		}
 	}
+	described.Cases = append(described.Cases, m.keysWhere(s.set, func(c candidate, form types.Type) bool {
+		return slices.ContainsFunc(s.cases, func(expr ast.Expr) bool {
+			return c.isCoveredBy(s.unit.typeOf(expr), form, s.set.sealed)
+		})
+	})...)
 	return described
 }

@@ -113,7 +113,7 @@ type useFinder struct {
 
 	found     *uses
 	visited   map[types.Object][][]types.Type // the type arguments of the instances so far
-	arguments map[types.Type]types.Type       // by type parameter, while an instance is being visited
+	arguments bindings                        // while an instance is being visited
 }
 
 // findUses visits each place where Go converts a value to an interface, or asserts its type.
