@@ -1,5 +1,5 @@
 // Which generic types fit an interface, and what a generic interface can hold.
-import server/scenarios { run_command }
+import server/scenarios { CommandResult, read_file, run_command }
 import ./shop { with_shop }
 
 const expressions = `
@@ -10,6 +10,7 @@ const expressions = `
   `
 
 const map = "type Map[A, B any] struct\{}; func (Map[A, B]) eval() (b B) \{ return }"
+const add = "type Add struct\{}; func (Add) eval() int \{ return 0 }"
 
 // Checks these declarations beside Expr and Lit. There's "; " between the switches' members.
 fn expect_missing(declarations: [Str], missing: Str) {
@@ -88,4 +89,60 @@ test "a type in a generic function fits as that function's arguments let it" wit
     func g(e Expr[bool]) { switch e.(type) { case Lit[bool]: } }
     `
   expect_missing([library], "wrapper")
+}
+
+test "a generic switch is asked for what it would have with any types" with scenarios {
+  sets = "{expressions}\n{add}\nvar _, _ = Expr[int](Lit[int]\{}), Expr[string](Lit[string]\{})"
+  show = `
+    package shop
+    func show[T any](e Expr[T]) { switch any(e).(type) { case Lit[T]: } }
+    var Shown = func() { show[int](Add{}) }
+    `
+  others = `
+    package shop
+    func Whole[T any](e Expr[T]) { switch any(e).(type) { case Lit[T], Add: } }
+    func Text(e Expr[string]) { switch e.(type) { case Lit[string]: } }
+    func Sum[T any](e Expr[T]) { switch any(e).(type) { case Add: } }
+    `
+  with_shop([("sets.go", sets[..]), ("a.go", show), ("b.go", others)], () => {
+    expect run_command("check shop") == CommandResult {
+      exit_code: 1,
+      stdout: "a.go:2:31: switch on Expr is missing Add\n"
+        + "b.go:4:30: switch on Expr is missing Lit[T]\n",
+    }
+
+    expect run_command("sets shop") == CommandResult { stdout: "Expr\n  Lit[T]\n  Add\n" }
+    expect run_command("write --in a.go shop") == CommandResult { stdout: "a.go: added 1 case\n" }
+    expect read_file("shop/a.go") is some(written) and written.contains("case Add:")
+  })
+}
+
+test "a case that Go wouldn't take stays reported, and the others are written" with scenarios {
+  (cases, stdout) = each(("case Lit[T]:", ""), ("", "a.go: added 1 case\n"))
+  show = "package shop; func show[T any](e Expr[T]) \{ switch e.(type) \{ {cases} } }"
+  with_shop([("sets.go", "{expressions}\n{add}"), ("a.go", show)], () => {
+    expect run_command("write shop") == CommandResult {
+      exit_code: 1,
+      stdout,
+      stderr: "missingcase: no placeholder can be written for these:\n"
+        + "a.go:1:45: switch on Expr is missing Add\n",
+    }
+  })
+}
+
+const results = `
+  type Result[T any] interface{ isResult() }
+  type ( Ok[T any] struct{}; Err[E any] struct{} )
+  func (Ok[T]) isResult() {}
+  func (Err[E]) isResult() {}
+  `
+
+test "an instance with other arguments than its interface's needs a case of its own"
+    with scenarios {
+  library = `
+    func Fail[T any]() Result[T] { return Err[string]{} }
+    func Show[T any](r Result[T]) { switch r.(type) { case Ok[T], Err[T]: } }
+    var Shown = func() { Show[int](Fail[int]()) }
+    `
+  expect_missing([results, library], "Err[string]")
 }
