@@ -2,12 +2,14 @@
 """Draws switches on generic interfaces, and sees that $PROGRAM asks for just the members that fall through.
 
 A caller outside the module hands each switch every instance of every type, over a small world of type
-arguments. So Go says which of them fit the interface, and which have no case.
+arguments, and calls a generic function with each type that it allows. So Go says which of them fit the
+interface, and which have no case.
 """
 import os
 import re
 from collections import defaultdict
 from itertools import product
+from pathlib import Path
 
 from commands import fill, run, seeded, write_module
 
@@ -44,6 +46,7 @@ type ( Age int; Rank int; Word string; Box[E any] struct{ e E } )
 func (Age) Years() {}
 func (Rank) Years() {}
 type Expr[E any] interface{ eval() E }
+type Result[E any] interface{ isResult() }
 type Marked interface{ Mark() }
 """
 
@@ -62,50 +65,69 @@ def instance(name, arguments):
 
 
 def draw_types(rng):
-    """Returns their declarations, and each one's instances by its name, as in M3[A, B]."""
-    lines, instances = [], {}
+    """Returns their declarations, each one's instances by its name as in M3[A, B], and the instances that are Results."""
+    lines, instances, results = [], {}, set()
     for number, (constraints, result) in enumerate(rng.sample(MEMBERS, TYPES)):
         name, parameters = f"M{number}", "AB"[:len(constraints)]
+        general, is_result = instance(name, parameters), rng.random() < 0.5
         lines.append(f"type {instance(name, [f'{p} {c}' for p, c in zip(parameters, constraints)])} struct{{}}")
-        for method in [f"eval() (_ {result}) {{ return }}"] + ["Mark() {}"] * (rng.random() < 0.3):
-            lines.append(f"func ({instance(name, parameters)}) {method}")
-        choices = product(*(CONSTRAINTS[constraint] for constraint in constraints))
-        instances[instance(name, parameters)] = [instance(name, arguments) for arguments in choices]
-    return lines, instances
+        for method in [f"eval() (_ {result}) {{ return }}"] + ["Mark() {}"] * (rng.random() < 0.3) + ["isResult() {}"] * is_result:
+            lines.append(f"func ({general}) {method}")
+        instances[general] = [instance(name, arguments) for arguments in product(*map(CONSTRAINTS.get, constraints))]
+        results.update(instances[general] * is_result)
+    return lines, instances, results
 
 
-def draw_switch(rng, stored):
-    """Returns a function called F, and the interface's argument."""
-    argument = rng.choice(rng.choice([BASICS, WORLD]))
-    cases = rng.sample([*stored, "Marked", f"Expr[{rng.choice(BASICS)}]"], rng.randint(1, 6))
-    switch = f"switch any(e).(type) {{ case {', '.join(cases)}: return true }}"
-    return f"func F(e Expr[{argument}]) bool {{ {switch}; return false }}", argument
+def draw_switch(rng, instances, stored):
+    """Returns a function called F, its interface, its cases, and the types for its parameter T, or else [None]."""
+    cases = [*stored, "Marked", f"Expr[{rng.choice(BASICS)}]"]
+    if rng.random() < 0.35:
+        header, interface, choices = "F", f"Expr[{rng.choice(rng.choice([BASICS, WORLD]))}]", [None]
+    else:
+        constraint, argument = rng.choice(list(CONSTRAINTS)), rng.choice(["T", "T", "T", "[]T"])
+        header, interface = f"F[T {constraint}]", f"{rng.choice(['Expr', 'Expr', 'Result'])}[{argument}]"
+        choices = [t for t in CONSTRAINTS[constraint] if fill(argument, T=t) in WORLD]
+        for general, all_of_type in instances.items():
+            for case in [fill(general, A="T", B="T"), fill(general, A="int", B="T")]:
+                if all(fill(case, T=t) in all_of_type for t in CONSTRAINTS[constraint]) and "T" in case:
+                    cases.append(case)
+        cases = list(dict.fromkeys([*cases, "Expr[T]", "interface{ eval() []T }"]))
+    subject, cases = ("e", ["Marked"]) if rng.random() < 0.1 else ("any(e)", rng.sample(cases, rng.randint(1, len(cases))))
+    switch = f"switch {subject}.(type) {{ case {', '.join(cases)}: return true }}"
+    return f"func {header}(e {interface}) bool {{ {switch}; return false }}", interface, cases, choices
 
 
-def fallen_through(instances, stored, argument, is_handled):
-    """Returns the members of Expr[argument] that have no case. is_handled has the instances that fit it."""
-    fallen = set()
+def fallen_through(instances, stores, interface, cases, is_handled):
+    """Returns each member of the interface that has no case, with the name for its type if that may stand for it.
+
+    The interface and the cases have no type parameter, and is_handled has the instances that fit it.
+    """
+    fallen = []
     for general, all_of_type in instances.items():
         fitting = [name for name in all_of_type if name in is_handled]
-        own = instance(general.split("[")[0], [argument])
+        own = re.sub(r"\w+", general.split("[")[0], interface, count=1)
+        is_particular = interface.startswith("Result") and own in fitting
+        stored = [name for name, within in stores if within == interface or not is_particular]
         if members := [name for name in fitting if name in [general, own, *stored]]:
-            fallen |= {name for name in members if not is_handled[name]}
-        elif fitting and not any(is_handled[name] for name in fitting):
-            fallen.add(general)
+            fallen += [{name, general} if name == own else {name} for name in members if not is_handled[name]]
+        elif not all(is_handled[name] for name in fitting) and not set(cases) & set(fitting):
+            fallen.append({general})
     return fallen
 
 
 def compare(rng, folder):
-    declarations, instances = draw_types(rng)
+    declarations, instances, results = draw_types(rng)
     own = [[name for name in names if not re.search(FOREIGN, name)] for names in instances.values()]
     stored = sorted({rng.choice(rng.choice(own)) for _ in range(STORES)})
-    declarations.append(f"var _, _ = []any{{{', '.join(f'{name}{{}}' for name in stored)}}}[0].(Expr[int])")
+    stores = [(name, f"Result[{rng.choice(BASICS[:4])}]" if name in results else "any") for name in stored]
+    declarations += [f"var _, _ = any({within}({name}{{}})).(Expr[int])" for name, within in stores]
 
-    switches, calls = ["package lib"], []
+    switches, drawn, calls = ["package lib"], {}, []
     for line in range(2, SWITCHES + 2):
-        function, argument = draw_switch(rng, stored)
+        function, interface, cases, choices = draw_switch(rng, instances, stored)
+        drawn[line] = interface, cases
         switches.append(fill(function, F=f"f{line}"))
-        calls.append(f"try({line}, `{argument}`, f{line})")
+        calls += [f"try({line}, `{t}`, f{line}[{t}])" if t else f"try({line}, ``, f{line})" for t in choices]
     files = {"lib/types.go": DECLARATIONS + "\n".join(declarations), "lib/switches.go": "\n".join(switches)}
     everything = "".join(f"`{name}`: {name}{{}},\n" for names in instances.values() for name in names)
     write_module(folder, files)
@@ -114,20 +136,29 @@ def compare(rng, folder):
         "main.go": 'package main\nimport _ "sample/lib"\nfunc main() {}',
     })
 
-    runs = defaultdict(dict)
+    runs = defaultdict(lambda: defaultdict(dict))
     for printed in run("go", "run", ".", folder=f"{folder}_called").splitlines():
-        line, argument, name, is_handled = printed.split("\t")
-        runs[int(line), argument][name] = is_handled == "true"
-    fallen = defaultdict(set)
-    for (line, argument), is_handled in runs.items():
-        fallen[line] |= fallen_through(instances, stored, argument, is_handled)
+        line, t, name, is_handled = printed.split("\t")
+        runs[int(line)][t][name] = is_handled == "true"
 
     report = run(os.environ["PROGRAM"], "check", folder, exit_code=1)
     lists = dict(re.findall(r"^lib/switches.go:(\d+):.* is missing (.*)", report, re.M))
-    for line, switch in enumerate(switches, 1):
-        asked_for = set(re.findall(r"M\d.*?(?=, M\d|$)", lists.get(str(line), "")))
-        left_out, added = fallen[line] - asked_for, asked_for - fallen[line]
-        assert not left_out and not added, f"{folder}: {switch}: left out {sorted(left_out)}, and added {sorted(added)}"
+    for line, (interface, cases) in drawn.items():
+        asked_for = re.findall(r"M\d.*?(?=, M\d|$)", lists.get(str(line), ""))
+        left_out, added = set(), set(asked_for)
+        for t, is_handled in runs[line].items():
+            for names in fallen_through(instances, stores, fill(interface, T=t), [fill(case, T=t) for case in cases], is_handled):
+                answers = {asked for asked in asked_for if fill(asked, T=t) in names}
+                added -= answers
+                left_out |= set() if answers else names
+        assert not left_out and not added, f"{folder}: {switches[line - 1]}: left out {sorted(left_out)}, and added {sorted(added)}"
+
+    # Any case can be written under any(e), but for a name that stands for instances that the module doesn't have.
+    run(os.environ["PROGRAM"], "write", folder, exit_code=1)
+    run("go", "build", "./...", folder=folder)
+    written = Path(folder, "lib/switches.go").read_text().splitlines()
+    for line, members in re.findall(r"^lib/switches.go:(\d+):.* is missing (.*)", run(os.environ["PROGRAM"], "check", folder, exit_code=1), re.M):
+        assert "any(e)" not in written[int(line) - 1] or re.fullmatch(r"(M\d+\[A(, B)?\](, )?)+", members), f"{folder}: {line}: {members}"
 
 
 def main():
