@@ -1,11 +1,15 @@
 # Notes
 
 ## Open questions
-None.
+1. `Fail[T]` stores an `Err[string]` in a `Result[T]`, and the module never mentions `Fail[bool]`. Should a switch on
+   `Result[bool]` be asked for `Err[string]`? It isn't, since generic code counts for the instances that are mentioned,
+   though a library's caller could bring one. A switch on `Result[T]` is.
+2. A switch on `Expr[T]` is asked for `Map[A, B]` beside a stored `Map[string, int]`, since an `Expr[bool]` would have
+   the first. One `case Map[string, T]:` covers both. Is that wanted?
 
 ## Rules that must always hold
-1. If a member can reach a switch that has no case for it, I'm told, unless my policy excuses it,
-   I've accepted it or the switch is outside the place that I gave to `--in`.
+1. If a member can reach a switch that has no case for it, I'm told, in generic code too, unless my policy
+   excuses it, I've accepted it or the switch is outside the place that I gave to `--in`.
 2. I'm never asked for a case that I have: not under another constant's name, an alias or an
    interface that covers it.
 3. An earlier check excuses a member only if that member really can't get past it.
@@ -46,6 +50,11 @@ Members:
   as `Box[T]`, with no placeholder, and a case for any instance that fits covers it.
 - If no method of `Option[T]` mentions `T`, an `Option[int]` has `Some[string]` as a member only where the
   module stores or names it in an `Option[int]` directly.
+- An interface that mentions type parameters, such as `Expr[T]`, has each member that it would have with any types
+  that their constraints allow, however the function is called. `sets` lists these too. A case or a check takes a
+  member if it would match with the same types, as `Lit[T]` does `Lit[int]`, which isn't listed beside it.
+- If only some of those types give it its own instance, each is listed, as `Equal[bool]` is. Where there's no end
+  to them, as with `Num[N ~int]`, it has the name `Num[N]`, and no case for one instance covers that.
 - An instance that's stored is a member in the forms that it's stored in, or that generic code stores for any
   argument. Any other instance goes by the forms of all the type's instances.
 - Generic code counts for each instance that the module mentions, with all of a generic type's methods.
@@ -88,7 +97,8 @@ Placeholders:
 - A case that can't be written stays reported, and `write` lists it and exits with 1. That's so where each of
   the member's names is private to another package, hidden by a local name, in a package that this code doesn't
   depend on, or barred by rule 7. The same goes for a switch in a generated file, and for a group with values
-  that only C knows. The policy can excuse these.
+  that only C knows. So it does for a case that Go wouldn't take, such as `Add` in a switch on an `Expr[T]` that
+  isn't written `any(e).(type)`. The policy can excuse these.
 - A file is limited if it has a system or an architecture in its name, or any build line. Two are limited in
   the same way if those all match, whatever the line's spacing, and whether it's `//go:build` or `// +build`.
   Rule 7 covers aliases and type arguments too, even from the standard library or the vendor folder.

@@ -31,6 +31,9 @@ member, so fill it in before you ship. It never names something from a limited f
 with a build line, unless the switch's file is limited in the same way. A case that can't be written stays
 reported, and `write` exits with 1.
 
+**In generic code, a switch on `Expr[T]` is asked for what it could meet with any `T`,** such as an `Add` that's only
+an `Expr[int]`. Go takes `case Add:` there only if you switch on `any(e).(type)`.
+
 The module has to compile, and may import only itself, its vendor folder and the standard library. That's
 read from `$GOROOT`, or else from Go's default place, /usr/local/go. A run checks one build and its
 tests, which you choose with `--tags a,b`, `GOOS` and `GOARCH`. [NOTES.md](NOTES.md) has the finer rules.
@@ -162,7 +165,7 @@ and compare the report with what Go itself builds and runs. Each takes a seed as
 | test/stores_against_go.py | 1,000 ways to get a `T` or a `*T` into an interface: by conversions, assertions, generic code and gob. |
 | test/interfaces_against_go.py | 40 ways to declare and seal an interface, in a library that stores none of its types. |
 | test/generics_against_go.py | 150 interfaces that hold instances of generic types. |
-| test/fits_against_go.py | 360 switches on generic interfaces, whose types have constraints and methods of many shapes. A caller hands each one every instance. |
+| test/fits_against_go.py | 360 switches on generic interfaces, whose types have constraints and methods of many shapes. Some are in generic functions. A caller hands each one every instance, for every type argument. |
 | test/files_against_go.py | Folders, file names, imports, tags, systems and go.mod's `ignore` lines, which decide what's in a build and what's warned of. |
 | test/builds_against_go.py | Sets whose names are spread over limited files. It writes their placeholders, and compiles four builds. |
 

@@ -146,3 +146,89 @@ test "an instance with other arguments than its interface's needs a case of its 
     `
   expect_missing([results, library], "Err[string]")
 }
+
+test "an instance is a member for the arguments that it's stored with" with scenarios {
+  (code, cases, missing) = each(
+    (`var _ = Result[string](Err[string]{})`, "Err[T]", ""),
+    (`var _ = Result[string](Err[string]{})`, "Err[string]", "Err[T]"),
+    (`var _ = Result[int](Err[[]int]{})`, "Err[T], Err[[]T]", ""),
+    (
+      `var _, _ = Result[int](Err[[]int]{}), Result[bool](Err[[]int]{})`,
+      "Err[T], Err[[]T]",
+      "Err[[]int]",
+    ),
+    (`var _ = Result[func()](Err[string]{})`, "Err[T]", ""),
+    (`func Fail[V any]() Result[[1]V] { return Err[string]{} }`, "Err[T]", "Err[string]"),
+    (`func Fail[V ~[]int]() Result[V] { return Err[string]{} }`, "Err[T]", ""),
+    (`func Peek[V any](r Result[V]) { _ = r.(Err[string]) }`, "Err[T]", ""),
+  )
+
+  show = "func Show[T comparable](r Result[T]) \{ switch r.(type) \{ case Ok[T], {cases}: } }"
+  expect_missing([results, code, show], missing)
+}
+
+test "a generic function may pass itself what it stores for other arguments" with scenarios {
+  show = `
+    func Show[T any](r Result[T]) Result[[]T] {
+      switch r.(type) { case Ok[T], Err[T]: }
+      return Err[string]{}
+    }
+    `
+  expect_missing([results, show], "Err[string]")
+}
+
+test "a generic switch goes by its constraints, its cases and the checks before it" with scenarios {
+  (constraint, check, cases, missing) = each(
+    ("~string", "", "Lit[T]", ""),
+    ("int | string", "", "Lit[int], Lit[string], Add", ""),
+    ("~int | string", "", "Lit[int], Lit[string], Add", "Lit[T]"),
+    ("any", "", "Expr[T]", ""),
+    ("any", "", "Lit[T], Expr[int]", ""),
+    ("any", "", "Lit[T], *Add", ""),
+    ("any", "if _, ok := e.(interface\{ eval() T }); ok \{ return }", "nil", ""),
+    ("any", "if _, ok := e.(Lit[T]); ok \{ return }", "nil", "Add"),
+  )
+
+  show = "func f[T {constraint}](e Expr[T]) \{ {check}; switch any(e).(type) \{ case {cases}: } }"
+  expect_missing([add, show], missing)
+}
+
+test "a generic type is listed as it fits a generic interface" with scenarios {
+  (parameters, result, members) = each(
+    ("A comparable", "bool", "M[bool]"),
+    ("A int | string", "A", "M[int], M[string]"),
+    ("A ~int", "A", "M[A]"),
+    ("A any", "[]A", "M[A]"),
+  )
+
+  declarations = [
+    "type M[{parameters}] struct\{}; func (M[A]) eval() (_ {result}) \{ return }",
+    `type View[V any] struct{ e Expr[V] }`,
+    `func (v View[T]) f() { switch v.e.(type) { case Lit[T]: } }`,
+  ]
+
+  expect_missing(declarations.map(line => line[..]), members)
+}
+
+test "a stored instance doesn't speak for the arguments that it doesn't fit" with scenarios {
+  (cases, missing) = each(
+    ("Lit[T]", "Map[string, int], Map[A, B]"),
+    ("Lit[T], Map[string, int]", "Map[A, B]"),
+    ("Lit[T], Map[bool, T]", "Map[string, int]"),
+    ("Lit[T], Map[string, T]", ""),
+  )
+
+  show = "func f[T any](e Expr[T]) \{ switch any(e).(type) \{ case {cases}: } }"
+  expect_missing([map, `var _ = Expr[int](Map[string, int]{})`, show], missing)
+}
+
+test "a type is asked for if its unions combine in too many ways to try" with scenarios {
+  library = `
+    type N interface{ int | int8 | int16 | int32 | int64 | uint | uint8 | uint16 | uint32 }
+    type Wide[A, B, C, D, E, F, G, H, I N] struct{}
+    func (Wide[A, B, C, D, E, F, G, H, I]) eval() (i I) { return }
+    func f[T any](e Expr[T]) { switch e.(type) { case Lit[T]: } }
+    func g(e Expr[string]) { switch e.(type) { case Lit[string]: } }
+    `
+  expect_missing([library], "Wide[A, B, C, D, E, F, G, H, I]")
+}

@@ -20,8 +20,9 @@ SHAPES = ["[]E", "[2]E", "map[E]E", "map[string]E", "func(E) E", "Box[E]", "inte
 WORLD = BASICS + [f"[]{basic}" for basic in BASICS]
 WORLD = list(dict.fromkeys(WORLD + [fill(shape, E=basic) for shape in SHAPES for basic in ["int", "string", "Rank"]]))
 
-# No module has an instance with these, so they stand for all the types that only a caller has.
+# No module has an instance or a case with these, so they stand for all the types that only a caller has.
 FOREIGN = "Rank|Word"
+NATIVE = [basic for basic in BASICS if not re.match(FOREIGN, basic)]
 
 # Each constraint, and the types that satisfy it.
 CONSTRAINTS = {
@@ -65,7 +66,10 @@ def instance(name, arguments):
 
 
 def draw_types(rng):
-    """Returns their declarations, each one's instances by its name as in M3[A, B], and the instances that are Results."""
+    """Returns their declarations, their instances, and those that are Results.
+
+    The instances are under their type's name, as in M3[A, B], and each has the type that its eval returns.
+    """
     lines, instances, results = [], {}, set()
     for number, (constraints, result) in enumerate(rng.sample(MEMBERS, TYPES)):
         name, parameters = f"M{number}", "AB"[:len(constraints)]
@@ -73,14 +77,15 @@ def draw_types(rng):
         lines.append(f"type {instance(name, [f'{p} {c}' for p, c in zip(parameters, constraints)])} struct{{}}")
         for method in [f"eval() (_ {result}) {{ return }}"] + ["Mark() {}"] * (rng.random() < 0.3) + ["isResult() {}"] * is_result:
             lines.append(f"func ({general}) {method}")
-        instances[general] = [instance(name, arguments) for arguments in product(*map(CONSTRAINTS.get, constraints))]
-        results.update(instances[general] * is_result)
+        choices = product(*map(CONSTRAINTS.get, constraints))
+        instances[general] = {instance(name, chosen): fill(result, **dict(zip(parameters, chosen))) for chosen in choices}
+        results.update(instances[general] if is_result else [])
     return lines, instances, results
 
 
 def draw_switch(rng, instances, stored):
     """Returns a function called F, its interface, its cases, and the types for its parameter T, or else [None]."""
-    cases = [*stored, "Marked", f"Expr[{rng.choice(BASICS)}]"]
+    cases = [*stored, "Marked", f"Expr[{rng.choice(NATIVE)}]"]
     if rng.random() < 0.35:
         header, interface, choices = "F", f"Expr[{rng.choice(rng.choice([BASICS, WORLD]))}]", [None]
     else:
@@ -117,9 +122,11 @@ def fallen_through(instances, stores, interface, cases, is_handled):
 
 def compare(rng, folder):
     declarations, instances, results = draw_types(rng)
-    own = [[name for name in names if not re.search(FOREIGN, name)] for names in instances.values()]
-    stored = sorted({rng.choice(rng.choice(own)) for _ in range(STORES)})
-    stores = [(name, f"Result[{rng.choice(BASICS[:4])}]" if name in results else "any") for name in stored]
+
+    # The caller has to have the type argument that brings a stored instance to a switch.
+    storable = [[name for name, result in names.items() if result in WORLD and not re.search(FOREIGN, name)] for names in instances.values()]
+    stored = sorted({rng.choice(names) for names in rng.choices(storable, k=STORES) if names})
+    stores = [(name, f"Result[{rng.choice(NATIVE)}]" if name in results else "any") for name in stored]
     declarations += [f"var _, _ = any({within}({name}{{}})).(Expr[int])" for name, within in stores]
 
     switches, drawn, calls = ["package lib"], {}, []

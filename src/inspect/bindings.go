@@ -125,7 +125,7 @@ func (b bindings) hasTypeFor(parameter *types.TypeParam, all []*types.TypeParam)
 	if b[parameter] != nil {
 		return true
 	}
-	underlying := types.NewTypeParam(types.NewTypeName(token.NoPos, nil, "_", nil), types.NewInterfaceType(nil, nil))
+	underlying := newParameter()
 	suits := func(way bindings, term *types.Term) bool { return way.unify(underlying, term.Type().Underlying()) }
 	ways, isCompared := []bindings{b}, false
 	for _, other := range all {
@@ -189,6 +189,22 @@ func parametersIn(list ...types.Type) (parameters []*types.TypeParam) {
 		visit(t)
 	}
 	return parameters
+}
+
+// withNewParameters replaces a type's parameters by others with the same constraints.
+func withNewParameters(t types.Type) types.Type {
+	renamed := bindings{}
+	for _, parameter := range parametersIn(t) {
+		renamed[parameter] = newParameter()
+	}
+	for old, parameter := range renamed {
+		asParameter(parameter).SetConstraint(renamed.apply(old.Underlying()))
+	}
+	return renamed.apply(t)
+}
+
+func newParameter() *types.TypeParam {
+	return types.NewTypeParam(types.NewTypeName(token.NoPos, nil, "_", nil), types.NewInterfaceType(nil, nil))
 }
 
 // asParameter returns nil for any type but a type parameter.

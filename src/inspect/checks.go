@@ -5,7 +5,6 @@ import (
 	"go/constant"
 	"go/token"
 	"go/types"
-	"maps"
 	"slices"
 )
 
@@ -126,9 +125,7 @@ func (g *graph) typeSwitch(stmt *ast.TypeSwitchStmt, label string) {
 
 func (g *graph) splitByType(asserted ast.Expr, yes, no int) {
 	t := g.typeOf(asserted)
-	keys := append(g.module.keysMatching(t, g.set), g.module.keysWhere(g.set, func(c candidate, form types.Type) bool {
-		return c.isMatchedBy(t, form, c.identical)
-	})...)
+	keys := append(g.module.keysMatching(t, g.set), g.module.keysTakenBy([]types.Type{t}, g.set, candidate.isMatchedBy)...)
 	g.link(no, Way{Keys: keys})
 	if dependsOnParameter(t) || dependsOnParameter(g.typeOf(g.expr)) { // It may match others too.
 		g.link(yes, Way{})
@@ -138,9 +135,7 @@ func (g *graph) splitByType(asserted ast.Expr, yes, no int) {
 	// It may match just some of the instances that a stand-in is for.
 	keys = slices.Clone(keys)
 	for key, candidates := range g.set.candidates {
-		mayMatch := func(c candidate) bool {
-			return c.isMatchedBy(t, g.module.typesByKey[key], maps.Clone(c.bindings).unify)
-		}
+		mayMatch := func(c candidate) bool { return c.mayBeMatchedBy(t, g.module.typesByKey[key]) }
 		if slices.ContainsFunc(candidates, mayMatch) {
 			keys = append(keys, key)
 		}

@@ -1,7 +1,9 @@
 package inspect
 
 import (
+	"cmp"
 	"go/types"
+	"maps"
 	"slices"
 )
 
@@ -14,89 +16,170 @@ type candidate struct {
 
 // candidatesFor returns a candidate for each way that T or *T can implement the interface.
 func (s sealed) candidatesFor(t types.Type) (candidates []candidate) {
-	for _, way := range s.waysToHold(t) {
+	for _, way := range s.waysToHold(t, bindings{}) {
 		candidates = append(candidates, candidate{t: t, bindings: way})
 	}
 	return candidates
 }
 
-// waysToHold returns the bindings under which T or *T implements the interface.
-func (s sealed) waysToHold(t types.Type) []bindings {
-	if s.mayHold(t) {
-		return []bindings{{}}
+// waysToHold returns the ways to add to b so that T or *T implements the interface.
+func (s sealed) waysToHold(t types.Type, b bindings) []bindings {
+	if !s.isGeneric() && s.mayHold(t) {
+		return []bindings{b}
 	}
-	b, mentioned := bindings{}, []types.Type{t}
+	mentioned := append(slices.Clone(s.open), t)
 	unify := func(own, wanted types.Type) bool {
 		mentioned = append(mentioned, own) // A type that's declared in a generic function may use its parameters.
 		return b.unify(own, wanted)
 	}
-	if dependsOnParameter(s.Interface) || !hasMethods(types.NewPointer(t), s.Interface, unify) {
+	if !hasMethods(types.NewPointer(t), s.Interface, unify) {
 		return nil
 	}
 	return b.withinConstraints(parametersIn(mentioned...))
 }
 
-// instancesOf returns the instances of a type that a value of the sealed interface may hold. A type
-// that isn't generic is its only instance.
+// instancesOf returns the instances of a type that a value of the sealed interface may hold, with any types
+// in the place of the interface's type parameters. A type that isn't generic is its only instance.
 func (p *program) instancesOf(named *types.Named, sealed sealed) []candidate {
 	if named.TypeParams().Len() == 0 {
 		return sealed.candidatesFor(named)
 	}
 
-	// An Option[int] holds a Some[int], whether or not the module has one yet.
-	var instances []candidate
-	if len(sealed.arguments) == named.TypeParams().Len() {
-		instance, err := types.Instantiate(nil, named, sealed.arguments, true)
-		if err == nil && sealed.mayHold(instance) {
-			instances = append(instances, candidate{t: instance})
-		}
+	own := sealed.ownCandidates(named)
+	hasOwnAlways := sealed.ownInstance(named, nil) != nil
+	hasOwn := func(b bindings) bool {
+		return hasOwnAlways || sealed.isGeneric() && sealed.ownInstance(named, b) != nil
 	}
 
-	hasOwn := len(instances) > 0
+	instances, fitting := own, []types.Type{}
 	for _, u := range p.units {
 		for _, used := range u.uses.instances[named.Obj()] {
-			isCandidate := sealed.mayHold(used.instance) && !(hasOwn && sealed.leavesToSibling(used))
-			if isCandidate && p.useInEitherForm(used.instance, sealed) != 0 {
-				instances = append(instances, candidate{t: used.instance})
+			if hasOwnAlways && used.isOwnIn(sealed.origin) && !types.Identical(used.within, sealed.whole) {
+				continue // Some[string] in an Option[string] adds nothing to another Option, and most are like that.
+			}
+			ways := sealed.waysToHoldUsed(used, hasOwn)
+			if len(ways) == 0 || p.useInEitherForm(used.instance, sealed) == 0 {
+				continue
+			}
+			fitting = append(fitting, types.NewPointer(used.instance))
+			for _, way := range ways {
+				standsFor := func(c candidate) bool { return sealed.standsFor(c.t, used.instance, way) }
+				if !slices.ContainsFunc(own, standsFor) {
+					instances = append(instances, candidate{t: used.instance, bindings: way})
+				}
 			}
 		}
 	}
-	if len(instances) == 0 {
-		for _, standIn := range sealed.candidatesFor(withOwnParameters(named)) {
-			standIn.isStandIn = true
-			instances = append(instances, standIn)
+
+	for _, c := range sealed.candidatesFor(withOwnParameters(named)) {
+		fits := func(t types.Type) bool { return hasMethods(t, sealed.Interface, c.identical) }
+		if c.isStandIn = !hasOwn(c.bindings) && !slices.ContainsFunc(fitting, fits); c.isStandIn {
+			instances = append(instances, c)
 		}
 	}
 	return instances
 }
 
-// leavesToSibling says whether an instance is meant for the same generic interface with other arguments.
-// If no method of Option[T] mentions T, Go lets an Option[int] hold a Some[string]. But that's taken
-// seriously only where the module puts one there.
-func (s sealed) leavesToSibling(used usedInstance) bool {
-	sibling, _ := types.Instantiate(nil, s.origin, slices.Collect(used.instance.TypeArgs().Types()), false)
-	return types.Identical(sibling.Underlying(), s.Interface) && !types.Identical(used.within, s.whole)
+// ownInstance returns the instance with the interface's own arguments, if that always fits under these
+// bindings, and otherwise nil. An Option[int] holds a Some[int], whether or not the module has one yet.
+func (s sealed) ownInstance(named *types.Named, b bindings) types.Type {
+	if len(s.arguments) != named.TypeParams().Len() {
+		return nil
+	}
+	instance, err := types.Instantiate(nil, named, b.applyAll(s.arguments), true)
+	if err != nil || !hasMethods(types.NewPointer(instance), s.Interface, b.identical) {
+		return nil
+	}
+	return instance
 }
 
-// isMatchedBy says whether `case expected` matches a form of the candidate, given a test of whether two
-// types agree.
-func (c candidate) isMatchedBy(expected, form types.Type, agrees func(x, y types.Type) bool) bool {
-	expected = c.apply(expected)
+// ownCandidates returns Lit[T] for an Expr[T], or Equal[bool] if that fits only when T is bool. Where Go has
+// no name for those that fit, as when only an Expr[T] with a numeric T has a Num[T], they take a stand-in's.
+func (s sealed) ownCandidates(named *types.Named) (candidates []candidate) {
+	if instance := s.ownInstance(named, nil); instance != nil {
+		return s.candidatesFor(instance)
+	}
+	if !s.isGeneric() || len(s.arguments) != named.TypeParams().Len() {
+		return nil
+	}
+	general, b := types.Type(withOwnParameters(named)), bindings{}
+	for i, argument := range s.arguments {
+		b[named.TypeParams().At(i)] = argument
+	}
+	for _, way := range s.waysToHold(general, b) {
+		candidates = append(candidates, candidate{t: cmp.Or(s.ownInstance(named, way), general), bindings: way})
+	}
+	return candidates
+}
+
+// standsFor says whether one of ownCandidates, such as Lit[T], is another instance under these bindings.
+func (s sealed) standsFor(own types.Type, instance *types.Named, b bindings) bool {
+	return dependsOnParameter(own) && b.identical(own, instance) &&
+		slices.EqualFunc(s.arguments, partsOf(instance), b.identical)
+}
+
+// isOwnIn says whether an instance is used in this generic interface with the same arguments as it has itself.
+func (used usedInstance) isOwnIn(origin types.Type) bool {
+	within, isNamed := types.Unalias(used.within).(*types.Named)
+	return isNamed && within.Origin() == origin && slices.EqualFunc(partsOf(within), partsOf(used.instance), types.Identical)
+}
+
+// waysToHoldUsed is waysToHold for an instance that the module uses. If no method of Option[T] mentions T,
+// Go lets an Option[int] hold a Some[string] beside its own Some[int]. But that's taken seriously only where
+// the module puts one there.
+func (s sealed) waysToHoldUsed(used usedInstance, hasOwn func(bindings) bool) []bindings {
+	if !s.isGeneric() && !s.mayHold(used.instance) {
+		return nil
+	}
+	return flatMap(s.waysToHold(used.instance, bindings{}), func(b bindings) []bindings {
+		if !hasOwn(b) || !s.hasSiblingFor(used.instance, b) || types.Identical(used.within, s.whole) {
+			return []bindings{b}
+		}
+		if !s.isGeneric() || used.use == isNamed && dependsOnParameter(used.within) {
+			return nil // What generic code names counts through the instances that the module mentions.
+		}
+
+		// Generic code stores it for any arguments, which needn't be the switch's even in the same function.
+		within := withNewParameters(used.within)
+		if !b.unify(within, s.whole) {
+			return nil
+		}
+		return b.withinConstraints(parametersIn(s.whole, within))
+	})
+}
+
+// hasSiblingFor says whether the same generic interface, with an instance's arguments, has the same methods.
+func (s sealed) hasSiblingFor(instance *types.Named, b bindings) bool {
+	sibling, _ := types.Instantiate(nil, s.origin, partsOf(instance), false)
+	return b.identical(sibling.Underlying(), s.Interface)
+}
+
+// isMatchedBy says whether `case expected` always matches a form of the candidate.
+func (c candidate) isMatchedBy(expected, form types.Type) bool {
+	return matches(c.apply(expected), form, c.identical)
+}
+
+// mayBeMatchedBy says whether it does for some types in the place of the parameters that have no binding.
+func (c candidate) mayBeMatchedBy(expected, form types.Type) bool {
+	return matches(c.apply(expected), form, maps.Clone(c.bindings).unify)
+}
+
+func matches(expected, form types.Type, agrees func(x, y types.Type) bool) bool {
 	if methods, isInterface := expected.Underlying().(*types.Interface); isInterface && asParameter(expected) == nil {
 		return hasMethods(form, methods, agrees)
 	}
 	return agrees(form, expected)
 }
 
-// isCoveredBy says whether `case expected` is a case for a form of the candidate. One for any instance
-// that fits covers a stand-in, though a check for that instance doesn't rule it out.
-func (c candidate) isCoveredBy(expected, form types.Type, sealed sealed) bool {
+// isCaseFor is isMatchedBy, but a case for any instance that fits covers a stand-in. A check for that instance
+// doesn't rule it out.
+func (s sealed) isCaseFor(c candidate, expected, form types.Type) bool {
 	named, isPointer := namedOf(expected)
 	own, isOwnPointer := namedOf(form)
 	if c.isStandIn && named != nil && named.Obj() == own.Obj() {
-		return isPointer == isOwnPointer && hasMethods(expected, sealed.Interface, c.identical)
+		return isPointer == isOwnPointer && hasMethods(expected, s.Interface, c.identical)
 	}
-	return c.isMatchedBy(expected, form, c.identical)
+	return c.isMatchedBy(expected, form)
 }
 
 // withOwnParameters returns Box[T] for the declaration Box[T any], and any other type as it is.

@@ -2,6 +2,7 @@ package inspect
 
 import (
 	"go/types"
+	"maps"
 	"slices"
 	"strconv"
 )
@@ -38,11 +39,15 @@ type sealed struct {
 	*types.Interface
 	name string
 	pkg  *types.Package // its members' names leave this one out
+	open []types.Type   // those of its arguments and its methods' types that mention a type parameter
 
 	// These are for a generic one, as in Option[int], Option and int.
 	whole, origin types.Type
 	arguments     []types.Type
 }
+
+// isGeneric says whether it mentions a type parameter, as Option[T] does and Option[int] doesn't.
+func (s sealed) isGeneric() bool { return len(s.open) > 0 }
 
 func (m *Module) asSealed(t types.Type) (_ sealed, isSealed bool) {
 	seals := m.sealsOf(t)
@@ -51,17 +56,23 @@ func (m *Module) asSealed(t types.Type) (_ sealed, isSealed bool) {
 	}
 	named, hasName := t.(declaration)
 	if !hasName {
-		return sealed{Interface: t.(*types.Interface), name: m.nameWithin(nil, t), pkg: seals[0].Pkg()}, true
+		return sealed{Interface: t.(*types.Interface), name: m.nameWithin(nil, t), pkg: seals[0].Pkg(), open: openIn(t)}, true
 	}
 	named = withOwnParameters(named)
 	return sealed{
 		Interface: named.Underlying().(*types.Interface),
 		name:      m.fullName(named.Obj()),
 		pkg:       named.Obj().Pkg(),
+		open:      openIn(named),
 		whole:     named,
 		origin:    named.Obj().Type(),
 		arguments: slices.Collect(named.TypeArgs().Types()),
 	}, true
+}
+
+func openIn(t types.Type) []types.Type {
+	parts := append(partsOf(t), comparedPartsOf(t.Underlying())...)
+	return slices.DeleteFunc(parts, func(part types.Type) bool { return !dependsOnParameter(part) })
 }
 
 // mayHold says whether T or *T implements the interface.
@@ -137,10 +148,23 @@ func (m *Module) keysMatching(t types.Type, set Set) []string {
 	})
 }
 
-// keysWhere returns the keys of the set's candidates that pass a test in every way that they fit.
-func (m *Module) keysWhere(set Set, passes func(c candidate, form types.Type) bool) (keys []string) {
-	for key, candidates := range set.candidates {
-		if !slices.ContainsFunc(candidates, func(c candidate) bool { return !passes(c, m.typesByKey[key]) }) {
+// keysTakenBy returns the keys of the set's candidates that one of these cases takes in each way that they fit.
+func (m *Module) keysTakenBy(cases []types.Type, set Set, takes func(c candidate, expected, form types.Type) bool) (keys []string) {
+	casesByKey := map[string][]types.Type{}
+	for _, t := range cases {
+		reached := maps.Keys(set.candidates)
+		if named, _ := namedOf(t); named != nil && !types.IsInterface(named) {
+			reached = slices.Values(m.keysByDeclaration[named.Obj()])
+		}
+		for key := range reached {
+			casesByKey[key] = append(casesByKey[key], t)
+		}
+	}
+	for key, cases := range casesByKey {
+		isLeft := func(c candidate) bool {
+			return !slices.ContainsFunc(cases, func(t types.Type) bool { return takes(c, t, m.typesByKey[key]) })
+		}
+		if candidates := set.candidates[key]; candidates != nil && !slices.ContainsFunc(candidates, isLeft) {
 			keys = append(keys, key)
 		}
 	}

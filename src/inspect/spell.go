@@ -2,6 +2,7 @@ package inspect
 
 import (
 	"fmt"
+	"go/ast"
 	"go/constant"
 	"go/token"
 	"go/types"
@@ -41,11 +42,17 @@ func (s site) spell(keys []string) []*Spelling {
 	for i, key := range keys {
 		if constants := constantsByKey[key]; constants != nil {
 			spellings[i] = sp.constant(constants)
-		} else {
-			spellings[i] = sp.memberType(s.program.typesByKey[key])
+		} else if t := s.program.typesByKey[key]; s.takesCaseFor(t) {
+			spellings[i] = sp.memberType(t)
 		}
 	}
 	return spellings
+}
+
+// takesCaseFor is false for a type that fits the switch's interface only with some of its type arguments.
+// Go refuses such a case, unless the switch is on any(x).
+func (s site) takesCaseFor(t types.Type) bool {
+	return types.AssignableTo(t, s.unit.typeOf(assertedBy(s.stmt.(*ast.TypeSwitchStmt))))
 }
 
 // constant tries each name for a value, and then a package that offers it under one of those names.

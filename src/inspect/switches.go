@@ -196,17 +196,15 @@ func (m *Module) describe(s site, index int) Switch {
 	for _, clause := range clausesOf(s.body) {
 		described.HasDefault = described.HasDefault || clause.List == nil
 	}
+	var caseTypes []types.Type
 	for _, expr := range s.cases {
 		if matched := s.unit.info.Types[expr]; matched.Value != nil {
 			described.Cases = append(described.Cases, constantKey(matched.Value, lastName(s.unit.withoutUnderlying(expr))))
 		} else if matched.IsType() {
 			described.Cases = append(described.Cases, m.keysMatching(matched.Type, s.set)...)
+			caseTypes = append(caseTypes, matched.Type)
 		}
 	}
-	described.Cases = append(described.Cases, m.keysWhere(s.set, func(c candidate, form types.Type) bool {
-		return slices.ContainsFunc(s.cases, func(expr ast.Expr) bool {
-			return c.isCoveredBy(s.unit.typeOf(expr), form, s.set.sealed)
-		})
-	})...)
+	described.Cases = append(described.Cases, m.keysTakenBy(caseTypes, s.set, s.set.sealed.isCaseFor)...)
 	return described
 }

@@ -52,6 +52,7 @@ type uses struct {
 type usedInstance struct {
 	instance *types.Named
 	within   types.Type
+	use
 }
 
 // useOf returns what the module does with a form, as it matters to a sealed interface. An instance that
@@ -176,12 +177,18 @@ func (f useFinder) visit(node, function ast.Node) {
 func (f useFinder) visitTypeSwitch(stmt *ast.TypeSwitchStmt) {
 	written, plain := f.typeOf(assertedBy(stmt)), f.typeOf(f.withoutAny(assertedBy(stmt)))
 	for _, expr := range casesOf(stmt.Body) {
-		if t := f.typeOf(expr); types.IsInterface(t) || types.AssignableTo(f.substitute(t), f.substitute(plain)) {
+		if t := f.typeOf(expr); types.IsInterface(t) || mayBeIn(f.substitute(t), f.substitute(plain)) {
 			f.expect(t, plain)
 		} else {
 			f.expect(t, written)
 		}
 	}
+}
+
+// mayBeIn says whether a type implements an interface, or would with some types in the place of its parameters.
+func mayBeIn(t, within types.Type) bool {
+	return types.AssignableTo(t, within) ||
+		dependsOnParameter(within) && hasMethods(t, within.Underlying().(*types.Interface), bindings{}.unify)
 }
 
 // itemsOf returns the types of the key and the value of a range, unless that's over a number or a string.
@@ -333,7 +340,7 @@ func (f useFinder) note(t, within types.Type, flag use) {
 		form.base = named.Origin()
 		f.found.byDeclaration[form] |= flag
 		if !dependsOnParameter(named) {
-			f.found.instances[named.Obj()] = append(f.found.instances[named.Obj()], usedInstance{named, within})
+			f.found.instances[named.Obj()] = append(f.found.instances[named.Obj()], usedInstance{named, within, flag})
 		}
 	}
 }
