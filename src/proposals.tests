@@ -1,6 +1,7 @@
 import server/scenarios {
   CommandResult, check_all_or_nothing, check_concurrent, read_file, run_command,
 }
+import file_details
 import io
 import system { FakeDisk }
 import ./shop { with_shop }
@@ -251,5 +252,27 @@ test "a placeholder takes the form of its switch, and repeats no value" with sce
     expect run_command("write shop") == CommandResult {}
     expect read_file("shop/a.go")
       == "{start}\n{switch}\ncase {written}:\n\tpanic(\"TODO: handle C\")\n}}\n"
+  })
+}
+
+test "a file that's a link, or that another links to, gets no placeholder" with scenarios {
+  use = "package p\nfunc F(s S) \{ switch s \{ case A: } }\n"
+  files = [
+    ("a/kind.go", `package p; type S int; const ( A S = iota; B )`),
+    ("a/more.go", `package p; func G(s S) { switch s { case A: } }`),
+    ("a/use.go", use),
+    ("b/kind.go", `package p; type S int; const A S = 0`),
+  ]
+
+  with_shop(files, () => {
+    file_details.make_symlink("../a/use.go", "shop/b/use.go")
+    expect run_command(each("write shop", "write --in a shop")) == CommandResult {
+      exit_code: 1,
+      stdout: "a/more.go: added 1 case\n",
+      stderr: "missingcase: no placeholder can be written for these:\n"
+        + "a/use.go:2:15: switch on a.S is missing B\n",
+    }
+
+    expect read_file("shop/a/use.go") == use and read_file("shop/b/use.go") == use
   })
 }
