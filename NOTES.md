@@ -6,6 +6,8 @@
    though a library's caller could bring one. A switch on `Result[T]` is.
 2. A switch on `Expr[T]` is asked for `Map[A, B]` beside a stored `Map[string, int]`, since an `Expr[bool]` would have
    the first. One `case Map[string, T]:` covers both. Is that wanted?
+3. Should a link from a skipped folder, such as testdata or a nested module, keep placeholders out of the file that it
+   leads to? It doesn't, since that link isn't one of the module's Go files, so what's read through it can change.
 
 ## Rules that must always hold
 1. If a member can reach a switch that has no case for it, I'm told, in generic code too, unless my policy
@@ -23,7 +25,7 @@
    always reported unless my policy excuses it or it's outside the place that I gave.
 9. Straight after `accept`, `check` passes in that build.
 10. `prune` never changes what `check` reports in that build.
-11. `write --in` adds no case to a switch outside that place, and changes no file outside it.
+11. `write --in` adds no case to a switch outside that place, and changes no file outside it, even through a link.
 
 ## Other rules
 Members:
@@ -99,6 +101,9 @@ Placeholders:
   depend on, or barred by rule 7. The same goes for a switch in a generated file, and for a group with values
   that only C knows. So it does for a case that Go wouldn't take, such as `Add` in a switch on an `Expr[T]` that
   isn't written `any(e).(type)`. The policy can excuse these.
+- Nor can a case be written in a Go file that's a symbolic link, or that another links to, directly or not. The link
+  may be in any build, or vendored, but one in a skipped folder doesn't count. A hard link is filled in, and so
+  becomes a file of its own.
 - A file is limited if it has a system or an architecture in its name, or any build line. Two are limited in
   the same way if those all match, whatever the line's spacing, and whether it's `//go:build` or `// +build`.
   Rule 7 covers aliases and type arguments too, even from the standard library or the vendor folder.
@@ -109,8 +114,8 @@ Placeholders:
   in a limited one.
 - A placeholder can make its type a member of another interface, so they're added in up to four rounds.
   If more would still be needed, none is proposed.
-- `write` replaces one file at a time, and stops with 2 at one that has changed, is a link or can't be
-  saved. The files before it keep their placeholders, and the module compiles.
+- `write` replaces one file at a time, and stops with 2 at one that has changed or can't be saved.
+  The files before it keep their placeholders, and the module compiles.
 
 The record, missingcase.accepted:
 - A line counts the switches of one function, on one set, that are missing one name and that the policy doesn't

@@ -28,8 +28,8 @@ do the job. `accept` and `prune` exit with 0 or 2.
 
 **A placeholder is `panic("TODO: handle order.Refunded")`,** even where a default used to take that
 member, so fill it in before you ship. It never names something from a limited file, such as a_linux.go or one
-with a build line, unless the switch's file is limited in the same way. A case that can't be written stays
-reported, and `write` exits with 1.
+with a build line, unless the switch's file is limited in the same way. A Go file that's a symbolic link, or that
+another links to, gets none. A case that can't be written stays reported, and `write` exits with 1.
 
 **In generic code, a switch on `Expr[T]` is asked for what it could meet with any `T`,** such as an `Add` that's only
 an `Expr[int]`. Go takes `case Add:` there only if you switch on `any(e).(type)`.
@@ -141,6 +141,7 @@ through a function, and what can change a value along them.
 | `check` reports all that's missing and isn't accepted, and exits with 0 just when there's nothing to report. With `--all`, nothing counts as accepted. | Finding the files of the build. |
 | `check --in` reports just what `check` would for the switches in the place. A place is refused just when it has no checked file, or no judged switch begins at its position. | Reading PLACE as a path, a line and a column. |
 | `write --in` saves no file outside the place, and asks for placeholders only for the switches that it chose at the start. | That each placeholder lands in the switch that it's for, even after others have moved that switch. |
+| `write` saves no file that was found to be a symbolic link, or to have one that leads to it. | Finding those links. The other proofs and the trial know a file only by its path, so they rely on this. |
 | Only `write`, `accept` and `prune` change files, and each first checks that the file is still as it was read. `write` keeps every byte of it, in order. The other two change only the record. | What `write` inserts, and where. That includes keeping a limited file's names out of other files. |
 | The files that `diff` and `write` propose are the very ones that passed the trial below. `write` exits with 0 only if it saved them all, and the trial found nothing more to report. | That a case really can't be written when they say so. In an outer test, they can be wrong about that (see [REVIEWS.md](REVIEWS.md)). |
 
@@ -151,9 +152,6 @@ and warnings. So are exit code 2, and the exit codes of `diff` and `sets`.
 this build passes Go's type checker, and no more cases would be proposed. If the trial fails, nothing is proposed.
 The type checker refuses a repeated number, string or type in a switch with a tag. That no case is repeated in a
 switch with no tag, or on a bool, is only tested.
-
-**The proofs and the trial take a link to a Go file for a separate file.** So if `write` changes a file that another
-package links to, that package changes too, even outside the place, and may stop compiling.
 
 **Only tested:** all of the Go, and what the table's second column names. These scripts draw Go modules,
 and compare the report with what Go itself builds and runs. Each takes a seed as its argument.
@@ -167,6 +165,7 @@ and compare the report with what Go itself builds and runs. Each takes a seed as
 | test/generics_against_go.py | 150 interfaces that hold instances of generic types. |
 | test/fits_against_go.py | 360 switches on generic interfaces, whose types have constraints and methods of many shapes. Some are in generic functions. A caller hands each one every instance, for every type argument. |
 | test/files_against_go.py | Folders, file names, imports, tags, systems and go.mod's `ignore` lines, which decide what's in a build and what's warned of. |
+| test/links_against_go.py | Packages that share files by links. It writes their placeholders, compiles them and looks for changes outside the place. |
 | test/builds_against_go.py | Sets whose names are spread over limited files. It writes their placeholders, and compiles four builds. |
 
 test/library_against_go.py checks a module that uses the standard library's public names.

@@ -76,6 +76,15 @@ fn run(options: Options) -> u8 {
     }
   }
 
+  // Write never saves a file that was found to be a link, or to have one that leads to it.
+  claim before file_changes.Snapshot.replace_if_unchanged(_, path, _, _) {
+    if options.command is :write(_) {
+      any sources.read(folder, _) returned read {
+        any file: Text { not read.linked.has(file) and folder.inside(file) == path }
+      }
+    }
+  }
+
   // A check judges the module by its own policy and record, prints every finding in its place that
   // isn't accepted, and passes only with none.
   claim if succeeds and options.command is :check(_) {

@@ -29,8 +29,14 @@ pub fn Change.insert(edit self, insertions: [Insertion], case_count: Size) {
 }
 
 // Returns the paths of the files that gained a case. The module has to be loaded from the changes'
-// `after`, and the findings have to be from its latest survey.
-pub fn add(edit module: Module, edit changes: [Change], omissions: [Finding]) -> List<Text> {
+// `after`, and the findings have to be from its latest survey. A linked file is shared with
+// another, where the same case might not compile.
+pub fn add(
+  edit module: Module,
+  edit changes: [Change],
+  omissions: [Finding],
+  linked: Set<Text>,
+) -> List<Text> {
   claim changes.size == (old changes).size and every at, change in changes {
     change.path == (old changes)[at].path and change.before == (old changes)[at].before
   }
@@ -40,11 +46,16 @@ pub fn add(edit module: Module, edit changes: [Change], omissions: [Finding]) ->
     change == (old changes)[at] or any finding in omissions { finding.switch.path == change.path }
   }
 
+  claim every at, change in changes {
+    if linked.has(change.path) { change == (old changes)[at] }
+  }
+
   claim if result.is_empty() { changes == old changes }
 
   by_path = omissions.group_by(finding => finding.switch.path)
   var paths = List<Text>()
   for edit change in changes {
+    if linked.has(change.path) { continue }
     in_file = by_path.get(change.path) else continue
     if add_to_file(edit module, edit change, in_file) { paths.push(change.path) }
   }

@@ -43,7 +43,7 @@ pub fn make(
   }
 
   claim if succeeds {
-    last placeholders.add(_, _, _) returned unsettled and unsettled.is_empty()
+    last placeholders.add(_, _, _, _) returned unsettled and unsettled.is_empty()
   }
 
   // The switches are selected by the place, in the module as it was given.
@@ -56,13 +56,18 @@ pub fn make(
   }
 
   // No other switch is given a placeholder, and no file outside the place is changed.
-  claim before placeholders.add(_, _, omissions) {
+  claim before placeholders.add(_, _, omissions, _) {
     last places.select(_, _) returned selected
       and every finding in omissions { selected.keeps(finding) }
   }
 
   claim if succeeds and place is some(wanted) {
     every change in result.changes { wanted.holds_file(change.path) }
+  }
+
+  // Nor is a linked one.
+  claim if succeeds {
+    every change in result.changes { not given.linked.has(change.path) }
   }
 
   var changes = given.files.map(file => Change(file)), round = 0
@@ -85,6 +90,10 @@ pub fn make(
       every change in changes { change.case_count == 0 or wanted.holds_file(change.path) }
     }
 
+    invariant every change in changes {
+      change.case_count == 0 or not given.linked.has(change.path)
+    }
+
     files = changes.map(change => File { path: change.path, source: change.after })
 
     // Go's type checker also refuses a case that's there twice.
@@ -98,7 +107,7 @@ pub fn make(
     // A place's numbers are those of the file before it has any placeholder.
     if round == 0 { selection = places.select(place, survey) }
     remaining = selection.narrow(accepted.pass_over(findings.of(survey, given.policy), record))
-    unsettled = placeholders.add(edit module, edit changes, remaining)
+    unsettled = placeholders.add(edit module, edit changes, remaining, given.linked)
     if unsettled.is_empty() {
       changes.retain(change => change.case_count > 0)
       return Proposal { changes, remaining }

@@ -273,6 +273,6 @@ test "a file that's a link, or that another links to, gets no placeholder" with 
         + "a/use.go:2:15: switch on a.S is missing B\n",
     }
 
-    expect read_file("shop/a/use.go") == use and read_file("shop/b/use.go") == use
+    expect read_file("shop/a/use.go") == use and io.read_text("shop/b/use.go") == use
   })
 }

@@ -1,10 +1,17 @@
 // Finds and reads a Go module's files.
+import file_details
 import io
 import ./go_mod { GoMod }
 import ./golang { File, Go }
 import ./policy { Policy }
 
-pub data Sources { import_path: Text, files: List<File>, policy: Policy }
+pub data Sources {
+  import_path: Text,
+  files: List<File>,
+  // the files that are symbolic links, in any build, and those that they lead to
+  linked: Set<Text>,
+  policy: Policy,
+}
 
 pub fn read(root: Path, tags: [Text]) -> Sources {
   module = go_mod.parse(io.read_text("{root}/go.mod"))
@@ -13,7 +20,8 @@ pub fn read(root: Path, tags: [Text]) -> Sources {
 
   // The vendor folder is always entered, but its own files may be ignored.
   if module.ignores("vendor") { entries.retain(entry => parent_of(entry.name) != "vendor") }
-  var files = read_files(entries)
+  var linked = Set<Text>()
+  var files = read_files(root, entries, edit linked)
 
   // Go builds a package in a folder such as testdata too, once something imports it.
   var folders = Set.of(files.map(file => Text(parent_of(file.path))))
@@ -21,14 +29,14 @@ pub fn read(root: Path, tags: [Text]) -> Sources {
   while imports.pop() is some(imported) {
     folder = imported.strip_prefix("{import_path}/") else continue
     if not folders.add(folder) { continue }
-    more = read_imported(root, folder)
+    more = read_files(root, list_imported(root, folder), edit linked)
     imports.append(Go.imports_of(more, tags))
     files.append(more)
   }
 
   files.sort_by(file => file.path[..])
   rules = io.read_text("{root}/missingcase.policy") catch io.Error { reason: :missing, .. } { "" }
-  Sources { import_path, files, policy: policy.parse(rules) }
+  Sources { import_path, files, linked, policy: policy.parse(rules) }
 }
 
 // The paths of the build's files that import "C", in order, apart from those in the vendor folder.
@@ -61,27 +69,27 @@ fn may_be_there(root: Path, path: Str) -> Bool {
   stat is some(found) and found.kind is not :folder
 }
 
-fn read_files(entries: [io.WalkEntry]) -> List<File> {
+fn read_files(root: Path, entries: [io.WalkEntry], edit linked: Set<Text>) -> List<File> {
   var files = List<File>()
   for entry in entries {
     is_source = entry.name.ends_with(".go") and not is_hidden(last_name(entry.name))
     if is_source and entry.stat.kind is not :folder {
       files.push(File { path: entry.name, source: io.read(entry.path) })
+      if entry.stat.kind is :link {
+        linked.add(entry.name)
+        linked.add(file_details.resolve_inside_text(root, entry.name, :follow))
+      }
     }
   }
 
   files
 }
 
-// Reads one folder's package without its tests, unless that's behind a link or in another module.
-fn read_imported(root: Path, folder: Str) -> List<File> {
+// Lists one folder's package without its tests, unless that's behind a link or in another module.
+fn list_imported(root: Path, folder: Str) -> List<io.WalkEntry> {
   entries =
     io.walk(root, above => "{folder}/".starts_with("{above}/") and not has_go_mod(root, above))
-  read_files(
-    entries.filter(
-      entry => parent_of(entry.name) == folder and not entry.name.ends_with("_test.go")
-    )
-  )
+  entries.filter(entry => parent_of(entry.name) == folder and not entry.name.ends_with("_test.go"))
 }
 
 // These are the folders that Go's own pattern ./... enters, and the packages that are vendored.
