@@ -47,6 +47,25 @@ printf 'package small\nimport "C"\nfunc g() {}\n' > small/with_c.go
 printf '//go:build !cgo\n\npackage small\nfunc g() {}\n' > small/without_c.go
 expect_exit 0 env GOOS=plan9 GOARCH=amd64 "$PROGRAM" check small
 
+# CGO_ENABLED chooses the build if it's 0 or 1, on any system.
+mkdir cgo
+echo 'module cgo' > cgo/go.mod
+printf 'package cgo\ntype K int\nconst A K = 1\n' > cgo/k.go
+printf 'package cgo\nimport "C"\nfunc f() { switch A {} }\n' > cgo/with_c.go
+printf '//go:build !cgo\n\npackage cgo\nfunc f() { switch A {} }\n' > cgo/without_c.go
+expect_exit 1 env CGO_ENABLED=0 "$PROGRAM" check cgo
+echo 'without_c.go:4:12: switch on K is missing A' | diff - out
+test ! -s err
+for settings in 'CGO_ENABLED=1 GOOS=windows' CGO_ENABLED=false CGO_ENABLED=; do
+  expect_exit 1 env $settings "$PROGRAM" check cgo
+  echo 'with_c.go:3:12: switch on K is missing A' | diff - out
+  expect_text err 'with_c.go imports C'
+done
+
+# Without cgo, Go reads no further than the imports of a file that needs it.
+echo 'func {' >> cgo/with_c.go
+expect_exit 1 env CGO_ENABLED=0 "$PROGRAM" check cgo
+
 # This is the README's example.
 cp -R "$(dirname "$0")/../example" example
 expect_exit 1 "$PROGRAM" check example
