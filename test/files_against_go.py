@@ -16,6 +16,7 @@ FOLDERS = ["a", "b", "vendors", "a_test", "vendor", "testdata", "_old", ".cache"
 NAMES = ["f#.go"] * 4 + ["f#_test.go", "f#_linux.go", "f#_windows_test.go", "f#_arm64.go", "_f#.go", ".f#.go"]
 CONSTRAINTS = [""] * 6 + ["pro", "!pro", "trial && pro", "ignore", "cgo", "!cgo", "unix"]
 SYSTEMS = [("linux", "amd64"), ("linux", "arm64"), ("windows", "amd64")]
+CGO_SETTINGS = ["", "0", "1", "yes"]
 TAGS = ["", "pro", "trial,pro", "trial pro"]
 PATTERNS = ["{}", "./{}"] * 2 + ["{}/", "./{}/", "/{}", '"{}"', '"\\x2e/{}"', '"{} x"', "{}*", "{}/..."]
 IGNORES = ["ignore {}", "ignore {}// b", "// ignore {}", "ignore (\n\t{} // b\n\n\tmodule\n\tx\n)", "ignore(\r\n{}\r\n)", "ignore ()\nignore {}"]
@@ -87,6 +88,7 @@ def main():
     for number in range(MODULES):
         folder, tags = f"files{number}", rng.choice(TAGS)
         os.environ["GOOS"], os.environ["GOARCH"] = rng.choice(SYSTEMS)
+        os.environ["CGO_ENABLED"] = CGO_SETTINGS[number % len(CGO_SETTINGS)]
         write_module(folder, draw_module(rng))
         kinds = built_by_go(folder, tags)
         built = set(kinds)
