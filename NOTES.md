@@ -91,6 +91,7 @@ Files:
   skipped for its name, or by go.mod, is checked, without its tests, once something imports it.
 - go.mod's `ignore ./x` skips that folder at the root, and `ignore x` one at any depth, each with all that's
   below it. A vendored package can still be imported.
+- With cgo off, a file that needs it or imports "C" isn't checked or warned of.
 - The warnings about files that import C come first, in path order, even if the module is then refused.
 - A type error that comes from C refuses the module as any other does, as `int(k)` does with `type K C.int`.
 

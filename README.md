@@ -36,7 +36,8 @@ an `Expr[int]`. Go takes `case Add:` there only if you switch on `any(e).(type)`
 
 The module has to compile, and may import only itself, its vendor folder and the standard library. That's
 read from `$GOROOT`, or else from Go's default place, /usr/local/go. A run checks one build and its
-tests, which you choose with `--tags a,b`, `GOOS` and `GOARCH`. [NOTES.md](NOTES.md) has the finer rules.
+tests, which you choose with `--tags a,b`, `GOOS`, `GOARCH` and `CGO_ENABLED`. Unless that's 0 or 1, cgo is on just
+for this machine's own system and architecture. [NOTES.md](NOTES.md) has the finer rules.
 
 ## Adopting it on existing code
 1. Record today's omissions. If you have several builds, run this for each in turn, since it never lowers or
@@ -164,7 +165,7 @@ and compare the report with what Go itself builds and runs. Each takes a seed as
 | test/interfaces_against_go.py | 40 ways to declare and seal an interface, in a library that stores none of its types. |
 | test/generics_against_go.py | 150 interfaces that hold instances of generic types. |
 | test/fits_against_go.py | 360 switches on generic interfaces, whose types have constraints and methods of many shapes. Some are in generic functions. A caller hands each one every instance, for every type argument. |
-| test/files_against_go.py | Folders, file names, imports, tags, systems and go.mod's `ignore` lines, which decide what's in a build and what's warned of. |
+| test/files_against_go.py | Folders, file names, imports, tags, systems, `CGO_ENABLED` and go.mod's `ignore` lines, which decide what's in a build and what's warned of. |
 | test/links_against_go.py | Packages that share files by links. It writes their placeholders, compiles them and looks for changes outside the place. |
 | test/builds_against_go.py | Sets whose names are spread over limited files. It writes their placeholders, and compiles four builds. |
 

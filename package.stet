@@ -5,4 +5,4 @@ limits src/main.stet
   may read $GOROOT, /usr/local/go
   may edit args
 
-foreign src/golang sandboxed with GOOS, GOARCH
+foreign src/golang sandboxed with GOOS, GOARCH, CGO_ENABLED

@@ -36,11 +36,11 @@ func (file File) parse(fset *token.FileSet, tags []string, mode parser.Mode) (*a
 	}
 
 	syntax, err := parser.ParseFile(fset, file.Path, file.Source, mode|parser.SkipObjectResolution)
+	if !context.CgoEnabled && slices.Contains(importsIn(syntax), "C") || err == nil && syntax.Name.Name == "documentation" {
+		return nil, nil // Go leaves these out too, though MatchFile doesn't.
+	}
 	if err != nil {
 		return nil, err
-	}
-	if syntax.Name.Name == "documentation" || !context.CgoEnabled && slices.Contains(importsIn(syntax), "C") {
-		return nil, nil // Go leaves these out too, though MatchFile doesn't.
 	}
 	dropRepeatsOfC(syntax)
 	return syntax, nil
