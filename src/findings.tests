@@ -494,3 +494,63 @@ test "a rule covers both types that share a name" with scenarios {
     expect checked.stderr == "" and checked.stdout.lines().size == count
   })
 }
+
+// The helper's types come from the package that's tested, so they have whatever its inner test
+// gives them.
+fn with_helper(inner: Str, outer: Str, scene: fn()) {
+  imports = `import ("example.com/shop/a"; "example.com/shop/helper"); var _, _ = a.A, helper.Get`
+  helper = `
+    package helper
+    import "example.com/shop/a"
+    type Other struct{}
+    func (Other) Name() {}
+    type Both struct{ a.T; Other }
+    var All, _ = []a.I{&a.T{}}, Both.Name
+    func Get() a.K { return a.A }
+    `
+  files = [
+    (
+      "a/a.go",
+      `package a; type K int; const A K = 1; type I interface{ i() }; type T struct{}; func (T) i() {}`,
+    ),
+    ("a/inner_test.go", inner),
+    ("a/outer_test.go", "package a_test; {imports}\n{outer}"),
+    ("helper/helper.go", helper),
+  ]
+
+  with_shop(
+    files.filter(((_, source)) => source != "").map(((path, source)) => (path, source[..])),
+    scene,
+  )
+}
+
+test "a switch in a test meets what the inner test declares and the outer test's helper stores"
+    with scenarios {
+  (inner, outer, missing) = each(
+    ("", `func f() { switch helper.All[0].(type) {} }`, "*T"),
+    (`package a; const B K = 2`, `func f() { switch helper.Get() { case a.A: } }`, "B"),
+    (`package a; const B K = 2`, `var _ = helper.Get() == a.B`, ""),
+    (`package a; func f(x I) { switch x.(type) {} }`, "", "*T"),
+    (`package a; func (K) Test() {}`, `var _ = helper.Get().Test`, ""),
+  )
+
+  with_helper(inner, outer, () => {
+    checked = run_command("check shop")
+    expect checked.stderr == ""
+    expect (checked.stdout.trim().cut_text(" is missing ").1 else "") == missing
+  })
+}
+
+test "an outer test is refused if it doesn't compile with the inner one" with scenarios {
+  (inner, outer, problem) = each(
+    ("", `var _ = a.B`, "undefined: a.B"),
+    (`package a; const B = 2`, `var _ string = a.B`, "cannot use a.B"),
+    (`package a; func (T) Name() {}`, "", "ambiguous selector Both.Name"),
+    (`package a; import _ "example.com/shop/helper"`, "", "import cycle"),
+  )
+
+  with_helper(inner, outer, () => {
+    checked = run_command("check shop")
+    expect checked.exit_code == 2 and checked.stderr.contains(problem)
+  })
+}

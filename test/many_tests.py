@@ -15,6 +15,14 @@ BODY = "".join(f"type T{n} struct{{ n int }}\nfunc (t T{n}) Sum(k int) int {{\n\
 FORGETFUL = "type K int\nconst A K = 1\nfunc _() { switch A {} }\n"
 HELPER = f'package helper\nimport last "sample/p{PACKAGES - 1}"\nfunc Start() last.T0 {{ return last.T0{{}} }}\n'
 
+# What each package's inner test declares, if it has one, and what else its outer test does.
+SHAPES = {
+    "outer": (None, ""),
+    "outer with a switch": (None, "switch helper.A { case helper.A: }"),
+    "inner too": ("type fake struct{ T0 }; func (fake) Check() {}", ""),
+    "inner for the outer": ("var Shown = T0{n: 1}", "p.Shown.Sum(1)"),
+}
+
 
 def seconds_for(name, tests, limit):
     """Each package has these tests, with its number in the place of #."""
@@ -31,4 +39,6 @@ def seconds_for(name, tests, limit):
 
 
 limit = 10 + 10 * seconds_for("no tests", {}, 300)
-seconds_for("outer", {"a_test.go": 'package p_test\nimport "sample/helper"\nfunc _() { helper.Start() }\n'}, limit)
+for name, (inner, code) in SHAPES.items():
+    outer = f'package p_test\nimport ("sample/helper"; "sample/p#")\nvar _ p.T0\nfunc _() {{ helper.Start(); {code} }}\n'
+    seconds_for(name, {"a_test.go": outer} | ({"b_test.go": f"package p\n{inner}\n"} if inner else {}), limit)
