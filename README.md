@@ -175,3 +175,7 @@ with a plain model. test/places_against_model.py does so for `--in`, with switch
 
 On Go's own compiler and tools, `check` takes about 15 seconds, and `diff` a minute for a million cases.
 A record of 870,000 lines adds about 4 seconds to `check`, which then needs 1 GB of memory.
+Outer tests add little, even if they share a helper that imports the whole module (test/many_tests.py). The exception
+is a package that has inner tests too, if those give its types a method, if any of its tests has a switch, or if an outer
+test both uses what they declare and passes the package's types through the helper. Then all that the outer tests
+import and that depends on the package is checked again, as `go test` would compile it again.

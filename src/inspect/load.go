@@ -80,18 +80,6 @@ func (m *Module) checkWithoutTests() {
 	}
 }
 
-func (m *Module) checkTests() {
-	tested := slices.AppendSeq(slices.Collect(maps.Keys(m.innerTests)), maps.Keys(m.outerTests))
-	slices.Sort(tested)
-	for _, packagePath := range slices.Compact(tested) {
-		p := m.newProgram(packagePath)
-		p.Import(packagePath)
-		if files := m.outerTests[packagePath]; files != nil {
-			p.check(packagePath+"_test", files)
-		}
-	}
-}
-
 // add adds a file to its package, unless the build leaves it out.
 func (m *Module) add(file File, tags []string) {
 	syntax, err := file.parse(m.fset, tags, parser.ParseComments)

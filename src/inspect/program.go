@@ -52,12 +52,13 @@ func (p *program) Import(packagePath string) (*types.Package, error) {
 }
 
 func (p *program) load(packagePath string) *unit {
-	if packagePath == p.tested {
-		return p.check(packagePath, slices.Concat(p.files[packagePath], p.innerTests[packagePath]))
+	innerTests := p.innerTests[p.tested]
+	if packagePath == p.tested && innerTests != nil {
+		return p.check(packagePath, slices.Concat(p.files[packagePath], innerTests))
 	}
-	// As in `go test`, a package is compiled again only if it depends on the one that's tested.
+	// As in `go test`, a package is compiled again only if it depends on one that inner tests have changed.
 	plain := p.programs[0].checked[packagePath]
-	if plain == nil || plain.depends[p.tested] {
+	if plain == nil || innerTests != nil && plain.depends[p.tested] {
 		return p.check(packagePath, p.files[packagePath])
 	}
 	for _, imported := range plain.pkg.Imports() {
