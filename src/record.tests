@@ -99,3 +99,10 @@ test "a record that can't be read isn't taken for an empty one" with scenarios {
     expect run_command("check shop") == refusal("shop/missingcase.accepted: it's a folder")
   })
 }
+
+test "a byte order mark at the start is passed over" with scenarios {
+  source = `package shop; type K int; const A K = 1; func f() { switch A {} }`
+  with_shop([("a.go", source), ("missingcase.accepted", "\u{feff}a.go\tf\tK\tA\t1\n")], () => {
+    expect run_command("check shop") == CommandResult {}
+  })
+}

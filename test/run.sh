@@ -90,6 +90,20 @@ expect_text err 'missingcase: prune would change 2 of the accepted lines'
 expect_exit 0 "$PROGRAM" prune adopted
 expect_text out 'missingcase.accepted: removed 2, lowered 0'
 
+# A new record has the mode that the umask gives any file, and an old one keeps its own.
+for modes in '022 -rw-r--r--' '027 -rw-r-----' '002 -rw-rw-r--'; do
+  rm -f cgo/missingcase.accepted
+  (umask "${modes% *}" && expect_exit 0 env CGO_ENABLED=0 "$PROGRAM" accept cgo)
+  ls -l cgo/missingcase.accepted > listing
+  expect_text listing "${modes#* }"
+done
+: > cgo/missingcase.accepted
+chmod 600 cgo/missingcase.accepted
+expect_exit 0 env CGO_ENABLED=0 "$PROGRAM" accept cgo
+expect_text out 'added 1'
+ls -l cgo/missingcase.accepted > listing
+expect_text listing '-rw-------'
+
 # A file behind a linked folder is there, though it isn't checked. No file has a name this long.
 mkdir elsewhere
 touch elsewhere/a.go
