@@ -138,6 +138,8 @@ The record, missingcase.accepted:
   also does if a line would have a path with a tab or a line break. Once the record is saved they exit with 0,
   even if their summary can't be printed.
 - A line of only whitespace is blank. A count is decimal digits, of any size. A line that isn't UTF-8 is refused.
+  A byte order mark at the start is passed over, as in the policy, and isn't kept when the record is replaced.
+- A new record has mode 0666 less the umask, which is 0644 under 022. An existing one keeps its mode.
 - With `--all`, `check`, `diff` and `write` don't read the record, so a bad one doesn't stop them and `check` says
   nothing of `prune`. The other commands take `--all`, and do just as they do without it.
 

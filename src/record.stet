@@ -5,6 +5,8 @@ import system
 
 pub const file_name = "missingcase.accepted"
 
+const byte_order_mark = "\u{feff}"
+
 // One name of a member, and where it's missing. These are a line's first four fields.
 pub data Omission { path: Text, function: Text, set_name: Text, name: Text }
 
@@ -38,10 +40,11 @@ pub fn read(root: Path) -> RecordFile {
   RecordFile { seen, record: parse(seen.bytes else []) }
 }
 
-// Replaces the file whole, and only if it's still as it was read.
+// Replaces the file whole, and only if it's still as it was read. A new one's mode is left to
+// the umask.
 pub fn RecordFile.replace(self, root: Path, record: Record) {
   path = root.inside(file_name) else panic("it's a plain name")
-  @seen.replace_if_unchanged(path, format(record))
+  @seen.replace_if_unchanged(path, format(record), mode: 0o666)
 }
 
 fn format(record: Record) -> Text {
@@ -55,12 +58,13 @@ fn format(record: Record) -> Text {
     text.add("{path}\t{function}\t{set_name}\t{name}\t{line.value}\n")
   }
 
-  text
+  // A mark at the start is passed over, so a path that begins with one needs another before it.
+  if text.starts_with(byte_order_mark) { byte_order_mark + text } else { text }
 }
 
 fn parse(contents: [u8]) -> Record {
   var record = Record(), line = 0
-  for bytes in contents.split('\n') {
+  for bytes in (contents.strip_prefix(byte_order_mark) else contents).split('\n') {
     line += 1
     text = bytes.utf8() else fail BadLine { line, problem: :not_utf8 }
     if text.is_blank() { continue }

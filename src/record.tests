@@ -40,6 +40,11 @@ test "a record is read as it was written, unless a line couldn't be" (
   expect parse(text) == record
 }
 
+test "a path may begin with a byte order mark, even on the first line" {
+  record = Map.of_pairs([(omission_in("\u{feff}a.go"), big.Nat.from_u64(1))])
+  expect parse(format(record)) == record
+}
+
 test "lines are sorted by each field's bytes in turn" {
   sorted = [
     "B.go\tf\tS\tA\t1\n",
