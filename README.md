@@ -106,6 +106,8 @@ about C and the note about `prune` are for all of it.
 - **Where it can't be settled whether a generic type fits an interface, it's asked for.** That's so if a type argument
   is left open and only its constraints' methods could rule it out, or if unions such as `int | string` combine in
   more than 256 ways. The policy can ignore it.
+- **An instance that only a library's caller could make goes unseen once a case has another that fits.** So
+  `case Map[string, int]:` answers for `Map[bool, int]` in an `Expr[int]`, unless the module has that one too.
 - **cgo isn't run,** so `type K C.int` isn't a set, `K(C.X)` isn't a member, and a switch on `K(C.get())` isn't
   judged. For each checked file that imports "C", outside the vendor folder, every command prints
   `missingcase: PATH imports C, so some cases may go unseen` on standard error. The exit code doesn't change.
@@ -127,8 +129,8 @@ The Go in src/inspect, which runs in a sandbox, describes the module: its consta
 switch's cases and each function's control flow. The Stet in src decides what's missing.
 
 **Proved,** for runs that finish, and taking that description as true. The description itself is only tested: which
-switches are judged, which members a case matches, which constants are in a group, where a type is stored, the paths
-through a function, and what can change a value along them.
+switches are judged, which members a case matches, which constants are in a group, which types and instances fit an
+interface, where a type is stored, the paths through a function, and what can change a value along them.
 
 | What's proved | What's only tested |
 |-|-|

@@ -71,9 +71,11 @@ func (p *program) instancesOf(named *types.Named, sealed sealed) []candidate {
 		}
 	}
 
+	// Box[T] stands in wherever some instance would fit, and none of those above does.
 	for _, c := range sealed.candidatesFor(withOwnParameters(named)) {
 		fits := func(t types.Type) bool { return hasMethods(t, sealed.Interface, c.identical) }
-		if c.isStandIn = !hasOwn(c.bindings) && !slices.ContainsFunc(fitting, fits); c.isStandIn {
+		if !hasOwn(c.bindings) && !slices.ContainsFunc(fitting, fits) {
+			c.isStandIn = true
 			instances = append(instances, c)
 		}
 	}
