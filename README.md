@@ -108,6 +108,12 @@ about C and the note about `prune` are for all of it.
   more than 256 ways. The policy can ignore it.
 - **An instance that only a library's caller could make goes unseen once a case has another that fits.** So
   `case Map[string, int]:` answers for `Map[bool, int]` in an `Expr[int]`, unless the module has that one too.
+- **Generic code stores only for the instances that the module mentions.** If `Fail[T]` stores an `Err[string]` in a
+  `Result[T]`, a switch on `Result[bool]` isn't asked for it unless the module mentions `Fail[bool]`. One on
+  `Result[T]` is.
+- **A link from a skipped folder,** such as testdata or a nested module, doesn't keep placeholders out of its target.
+- **A case can't be written** in a generated file, for a group with values that only C knows, or for a member whose
+  every name is private to another package, hidden by a local name or in a package that this code doesn't depend on.
 - **cgo isn't run,** so `type K C.int` isn't a set, `K(C.X)` isn't a member, and a switch on `K(C.get())` isn't
   judged. For each checked file that imports "C", outside the vendor folder, every command prints
   `missingcase: PATH imports C, so some cases may go unseen` on standard error. The exit code doesn't change.
