@@ -1,7 +1,7 @@
 import server/scenarios {
   CommandResult, check_all_or_nothing, check_concurrent, read_file, run_command, write_file,
 }
-import ./shop { with_shop }
+import ./shop { no_default, with_shop }
 
 const sets = `
   package shop
@@ -49,8 +49,6 @@ const billing_lines: List<Text> = [
   "a.go Order.Bill Status Shipped 1",
   "a.go label Status Shipped 1",
 ]
-
-const no_default = " (the policy doesn't let its default stand in)"
 
 fn stale(count: Int) -> Text {
   "missingcase: prune would change {count} of the accepted lines\n"

@@ -1,5 +1,7 @@
 import server/scenarios { CommandResult, run_command }
-import ./shop { expect_missing, with_shop }
+import ./shop {
+  expect_missing, expect_missing_in_body, expect_missing_in_file, no_default, with_shop,
+}
 
 test "each switch that forgets a member is reported with its place" with scenarios {
   order = `
@@ -38,14 +40,14 @@ test "a case counts by its value, however it's written" with scenarios {
     (`switch s { case A, B, 7, next(): }`, "C"),
     (`switch t := State(s); (t) { case A, B: }`, "C"),
     (`switch next() { case A, B: }`, "C"),
-    (`switch s { case A, B: ; default: }`, "C"),
+    (`switch s { case A, B: ; default: }`, "C{no_default}"),
   )
 
-  expect_missing(body, missing)
+  expect_missing_in_body(body, missing)
 }
 
 test "switches on other things are left alone" with scenarios {
-  expect_missing(
+  expect_missing_in_body(
     each(
       `switch int64(s) { case 0: }`,
       `switch int(int64(s)) { case 0: }`,
@@ -64,7 +66,7 @@ test "switches on other things are left alone" with scenarios {
 
 test "a switch with no tag is left alone unless it only compares one thing with constants"
     with scenarios {
-  expect_missing(
+  expect_missing_in_body(
     each(
       `switch {}`,
       `switch { default: }`,
@@ -99,7 +101,7 @@ test "a conversion that loses nothing, or a switch with no tag, is judged as the
     (`type All = any; if _, ok := x.(Round); ok { return }; switch (All(x)).(type) {}`, "*Square"),
     (`switch any(x).(type) { case *Circle, *Oval, *Square: }`, ""),
     (`switch { case s == A || (Bee == (s)): }`, "C"),
-    (`switch t := next(); { case t == 0, t == C, t == 2: ; default: }`, "B (or Bee)"),
+    (`switch t := next(); { case t == 0, t == C, t == 2: ; default: }`, "B (or Bee){no_default}"),
     (`if o.Status == A { return }; switch { case o.Status == B: }`, "C"),
     (`switch { case o.Status == A, (*o).Status == B: }`, "C"),
     (`type F float32; const (P F = 0.1; Q F = 1); r := P; switch { case (0.1) == r: }`, "Q"),
@@ -107,7 +109,7 @@ test "a conversion that loses nothing, or a switch with no tag, is judged as the
     (`var list []Order; switch { case list[0].Status == A, list[0].Status == B: }`, "C"),
   )
 
-  expect_missing(body, missing)
+  expect_missing_in_body(body, missing)
 }
 
 test "those switches have the plain one's report and policy" with scenarios {
@@ -127,7 +129,7 @@ test "those switches have the plain one's report and policy" with scenarios {
     `
   lines = [
     "a.go:8:3: switch on Shape is missing Square\n",
-    "a.go:9:3: switch on Status is missing C (the policy doesn't let its default stand in)\n",
+    "a.go:9:3: switch on Status is missing C{no_default}\n",
     "a.go:11:3: switch on Status is missing C\n",
   ]
 
@@ -153,11 +155,11 @@ test "a switch on a type parameter, or on an interface's value, is left alone in
       switch { case x == A: }
     }
     `
-  expect_only_missing(source, "")
+  expect_missing_in_file(source, "")
 }
 
 test "a group may be declared inside a function" with scenarios {
-  expect_missing(
+  expect_missing_in_body(
     `type T bool; const (On T = true; Off T = false); switch T(ok) { case On: }`,
     "Off",
   )
@@ -171,13 +173,13 @@ test "a type is matched by itself, an alias or an interface, and not by its poin
     (`switch v := x.(type) { case Ring: _ = v; case nil: }`, "*Oval, *Square"),
     (`type P = *Oval; switch x.(type) { case P, (*Square): }`, "Circle"),
     (`switch x.(type) { case Round: }`, "*Square"),
-    (`switch x.(type) { case interface{ round() }: ; default: }`, "*Square"),
+    (`switch x.(type) { case interface{ round() }: ; default: }`, "*Square{no_default}"),
     (`switch x.(type) { case any: }`, ""),
     (`switch x.(Round).(type) { case Circle: }`, "*Oval"),
     (`_ = Shape(Circle{}); switch x.(type) { case *Circle, *Oval, *Square: }`, "Circle"),
   )
 
-  expect_missing(body, missing)
+  expect_missing_in_body(body, missing)
 }
 
 test "a pointer is a member wherever the module puts it in the interface" with scenarios {
@@ -203,7 +205,7 @@ test "a pointer is a member wherever the module puts it in the interface" with s
     `x = any(&Circle{}).(Shape)`,
   )
 
-  expect_missing(store + `; switch x.(type) { case Circle, *Oval, *Square: }`, "*Circle")
+  expect_missing_in_body(store + `; switch x.(type) { case Circle, *Oval, *Square: }`, "*Circle")
 }
 
 test "a range stores its keys and values, whatever it's over" with scenarios {
@@ -215,7 +217,7 @@ test "a range stores its keys and values, whatever it's over" with scenarios {
     `for _, x = range func(func(int, *Circle) bool) {} {}`,
   )
 
-  expect_missing(store + `; switch x.(type) { case Circle, *Oval, *Square: }`, "*Circle")
+  expect_missing_in_body(store + `; switch x.(type) { case Circle, *Oval, *Square: }`, "*Circle")
 }
 
 test "a member in any counts once something can take it into a sealed interface" with scenarios {
@@ -228,7 +230,7 @@ test "a member in any counts once something can take it into a sealed interface"
   )
 
   switch = `switch Round(nil).(type) { case Circle, *Oval: }`
-  expect_missing(`y := any(&Circle{}); _ = y; ` + "{unbox}; {switch}", missing)
+  expect_missing_in_body(`y := any(&Circle{}); _ = y; ` + "{unbox}; {switch}", missing)
 }
 
 test "T and *T are asked for by what the module stores, or else by what it names" with scenarios {
@@ -245,7 +247,7 @@ test "T and *T are asked for by what the module stores, or else by what it names
     (`type wrapper struct{ Shape }; x = wrapper{x}`, "Circle, wrapper"),
   )
 
-  expect_missing(uses_circle + `; switch x.(type) { case *Oval, *Square: }`, missing)
+  expect_missing_in_body(uses_circle + `; switch x.(type) { case *Oval, *Square: }`, missing)
 }
 
 test "a generic member is asked for by its instances" with scenarios {
@@ -309,11 +311,7 @@ test "generic code stores what its type arguments make it store" with scenarios 
     `
   with_shop(
     [("shop.go", "{source}\n{generic}"), ("vendor/example.org/lib/lib.go", library)],
-    () => {
-      checked = run_command("check shop")
-      expect checked.stderr == ""
-      expect (checked.stdout.trim().cut_text(" is missing ").1 else "") == missing
-    },
+    () => expect_missing(missing),
   )
 }
 
@@ -397,15 +395,6 @@ test "a generic interface can hold instances with other arguments than its own" 
   })
 }
 
-// Checks a file that has one switch.
-fn expect_only_missing(source: Str, missing: Str) {
-  with_shop([("a.go", source)], () => {
-    checked = run_command("check shop")
-    expect checked.stderr == ""
-    expect (checked.stdout.trim().cut_text(" is missing ").1 else "") == missing
-  })
-}
-
 // Checks a switch on a Cell, in a function that has the type parameter V.
 fn expect_cells(declaration: Str, cases: Str, missing: Str) {
   source = `
@@ -415,7 +404,7 @@ fn expect_cells(declaration: Str, cases: Str, missing: Str) {
     func (Box[T]) cell() {}
     `
   function = "func f[V any](c Cell) \{ switch c.(type) \{ case {cases}: } }"
-  expect_only_missing("{source}\n{declaration}\n{function}", missing)
+  expect_missing_in_file("{source}\n{declaration}\n{function}", missing)
 }
 
 test "each instance is asked for in the forms that it's stored in" with scenarios {
@@ -453,7 +442,7 @@ fn expect_faults(code: Str, missing: Str) {
     func (Busy) cell() {}
     var fault, cell = Fault(Busy{}), Cell(Busy{})
     `
-  expect_only_missing("{source}\nfunc f() \{ {code} }", missing)
+  expect_missing_in_file("{source}\nfunc f() \{ {code} }", missing)
 }
 
 test "the place that errors.As fills isn't a member" with scenarios {
@@ -477,7 +466,7 @@ test "a form that only reflection stores is asked for once a `var _` line stores
     var x = reflect.New(reflect.TypeOf(Circle{})).Interface().(Shape)
     func f() { switch x.(type) { case Circle: } }
     `
-  expect_only_missing("{source}\n{line}", missing)
+  expect_missing_in_file("{source}\n{line}", missing)
 }
 
 test "a rule covers both types that share a name" with scenarios {
@@ -518,10 +507,7 @@ fn with_helper(inner: Str, outer: Str, scene: fn()) {
     ("helper/helper.go", helper),
   ]
 
-  with_shop(
-    files.filter(((_, source)) => source != "").map(((path, source)) => (path, source[..])),
-    scene,
-  )
+  with_shop(files.filter(((_, source)) => source != ""), scene)
 }
 
 test "a switch in a test meets what the inner test declares and the outer test's helper stores"
@@ -534,11 +520,7 @@ test "a switch in a test meets what the inner test declares and the outer test's
     (`package a; func (K) Test() {}`, `var _ = helper.Get().Test`, ""),
   )
 
-  with_helper(inner, outer, () => {
-    checked = run_command("check shop")
-    expect checked.stderr == ""
-    expect (checked.stdout.trim().cut_text(" is missing ").1 else "") == missing
-  })
+  with_helper(inner, outer, () => expect_missing(missing))
 }
 
 test "an outer test is refused if it doesn't compile with the inner one" with scenarios {

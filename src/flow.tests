@@ -1,5 +1,5 @@
 import server/scenarios { run_command }
-import ./shop { expect_missing, with_shop }
+import ./shop { expect_missing_in_body, with_shop }
 
 type Index = Int where 0 <= it < 6
 type Guard = open | only_a | except_a | only_b
@@ -47,7 +47,7 @@ test "a check that leaves rules out the members that it catches" with scenarios 
     (`if s == A { select {} }; next()`, "B (or Bee), C"),
   )
 
-  expect_missing(before + `; switch s {}`, missing)
+  expect_missing_in_body(before + `; switch s {}`, missing)
 }
 
 test "a check that a member may get past rules nothing out" with scenarios {
@@ -69,11 +69,11 @@ test "a check that a member may get past rules nothing out" with scenarios {
     `if ok { goto past }; if s == A { return }; past: next()`,
   )
 
-  expect_missing(before + `; switch s { case B, C: }`, "A")
+  expect_missing_in_body(before + `; switch s { case B, C: }`, "A")
 }
 
 test "a check is forgotten once the value may have changed" with scenarios {
-  expect_missing(
+  expect_missing_in_body(
     each(
       `if s == A { return }; s = next(); switch s { case B, C: }`,
       `if s == A { return }; s--; switch s { case B, C: }`,
@@ -105,7 +105,7 @@ test "a call in what a range assigns to may change the value" with scenarios {
     for get().Total = range 1 {}
     switch o.Status { case B, C: }
     `
-  expect_missing(body, "A")
+  expect_missing_in_body(body, "A")
 }
 
 test "unsafe code can reach a field from anywhere but its own struct's other fields"
@@ -134,7 +134,7 @@ test "unsafe code can reach a field from anywhere but its own struct's other fie
 }
 
 test "a check still counts inside a branch or a loop, and on a field" with scenarios {
-  expect_missing(
+  expect_missing_in_body(
     each(
       `if s != A { switch s { case B, C: } }`,
       `switch s { case A: ; case B, C: switch s { case B, C: } }`,
@@ -161,7 +161,7 @@ test "an assertion or a type switch that leaves rules out the types that it catc
     (`if x != nil { return }`, ""),
   )
 
-  expect_missing(before + `; switch x.(type) {}`, missing)
+  expect_missing_in_body(before + `; switch x.(type) {}`, missing)
 }
 
 test "an assertion that may not hold at the switch rules nothing out" with scenarios {
@@ -178,7 +178,7 @@ test "an assertion that may not hold at the switch rules nothing out" with scena
     `set := func() bool { x = Circle{}; return true }; if _, ok := x.(Circle); set() && ok { return }`,
   )
 
-  expect_missing(before + `; switch x.(type) { case *Oval, *Square: }`, "Circle")
+  expect_missing_in_body(before + `; switch x.(type) { case *Oval, *Square: }`, "Circle")
 }
 
 test "a type switch's variable is only what its clause matched" with scenarios {
@@ -194,5 +194,5 @@ test "a type switch's variable is only what its clause matched" with scenarios {
     (`switch v := any(s).(type) { case Status: switch v {} }`, "A, B (or Bee), C"),
   )
 
-  expect_missing(body, missing)
+  expect_missing_in_body(body, missing)
 }

@@ -1,6 +1,6 @@
 // Which generic types fit an interface, and what a generic interface can hold.
 import server/scenarios { CommandResult, read_file, run_command }
-import ./shop { with_shop }
+import ./shop { expect_missing_in_file, with_shop }
 
 const expressions = `
   package shop
@@ -12,14 +12,9 @@ const expressions = `
 const map = "type Map[A, B any] struct\{}; func (Map[A, B]) eval() (b B) \{ return }"
 const add = "type Add struct\{}; func (Add) eval() int \{ return 0 }"
 
-// Checks these declarations beside Expr and Lit. There's "; " between the switches' members.
-fn expect_missing(declarations: [Str], missing: Str) {
-  with_shop([("a.go", "{expressions}\n{declarations.join("\n")}\n")], () => {
-    checked = run_command("check shop")
-    expect checked.stderr == ""
-    expect checked.stdout.lines().map(line => line.cut_text(" is missing ").1 else line).join("; ")
-      == missing
-  })
+// Checks these declarations beside Expr and Lit.
+fn expect_missing_with_expr(declarations: [Str], missing: Str) {
+  expect_missing_in_file("{expressions}\n{declarations.join("\n")}\n", missing)
 }
 
 test "a generic type with no instance is asked for where some instance would fit" with scenarios {
@@ -30,7 +25,7 @@ test "a generic type with no instance is asked for where some instance would fit
     func One(e Expr[int]) { switch e.(type) { case Lit[int]: } }
     func Many(e Expr[[]int]) { switch e.(type) { case Lit[[]int]: } }
     `
-  expect_missing([map, library], "Map[A, B]; Map[A, B], Repeat[A, B]")
+  expect_missing_with_expr([map, library], "Map[A, B]; Map[A, B], Repeat[A, B]")
 }
 
 test "a generic type fits only if its constraints let it" with scenarios {
@@ -54,7 +49,7 @@ test "a generic type fits only if its constraints let it" with scenarios {
     "func f(e Expr[{argument}]) \{ switch e.(type) \{ case Lit[{argument}]: } }",
   ]
 
-  expect_missing(declarations.map(line => line[..]), missing)
+  expect_missing_with_expr(declarations.map(line => line[..]), missing)
 }
 
 test "a type with no instance that fits is covered by a case that fits" with scenarios {
@@ -66,7 +61,7 @@ test "a type with no instance that fits is covered by a case that fits" with sce
     (`_ = []Expr[bool]{Map[int, bool]{}}; switch e.(type) { case Lit[int]: }`, "Map[A, B]"),
   )
 
-  expect_missing([map, "func f[V any](e Expr[int]) \{ {code} }"], missing)
+  expect_missing_with_expr([map, "func f[V any](e Expr[int]) \{ {code} }"], missing)
 }
 
 test "a check excuses a type with no instance only if it stops every instance" with scenarios {
@@ -79,7 +74,7 @@ test "a check excuses a type with no instance only if it stops every instance" w
 
   methods = "func (Map[A, B]) from() (a A) \{ return }; func (Map[A, B]) to() (b B) \{ return }"
   function = "func f(e Expr[int]) \{ if {check} \{ return }; switch e.(type) \{} }"
-  expect_missing([map, methods, function], missing)
+  expect_missing_with_expr([map, methods, function], missing)
 }
 
 test "a type in a generic function fits as that function's arguments let it" with scenarios {
@@ -88,7 +83,7 @@ test "a type in a generic function fits as that function's arguments let it" wit
     func f(e Expr[int]) { switch e.(type) { case Lit[int]: } }
     func g(e Expr[bool]) { switch e.(type) { case Lit[bool]: } }
     `
-  expect_missing([library], "wrapper")
+  expect_missing_with_expr([library], "wrapper")
 }
 
 test "a generic switch is asked for what it would have with any types" with scenarios {
@@ -144,7 +139,7 @@ test "an instance with other arguments than its interface's needs a case of its 
     func Show[T any](r Result[T]) { switch r.(type) { case Ok[T], Err[T]: } }
     var Shown = func() { Show[int](Fail[int]()) }
     `
-  expect_missing([results, library], "Err[string]")
+  expect_missing_with_expr([results, library], "Err[string]")
 }
 
 test "an instance is a member for the arguments that it's stored with" with scenarios {
@@ -164,7 +159,7 @@ test "an instance is a member for the arguments that it's stored with" with scen
   )
 
   show = "func Show[T comparable](r Result[T]) \{ switch r.(type) \{ case Ok[T], {cases}: } }"
-  expect_missing([results, code, show], missing)
+  expect_missing_with_expr([results, code, show], missing)
 }
 
 test "a generic function may pass itself what it stores for other arguments" with scenarios {
@@ -174,7 +169,7 @@ test "a generic function may pass itself what it stores for other arguments" wit
       return Err[string]{}
     }
     `
-  expect_missing([results, show], "Err[string]")
+  expect_missing_with_expr([results, show], "Err[string]")
 }
 
 test "a generic switch goes by its constraints, its cases and the checks before it" with scenarios {
@@ -190,7 +185,7 @@ test "a generic switch goes by its constraints, its cases and the checks before 
   )
 
   show = "func f[T {constraint}](e Expr[T]) \{ {check}; switch any(e).(type) \{ case {cases}: } }"
-  expect_missing([add, show], missing)
+  expect_missing_with_expr([add, show], missing)
 }
 
 test "a generic type is listed as it fits a generic interface" with scenarios {
@@ -207,7 +202,7 @@ test "a generic type is listed as it fits a generic interface" with scenarios {
     `func (v View[T]) f() { switch v.e.(type) { case Lit[T]: } }`,
   ]
 
-  expect_missing(declarations.map(line => line[..]), members)
+  expect_missing_with_expr(declarations.map(line => line[..]), members)
 }
 
 test "a stored instance doesn't speak for the arguments that it doesn't fit" with scenarios {
@@ -219,7 +214,7 @@ test "a stored instance doesn't speak for the arguments that it doesn't fit" wit
   )
 
   show = "func f[T any](e Expr[T]) \{ switch any(e).(type) \{ case {cases}: } }"
-  expect_missing([map, `var _ = Expr[int](Map[string, int]{})`, show], missing)
+  expect_missing_with_expr([map, `var _ = Expr[int](Map[string, int]{})`, show], missing)
 }
 
 test "a type is asked for if its unions combine in too many ways to try" with scenarios {
@@ -230,5 +225,5 @@ test "a type is asked for if its unions combine in too many ways to try" with sc
     func f[T any](e Expr[T]) { switch e.(type) { case Lit[T]: } }
     func g(e Expr[string]) { switch e.(type) { case Lit[string]: } }
     `
-  expect_missing([library], "Wide[A, B, C, D, E, F, G, H, I]")
+  expect_missing_with_expr([library], "Wide[A, B, C, D, E, F, G, H, I]")
 }

@@ -1,5 +1,5 @@
 import server/scenarios { CommandResult, run_command }
-import ./shop { expect_missing, with_shop }
+import ./shop { expect_missing_in_body, with_shop }
 
 fn expect_sets(files: [(Str, Str)], lines: [Str]) {
   with_shop(files, () => {
@@ -153,5 +153,5 @@ test "an untyped string goes by the nearest typed constant above it" with scenar
     (`const P T = "p"; { const ( inner T = "i"; Q = "q" ) }`, "P"),
   )
 
-  expect_missing("type ( T string; U string ); {constants}; switch P \{}", missing)
+  expect_missing_in_body("type ( T string; U string ); {constants}; switch P \{}", missing)
 }

@@ -1,5 +1,5 @@
 import server/scenarios { CommandResult, check_concurrent, read_file, run_command, write_file }
-import ./shop { refusal, with_shop }
+import ./shop { no_default, refusal, with_shop }
 
 const order =
   "package order\n\ntype Status int\n\nconst (\n\tPending Status = iota\n\tPaid\n\tRefunded\n)\n"
@@ -46,8 +46,7 @@ fn with_billing(scene: fn()) {
 const outer = "billing/billing.go:6:2: switch on order.Status is missing Paid, Refunded\n"
 const inner = "billing/billing.go:8:3: switch on order.Status is missing Pending\n"
 
-const label = "billing/billing.go:15:2: switch on order.Status is missing Refunded"
-  + " (the policy doesn't let its default stand in)\n"
+const label = "billing/billing.go:15:2: switch on order.Status is missing Refunded{no_default}\n"
 
 const tax = "billing/tax/tax.go:6:2: switch on order.Status is missing Refunded\n"
 const older = "billingold/old.go:6:2: switch on order.Status is missing Refunded\n"

@@ -1,5 +1,5 @@
 import server/scenarios { run_command }
-import ./shop { refusal, with_shop }
+import ./shop { no_default, refusal, with_shop }
 
 fn allows(text: Str, path: Str) -> Bool { parse(text).allows_default("order.Status", path) }
 
@@ -97,7 +97,7 @@ const source = `
   `
 
 test "the module's policy decides what's excused" with scenarios {
-  with_default = "a.go:4:23: switch on Status is missing B, count (the policy doesn't let its default stand in)\n"
+  with_default = "a.go:4:23: switch on Status is missing B, count{no_default}\n"
   without = "a.go:5:26: switch on Status is missing B, count\n"
   (rules, expected) = each(
     ("", with_default + without),

@@ -15,6 +15,21 @@ pub fn refusal(message: Str) -> CommandResult {
   CommandResult { exit_code: 2, stderr: "missingcase: {message}\n" }
 }
 
+pub const no_default = " (the policy doesn't let its default stand in)"
+
+// Checks the shop, and expects these members to be missing, with "; " between switches.
+pub fn expect_missing(missing: Str) {
+  checked = run_command("check shop")
+  lists = checked.stdout.lines().map(line => line.cut_text(" is missing ").1 else line)
+  expect checked.stderr == ""
+  expect lists.join("; ") == missing
+  expect checked.exit_code == if missing.is_empty() { 0 } else { 1 }
+}
+
+pub fn expect_missing_in_file(source: Str, missing: Str) {
+  with_shop([("a.go", source)], () => expect_missing(missing))
+}
+
 const declarations = `
   package shop
   import ("log"; "os"; "time")
@@ -37,16 +52,7 @@ const declarations = `
   func f(s Status, x Shape, ok bool) {
   `
 
-// Checks a function with this body, and expects these members to be missing, with "; " between
-// switches.
-pub fn expect_missing(body: Str, missing: Str) {
-  with_shop([("shop.go", "{declarations}\n{body}\n}\n")], () => {
-    checked = run_command("check shop")
-    expect checked.stderr == ""
-    lists = checked.stdout.replace(" (the policy doesn't let its default stand in)", "")
-      .lines()
-      .map(line => line.cut_text(" is missing ").1 else line)
-    expect lists.join("; ") == missing
-    expect checked.exit_code == if missing.is_empty() { 0 } else { 1 }
-  })
+// The body is that of the function f, which the declarations above end with.
+pub fn expect_missing_in_body(body: Str, missing: Str) {
+  expect_missing_in_file("{declarations}\n{body}\n}\n", missing)
 }
