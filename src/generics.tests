@@ -227,3 +227,88 @@ test "a type is asked for if its unions combine in too many ways to try" with sc
     `
   expect_missing_with_expr([library], "Wide[A, B, C, D, E, F, G, H, I]")
 }
+
+test "a generic member is asked for by its instances" with scenarios {
+  source = `
+    package shop
+    type Option[T any] interface{ get() T }
+    type Some[T any] struct{ value T }
+    type None[T any] struct{}
+    func (s Some[T]) get() T { return s.value }
+    func (*None[T]) get() T { panic(0) }
+    func a(o Option[int]) { switch o.(type) { case Some[int]: } }
+    func b[V any](o Option[V]) { switch o.(type) { case *None[V]: } }
+    type Cell interface{ cell() }
+    type Box[T any] struct{}
+    type Bag[T any] struct{}
+    func (Box[T]) cell() {}
+    func (Bag[T]) cell() {}
+    var _ = []Cell{Box[byte]{}, Box[string]{}, Box[string]{}}
+    func c[T Cell](cell Cell) { switch cell.(type) { case Box[uint8], T: } }
+    `
+  with_shop([("shop.go", source)], () => {
+    expect run_command("check shop").stdout.lines() == [
+      "shop.go:7:25: switch on Option is missing *None[int]",
+      "shop.go:8:30: switch on Option is missing Some[V]",
+      "shop.go:15:29: switch on Cell is missing Box[string], Bag[T]",
+    ]
+
+    expect run_command("sets shop").stdout.ends_with("Option\n  Some[T]\n  *None[T]\n")
+  })
+}
+
+test "a generic interface can hold instances with other arguments than its own" with scenarios {
+  source = `
+    package shop
+    type Expr[T any] interface{ eval() T }
+    type Equal[T comparable] struct{ a, b Expr[T] }
+    func (Equal[T]) eval() bool { return true }
+    func f(e Expr[bool]) { e = Equal[int]{}; switch e.(type) { case Equal[bool]: } }
+    type Option[T any] interface{ option() }
+    type Some[T any] struct{}
+    func (Some[T]) option() {}
+    var _ = []Option[string]{Some[string]{}}
+    func g(o Option[int]) { switch o.(type) { case Some[int]: } }
+    func h(o Option[bool]) { o = Some[uint]{}; switch o.(type) { case Some[bool]: } }
+    `
+  with_shop([("a.go", source)], () => {
+    expect run_command("check shop").stdout.lines() == [
+      "a.go:5:42: switch on Expr is missing Equal[int]",
+      "a.go:11:44: switch on Option is missing Some[uint]",
+    ]
+  })
+}
+
+// Checks a switch on a Cell, in a function that has the type parameter V.
+fn expect_cells(declaration: Str, cases: Str, missing: Str) {
+  source = `
+    package shop
+    type Cell interface{ cell() }
+    type Box[T any] struct{}
+    func (Box[T]) cell() {}
+    `
+  function = "func f[V any](c Cell) \{ switch c.(type) \{ case {cases}: } }"
+  expect_missing_in_file("{source}\n{declaration}\n{function}", missing)
+}
+
+test "each instance is asked for in the forms that it's stored in" with scenarios {
+  (declaration, missing) = each(
+    (`var _ = []Cell{Box[int]{}, &Box[string]{}}`, "*Box[string]"),
+    (`var _ = []Cell{Box[int]{}}; var _ = []any{Box[bool]{}}`, ""),
+    (`var _ = []Cell{Box[int]{}}; func New[T any]() Cell { return &Box[T]{} }`, "*Box[int]"),
+  )
+
+  expect_cells(declaration, "Box[int]", missing)
+}
+
+test "a generic type with no instance is covered by a case with type parameters" with scenarios {
+  (declaration, cases, missing) = each(
+    ("", "Box[V]", ""),
+    ("", "Box[[]V]", ""),
+    ("", "*Box[V]", ""),
+    (`func New[T any]() Cell { return Box[T]{} }`, "*Box[V]", "Box[T]"),
+    (`var _ = []Cell{Box[int]{}}`, "Box[V]", "Box[int]"),
+  )
+
+  expect_cells(declaration, cases, missing)
+}

@@ -119,3 +119,18 @@ test "a bad policy stops the run" with scenarios {
     )
   })
 }
+
+test "a rule covers both types that share a name" with scenarios {
+  twins = `
+    package shop
+    type K int
+    const A K = 1
+    func f() { switch A {} }
+    func g() { type K int; const B K = 1; switch B {} }
+    `
+  (rules, count) = each(("", 2), ("ignore K", 0))
+  with_shop([("a.go", twins), ("missingcase.policy", rules)], () => {
+    checked = run_command("check shop")
+    expect checked.stderr == "" and checked.stdout.lines().size == count
+  })
+}
