@@ -1,5 +1,5 @@
 import server/scenarios { run_command }
-import ./shop { expect_missing_in_body, with_shop }
+import ./shop { expect_missing_in_body, expect_missing_in_file, with_shop }
 
 type Index = Int where 0 <= it < 6
 type Guard = open | only_a | except_a | only_b
@@ -195,4 +195,19 @@ test "a type switch's variable is only what its clause matched" with scenarios {
   )
 
   expect_missing_in_body(body, missing)
+}
+
+test "a check on a field lasts past another field's assignment, but not past a call"
+    with scenarios {
+  source = `
+    package shop
+    type Status int
+    const ( A Status = iota; B; C; D )
+    type Order struct{ Status Status; Total int }
+    func touch() {}
+    func ranged(s Status) { if s == A || s > C { return }; switch s { case B: } }
+    func kept(o *Order) { if o.Status != B { return }; o.Total = 1; switch o.Status { case B: } }
+    func forgotten(o *Order) { if o.Status != B { return }; touch(); switch o.Status { case B: } }
+    `
+  expect_missing_in_file(source, "C; A, C, D")
 }

@@ -142,6 +142,20 @@ test "an instance with other arguments than its interface's needs a case of its 
   expect_missing_with_expr([results, library], "Err[string]")
 }
 
+test "what generic code stores counts only for the instances that the module mentions"
+    with scenarios {
+  library = `
+    func Fail[T any]() Result[T] { return Err[string]{} }
+    var Failed = Fail[int]()
+    `
+  (switch, missing) = each(
+    (`func Count(r Result[int]) { switch r.(type) { case Ok[int], Err[int]: } }`, "Err[string]"),
+    (`func Flag(r Result[bool]) { switch r.(type) { case Ok[bool], Err[bool]: } }`, ""),
+  )
+
+  expect_missing_with_expr([results, library, switch], missing)
+}
+
 test "an instance is a member for the arguments that it's stored with" with scenarios {
   (code, cases, missing) = each(
     (`var _ = Result[string](Err[string]{})`, "Err[T]", ""),
@@ -215,6 +229,15 @@ test "a stored instance doesn't speak for the arguments that it doesn't fit" wit
 
   show = "func f[T any](e Expr[T]) \{ switch any(e).(type) \{ case {cases}: } }"
   expect_missing_with_expr([map, `var _ = Expr[int](Map[string, int]{})`, show], missing)
+}
+
+test "one case with the switch's parameter covers a stored instance and the others" with scenarios {
+  library = `
+    var Sample = Expr[int](Map[string, int]{})
+    func Some[T any](e Expr[T]) { switch any(e).(type) { case Lit[T], Map[string, int]: } }
+    func All[T any](e Expr[T]) { switch e.(type) { case Lit[T], Map[string, T]: } }
+    `
+  expect_missing_with_expr([map, library], "Map[A, B]")
 }
 
 test "a type is asked for if its unions combine in too many ways to try" with scenarios {

@@ -1,4 +1,4 @@
-import server/scenarios { run_command }
+import server/scenarios { CommandResult, run_command }
 import ./shop { no_default, refusal, with_shop }
 
 fn allows(text: Str, path: Str) -> Bool { parse(text).allows_default("order.Status", path) }
@@ -113,7 +113,8 @@ test "the module's policy decides what's excused" with scenarios {
 }
 
 test "a bad policy stops the run" with scenarios {
-  with_shop([("a.go", source), ("missingcase.policy", "\nallow defaults")], () => {
+  rules = each("\nallow defaults", "ignore count of Status\nallow default in old/...\n")
+  with_shop([("a.go", source), ("missingcase.policy", rules)], () => {
     expect run_command("check shop") == refusal(
       "missingcase.policy:2: expected `allow default [for SET] [in PATH]` or `ignore [MEMBER of] SET [in PATH]`"
     )
@@ -132,5 +133,31 @@ test "a rule covers both types that share a name" with scenarios {
   with_shop([("a.go", twins), ("missingcase.policy", rules)], () => {
     checked = run_command("check shop")
     expect checked.stderr == "" and checked.stdout.lines().size == count
+  })
+}
+
+test "a rule for a folder reaches below it, but not a folder with a longer name" with scenarios {
+  order =
+    `package order; type Status int; const ( Pending Status = iota; Paid; Refunded; numStatuses )`
+  user = `
+    package user
+    import "example.com/shop/order"
+    func F(s order.Status) { switch s { case order.Pending, order.Paid: ; default: } }
+    `
+  rules =
+    "ignore numStatuses of order.Status  # only a count\nallow default for order.Status in ./old/\n"
+  files = [
+    ("order/order.go", order),
+    ("old/a.go", user),
+    ("old/deep/a.go", user),
+    ("older/a.go", user),
+    ("missingcase.policy", rules),
+  ]
+
+  with_shop(files, () => {
+    expect run_command("check shop") == CommandResult {
+      exit_code: 1,
+      stdout: "older/a.go:3:26: switch on order.Status is missing Refunded{no_default}\n",
+    }
   })
 }

@@ -276,3 +276,33 @@ test "a file that's a link, or that another links to, gets no placeholder" with 
     expect read_file("shop/a/use.go") == use and io.read_text("shop/b/use.go") == use
   })
 }
+
+const order = `
+  package order
+  type Status int
+  const ( Pending Status = iota; Paid; Refunded )
+  type Order struct{ Status Status }
+  `
+
+const billing = "package billing\n\nimport \"example.com/shop/order\"\n\n"
+  + "func Bill(order order.Order) \{\n\tswitch order.Status \{\n\tcase 0, 1:\n\t}\n}\n"
+
+test "a package that a parameter hides is imported under another name" with scenarios {
+  written = billing
+    .replace("func Bill", "import order2 \"example.com/shop/order\"\n\nfunc Bill")
+    .replace("\t}", "\tcase order2.Refunded:\n\t\tpanic(\"TODO: handle order2.Refunded\")\n\t}")
+  with_shop([("order/order.go", order), ("billing/billing.go", billing)], () => {
+    expect run_command("write shop")
+      == CommandResult { stdout: "billing/billing.go: added 1 case\n" }
+    expect read_file("shop/billing/billing.go") == written
+  })
+}
+
+test "nothing is written while another package is broken" with scenarios {
+  broken = "package shop; var total = missing"
+  with_shop([("order/order.go", order), ("billing/billing.go", billing), ("a.go", broken)], () => {
+    written = run_command("write shop")
+    expect written.exit_code == 2 and written.stdout == "" and written.stderr.contains("undefined")
+    expect read_file("shop/billing/billing.go") == billing
+  })
+}

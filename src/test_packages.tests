@@ -1,5 +1,5 @@
 // What a Go package's inner and outer tests see, and when they're refused.
-import server/scenarios { run_command }
+import server/scenarios { CommandResult, run_command }
 import ./shop { expect_missing, with_shop }
 
 test "tests are checked too, and only they meet the members that they declare" with scenarios {
@@ -90,4 +90,46 @@ test "an outer test is refused if it doesn't compile with the inner one" with sc
     checked = run_command("check shop")
     expect checked.exit_code == 2 and checked.stderr.contains(problem)
   })
+}
+
+test "an outer test with a tag meets the stored forms and the inner test's types" with scenarios {
+  shape = `
+    package shape
+    type ( Shape interface{ shape() }; base struct{}; Circle struct{ base }; Square struct{ base } )
+    func (base) shape() {}
+    var All = []Shape{Circle{}, &Square{}}
+    func Area(s Shape) { switch s.(type) { case Circle, *Square: } }
+    `
+  outer = `
+    //go:build e2e
+
+    package shape_test
+    import "example.com/shop/shape"
+    func name(s shape.Shape) { switch s.(type) { case shape.Circle, shape.Square: } }
+    `
+  files = [
+    ("shape/shape.go", shape),
+    ("shape/fake_test.go", `package shape; type Fake struct{ base }`),
+    ("shape/outer_test.go", outer),
+  ]
+
+  with_shop(files, () => {
+    expect run_command("check --tags e2e shop") == CommandResult {
+      exit_code: 1,
+      stdout: "shape/outer_test.go:5:28: switch on shape.Shape is missing Fake, *Square\n",
+    }
+  })
+}
+
+test "a switch in a test goes by the forms that its own imports store" with scenarios {
+  (outer, missing) =
+    each(("package a_test", "T"), (`package a_test; import _ "example.com/shop/app"`, "*T"))
+  files = [
+    ("a/a.go", `package a; type I interface{ i() }; type T struct{}; func (T) i() {}`),
+    ("a/inner_test.go", `package a; func f(x I) { switch x.(type) {} }`),
+    ("a/outer_test.go", outer),
+    ("app/app.go", `package app; import "example.com/shop/a"; var _ = []a.I{&a.T{}}`),
+  ]
+
+  with_shop(files, () => expect_missing(missing))
 }
