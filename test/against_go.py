@@ -13,7 +13,7 @@ from collections import defaultdict
 from pathlib import Path
 
 import drawn_sets
-from commands import run, seeded, write_module
+from commands import check, names_of, run, seeded, write_module
 
 FUNCTIONS_PER_SET = 60
 
@@ -204,23 +204,23 @@ def write_modules(sources):
         write_module("probed", shared | source.files(source.probed))
 
 
-def compare_with_runs(program, sources):
+def compare_with_runs(sources):
     met, reported = defaultdict(set), defaultdict(set)
     for meeting in run("go", "run", ".", folder="probed").splitlines():
         number, line, member = map(int, meeting.split())
         met[number, line].add(list(sources[number].set.members)[member])
 
-    report = re.sub(r" \(.*?\)", "", run(program, "check", "plain", exit_code=1))
-    for number, line, members in re.findall(r"^use(\d+)/functions.go:(\d+):.* is missing (.*)$", report, re.M):
-        reported[int(number), int(line)] = set(members.split(", "))
+    for found in check("plain"):
+        reported[found.path, found.line] = {names_of(member)[0] for member in found.members}
 
     mistakes = []
     for source in sources:
+        path = f"use{source.number}/functions.go"
         for line, covered in source.covered.items():
-            unhandled, asked_for = met[source.number, line] - covered, reported[source.number, line]
+            unhandled, asked_for = met[source.number, line] - covered, reported[path, line]
             most = unhandled if line in source.exact else set(source.set.members) - covered
             if not unhandled <= asked_for <= most:
-                mistakes.append(f"use{source.number}/functions.go:{line}: runs gave {unhandled}, and the report {asked_for}")
+                mistakes.append(f"{path}:{line}: runs gave {unhandled}, and the report {asked_for}")
     assert not mistakes, "\n".join(mistakes)
     switches, exact = sum(len(s.covered) for s in sources), sum(len(s.exact) for s in sources)
     print(f"compared {switches} switches, {exact} of them exactly")
@@ -265,7 +265,7 @@ def main():
     rng = seeded()
     sources = [Source(rng, number, closed_set) for number, closed_set in enumerate(drawn_sets.draw(rng))]
     write_modules(sources)
-    compare_with_runs(os.environ["PROGRAM"], sources)
+    compare_with_runs(sources)
     try_placeholders(os.environ["PROGRAM"], sources)
 
 

@@ -7,10 +7,7 @@ the check and the change has to be asked for B alone, which shows that the check
 
 A function is a home for the value, some aliases of it, an assignment, and a trigger that sets that off.
 """
-import os
-import re
-
-from commands import fill, run, seeded, write_module
+from commands import check, fill, run, seeded, write_module
 
 FUNCTIONS_PER_PACKAGE = 400
 
@@ -196,16 +193,15 @@ def draw_module(rng, is_unsafe):
 
 def compare_with_run(folder, files):
     write_module(folder, files)
-    met = [place.split(":") for place in run("go", "run", ".", folder=folder).splitlines()]
+    met = [position.split(":") for position in run("go", "run", ".", folder=folder).splitlines()]
     assert len(met) == len(KINDS) * FUNCTIONS_PER_PACKAGE, "some function didn't change its value"
 
-    report = run(os.environ["PROGRAM"], "check", folder, exit_code=1)
-    reported = dict(re.findall(r"^(.*?:\d+):.* is missing ([AB, ]*[AB])", report, re.M))
+    reported = {f"{found.path}:{found.line}": found.members for found in check(folder)}
     mistakes = [
-        f"{folder}/{place}: expected {missing}, and got {reported.get(place)}"
+        f"{folder}/{position}: expected {missing}, and got {reported.get(position)}"
         for path, line in met
-        for place, missing in [(f"{path}:{int(line) - 1}", "B"), (f"{path}:{line}", "A")]
-        if reported.get(place) != missing
+        for position, missing in [(f"{path}:{int(line) - 1}", "B"), (f"{path}:{line}", "A")]
+        if reported.get(position) != [missing]
     ]
     assert not mistakes, "\n".join(mistakes)
 

@@ -8,7 +8,7 @@ import os
 import re
 from pathlib import Path
 
-from commands import fill, run, seeded, write_module
+from commands import check, fill, run, seeded, write_module
 
 SETS, MEMBERS = 6, 12
 
@@ -90,8 +90,7 @@ def main():
 
     os.environ["GOOS"], os.environ["GOARCH"], tags = BUILDS[0]
     run(os.environ["PROGRAM"], "write", "limited", "--tags", tags, exit_code=1)
-    report = re.sub(r" \(.*?\)", "", run(os.environ["PROGRAM"], "check", "limited", "--tags", tags, exit_code=1))
-    remaining = {path: len(members.split(", ")) for path, members in re.findall(r"^(.*?):.* is missing (.*)$", report, re.M)}
+    remaining = {found.path: len(found.members) for found in check("limited", "--tags", tags)}
     for path, expected in module.expected.items():
         got = sorted(re.findall(r"^case (.*):", Path("limited", path).read_text(), re.M)), remaining.get(path, 0)
         assert got == expected, f"{path}: expected {expected}, but got {got}"

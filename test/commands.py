@@ -1,12 +1,17 @@
-"""What the scripts that compare the program with Go share."""
+"""What the scripts share: writing a module, running a command and reading the report."""
 import os
 import random
 import re
 import subprocess
 import sys
+from collections import namedtuple
 from pathlib import Path
 
 GO_MOD = "module sample\n\ngo 1.24\n"
+
+# A line of the report. Each member is as it's printed there, such as `Pair[K, V]` or `Canceled (or Cancelled)`.
+Finding = namedtuple("Finding", "path line column set members has_default")
+FINDING = re.compile(r"(.*):(\d+):(\d+): switch on (.*) is missing (.*?)( \(the policy doesn't let its default stand in\))?")
 
 
 def seeded():
@@ -19,8 +24,8 @@ def fill(template, **words):
     return re.sub(r"\b[A-Z]+\b", lambda word: words.get(word[0], word[0]), template)
 
 
-def run(*command, folder=".", exit_code=0, stderr=None):
-    ran = subprocess.run(command, cwd=folder, capture_output=True, text=True, timeout=300)
+def run(*command, folder=".", exit_code=0, stderr=None, seconds=300):
+    ran = subprocess.run(command, cwd=folder, capture_output=True, text=True, timeout=seconds)
     assert ran.returncode == exit_code, f"{command} exited with {ran.returncode}: {ran.stdout}{ran.stderr}"
     assert stderr in (None, ran.stderr), f"{command} printed {ran.stderr!r}, and not {stderr!r}"
     return ran.stdout
@@ -33,17 +38,43 @@ def write_module(folder, files):
         path.write_text(text)
 
 
-def ignore_by_name(folder, report):
+def findings_in(report):
+    findings = []
+    for text in report.splitlines():
+        match = FINDING.fullmatch(text)
+        assert match, f"this isn't a line of a report: {text!r}"
+        path, line, column, name, members, note = match.groups()
+        findings.append(Finding(path, int(line), int(column), name, split_members(members), bool(note)))
+    return findings
+
+
+def split_members(text):
+    """A comma between brackets is part of a member."""
+    members, parts = [], []
+    for part in text.split(", "):
+        parts.append(part)
+        member = ", ".join(parts)
+        if sum(map(member.count, "([{")) == sum(map(member.count, ")]}")):
+            members.append(member)
+            parts = []
+    assert not parts, f"a bracket is left open in {text!r}"
+    return members
+
+
+def names_of(member):
+    """Returns Canceled and Cancelled for `Canceled (or Cancelled)`."""
+    first, _, others = member.partition(" (or ")
+    return [first, *others.removesuffix(")").split(", ")] if others else [first]
+
+
+def check(folder, *options, exit_code=1, stderr=None):
+    """Returns the findings of $PROGRAM's `check`."""
+    return findings_in(run(os.environ["PROGRAM"], "check", folder, *options, exit_code=exit_code, stderr=stderr))
+
+
+def ignore_by_name(folder, findings):
     """Sees that a policy can excuse each member, by the names in the report."""
-    policy, rules = Path(folder, "missingcase.policy"), []
-    for name, members in re.findall(r"switch on (.*) is missing (.*?)(?: \(the policy.*)?$", report, re.M):
-        parts = []
-        for part in members.split(", "):
-            parts.append(part)
-            member = ", ".join(parts)
-            if member.count("[") == member.count("]"):  # Otherwise the comma is inside a name.
-                rules.append(f"ignore {member} of {name}\n")
-                parts = []
-    policy.write_text("".join(rules))
-    run(os.environ["PROGRAM"], "check", folder)
+    policy = Path(folder, "missingcase.policy")
+    policy.write_text("".join(f"ignore {member} of {found.set}\n" for found in findings for member in found.members))
+    check(folder, exit_code=0)
     policy.unlink()

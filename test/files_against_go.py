@@ -8,7 +8,7 @@ import json
 import os
 import re
 
-from commands import GO_MOD, run, seeded, write_module
+from commands import GO_MOD, check, run, seeded, write_module
 
 MODULES, PACKAGES, FILES = 24, 25, 6
 
@@ -93,8 +93,7 @@ def main():
         kinds = built_by_go(folder, tags)
         built = set(kinds)
         warnings = "".join(WARNING.format(path) for path in sorted(built) if kinds[path] == "CgoFiles" and not path.startswith("vendor/"))
-        report = run(os.environ["PROGRAM"], "check", folder, "--tags", tags, exit_code=1, stderr=warnings)
-        checked = set(re.findall(r"^(.*?):", report, re.M))
+        checked = {found.path for found in check(folder, "--tags", tags, stderr=warnings)}
         assert checked == built, f"{folder}: left out {sorted(built - checked)}, and added {sorted(checked - built)}"
         for command, exit_code in [("sets", 0), ("diff", 1), ("write", 0)]:
             run(os.environ["PROGRAM"], command, folder, "--tags", tags, exit_code=exit_code, stderr=warnings)

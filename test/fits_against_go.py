@@ -11,7 +11,7 @@ from collections import defaultdict
 from itertools import product
 from pathlib import Path
 
-from commands import fill, run, seeded, write_module
+from commands import check, fill, run, seeded, write_module
 
 MODULES, TYPES, STORES, SWITCHES = 4, 14, 12, 90
 
@@ -148,10 +148,9 @@ def compare(rng, folder):
         line, t, name, is_handled = printed.split("\t")
         runs[int(line)][t][name] = is_handled == "true"
 
-    report = run(os.environ["PROGRAM"], "check", folder, exit_code=1)
-    lists = dict(re.findall(r"^lib/switches.go:(\d+):.* is missing (.*)", report, re.M))
+    missing = {found.line: found.members for found in check(folder)}
     for line, (interface, cases) in drawn.items():
-        asked_for = re.findall(r"M\d.*?(?=, M\d|$)", lists.get(str(line), ""))
+        asked_for = missing.get(line, [])
         left_out, added = set(), set(asked_for)
         for t, is_handled in runs[line].items():
             for names in fallen_through(instances, stores, fill(interface, T=t), [fill(case, T=t) for case in cases], is_handled):
@@ -164,8 +163,9 @@ def compare(rng, folder):
     run(os.environ["PROGRAM"], "write", folder, exit_code=1)
     run("go", "build", "./...", folder=folder)
     written = Path(folder, "lib/switches.go").read_text().splitlines()
-    for line, members in re.findall(r"^lib/switches.go:(\d+):.* is missing (.*)", run(os.environ["PROGRAM"], "check", folder, exit_code=1), re.M):
-        assert "any(e)" not in written[int(line) - 1] or re.fullmatch(r"(M\d+\[A(, B)?\](, )?)+", members), f"{folder}: {line}: {members}"
+    for found in check(folder):
+        are_stand_ins = all(re.fullmatch(r"M\d+\[A(, B)?\]", member) for member in found.members)
+        assert "any(e)" not in written[found.line - 1] or are_stand_ins, f"{folder}: {found}"
 
 
 def main():

@@ -6,9 +6,8 @@ instances of the same types are used nearby, and never get to that switch. One t
 the switch has a case for it that's written with a type parameter.
 """
 import os
-import re
 
-from commands import ignore_by_name, run, seeded, write_module
+from commands import check, ignore_by_name, run, seeded, write_module
 
 PROGRAMS = 150
 
@@ -60,6 +59,10 @@ def draw_program(rng):
     return "; ".join(declarations), f"func f#[V any]() {{ for _, x := range All# {{ {switch} }} }}"
 
 
+def as_go_prints(member):
+    return member.replace("list[id]", "[2]id").replace("id", "int8").replace(", ", ",")
+
+
 def main():
     rng = seeded()
     programs = [[line.replace("#", str(number)) + "\n" for line in draw_program(rng)] for number in range(PROGRAMS)]
@@ -70,14 +73,9 @@ def main():
     write_module("called", files | {"calls.go": f"package main\nfunc init() {{ {calls} }}\n"})
 
     met = set(run("go", "run", ".", folder="called").replace("sets.", "").splitlines())
-    report = run(os.environ["PROGRAM"], "check", "generics", exit_code=1)
-    ignore_by_name("generics", report)
-    report = report.replace("list[id]", "[2]id").replace("id", "int8")
-    asked_for = {
-        f"{line} {member.replace(', ', ',')}"
-        for line, members in re.findall(r"^main.go:(\d+):.* is missing (.*) \(the policy", report, re.M)
-        for member in re.split(r", (?=\*?[A-Z])", members)
-    }
+    findings = check("generics")
+    ignore_by_name("generics", findings)
+    asked_for = {f"{found.line} {as_go_prints(member)}" for found in findings if found.has_default for member in found.members}
     assert asked_for == met, f"left out {sorted(met - asked_for)}, and added {sorted(asked_for - met)}"
     run(os.environ["PROGRAM"], "write", "generics")
 

@@ -4,9 +4,8 @@
 Each takes a few seconds, and minutes if the work grows with the square of the repeats.
 """
 import os
-import subprocess
 
-from commands import write_module
+from commands import run, write_module
 
 REPEATS, SECONDS = 12_000, 45
 
@@ -25,5 +24,5 @@ SHAPES = {
 
 for name, (first, repeated) in SHAPES.items():
     write_module(name, {"a.go": "package a\n" + first + "".join(repeated.replace("#", str(n)) for n in range(REPEATS))})
-    ran = subprocess.run([os.environ["PROGRAM"], "write", name], capture_output=True, text=True, timeout=SECONDS)
-    assert ran.stdout == f"a.go: added {REPEATS:,} cases\n" and ran.returncode == 0, f"{name}: {ran}"
+    summary = run(os.environ["PROGRAM"], "write", name, seconds=SECONDS)
+    assert summary == f"a.go: added {REPEATS:,} cases\n", f"{name}: {summary}"

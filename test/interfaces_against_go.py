@@ -5,9 +5,8 @@ The module is a library that stores none of its types. A program that uses it as
 interface can hold, and an empty switch has to be asked for just those.
 """
 import os
-import re
 
-from commands import fill, ignore_by_name, run, seeded, write_module
+from commands import check, fill, ignore_by_name, run, seeded, write_module
 
 INTERFACES = 40
 
@@ -91,14 +90,12 @@ def main():
     write_module("called", files | {"main.go": caller(probes)})
 
     held = set(run("go", "run", ".", folder="called").splitlines())
-    report = run(os.environ["PROGRAM"], "check", "library", exit_code=1)
-    asked_for = {
-        f"{number} {member.replace(f'lib{number}.', '')}"
-        for number, members in re.findall(r"^use(\d+)/.* is missing (.*)$", report, re.M)
-        for member in members.split(", ")
-    }
+    findings, asked_for = check("library"), set()
+    for found in findings:
+        number = found.path.removeprefix("use").removesuffix("/use.go")
+        asked_for |= {f"{number} {member.replace(f'lib{number}.', '')}" for member in found.members}
     assert asked_for == held, f"left out {sorted(held - asked_for)}, and added {sorted(asked_for - held)}"
-    ignore_by_name("library", report)
+    ignore_by_name("library", findings)
     run(os.environ["PROGRAM"], "write", "library")
 
 

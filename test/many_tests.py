@@ -4,10 +4,9 @@
 The tests should add little to the time. They multiply it by 80 if each one's imports are checked anew.
 """
 import os
-import subprocess
 import time
 
-from commands import write_module
+from commands import run, write_module
 
 PACKAGES = 250
 
@@ -33,8 +32,8 @@ def seconds_for(name, tests, limit):
         files |= {f"p{number}/{path}": source.replace("#", str(number)) for path, source in tests.items()}
     write_module(name, files)
     start = time.monotonic()
-    ran = subprocess.run([os.environ["PROGRAM"], "check", name], capture_output=True, text=True, timeout=limit)
-    assert (ran.returncode, ran.stdout) == (1, "helper/a.go:6:12: switch on helper.K is missing A\n"), f"{name}: {ran}"
+    report = run(os.environ["PROGRAM"], "check", name, exit_code=1, seconds=limit)
+    assert report == "helper/a.go:6:12: switch on helper.K is missing A\n", f"{name}: {report}"
     return time.monotonic() - start
 
 

@@ -9,7 +9,7 @@ import shutil
 from collections import Counter, namedtuple
 from pathlib import Path
 
-from commands import run, seeded, write_module
+from commands import check, run, seeded, write_module
 
 MODULES = 150
 
@@ -90,8 +90,8 @@ def try_module(rng):
 
     # A new member has every switch reported, in order, so this shows which ones gained the cases.
     write_module("drawn", {"k/k.go": OTHERS["k/k.go"] + "const New K = 9\n"})
-    left = re.findall(r"is missing (.*)", run(PROGRAM, "check", "--all", "drawn", exit_code=int(bool(switches))))
-    assert left == [", ".join([name for name in s.missing if name not in names] + ["New"]) for s, names in due], place
+    left = [found.members for found in check("drawn", "--all", exit_code=int(bool(switches)))]
+    assert left == [[name for name in s.missing if name not in names] + ["New"] for s, names in due], place
 
 
 rng = seeded()

@@ -4,11 +4,10 @@
 The report, the record and the summaries have to match a plain model's, which knows what each switch is missing.
 """
 import os
-import re
 from collections import Counter
 from pathlib import Path
 
-from commands import run, seeded, write_module
+from commands import check, names_of, run, seeded, write_module
 
 STEPS = 150
 
@@ -45,7 +44,7 @@ class Module:
             rng.shuffle(self.switches)
 
     def write(self, tags):
-        """Returns each checked switch's place, the first fields of its lines, and its missing members' names."""
+        """Returns each checked switch's position, the first fields of its lines, and its missing members' names."""
         constants = "".join(f"const {name} {group} = {self.values[name]}\n" for group in SETS for name in self.names_of(group))
         files = {"sets.go": f"package m\ntype ( K int; L int; T int )\n{constants}", "missingcase.policy": "allow default in excused.go"}
         found = []
@@ -58,7 +57,7 @@ class Module:
                 members.setdefault(self.values[name], []).append(name)
             if (path != "pro.go" or tags) and not (path == "excused.go" and has_default):
                 missing = [names for value, names in members.items() if value not in covered]
-                found.append((f"{path}:{len(files[path].splitlines())}", (path, function, group), missing))
+                found.append((f"{path}:{len(files[path].splitlines())}:1", (path, function, group), missing))
         for path in FILES:
             Path("drawn", path).unlink(missing_ok=True)
         write_module("drawn", files)
@@ -71,17 +70,17 @@ def pruned(record, today, tags):
 
 
 def expect_check(found, record, today, tags):
-    """Returns the report."""
+    """Returns the findings."""
     expected = []
-    for place, fields, missing in found:
+    for position, fields, missing in found:
         left = [name for names in missing if any(record[*fields, name] < today[*fields, name] for name in names) for name in names]
-        expected += [(place, left)] * bool(left)
+        expected += [(position, left)] * bool(left)
     stale = len(record - pruned(record, today, tags))
     note = f"missingcase: prune would change {stale} of the accepted lines\n" * bool(stale)
-    report = run(os.environ["PROGRAM"], "check", "drawn", *tags, exit_code=int(bool(expected)), stderr=note)
-    got = [(place, re.findall(r"\b[A-Z]\b", names)) for place, names in re.findall(r"^(.*):1: .* is missing (.*)$", report, re.M)]
+    findings = check("drawn", *tags, exit_code=int(bool(expected)), stderr=note)
+    got = [(f"{it.path}:{it.line}:{it.column}", [name for member in it.members for name in names_of(member)]) for it in findings]
     assert got == expected, f"expected {expected}, but got {got}"
-    return report
+    return findings
 
 
 def main():
@@ -92,7 +91,7 @@ def main():
         tags = rng.choice([[], ["--tags", "pro"]])
         found = module.write(tags)
         today = Counter((*fields, name) for _, fields, missing in found for names in missing for name in names)
-        report, before = expect_check(found, record, today, tags), record
+        findings, before = expect_check(found, record, today, tags), record
         command = rng.choice(["accept", "prune", None, None])
         if not command:
             continue
@@ -103,7 +102,7 @@ def main():
         assert run(os.environ["PROGRAM"], command, "drawn", *tags, stderr="") == f"missingcase.accepted: {summary}\n"
         saved = RECORD.read_text() if RECORD.exists() else ""
         assert saved == "".join("\t".join([*line, f"{count}\n"]) for line, count in sorted(record.items())), saved
-        assert expect_check(found, record, today, tags) == ("" if command == "accept" else report)
+        assert expect_check(found, record, today, tags) == ([] if command == "accept" else findings)
 
 
 main()

@@ -8,7 +8,7 @@ to the switch, and the report has to ask for just that. In one module, `write` h
 import os
 import re
 
-from commands import fill, ignore_by_name, run, seeded, write_module
+from commands import check, fill, ignore_by_name, run, seeded, write_module
 
 MODULES, PROGRAMS_PER_MODULE = 5, 200
 
@@ -208,15 +208,15 @@ def compare_with_run(folder, programs):
     met = dict(re.findall(r"(\d+) (.*)", run("go", "run", ".", folder=folder).replace("main.", "")))
     assert len(met) == len(programs), "some program didn't store its value"
 
-    report = run(os.environ["PROGRAM"], "check", folder, exit_code=1)
-    reported = dict(re.findall(r"^main.go:(\d+):.* is missing (.*) \(the policy", report, re.M))
+    findings = check(folder)
+    reported = {str(found.line): ", ".join(found.members) for found in findings if found.path == "main.go" and found.has_default}
     mistakes = [
         f"{folder}/main.go:{line}: a run gave {member}, and the report {reported.get(line)}"
         for line, member in met.items()
         if reported.get(line, "").replace(" ", "") != member.replace(" ", "")
     ]
     assert not mistakes, "\n".join(mistakes)
-    ignore_by_name(folder, report)
+    ignore_by_name(folder, findings)
 
 
 def main():
