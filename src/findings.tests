@@ -2,7 +2,7 @@
 import server/scenarios { CommandResult, run_command }
 import ./shop { expect_missing_in_body, expect_missing_in_file, no_default, with_shop }
 
-test "each switch that forgets a member is reported with its place" with scenarios {
+test "each switch that forgets a member is reported with its position" with scenarios {
   order = `
     package order
     type Status string

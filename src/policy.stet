@@ -8,7 +8,7 @@ pub type Policy {
 }
 
 // The switches that a rule is about. None means any set, or anywhere.
-pub data Scope { set: Text?, place: Text? }
+pub data Scope { set: Text?, path: Text? }
 
 // With no member, the whole set is ignored.
 pub data Ignored { member: Text?, scope: Scope }
@@ -20,19 +20,19 @@ pub fn parse(text: Str) -> Policy {
   for index, line in text.lines() {
     bad_rule = BadRule { line: index + 1 }
     var words = words_of(line.cut('#').0) else fail bad_rule
-    var place: Text? = none
+    var path: Text? = none
     if words.size > 2 and words[words.size - 2] == "in" {
-      place = parse_place(words[words.size - 1]) else fail bad_rule
+      path = parse_path(words[words.size - 1]) else fail bad_rule
       words.truncate(words.size - 2)
     }
 
     match words {
       [] => {}
-      ["allow", "default"] => policy.defaults.push(Scope { set: none, place })
-      ["allow", "default", "for", set] => policy.defaults.push(Scope { set, place })
-      ["ignore", set] => policy.ignored.push(Ignored { member: none, scope: Scope { set, place } })
+      ["allow", "default"] => policy.defaults.push(Scope { set: none, path })
+      ["allow", "default", "for", set] => policy.defaults.push(Scope { set, path })
+      ["ignore", set] => policy.ignored.push(Ignored { member: none, scope: Scope { set, path } })
       ["ignore", member, "of", set] => {
-        policy.ignored.push(Ignored { member, scope: Scope { set, place } })
+        policy.ignored.push(Ignored { member, scope: Scope { set, path } })
       }
       else => fail bad_rule
     }
@@ -57,56 +57,56 @@ fn words_of(line: Str) -> List<Text>? {
 }
 
 // A path that could never match is refused, so that nobody thinks that its rule is in force.
-fn parse_place(word: Str) -> Text? {
-  place = word.trim_prefix("./").trim_suffix("/")
-  if place.split('/').any(name => name is "" | "." | ".." | "..." or name.has('*')) { return none }
-  place
+fn parse_path(word: Str) -> Text? {
+  path = word.trim_prefix("./").trim_suffix("/")
+  if path.split('/').any(name => name is "" | "." | ".." | "..." or name.has('*')) { return none }
+  path
 }
 
-// The path is this file, or is below this folder: "in old" leaves out older/a.go.
-spec fn is_within(path: [u8], place: [u8]) -> Bool {
-  place.is_prefix_of(path) and (path.size == place.size or path[place.size] == '/')
+// The path names this file, or a folder above it: "in old" leaves out older/a.go.
+spec fn is_within(file: [u8], path: [u8]) -> Bool {
+  path.is_prefix_of(file) and (file.size == path.size or file[path.size] == '/')
 }
 
-spec fn Scope.is_about(self, set_name: [u8], path: [u8]) -> Bool {
+spec fn Scope.is_about(self, set_name: [u8], file: [u8]) -> Bool {
   (if @set is some(set) { set.bytes == set_name })
-    and (if @place is some(place) { is_within(path, place) })
+    and (if @path is some(path) { is_within(file, path) })
 }
 
 // Some rule lets a default stand in, for this set in this file.
-pub spec fn Policy.has_default_rule(self, set_name: [u8], path: [u8]) -> Bool {
-  any scope in @defaults { scope.is_about(set_name, path) }
+pub spec fn Policy.has_default_rule(self, set_name: [u8], file: [u8]) -> Bool {
+  any scope in @defaults { scope.is_about(set_name, file) }
 }
 
 // Each of a member's names has a rule, for that very name or for its whole set, in this file.
-pub spec fn Policy.has_ignore_rules(self, names: [Text], set_name: [u8], path: [u8]) -> Bool {
+pub spec fn Policy.has_ignore_rules(self, names: [Text], set_name: [u8], file: [u8]) -> Bool {
   names.size > 0 and every name in names {
     any rule in @ignored {
-      rule.scope.is_about(set_name, path) and if rule.member is some(member) { member == name }
+      rule.scope.is_about(set_name, file) and if rule.member is some(member) { member == name }
     }
   }
 }
 
-fn Scope.covers(self, set_name: Str, path: Str) -> Bool {
-  // A rule reaches its own set in its own place, and nothing else.
-  claim result == @is_about(set_name, path)
+fn Scope.covers(self, set_name: Str, file: Str) -> Bool {
+  // A rule reaches its own set under its own path, and nothing else.
+  claim result == @is_about(set_name, file)
 
   if @set is some(set) and set != set_name { return false }
-  place = @place else return true
-  below = path.strip_prefix(place) else return false
+  path = @path else return true
+  below = file.strip_prefix(path) else return false
   below.is_empty() or below.starts_with("/")
 }
 
-pub fn Policy.allows_default(self, set_name: Str, path: Str) -> Bool {
-  claim result == @has_default_rule(set_name, path)
+pub fn Policy.allows_default(self, set_name: Str, file: Str) -> Bool {
+  claim result == @has_default_rule(set_name, file)
 
-  @defaults.any(scope => scope.covers(set_name, path))
+  @defaults.any(scope => scope.covers(set_name, file))
 }
 
 // A member is ignored only if all its names are, so ignoring `last` in `const last = Shipped`
 // doesn't hide Shipped.
-pub fn Policy.ignores(self, names: [Text], set_name: Str, path: Str) -> Bool {
-  claim result == @has_ignore_rules(names, set_name, path)
+pub fn Policy.ignores(self, names: [Text], set_name: Str, file: Str) -> Bool {
+  claim result == @has_ignore_rules(names, set_name, file)
 
   // Rules that name other members never hide this one.
   claim every name in names {
@@ -115,7 +115,7 @@ pub fn Policy.ignores(self, names: [Text], set_name: Str, path: Str) -> Bool {
 
   not names.is_empty() and names.all(name => {
     @ignored.any(
-      rule => (rule.member is none or rule.member == name) and rule.scope.covers(set_name, path)
+      rule => (rule.member is none or rule.member == name) and rule.scope.covers(set_name, file)
     )
   })
 }

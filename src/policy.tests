@@ -43,14 +43,14 @@ table Word  | text: Str {
   named_for | "for"
 }
 
-data Rule { is_ignore: Bool, member: Word?, set: Word?, place: Word?, has_comment: Bool }
+data Rule { is_ignore: Bool, member: Word?, set: Word?, path: Word?, has_comment: Bool }
 
 test "each rule is read as it was written" (rules: List<Rule>) {
   var text = "", defaults = List<Scope>(), ignored = List<Ignored>()
   for rule in rules {
     scope = Scope {
       set: rule.set.map(word => Text(word.text)),
-      place: rule.place.map(word => Text(word.text)),
+      path: rule.path.map(word => Text(word.text)),
     }
 
     if rule.is_ignore and rule.set is some(set) {
@@ -61,7 +61,7 @@ test "each rule is read as it was written" (rules: List<Rule>) {
       defaults.push(scope)
     }
 
-    if rule.place is some(place) { text.add(" in {place.text}") }
+    if rule.path is some(path) { text.add(" in {path.text}") }
     text.add(if rule.has_comment { " # in old\n" } else { "\n" })
   }
 

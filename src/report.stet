@@ -21,7 +21,7 @@ pub fn of_findings(found: [Finding]) -> Text {
   var text = ""
   for finding in found {
     labels = finding.missing.map((_, names) => members.label(names)).join(", ")
-    text.add("{place(finding.switch)}: switch on {finding.set_name} is missing {labels}")
+    text.add("{position(finding.switch)}: switch on {finding.set_name} is missing {labels}")
     text.add(
       if finding.switch.has_default {
         " (the policy doesn't let its default stand in)\n"
@@ -43,7 +43,7 @@ pub fn as_diff(changes: [Change]) -> List<u8> {
   })
 }
 
-fn place(switch: Switch) -> Text { "{switch.path}:{switch.line}:{switch.column}" }
+fn position(switch: Switch) -> Text { "{switch.path}:{switch.line}:{switch.column}" }
 
 pub fn of_changes(changes: [Change]) -> Text {
   changes

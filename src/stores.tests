@@ -122,7 +122,7 @@ fn expect_faults(code: Str, missing: Str) {
   expect_missing_in_file("{source}\nfunc f() \{ {code} }", missing)
 }
 
-test "the place that errors.As fills isn't a member" with scenarios {
+test "the target that errors.As fills isn't a member" with scenarios {
   expect_faults(`var busy Busy; errors.As(fault, &busy); switch fault.(type) { case Busy: }`, "")
 }
 

@@ -50,7 +50,7 @@ BAD_VALUES = {
     "Outer": "Outer{Holder{S: Bad}}",
 }
 
-# The code around the BODY, the subject, and the types of the places that can be set to change it.
+# The code around the BODY, the subject, and the types of the slots that can be set to change it.
 HOMES = [
     ("v := Good; BODY", "v", {"v": "T"}),
     ("func(v T) { BODY }(Good)", "v", {"v": "T"}),
@@ -69,49 +69,49 @@ HOMES = [
     ("w := []Holder{{S: Good}}; v := &w[0]; BODY", "(*v).S", {"v.S": "T", "w[0].S": "T", "w[0]": "Holder"}),
 ]
 
-# The rest are pairs, whose first part goes before the check. NEW is a fresh name, and X the PLACE's type.
+# The rest are pairs, whose first part goes before the check. NEW is a fresh name, and X the SLOT's type.
 ALIASES = [
-    ("NEW := &PLACE", "*NEW"),
-    ("NEW := struct{ p *X }{&PLACE}", "*NEW.p"),
-    ("NEW := []*X{&PLACE}", "*NEW[0]"),
-    ("NEW := map[int]*X{0: &PLACE}", "*NEW[0]"),
-    ("NEW := any(&PLACE)", "*NEW.(*X)"),
-    ("NEW := Ready(&PLACE)", "*<-NEW"),
-    ("NEW := func() *X { return &PLACE }", "*NEW()"),
-    ("NEW := func() *X { return &PLACE }()", "*NEW"),
-    ("Kept = &PLACE; NEW := Kept.(*X)", "*NEW"),
-    ("NEW := reflect.ValueOf(&PLACE).Interface().(*X)", "*NEW"),
+    ("NEW := &SLOT", "*NEW"),
+    ("NEW := struct{ p *X }{&SLOT}", "*NEW.p"),
+    ("NEW := []*X{&SLOT}", "*NEW[0]"),
+    ("NEW := map[int]*X{0: &SLOT}", "*NEW[0]"),
+    ("NEW := any(&SLOT)", "*NEW.(*X)"),
+    ("NEW := Ready(&SLOT)", "*<-NEW"),
+    ("NEW := func() *X { return &SLOT }", "*NEW()"),
+    ("NEW := func() *X { return &SLOT }()", "*NEW"),
+    ("Kept = &SLOT; NEW := Kept.(*X)", "*NEW"),
+    ("NEW := reflect.ValueOf(&SLOT).Interface().(*X)", "*NEW"),
 ]
 HOLDER_ALIASES = [
-    ("NEW := (PLACE).Self()", "*NEW"),
-    ("NEW := (PLACE).Self", "*NEW()"),
+    ("NEW := (SLOT).Self()", "*NEW"),
+    ("NEW := (SLOT).Self", "*NEW()"),
 ]
 UNSAFE_ALIASES = [
-    ("NEW := unsafe.Slice(&PLACE, 1)", "NEW[0]"),
-    ("NEW := (*struct{ Twin X })(unsafe.Pointer(&PLACE))", "NEW.Twin"),
+    ("NEW := unsafe.Slice(&SLOT, 1)", "NEW[0]"),
+    ("NEW := (*struct{ Twin X })(unsafe.Pointer(&SLOT))", "NEW.Twin"),
 ]
 UNSAFE_HOLDER_ALIASES = [
-    ("NEW := (*Holder)(unsafe.Pointer(&(PLACE).Before[0]))", "*NEW"),
-    ("NEW := (*Holder)(unsafe.Pointer(unsafe.SliceData((PLACE).Before[:])))", "*NEW"),
+    ("NEW := (*Holder)(unsafe.Pointer(&(SLOT).Before[0]))", "*NEW"),
+    ("NEW := (*Holder)(unsafe.Pointer(unsafe.SliceData((SLOT).Before[:])))", "*NEW"),
 ]
 
 # Most have no call after the check, since one would be taken for a change whatever else was overlooked.
 ASSIGNMENTS = [
-    ("", "PLACE = VALUE"),
-    ("", "(PLACE) = VALUE"),
-    ("", "_, PLACE = 0, VALUE"),
-    ("", "PLACE, _ = any(VALUE).(X)"),
-    ("", "PLACE, _ = map[int]X{0: VALUE}[0]"),
-    ("", "for _, PLACE = range []X{VALUE} {}"),
-    ("", "for PLACE = range map[X]int{VALUE: 0} {}"),
-    ("NEW := Ready(VALUE)", "select { case PLACE = <-NEW: }"),
-    ("", "Set(&PLACE, VALUE)"),
-    ("NEW := reflect.ValueOf(&PLACE).Elem()", "NEW.Set(reflect.ValueOf(VALUE))"),
+    ("", "SLOT = VALUE"),
+    ("", "(SLOT) = VALUE"),
+    ("", "_, SLOT = 0, VALUE"),
+    ("", "SLOT, _ = any(VALUE).(X)"),
+    ("", "SLOT, _ = map[int]X{0: VALUE}[0]"),
+    ("", "for _, SLOT = range []X{VALUE} {}"),
+    ("", "for SLOT = range map[X]int{VALUE: 0} {}"),
+    ("NEW := Ready(VALUE)", "select { case SLOT = <-NEW: }"),
+    ("", "Set(&SLOT, VALUE)"),
+    ("NEW := reflect.ValueOf(&SLOT).Elem()", "NEW.Set(reflect.ValueOf(VALUE))"),
 ]
 HOLDER_ASSIGNMENTS = [
-    ("", "(PLACE).S = Bad"),
-    ("", "(PLACE).Spoil()"),
-    ("NEW := (PLACE).Spoil", "NEW()"),
+    ("", "(SLOT).S = Bad"),
+    ("", "(SLOT).Spoil()"),
+    ("NEW := (SLOT).Spoil", "NEW()"),
 ]
 
 CALLS = [
@@ -152,21 +152,21 @@ TRIGGERS = [("NEW := func() bool { CHANGE; return true }", call) for call in CAL
 
 def draw_function(rng, kind, is_unsafe):
     """Returns two lines. The switch that A can't reach is on the first, and the other on the second."""
-    around, subject, places = rng.choice(HOMES)
-    place, place_type = rng.choice(list(places.items()))
-    is_holder = place_type == "Holder"
+    around, subject, slots = rng.choice(HOMES)
+    slot, slot_type = rng.choice(list(slots.items()))
+    is_holder = slot_type == "Holder"
     setup = []
 
     def draw(pairs, **words):
-        words |= {"NEW": f"n{len(setup)}", "X": place_type, "VALUE": BAD_VALUES[place_type]}
+        words |= {"NEW": f"n{len(setup)}", "X": slot_type, "VALUE": BAD_VALUES[slot_type]}
         before, after = (fill(part, **words) for part in rng.choice(pairs))
         setup.append(before)
         return after
 
     aliases = [ALIASES + HOLDER_ALIASES * is_holder] * rng.choice([0, 0, 1, 2])
     for choices in [UNSAFE_ALIASES + UNSAFE_HOLDER_ALIASES * is_holder] * is_unsafe + aliases:
-        place = draw(choices, PLACE=place)
-    change = draw(ASSIGNMENTS + HOLDER_ASSIGNMENTS * is_holder, PLACE=place)
+        slot = draw(choices, SLOT=slot)
+    change = draw(ASSIGNMENTS + HOLDER_ASSIGNMENTS * is_holder, SLOT=slot)
     if rng.random() < 0.5:
         change = draw(TRIGGERS, CHANGE=change)
 

@@ -77,8 +77,8 @@ class Module:
         members += [[(0, "PKG.Box[int]")]] * (kind is TYPES)
         for own in [0, 0, *range(len(LIMITS))]:
             allowed = [[case for limit, case in names if limit in (0, own)] for names in members]
-            for place, imports, prefix in [(folder, "", ""), (f"{folder}/use", f'import "sample/{folder}"', "set.")]:
-                path = self.add_file(place, own, f"{imports}\nfunc _(x {prefix}T) {{\nswitch {subject} {{\n}}\n}}")
+            for package, imports, prefix in [(folder, "", ""), (f"{folder}/use", f'import "sample/{folder}"', "set.")]:
+                path = self.add_file(package, own, f"{imports}\nfunc _(x {prefix}T) {{\nswitch {subject} {{\n}}\n}}")
                 self.expected[path] = sorted(cases[0].replace("PKG.", prefix) for cases in allowed if cases), allowed.count([])
 
 

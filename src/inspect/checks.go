@@ -157,8 +157,8 @@ func (g *graph) assertionBefore(condition ast.Expr, stmt ast.Stmt) assertion {
 		return assertion{}
 	}
 	assert, isAssert := ast.Unparen(assign.Rhs[0]).(*ast.TypeAssertExpr)
-	ok, isPlace := g.placeOf(assign.Lhs[1])
-	if !isAssert || !g.is(assert.X) || !isPlace || ok.steps != "" || g.isShared(ok) ||
+	ok, isSlot := g.slotOf(assign.Lhs[1])
+	if !isAssert || !g.is(assert.X) || !isSlot || ok.steps != "" || g.isShared(ok) ||
 		g.isChangedBy(stmt) || g.isChangedBy(condition) {
 		return assertion{}
 	}

@@ -41,8 +41,8 @@ type jump struct {
 	to      int
 }
 
-// newGraph returns the flow for a switch's subject, which is at this place.
-func newGraph(s site, p place) *graph {
+// newGraph returns the flow for a switch's subject, which is in this slot.
+func newGraph(s site, p slot) *graph {
 	g := &graph{
 		subject:  subject{s.unit, p, ast.Unparen(s.subject), s.function, s.unit.findEscaped(s.function), s.program.importsUnsafe()},
 		module:   s.program.Module,
@@ -172,7 +172,7 @@ func (g *graph) forStmt(stmt *ast.ForStmt, label string) {
 
 func (g *graph) rangeStmt(stmt *ast.RangeStmt, label string) {
 	// An iterator or a channel's sender runs between the iterations, and after a break.
-	othersMayChange := g.isShared(g.place)
+	othersMayChange := g.isShared(g.slot)
 	switch g.typeOf(stmt.X).Underlying().(type) {
 	case *types.Basic, *types.Array, *types.Slice, *types.Map:
 		othersMayChange = false
@@ -193,7 +193,7 @@ func (g *graph) rangeStmt(stmt *ast.RangeStmt, label string) {
 }
 
 func (g *graph) selectStmt(stmt *ast.SelectStmt, label string) {
-	g.changeIf(g.isShared(g.place))
+	g.changeIf(g.isShared(g.slot))
 	start, end := g.at, g.newPoint()
 	for _, clause := range stmt.Body.List {
 		g.at = start

@@ -23,16 +23,16 @@ func (m *Module) Opening(index int, keys []string) Opening {
 	file := m.fset.File(s.file.Pos())
 	return Opening{
 		IsGenerated: ast.IsGenerated(s.file),
-		CasesAt:     file.Offset(s.placeForCases(file)),
-		ImportsAt:   file.Offset(s.placeForImports(file)),
+		CasesAt:     file.Offset(s.positionForCases(file)),
+		ImportsAt:   file.Offset(s.positionForImports(file)),
 		Prefix:      s.prefix,
 		Suffix:      s.suffix,
 		Spellings:   s.spell(keys),
 	}
 }
 
-// placeForCases is after every other case, so that those still get what they did.
-func (s site) placeForCases(file *token.File) token.Pos {
+// positionForCases is after every other case, so that those still get what they did.
+func (s site) positionForCases(file *token.File) token.Pos {
 	clauses := clausesOf(s.body)
 	if len(clauses) == 0 {
 		return s.body.Rbrace
@@ -92,8 +92,8 @@ func lastStatement(clause *ast.CaseClause) ast.Stmt {
 	return nil
 }
 
-// placeForImports is after the last import or else the package clause, and any comment on that line.
-func (s site) placeForImports(file *token.File) token.Pos {
+// positionForImports is after the last import or else the package clause, and any comment on that line.
+func (s site) positionForImports(file *token.File) token.Pos {
 	end, next := s.file.Name.End(), s.file.FileEnd
 	for _, decl := range s.file.Decls {
 		if general, isGeneral := decl.(*ast.GenDecl); !isGeneral || general.Tok != token.IMPORT {

@@ -105,9 +105,9 @@ func (u *unit) addEquality(plain *plainForm, subject, value ast.Expr) bool {
 // areOneVariable says whether two expressions are the same variable or field, given that nothing runs
 // between them. Neither is a pointer, so p.x and (*p).x can be told from all else without their stars.
 func (u *unit) areOneVariable(a, b ast.Expr) bool {
-	if p, isPlace := u.placeOf(a); isPlace {
-		q, isPlace := u.placeOf(b)
-		return isPlace && p.root == q.root && strings.ReplaceAll(p.steps, "*", "") == strings.ReplaceAll(q.steps, "*", "")
+	if p, isSlot := u.slotOf(a); isSlot {
+		q, isSlot := u.slotOf(b)
+		return isSlot && p.root == q.root && strings.ReplaceAll(p.steps, "*", "") == strings.ReplaceAll(q.steps, "*", "")
 	}
 	_, isField := a.(*ast.SelectorExpr) // as in orders[i].Status
 	return isField && u.info.Types[a].Value == nil && u.onlyReads(a) && types.ExprString(a) == types.ExprString(b)

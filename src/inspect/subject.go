@@ -8,41 +8,41 @@ import (
 	"strings"
 )
 
-// A place is a variable, or something that's reached from one by fields and pointers.
-type place struct {
+// A slot is a variable, or something that's reached from one by fields and pointers.
+type slot struct {
 	root       *types.Var
 	steps      string
 	isIndirect bool
 }
 
-func (u *unit) placeOf(expr ast.Expr) (p place, isPlace bool) {
+func (u *unit) slotOf(expr ast.Expr) (p slot, isSlot bool) {
 	switch expr := ast.Unparen(expr).(type) {
 	case *ast.Ident:
-		p.root, isPlace = u.info.ObjectOf(expr).(*types.Var)
+		p.root, isSlot = u.info.ObjectOf(expr).(*types.Var)
 	case *ast.StarExpr:
-		p, isPlace = u.placeOf(expr.X)
+		p, isSlot = u.slotOf(expr.X)
 		p.steps += "*"
 		p.isIndirect = true
 	case *ast.SelectorExpr:
 		selection := u.info.Selections[expr]
 		if selection == nil { // It's another package's name.
-			return u.placeOf(expr.Sel)
+			return u.slotOf(expr.Sel)
 		}
-		p, isPlace = u.placeOf(expr.X)
-		isPlace = isPlace && selection.Kind() == types.FieldVal
+		p, isSlot = u.slotOf(expr.X)
+		isSlot = isSlot && selection.Kind() == types.FieldVal
 		p.isIndirect = p.isIndirect || selection.Indirect()
 		for _, index := range selection.Index() {
 			p.steps += fmt.Sprint(index, ".")
 		}
 	}
-	return p, isPlace
+	return p, isSlot
 }
 
-// A subject is the place that a switch looks at. It says what can change the value that's there, and
+// A subject is the slot that a switch looks at. It says what can change the value that's there, and
 // answers yes when in doubt, since a needless case does less harm than a hidden omission.
 type subject struct {
 	*unit
-	place
+	slot
 	expr        ast.Expr
 	function    ast.Node
 	escaped     map[*types.Var]bool
@@ -53,7 +53,7 @@ type subject struct {
 func (u *unit) findEscaped(function ast.Node) map[*types.Var]bool {
 	escaped := map[*types.Var]bool{}
 	escape := func(expr ast.Expr) {
-		if p, isPlace := u.placeOf(u.outsideArrays(expr)); isPlace {
+		if p, isSlot := u.slotOf(u.outsideArrays(expr)); isSlot {
 			escaped[p.root] = true
 		}
 	}
@@ -133,15 +133,15 @@ func assignedBy(node ast.Node) []ast.Expr {
 	return nil
 }
 
-// isShared says whether code that doesn't name a place could change it.
-func (s subject) isShared(p place) bool {
+// isShared says whether code that doesn't name a slot could change it.
+func (s subject) isShared(p slot) bool {
 	isLocal := s.function.Pos() <= p.root.Pos() && p.root.Pos() < s.function.End()
 	return p.isIndirect || !isLocal || s.escaped[p.root]
 }
 
 func (s subject) is(expr ast.Expr) bool {
-	p, isPlace := s.placeOf(expr)
-	return isPlace && p == s.place
+	p, isSlot := s.slotOf(expr)
+	return isSlot && p == s.slot
 }
 
 // isChangedBy takes an expression, or a statement that has no others inside it.
@@ -150,7 +150,7 @@ func (s subject) isChangedBy(root ast.Node) (isChanged bool) {
 		for _, target := range assignedBy(node) {
 			isChanged = isChanged || s.isChangedByAssigning(target)
 		}
-		isChanged = isChanged || s.letsOtherCodeRun(node) && s.isShared(s.place)
+		isChanged = isChanged || s.letsOtherCodeRun(node) && s.isShared(s.slot)
 		_, isClosure := node.(*ast.FuncLit)
 		return !isChanged && !isClosure
 	})
@@ -158,17 +158,17 @@ func (s subject) isChangedBy(root ast.Node) (isChanged bool) {
 }
 
 func (s subject) isChangedByAssigning(target ast.Expr) bool {
-	p, isPlace := s.placeOf(target)
-	if isPlace && p.root == s.root && strings.HasPrefix(s.steps, p.steps) {
+	p, isSlot := s.slotOf(target)
+	if isSlot && p.root == s.root && strings.HasPrefix(s.steps, p.steps) {
 		return true
 	}
 	name, isName := target.(*ast.Ident)
 	_, isDeclared := s.info.Defs[name] // The v of a type switch is there, with no object.
 	isFresh := isDeclared || isName && name.Name == "_"
-	if target == nil || isFresh || isPlace && !s.isShared(p) {
+	if target == nil || isFresh || isSlot && !s.isShared(p) {
 		return false
 	}
-	return s.isShared(s.place) && !s.isAnotherScalarField(target)
+	return s.isShared(s.slot) && !s.isAnotherScalarField(target)
 }
 
 // Setting a.Total can't change a.Status. Nor can it change b.Status, unless unsafe code made a or b.
@@ -181,9 +181,9 @@ func (s subject) isAnotherScalarField(target ast.Expr) bool {
 
 // isBeside says whether a field is in the same struct as the subject, by the same path.
 func (s subject) isBeside(field ast.Expr) bool {
-	holder := func(p place) string { return strings.TrimRight(strings.TrimSuffix(p.steps, "."), "0123456789") }
-	p, isPlace := s.placeOf(field)
-	return isPlace && p.root == s.root && holder(p) == holder(s.place)
+	holder := func(p slot) string { return strings.TrimRight(strings.TrimSuffix(p.steps, "."), "0123456789") }
+	p, isSlot := s.slotOf(field)
+	return isSlot && p.root == s.root && holder(p) == holder(s.slot)
 }
 
 func (u *unit) letsOtherCodeRun(node ast.Node) bool {

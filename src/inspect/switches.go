@@ -66,12 +66,12 @@ func (m *Module) Survey() Survey {
 	return survey
 }
 
-// addFlows builds one flow for all of a function's switches on the same place. With one for each, a
+// addFlows builds one flow for all of a function's switches on the same slot. With one for each, a
 // long generated function would take gigabytes.
 func (survey *Survey) addFlows(sites []site) {
 	type flowKey struct {
 		function ast.Node
-		place
+		slot
 	}
 	type flow struct {
 		index  int
@@ -82,8 +82,8 @@ func (survey *Survey) addFlows(sites []site) {
 	// The first is for a call or an index, which can give something else each time.
 	survey.Flows = [][]Point{{{IsSource: true}}}
 	for i, s := range sites {
-		p, isPlace := s.unit.placeOf(s.subject)
-		if !isPlace {
+		p, isSlot := s.unit.slotOf(s.subject)
+		if !isSlot {
 			continue
 		}
 		key := flowKey{s.function, p}

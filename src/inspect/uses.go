@@ -117,7 +117,7 @@ type useFinder struct {
 	arguments bindings                        // while an instance is being visited
 }
 
-// findUses visits each place where Go converts a value to an interface, or asserts its type.
+// findUses visits each node at which Go converts a value to an interface, or asserts its type.
 func (m *Module) findUses(u *unit) {
 	u.uses = uses{
 		byForm:        map[form]use{},
