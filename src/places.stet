@@ -1,6 +1,7 @@
 // The place that --in names, and the switches that are in it.
 import ./accepted
 import ./findings { Finding }
+import ./folders
 import ./golang { Survey, Switch }
 import ./policy { Policy }
 import ./record { Record }
@@ -65,8 +66,7 @@ fn Place.has_file(self, path: Str) -> Bool {
 
   match @extent {
     :whole_module => true
-    :path(name) => path.strip_prefix(name) is some(below)
-      and (below.is_empty() or below.starts_with("/") or name.ends_with("/"))
+    :path(name) => path == name or folders.is_below(path, name.trim_suffix("/"))
     :position(file, _, _) => path == file
   }
 }

@@ -1,4 +1,5 @@
 // The team's policy, which says which omissions are excused. Each line of its file is a rule.
+import ./folders
 
 pub const grammar = "`allow default [for SET] [in PATH]` or `ignore [MEMBER of] SET [in PATH]`"
 
@@ -93,8 +94,7 @@ fn Scope.covers(self, set_name: Str, file: Str) -> Bool {
 
   if @set is some(set) and set != set_name { return false }
   path = @path else return true
-  below = file.strip_prefix(path) else return false
-  below.is_empty() or below.starts_with("/")
+  file == path or folders.is_below(file, path)
 }
 
 pub fn Policy.allows_default(self, set_name: Str, file: Str) -> Bool {
