@@ -1,7 +1,6 @@
 // The command line, and the messages and exit code for each way that a run can end.
 import cli
 import file_changes
-import grants
 import io
 import settings
 import system
@@ -49,7 +48,7 @@ claim never uses files except [files.read, file_changes.Snapshot.replace_if_unch
 
 claim before file_changes.Snapshot.replace_if_unchanged(seen, path, saved, _) {
   (seen.bytes is some(before) and splice.only_adds(before, saved))
-    or any sources.read(root, _) returned _ { root.inside("missingcase.accepted") == path }
+    or any sources.read(root, _, _) returned _ { root.inside("missingcase.accepted") == path }
 }
 
 fn run(options: Options) -> u8 {
@@ -63,14 +62,14 @@ fn run(options: Options) -> u8 {
     if options.command is :write(_) {
       seen.bytes is some(before) and splice.only_adds(before, saved)
     } else {
-      any sources.read(folder, _) returned _ { folder.inside("missingcase.accepted") == path }
+      any sources.read(folder, _, _) returned _ { folder.inside("missingcase.accepted") == path }
     }
   }
 
   // With --in, no file outside the place is changed.
   claim before file_changes.Snapshot.replace_if_unchanged(_, path, _, _) {
     if options.place is some(place) {
-      any sources.read(folder, _) returned _ {
+      any sources.read(folder, _, _) returned _ {
         any file: Text { place.holds_file(file) and folder.inside(file) == path }
       }
     }
@@ -79,7 +78,7 @@ fn run(options: Options) -> u8 {
   // Write never saves a file that was found to be a link, or to have one that leads to it.
   claim before file_changes.Snapshot.replace_if_unchanged(_, path, _, _) {
     if options.command is :write(_) {
-      any sources.read(folder, _) returned read {
+      any sources.read(folder, _, _) returned read {
         any file: Text { not read.linked.has(file) and folder.inside(file) == path }
       }
     }
@@ -88,7 +87,7 @@ fn run(options: Options) -> u8 {
   // A check judges the module by its own policy and record, prints every finding in its place that
   // isn't accepted, and passes only with none.
   claim if succeeds and options.command is :check(_) {
-    any sources.read(_, _) returned read {
+    any sources.read(_, _, _) returned read {
       any Module.load(_, _, files, _) returned _ { files == read.files }
         and any Module.survey(_) returned survey {
           any record_for(_, _) returned kept {
@@ -107,12 +106,12 @@ fn run(options: Options) -> u8 {
 
   // The record is the one in the module's folder.
   claim before record_for(asked, folder) {
-    identical(asked, options) and sources.read(folder, _) returned _
+    identical(asked, options) and sources.read(folder, _, _) returned _
   }
 
   // Accept and prune revise that record by all of the findings.
   claim if succeeds and options.command is :accept(_) | :prune(_) {
-    any sources.read(_, _) returned read {
+    any sources.read(_, _, _) returned read {
       any Module.load(_, _, files, _) returned _ { files == read.files }
         and any Module.survey(_) returned survey {
           any record_for(_, _) returned kept {
@@ -139,7 +138,7 @@ fn run(options: Options) -> u8 {
 
   // A write passes only if it has saved its proposal, and that leaves nothing missing in its place.
   claim if succeeds and options.command is :write(_) {
-    any proposals.make(_, _, _, _, _) returned made {
+    any proposals.make(_, _, _) returned made {
       (result == 0) == made.remaining.is_empty()
         and any Proposal.save(saved, _) returned _ { identical(saved, made) }
     }
@@ -147,30 +146,29 @@ fn run(options: Options) -> u8 {
 
   // What it proposes from is the module, the policy and the record that it read, for the place
   // that it was given, and it saves in that folder.
-  claim before proposals.make(_, proposed_from, lines, place, _) {
+  claim before proposals.make(proposed_from, lines, place) {
     place == options.place
-      and last sources.read(_, _) returned read
+      and last sources.read(_, _, _) returned read
       and identical(proposed_from, read)
       and last record_for(_, _) returned kept
       and identical(lines, kept.record)
   }
 
-  claim before Proposal.save(_, folder) { sources.read(folder, _) returned _ }
+  claim before Proposal.save(_, folder) { sources.read(folder, _, _) returned _ }
 
   root = match options.command {
     :check(folder) | :diff(folder) | :write(folder) | :sets(folder) => folder.path()
     :accept(folder) | :prune(folder) => folder.path()
   }
 
-  goroot = grants.readable(settings.path("GOROOT") else "/usr/local/go")
+  goroot = settings.path("GOROOT") else "/usr/local/go"
   tags = options.tags.split_in(tag_separators).map(tag => Text(tag))
-  given = sources.read(root, tags)
+  given = sources.read(root, goroot, tags)
   kept = record_for(options, root)
-  warn_of_c(given, tags)
+  warn_of_c(given)
   is_complete = match options.command {
     :check(_) => {
-      var module = Module.load(goroot, given.import_path, given.files, tags)
-      survey = module.survey()
+      survey = given.survey()
       selection = places.select(options.place, survey)
       found = findings.of(survey, given.policy)
       revision = pruned(root, survey.paths, found, kept.record)
@@ -180,32 +178,30 @@ fn run(options: Options) -> u8 {
       omissions.is_empty()
     }
     :diff(_) => {
-      proposal = proposals.make(goroot, given, kept.record, options.place, tags)
+      proposal = proposals.make(given, kept.record, options.place)
       io.write_stdout(report.as_diff(proposal.changes))
       warn_of_remaining(proposal)
       proposal.changes.is_empty() and proposal.remaining.is_empty()
     }
     :write(_) => {
-      proposal = proposals.make(goroot, given, kept.record, options.place, tags)
+      proposal = proposals.make(given, kept.record, options.place)
       proposal.save(root)
       io.write_stdout(report.of_changes(proposal.changes))
       warn_of_remaining(proposal)
       proposal.remaining.is_empty()
     }
     :sets(_) => {
-      var module = Module.load(goroot, given.import_path, given.files, tags)
+      var module = given.load(given.files)
       io.write_stdout(report.of_sets(module.sets()))
       true
     }
     :accept(_) => {
-      var module = Module.load(goroot, given.import_path, given.files, tags)
-      revision = accepted.accept(findings.of(module.survey(), given.policy), kept.record)
+      revision = accepted.accept(findings.of(given.survey(), given.policy), kept.record)
       revise(root, kept, revision, report.of_accept(revision))
       true
     }
     :prune(_) => {
-      var module = Module.load(goroot, given.import_path, given.files, tags)
-      survey = module.survey()
+      survey = given.survey()
       revision = pruned(root, survey.paths, findings.of(survey, given.policy), kept.record)
       revise(root, kept, revision, report.of_prune(revision))
       true
@@ -256,8 +252,8 @@ fn revise(root: Path, kept: RecordFile, revision: Revision, summary: Str) {
 }
 
 // Only cgo could say what comes from C, and that isn't run.
-fn warn_of_c(given: sources.Sources, tags: [Text]) {
-  for path in given.importers_of_c(tags) {
+fn warn_of_c(given: sources.Sources) {
+  for path in given.importers_of_c() {
     io.print_error("missingcase: {path} imports C, so some cases may go unseen")
   }
 }

@@ -1,6 +1,5 @@
 // Tries the placeholders before anyone sees them, and saves them.
 import file_changes
-import grants
 import ./accepted
 import ./findings { Finding }
 import ./golang { DoesNotCompile, File, Module }
@@ -19,13 +18,7 @@ pub data FailedTrial { problems: List<Text> }
 // then need a round of their own. A module that never settles is refused.
 const max_rounds = 4
 
-pub fn make(
-  goroot: grants.Readable,
-  given: Sources,
-  record: Record,
-  place: Place?,
-  tags: [Text],
-) -> Proposal {
+pub fn make(given: Sources, record: Record, place: Place?) -> Proposal {
   // The module that last passed Go's type checker is the given one with just these changes.
   claim if succeeds {
     last Module.load(_, _, tried, _) returned _ and is_applied(result.changes, given.files, tried)
@@ -97,7 +90,7 @@ pub fn make(
     files = changes.map(change => File { path: change.path, source: change.after })
 
     // Go's type checker also refuses a case that's there twice.
-    var module = Module.load(goroot, given.import_path, files, tags) catch DoesNotCompile(e) {
+    var module = given.load(files) catch DoesNotCompile(e) {
       if round == 0 { fail e }
       fail FailedTrial { problems: e.problems }
     }

@@ -1,11 +1,14 @@
-// Finds and reads a Go module's files.
+// Finds and reads the files of a Go module's build, and loads them.
 import file_details
+import grants
 import io
 import ./go_mod { GoMod }
-import ./golang { File, Go }
+import ./golang { File, Go, Module, Survey }
 import ./policy { Policy }
 
 pub data Sources {
+  goroot: Path,  // where Go's standard library is
+  tags: List<Text>,
   import_path: Text,
   files: List<File>,
   // the files that are symbolic links, in any build, and those that they lead to
@@ -13,7 +16,7 @@ pub data Sources {
   policy: Policy,
 }
 
-pub fn read(root: Path, tags: [Text]) -> Sources {
+pub fn read(root: Path, goroot: Path, tags: [Text]) -> Sources {
   module = go_mod.parse(io.read_text("{root}/go.mod"))
   import_path = module.import_path
   var entries = io.walk(root, folder => is_listed(root, module, folder))
@@ -36,14 +39,30 @@ pub fn read(root: Path, tags: [Text]) -> Sources {
 
   files.sort_by(file => file.path[..])
   rules = io.read_text("{root}/missingcase.policy") catch io.Error { reason: :missing, .. } { "" }
-  Sources { import_path, files, linked, policy: policy.parse(rules) }
+  Sources { goroot, tags, import_path, files, linked, policy: policy.parse(rules) }
+}
+
+// Type-checks this build, with these files in it.
+pub fn Sources.load(self, files: [File]) -> Module {
+  Module.load(grants.readable(@goroot), @import_path, files, @tags)
+}
+
+pub fn Sources.survey(self) -> Survey {
+  // It's the survey of the files as they were read.
+  claim if succeeds {
+    any Module.load(_, _, loaded, _) returned _ { loaded == @files }
+      and any Module.survey(_) returned surveyed { identical(result, surveyed) }
+  }
+
+  var module = @load(@files)
+  module.survey()
 }
 
 // The paths of the build's files that import "C", in order, apart from those in the vendor folder.
-pub fn Sources.importers_of_c(self, tags: [Text]) -> List<Text> {
+pub fn Sources.importers_of_c(self) -> List<Text> {
   var paths = List<Text>()
   for file in @files {
-    if not file.path.starts_with("vendor/") and Go.imports_of([file], tags).has("C") {
+    if not file.path.starts_with("vendor/") and Go.imports_of([file], @tags).has("C") {
       paths.push(file.path)
     }
   }
