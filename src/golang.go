@@ -76,12 +76,17 @@ func convertWay(way inspect.Way) Way {
 }
 
 func convertSet(set inspect.Set) ClosedSet {
-	if len(set.Constants) == 0 {
-		return ClosedSet{Name: set.Name, Declared: DeclaredTypes{convert(set.Implementers, convertImplementer)}}
+	closed := ClosedSet{Name: set.Name}
+	switch members := set.Members.(type) {
+	case *inspect.Group:
+		closed.Declared = DeclaredConstants{convert(members.Constants, convertConstant)}
+	case *inspect.Family:
+		closed.Declared = DeclaredTypes{convert(members.Implementers, convertImplementer)}
 	}
-	constants := convert(set.Constants, func(c inspect.Constant) Constant { return Constant(c) })
-	return ClosedSet{Name: set.Name, Declared: DeclaredConstants{constants}}
+	return closed
 }
+
+func convertConstant(c inspect.Constant) Constant { return Constant{Name: c.Name, Key: c.Key} }
 
 func convertImplementer(i inspect.Implementer) Implementer {
 	return Implementer{

@@ -64,6 +64,7 @@ func (g *graph) compare(left ast.Expr, op token.Token, right ast.Expr, yes, no i
 		left, op, right = right, mirrored[op], left
 	}
 	other := g.info.Types[right]
+	group, isGroup := g.set.Members.(*Group)
 	var keys []string
 	switch {
 	case !g.is(left):
@@ -71,14 +72,14 @@ func (g *graph) compare(left ast.Expr, op token.Token, right ast.Expr, yes, no i
 	case other.IsNil(): // No member is nil.
 	case other.Value == nil || other.Value.Kind() == constant.Unknown:
 		return false
-	case len(g.set.Constants) == 0 || g.set.hasUnknownValues:
+	case !isGroup || group.hasUnknownValues:
 		return false
 	case op == token.EQL || op == token.NEQ:
 		keys = []string{other.Value.ExactString()}
 	default:
-		for _, member := range g.set.constants {
-			if constant.Compare(member.Val(), op, other.Value) {
-				keys = append(keys, member.Val().ExactString())
+		for _, member := range group.Constants {
+			if constant.Compare(member.object.Val(), op, other.Value) {
+				keys = append(keys, member.Key)
 			}
 		}
 	}
@@ -113,7 +114,8 @@ func (g *graph) typeSwitch(stmt *ast.TypeSwitchStmt, label string) {
 	g.changeIf(g.isChangedBy(stmt.Assign) || g.isDeclaredBy(stmt))
 	g.switches[stmt] = g.at
 	// A clause's type says which member an interface holds, but nothing about a constant's value.
-	isOnSubject := len(g.set.Constants) == 0 && (g.is(g.withoutAny(assertedBy(stmt))) || g.isDeclaredBy(stmt) && g.steps == "")
+	_, isFamily := g.set.Members.(*Family)
+	isOnSubject := isFamily && (g.is(g.withoutAny(assertedBy(stmt))) || g.isDeclaredBy(stmt) && g.steps == "")
 	g.clauses(stmt.Body, label, func(expr ast.Expr, yes, no int) {
 		if isOnSubject {
 			g.splitByType(expr, yes, no)
@@ -123,9 +125,10 @@ func (g *graph) typeSwitch(stmt *ast.TypeSwitchStmt, label string) {
 	})
 }
 
+// splitByType is for a test of the subject's type, so the subject has to be an interface.
 func (g *graph) splitByType(asserted ast.Expr, yes, no int) {
-	t := g.typeOf(asserted)
-	keys := append(g.module.keysMatching(t, g.set), g.module.keysTakenBy([]types.Type{t}, g.set, candidate.isMatchedBy)...)
+	t, family := g.typeOf(asserted), g.set.Members.(*Family)
+	keys := append(g.module.keysMatching(t, family), g.module.keysTakenBy([]types.Type{t}, family, candidate.isMatchedBy)...)
 	g.link(no, Way{Keys: keys})
 	if dependsOnParameter(t) || dependsOnParameter(g.typeOf(g.expr)) { // It may match others too.
 		g.link(yes, Way{})
@@ -134,7 +137,7 @@ func (g *graph) splitByType(asserted ast.Expr, yes, no int) {
 
 	// It may match just some of the instances that a stand-in is for.
 	keys = slices.Clone(keys)
-	for key, candidates := range g.set.candidates {
+	for key, candidates := range family.candidates {
 		mayMatch := func(c candidate) bool { return c.mayBeMatchedBy(t, g.module.typesByKey[key]) }
 		if slices.ContainsFunc(candidates, mayMatch) {
 			keys = append(keys, key)

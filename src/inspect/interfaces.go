@@ -7,6 +7,14 @@ import (
 	"strconv"
 )
 
+// A Family is the types that a sealed interface can hold.
+type Family struct {
+	Implementers []Implementer
+
+	sealed     sealed
+	candidates map[string][]candidate // by key, for the forms that are stand-ins or only fit with bindings
+}
+
 // An Implementer is a type that implements a sealed interface, itself or through a pointer.
 type Implementer struct {
 	Name       string
@@ -78,28 +86,28 @@ func openIn(t types.Type) []types.Type {
 // mayHold says whether T or *T implements the interface.
 func (s sealed) mayHold(t types.Type) bool { return types.Implements(types.NewPointer(t), s.Interface) }
 
-func (p *program) setOfTypes(sealed sealed) Set {
-	set := Set{Name: sealed.name, sealed: sealed, candidates: map[string][]candidate{}}
+func (p *program) familyOf(sealed sealed) *Family {
+	family := &Family{sealed: sealed, candidates: map[string][]candidate{}}
 	var plainKeys []string
 	seal := p.sealsOf(sealed.Interface)[0].Id()
 	for _, u := range p.units {
 		candidates := flatMap(u.typesByMethod[seal], func(named *types.Named) []candidate { return p.instancesOf(named, sealed) })
 		for _, c := range append(candidates, flatMap(u.uses.unnamed, sealed.candidatesFor)...) {
 			implementer := p.describeImplementer(u, c, sealed)
-			set.Implementers = append(set.Implementers, implementer)
+			family.Implementers = append(family.Implementers, implementer)
 			for _, key := range implementer.keys() {
 				if len(c.bindings) == 0 && !c.isStandIn {
 					plainKeys = append(plainKeys, key)
 				} else {
-					set.candidates[key] = append(set.candidates[key], c)
+					family.candidates[key] = append(family.candidates[key], c)
 				}
 			}
 		}
 	}
 	for _, key := range plainKeys {
-		delete(set.candidates, key)
+		delete(family.candidates, key)
 	}
-	return set
+	return family
 }
 
 func (p *program) describeImplementer(u *unit, c candidate, sealed sealed) Implementer {
@@ -138,21 +146,21 @@ func (m *Module) isHomeOf(u *unit, sealed sealed) bool {
 }
 
 // keysMatching returns the keys of the implementers that `case t` matches, whatever any type parameter is.
-func (m *Module) keysMatching(t types.Type, set Set) []string {
+func (m *Module) keysMatching(t types.Type, family *Family) []string {
 	methods, isInterface := t.Underlying().(*types.Interface)
 	if asParameter(t) != nil || !isInterface {
 		return []string{m.keyOf(t)}
 	}
-	return slices.DeleteFunc(flatMap(set.Implementers, Implementer.keys), func(key string) bool {
+	return slices.DeleteFunc(flatMap(family.Implementers, Implementer.keys), func(key string) bool {
 		return !types.Implements(m.typesByKey[key], methods)
 	})
 }
 
-// keysTakenBy returns the keys of the set's candidates that one of these cases takes in each way that they fit.
-func (m *Module) keysTakenBy(cases []types.Type, set Set, takes func(c candidate, expected, form types.Type) bool) (keys []string) {
+// keysTakenBy returns the keys of the family's candidates that one of these cases takes in each way that they fit.
+func (m *Module) keysTakenBy(cases []types.Type, family *Family, takes func(c candidate, expected, form types.Type) bool) (keys []string) {
 	casesByKey := map[string][]types.Type{}
 	for _, t := range cases {
-		reached := maps.Keys(set.candidates)
+		reached := maps.Keys(family.candidates)
 		if named, _ := namedOf(t); named != nil && !types.IsInterface(named) {
 			reached = slices.Values(m.keysByDeclaration[named.Obj()])
 		}
@@ -164,7 +172,7 @@ func (m *Module) keysTakenBy(cases []types.Type, set Set, takes func(c candidate
 		isLeft := func(c candidate) bool {
 			return !slices.ContainsFunc(cases, func(t types.Type) bool { return takes(c, t, m.typesByKey[key]) })
 		}
-		if candidates := set.candidates[key]; candidates != nil && !slices.ContainsFunc(candidates, isLeft) {
+		if candidates := family.candidates[key]; candidates != nil && !slices.ContainsFunc(candidates, isLeft) {
 			keys = append(keys, key)
 		}
 	}

@@ -12,19 +12,27 @@ import (
 
 // A Set is a type whose values are all meant to be among those that the module declares.
 type Set struct {
-	Name         string
-	Constants    []Constant // empty for an interface
-	Implementers []Implementer
+	Name    string
+	Members Members
+}
 
-	constants        []*types.Const
+// Members is a *Group or a *Family.
+type Members interface{ isMembers() }
+
+func (*Group) isMembers()  {}
+func (*Family) isMembers() {}
+
+// A Group is the constants of a named type.
+type Group struct {
+	Constants        []Constant
 	hasUnknownValues bool // so any two of them may be equal
-
-	sealed     sealed
-	candidates map[string][]candidate // by key, for the forms that are stand-ins or only fit with bindings
 }
 
 // A Constant's Key is its exact value, or else has its name if that's only known to C.
-type Constant struct{ Name, Key string }
+type Constant struct {
+	Name, Key string
+	object    *types.Const
+}
 
 // Sets returns the closed sets that are declared at the top level of a package.
 func (m *Module) Sets() []Set {
@@ -63,21 +71,20 @@ func originalOf(t types.Type) types.Type {
 }
 
 // setOf takes a type as originalOf gives it.
-func (p *program) setOf(t types.Type) (set Set, isClosed bool) {
+func (p *program) setOf(t types.Type) (_ Set, isClosed bool) {
 	if sealed, isSealed := p.asSealed(t); isSealed {
-		return p.setOfTypes(sealed), true
+		return Set{sealed.name, p.familyOf(sealed)}, true
 	}
 	named, isNamed := t.(*types.Named)
 	if !isNamed || !p.owns(named.Obj().Pkg()) {
 		return Set{}, false
 	}
-	set.Name = p.fullName(named.Obj())
-	set.constants = p.constantsOf(named)
-	for _, member := range set.constants {
-		set.Constants = append(set.Constants, Constant{member.Name(), constantKey(member.Val(), member.Name())})
-		set.hasUnknownValues = set.hasUnknownValues || member.Val().Kind() == constant.Unknown
+	group := &Group{}
+	for _, member := range p.constantsOf(named) {
+		group.Constants = append(group.Constants, Constant{member.Name(), constantKey(member.Val(), member.Name()), member})
+		group.hasUnknownValues = group.hasUnknownValues || member.Val().Kind() == constant.Unknown
 	}
-	return set, len(set.Constants) > 0
+	return Set{p.fullName(named.Obj()), group}, len(group.Constants) > 0
 }
 
 func constantKey(value constant.Value, name string) string {

@@ -28,22 +28,26 @@ type speller struct {
 
 // spell returns a spelling for each key, or nil where Go has none.
 func (s site) spell(keys []string) []*Spelling {
-	constantsByKey := map[string][]*types.Const{}
-	for i, member := range s.set.Constants {
-		constantsByKey[member.Key] = append(constantsByKey[member.Key], s.set.constants[i])
-	}
-
 	pos := s.body.Lbrace
 	sp := &speller{site: s, scope: s.unit.pkg.Scope().Innermost(pos), pos: pos}
 	spellings := make([]*Spelling, len(keys))
-	if s.set.hasUnknownValues { // A new case might repeat one that's there.
-		return spellings
-	}
-	for i, key := range keys {
-		if constants := constantsByKey[key]; constants != nil {
-			spellings[i] = sp.constant(constants)
-		} else if t := s.program.typesByKey[key]; s.takesCaseFor(t) {
-			spellings[i] = sp.memberType(t)
+	switch members := s.set.Members.(type) {
+	case *Group:
+		if members.hasUnknownValues { // A new case might repeat one that's there.
+			break
+		}
+		constantsByKey := map[string][]*types.Const{}
+		for _, member := range members.Constants {
+			constantsByKey[member.Key] = append(constantsByKey[member.Key], member.object)
+		}
+		for i, key := range keys {
+			spellings[i] = sp.constant(constantsByKey[key])
+		}
+	case *Family:
+		for i, key := range keys {
+			if t := s.program.typesByKey[key]; s.takesCaseFor(t) {
+				spellings[i] = sp.memberType(t)
+			}
 		}
 	}
 	return spellings

@@ -196,15 +196,35 @@ func (m *Module) describe(s site, index int) Switch {
 	for _, clause := range clausesOf(s.body) {
 		described.HasDefault = described.HasDefault || clause.List == nil
 	}
-	var caseTypes []types.Type
+	switch members := s.set.Members.(type) {
+	case *Group:
+		described.Cases = s.keysOfValues()
+	case *Family:
+		caseTypes := s.caseTypes()
+		for _, t := range caseTypes {
+			described.Cases = append(described.Cases, m.keysMatching(t, members)...)
+		}
+		described.Cases = append(described.Cases, m.keysTakenBy(caseTypes, members, members.sealed.isCaseFor)...)
+	}
+	return described
+}
+
+// keysOfValues returns a key for each case that's constant.
+func (s site) keysOfValues() (keys []string) {
 	for _, expr := range s.cases {
-		if matched := s.unit.info.Types[expr]; matched.Value != nil {
-			described.Cases = append(described.Cases, constantKey(matched.Value, lastName(s.unit.withoutUnderlying(expr))))
-		} else if matched.IsType() {
-			described.Cases = append(described.Cases, m.keysMatching(matched.Type, s.set)...)
-			caseTypes = append(caseTypes, matched.Type)
+		if value := s.unit.info.Types[expr].Value; value != nil {
+			keys = append(keys, constantKey(value, lastName(s.unit.withoutUnderlying(expr))))
 		}
 	}
-	described.Cases = append(described.Cases, m.keysTakenBy(caseTypes, s.set, s.set.sealed.isCaseFor)...)
-	return described
+	return keys
+}
+
+// caseTypes leaves out nil.
+func (s site) caseTypes() (list []types.Type) {
+	for _, expr := range s.cases {
+		if matched := s.unit.info.Types[expr]; matched.IsType() {
+			list = append(list, matched.Type)
+		}
+	}
+	return list
 }
