@@ -3,7 +3,10 @@ package main
 
 import "missingcase/src/inspect"
 
-type Module struct{ loaded *inspect.Module }
+type Module struct {
+	loaded *inspect.Module
+	latest *inspect.Survey
+}
 
 func ImportsOf(files []File, tags []string) []string {
 	return inspect.ImportsOf(convert(files, convertFile), tags)
@@ -16,13 +19,14 @@ func ModuleLoad(goroot, importPath string, files []File, tags []string) (*Module
 	if len(problems) > 0 {
 		return nil, DoesNotCompile{Problems: problems}
 	}
-	return &Module{loaded}, nil
+	return &Module{loaded: loaded}, nil
 }
 
 func (m *Module) Sets() []ClosedSet { return convert(m.loaded.Sets(), convertSet) }
 
 func (m *Module) Survey() Survey {
 	survey := m.loaded.Survey()
+	m.latest = survey
 	return Survey{
 		Paths:    keySet(survey.Paths),
 		Sets:     convert(survey.Sets, convertSet),
@@ -32,7 +36,7 @@ func (m *Module) Survey() Survey {
 }
 
 func (m *Module) Opening(index Int, keys []string) Opening {
-	opening := m.loaded.Opening(index, keys)
+	opening := m.latest.Opening(index, keys)
 	return Opening{
 		IsGenerated: opening.IsGenerated,
 		CasesAt:     opening.CasesAt,

@@ -4,7 +4,6 @@ import (
 	"go/types"
 	"maps"
 	"slices"
-	"strconv"
 )
 
 // A Family is the types that a sealed interface can hold.
@@ -177,23 +176,6 @@ func (m *Module) keysTakenBy(cases []types.Type, family *Family, takes func(c ca
 		}
 	}
 	return keys
-}
-
-// keyOf gives two types the same key only if they're identical, whatever aliases they're written with.
-func (m *Module) keyOf(t types.Type) string {
-	var declaration *types.TypeName
-	if named, _ := namedOf(t); named != nil {
-		declaration = named.Obj()
-	}
-	for _, key := range m.keysByDeclaration[declaration] {
-		if types.Identical(m.typesByKey[key], t) {
-			return key
-		}
-	}
-	key := strconv.Itoa(len(m.typesByKey))
-	m.typesByKey[key] = t
-	m.keysByDeclaration[declaration] = append(m.keysByDeclaration[declaration], key)
-	return key
 }
 
 // baseOf returns T for T or *T.

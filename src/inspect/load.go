@@ -14,50 +14,66 @@ import (
 	"strings"
 )
 
+// A Module is a build's sources, and the programs that they've been type-checked in.
 type Module struct {
+	sources
+	caches
+	typeKeys
+	library      *library
+	withoutTests *program
+	tests        []*program // one for each package that has any
+	problems     []string
+}
+
+// sources is the files of the build, as they were parsed.
+type sources struct {
 	importPath string
 	fset       *token.FileSet
 	limits     limits
-	library    *library
-	programs   []*program // The first is the module without its tests.
-	paths      []string   // of the build's files, apart from vendored ones
-	problems   []string
-	surveyed   []site
+	paths      []string // of the build's files, apart from vendored ones
 
 	// The files, by the import path of their folder. An outer test's package ends in _test.
 	files, innerTests, outerTests, vendored map[string][]*ast.File
+}
 
-	checkedVendored   map[string]*types.Package
-	constants         map[*types.Scope]map[*types.TypeName][]*types.Const // by their type, once a scope is asked about
-	impliedTypes      map[types.Object]types.Type                         // of untyped constants
-	typesByKey        map[string]types.Type
-	keysByDeclaration map[*types.TypeName][]string
-	templates         map[types.Object][]template
-	aliases           map[*types.Package][]*types.TypeName // once a package is asked about
-	newImports        map[importName]*types.Package
+// caches holds what's worked out once, and shared by all of the programs.
+type caches struct {
+	// These are filled as each unit is checked.
+	impliedTypes map[types.Object]types.Type // of untyped constants
+	templates    map[types.Object][]template
+
+	// These are filled when a package or a scope is first asked about.
+	checkedVendored map[string]*types.Package
+	constants       map[*types.Scope]map[*types.TypeName][]*types.Const // by their type
+	aliases         map[*types.Package][]*types.TypeName
+}
+
+func newSources(importPath string) sources {
+	return sources{
+		importPath: importPath,
+		fset:       token.NewFileSet(),
+		limits:     limits{},
+		files:      map[string][]*ast.File{},
+		innerTests: map[string][]*ast.File{},
+		outerTests: map[string][]*ast.File{},
+		vendored:   map[string][]*ast.File{},
+	}
+}
+
+func newCaches() caches {
+	return caches{
+		impliedTypes:    map[types.Object]types.Type{},
+		templates:       map[types.Object][]template{},
+		checkedVendored: map[string]*types.Package{},
+		constants:       map[*types.Scope]map[*types.TypeName][]*types.Const{},
+		aliases:         map[*types.Package][]*types.TypeName{},
+	}
 }
 
 // Load returns the module, or else the reasons why it doesn't compile.
 func Load(goroot, importPath string, files []File, tags []string) (*Module, []string) {
-	fset, limits := token.NewFileSet(), limits{}
-	m := &Module{
-		importPath:        importPath,
-		fset:              fset,
-		limits:            limits,
-		library:           newLibrary(goroot, fset, limits),
-		files:             map[string][]*ast.File{},
-		innerTests:        map[string][]*ast.File{},
-		outerTests:        map[string][]*ast.File{},
-		vendored:          map[string][]*ast.File{},
-		checkedVendored:   map[string]*types.Package{},
-		constants:         map[*types.Scope]map[*types.TypeName][]*types.Const{},
-		impliedTypes:      map[types.Object]types.Type{},
-		typesByKey:        map[string]types.Type{},
-		keysByDeclaration: map[*types.TypeName][]string{},
-		templates:         map[types.Object][]template{},
-		aliases:           map[*types.Package][]*types.TypeName{},
-		newImports:        map[importName]*types.Package{},
-	}
+	m := &Module{sources: newSources(importPath), caches: newCaches(), typeKeys: newTypeKeys()}
+	m.library = newLibrary(goroot, m.fset, m.limits)
 	for _, file := range files {
 		m.add(file, tags)
 	}
@@ -74,9 +90,9 @@ func Load(goroot, importPath string, files []File, tags []string) (*Module, []st
 }
 
 func (m *Module) checkWithoutTests() {
-	p := m.newProgram("")
+	m.withoutTests = m.newProgram("")
 	for _, packagePath := range slices.Sorted(maps.Keys(m.files)) {
-		p.Import(packagePath) // Its problems are reported as they're found.
+		m.withoutTests.Import(packagePath) // Its problems are reported as they're found.
 	}
 }
 

@@ -17,17 +17,17 @@ type Opening struct {
 	Spellings      []*Spelling
 }
 
-// Opening takes the index of a switch in the latest survey.
-func (m *Module) Opening(index int, keys []string) Opening {
-	s := m.surveyed[index]
-	file := m.fset.File(s.file.Pos())
+// Opening takes the index of one of the survey's switches.
+func (survey *Survey) Opening(index int, keys []string) Opening {
+	s := survey.sites[index]
+	file := s.program.fset.File(s.file.Pos())
 	return Opening{
 		IsGenerated: ast.IsGenerated(s.file),
 		CasesAt:     file.Offset(s.positionForCases(file)),
 		ImportsAt:   file.Offset(s.positionForImports(file)),
 		Prefix:      s.prefix,
 		Suffix:      s.suffix,
-		Spellings:   s.spell(keys),
+		Spellings:   s.spell(keys, survey.newImports),
 	}
 }
 

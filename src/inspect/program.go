@@ -31,9 +31,7 @@ type unit struct {
 }
 
 func (m *Module) newProgram(tested string) *program {
-	p := &program{Module: m, tested: tested, checked: map[string]*unit{}}
-	m.programs = append(m.programs, p)
-	return p
+	return &program{Module: m, tested: tested, checked: map[string]*unit{}}
 }
 
 // Import gives the type checker the module's own packages, vendored ones and the standard library's.
@@ -57,7 +55,7 @@ func (p *program) load(packagePath string) *unit {
 		return p.check(packagePath, slices.Concat(p.files[packagePath], innerTests))
 	}
 	// As in `go test`, a package is compiled again only if it depends on one that inner tests have changed.
-	plain := p.programs[0].checked[packagePath]
+	plain := p.withoutTests.checked[packagePath]
 	if plain == nil || innerTests != nil && plain.depends[p.tested] {
 		return p.check(packagePath, p.files[packagePath])
 	}
@@ -102,5 +100,5 @@ func (p *program) importsUnsafe() bool {
 
 // switchesAreIn says whether a file's switches are judged in this program, and not in another.
 func (p *program) switchesAreIn(file *ast.File) bool {
-	return p.tested == "" || slices.Contains(p.innerTests[p.tested], file) || slices.Contains(p.outerTests[p.tested], file)
+	return p == p.withoutTests || slices.Contains(p.innerTests[p.tested], file) || slices.Contains(p.outerTests[p.tested], file)
 }

@@ -37,13 +37,12 @@ type Constant struct {
 // Sets returns the closed sets that are declared at the top level of a package.
 func (m *Module) Sets() []Set {
 	var sets []Set
-	withoutTests := m.programs[0]
-	for _, u := range withoutTests.units {
+	for _, u := range m.withoutTests.units {
 		for _, name := range declared[*types.TypeName](u.pkg.Scope()) {
 			if original, hasName := originalOf(name.Type()).(declaration); !hasName || original.Obj() != name {
 				continue
 			}
-			if set, isClosed := withoutTests.setOf(name.Type()); isClosed {
+			if set, isClosed := m.withoutTests.setOf(name.Type()); isClosed {
 				sets = append(sets, set)
 			}
 		}

@@ -24,12 +24,14 @@ type speller struct {
 	scope   *types.Scope
 	pos     token.Pos
 	imports []string // for the member that's being spelled
+
+	newImports map[importName]*types.Package // the survey's, so that two switches don't take the same name
 }
 
 // spell returns a spelling for each key, or nil where Go has none.
-func (s site) spell(keys []string) []*Spelling {
+func (s site) spell(keys []string, newImports map[importName]*types.Package) []*Spelling {
 	pos := s.body.Lbrace
-	sp := &speller{site: s, scope: s.unit.pkg.Scope().Innermost(pos), pos: pos}
+	sp := &speller{site: s, scope: s.unit.pkg.Scope().Innermost(pos), pos: pos, newImports: newImports}
 	spellings := make([]*Spelling, len(keys))
 	switch members := s.set.Members.(type) {
 	case *Group:
@@ -250,15 +252,15 @@ type importName struct {
 
 // reserve takes a name for a new import, if it's free.
 func (s *speller) reserve(name string, pkg *types.Package) bool {
-	clashesInTests := slices.ContainsFunc(s.program.programs, func(p *program) bool {
+	clashesInTests := slices.ContainsFunc(s.program.tests, func(p *program) bool {
 		tested := p.checked[p.tested]
 		return p.tested == s.unit.pkg.Path() && tested.pkg.Scope().Lookup(name) != nil
 	})
 	key := importName{s.file.Pos(), name}
-	holder, isReserved := s.program.newImports[key]
+	holder, isReserved := s.newImports[key]
 	if s.lookup(name) != nil || clashesInTests || isReserved && holder != pkg {
 		return false
 	}
-	s.program.newImports[key] = pkg
+	s.newImports[key] = pkg
 	return true
 }

@@ -14,6 +14,9 @@ type Survey struct {
 	Sets     []Set
 	Flows    [][]Point
 	Switches []Switch
+
+	sites      []site                        // one for each of Switches
+	newImports map[importName]*types.Package // those that its openings have proposed so far
 }
 
 type Switch struct {
@@ -38,9 +41,8 @@ type site struct {
 	set Set
 }
 
-func (m *Module) Survey() Survey {
-	survey := Survey{Paths: m.paths}
-	m.surveyed = nil
+func (m *Module) Survey() *Survey {
+	survey := &Survey{Paths: m.paths, newImports: map[importName]*types.Package{}}
 	type seenFrom struct {
 		*program
 		types.Type
@@ -59,16 +61,16 @@ func (m *Module) Survey() Survey {
 			survey.Sets = append(survey.Sets, set)
 		}
 		s.set = survey.Sets[index]
-		m.surveyed = append(m.surveyed, s)
+		survey.sites = append(survey.sites, s)
 		survey.Switches = append(survey.Switches, m.describe(s, index))
 	}
-	survey.addFlows(m.surveyed)
+	survey.addFlows()
 	return survey
 }
 
 // addFlows builds one flow for all of a function's switches on the same slot. With one for each, a
 // long generated function would take gigabytes.
-func (survey *Survey) addFlows(sites []site) {
+func (survey *Survey) addFlows() {
 	type flowKey struct {
 		function ast.Node
 		slot
@@ -81,7 +83,7 @@ func (survey *Survey) addFlows(sites []site) {
 
 	// The first is for a call or an index, which can give something else each time.
 	survey.Flows = [][]Point{{{IsSource: true}}}
-	for i, s := range sites {
+	for i, s := range survey.sites {
 		p, isSlot := s.unit.slotOf(s.subject)
 		if !isSlot {
 			continue
@@ -98,7 +100,7 @@ func (survey *Survey) addFlows(sites []site) {
 
 func (m *Module) sites() []site {
 	var sites []site
-	for _, p := range m.programs {
+	for _, p := range append([]*program{m.withoutTests}, m.tests...) {
 		for _, u := range p.units {
 			for _, file := range u.files {
 				if p.switchesAreIn(file) {

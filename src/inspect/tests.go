@@ -12,6 +12,7 @@ func (m *Module) checkTests() {
 	slices.Sort(tested)
 	for _, packagePath := range slices.Compact(tested) {
 		p := m.newProgram(packagePath)
+		m.tests = append(m.tests, p)
 		p.Import(packagePath)
 		if files := m.outerTests[packagePath]; files != nil && !p.canLeaveOutOuterTests() {
 			p.check(packagePath+"_test", files)
@@ -23,11 +24,11 @@ func (m *Module) checkTests() {
 // inner tests too, adding them means checking again all that they import that depends on the tested package,
 // which through a shared helper can be the whole module.
 func (p *program) canLeaveOutOuterTests() bool {
-	inner, outer, withoutTests := p.innerTests[p.tested], p.outerTests[p.tested], p.programs[0]
-	if inner == nil || withoutTests.checked[p.tested] == nil || len(p.problems) > 0 {
+	inner, outer := p.innerTests[p.tested], p.outerTests[p.tested]
+	if inner == nil || p.withoutTests.checked[p.tested] == nil || len(p.problems) > 0 {
 		return false
 	}
-	plain, tested := withoutTests.checked[p.tested].pkg, p.checked[p.tested].pkg
+	plain, tested := p.withoutTests.checked[p.tested].pkg, p.checked[p.tested].pkg
 	if hasNode(slices.Concat(inner, outer), isSwitch) || !onlyAddsNames(plain, tested) {
 		return false
 	}
@@ -43,7 +44,7 @@ func (p *program) canLeaveOutOuterTests() bool {
 		if namesNew && packagePath == p.tested {
 			return tested, nil
 		}
-		return withoutTests.Import(packagePath)
+		return p.withoutTests.Import(packagePath)
 	})
 	config := types.Config{Importer: importer, Sizes: p.library.sizes, FakeImportC: true}
 	_, err := config.Check(p.tested+"_test", p.fset, outer, nil)
