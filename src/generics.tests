@@ -335,3 +335,16 @@ test "a generic type with no instance is covered by a case with type parameters"
 
   expect_cells(declaration, cases, missing)
 }
+
+test "a stand-in isn't split by its union, if every instance fits" with scenarios {
+  methods = `
+    type Box[T int | string] struct{}
+    func (Box[T]) cell() {}
+    func (Box[T]) get() (t T) { return }
+    `
+  switch = `switch c.(type) { case interface{ get() int }, interface{ get() string }: }`
+  expect_missing_in_file(
+    "package shop; type Cell interface\{ cell() }\n{methods}\nfunc f(c Cell) \{ {switch} }",
+    "Box[T]",
+  )
+}

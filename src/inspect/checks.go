@@ -128,7 +128,7 @@ func (g *graph) typeSwitch(stmt *ast.TypeSwitchStmt, label string) {
 // splitByType is for a test of the subject's type, so the subject has to be an interface.
 func (g *graph) splitByType(asserted ast.Expr, yes, no int) {
 	t, family := g.typeOf(asserted), g.set.Members.(*Family)
-	keys := append(g.module.keysMatching(t, family), g.module.keysTakenBy([]types.Type{t}, family, candidate.isMatchedBy)...)
+	keys := g.module.keysTakenBy([]types.Type{t}, family, candidate.isMatchedBy)
 	g.link(no, Way{Keys: keys})
 	if dependsOnParameter(t) || dependsOnParameter(g.typeOf(g.expr)) { // It may match others too.
 		g.link(yes, Way{})
@@ -136,14 +136,7 @@ func (g *graph) splitByType(asserted ast.Expr, yes, no int) {
 	}
 
 	// It may match just some of the instances that a stand-in is for.
-	keys = slices.Clone(keys)
-	for key, candidates := range family.candidates {
-		mayMatch := func(c candidate) bool { return c.mayBeMatchedBy(t, g.module.typesByKey[key]) }
-		if slices.ContainsFunc(candidates, mayMatch) {
-			keys = append(keys, key)
-		}
-	}
-	g.link(yes, Way{IsOnly: true, Keys: keys})
+	g.link(yes, Way{IsOnly: true, Keys: slices.Concat(keys, g.module.keysPartlyTakenBy(t, family))})
 }
 
 // An assertion is a statement `_, ok := subject.(T)`.

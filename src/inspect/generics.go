@@ -3,7 +3,6 @@ package inspect
 import (
 	"cmp"
 	"go/types"
-	"maps"
 	"slices"
 )
 
@@ -13,6 +12,9 @@ type candidate struct {
 	bindings
 	isStandIn bool // t is Box[T], for whichever instances of Box fit
 }
+
+// isOpen says whether what matches it can depend on type arguments.
+func (c candidate) isOpen() bool { return len(c.bindings) > 0 || c.isStandIn }
 
 // candidatesFor returns a candidate for each way that T or *T can implement the interface.
 func (s sealed) candidatesFor(t types.Type) (candidates []candidate) {
@@ -24,6 +26,8 @@ func (s sealed) candidatesFor(t types.Type) (candidates []candidate) {
 
 // waysToHold returns the ways to add to b so that T or *T implements the interface.
 func (s sealed) waysToHold(t types.Type, b bindings) []bindings {
+	// A type that fits as it's written needs no bindings. Trying its constraints would be slower, and would
+	// split Box[T int | string] into a way for each.
 	if !s.isGeneric() && s.mayHold(t) {
 		return []bindings{b}
 	}
@@ -131,7 +135,7 @@ func (used usedInstance) isOwnIn(origin types.Type) bool {
 // the module puts one there.
 func (s sealed) waysToHoldUsed(used usedInstance, hasOwn func(bindings) bool) []bindings {
 	if !s.isGeneric() && !s.mayHold(used.instance) {
-		return nil
+		return nil // This is only for speed. There's no parameter to bind, so waysToHold would find no way.
 	}
 	return flatMap(s.waysToHold(used.instance, bindings{}), func(b bindings) []bindings {
 		if !hasOwn(b) || !s.hasSiblingFor(used.instance, b) || types.Identical(used.within, s.whole) {
@@ -154,34 +158,6 @@ func (s sealed) waysToHoldUsed(used usedInstance, hasOwn func(bindings) bool) []
 func (s sealed) hasSiblingFor(instance *types.Named, b bindings) bool {
 	sibling, _ := types.Instantiate(nil, s.origin, partsOf(instance), false)
 	return b.identical(sibling.Underlying(), s.Interface)
-}
-
-// isMatchedBy says whether `case expected` always matches a form of the candidate.
-func (c candidate) isMatchedBy(expected, form types.Type) bool {
-	return matches(c.apply(expected), form, c.identical)
-}
-
-// mayBeMatchedBy says whether it does for some types in the place of the parameters that have no binding.
-func (c candidate) mayBeMatchedBy(expected, form types.Type) bool {
-	return matches(c.apply(expected), form, maps.Clone(c.bindings).unify)
-}
-
-func matches(expected, form types.Type, agrees func(x, y types.Type) bool) bool {
-	if methods, isInterface := expected.Underlying().(*types.Interface); isInterface && asParameter(expected) == nil {
-		return hasMethods(form, methods, agrees)
-	}
-	return agrees(form, expected)
-}
-
-// isCaseFor is isMatchedBy, but a case for any instance that fits covers a stand-in. A check for that instance
-// doesn't rule it out.
-func (s sealed) isCaseFor(c candidate, expected, form types.Type) bool {
-	named, isPointer := namedOf(expected)
-	own, isOwnPointer := namedOf(form)
-	if c.isStandIn && named != nil && named.Obj() == own.Obj() {
-		return isPointer == isOwnPointer && hasMethods(expected, s.Interface, c.identical)
-	}
-	return c.isMatchedBy(expected, form)
 }
 
 // withOwnParameters returns Box[T] for the declaration Box[T any], and any other type as it is.

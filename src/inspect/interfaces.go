@@ -2,7 +2,6 @@ package inspect
 
 import (
 	"go/types"
-	"maps"
 	"slices"
 )
 
@@ -10,8 +9,16 @@ import (
 type Family struct {
 	Implementers []Implementer
 
-	sealed     sealed
-	candidates map[string][]candidate // by key, for the forms that are stand-ins or only fit with bindings
+	sealed             sealed
+	forms              []*heldForm
+	formsByDeclaration map[*types.TypeName][]*heldForm // the same ones, for those that have a name
+}
+
+// A heldForm is a T or a *T of one of the implementers, with a candidate for each way that it fits.
+type heldForm struct {
+	key        string
+	t          types.Type
+	candidates []candidate
 }
 
 // An Implementer is a type that implements a sealed interface, itself or through a pointer.
@@ -86,8 +93,8 @@ func openIn(t types.Type) []types.Type {
 func (s sealed) mayHold(t types.Type) bool { return types.Implements(types.NewPointer(t), s.Interface) }
 
 func (p *program) familyOf(sealed sealed) *Family {
-	family := &Family{sealed: sealed, candidates: map[string][]candidate{}}
-	var plainKeys []string
+	family := &Family{sealed: sealed, formsByDeclaration: map[*types.TypeName][]*heldForm{}}
+	formsByKey := map[string]*heldForm{}
 	seal := p.sealsOf(sealed.Interface)[0].Id()
 	for _, u := range p.units {
 		candidates := flatMap(u.typesByMethod[seal], func(named *types.Named) []candidate { return p.instancesOf(named, sealed) })
@@ -95,18 +102,23 @@ func (p *program) familyOf(sealed sealed) *Family {
 			implementer := p.describeImplementer(u, c, sealed)
 			family.Implementers = append(family.Implementers, implementer)
 			for _, key := range implementer.keys() {
-				if len(c.bindings) == 0 && !c.isStandIn {
-					plainKeys = append(plainKeys, key)
-				} else {
-					family.candidates[key] = append(family.candidates[key], c)
+				if formsByKey[key] == nil {
+					formsByKey[key] = family.addForm(key, p.typesByKey[key])
 				}
+				formsByKey[key].candidates = append(formsByKey[key].candidates, c)
 			}
 		}
 	}
-	for _, key := range plainKeys {
-		delete(family.candidates, key)
-	}
 	return family
+}
+
+func (family *Family) addForm(key string, t types.Type) *heldForm {
+	form := &heldForm{key: key, t: t}
+	family.forms = append(family.forms, form)
+	if named, _ := namedOf(t); named != nil {
+		family.formsByDeclaration[named.Obj()] = append(family.formsByDeclaration[named.Obj()], form)
+	}
+	return form
 }
 
 func (p *program) describeImplementer(u *unit, c candidate, sealed sealed) Implementer {
@@ -116,6 +128,7 @@ func (p *program) describeImplementer(u *unit, c candidate, sealed sealed) Imple
 		implementer.IsExported = named.Obj().Exported()
 		implementer.IsEmbedded = u.embedded[named.Obj()]
 	}
+	// Only hasMethods knows of bindings. Only Implements allows for the unseen methods of an embedded C type.
 	if types.Implements(c.t, sealed.Interface) || hasMethods(c.t, sealed.Interface, c.identical) {
 		value := p.useOf(c.t, sealed)
 		implementer.Value = &value
@@ -142,40 +155,6 @@ func (m *Module) isHomeOf(u *unit, sealed sealed) bool {
 	}
 	return slices.ContainsFunc(m.sealsOf(sealed.Interface), func(seal *types.Func) bool { return seal.Pkg() == u.pkg }) ||
 		slices.ContainsFunc(u.interfaces, isPart)
-}
-
-// keysMatching returns the keys of the implementers that `case t` matches, whatever any type parameter is.
-func (m *Module) keysMatching(t types.Type, family *Family) []string {
-	methods, isInterface := t.Underlying().(*types.Interface)
-	if asParameter(t) != nil || !isInterface {
-		return []string{m.keyOf(t)}
-	}
-	return slices.DeleteFunc(flatMap(family.Implementers, Implementer.keys), func(key string) bool {
-		return !types.Implements(m.typesByKey[key], methods)
-	})
-}
-
-// keysTakenBy returns the keys of the family's candidates that one of these cases takes in each way that they fit.
-func (m *Module) keysTakenBy(cases []types.Type, family *Family, takes func(c candidate, expected, form types.Type) bool) (keys []string) {
-	casesByKey := map[string][]types.Type{}
-	for _, t := range cases {
-		reached := maps.Keys(family.candidates)
-		if named, _ := namedOf(t); named != nil && !types.IsInterface(named) {
-			reached = slices.Values(m.keysByDeclaration[named.Obj()])
-		}
-		for key := range reached {
-			casesByKey[key] = append(casesByKey[key], t)
-		}
-	}
-	for key, cases := range casesByKey {
-		isLeft := func(c candidate) bool {
-			return !slices.ContainsFunc(cases, func(t types.Type) bool { return takes(c, t, m.typesByKey[key]) })
-		}
-		if candidates := family.candidates[key]; candidates != nil && !slices.ContainsFunc(candidates, isLeft) {
-			keys = append(keys, key)
-		}
-	}
-	return keys
 }
 
 // baseOf returns T for T or *T.

@@ -202,11 +202,7 @@ func (m *Module) describe(s site, index int) Switch {
 	case *Group:
 		described.Cases = s.keysOfValues()
 	case *Family:
-		caseTypes := s.caseTypes()
-		for _, t := range caseTypes {
-			described.Cases = append(described.Cases, m.keysMatching(t, members)...)
-		}
-		described.Cases = append(described.Cases, m.keysTakenBy(caseTypes, members, members.sealed.isCaseFor)...)
+		described.Cases = m.keysTakenBy(s.caseTypes(), members, members.sealed.isCaseFor)
 	}
 	return described
 }
