@@ -55,29 +55,6 @@ func (b bindings) unify(x, y types.Type) bool {
 		slices.EqualFunc(comparedPartsOf(x), comparedPartsOf(y), b.unify) && b.identical(x, y)
 }
 
-// comparedPartsOf is partsOf, but an interface has the same ones whether or not it embeds its methods.
-func comparedPartsOf(t types.Type) (parts []types.Type) {
-	methods, isInterface := t.(*types.Interface)
-	if !isInterface {
-		return partsOf(t)
-	}
-	for method := range methods.Methods() {
-		parts = append(parts, method.Type())
-	}
-	return parts
-}
-
-// hasMethods says whether a type has each of an interface's methods, with a signature that agrees.
-func hasMethods(t types.Type, methods *types.Interface, agrees func(own, wanted types.Type) bool) bool {
-	for wanted := range methods.Methods() {
-		found, _, _ := types.LookupFieldOrMethod(t, false, wanted.Pkg(), wanted.Name())
-		if own, isMethod := found.(*types.Func); !isMethod || !agrees(own.Type(), wanted.Type()) {
-			return false
-		}
-	}
-	return true
-}
-
 // Constraints such as `int | string` multiply. One that would make more ways than this isn't applied.
 const maxWays = 256
 
@@ -173,24 +150,6 @@ func mayBeComparable(t types.Type) bool {
 	return types.Comparable(asInts.apply(t))
 }
 
-// parametersIn returns the type parameters that these types mention, and those that their constraints do.
-func parametersIn(list ...types.Type) (parameters []*types.TypeParam) {
-	var visit func(types.Type)
-	visit = func(t types.Type) {
-		if parameter := asParameter(t); parameter != nil && !slices.Contains(parameters, parameter) {
-			parameters = append(parameters, parameter)
-			visit(parameter.Underlying())
-		}
-		for _, part := range partsOf(t) {
-			visit(part)
-		}
-	}
-	for _, t := range list {
-		visit(t)
-	}
-	return parameters
-}
-
 // withNewParameters replaces a type's parameters by others with the same constraints.
 func withNewParameters(t types.Type) types.Type {
 	renamed := bindings{}
@@ -205,17 +164,4 @@ func withNewParameters(t types.Type) types.Type {
 
 func newParameter() *types.TypeParam {
 	return types.NewTypeParam(types.NewTypeName(token.NoPos, nil, "_", nil), types.NewInterfaceType(nil, nil))
-}
-
-// asParameter returns nil for any type but a type parameter.
-func asParameter(t types.Type) *types.TypeParam {
-	parameter, _ := types.Unalias(t).(*types.TypeParam)
-	return parameter
-}
-
-func flatMap[From, To any](items []From, one func(From) []To) (all []To) {
-	for _, item := range items {
-		all = append(all, one(item)...)
-	}
-	return all
 }

@@ -1,109 +1,161 @@
 package inspect
 
 import (
-	"go/ast"
+	"cmp"
 	"go/types"
 	"slices"
 )
 
-// What generic code stores can depend on its type arguments, as in `func box[T any]() any { return new(T) }`.
-// So its uses are found again for each instance.
-
-// A template is the declaration of a generic function or type, or of a method of one.
-type template struct {
-	*unit
-	node       ast.Node
-	parameters *types.TypeParamList
+// A candidate is a type that a sealed interface may hold, if type parameters have these bindings.
+type candidate struct {
+	t types.Type
+	bindings
+	isStandIn bool // t is Box[T], for whichever instances of Box fit
 }
 
-type generic interface{ TypeParams() *types.TypeParamList }
+// isOpen says whether what matches it can depend on type arguments.
+func (c candidate) isOpen() bool { return len(c.bindings) > 0 || c.isStandIn }
 
-// listTemplates files each of a unit's templates under the function or the type that it comes with.
-func (m *Module) listTemplates(u *unit) {
-	add := func(owner types.Object, node ast.Node, parameters *types.TypeParamList) {
-		if parameters.Len() > 0 {
-			m.templates[owner] = append(m.templates[owner], template{u, node, parameters})
-		}
+// candidatesFor returns a candidate for each way that T or *T can implement the interface.
+func (s sealed) candidatesFor(t types.Type) (candidates []candidate) {
+	for _, way := range s.waysToHold(t, bindings{}) {
+		candidates = append(candidates, candidate{t: t, bindings: way})
 	}
-	for _, file := range u.files {
-		ast.Inspect(file, func(node ast.Node) bool {
-			switch node := node.(type) {
-			case *ast.TypeSpec:
-				if declared, isGeneric := u.typeOf(node.Name).(generic); isGeneric {
-					add(u.info.Defs[node.Name], node, declared.TypeParams())
-				}
-			case *ast.FuncDecl:
-				signature, isFunction := u.typeOf(node.Name).(*types.Signature)
-				if isFunction && signature.RecvTypeParams().Len() > 0 {
-					receiver, _ := namedOf(signature.Recv().Type())
-					add(receiver.Obj(), node, signature.RecvTypeParams())
-				} else if isFunction {
-					add(u.info.Defs[node.Name], node, signature.TypeParams())
-				}
-				return false
+	return candidates
+}
+
+// waysToHold returns the ways to add to b so that T or *T implements the interface.
+func (s sealed) waysToHold(t types.Type, b bindings) []bindings {
+	// A type that fits as it's written needs no bindings. Trying its constraints would be slower, and would
+	// split Box[T int | string] into a way for each.
+	if !s.isGeneric() && s.mayHold(t) {
+		return []bindings{b}
+	}
+	mentioned := append(slices.Clone(s.open), t)
+	unify := func(own, wanted types.Type) bool {
+		mentioned = append(mentioned, own) // A type that's declared in a generic function may use its parameters.
+		return b.unify(own, wanted)
+	}
+	if !hasMethods(types.NewPointer(t), s.Interface, unify) {
+		return nil
+	}
+	return b.withinConstraints(parametersIn(mentioned...))
+}
+
+// instancesOf returns the instances of a type that a value of the sealed interface may hold, with any types
+// in the place of the interface's type parameters. A type that isn't generic is its only instance.
+func (p *program) instancesOf(named *types.Named, sealed sealed) []candidate {
+	if named.TypeParams().Len() == 0 {
+		return sealed.candidatesFor(named)
+	}
+
+	own := sealed.ownCandidates(named)
+	hasOwnAlways := sealed.ownInstance(named, nil) != nil
+	hasOwn := func(b bindings) bool {
+		return hasOwnAlways || sealed.isGeneric() && sealed.ownInstance(named, b) != nil
+	}
+
+	instances, fitting := own, []types.Type{}
+	for _, u := range p.units {
+		for _, used := range u.uses.instances[named.Obj()] {
+			if hasOwnAlways && used.isOwnIn(sealed.origin) && !types.Identical(used.within, sealed.whole) {
+				continue // Some[string] in an Option[string] adds nothing to another Option, and most are like that.
 			}
-			return true
-		})
-	}
-}
-
-// visitInstance takes a name, which may be that of something generic.
-func (f useFinder) visitInstance(name *ast.Ident) {
-	instance, isInstance := f.info.Instances[name]
-	if !isInstance {
-		return
-	}
-	object := f.info.Uses[name]
-	arguments := f.arguments.applyAll(slices.Collect(instance.TypeArgs.Types()))
-	isSame := func(other []types.Type) bool { return slices.EqualFunc(arguments, other, types.Identical) }
-	if slices.ContainsFunc(f.visited[object], isSame) {
-		return
-	}
-	f.visited[object] = append(f.visited[object], arguments)
-
-	// Generic code may put a type argument's values in the interface that constrains it.
-	if declared, isGeneric := object.Type().(generic); isGeneric {
-		for i := range declared.TypeParams().Len() {
-			f.assign(arguments[i], declared.TypeParams().At(i).Constraint())
+			ways := sealed.waysToHoldUsed(used, hasOwn)
+			if len(ways) == 0 || p.useInEitherForm(used.instance, sealed) == 0 {
+				continue
+			}
+			fitting = append(fitting, types.NewPointer(used.instance))
+			for _, way := range ways {
+				standsFor := func(c candidate) bool { return sealed.standsFor(c.t, used.instance, way) }
+				if !slices.ContainsFunc(own, standsFor) {
+					instances = append(instances, candidate{t: used.instance, bindings: way})
+				}
+			}
 		}
 	}
-	if signature, isFunction := instance.Type.(*types.Signature); isFunction && !f.owns(object.Pkg()) {
-		f.visitUnseenFunction(signature)
-	}
-	if slices.ContainsFunc(arguments, dependsOnParameter) {
-		return
-	}
-	for _, template := range f.templates[object] {
-		inner := f
-		inner.unit, inner.arguments = template.unit, bindings{}
-		for i, argument := range arguments {
-			inner.arguments[template.parameters.At(i)] = argument
-		}
-		inspectWithFunction(template.node, inner.visit)
-	}
-}
 
-// A function such as reflect.TypeAssert[Shape] returns a type that it isn't given, so it may assert it.
-func (f useFinder) visitUnseenFunction(signature *types.Signature) {
-	for _, result := range partsOf(signature.Results()) {
-		if !mentions(signature.Params(), result) {
-			f.unboxInto(f.substitute(result))
+	// Box[T] stands in wherever some instance would fit, and none of those above does.
+	for _, c := range sealed.candidatesFor(withOwnParameters(named)) {
+		fits := func(t types.Type) bool { return hasMethods(t, sealed.Interface, c.identical) }
+		if !hasOwn(c.bindings) && !slices.ContainsFunc(fitting, fits) {
+			c.isStandIn = true
+			instances = append(instances, c)
 		}
 	}
+	return instances
 }
 
-func mentions(whole, part types.Type) bool {
-	return types.Identical(whole, part) || slices.ContainsFunc(partsOf(whole), func(t types.Type) bool { return mentions(t, part) })
-}
-
-// typeOf gives the argument in the place of a type parameter. Those inside a type wait for substitute.
-func (f useFinder) typeOf(expr ast.Expr) types.Type {
-	t := f.unit.typeOf(expr)
-	if argument, isParameter := f.arguments[asParameter(t)]; isParameter {
-		return argument
+// ownInstance returns the instance with the interface's own arguments, if that always fits under these
+// bindings, and otherwise nil. An Option[int] holds a Some[int], whether or not the module has one yet.
+func (s sealed) ownInstance(named *types.Named, b bindings) types.Type {
+	if len(s.arguments) != named.TypeParams().Len() {
+		return nil
 	}
-	return t
+	instance, err := types.Instantiate(nil, named, b.applyAll(s.arguments), true)
+	if err != nil || !hasMethods(types.NewPointer(instance), s.Interface, b.identical) {
+		return nil
+	}
+	return instance
 }
 
-// substitute returns a type as it is in the instance that's being visited.
-func (f useFinder) substitute(t types.Type) types.Type { return f.arguments.apply(t) }
+// ownCandidates returns Lit[T] for an Expr[T], or Equal[bool] if that fits only when T is bool. Where Go has
+// no name for those that fit, as when only an Expr[T] with a numeric T has a Num[T], they take a stand-in's.
+func (s sealed) ownCandidates(named *types.Named) (candidates []candidate) {
+	if instance := s.ownInstance(named, nil); instance != nil {
+		return s.candidatesFor(instance)
+	}
+	if !s.isGeneric() || len(s.arguments) != named.TypeParams().Len() {
+		return nil
+	}
+	general, b := types.Type(withOwnParameters(named)), bindings{}
+	for i, argument := range s.arguments {
+		b[named.TypeParams().At(i)] = argument
+	}
+	for _, way := range s.waysToHold(general, b) {
+		candidates = append(candidates, candidate{t: cmp.Or(s.ownInstance(named, way), general), bindings: way})
+	}
+	return candidates
+}
+
+// standsFor says whether one of ownCandidates, such as Lit[T], is another instance under these bindings.
+func (s sealed) standsFor(own types.Type, instance *types.Named, b bindings) bool {
+	return dependsOnParameter(own) && b.identical(own, instance) &&
+		slices.EqualFunc(s.arguments, partsOf(instance), b.identical)
+}
+
+// isOwnIn says whether an instance is used in this generic interface with the same arguments as it has itself.
+func (used usedInstance) isOwnIn(origin types.Type) bool {
+	within, isNamed := types.Unalias(used.within).(*types.Named)
+	return isNamed && within.Origin() == origin && slices.EqualFunc(partsOf(within), partsOf(used.instance), types.Identical)
+}
+
+// waysToHoldUsed is waysToHold for an instance that the module uses. If no method of Option[T] mentions T,
+// Go lets an Option[int] hold a Some[string] beside its own Some[int]. But that's taken seriously only where
+// the module puts one there.
+func (s sealed) waysToHoldUsed(used usedInstance, hasOwn func(bindings) bool) []bindings {
+	if !s.isGeneric() && !s.mayHold(used.instance) {
+		return nil // This is only for speed. There's no parameter to bind, so waysToHold would find no way.
+	}
+	return flatMap(s.waysToHold(used.instance, bindings{}), func(b bindings) []bindings {
+		if !hasOwn(b) || !s.hasSiblingFor(used.instance, b) || types.Identical(used.within, s.whole) {
+			return []bindings{b}
+		}
+		if !s.isGeneric() || used.use == isNamed && dependsOnParameter(used.within) {
+			return nil // What generic code names counts through the instances that the module mentions.
+		}
+
+		// Generic code stores it for any arguments, which needn't be the switch's even in the same function.
+		within := withNewParameters(used.within)
+		if !b.unify(within, s.whole) {
+			return nil
+		}
+		return b.withinConstraints(parametersIn(s.whole, within))
+	})
+}
+
+// hasSiblingFor says whether the same generic interface, with an instance's arguments, has the same methods.
+func (s sealed) hasSiblingFor(instance *types.Named, b bindings) bool {
+	sibling, _ := types.Instantiate(nil, s.origin, partsOf(instance), false)
+	return b.identical(sibling.Underlying(), s.Interface)
+}

@@ -157,22 +157,6 @@ func (m *Module) isHomeOf(u *unit, sealed sealed) bool {
 		slices.ContainsFunc(u.interfaces, isPart)
 }
 
-// baseOf returns T for T or *T.
-func baseOf(t types.Type) (base types.Type, isPointer bool) {
-	pointer, isPointer := types.Unalias(t).(*types.Pointer)
-	if isPointer {
-		t = pointer.Elem()
-	}
-	return types.Unalias(t), isPointer
-}
-
-// namedOf is baseOf, but gives nil if T has no name.
-func namedOf(t types.Type) (named *types.Named, isPointer bool) {
-	base, isPointer := baseOf(t)
-	named, _ = base.(*types.Named)
-	return named, isPointer
-}
-
 // nameWithin writes a type with the folder of each package but this one.
 func (m *Module) nameWithin(home *types.Package, t types.Type) string {
 	return types.TypeString(t, func(pkg *types.Package) string {

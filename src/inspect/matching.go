@@ -92,12 +92,3 @@ func matches(expected, form types.Type, agrees func(x, y types.Type) bool) bool 
 	}
 	return agrees(form, expected)
 }
-
-// asInterface returns nil for any type but an interface. A type parameter isn't one.
-func asInterface(t types.Type) *types.Interface {
-	if asParameter(t) != nil {
-		return nil
-	}
-	methods, _ := t.Underlying().(*types.Interface)
-	return methods
-}
