@@ -32,9 +32,9 @@ func (s sealed) waysToHold(t types.Type, b bindings) []bindings {
 		return []bindings{b}
 	}
 	mentioned := append(slices.Clone(s.open), t)
-	unify := func(own, wanted types.Type) bool {
-		mentioned = append(mentioned, own) // A type that's declared in a generic function may use its parameters.
-		return b.unify(own, wanted)
+	unify := func(actual, wanted types.Type) bool {
+		mentioned = append(mentioned, actual) // A type that's declared in a generic function may use its parameters.
+		return b.unify(actual, wanted)
 	}
 	if !hasMethods(types.NewPointer(t), s.Interface, unify) {
 		return nil
@@ -49,16 +49,16 @@ func (p *program) instancesOf(named *types.Named, sealed sealed) []candidate {
 		return sealed.candidatesFor(named)
 	}
 
-	own := sealed.ownCandidates(named)
-	hasOwnAlways := sealed.ownInstance(named, nil) != nil
+	own := sealed.counterpartsOf(named)
+	hasOwnAlways := sealed.counterpartOf(named, nil) != nil
 	hasOwn := func(b bindings) bool {
-		return hasOwnAlways || sealed.isGeneric() && sealed.ownInstance(named, b) != nil
+		return hasOwnAlways || sealed.isGeneric() && sealed.counterpartOf(named, b) != nil
 	}
 
 	instances, fitting := own, []types.Type{}
 	for _, u := range p.units {
 		for _, used := range u.uses.instances[named.Obj()] {
-			if hasOwnAlways && used.isOwnIn(sealed.origin) && !types.Identical(used.within, sealed.whole) {
+			if hasOwnAlways && used.isCounterpartIn(sealed.origin) && !types.Identical(used.within, sealed.whole) {
 				continue // Some[string] in an Option[string] adds nothing to another Option, and most are like that.
 			}
 			ways := sealed.waysToHoldUsed(used, hasOwn)
@@ -76,7 +76,7 @@ func (p *program) instancesOf(named *types.Named, sealed sealed) []candidate {
 	}
 
 	// Box[T] stands in wherever some instance would fit, and none of those above does.
-	for _, c := range sealed.candidatesFor(withOwnParameters(named)) {
+	for _, c := range sealed.candidatesFor(withDeclaredParameters(named)) {
 		fits := func(t types.Type) bool { return hasMethods(t, sealed.Interface, c.identical) }
 		if !hasOwn(c.bindings) && !slices.ContainsFunc(fitting, fits) {
 			c.isStandIn = true
@@ -86,9 +86,9 @@ func (p *program) instancesOf(named *types.Named, sealed sealed) []candidate {
 	return instances
 }
 
-// ownInstance returns the instance with the interface's own arguments, if that always fits under these
-// bindings, and otherwise nil. An Option[int] holds a Some[int], whether or not the module has one yet.
-func (s sealed) ownInstance(named *types.Named, b bindings) types.Type {
+// counterpartOf returns the instance with the interface's arguments, if that always fits under these bindings,
+// and otherwise nil.
+func (s sealed) counterpartOf(named *types.Named, b bindings) types.Type {
 	if len(s.arguments) != named.TypeParams().Len() {
 		return nil
 	}
@@ -99,39 +99,39 @@ func (s sealed) ownInstance(named *types.Named, b bindings) types.Type {
 	return instance
 }
 
-// ownCandidates returns Lit[T] for an Expr[T], or Equal[bool] if that fits only when T is bool. Where Go has
+// counterpartsOf returns Lit[T] for an Expr[T], or Equal[bool] if that fits only when T is bool. Where Go has
 // no name for those that fit, as when only an Expr[T] with a numeric T has a Num[T], they take a stand-in's.
-func (s sealed) ownCandidates(named *types.Named) (candidates []candidate) {
-	if instance := s.ownInstance(named, nil); instance != nil {
+func (s sealed) counterpartsOf(named *types.Named) (candidates []candidate) {
+	if instance := s.counterpartOf(named, nil); instance != nil {
 		return s.candidatesFor(instance)
 	}
 	if !s.isGeneric() || len(s.arguments) != named.TypeParams().Len() {
 		return nil
 	}
-	general, b := types.Type(withOwnParameters(named)), bindings{}
+	general, b := types.Type(withDeclaredParameters(named)), bindings{}
 	for i, argument := range s.arguments {
 		b[named.TypeParams().At(i)] = argument
 	}
 	for _, way := range s.waysToHold(general, b) {
-		candidates = append(candidates, candidate{t: cmp.Or(s.ownInstance(named, way), general), bindings: way})
+		candidates = append(candidates, candidate{t: cmp.Or(s.counterpartOf(named, way), general), bindings: way})
 	}
 	return candidates
 }
 
-// standsFor says whether one of ownCandidates, such as Lit[T], is another instance under these bindings.
-func (s sealed) standsFor(own types.Type, instance *types.Named, b bindings) bool {
-	return dependsOnParameter(own) && b.identical(own, instance) &&
+// standsFor says whether a counterpart, such as Lit[T], is another instance under these bindings.
+func (s sealed) standsFor(counterpart types.Type, instance *types.Named, b bindings) bool {
+	return dependsOnParameter(counterpart) && b.identical(counterpart, instance) &&
 		slices.EqualFunc(s.arguments, partsOf(instance), b.identical)
 }
 
-// isOwnIn says whether an instance is used in this generic interface with the same arguments as it has itself.
-func (used usedInstance) isOwnIn(origin types.Type) bool {
+// isCounterpartIn says whether an instance is used in this generic interface with the same arguments as it has itself.
+func (used usedInstance) isCounterpartIn(origin types.Type) bool {
 	within, isNamed := types.Unalias(used.within).(*types.Named)
 	return isNamed && within.Origin() == origin && slices.EqualFunc(partsOf(within), partsOf(used.instance), types.Identical)
 }
 
 // waysToHoldUsed is waysToHold for an instance that the module uses. If no method of Option[T] mentions T,
-// Go lets an Option[int] hold a Some[string] beside its own Some[int]. But that's taken seriously only where
+// Go lets an Option[int] hold a Some[string] beside its counterpart, Some[int]. But that's taken seriously only where
 // the module puts one there.
 func (s sealed) waysToHoldUsed(used usedInstance, hasOwn func(bindings) bool) []bindings {
 	if !s.isGeneric() && !s.mayHold(used.instance) {
@@ -141,7 +141,7 @@ func (s sealed) waysToHoldUsed(used usedInstance, hasOwn func(bindings) bool) []
 		if !hasOwn(b) || !s.hasSiblingFor(used.instance, b) || types.Identical(used.within, s.whole) {
 			return []bindings{b}
 		}
-		if !s.isGeneric() || used.use == isNamed && dependsOnParameter(used.within) {
+		if !s.isGeneric() || used.use == useNamed && dependsOnParameter(used.within) {
 			return nil // What generic code names counts through the instances that the module mentions.
 		}
 

@@ -72,7 +72,7 @@ func (m *Module) asSealed(t types.Type) (_ sealed, isSealed bool) {
 	if !hasName {
 		return sealed{Interface: t.(*types.Interface), name: m.nameWithin(nil, t), pkg: seals[0].Pkg(), open: openIn(t)}, true
 	}
-	named = withOwnParameters(named)
+	named = withDeclaredParameters(named)
 	return sealed{
 		Interface: named.Underlying().(*types.Interface),
 		name:      m.fullName(named.Obj()),
@@ -191,7 +191,7 @@ func (u *unit) listTypes() {
 
 	u.typesByMethod = map[string][]*types.Named{}
 	for _, named := range concrete {
-		for method := range types.NewMethodSet(types.NewPointer(withOwnParameters(named))).Methods() {
+		for method := range types.NewMethodSet(types.NewPointer(withDeclaredParameters(named))).Methods() {
 			if id := method.Obj().Id(); !method.Obj().Exported() {
 				u.typesByMethod[id] = append(u.typesByMethod[id], named)
 			}

@@ -59,9 +59,9 @@ func (m *Module) formsInReachOf(t types.Type, family *Family) (forms []*heldForm
 // doesn't rule it out.
 func (s sealed) isCaseFor(c candidate, expected, form types.Type) bool {
 	named, isPointer := namedOf(expected)
-	own, isOwnPointer := namedOf(form)
-	if c.isStandIn && named != nil && named.Obj() == own.Obj() {
-		return isPointer == isOwnPointer && hasMethods(expected, s.Interface, c.identical)
+	standIn, isStandInPointer := namedOf(form)
+	if c.isStandIn && named != nil && named.Obj() == standIn.Obj() {
+		return isPointer == isStandInPointer && hasMethods(expected, s.Interface, c.identical)
 	}
 	return c.isMatchedBy(expected, form)
 }

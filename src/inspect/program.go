@@ -83,9 +83,9 @@ func (p *program) check(packagePath string, files []*ast.File) *unit {
 	}
 
 	for _, imported := range u.pkg.Imports() {
-		if own := p.checked[imported.Path()]; own != nil {
+		if direct := p.checked[imported.Path()]; direct != nil {
 			u.depends[imported.Path()] = true
-			maps.Copy(u.depends, own.depends)
+			maps.Copy(u.depends, direct.depends)
 		}
 	}
 	u.listTypes()

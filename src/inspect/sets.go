@@ -102,8 +102,8 @@ func (m *Module) constantsOf(named *types.Named) []*types.Const {
 	if m.constants[scope] == nil {
 		m.constants[scope] = map[*types.TypeName][]*types.Const{}
 		for _, c := range declared[*types.Const](scope) {
-			if own, _ := namedOf(m.meantTypeOf(c)); own != nil {
-				m.constants[scope][own.Obj()] = append(m.constants[scope][own.Obj()], c)
+			if meant, _ := namedOf(m.meantTypeOf(c)); meant != nil {
+				m.constants[scope][meant.Obj()] = append(m.constants[scope][meant.Obj()], c)
 			}
 		}
 	}
@@ -163,6 +163,7 @@ func declared[Kind types.Object](scope *types.Scope) []Kind {
 
 func byPosition[Kind types.Object](a, b Kind) int { return cmp.Compare(a.Pos(), b.Pos()) }
 
+// owns says whether a package is one of the module's, and so isn't vendored or in the standard library.
 func (m *Module) owns(pkg *types.Package) bool {
 	if pkg == nil {
 		return false

@@ -198,8 +198,8 @@ func (s *speller) canRefer(object types.Object) bool {
 // may be missing from a build that isn't the one being checked.
 func (s *speller) isWithinLimit(object types.Object) bool {
 	limitAt := func(pos token.Pos) limit { return s.program.limits[s.program.fset.File(pos)] }
-	own := limitAt(object.Pos())
-	return own == limit{} || own == limitAt(s.pos)
+	needed := limitAt(object.Pos())
+	return needed == limit{} || needed == limitAt(s.pos)
 }
 
 func (s *speller) lookup(name string) types.Object {

@@ -174,9 +174,9 @@ func (s subject) isChangedByAssigning(target ast.Expr) bool {
 // Setting a.Total can't change a.Status. Nor can it change b.Status, unless unsafe code made a or b.
 func (s subject) isAnotherScalarField(target ast.Expr) bool {
 	field, isField := target.(*ast.SelectorExpr)
-	own, isOwnField := s.expr.(*ast.SelectorExpr)
+	watched, isWatchingField := s.expr.(*ast.SelectorExpr)
 	_, isScalar := s.typeOf(target).Underlying().(*types.Basic)
-	return isScalar && isField && isOwnField && field.Sel.Name != own.Sel.Name && (!s.mayBeUnsafe || s.isBeside(target))
+	return isScalar && isField && isWatchingField && field.Sel.Name != watched.Sel.Name && (!s.mayBeUnsafe || s.isBeside(target))
 }
 
 // isBeside says whether a field is in the same struct as the subject, by the same path.

@@ -39,18 +39,18 @@ func asParameter(t types.Type) *types.TypeParam {
 }
 
 // hasMethods says whether a type has each of an interface's methods, with a signature that agrees.
-func hasMethods(t types.Type, methods *types.Interface, agrees func(own, wanted types.Type) bool) bool {
+func hasMethods(t types.Type, methods *types.Interface, agrees func(actual, wanted types.Type) bool) bool {
 	for wanted := range methods.Methods() {
 		found, _, _ := types.LookupFieldOrMethod(t, false, wanted.Pkg(), wanted.Name())
-		if own, isMethod := found.(*types.Func); !isMethod || !agrees(own.Type(), wanted.Type()) {
+		if actual, isMethod := found.(*types.Func); !isMethod || !agrees(actual.Type(), wanted.Type()) {
 			return false
 		}
 	}
 	return true
 }
 
-// withOwnParameters returns Box[T] for the declaration Box[T any], and any other type as it is.
-func withOwnParameters[Kind declaration](named Kind) Kind {
+// withDeclaredParameters returns Box[T] for the declaration Box[T any], and any other type as it is.
+func withDeclaredParameters[Kind declaration](named Kind) Kind {
 	if named.TypeParams().Len() == named.TypeArgs().Len() {
 		return named
 	}

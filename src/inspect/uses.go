@@ -11,9 +11,9 @@ import (
 type use int
 
 const (
-	isNamed  use = 1 << iota // a case, an assertion or `var _ I = …` expects it in a sealed interface
-	isBoxed                  // it's put in an interface that isn't sealed, such as any or error
-	isStored                 // it's put in a sealed interface
+	useNamed  use = 1 << iota // a case, an assertion or `var _ I = …` expects it in a sealed interface
+	useBoxed                  // it's put in an interface that isn't sealed, such as any or error
+	useStored                 // it's put in a sealed interface
 )
 
 // A form is a T or a *T. All spellings of a T share one base.
@@ -58,27 +58,28 @@ type usedInstance struct {
 // useOf returns what the module does with a form, as it matters to a sealed interface. An instance that
 // isn't stored in either form goes by what's done with all instances of its type.
 func (p *program) useOf(t types.Type, sealed sealed) Form {
-	all := p.ownUseOf(t, sealed)
+	all := p.exactUseOf(t, sealed)
 	if named, isPointer := namedOf(t); named != nil && named.TypeArgs().Len() > 0 {
-		if dependsOnParameter(named) || p.useInEitherForm(named, sealed)&isStored == 0 {
+		if dependsOnParameter(named) || p.useInEitherForm(named, sealed)&useStored == 0 {
 			all = p.recordedUse(t, sealed, func(u *uses) use { return u.byDeclaration[form{named.Origin(), isPointer}] })
 		}
 	}
-	return Form{Key: p.keyOf(t), IsNamed: all&isNamed != 0, IsStored: all&isStored != 0}
+	return Form{Key: p.keyOf(t), IsNamed: all&useNamed != 0, IsStored: all&useStored != 0}
 }
 
 func (p *program) useInEitherForm(t types.Type, sealed sealed) use {
-	return p.ownUseOf(t, sealed) | p.ownUseOf(types.NewPointer(t), sealed)
+	return p.exactUseOf(t, sealed) | p.exactUseOf(types.NewPointer(t), sealed)
 }
 
-// ownUseOf includes what generic code does with any instance that it may be given.
-func (p *program) ownUseOf(t types.Type, sealed sealed) use {
-	own, _ := p.formOf(t)
-	unknown := own
+// exactUseOf leaves out the type's other instances. It includes what generic code does with any instance that it
+// may be given.
+func (p *program) exactUseOf(t types.Type, sealed sealed) use {
+	exact, _ := p.formOf(t)
+	unknown := exact
 	if named, _ := namedOf(t); named != nil {
 		unknown.base = named.Origin()
 	}
-	return p.recordedUse(t, sealed, func(u *uses) use { return u.byForm[own] | u.byForm[unknown] })
+	return p.recordedUse(t, sealed, func(u *uses) use { return u.byForm[exact] | u.byForm[unknown] })
 }
 
 // recordedUse adds up what each unit has recorded. A boxed form is stored if it can be unboxed.
@@ -86,10 +87,10 @@ func (p *program) recordedUse(t types.Type, sealed sealed, in func(*uses) use) (
 	for _, u := range p.units {
 		all |= in(&u.uses)
 	}
-	if all&isBoxed != 0 && p.mayBeUnboxed(t, sealed) {
-		all |= isStored
+	if all&useBoxed != 0 && p.mayBeUnboxed(t, sealed) {
+		all |= useStored
 	}
-	return all &^ isBoxed
+	return all &^ useBoxed
 }
 
 // mayBeUnboxed says whether a boxed form can get into a sealed interface. It needn't be this one, since
@@ -248,7 +249,7 @@ func (f useFinder) visitKnownCall(function *types.Func, args []ast.Expr) bool {
 		f.fillThrough(f.substitute(f.typeOf(args[1])))
 	case name == "encoding/gob.Register" && len(args) == 1, name == "encoding/gob.RegisterName" && len(args) == 2:
 		// The decoder puts this form in any interface, whichever form was sent.
-		f.note(f.substitute(f.typeOf(args[len(args)-1])), types.Typ[types.Invalid], isStored)
+		f.note(f.substitute(f.typeOf(args[len(args)-1])), types.Typ[types.Invalid], useStored)
 	default:
 		return false
 	}
@@ -297,9 +298,9 @@ func (f useFinder) assignAll(values []ast.Expr, target func(i int) types.Type) {
 func (f useFinder) assign(value, target types.Type) {
 	value, target = f.substitute(value), f.substitute(target)
 	if len(f.sealsOf(target)) > 0 {
-		f.note(value, target, isStored)
+		f.note(value, target, useStored)
 	} else if types.IsInterface(target) {
-		f.note(value, target, isBoxed)
+		f.note(value, target, useBoxed)
 		f.fillThrough(value)
 	}
 }
@@ -315,7 +316,7 @@ func (f useFinder) fillThrough(value types.Type) {
 func (f useFinder) expect(expected, within types.Type) {
 	expected = f.substitute(expected)
 	if len(f.sealsOf(within)) > 0 {
-		f.note(expected, f.substitute(within), isNamed)
+		f.note(expected, f.substitute(within), useNamed)
 	} else {
 		f.unboxInto(expected)
 	}
