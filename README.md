@@ -6,10 +6,9 @@ type with constants, or an interface with a private method, and its members are 
 implement it.
 
 ## Checking a module
-Building the program needs Stet, Go 1.24 or later and a C compiler. From this folder, these commands build it and check
-the small module in [example](example). If you move the program, keep the folder missingcase.foreign beside it.
+Building the program needs Stet, Go 1.24 or later and a C compiler. Run `stet build -o tmp/missingcase` in this folder,
+and keep the folder missingcase.foreign beside the program. Then try it on the small module in [example](example).
 
-    $ stet build -o tmp/missingcase
     $ tmp/missingcase check example
     billing/billing.go:11:2: switch on order.Status is missing Refunded
     billing/billing.go:21:2: switch on order.Payment is missing *Voucher (the policy doesn't let its default stand in)
@@ -99,7 +98,8 @@ about C and the note about `prune` are for all of it.
 
 ## Its limits
 ### An omission goes unseen
-There's no warning of these, except where the one on cgo says so.
+Apart from the warning about C, nothing tells you of these.
+
 - **Some switches aren't judged:** one on a type parameter or on an interface's value, one on a conversion to a type that
   isn't a closed set, and one with no tag. But three forms are judged as the plain switch is: `switch string(s)` with the
   group's underlying type, `switch any(shape).(type)`, and `switch { case s == A || s == B: }`, where every case just
@@ -130,6 +130,7 @@ There's no warning of these, except where the one on cgo says so.
 
 ### A module is refused, though Go builds it
 Each of these stops the run with 2.
+
 - **It converts a C value,** as in `int(f.n)` for a field `n C.int`, or `int(k)` with `type K C.int`, even if that type is
   vendored. Any such conversion can do it, since the type checker can't tell what the value is. If the module also builds
   without cgo, `CGO_ENABLED=0` checks that build.
@@ -146,6 +147,7 @@ Each of these stops the run with 2.
 
 ### The report misleads
 The policy can ignore any member that you don't want to be asked for.
+
 - **A switch in a test goes by the forms that its own package and imports store.** If only another package stores
   `&Square{}`, the test is asked for `Square`, though `sets` lists `*Square`. Store that form in the test too.
 - **A switch on `Either[L, R]` is asked for other instances' members.** If its members are `Left[L]` and `Right[R]`, and
@@ -159,6 +161,8 @@ The policy can ignore any member that you don't want to be asked for.
   `Box[interface{}]` do. If you reorder those uses, the policy and the record no longer know it, so it's reported again.
 
 ### A case gets no placeholder
+Such a case stays reported, unless your policy excuses it.
+
 - **The member has no name that the file can use.** Each of its names is private to another package, hidden by a local
   name, or in a package that this code doesn't depend on. Or it's from a limited file, such as a_linux.go or one with a
   build line, and the switch's file isn't limited in the same way.
@@ -183,6 +187,7 @@ The policy can ignore any member that you don't want to be asked for.
 On Go's own compiler and tools, `check` takes about 15 seconds, and `diff` takes a minute for a million cases. A record of
 870,000 lines adds about 4 seconds to `check`, which then needs 1 GB of memory. These modules take longer than their size
 suggests.
+
 - **One generic interface has thousands of instances,** as when a `Result[T]` is used throughout. A thousand take about 3
   seconds, and two thousand take 15.
 - **One function has switches on a thousand different fields.** That takes about 6 seconds and 1 GB, and three thousand
